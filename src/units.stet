@@ -8,3 +8,11 @@ pub type Position = Int where 0 <= it <= max_position
 
 // How long a program is.
 pub type Length = Int where 1 <= it <= max_position
+
+// Clock time since 1970, within the years 0 to 9999 that a timestamp can name.
+pub type Instant = Int where -62_167_219_200_000 <= it < 253_402_300_800_000
+
+// A playback speed in thousandths. Above 4x nobody can follow a program.
+pub type Speed = Int where 1 <= it <= 4000
+
+pub const normal_speed = 1000

@@ -1,0 +1,8 @@
+import ./events { Action, Event }
+
+// An event whose time and position are in whole seconds.
+pub fn at(time: Int, action: Action, position: Int) -> Event {
+  Event { time: time * 1000, action, position: position * 1000 }
+}
+
+pub fn seek(time: Int, from: Int, to: Int) -> Event { at(time, :seek(to * 1000), from) }

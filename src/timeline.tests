@@ -1,0 +1,90 @@
+import ./helpers { at, seek }
+
+fn seconds(ms: Int) -> F64 { F64(ms) / 1000.0 }
+
+// Each span as its clock times, its activity and its positions, all in seconds.
+fn story(events: [Event]) -> List<Text> {
+  rebuild(events).spans.map(span => {
+    activity = if span.activity is :playing(speed) {
+      "{seconds(speed)}x"
+    } else {
+      "{span.activity}"
+    }
+
+    clock = "{seconds(span.start)}-{seconds(span.end)}"
+    "{clock} {activity.trim_prefix(":")} {seconds(span.from)}-{seconds(span.to)}"
+  })
+}
+
+test "heartbeats join into one stretch, and a pause splits it" {
+  events = [
+    at(0, :play, 0),
+    at(10, :heartbeat, 10),
+    at(15, :pause, 15),
+    at(30, :heartbeat, 15),
+    at(60, :play, 15),
+    at(65, :end, 20),
+  ]
+  expect story(events) == ["0-15 1x 0-15", "15-60 paused 15-15", "60-65 1x 15-20"]
+  expect rebuild(events).has_ended
+}
+
+test "a skip and a rewind each start a new stretch" {
+  expect story([at(0, :play, 0), seek(10, 10, 100), seek(20, 110, 5), at(30, :end, 15)])
+    == ["0-10 1x 0-10", "10-20 1x 100-110", "20-30 1x 5-15"]
+}
+
+test "a change of speed changes how clock time maps onto the program" {
+  double = Event { ..at(10, :speed, 10), pace: :watching(2000) }
+  half = Event { ..at(20, :speed, 30), pace: :watching(500) }
+  expect story([at(0, :play, 0), double, half, at(30, :end, 35)])
+    == ["0-10 1x 0-10", "10-20 2x 10-30", "20-30 0.5x 30-35"]
+}
+
+test "fast-forward shows nothing" {
+  expect story([Event { ..at(0, :play, 0), pace: :scanning }, at(10, :end, 320)])
+    == ["0-10 scanning 0-320"]
+}
+
+test "a viewing with no ending stops at its last reported position" {
+  timeline = rebuild([at(0, :play, 0), at(10, :heartbeat, 10)])
+  expect timeline.stopped_at == 10_000 and not timeline.has_ended
+  expect timeline.spans.map(span => span.to) == [10_000]
+  expect rebuild([at(0, :play, 0), seek(10, 10, 50)]).stopped_at == 50_000
+  expect rebuild([at(0, :play, 7)]) == Timeline { spans: [], stopped_at: 7000, has_ended: false }
+}
+
+test "an ending stands until the player plays again" {
+  expect rebuild([at(0, :play, 0), at(5, :end, 5), at(6, :heartbeat, 5)]).has_ended
+  expect not rebuild([at(0, :play, 0), at(5, :end, 5), at(6, :play, 0)]).has_ended
+}
+
+test "a jump that no seek reported shows nothing" {
+  expect story([at(0, :play, 0), at(10, :heartbeat, 900), at(20, :heartbeat, 910)])
+    == ["0-10 unknown 0-900", "10-20 1x 900-910"]
+  expect story([at(0, :play, 50), at(10, :heartbeat, 20)]) == ["0-10 unknown 50-20"]
+}
+
+test "a jump during a pause shows nothing, however long the pause" {
+  expect story([at(0, :pause, 0), at(5000, :end, 1800)]) == ["0-5000 unknown 0-1800"]
+  expect story([at(0, :pause, 0), at(30, :play, 30)]) == ["0-30 paused 0-30"]
+}
+
+test "time that the playhead doesn't account for isn't viewing time" {
+  expect story([at(0, :play, 0), at(3600, :end, 8)]) == ["0-8 1x 0-8", "8-3600 unknown 8-8"]
+}
+
+test "playing is noticed again after a lost play event" {
+  expect story([at(0, :pause, 0), at(10, :heartbeat, 4), at(20, :heartbeat, 14), at(30, :end, 17)])
+    == ["0-10 unknown 0-4", "10-23 1x 4-17", "23-30 unknown 17-17"]
+}
+
+test "a burst of tiny jumps only gets the grace once" {
+  expect story(List.filled_by(1000, i => at(0, :heartbeat, i))) == ["0-0 1x 0-2"]
+}
+
+test "rough timestamps and a slow clock don't break up an hour of playing" {
+  // The clock loses 1%, and is cut to whole seconds.
+  events = List.filled_by(361, i => at(i * 990 / 100, :heartbeat, i * 10))
+  expect story(events) == ["0-3564 1x 0-3600"]
+}
