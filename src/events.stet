@@ -2,7 +2,15 @@
 
 import ./units { Instant, Position, Speed }
 
-pub type Action = play | pause | seek(to: Position) | speed | heartbeat | end
+pub type Action =
+  | play
+  | pause
+  | seek(to: Position)
+  | speed
+  | buffer_start
+  | buffer_end
+  | heartbeat
+  | end
 
 // Scanning is fast-forward or rewind, which moves the playhead without showing the program.
 pub type Pace = watching(Speed) | scanning

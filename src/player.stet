@@ -13,11 +13,18 @@ const max_grace = 2000
 // A player's clock may also be slow by one part in this many.
 const drift_divisor = 50
 
+// Buffering is only a stall once the picture has run for this long since a start or a skip. Players
+// often show a few frames before they find that they have to load.
+const settling_time = 500
+
 type Grace = Int where 0 <= it <= max_grace
 
 pub type Activity =
   | playing(Speed)
   | paused
+  | starting  // buffering before the first picture
+  | loading   // buffering after a skip
+  | stalled   // buffering in the middle of playback
   | scanning
   | unknown  // The events don't explain this time, so it counts as nothing.
 
@@ -27,12 +34,19 @@ pub data Span { start: Instant, end: Instant, activity: Activity, from: Position
 
 pub fn Span.duration(self) -> Int { @end - @start }
 
+fn Span.has_moved(self) -> Bool { (@to - @from).abs() > jitter }
+
 pub type Player {
   pub readonly time: Instant,
   pub readonly position: Position,
   pub readonly has_ended: Bool = false,
   pace: Pace = :watching(normal_speed),
   is_paused: Bool = false,
+  is_buffering: Bool = false,
+
+  // Whether the current run of playing began with a skip, and how long it has lasted.
+  has_skipped: Bool = false,
+  run_time: Int = 0,
 
   // Grace is spent when the playhead outruns the clock, and only clock time earns it back.
   // Otherwise a burst of tiny skips could pass for watching a whole program.
@@ -51,9 +65,13 @@ fn Player.time_available(self, now: Instant) -> Int {
   elapsed + elapsed / drift_divisor + @grace
 }
 
-// Why the playhead should be standing still, if it should.
+// Why the playhead should be standing still, if it should. Buffering behind a pause keeps nobody
+// waiting, so it's just a pause.
 fn Player.wait(self) -> Activity? {
-  if @is_paused { :paused } else { none }
+  if @is_paused { return :paused }
+  if not @is_buffering { return none }
+
+  if @run_time >= settling_time { :stalled } else if @has_skipped { :loading } else { :starting }
 }
 
 // Says what followed the last event, judging by the next one. Only a span of playing can end
@@ -63,7 +81,8 @@ fn Player.explain(self, event: Event) -> Span {
 
   (from, to) = (@position, event.position)
   gap = Span { start: @time, end: event.time, activity: :unknown, from, to }
-  if @wait() is some(wait) and ((to - from).abs() <= jitter or event.action is :play) {
+  confirms_wait = event.action is :play | :buffer_end
+  if @wait() is some(wait) and (confirms_wait or not gap.has_moved()) {
     return Span { ..gap, activity: wait }
   }
 
@@ -86,14 +105,18 @@ pub fn Player.advance(edit self, event: Event) -> Span {
   var unspent = @time_available(event.time)
   if span.activity is :playing(speed) {
     unspent -= time_to_play(span.to - span.from, speed)
-    @is_paused = false
-    @has_ended = false
+    @run_time += span.duration()
+    (@is_paused, @is_buffering, @has_ended) = (false, false, false)
+  } else if span.has_moved() {
+    @note_skip()
   }
 
   @grace = min(unspent, max_grace)
   @apply(event)
   span
 }
+
+fn Player.note_skip(edit self) { (@has_skipped, @run_time) = (true, 0) }
 
 fn Player.apply(edit self, event: Event) {
   @time = event.time
@@ -104,6 +127,9 @@ fn Player.apply(edit self, event: Event) {
     :play => (@is_paused, @has_ended) = (false, false)
     :pause => @is_paused = true
     :end => (@is_paused, @has_ended) = (true, true)
-    :seek(_) | :speed | :heartbeat => {}
+    :seek(_) => @note_skip()
+    :buffer_start => @is_buffering = true
+    :buffer_end => @is_buffering = false
+    :speed | :heartbeat => {}
   }
 }

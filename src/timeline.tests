@@ -88,3 +88,61 @@ test "rough timestamps and a slow clock don't break up an hour of playing" {
   events = List.filled_by(361, i => at(i * 990 / 100, :heartbeat, i * 10))
   expect story(events) == ["0-3564 1x 0-3600"]
 }
+
+test "buffering is starting, stalling or loading, by what came before it" {
+  events = [
+    at(0, :play, 0),
+    at(0, :buffer_start, 0),
+    at(2, :buffer_end, 0),
+    at(12, :buffer_start, 10),
+    at(15, :buffer_end, 10),
+    seek(20, 15, 100),
+    at(20, :buffer_start, 100),
+    at(24, :buffer_end, 100),
+    at(25, :buffer_start, 101),
+    at(26, :end, 101),
+  ]
+  expect story(events) == [
+    "0-2 starting 0-0",
+    "2-12 1x 0-10",
+    "12-15 stalled 10-10",
+    "15-20 1x 10-15",
+    "20-24 loading 100-100",
+    "24-25 1x 100-101",
+    "25-26 stalled 101-101",
+  ]
+}
+
+test "a skip out of a stall ends the stall and starts loading" {
+  events = [at(0, :play, 0), at(10, :buffer_start, 10), seek(13, 10, 50), at(15, :buffer_end, 50)]
+  expect story(events) == ["0-10 1x 0-10", "10-13 stalled 10-10", "13-15 loading 50-50"]
+}
+
+test "a few frames after a skip don't turn loading into a stall" {
+  frames = Event { time: 10_100, action: :buffer_start, position: 50_100 }
+  events = [at(0, :play, 0), seek(10, 10, 50), frames, at(13, :buffer_end, 52)]
+  expect story(events) == ["0-10 1x 0-10", "10-10.1 1x 50-50.1", "10.1-13 loading 50.1-52"]
+}
+
+test "buffering after an unreported skip is loading" {
+  events = [at(0, :play, 0), at(9, :heartbeat, 9), at(10, :buffer_start, 90), at(12, :end, 90)]
+  expect story(events) == ["0-9 1x 0-9", "9-10 unknown 9-90", "10-12 loading 90-90"]
+}
+
+test "buffering behind a pause only counts once play is pressed" {
+  events = [
+    at(0, :play, 0),
+    at(10, :pause, 10),
+    seek(11, 10, 50),
+    at(11, :buffer_start, 50),
+    at(60, :play, 50),
+    at(62, :buffer_end, 50),
+  ]
+  expect story(events)
+    == ["0-10 1x 0-10", "10-11 paused 10-10", "11-60 paused 50-50", "60-62 loading 50-50"]
+}
+
+test "a lost buffer_end doesn't make the rest of the program a stall" {
+  events = [at(0, :play, 0), at(5, :buffer_start, 5), at(15, :heartbeat, 9), at(25, :end, 19)]
+  expect story(events) == ["0-5 1x 0-5", "5-15 unknown 5-9", "15-25 1x 9-19"]
+}
