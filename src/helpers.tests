@@ -1,4 +1,4 @@
-import ./events { Action, Event }
+import ./events { Action, AdPlayhead, Event }
 
 // An event whose time and position are in whole seconds.
 pub fn at(time: Int, action: Action, position: Int) -> Event {
@@ -6,3 +6,7 @@ pub fn at(time: Int, action: Action, position: Int) -> Event {
 }
 
 pub fn seek(time: Int, from: Int, to: Int) -> Event { at(time, :seek(to * 1000), from) }
+
+pub fn in_ad(event: Event, id: Str, position: Int) -> Event {
+  Event { ..event, ad: AdPlayhead { id, position: position * 1000 } }
+}

@@ -1,6 +1,6 @@
 // Follows a player's state, and decides what was on its screen between one event and the next.
 
-import ./events { Event, Pace }
+import ./events { AdPlayhead, Event, Pace }
 import ./units { Instant, Position, Speed, normal_speed }
 
 // A playhead that moves no further than this hasn't really moved.
@@ -22,15 +22,21 @@ type Grace = Int where 0 <= it <= max_grace
 pub type Activity =
   | playing(Speed)
   | paused
-  | starting  // buffering before the first picture
+  | starting  // buffering before the first picture, or on the way into or out of an ad
   | loading   // buffering after a skip
   | stalled   // buffering in the middle of playback
   | scanning
   | unknown  // The events don't explain this time, so it counts as nothing.
 
 // A period of clock time, and where the playhead was at each end of it.
-pub data Span { start: Instant, end: Instant, activity: Activity, from: Position, to: Position }
-  where start <= end
+pub data Span {
+  start: Instant,
+  end: Instant,
+  activity: Activity,
+  ad: Text?,  // the advertisement whose timeline `from` and `to` are on, or none for the program
+  from: Position,
+  to: Position,
+} where start <= end
 
 pub fn Span.duration(self) -> Int { @end - @start }
 
@@ -40,6 +46,7 @@ pub type Player {
   pub readonly time: Instant,
   pub readonly position: Position,
   pub readonly has_ended: Bool = false,
+  ad: AdPlayhead? = none,
   pace: Pace = :watching(normal_speed),
   is_paused: Bool = false,
   is_buffering: Bool = false,
@@ -74,19 +81,33 @@ fn Player.wait(self) -> Activity? {
   if @run_time >= settling_time { :stalled } else if @has_skipped { :loading } else { :starting }
 }
 
+// Where the event puts the playhead of whatever is on screen. That's none for an ad that has gone
+// without saying how far it got.
+fn Player.next_position(self, event: Event) -> Position? {
+  ad = @ad else return event.position
+  if event.ad is some(next) and next.id == ad.id { next.position } else { none }
+}
+
+// The viewer's pace only applies to the program.
+fn Player.current_pace(self) -> Pace {
+  if @ad is none { @pace } else { :watching(normal_speed) }
+}
+
 // Says what followed the last event, judging by the next one. Only a span of playing can end
 // before that event does, when the playhead didn't get far enough to fill the time.
 fn Player.explain(self, event: Event) -> Span {
   require @time <= event.time
 
-  (from, to) = (@position, event.position)
-  gap = Span { start: @time, end: event.time, activity: :unknown, from, to }
+  from = @ad?.position else @position
+  blank = Span { start: @time, end: event.time, activity: :unknown, ad: @ad?.id, from, to: from }
+  to = @next_position(event) else return blank
+  gap = Span { ..blank, to }
   confirms_wait = event.action is :play | :buffer_end
   if @wait() is some(wait) and (confirms_wait or not gap.has_moved()) {
     return Span { ..gap, activity: wait }
   }
 
-  :watching(speed) = @pace else return Span { ..gap, activity: :scanning }
+  :watching(speed) = @current_pace() else return Span { ..gap, activity: :scanning }
   needed = time_to_play(to - from, speed)
   if to <= from or needed > @time_available(event.time) { return gap }
 
@@ -122,6 +143,8 @@ fn Player.apply(edit self, event: Event) {
   @time = event.time
   @position = event.position_after()
   if event.pace is some(pace) { @pace = pace }
+  if event.ad_after()?.id != @ad?.id { (@has_skipped, @run_time) = (false, 0) }
+  @ad = event.ad_after()
 
   match event.action {
     :play => (@is_paused, @has_ended) = (false, false)
@@ -130,6 +153,6 @@ fn Player.apply(edit self, event: Event) {
     :seek(_) => @note_skip()
     :buffer_start => @is_buffering = true
     :buffer_end => @is_buffering = false
-    :speed | :heartbeat => {}
+    :speed | :ad_start | :ad_end | :heartbeat => {}
   }
 }

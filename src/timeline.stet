@@ -27,11 +27,15 @@ pub fn rebuild(events: [Event]) -> Timeline {
   Timeline { spans, stopped_at: player.position, has_ended: player.has_ended }
 }
 
+fn carries_on(last: Span, next: Span) -> Bool {
+  last.activity == next.activity and last.ad == next.ad and last.to == next.from
+}
+
 // Joins the span to the last one if it carries on from it, so that heartbeats leave no seams.
 fn add_span(edit spans: List<Span>, span: Span) {
   if span.duration() == 0 and span.activity is not :playing(_) { return }
 
-  if spans.last() is some(last) and last.activity == span.activity and last.to == span.from {
+  if spans.last() is some(last) and carries_on(last, span) {
     spans[spans.size - 1] = Span { ..span, start: last.start, from: last.from }
   } else {
     spans.push(span)

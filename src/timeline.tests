@@ -1,4 +1,4 @@
-import ./helpers { at, seek }
+import ./helpers { at, in_ad, seek }
 
 fn seconds(ms: Int) -> F64 { F64(ms) / 1000.0 }
 
@@ -12,7 +12,8 @@ fn story(events: [Event]) -> List<Text> {
     }
 
     clock = "{seconds(span.start)}-{seconds(span.end)}"
-    "{clock} {activity.trim_prefix(":")} {seconds(span.from)}-{seconds(span.to)}"
+    ad = if span.ad is some(id) { "{id}:" } else { "" }
+    "{clock} {activity} {ad}{seconds(span.from)}-{seconds(span.to)}"
   })
 }
 
@@ -145,4 +146,67 @@ test "buffering behind a pause only counts once play is pressed" {
 test "a lost buffer_end doesn't make the rest of the program a stall" {
   events = [at(0, :play, 0), at(5, :buffer_start, 5), at(15, :heartbeat, 9), at(25, :end, 19)]
   expect story(events) == ["0-5 1x 0-5", "5-15 unknown 5-9", "15-25 1x 9-19"]
+}
+
+test "each ad has its own timeline, and plays at normal speed" {
+  events = [
+    Event { ..at(0, :play, 0), pace: :watching(2000) },
+    in_ad(at(5, :ad_start, 10), "soap", 0),
+    in_ad(at(20, :ad_end, 10), "soap", 15),
+    in_ad(at(20, :ad_start, 10), "cars", 0),
+    in_ad(at(30, :ad_end, 10), "cars", 10),
+    at(35, :end, 20),
+  ]
+  expect story(events)
+    == ["0-5 2x 0-10", "5-20 1x soap:0-15", "20-30 1x cars:0-10", "30-35 2x 10-20"]
+}
+
+test "an ad can stall, and buffering on the way back to the program is no stall" {
+  events = [
+    at(0, :play, 0),
+    in_ad(at(10, :ad_start, 10), "soap", 0),
+    in_ad(at(15, :buffer_start, 10), "soap", 5),
+    in_ad(at(17, :buffer_end, 10), "soap", 5),
+    in_ad(at(20, :ad_end, 10), "soap", 8),
+    at(20, :buffer_start, 10),
+    at(21, :buffer_end, 10),
+  ]
+  expect story(events) == [
+    "0-10 1x 0-10",
+    "10-15 1x soap:0-5",
+    "15-17 stalled soap:5-5",
+    "17-20 1x soap:5-8",
+    "20-21 starting 10-10",
+  ]
+}
+
+test "a program position that runs on during an ad isn't program shown" {
+  events = [in_ad(at(0, :ad_start, 0), "soap", 0), in_ad(at(30, :ad_end, 30), "soap", 30)]
+  expect story(events) == ["0-30 1x soap:0-30"]
+}
+
+test "an ad is followed without its ad_start and ad_end" {
+  events = [
+    at(0, :play, 0),
+    in_ad(at(20, :heartbeat, 12), "soap", 8),
+    in_ad(at(30, :heartbeat, 12), "soap", 18),
+    at(40, :heartbeat, 20),
+    at(50, :end, 30),
+  ]
+  expect story(events) == [
+    "0-12 1x 0-12",
+    "12-20 unknown 12-12",
+    "20-30 1x soap:8-18",
+    "30-40 unknown soap:18-18",
+    "40-50 1x 20-30",
+  ]
+}
+
+test "power lost during an ad stops the viewing at the break" {
+  events = [
+    at(0, :play, 0),
+    in_ad(at(10, :ad_start, 10), "soap", 0),
+    in_ad(at(35, :heartbeat, 10), "soap", 25),
+  ]
+  expect rebuild(events).stopped_at == 10_000
 }
