@@ -1,0 +1,148 @@
+import ./events { Action, Event }
+import ./helpers { at, in_ad, seek }
+
+// Summarizes a viewing of a program that's 100 seconds long.
+fn summary_of(events: [Event]) -> Summary { summarize(timeline.rebuild(events), 100_000) }
+
+test "skipping to the end isn't finishing" {
+  reported = summary_of([at(0, :play, 0), seek(10, 10, 98), at(12, :end, 100)])
+  expect reported.covered == 12_000 and not reported.is_finished
+
+  unreported = summary_of([at(0, :play, 0), at(10, :heartbeat, 10), at(12, :end, 100)])
+  expect unreported.covered == 10_000 and not unreported.is_finished
+}
+
+test "finishing takes 95 percent" {
+  expect summary_of([at(0, :play, 0), at(95, :end, 95)]).is_finished
+  expect not summary_of([
+    at(0, :play, 0),
+    Event { ..at(95, :end, 0), position: 94_999 },
+  ]).is_finished
+}
+
+test "rewatching adds viewing time but no coverage" {
+  twice = summary_of([at(0, :play, 0), seek(100, 100, 0), at(200, :end, 100)])
+  expect twice.covered == 100_000 and twice.time.viewing == 200_000
+
+  half = summary_of([at(0, :play, 0), seek(50, 50, 0), at(100, :end, 50)])
+  expect half.covered == 50_000 and not half.is_finished
+}
+
+// The rest is a make-believe set, which knows what it really showed, a second at a time. It shares
+// nothing with the code that has to work that out from its events.
+type Seconds = Int where 1 <= it <= 30
+type Target = Int where 0 <= it <= 100
+type Multiple = Int where 1 <= it <= 4
+
+type Step =
+  | watch(Seconds)
+  | rest(Seconds)
+  | buffer(Seconds)
+  | skip(Target)
+  | change_speed(Multiple)
+  | fast_forward(Seconds)
+  | advertise(Seconds)
+
+type LastSeen = nothing | a_skip | picture
+
+type Television {
+  sent: List<Event> = [],
+  clock: Int = 0,
+  position: Int = 0,
+  speed: Int = 1,
+  last_seen: LastSeen = :nothing,
+  seconds_shown: Set<Int> = Set(),
+  time: TimeSpent = TimeSpent {},
+}
+
+fn Television.send(edit self, action: Action) { @sent.push(at(@clock, action, @position)) }
+
+fn Television.send_speed(edit self) {
+  @sent.push(Event { ..at(@clock, :speed, @position), pace: :watching(@speed * 1000) })
+}
+
+fn Television.wait(edit self, before: Action, seconds: Int, after: Action) {
+  @send(before)
+  @clock += seconds
+  @send(after)
+}
+
+fn Television.play_a_second(edit self) {
+  if @position + @speed > 100 { return }
+
+  for second in @position..@position + @speed { @seconds_shown.add(second) }
+  @position += @speed
+  @clock += 1
+  @time.viewing += 1000
+  @last_seen = :picture
+}
+
+fn Television.perform(edit self, step: Step) {
+  match step {
+    :watch(seconds) => for _ in 0..seconds { @play_a_second() }
+    :rest(seconds) => {
+      @wait(:pause, seconds, :play)
+      @time.paused += seconds * 1000
+    }
+    :buffer(seconds) => {
+      @wait(:buffer_start, seconds, :buffer_end)
+      match @last_seen {
+        :nothing => @time.starting += seconds * 1000
+        :a_skip => @time.loading += seconds * 1000
+        :picture => @time.stalled += seconds * 1000
+      }
+    }
+    :skip(target) => {
+      @send(:seek(target * 1000))
+      (@position, @last_seen) = (target, :a_skip)
+    }
+    :change_speed(speed) => {
+      @speed = speed
+      @send_speed()
+    }
+    :fast_forward(seconds) => if @position + seconds <= 100 {
+      @sent.push(Event { ..at(@clock, :speed, @position), pace: :scanning })
+      (@clock, @position, @last_seen) = (@clock + 1, @position + seconds, :a_skip)
+      @time.scanning += 1000
+      @send_speed()
+    }
+    :advertise(seconds) => {
+      @sent.push(in_ad(at(@clock, :ad_start, @position), "soap", 0))
+      (@clock, @last_seen) = (@clock + seconds, :nothing)
+      @time.ads += seconds * 1000
+      @sent.push(in_ad(at(@clock, :ad_end, @position), "soap", seconds))
+    }
+  }
+}
+
+test "the summary is what a set really showed, whenever it loses power" (steps: List<Step>) {
+  var set = Television {}
+  set.send(:play)
+  for step in steps {
+    set.perform(step)
+
+    // This heartbeat is the last that's heard in one run, and is lost in the longer ones.
+    rebuilt = timeline.rebuild(set.sent + [at(set.clock, :heartbeat, set.position)])
+    summary = summarize(rebuilt, 100_000)
+    expect summary.covered == set.seconds_shown.size * 1000
+    expect summary.is_finished == (set.seconds_shown.size >= 95)
+    expect summary.time == set.time
+    expect rebuilt.stopped_at == set.position * 1000 and not rebuilt.has_ended
+  }
+}
+
+test "stalls are counted in the program only, and loading isn't one" {
+  events = [
+    at(0, :play, 0),
+    at(5, :buffer_start, 5),
+    at(6, :heartbeat, 5),
+    at(7, :buffer_end, 5),
+    seek(10, 8, 50),
+    at(10, :buffer_start, 50),
+    at(12, :buffer_end, 50),
+    in_ad(at(20, :ad_start, 58), "soap", 0),
+    in_ad(at(25, :buffer_start, 58), "soap", 5),
+    in_ad(at(30, :end, 58), "soap", 5),
+  ]
+  expect summary_of(events).stalls == 1
+}
