@@ -16,3 +16,8 @@ pub type Instant = Int where -62_167_219_200_000 <= it < 253_402_300_800_000
 pub type Speed = Int where 1 <= it <= 4000
 
 pub const normal_speed = 1000
+
+// Rounds to the nearest millisecond. Returns none if that's out of range.
+pub fn position_of(seconds: F64) -> Position? {
+  Position.of(try (seconds * 1000.0).round().to_int())
+}

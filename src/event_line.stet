@@ -1,0 +1,99 @@
+// Reads one line of an event log, and checks everything in it.
+
+import json { Json }
+import ./catalog { Catalog }
+import ./events { Action, AdPlayhead, Event, Pace }
+import ./units { Instant, Length, Position, Speed }
+
+// A player's idea of where a program ends differs a little from the catalog's.
+const max_overrun = 2000
+
+pub data Entry { viewing: Text, program: Text, length: Length, event: Event }
+
+pub type BadLine { pub message: Text }
+
+type Name = Text where not it.is_empty(), "can't be empty"
+
+type Kind =
+  | play
+  | pause
+  | seek
+  | speed
+  | buffer_start
+  | buffer_end
+  | ad_start
+  | ad_end
+  | heartbeat
+  | end
+
+data Line is Json {
+  viewing: Name,
+  program: Name,
+  time: Moment,
+  event: Kind,
+  position: F64,
+  to: F64?,
+  speed: F64?,
+  ad: Name?,
+  ad_position: F64?,
+}
+
+pub fn parse(bytes: [u8], catalog: Catalog) -> Entry {
+  line = json.decode<Line>(bytes, accepts_non_finite: false) catch e { fail bad("{e}") }
+  length = catalog.get(line.program) else fail bad("{line.program} isn't in the catalog")
+  event = Event {
+    time: Instant.of(line.time.ms()) else fail bad("time must be in the years 0 to 9999"),
+    action: line.action(length),
+    position: program_position("position", line.position, length),
+    pace: line.pace(),
+    ad: line.ad_playhead(),
+  }
+
+  Entry { viewing: line.viewing, program: line.program, length, event }
+}
+
+fn bad(message: Str) -> BadLine { BadLine { message } }
+
+fn program_position(field: Str, seconds: F64, length: Length) -> Position {
+  if units.position_of(seconds) is some(position) and position <= length + max_overrun {
+    return min(position, length)
+  }
+
+  fail bad("{field} is outside the program")
+}
+
+fn Line.action(self, length: Length) -> Action {
+  if @event is :speed and @speed is none { fail bad("a speed event needs speed") }
+  if @event is :ad_start | :ad_end and @ad is none { fail bad("{@event} needs ad") }
+
+  match @event {
+    :play => :play
+    :pause => :pause
+    :seek => :seek(program_position("to", @to else fail bad("a seek needs to"), length))
+    :speed => :speed
+    :buffer_start => :buffer_start
+    :buffer_end => :buffer_end
+    :ad_start => :ad_start
+    :ad_end => :ad_end
+    :heartbeat => :heartbeat
+    :end => :end
+  }
+}
+
+fn Line.pace(self) -> Pace? {
+  speed = try @speed
+
+  // Some players report 0 while they're paused, which says nothing about how they'll resume.
+  if speed == 0.0 { return none }
+
+  thousandths = (speed * 1000.0).round().to_int() else fail bad("speed is out of range")
+  if Speed.of(thousandths) is some(watchable) { :watching(watchable) } else { :scanning }
+}
+
+fn Line.ad_playhead(self) -> AdPlayhead? {
+  if @ad is none and @ad_position is none { return none }
+
+  (some(id), some(seconds)) = (@ad, @ad_position) else fail bad("ad and ad_position go together")
+  position = units.position_of(seconds) else fail bad("ad_position must be 0 to 1000000 seconds")
+  AdPlayhead { id, position }
+}
