@@ -1,0 +1,2 @@
+program,length,title
+harbor-1,600,"The Harbor, episode 1"

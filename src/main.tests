@@ -1,0 +1,112 @@
+// These tests run the real main on a simulated machine.
+import server/scenarios { CommandResult, run_command }
+
+const example_catalog: [u8] = embed "../example/programs.csv"
+const example_events: [u8] = embed "../example/events.jsonl"
+
+fn with_tool(scene: fn()) {
+  files: [(Str, [u8])] = [
+    ("programs", example_catalog),
+    ("events", example_events),
+    ("two", "program,length\nnews,100\nfilm,200\n"),
+    ("twice", "program,length\nnews,100\nnews,200\n"),
+    ("start", line("news", 0, "play", 0)),
+    ("finish", line("news", 9, "end", 9)),
+  ]
+  scenarios.run(main, autostart: false, files: files, scene)
+}
+
+fn line(program: Str, second: Int, event: Str, position: Int) -> Text {
+  """
+    \{"viewing":"v","program":"{program}","time":"2027-01-05T20:00:{second.zero_pad(2)}Z","event":"{event}","position":{position}}
+
+    """
+}
+
+const nine_seconds = """
+  viewing,program,start,lasted,activity,ad,from,to,speed
+  v,news,2027-01-05T20:00:00.000Z,9,playing,,0,9,1
+
+  """
+
+test "timeline lists a viewing's stretches" with scenarios {
+  with_tool(() => {
+    expect run_command("timeline -c programs --viewing dev events") == CommandResult {
+      stdout: """
+        viewing  program   start                     lasted  activity  ad      from      to  speed
+        dev      harbor-1  2027-01-05T20:03:00.000Z  3:00.0  playing         0:00.0  3:00.0      1
+        dev      harbor-1  2027-01-05T20:06:00.000Z  0:12.0  playing   soap  0:00.0  0:12.0      1
+
+        """,
+    }
+  })
+}
+
+test "a viewing can span files, and --program leaves out the others" with scenarios {
+  with_tool(() => {
+    expect run_command("timeline -c two --csv finish start")
+      == CommandResult { stdout: nine_seconds }
+
+    input =
+      ["film", "news"].map(name => line(name, 0, "play", 0) + line(name, 9, "end", 9)).join("\n")
+    expect run_command("timeline -c two --csv --program news", input: input)
+      == CommandResult { stdout: nine_seconds }
+  })
+}
+
+test "a bad line is named and left out, and the exit code says so" with scenarios {
+  with_tool(() => {
+    input = line("news", 0, "play", 0) + line("quiz", 5, "play", 0) + line("news", 9, "end", 9)
+    expect run_command("timeline -c two --csv", input: input) == CommandResult {
+      exit_code: 1,
+      stdout: nine_seconds,
+      stderr: """
+        watched: standard input: line 2: quiz isn't in the catalog
+        watched: bad lines left out of the report: 1
+
+        """,
+    }
+
+    cut_off = line("news", 0, "play", 0) + line("news", 9, "end", 9) + `{"viewing":"v","pro`
+    run = run_command("timeline -c two --csv", input: cut_off)
+    expect run.exit_code == 1 and run.stdout == nine_seconds and run.stderr.contains("line 3")
+  })
+}
+
+fn refused(message: Str) -> CommandResult {
+  CommandResult { exit_code: 2, stderr: "watched: {message}\n" }
+}
+
+test "there's no report if an input can't be used" with scenarios {
+  with_tool(() => {
+    expect run_command("timeline -c two start absent") == refused("absent: no such file or folder")
+    expect run_command("timeline -c absent") == refused("absent: no such file or folder")
+    expect run_command("timeline -c twice") == refused("twice: news is listed twice")
+    expect run_command("timeline -c two --program quiz") == refused("quiz isn't in the catalog")
+    expect run_command("timeline").exit_code == 2
+  })
+}
+
+test "viewings gives every figure as CSV, and the main ones as a table" with scenarios {
+  with_tool(() => {
+    expect run_command("viewings -c programs --csv events") == CommandResult {
+      stdout: """
+        viewing,program,started,length,covered,percent,finished,watched,ads,paused,starting,loading,stalled,stalls,scanning,unknown,stopped_at,ending
+        ann,harbor-1,2027-01-05T20:00:00.000Z,600,600,100.0,yes,660,30,0,2,3,8,1,0,0,600,ended
+        bob,harbor-1,2027-01-05T20:01:00.000Z,600,100,16.6,no,100,0,0,0,4,0,0,0,0,600,ended
+        cho,harbor-1,2027-01-05T20:02:00.000Z,600,480,80.0,no,315,30,60,0,0,0,0,0,0,480,silent
+        dev,harbor-1,2027-01-05T20:03:00.000Z,600,180,30.0,no,180,12,0,0,0,0,0,0,0,180,ended
+
+        """,
+    }
+
+    input = line("news", 0, "play", 0) + line("news", 50, "heartbeat", 9)
+    expect run_command("viewings -c two", input: input) == CommandResult {
+      stdout: """
+        viewing  program  percent  finished  watched     ads  loading  stalled  stalls  unknown  stopped_at  ending
+        v        news         9.0  no         0:09.0  0:00.0   0:00.0   0:00.0       0   0:41.0      0:09.0  silent
+
+        """,
+    }
+  })
+}
