@@ -45,8 +45,8 @@ fn Span.has_moved(self) -> Bool { (@to - @from).abs() > jitter }
 pub type Player {
   pub readonly time: Instant,
   pub readonly position: Position,
+  pub readonly ad: AdPlayhead? = none,
   pub readonly has_ended: Bool = false,
-  ad: AdPlayhead? = none,
   pace: Pace = :watching(normal_speed),
   is_paused: Bool = false,
   is_buffering: Bool = false,

@@ -8,6 +8,7 @@ pub data Timeline {
   spans: List<Span>,
   stopped_at: Position,  // the last position that the player reported
   has_ended: Bool,       // false if the player just went silent
+  is_in_ad: Bool,        // whether the last event left an advertisement on screen
 }
 
 pub fn rebuild(events: [Event]) -> Timeline {
@@ -24,7 +25,12 @@ pub fn rebuild(events: [Event]) -> Timeline {
     }
   }
 
-  Timeline { spans, stopped_at: player.position, has_ended: player.has_ended }
+  Timeline {
+    spans,
+    stopped_at: player.position,
+    has_ended: player.has_ended,
+    is_in_ad: player.ad is not none,
+  }
 }
 
 fn carries_on(last: Span, next: Span) -> Bool {

@@ -52,7 +52,8 @@ test "a viewing with no ending stops at its last reported position" {
   expect timeline.stopped_at == 10_000 and not timeline.has_ended
   expect timeline.spans.map(span => span.to) == [10_000]
   expect rebuild([at(0, :play, 0), seek(10, 10, 50)]).stopped_at == 50_000
-  expect rebuild([at(0, :play, 7)]) == Timeline { spans: [], stopped_at: 7000, has_ended: false }
+  expect rebuild([at(0, :play, 7)])
+    == Timeline { spans: [], stopped_at: 7000, has_ended: false, is_in_ad: false }
 }
 
 test "an ending stands until the player plays again" {

@@ -1,0 +1,77 @@
+import ./events { Event }
+import ./helpers { at, in_ad, seek }
+
+// The curve of a program of 100 seconds, whose scenes are 30, 30, 30 and 10 seconds long.
+fn scenes_of(viewings: [List<Event>]) -> List<Scene> {
+  var curve = Curve.new(100_000, 30_000)
+  for events in viewings { curve.add(timeline.rebuild(events)) }
+  curve.scenes
+}
+
+fn leavers(events: List<Event>) -> List<Int> { scenes_of([events]).map(scene => scene.left) }
+
+test "a scene that one person loops is replayed once" {
+  scenes = scenes_of([[at(0, :play, 20), seek(20, 40, 25), seek(35, 40, 25), at(50, :end, 40)]])
+  expect scenes.map(scene => scene.seen) == [10_000, 10_000, 0, 0]
+  expect scenes.map(scene => scene.replayed) == [5000, 10_000, 0, 0]
+}
+
+test "people leave during the last scene that they were shown" {
+  expect leavers([at(0, :play, 0), at(30, :end, 30)]) == [1, 0, 0, 0]
+  expect leavers([at(0, :play, 0), at(31, :end, 31)]) == [0, 1, 0, 0]
+  expect leavers([at(0, :play, 0), seek(40, 40, 100), at(40, :end, 100)]) == [0, 1, 0, 0]
+  expect leavers([at(0, :play, 0), seek(70, 70, 0), at(75, :end, 5)]) == [1, 0, 0, 0]
+}
+
+test "someone who was shown nothing leaves where the playhead was" {
+  expect leavers([at(0, :buffer_start, 60), at(9, :end, 60)]) == [0, 0, 1, 0]
+  expect leavers([at(0, :end, 100)]) == [0, 0, 0, 0]
+}
+
+test "finishing, or staying to the end, isn't leaving" {
+  expect leavers([at(0, :play, 0), at(96, :end, 96)]) == [0, 0, 0, 0]
+  expect leavers([at(0, :play, 50), at(48, :end, 98)]) == [0, 0, 0, 0]
+  expect leavers([at(0, :play, 50), at(47, :end, 97)]) == [0, 0, 0, 1]
+}
+
+test "leaving in an ad, and going silent, are told apart" {
+  ad_start = in_ad(at(10, :ad_start, 10), "soap", 0)
+  scene = scenes_of([
+    [at(0, :play, 0), ad_start, in_ad(at(15, :end, 10), "soap", 5)],
+    [at(0, :play, 0), ad_start, in_ad(at(15, :ad_end, 10), "soap", 5)],
+    [at(0, :play, 0), at(10, :heartbeat, 10)],
+    [at(0, :play, 0), at(10, :end, 10)],
+  ])[0]
+  expect (scene.left, scene.left_in_ad, scene.left_silently) == (4, 1, 2)
+}
+
+type Second = Int where 0 <= it <= 100
+
+// Plays from the lower second of each pair to the higher.
+fn playing(pairs: [(Second, Second)]) -> List<Event> {
+  var events: List<Event> = [at(0, :play, 0)], clock = 0, position = 0
+  for (a, b) in pairs {
+    events.push(seek(clock, position, min(a, b)))
+    clock += (a - b).abs()
+    position = max(a, b)
+  }
+
+  events + [at(clock, :end, position)]
+}
+
+test "the curve agrees with counting each viewing's seconds" (
+  viewings: List<List<(Second, Second)>>,
+) {
+  var seen = [0; 4], replayed = [0; 4]
+  for pairs in viewings {
+    for second in 0..100 {
+      times = pairs.count(((a, b)) => min(a, b) <= second < max(a, b))
+      if times >= 1 { seen[second / 30] += 1000 }
+      if times >= 2 { replayed[second / 30] += 1000 }
+    }
+  }
+
+  scenes = scenes_of(viewings.map(pairs => playing(pairs)))
+  expect scenes.map(scene => scene.seen) == seen and scenes.map(scene => scene.replayed) == replayed
+  expect scenes.sum(scene => scene.left) <= viewings.size
+}
