@@ -4,8 +4,10 @@ import cli
 import io
 import system
 import ./catalog { Catalog }
+import ./curve
 import ./event_line
 import ./reports
+import ./units
 import ./viewings { EventLog, Viewing }
 
 // Rebuilds television viewings from player events, in JSON Lines files or on standard input.
@@ -20,6 +22,15 @@ data Options {
 type Command =
   | viewings(logs: List<cli.File>)  // list each viewing's coverage and where its time went
   | timeline(logs: List<cli.File>)  // list what was on screen, stretch by stretch
+  | curve(logs: List<cli.File>, CurveOptions)  // show the scenes that people replay or leave during
+
+data CurveOptions {
+  scene: SceneSeconds = 60,  // the length of each slice of the curve
+}
+
+type SceneSeconds = Int where 1 <= it <= units.max_position / 1000
+
+CurveOptions is cli.Cli { scene as "--scene SECONDS" }
 
 Options is cli.Cli {
   catalog as "-c --catalog FILE",
@@ -80,7 +91,7 @@ fn Input.read(edit self, path: Path?, name: LogLine, programs: Catalog, options:
 fn read_input(options: Options) -> Input {
   programs = read_catalog(options)
   logs = match options.command {
-    :viewings(files) | :timeline(files) => files
+    :viewings(files) | :timeline(files) | :curve(files, _) => files
   }
 
   var input = Input { log: EventLog.new() }
@@ -94,6 +105,10 @@ fn report(viewings: [Viewing], options: Options) -> Text {
     :viewings(_) if options.csv => reports.viewings_sheet(viewings)
     :viewings(_) => reports.viewings_sheet(viewings).without(reports.viewing_details)
     :timeline(_) => reports.timeline_sheet(viewings)
+    :curve(_, slices) => {
+      curves = curve.by_program(viewings, slices.scene * 1000)
+      reports.curve_sheet(curves, with_bars: not options.csv)
+    }
   }
 
   if options.csv { sheet.csv() } else { sheet.aligned() }

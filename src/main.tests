@@ -110,3 +110,40 @@ test "viewings gives every figure as CSV, and the main ones as a table" with sce
     }
   })
 }
+
+test "curve draws bars in a terminal, and leaves them out of CSV" with scenarios {
+  with_tool(() => {
+    expect run_command("curve -c programs --scene 250 events") == CommandResult {
+      stdout: """
+        program     from       to  viewings  seen%  replayed%  left  in_ad  silent  █ replayed ░ seen once  × left
+        harbor-1  0:00.0   4:10.0         4   77.0        0.0     1      1       0  ░░░░░░░░░░░░░░░░░░░     ××××××××××
+        harbor-1  4:10.0   8:20.0         4   48.0       15.0     1      0       1  ████░░░░░░░░            ××××××××××
+        harbor-1  8:20.0  10:00.0         4   27.5        0.0     0      0       0  ░░░░░░░
+
+        """,
+    }
+
+    input = line("news", 0, "play", 0) + line("news", 6, "end", 6) + line("film", 7, "play", 130)
+    expect run_command("curve -c two --csv", input: input) == CommandResult {
+      stdout: """
+        program,from,to,viewings,seen%,replayed%,left,in_ad,silent
+        news,0,60,1,10.0,0.0,1,0,0
+        news,60,100,1,0.0,0.0,0,0,0
+        film,0,60,1,0.0,0.0,0,0,0
+        film,60,120,1,0.0,0.0,0,0,0
+        film,120,180,1,0.0,0.0,1,0,1
+        film,180,200,1,0.0,0.0,0,0,0
+
+        """,
+    }
+
+    expect run_command("curve -c two --scene 0").exit_code == 2
+  })
+}
+
+test "an empty log gives just the headings" with scenarios {
+  with_tool(() => {
+    run = run_command("{each("viewings", "timeline", "curve")} -c two")
+    expect run.exit_code == 0 and run.stdout.lines().size == 1
+  })
+}

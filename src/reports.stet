@@ -1,6 +1,7 @@
 // Lays out what each command prints.
 
 import time
+import ./curve { Curve, Scene }
 import ./player { Activity }
 import ./sheet { Cell, Sheet }
 import ./summary
@@ -21,6 +22,12 @@ table activity_name(activity: Activity) -> Str {
 }
 
 fn clock_cell(instant: Instant) -> Cell { :words(time.format(Moment.from_ms(instant))) }
+
+// This rounds down, so that an unfinished viewing never shows the finishing percentage.
+fn percent_cell(part: Int, whole: Int) -> Cell {
+  tenths = part.mul_div(1000, whole, :down) else panic("a part is at most its whole")
+  :number(Percent.units(tenths).text())
+}
 
 fn speed_cell(activity: Activity) -> Cell {
   :playing(speed) = activity else return :number("")
@@ -75,9 +82,7 @@ fn viewing_row(viewing: Viewing) -> List<Cell> {
     clock_cell(viewing.started),
     :millis(viewing.length),
     :millis(totals.covered),
-
-    // This rounds down, so that an unfinished viewing never shows the finishing percentage.
-    :number(Percent.units(totals.covered * 1000 / viewing.length).text()),
+    percent_cell(totals.covered, viewing.length),
     :words(if totals.is_finished { "yes" } else { "no" }),
     :millis(totals.time.viewing),
     :millis(totals.time.ads),
@@ -91,4 +96,52 @@ fn viewing_row(viewing: Viewing) -> List<Cell> {
     :millis(viewing.timeline.stopped_at),
     :words(if viewing.timeline.has_ended { "ended" } else { "silent" }),
   ]
+}
+
+const audience_bar_width = 24
+const leaving_bar_width = 10
+
+pub fn curve_sheet(curves: Map<Text, Curve>, with_bars: Bool) -> Sheet {
+  var headings: List<Text> = [
+    "program", "from", "to", "viewings", "seen%", "replayed%", "left", "in_ad", "silent",
+  ]
+  if with_bars { headings += ["█ replayed ░ seen once", "× left"] }
+
+  var rows = List<List<Cell>>()
+  for program, curve in curves {
+    most_left = curve.scenes.map(scene => scene.left).max() else panic("a program has a scene")
+    for scene in curve.scenes {
+      possible = curve.viewings * scene.range.length()
+      var row: List<Cell> = [
+        :words(program),
+        :millis(scene.range.from),
+        :millis(scene.range.to),
+        :number("{curve.viewings}"),
+        percent_cell(scene.seen, possible),
+        percent_cell(scene.replayed, possible),
+        :number("{scene.left}"),
+        :number("{scene.left_in_ad}"),
+        :number("{scene.left_silently}"),
+      ]
+      if with_bars {
+        row.push(:words(audience_bar(scene, possible)))
+        row.push(:words("×".repeat(bar_size(scene.left, most_left, leaving_bar_width))))
+      }
+
+      rows.push(row)
+    }
+  }
+
+  Sheet { headings, rows }
+}
+
+// This rounds up, so that only nothing looks like nothing.
+fn bar_size(part: Int, whole: Int, width: Int) -> Int {
+  if part == 0 { 0 } else { (part * width).ceil_div(whole) }
+}
+
+fn audience_bar(scene: Scene, possible: Int) -> Text {
+  seen = bar_size(scene.seen, possible, audience_bar_width)
+  replayed = bar_size(scene.replayed, possible, audience_bar_width)
+  "█".repeat(replayed) + "░".repeat(seen - replayed)
 }
