@@ -1,0 +1,52 @@
+#!/bin/sh
+# Runs each command of the built program on a million events, in the shapes that cost the most.
+set -eu
+
+printf 'program,length\nnews,3600\nmarathon,1000000\n' > programs.csv
+
+# Prints the events of $1 viewings of the program $2, which each have $3 events, 10 seconds apart.
+# Each viewing plays 10 seconds and then rewinds $4 of them, over and over.
+events() {
+  awk -v viewings="$1" -v program="$2" -v count="$3" -v rewind="$4" 'BEGIN {
+    for (n = 0; n < count; n++) {
+      t = n * 10
+      time = sprintf("2027-01-%02dT%02d:%02d:%02dZ", 1 + t / 86400, t / 3600 % 24, t / 60 % 60, t % 60)
+      to = n * (10 - rewind)
+      for (v = 0; v < viewings; v++)
+        printf "{\"viewing\":\"v%d\",\"program\":\"%s\",\"time\":\"%s\",\"event\":\"seek\",\"position\":%d,\"to\":%d}\n",
+          v, program, time, n ? to + rewind : 0, to
+    }
+  }'
+}
+
+# Runs a command on the file log, and checks how many lines it prints.
+expect_lines() {
+  expected=$1
+  shift
+  start=$(date +%s)
+  "$PROGRAM" "$@" -c programs.csv log > out
+  echo "$* took $(( $(date +%s) - start )) s"
+  [ "$(wc -l < out)" -eq "$expected" ] || { echo "$*: expected $expected lines"; exit 1; }
+}
+
+# Many short viewings, mixed together.
+events 100000 news 10 4 > log
+expect_lines 100001 viewings --csv
+[ "$(grep -c ',3600,58,1.6,no,90,' out)" -eq 100000 ]
+expect_lines 900001 timeline --csv
+expect_lines 3601 curve --scene 1 --csv
+grep -qx 'news,57,58,100000,100.0,0.0,100000,0,100000' out
+
+# One enormous viewing, of the longest program.
+events 1 marathon 200000 6 > log
+expect_lines 2 viewings --csv
+grep -q ',1000000,800002,80.0,no,1999990,' out
+expect_lines 200000 timeline
+expect_lines 1000001 curve --scene 1
+
+# A report that can't be written is a failure.
+if [ -c /dev/full ]; then
+  code=0
+  "$PROGRAM" viewings -c programs.csv log > /dev/full 2> err || code=$?
+  [ "$code" -eq 3 ]
+fi
