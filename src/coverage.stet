@@ -1,5 +1,7 @@
 // Works out which parts of a program were shown at all, and which were shown more than once.
 
+part proofs/coverage
+
 import ./units { Position }
 
 // Includes `from`, and stops just before `to`.
@@ -7,12 +9,38 @@ pub data Range { from: Position, to: Position } where from < to
 
 pub fn Range.length(self) -> Int { @to - @from }
 
-pub fn total_length(ranges: [Range]) -> Int { ranges.sum(range => range.length()) }
+pub spec fn covers(ranges: [Range], at: Int) -> Bool {
+  any range in ranges { range.from <= at < range.to }
+}
+
+// How many of the first `upto` milliseconds any of the ranges covers.
+pub spec fn count_covered(ranges: [Range], upto: Int) -> Int {
+  claim 0 <= result <= max(upto, 0)
+
+  if upto <= 0 { return 0 }
+  count_covered(ranges, upto - 1) + if covers(ranges, upto - 1) { 1 } else { 0 }
+}
+
+pub spec fn are_apart(parts: [Range]) -> Bool {
+  every later in 0..parts.size {
+    every earlier in 0..later { parts[earlier].to < parts[later].from }
+  }
+}
 
 // Returns the parts that any of the ranges covers, in order and with gaps between them.
 pub fn merged(ranges: [Range]) -> List<Range> {
+  claim are_apart(result)
+  claim every at: Int { covers(result, at) == covers(ranges, at) }
+
+  sorted = ranges.sorted_by(range => range.from)
   var parts = List<Range>()
-  for range in ranges.sorted_by(range => range.from) {
+  for done, range in sorted {
+    invariant are_apart(parts)
+    invariant every at: Int { covers(parts, at) == covers(sorted[..done], at) }
+    invariant every part in parts {
+      every later in done..sorted.size { part.from <= sorted[later].from }
+    }
+
     if parts.last() is some(last) and range.from <= last.to {
       parts[parts.size - 1] = Range { from: last.from, to: max(last.to, range.to) }
     } else {
@@ -21,6 +49,16 @@ pub fn merged(ranges: [Range]) -> List<Range> {
   }
 
   parts
+}
+
+// How much of the program any of the ranges covers.
+pub fn covered_length(ranges: [Range]) -> Int {
+  claim result == count_covered(ranges, units.max_position)
+
+  parts = merged(ranges)
+  proof lengths_add_up(parts, units.max_position)
+  proof same_moments_same_count(parts, ranges, units.max_position)
+  parts.sum(part => part.length())
 }
 
 // Returns the parts that two or more of the ranges cover, in order and with gaps between them.

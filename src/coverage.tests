@@ -28,5 +28,5 @@ test "both agree with counting each millisecond" (pieces: List<(Small, Small)>) 
     if times >= 1 { covered += 1 }
   }
 
-  expect total_length(merged(ranges)) == covered
+  expect covered_length(ranges) == covered
 }

@@ -36,9 +36,11 @@ pub data Span {
   ad: Text?,  // the advertisement whose timeline `from` and `to` are on, or none for the program
   from: Position,
   to: Position,
-} where start <= end
+} where start <= end and (from < to or activity is not :playing(_))
 
 pub fn Span.duration(self) -> Int { @end - @start }
+
+pub fn Span.shows_program(self) -> Bool { @ad is none and @activity is :playing(_) }
 
 fn Span.has_moved(self) -> Bool { (@to - @from).abs() > jitter }
 

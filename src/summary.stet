@@ -20,17 +20,28 @@ pub data TimeSpent {
   unknown: Int = 0,
 }
 
+spec fn TimeSpent.total(self) -> Int {
+  @viewing + @ads + @paused + @starting + @loading + @stalled + @scanning + @unknown
+}
+
 pub data Summary { covered: Int, is_finished: Bool, stalls: Int, time: TimeSpent }
 
 fn shown_range(span: Span) -> Range? {
-  if span.ad is not none or span.activity is not :playing(_) { return none }
+  if not span.shows_program() { return none }
   Range { from: span.from, to: span.to }
 }
 
 // The stretches of the program that were shown, in the order that they were shown.
-pub fn shown(spans: [Span]) -> List<Range> { spans.filter_map(shown_range) }
+pub fn shown(spans: [Span]) -> List<Range> {
+  claim every at: Int { coverage.covers(result, at) == timeline.is_shown(spans, at) }
+
+  spans.filter_map(shown_range)
+}
 
 fn time_spent(spans: [Span]) -> TimeSpent {
+  claim result.total() == spans.sum(span => span.duration())
+  claim result.viewing == spans.sum(span => if span.shows_program() { span.duration() } else { 0 })
+
   var time = TimeSpent {}
   for span in spans {
     duration = span.duration()
@@ -50,7 +61,19 @@ fn time_spent(spans: [Span]) -> TimeSpent {
 }
 
 pub fn summarize(timeline: Timeline, length: Length) -> Summary {
-  covered = coverage.total_length(coverage.merged(shown(timeline.spans)))
+  // Each millisecond that was shown counts once, however often it was shown.
+  claim result.covered == coverage.count_covered(shown(timeline.spans), units.max_position)
+  claim if every span in timeline.spans {
+    if span.shows_program() { span.to <= length }
+  } {
+    0 <= result.covered <= length
+  }
+
+  claim result.is_finished == (result.covered * 20 >= length * 19)
+
+  stretches = shown(timeline.spans)
+  covered = coverage.covered_length(stretches)
+  proof coverage.count_is_bounded(stretches, length)
   Summary {
     covered,
     is_finished: covered * 100 >= length * finishing_percent,

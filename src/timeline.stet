@@ -11,6 +11,13 @@ pub data Timeline {
   is_in_ad: Bool,        // whether the last event left an advertisement on screen
 }
 
+// Whether the program's millisecond `at` was played in any of the spans.
+pub spec fn is_shown(spans: [Span], at: Int) -> Bool {
+  any span in spans {
+    span.ad is none and span.activity is :playing(_) and span.from <= at < span.to
+  }
+}
+
 pub fn rebuild(events: [Event]) -> Timeline {
   require not events.is_empty()
     and every i in 1..events.size { events[i - 1].time <= events[i].time }
