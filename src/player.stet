@@ -17,7 +17,7 @@ const drift_divisor = 50
 // often show a few frames before they find that they have to load.
 const settling_time = 500
 
-type Grace = Int where 0 <= it <= max_grace
+pub type Grace = Int where 0 <= it <= max_grace
 
 pub type Activity =
   | playing(Speed)
@@ -42,6 +42,10 @@ pub fn Span.duration(self) -> Int { @end - @start }
 
 pub fn Span.shows_program(self) -> Bool { @ad is none and @activity is :playing(_) }
 
+pub spec fn Span.distance_played(self) -> Int {
+  if @activity is :playing(_) { @to - @from } else { 0 }
+}
+
 fn Span.has_moved(self) -> Bool { (@to - @from).abs() > jitter }
 
 pub type Player {
@@ -59,8 +63,9 @@ pub type Player {
 
   // Grace is spent when the playhead outruns the clock, and only clock time earns it back.
   // Otherwise a burst of tiny skips could pass for watching a whole program.
-  grace: Grace = max_grace,
+  pub readonly grace: Grace = max_grace,
 }
+  claim @run_time >= 0
 
 // A log may begin partway through a viewing, so a player isn't paused until it says so.
 pub fn Player.new(first: Event) -> Player { Player { time: first.time, position: first.position } }
@@ -123,6 +128,30 @@ fn Player.explain(self, event: Event) -> Span {
 // Moves on to the next event, and returns what followed the one before.
 pub fn Player.advance(edit self, event: Event) -> Span {
   require @time <= event.time
+
+  claim result.start == old @time and result.end <= event.time and @time == event.time
+  claim @position == event.position_after() and @ad == event.ad_after()
+  claim if result.shows_program() {
+    old @ad is none and result.from == old @position and result.to == event.position
+  }
+
+  // Even at 4x, whatever is played has to be paid for in clock time or in grace.
+  claim 50 * result.distance_played() + 200 * (@grace - old @grace)
+    <= 204 * (event.time - old @time)
+
+  // Ordinary playing is always counted.
+  claim if old @ad is none and old @wait() is none and old @pace is :watching(speed) {
+    if 0 < (event.position - old @position) * 1000 <= (event.time - old @time) * speed {
+      result.shows_program()
+    }
+  }
+
+  // It takes half a second of playing after a seek before buffering can be a stall.
+  claim if event.action is :seek(_) { @run_time == 0 }
+  claim @run_time
+    <= old @run_time + if result.activity is :playing(_) { result.duration() } else { 0 }
+  claim if result.activity is :stalled { old @run_time >= 500 }
+  claim if result.activity is :loading | :starting { old @run_time < 500 }
 
   span = @explain(event)
   var unspent = @time_available(event.time)

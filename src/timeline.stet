@@ -18,12 +18,62 @@ pub spec fn is_shown(spans: [Span], at: Int) -> Bool {
   }
 }
 
+// Whether the playhead went over the program's millisecond `at` between one event and the next,
+// with no ad on screen. A seek's jump happens within one event, so it isn't between two.
+spec fn was_passed_over(events: [Event], at: Int) -> Bool {
+  any i in 1..events.size {
+    (events[i - 1].ad is none or events[i - 1].action is :ad_end)
+      and events[i - 1].position_after() <= at < events[i].position
+  }
+}
+
+// Whether the spans run from `start` to `end` with no gap and no overlap.
+spec fn fills(spans: [Span], start: Int, end: Int) -> Bool {
+  if spans.size == 0 { return start == end }
+
+  spans[0].start == start
+    and spans[spans.size - 1].end == end
+    and every i in 1..spans.size { spans[i - 1].end == spans[i].start }
+}
+
+spec fn distance_played(spans: [Span]) -> Int { spans.sum(span => span.distance_played()) }
+
 pub fn rebuild(events: [Event]) -> Timeline {
   require not events.is_empty()
     and every i in 1..events.size { events[i - 1].time <= events[i].time }
 
+  spec first = events[0]
+  spec last = events[events.size - 1]
+  claim result.stopped_at == if last.action is :seek(target) { target } else { last.position }
+  claim fills(result.spans, first.time, last.time)
+
+  // Nothing is shown that was skipped, that an ad hid, or that lies beyond the last report.
+  claim every at: Int {
+    if is_shown(result.spans, at) { was_passed_over(events, at) }
+  }
+
+  // Whatever the events say, no more is played than the clock had room for: 4x, with 2% for drift
+  // and 8 seconds of grace in all.
+  claim 100 * distance_played(result.spans) <= 408 * (last.time - first.time) + 100 * 8000
+
   var player = Player.new(events[0]), spans = List<Span>()
-  for event in events {
+  for done, event in events {
+    invariant if done == 0 {
+      player.time == first.time and player.position == first.position
+    } else {
+      player.time == events[done - 1].time
+        and player.position == events[done - 1].position_after()
+        and player.ad == events[done - 1].ad_after()
+    }
+
+    invariant fills(spans, first.time, player.time)
+    invariant every at: Int {
+      if is_shown(spans, at) { was_passed_over(events, at) }
+    }
+
+    invariant 100 * distance_played(spans) + 400 * player.grace
+      <= 408 * (player.time - first.time) + 800_000
+
     span = player.advance(event)
     add_span(edit spans, span)
     if span.end < event.time {
@@ -46,6 +96,16 @@ fn carries_on(last: Span, next: Span) -> Bool {
 
 // Joins the span to the last one if it carries on from it, so that heartbeats leave no seams.
 fn add_span(edit spans: List<Span>, span: Span) {
+  claim every start: Int {
+    if fills(old spans, start, span.start) { fills(spans, start, span.end) }
+  }
+
+  claim every at: Int {
+    is_shown(spans, at) == (is_shown(old spans, at) or is_shown([span], at))
+  }
+
+  claim distance_played(spans) == distance_played(old spans) + span.distance_played()
+
   if span.duration() == 0 and span.activity is not :playing(_) { return }
 
   if spans.last() is some(last) and carries_on(last, span) {
