@@ -39,6 +39,10 @@ data Line is Json {
 }
 
 pub fn parse(bytes: [u8], catalog: Catalog) -> Entry {
+  claim if succeeds {
+    result.event.position <= result.length and catalog.get(result.program) == result.length
+  }
+
   line = json.decode<Line>(bytes, accepts_non_finite: false) catch e { fail bad("{e}") }
   length = catalog.get(line.program) else fail bad("{line.program} isn't in the catalog")
   event = Event {

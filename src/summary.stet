@@ -1,8 +1,9 @@
 // Adds up a timeline into the figures that an analyst wants for one viewing.
 
 import ./coverage { Range }
+import ./events { Event }
 import ./player { Span }
-import ./timeline { Timeline }
+import ./timeline { Timeline, is_shown }
 import ./units { Length }
 
 // Less than all of it, since most people don't sit through the credits.
@@ -33,7 +34,7 @@ fn shown_range(span: Span) -> Range? {
 
 // The stretches of the program that were shown, in the order that they were shown.
 pub fn shown(spans: [Span]) -> List<Range> {
-  claim every at: Int { coverage.covers(result, at) == timeline.is_shown(spans, at) }
+  claim every at: Int { coverage.covers(result, at) == is_shown(spans, at) }
 
   spans.filter_map(shown_range)
 }
@@ -63,13 +64,14 @@ fn time_spent(spans: [Span]) -> TimeSpent {
 pub fn summarize(timeline: Timeline, length: Length) -> Summary {
   // Each millisecond that was shown counts once, however often it was shown.
   claim result.covered == coverage.count_covered(shown(timeline.spans), units.max_position)
-  claim if every span in timeline.spans {
-    if span.shows_program() { span.to <= length }
+  claim if every at: Int {
+    if is_shown(timeline.spans, at) { at < length }
   } {
     0 <= result.covered <= length
   }
 
   claim result.is_finished == (result.covered * 20 >= length * 19)
+  claim result.time == time_spent(timeline.spans)
 
   stretches = shown(timeline.spans)
   covered = coverage.covered_length(stretches)
@@ -80,4 +82,11 @@ pub fn summarize(timeline: Timeline, length: Length) -> Summary {
     stalls: timeline.spans.count(span => span.ad is none and span.activity is :stalled),
     time: time_spent(timeline.spans),
   }
+}
+
+// Whatever a player reports within a program, coverage never exceeds the program's length.
+pub proof fn coverage_fits_the_program(events: [Event], length: Length) {
+  require events.size > 0 and every i in 1..events.size { events[i - 1].time <= events[i].time }
+  require every event in events { event.position <= length }
+  claim summarize(timeline.rebuild(events), length).covered <= length
 }
