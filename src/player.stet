@@ -173,7 +173,12 @@ fn Player.note_skip(edit self) { (@has_skipped, @run_time) = (true, 0) }
 fn Player.apply(edit self, event: Event) {
   @time = event.time
   @position = event.position_after()
-  if event.pace is some(pace) { @pace = pace }
+  if event.pace is some(pace) {
+    @pace = pace
+  } else if event.action is :play and @pace is :scanning {
+    @pace = :watching(normal_speed)  // On a remote control, play is how fast-forward ends.
+  }
+
   if event.ad_after()?.id != @ad?.id { (@has_skipped, @run_time) = (false, 0) }
   @ad = event.ad_after()
 

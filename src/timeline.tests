@@ -47,6 +47,19 @@ test "fast-forward shows nothing" {
     == ["0-10 scanning 0-320"]
 }
 
+test "play ends fast-forward, but keeps a speed that the viewer chose" {
+  expect story([
+    Event { ..at(0, :speed, 0), pace: :scanning },
+    at(10, :play, 320),
+    at(20, :end, 330),
+  ]) == ["0-10 scanning 0-320", "10-20 1x 320-330"]
+  expect story([
+    Event { ..at(0, :pause, 0), pace: :watching(2000) },
+    at(10, :play, 0),
+    at(20, :end, 20),
+  ]) == ["0-10 paused 0-0", "10-20 2x 0-20"]
+}
+
 test "a viewing with no ending stops at its last reported position" {
   timeline = rebuild([at(0, :play, 0), at(10, :heartbeat, 10)])
   expect timeline.stopped_at == 10_000 and not timeline.has_ended
