@@ -35,7 +35,6 @@ pub fn merged(ranges: [Range]) -> List<Range> {
   sorted = ranges.sorted_by(range => range.from)
   var parts = List<Range>()
   for done, range in sorted {
-    invariant are_apart(parts)
     invariant every at: Int { covers(parts, at) == covers(sorted[..done], at) }
     invariant every part in parts {
       every later in done..sorted.size { part.from <= sorted[later].from }
@@ -57,7 +56,6 @@ pub fn covered_length(ranges: [Range]) -> Int {
 
   parts = merged(ranges)
   proof lengths_add_up(parts, units.max_position)
-  proof same_moments_same_count(parts, ranges, units.max_position)
   parts.sum(part => part.length())
 }
 

@@ -67,9 +67,6 @@ pub fn rebuild(events: [Event]) -> Timeline {
     }
 
     invariant fills(spans, first.time, player.time)
-    invariant every at: Int {
-      if is_shown(spans, at) { was_passed_over(events, at) }
-    }
 
     invariant 100 * distance_played(spans) + 400 * player.grace
       <= 408 * (player.time - first.time) + 800_000

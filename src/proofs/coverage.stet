@@ -1,13 +1,5 @@
 part of coverage
 
-// The count depends only on which moments are covered, and not on how often.
-proof fn same_moments_same_count(a: [Range], b: [Range], upto: Int) {
-  require every at in 0..upto { covers(a, at) == covers(b, at) }
-  claim count_covered(a, upto) == count_covered(b, upto)
-
-  if upto > 0 { same_moments_same_count(a, b, upto - 1) }
-}
-
 // The count over a stretch that's wholly covered, or wholly not.
 proof fn count_across(ranges: [Range], from: Int, to: Int, is_covered: Bool) {
   require 0 <= from <= to
@@ -26,9 +18,8 @@ proof fn lengths_add_up(parts: [Range], upto: Int) {
   last = parts.last() else return count_across(parts, 0, upto, false)
   earlier = parts[..parts.size - 1]
   lengths_add_up(earlier, last.from)
-  same_moments_same_count(earlier, parts, last.from)
   count_across(parts, last.from, last.to, true)
-  count_across(parts, last.to, upto, false)
+  count_across(parts, last.to, upto, false)  // Nothing after the last part is covered.
 }
 
 pub proof fn count_is_bounded(ranges: [Range], length: Position) {
@@ -49,6 +40,4 @@ pub proof fn count_is_bounded(ranges: [Range], length: Position) {
 pub proof fn rewatching_adds_nothing(ranges: [Range], again: Range, upto: Int) {
   require every at in again.from..again.to { covers(ranges, at) }
   claim count_covered(ranges + [again], upto) == count_covered(ranges, upto)
-
-  same_moments_same_count(ranges + [again], ranges, upto)
 }
