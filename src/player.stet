@@ -156,8 +156,9 @@ pub fn Player.advance(edit self, event: Event) -> Span {
   span = @explain(event)
   var unspent = @time_available(event.time)
   if span.activity is :playing(speed) {
-    unspent -= time_to_play(span.to - span.from, speed)
-    @run_time += span.duration()
+    needed = time_to_play(span.to - span.from, speed)
+    unspent -= needed
+    @run_time += min(needed, span.duration())  // The clock and the playhead both have to agree.
     (@is_paused, @is_buffering, @has_ended) = (false, false, false)
   } else if span.has_moved() {
     @note_skip()

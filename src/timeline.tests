@@ -139,6 +139,12 @@ test "a few frames after a skip don't turn loading into a stall" {
   expect story(events) == ["0-10 1x 0-10", "10-10.1 1x 50-50.1", "10.1-13 loading 50.1-52"]
 }
 
+test "nor does a buffer_start that's sent a second late" {
+  late = Event { time: 11_000, action: :buffer_start, position: 50_040 }
+  events = [at(0, :play, 0), seek(10, 10, 50), late, at(13, :buffer_end, 50)]
+  expect story(events).last() == "11-13 loading 50.04-50"
+}
+
 test "buffering after an unreported skip is loading" {
   events = [at(0, :play, 0), at(9, :heartbeat, 9), at(10, :buffer_start, 90), at(12, :end, 90)]
   expect story(events) == ["0-9 1x 0-9", "9-10 unknown 9-90", "10-12 loading 90-90"]
