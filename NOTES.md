@@ -9,6 +9,9 @@ SPEC.md is a brief, so these were decided here. The owner may want other answers
 - **Is fast-forward watching?** Up to 4x it is. Anything faster, or backward, is a way of skipping.
 - **Is a long silence watching?** If a playing player goes quiet, and then reports a position that
   it had time to play to, it's believed. A skip whose event was lost in that silence can't be seen.
+- **What is a scene?** The events don't say, so it's a slice of a fixed length.
+- **Where does someone leave?** During the last moment that they were shown. After a skip, that can
+  differ from `stopped_at`, which is always the last reported position.
 
 ## Rules that must always hold
 1. Skipping to the end never counts as finishing a program: what was skipped is never coverage.
@@ -18,3 +21,37 @@ SPEC.md is a brief, so these were decided here. The owner may want other answers
 5. Loading after a skip is never counted as a stall, and a stall never as loading.
 6. Every moment from a viewing's first event to its last is accounted for exactly once.
 7. The curve tells the same story as the viewings: nobody is counted twice, or leaves twice.
+
+## Other rules
+Reading
+- Times and positions are kept to the millisecond. Lengths and positions go up to 1,000,000 seconds.
+- A position up to 2 seconds past the program's end is the end. Further out, or negative, is a bad line.
+- An event for a program that isn't in the catalog is a bad line. Bad lines are reported even if
+  `--program` or `--viewing` would have left them out.
+- Events with the same time keep the log's order, and exact copies of an event count once.
+
+Playing
+- A player counts as playing, at normal speed, until it says otherwise.
+- The playhead may outrun the clock by 2%, and by 2 seconds more that it then has to earn back. A
+  larger jump, or any move backward without a seek, makes the time between the two events `unknown`.
+- If a playing playhead falls more than 2 seconds behind the clock, the part that it covered is put
+  first, and the time left over is `unknown`.
+- If a paused or buffering playhead moves more than half a second, it was playing if it kept up with
+  the clock, and otherwise the time is `unknown`. A `play` or a `buffer_end` confirms the wait instead.
+- Above 4x or backward is `scanning`, which a `play` ends. A speed of 0 is ignored.
+- Events after an `end` belong to the same viewing, and playing again cancels that ending.
+
+Buffering
+- It's a stall once half a second has played since the last start, skip or ad. Before that it's
+  `loading` after a skip, reported or not, and otherwise `starting`.
+- Buffering behind a pause is `paused`. A stall that's split by a pause counts as two.
+
+Advertisements
+- Ads play at normal speed. `ads` includes pauses and buffering inside them, which aren't in `stalls`.
+- If an ad goes without an `ad_end`, the time from its last event to the next event is `unknown`.
+
+Reports
+- Someone who finished, or whose last stretch came within 2 seconds of the end, didn't leave.
+- Someone who was shown none of the program left at their last reported position, unless it's the end.
+- Viewings are listed by when they started. Percentages round down, and the curve's bars round up.
+- In CSV, a name that a spreadsheet would run as a formula gets a `'` in front.
