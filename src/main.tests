@@ -147,3 +147,24 @@ test "an empty log gives just the headings" with scenarios {
     expect run.exit_code == 0 and run.stdout.lines().size == 1
   })
 }
+
+test "coming back the next evening isn't reported as a stall" with scenarios {
+  input = """
+    \{"viewing":"ann","program":"ep","time":"2027-01-05T20:00:00Z","event":"play","position":0}
+    \{"viewing":"ann","program":"ep","time":"2027-01-05T20:05:00Z","event":"buffer_start","position":300}
+    \{"viewing":"ann","program":"ep","time":"2027-01-06T20:00:00Z","event":"play","position":300}
+    \{"viewing":"ann","program":"ep","time":"2027-01-06T20:00:00Z","event":"buffer_start","position":300}
+    \{"viewing":"ann","program":"ep","time":"2027-01-06T20:00:03Z","event":"buffer_end","position":300}
+    \{"viewing":"ann","program":"ep","time":"2027-01-06T20:05:03Z","event":"end","position":600}
+    """
+  with_tool(() => {
+    scenarios.write_file("episodes", "program,length\nep,1800\n")
+    expect run_command("viewings -c episodes --csv", input: input) == CommandResult {
+      stdout: """
+        viewing,program,started,length,covered,percent,finished,watched,ads,paused,starting,loading,stalled,stalls,scanning,unknown,stopped_at,ending
+        ann,ep,2027-01-05T20:00:00.000Z,1800,600,33.3,no,600,0,0,3,0,0,0,0,86100,600,ended
+
+        """,
+    }
+  })
+}

@@ -230,3 +230,172 @@ test "power lost during an ad stops the viewing at the break" {
   ]
   expect rebuild(events).stopped_at == 10_000
 }
+
+// Breaks: the viewer switches off or loses power, and comes back.
+const day = 24 * 3600
+
+// A player that's told to play, and buffers for 3 seconds first.
+fn coming_back(time: Int, position: Int) -> List<Event> {
+  [
+    at(time, :play, position),
+    at(time, :buffer_start, position),
+    at(time + 3, :buffer_end, position),
+  ]
+}
+
+test "a night without power isn't a stall, though the set was buffering" {
+  before: List<Event> = [at(0, :play, 0), at(300, :buffer_start, 300)]
+  expect story(before + coming_back(day, 300) + [at(day + 303, :end, 600)]) == [
+    "0-300 1x 0-300",
+    "300-86400 unknown 300-300",
+    "86400-86403 starting 300-300",
+    "86403-86703 1x 300-600",
+  ]
+}
+
+test "playing again after an end is starting, however soon" {
+  before: List<Event> = [at(0, :play, 0), at(300, :end, 300)]
+  expect story(before + coming_back(360, 300) + [at(463, :end, 400)]) == [
+    "0-300 1x 0-300",
+    "300-360 paused 300-300",
+    "360-363 starting 300-300",
+    "363-463 1x 300-400",
+  ]
+  expect story(before + coming_back(300, 300)) == ["0-300 1x 0-300", "300-303 starting 300-300"]
+}
+
+test "an end that the player plays on through is no break" {
+  events = [
+    at(0, :play, 0),
+    at(300, :end, 300),
+    at(310, :buffer_start, 310),
+    at(314, :buffer_end, 310),
+    at(324, :end, 320),
+  ]
+  expect story(events) == ["0-310 1x 0-310", "310-314 stalled 310-310", "314-324 1x 310-320"]
+}
+
+test "a player starts afresh after a break, wherever its playhead comes back" {
+  before: List<Event> = [at(0, :play, 0), at(270, :heartbeat, 270)]
+  expect story(before + coming_back(day, 290) + [at(day + 13, :end, 300)]) == [
+    "0-290 1x 0-290",
+    "290-86400 unknown 290-290",
+    "86400-86403 starting 290-290",
+    "86403-86413 1x 290-300",
+  ]
+  expect story(before + coming_back(day, 265) + [at(day + 38, :end, 300)]) == [
+    "0-270 1x 0-270",
+    "270-86400 unknown 270-265",
+    "86400-86403 starting 265-265",
+    "86403-86438 1x 265-300",
+  ]
+}
+
+test "a silent stall is a break once it's longer than 10 minutes" {
+  before: List<Event> = [at(0, :play, 0), at(60, :buffer_start, 60)]
+  expect story(before + [at(660, :buffer_end, 60), at(670, :end, 70)])
+    == ["0-60 1x 0-60", "60-660 stalled 60-60", "660-670 1x 60-70"]
+
+  late = Event { time: 660_001, action: :buffer_end, position: 60_000 }
+  expect story(before + [late, Event { time: 670_001, action: :end, position: 70_000 }])
+    == ["0-60 1x 0-60", "60-660.001 unknown 60-60", "660.001-670.001 1x 60-70"]
+}
+
+test "a long stall with heartbeats is one stall" {
+  events = [
+    at(0, :play, 0),
+    at(60, :buffer_start, 60),
+    at(420, :heartbeat, 60),
+    at(780, :buffer_end, 60),
+    at(790, :end, 70),
+  ]
+  expect story(events) == ["0-60 1x 0-60", "60-780 stalled 60-60", "780-790 1x 60-70"]
+}
+
+test "only the part of a silence that isn't playing counts toward a break" {
+  events = [
+    at(0, :play, 0),
+    at(1200, :buffer_start, 1200),
+    at(1205, :buffer_end, 1200),
+    at(1215, :end, 1210),
+  ]
+  expect story(events)
+    == ["0-1200 1x 0-1200", "1200-1205 stalled 1200-1200", "1205-1215 1x 1200-1210"]
+  expect story([at(0, :play, 0)] + coming_back(900, 300)).last() == "900-903 stalled 300-300"
+  expect story([at(0, :play, 0)] + coming_back(901, 300)).last() == "901-904 starting 300-300"
+}
+
+test "a long pause stays a pause, but is a break" {
+  before: List<Event> = [at(0, :play, 0), at(60, :pause, 60)]
+  expect story(before + coming_back(3600, 60) + [at(3613, :end, 70)])
+    == ["0-60 1x 0-60", "60-3600 paused 60-60", "3600-3603 starting 60-60", "3603-3613 1x 60-70"]
+  expect story(before + coming_back(120, 60) + [at(133, :end, 70)])
+    == ["0-60 1x 0-60", "60-120 paused 60-60", "120-123 stalled 60-60", "123-133 1x 60-70"]
+}
+
+test "a seek that ends a break is a skip, and one that begins it is forgotten" {
+  before: List<Event> = [at(0, :play, 0), at(60, :pause, 60), seek(3600, 60, 200)]
+  after: List<Event> = [
+    at(3703, :buffer_start, 300),
+    at(3708, :buffer_end, 300),
+    at(3718, :end, 310),
+  ]
+  expect story(before + coming_back(3600, 200) + after) == [
+    "0-60 1x 0-60",
+    "60-3600 paused 60-60",
+    "3600-3603 loading 200-200",
+    "3603-3703 1x 200-300",
+    "3703-3708 stalled 300-300",
+    "3708-3718 1x 300-310",
+  ]
+  expect story(before + coming_back(day, 200)).last() == "86400-86403 starting 200-200"
+}
+
+test "a break inside an ad is unknown, unless it's paused" {
+  events = [
+    at(0, :play, 0),
+    in_ad(at(60, :ad_start, 60), "soap", 0),
+    in_ad(at(70, :buffer_start, 60), "soap", 10),
+    in_ad(at(day, :buffer_end, 60), "soap", 10),
+    in_ad(at(day + 20, :ad_end, 60), "soap", 30),
+    at(day + 30, :end, 70),
+  ]
+  expect story(events) == [
+    "0-60 1x 0-60",
+    "60-70 1x soap:0-10",
+    "70-86400 unknown soap:10-10",
+    "86400-86420 1x soap:10-30",
+    "86420-86430 1x 60-70",
+  ]
+  expect story([in_ad(at(0, :pause, 60), "soap", 10), in_ad(at(day, :play, 60), "soap", 10)])
+    == ["0-86400 paused soap:10-10"]
+}
+
+test "a break isn't fast-forward" {
+  before: List<Event> = [at(0, :play, 0), Event { ..at(60, :speed, 60), pace: :scanning }]
+  expect story(before + coming_back(day, 220) + [at(day + 13, :end, 230)]) == [
+    "0-60 1x 0-60",
+    "60-86400 unknown 60-220",
+    "86400-86403 starting 220-220",
+    "86403-86413 1x 220-230",
+  ]
+}
+
+test "speed, pausing and buffering carry over a break" {
+  events = [
+    Event { ..at(0, :play, 0), pace: :watching(2000) },
+    at(10, :buffer_start, 20),
+    at(day, :heartbeat, 20),
+    at(day + 3, :buffer_end, 20),
+    at(day + 13, :pause, 40),
+    at(2 * day, :heartbeat, 40),
+    at(2 * day + 5, :heartbeat, 40),
+  ]
+  expect story(events) == [
+    "0-10 2x 0-20",
+    "10-86400 unknown 20-20",
+    "86400-86403 starting 20-20",
+    "86403-86413 2x 20-40",
+    "86413-172805 paused 40-40",
+  ]
+}
