@@ -53,6 +53,7 @@ pub type Player {
   pub readonly position: Position,
   pub readonly ad: AdPlayhead? = none,
   pub readonly has_ended: Bool = false,
+  pub readonly has_just_ended: Bool = false,  // whether the very last event was an `end`
   pace: Pace = :watching(normal_speed),
   is_paused: Bool = false,
   is_buffering: Bool = false,
@@ -131,6 +132,7 @@ pub fn Player.advance(edit self, event: Event) -> Span {
 
   claim result.start == old @time and result.end <= event.time and @time == event.time
   claim @position == event.position_after() and @ad == event.ad_after()
+  claim @has_just_ended == (event.action is :end)
   claim if result.shows_program() {
     old @ad is none and result.from == old @position and result.to == event.position
   }
@@ -153,6 +155,28 @@ pub fn Player.advance(edit self, event: Event) -> Span {
   claim if result.activity is :stalled { old @run_time >= 500 }
   claim if result.activity is :loading | :starting { old @run_time < 500 }
 
+  // A break is never a wait for the stream, and afterward it takes that half second again. Only a
+  // skip since the break can make the buffering before then loading.
+  spec is_break = if result.activity is :playing(_) {
+    event.time - result.end > 600_000
+  } else {
+    event.time - old @time > 600_000 or old @has_just_ended
+  }
+
+  claim if is_break { result.activity is :playing(_) | :paused | :unknown }
+  claim if is_break { @run_time == 0 and @has_skipped == (event.action is :seek(_)) }
+  claim if result.activity is :loading { old @has_skipped }
+
+  // A playhead that stands still in a pause is always paused. In the middle of playback, and
+  // outside a break, one that stands still to buffer is always stalled.
+  claim if old @ad is none and event.position == old @position {
+    if old @is_paused {
+      result.activity is :paused
+    } else if old @is_buffering and old @run_time >= 500 and not is_break {
+      result.activity is :stalled
+    }
+  }
+
   span = @explain(event)
   var unspent = @time_available(event.time)
   if span.activity is :playing(speed) {
@@ -174,6 +198,7 @@ fn Player.note_skip(edit self) { (@has_skipped, @run_time) = (true, 0) }
 fn Player.apply(edit self, event: Event) {
   @time = event.time
   @position = event.position_after()
+  @has_just_ended = event.action is :end
   if event.pace is some(pace) {
     @pace = pace
   } else if event.action is :play and @pace is :scanning {

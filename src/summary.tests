@@ -33,6 +33,8 @@ test "rewatching adds viewing time but no coverage" {
 type Seconds = Int where 1 <= it <= 30
 type Target = Int where 0 <= it <= 100
 type Multiple = Int where 1 <= it <= 4
+type Outage = Int where 600 < it <= 200_000
+type Doing = playback | buffering | fast_forwarding | an_ad
 
 type Step =
   | watch(Seconds)
@@ -42,6 +44,8 @@ type Step =
   | change_speed(Multiple)
   | fast_forward(Seconds)
   | advertise(Seconds)
+  | switch_off(Seconds, resume_at: Target)
+  | lose_power(during: Doing, Outage, resume_at: Target)
 
 type LastSeen = nothing | a_skip | picture
 
@@ -75,6 +79,11 @@ fn Television.play_a_second(edit self) {
   @clock += 1
   @time.viewing += 1000
   @last_seen = :picture
+}
+
+fn Television.come_back(edit self, seconds: Int, position: Int) {
+  (@clock, @position, @last_seen) = (@clock + seconds, position, :nothing)
+  @send(:play)
 }
 
 fn Television.perform(edit self, step: Step) {
@@ -111,6 +120,26 @@ fn Television.perform(edit self, step: Step) {
       (@clock, @last_seen) = (@clock + seconds, :nothing)
       @time.ads += seconds * 1000
       @sent.push(in_ad(at(@clock, :ad_end, @position), "soap", seconds))
+    }
+    :switch_off(seconds, resume_at) => {
+      @send(:end)
+      @time.paused += seconds * 1000
+      @come_back(seconds, resume_at)
+    }
+    :lose_power(during, seconds, resume_at) => {
+      @sent.push(match during {
+        :playback => at(@clock, :heartbeat, @position)
+        :buffering => at(@clock, :buffer_start, @position)
+        :fast_forwarding => Event { ..at(@clock, :speed, @position), pace: :scanning }
+        :an_ad => in_ad(at(@clock, :buffer_start, @position), "soap", 0)
+      })
+
+      @time.unknown += seconds * 1000
+
+      // It never saved a position beyond the last that it reported.
+      @come_back(seconds, min(resume_at, @position))
+      @send(:buffer_end)
+      @send_speed()
     }
   }
 }

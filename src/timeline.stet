@@ -27,6 +27,23 @@ spec fn was_passed_over(events: [Event], at: Int) -> Bool {
   }
 }
 
+// Whether any of the spans has the viewer buffering or scanning at the clock time `at`.
+spec fn is_kept_waiting(spans: [Span], at: Int) -> Bool {
+  any span in spans {
+    span.activity is :stalled | :loading | :starting | :scanning and span.start <= at < span.end
+  }
+}
+
+// Whether the clock time `at` is between two events in a row that are at most 10 minutes apart, of
+// which the first isn't an ending.
+spec fn was_in_touch(events: [Event], at: Int) -> Bool {
+  any i in 1..events.size {
+    events[i - 1].time <= at < events[i].time
+      and events[i].time - events[i - 1].time <= 600_000
+      and events[i - 1].action is not :end
+  }
+}
+
 // Whether the spans run from `start` to `end` with no gap and no overlap.
 spec fn fills(spans: [Span], start: Int, end: Int) -> Bool {
   if spans.size == 0 { return start == end }
@@ -52,6 +69,11 @@ pub fn rebuild(events: [Event]) -> Timeline {
     if is_shown(result.spans, at) { was_passed_over(events, at) }
   }
 
+  // The stream is never blamed for time when the set may have been off.
+  claim every at: Int {
+    if is_kept_waiting(result.spans, at) { was_in_touch(events, at) }
+  }
+
   // Whatever the events say, no more is played than the clock had room for: 4x, with 2% for drift
   // and 8 seconds of grace in all.
   claim 100 * distance_played(result.spans) <= 408 * (last.time - first.time) + 100 * 8000
@@ -64,6 +86,7 @@ pub fn rebuild(events: [Event]) -> Timeline {
       player.time == events[done - 1].time
         and player.position == events[done - 1].position_after()
         and player.ad == events[done - 1].ad_after()
+        and player.has_just_ended == (events[done - 1].action is :end)
     }
 
     invariant fills(spans, first.time, player.time)
