@@ -21,6 +21,8 @@ SPEC.md is a brief, so these were decided here. The owner may want other answers
 5. Loading after a skip is never counted as a stall, and a stall never as loading.
 6. Every moment from a viewing's first event to its last is accounted for exactly once.
 7. The curve tells the same story as the viewings: nobody is counted twice, or leaves twice.
+8. Time in a break is never counted as a stall, and nor is the buffering before the picture comes back.
+9. A break changes nothing in coverage, viewing time, finishing, the stopping position or the curve.
 
 ## Other rules
 Reading
@@ -42,12 +44,13 @@ Playing
 - Events after an `end` belong to the same viewing, and playing again cancels that ending.
 
 Buffering
-- It's a stall once half a second has played since the last start, skip or ad. Before that it's
-  `loading` after a skip, reported or not, and otherwise `starting`.
+- It's a stall once half a second has played since the last start, break, skip or ad. Before that
+  it's `loading` if the last of those was a skip, reported or not, and otherwise `starting`.
 - Buffering behind a pause is `paused`. A stall that's split by a pause counts as two.
 
 Advertisements
 - Ads play at normal speed. `ads` includes pauses and buffering inside them, which aren't in `stalls`.
+  Of a break inside an ad, it only includes what's playing or `paused`.
 - If an ad goes without an `ad_end`, the time from its last event to the next event is `unknown`.
 
 Reports

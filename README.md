@@ -58,6 +58,23 @@ more than once. `left` counts those who left during it, and of those, `in_ad` ha
     harbor-1  5:00.0   6:00.0         4   50.0       12.5     0      0       0  ███░░░░░░░░░
     harbor-1  6:00.0   7:00.0         4   50.0       50.0     0      0       0  ████████████
 
+## Breaks
+People switch off or lose power, and come back. The events can't show when a set was off, so the time
+between two events in a row is a **break** if either of these is true:
+- More than 10 minutes of it is spent playing neither the program nor an ad. Exactly 10 isn't a break.
+- The first of the two is an `end`, and nothing plays between them, however close they are.
+
+Time in a break that's playing or `paused` stays so. The rest is `unknown`, inside an ad too, so a
+break is never a stall, loading, starting or scanning.
+
+After a break the player starts afresh, wherever its playhead comes back. Until half a second has
+played, buffering is `starting`, or `loading` if there has been a skip since the break. A seek counts
+even when it's the event that ends the break. The player's speed, and whether it's paused or
+buffering, carry over.
+
+A long stall with heartbeats at most 10 minutes apart is still one stall. The rule's limit is that a
+real stall that's silent for longer comes out as `unknown`.
+
 NOTES.md has the finer rules, and the questions that the brief left open.
 
 ## What's proved, and what's tested
@@ -70,10 +87,13 @@ These are proved for any one viewing's events, once they've been read and put in
 - A viewing stops at its last reported position.
 - The timeline runs from the first event to the last with no gap or overlap, and a viewing's times add
   up to it. Viewing time is all the time that it has the program playing, and none of an ad's.
+- The timeline never has a stall, loading, starting or scanning between two events in a row that are
+  more than 10 minutes apart, or of which the first is an `end`.
 - The wait between two events is never judged a stall until half a second has played since the last
-  reported skip. Carrying that judgment into the totals is only tested.
+  reported skip or break, nor loading after a break until there has been a seek or a jump. Carrying
+  those judgments into the totals is only tested.
 
 The rest is only tested: that everything really shown is found, and the rest of telling the kinds of
-waiting apart (against a simulated set that knows what it showed); the curve (against counting each
-second); reading, grouping and ordering events; and printing. Ranges and overflow are checked as the
-program runs, where they aren't proved.
+waiting apart (against a simulated set that knows what it showed, and that switches off, loses power
+and comes back); the curve (against counting each second); reading, grouping and ordering events; and
+printing. Ranges and overflow are checked as the program runs, where they aren't proved.

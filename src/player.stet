@@ -17,12 +17,16 @@ const drift_divisor = 50
 // often show a few frames before they find that they have to load.
 const settling_time = 500
 
+// The events can't show when a set was off. It may have been if it's silent, with nothing playing,
+// for longer than these 10 minutes.
+const max_idle_time = 600_000
+
 pub type Grace = Int where 0 <= it <= max_grace
 
 pub type Activity =
   | playing(Speed)
   | paused
-  | starting  // buffering before the first picture, or on the way into or out of an ad
+  | starting  // buffering at the start, after a break, or on the way into or out of an ad
   | loading   // buffering after a skip
   | stalled   // buffering in the middle of playback
   | scanning
@@ -126,6 +130,14 @@ fn Player.explain(self, event: Event) -> Span {
   Span { ..gap, end: @time + needed, activity: :playing(speed) }
 }
 
+// Whether the viewer may have been away between the last event and `now`, given the span that
+// followed that event.
+fn Player.is_break(self, span: Span, now: Instant) -> Bool {
+  if span.activity is :playing(_) { return now - span.end > max_idle_time }
+
+  @has_just_ended or span.duration() > max_idle_time
+}
+
 // Moves on to the next event, and returns what followed the one before.
 pub fn Player.advance(edit self, event: Event) -> Span {
   require @time <= event.time
@@ -164,8 +176,14 @@ pub fn Player.advance(edit self, event: Event) -> Span {
   }
 
   claim if is_break { result.activity is :playing(_) | :paused | :unknown }
-  claim if is_break { @run_time == 0 and @has_skipped == (event.action is :seek(_)) }
+  claim if is_break {
+    @run_time == 0 and @has_skipped == (event.action is :seek(_))
+  }
+
   claim if result.activity is :loading { old @has_skipped }
+  claim if @has_skipped {
+    old @has_skipped or event.action is :seek(_) or result.has_moved()
+  }
 
   // A playhead that stands still in a pause is always paused. In the middle of playback, and
   // outside a break, one that stands still to buffer is always stalled.
@@ -177,7 +195,7 @@ pub fn Player.advance(edit self, event: Event) -> Span {
     }
   }
 
-  span = @explain(event)
+  var span = @explain(event)
   var unspent = @time_available(event.time)
   if span.activity is :playing(speed) {
     needed = time_to_play(span.to - span.from, speed)
@@ -188,12 +206,20 @@ pub fn Player.advance(edit self, event: Event) -> Span {
     @note_skip()
   }
 
+  // This forgets a jump during the break, but not a seek that ends it, which is applied below.
+  if @is_break(span, event.time) {
+    @start_afresh()
+    if span.activity is not :playing(_) | :paused { span.activity = :unknown }
+  }
+
   @grace = min(unspent, max_grace)
   @apply(event)
   span
 }
 
 fn Player.note_skip(edit self) { (@has_skipped, @run_time) = (true, 0) }
+
+fn Player.start_afresh(edit self) { (@has_skipped, @run_time) = (false, 0) }
 
 fn Player.apply(edit self, event: Event) {
   @time = event.time
@@ -205,7 +231,7 @@ fn Player.apply(edit self, event: Event) {
     @pace = :watching(normal_speed)  // On a remote control, play is how fast-forward ends.
   }
 
-  if event.ad_after()?.id != @ad?.id { (@has_skipped, @run_time) = (false, 0) }
+  if event.ad_after()?.id != @ad?.id { @start_afresh() }
   @ad = event.ad_after()
 
   match event.action {

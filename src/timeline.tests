@@ -222,7 +222,7 @@ test "an ad is followed without its ad_start and ad_end" {
   ]
 }
 
-test "power lost during an ad stops the viewing at the break" {
+test "power lost during an ad stops the viewing where the ad began" {
   events = [
     at(0, :play, 0),
     in_ad(at(10, :ad_start, 10), "soap", 0),
