@@ -1,17 +1,7 @@
 # Notes
 
 ## Open questions
-SPEC.md is a brief, so these were decided here. The owner may want other answers.
-- **What do the players send?** SPEC.md gives no format. The program reads JSON Lines of its own
-  design, and takes each program's length from a CSV catalog.
-- **How much is "finishing"?** 95% coverage, wherever the playhead ends up. Someone who watches 95%
-  and skips the credits has finished, but would have without the skip too.
-- **Is fast-forward watching?** Up to 4x it is. Anything faster, or backward, is a way of skipping.
-- **Is a long silence watching?** If a playing player goes quiet, and then reports a position that
-  it had time to play to, it's believed. A skip whose event was lost in that silence can't be seen.
-- **What is a scene?** The events don't say, so it's a slice of a fixed length.
-- **Where does someone leave?** During the last moment that they were shown. After a skip, that can
-  differ from `stopped_at`, which is always the last reported position.
+None.
 
 ## Rules that must always hold
 1. Skipping to the end never counts as finishing a program: what was skipped is never coverage.
@@ -26,6 +16,7 @@ SPEC.md is a brief, so these were decided here. The owner may want other answers
 
 ## Other rules
 Reading
+- Events are JSON Lines, as README.md describes, and each program's length comes from a CSV catalog.
 - Times and positions are kept to the millisecond. Lengths and positions go up to 1,000,000 seconds.
 - A position up to 2 seconds past the program's end is the end. Further out, or negative, is a bad line.
 - An event for a program that isn't in the catalog is a bad line. Bad lines are reported even if
@@ -40,7 +31,10 @@ Playing
   first, and the time left over is `unknown`.
 - If a paused or buffering playhead moves more than half a second, it was playing if it kept up with
   the clock, and otherwise the time is `unknown`. A `play` or a `buffer_end` confirms the wait instead.
-- Above 4x or backward is `scanning`, which a `play` ends. A speed of 0 is ignored.
+- If a playing player goes quiet, and then reports a position that it had time to play to, it's
+  believed, however long the silence.
+- Up to 4x is watching. Faster or backward is `scanning`, a way of skipping, which a `play` ends. A
+  speed of 0 is ignored.
 - Events after an `end` belong to the same viewing, and playing again cancels that ending.
 
 Buffering
@@ -54,6 +48,10 @@ Advertisements
 - If an ad goes without an `ad_end`, the time from its last event to the next event is `unknown`.
 
 Reports
+- Finishing is 95% coverage, wherever the playhead ends up.
+- A scene is a slice of a fixed length.
+- Someone leaves during the last moment that they were shown. After a skip, that can differ from
+  `stopped_at`, which is always the last reported position.
 - Someone who finished, or whose last stretch came within 2 seconds of the end, didn't leave.
 - Someone who was shown none of the program left at their last reported position, unless it's the end.
 - Viewings are listed by when they started. Percentages round down, and the curve's bars round up.

@@ -75,7 +75,11 @@ buffering, carry over.
 A long stall with heartbeats at most 10 minutes apart is still one stall. The rule's limit is that a
 real stall that's silent for longer comes out as `unknown`.
 
-NOTES.md has the finer rules, and the questions that the brief left open.
+## Lost events
+If a playing player goes quiet, and then reports a position that it had time to play to, it's
+believed. So a skip whose event was lost in a long silence can pass for watching.
+
+NOTES.md has the finer rules.
 
 ## What's proved, and what's tested
 These are proved for any one viewing's events, once they've been read and put in order:
