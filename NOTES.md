@@ -41,6 +41,8 @@ Buffering
 - It's a stall once half a second has played since the last start, break, skip or ad. Before that
   it's `loading` if the last of those was a skip, reported or not, and otherwise `starting`.
 - Buffering behind a pause is `paused`. A stall that's split by a pause counts as two.
+- Stalled time with no other time in between is one stall, even if the playhead jitters, or the player
+  pauses or stops buffering and goes back at the same instant.
 
 Advertisements
 - Ads play at normal speed. `ads` includes pauses and buffering inside them, which aren't in `stalls`.

@@ -57,6 +57,8 @@ type Television {
   last_seen: LastSeen = :nothing,
   seconds_shown: Set<Int> = Set(),
   time: TimeSpent = TimeSpent {},
+  stalls: Int = 0,
+  is_frozen: Bool = false,  // whether it has stalled, and neither played nor paused since
 }
 
 fn Television.send(edit self, action: Action) { @sent.push(at(@clock, action, @position)) }
@@ -78,7 +80,7 @@ fn Television.play_a_second(edit self) {
   @position += @speed
   @clock += 1
   @time.viewing += 1000
-  @last_seen = :picture
+  (@last_seen, @is_frozen) = (:picture, false)
 }
 
 fn Television.come_back(edit self, seconds: Int, position: Int) {
@@ -92,13 +94,18 @@ fn Television.perform(edit self, step: Step) {
     :rest(seconds) => {
       @wait(:pause, seconds, :play)
       @time.paused += seconds * 1000
+      @is_frozen = false
     }
     :buffer(seconds) => {
       @wait(:buffer_start, seconds, :buffer_end)
       match @last_seen {
         :nothing => @time.starting += seconds * 1000
         :a_skip => @time.loading += seconds * 1000
-        :picture => @time.stalled += seconds * 1000
+        :picture => {
+          @time.stalled += seconds * 1000
+          if not @is_frozen { @stalls += 1 }
+          @is_frozen = true
+        }
       }
     }
     :skip(target) => {
@@ -155,7 +162,7 @@ test "the summary is what a set really showed, whenever it loses power" (steps: 
     summary = summarize(rebuilt, 100_000)
     expect summary.covered == set.seconds_shown.size * 1000
     expect summary.is_finished == (set.seconds_shown.size >= 95)
-    expect summary.time == set.time
+    expect summary.time == set.time and summary.stalls == set.stalls
     expect rebuilt.stopped_at == set.position * 1000 and not rebuilt.has_ended
   }
 }
@@ -174,4 +181,10 @@ test "stalls are counted in the program only, and loading isn't one" {
     in_ad(at(30, :end, 58), "soap", 5),
   ]
   expect summary_of(events).stalls == 1
+}
+
+test "a pause splits a stall in two, unless it lasts no time" {
+  before: List<Event> = [at(0, :play, 0), at(5, :buffer_start, 5), at(7, :pause, 5)]
+  expect summary_of(before + [at(8, :play, 5), at(9, :buffer_end, 5)]).stalls == 2
+  expect summary_of(before + [at(7, :play, 5), at(9, :buffer_end, 5)]).stalls == 1
 }

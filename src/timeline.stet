@@ -110,8 +110,12 @@ pub fn rebuild(events: [Event]) -> Timeline {
   }
 }
 
+// Stalls are counted by their spans, so jitter in the playhead mustn't cut one in two. A real skip
+// ends a stall anyway.
 fn carries_on(last: Span, next: Span) -> Bool {
-  last.activity == next.activity and last.ad == next.ad and last.to == next.from
+  last.activity == next.activity
+    and last.ad == next.ad
+    and (last.to == next.from or next.activity is :stalled)
 }
 
 // Joins the span to the last one if it carries on from it, so that heartbeats leave no seams.

@@ -312,6 +312,17 @@ test "a long stall with heartbeats is one stall" {
   expect story(events) == ["0-60 1x 0-60", "60-780 stalled 60-60", "780-790 1x 60-70"]
 }
 
+test "a stall stays whole when two events at one instant differ a little in position" {
+  events = [
+    at(0, :play, 0),
+    at(10, :buffer_start, 10),
+    at(20, :heartbeat, 10),
+    Event { time: 20_000, action: :buffer_start, position: 10_040 },
+    Event { time: 30_000, action: :buffer_end, position: 10_040 },
+  ]
+  expect story(events) == ["0-10 1x 0-10", "10-30 stalled 10-10.04"]
+}
+
 test "only the part of a silence that isn't playing counts toward a break" {
   events = [
     at(0, :play, 0),
