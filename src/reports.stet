@@ -63,18 +63,36 @@ pub const viewing_details: List<Text> = [
   "started", "length", "covered", "paused", "starting", "scanning",
 ]
 
+const viewing_headings: List<Text> = [
+  "viewing", "program", "started", "length", "covered", "percent", "finished", "watched", "ads",
+  "paused", "starting", "loading", "stalled", "stalls", "scanning", "unknown", "stopped_at",
+  "ending",
+]
+
 pub fn viewings_sheet(viewings: [Viewing]) -> Sheet {
-  Sheet {
-    headings: [
-      "viewing", "program", "started", "length", "covered", "percent", "finished", "watched", "ads",
-      "paused", "starting", "loading", "stalled", "stalls", "scanning", "unknown", "stopped_at",
-      "ending",
-    ],
-    rows: viewings.map(viewing_row),
-  }
+  Sheet { headings: viewing_headings, rows: viewings.map(viewing_row) }
 }
 
+// The cell of a viewing's row that's printed under a heading.
+spec fn under(row: [Cell], heading: Str) -> Cell? { row.get(try viewing_headings.find(heading)) }
+
 fn viewing_row(viewing: Viewing) -> List<Cell> {
+  spec figures = summary.summarize(viewing.timeline, viewing.length)
+  claim result.size == viewing_headings.size
+  claim under(result, "covered") == :millis(figures.covered)
+  claim under(result, "finished") == :words(if figures.is_finished { "yes" } else { "no" })
+  claim under(result, "watched") == :millis(figures.time.viewing)
+  claim under(result, "ads") == :millis(figures.time.ads)
+  claim under(result, "paused") == :millis(figures.time.paused)
+  claim under(result, "starting") == :millis(figures.time.starting)
+  claim under(result, "loading") == :millis(figures.time.loading)
+  claim under(result, "stalled") == :millis(figures.time.stalled)
+  claim under(result, "stalls") is some(:number(digits))
+    and digits == signed_decimal(figures.stalls)
+  claim under(result, "scanning") == :millis(figures.time.scanning)
+  claim under(result, "unknown") == :millis(figures.time.unknown)
+  claim under(result, "stopped_at") == :millis(viewing.timeline.stopped_at)
+
   totals = summary.summarize(viewing.timeline, viewing.length)
   [
     :words(viewing.id),

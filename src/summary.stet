@@ -3,7 +3,7 @@
 import ./coverage { Range }
 import ./events { Event }
 import ./player { Span }
-import ./timeline { Timeline, is_shown }
+import ./timeline { Timeline, count_stalls, is_shown, time_in }
 import ./units { Length }
 
 // Less than all of it, since most people don't sit through the credits.
@@ -42,6 +42,15 @@ pub fn shown(spans: [Span]) -> List<Range> {
 fn time_spent(spans: [Span]) -> TimeSpent {
   claim result.total() == spans.sum(span => span.duration())
   claim result.viewing == spans.sum(span => if span.shows_program() { span.duration() } else { 0 })
+  claim result.paused == time_in(spans, :paused)
+  claim result.starting == time_in(spans, :starting)
+  claim result.loading == time_in(spans, :loading)
+  claim result.stalled == time_in(spans, :stalled)
+  claim result.scanning == time_in(spans, :scanning)
+
+  // With the total, this leaves `ads` all of an ad's time that's explained.
+  claim result.unknown
+    == spans.sum(span => if span.activity is :unknown { span.duration() } else { 0 })
 
   var time = TimeSpent {}
   for span in spans {
@@ -72,6 +81,7 @@ pub fn summarize(timeline: Timeline, length: Length) -> Summary {
 
   claim result.is_finished == (result.covered * 20 >= length * 19)
   claim result.time == time_spent(timeline.spans)
+  claim result.stalls == count_stalls(timeline.spans)
 
   stretches = shown(timeline.spans)
   covered = coverage.covered_length(stretches)

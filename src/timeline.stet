@@ -1,7 +1,7 @@
 // Turns one viewing's events into spans that fill its clock time.
 
 import ./events { Event }
-import ./player { Player, Span }
+import ./player { Activity, Player, Span }
 import ./units { Position }
 
 pub data Timeline {
@@ -16,6 +16,15 @@ pub spec fn is_shown(spans: [Span], at: Int) -> Bool {
   any span in spans {
     span.ad is none and span.activity is :playing(_) and span.from <= at < span.to
   }
+}
+
+// The clock time that the spans give to an activity, outside ads.
+pub spec fn time_in(spans: [Span], activity: Activity) -> Int {
+  spans.sum(span => if span.ad is none and span.activity == activity { span.duration() } else { 0 })
+}
+
+pub spec fn count_stalls(spans: [Span]) -> Int {
+  spans.count(span => span.ad is none and span.activity is :stalled)
 }
 
 // Whether the playhead went over the program's millisecond `at` between one event and the next,
