@@ -13,12 +13,25 @@ pub spec fn covers(ranges: [Range], at: Int) -> Bool {
   any range in ranges { range.from <= at < range.to }
 }
 
+pub spec fn count_covering(ranges: [Range], at: Int) -> Int {
+  ranges.count(range => range.from <= at < range.to)
+}
+
 // How many of the first `upto` milliseconds any of the ranges covers.
 pub spec fn count_covered(ranges: [Range], upto: Int) -> Int {
   claim 0 <= result <= max(upto, 0)
 
   if upto <= 0 { return 0 }
   count_covered(ranges, upto - 1) + if covers(ranges, upto - 1) { 1 } else { 0 }
+}
+
+// How much of `from..to` is inside the range.
+pub spec fn Range.overlap(self, from: Int, to: Int) -> Int {
+  max(min(@to, to) - max(@from, from), 0)
+}
+
+pub spec fn overlap(parts: [Range], from: Int, to: Int) -> Int {
+  parts.sum(part => part.overlap(from, to))
 }
 
 pub spec fn are_apart(parts: [Range]) -> Bool {
@@ -61,8 +74,18 @@ pub fn covered_length(ranges: [Range]) -> Int {
 
 // Returns the parts that two or more of the ranges cover, in order and with gaps between them.
 pub fn repeated(ranges: [Range]) -> List<Range> {
+  claim are_apart(result)
+  claim every at: Int { covers(result, at) == (count_covering(ranges, at) >= 2) }
+
+  sorted = ranges.sorted_by(range => range.from)
   var overlaps = List<Range>(), furthest: Position = 0
-  for range in ranges.sorted_by(range => range.from) {
+  for done, range in sorted {
+    invariant every earlier in sorted[..done] { earlier.to <= furthest }
+    invariant furthest == 0 or any earlier in sorted[..done] { earlier.to == furthest }
+    invariant every at: Int {
+      covers(overlaps, at) == (count_covering(sorted[..done], at) >= 2)
+    }
+
     if range.from < furthest {
       overlaps.push(Range { from: range.from, to: min(range.to, furthest) })
     }

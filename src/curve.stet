@@ -1,9 +1,12 @@
 // Adds a program's viewings up, scene by scene. The events don't say where scenes begin, so a scene
 // is just a slice of a fixed length.
 
-import ./coverage { Range }
+part proofs/curve
+
+import ./coverage { Range, overlap }
+import ./player { Span }
 import ./summary
-import ./timeline { Timeline }
+import ./timeline { Timeline, count_shown, coverage_of, times_shown }
 import ./units { Length, Position }
 import ./viewings { Viewing }
 
@@ -27,6 +30,34 @@ pub type Curve {
   pub readonly viewings: Int = 0,
   pub readonly scenes: List<Scene>,
 }
+  // The scenes fill the program, with no gap or overlap.
+  claim (@scenes.size - 1) * @scene_length < @length <= @scenes.size * @scene_length
+  claim every index, scene in @scenes {
+    scene.range.from == index * @scene_length
+      and scene.range.to == min((index + 1) * @scene_length, @length)
+  }
+
+type Tally = seen | replayed
+
+// How much of the scene a viewing was shown at least this many times.
+spec fn Scene.shown_to(self, timeline: Timeline, times: Int) -> Int {
+  count_shown(timeline.spans, @range.from, @range.to, times)
+}
+
+spec fn total_shown(viewings: [Viewing], range: Range, times: Int) -> Int {
+  viewings.sum(viewing => count_shown(viewing.timeline.spans, range.from, range.to, times))
+}
+
+// Whether the curve counts each of these viewings once, and nothing else.
+spec fn Curve.adds_up(self, viewings: [Viewing]) -> Bool {
+  @viewings == viewings.size
+    and @scenes.sum(scene => scene.seen)
+      == viewings.sum(viewing => coverage_of(viewing.timeline.spans))
+    and every scene in @scenes {
+      scene.seen == total_shown(viewings, scene.range, 1)
+        and scene.replayed == total_shown(viewings, scene.range, 2)
+    }
+}
 
 fn Curve.new(length: Length, scene_length: Length) -> Curve {
   scenes = List.filled_by(length.ceil_div(scene_length), index => {
@@ -37,13 +68,38 @@ fn Curve.new(length: Length, scene_length: Length) -> Curve {
   Curve { length, scene_length, scenes }
 }
 
-// Calls `add` for each scene that the parts touch, with how much of it they cover.
-fn Curve.spread(edit self, parts: [Range], add: fn(edit Scene, Int)) {
-  for part in parts {
+// Adds to each scene's tally how much of that scene the parts cover.
+fn Curve.spread(edit self, parts: [Range], tally: Tally) {
+  require every part in parts { part.to <= @length }
+
+  claim self == Curve { ..old self, scenes: @scenes } and @scenes.size == (old @scenes).size
+  claim every index, scene in old @scenes {
+    @scenes[index].has_grown(scene, tally, overlap(parts, scene.range.from, scene.range.to))
+  }
+
+  for done, part in parts {
+    invariant @scenes.size == (old @scenes).size
+    invariant every at, scene in old @scenes {
+      @scenes[at].has_grown(scene, tally, overlap(parts[..done], scene.range.from, scene.range.to))
+    }
+
+    spec before = @scenes
     for index in part.from / @scene_length..part.to.ceil_div(@scene_length) {
+      invariant @scenes.size == before.size
+      invariant every at, scene in before {
+        @scenes[at].has_grown(
+          scene,
+          tally,
+          if at < index { part.overlap(scene.range.from, scene.range.to) } else { 0 },
+        )
+      }
+
       edit scene = @scenes[index]
-      overlap = min(part.to, scene.range.to) - max(part.from, scene.range.from)
-      add(edit scene, overlap)
+      covered = min(part.to, scene.range.to) - max(part.from, scene.range.from)
+      match tally {
+        :seen => scene.seen += covered
+        :replayed => scene.replayed += covered
+      }
     }
   }
 }
@@ -62,10 +118,28 @@ fn left_during(timeline: Timeline, length: Length) -> Position? {
 }
 
 fn Curve.add(edit self, timeline: Timeline) {
+  claim @viewings == old @viewings + 1
+  claim @length == old @length and @scene_length == old @scene_length
+  claim @scenes.size == (old @scenes).size
+  claim every index, scene in old @scenes {
+    @scenes[index].seen == scene.seen + scene.shown_to(timeline, 1)
+      and @scenes[index].replayed == scene.replayed + scene.shown_to(timeline, 2)
+  }
+
+  claim @scenes.sum(scene => scene.seen)
+    == (old @scenes).sum(scene => scene.seen) + coverage_of(timeline.spans)
+
+  spec before = @scenes
   shown = summary.shown(timeline.spans)
+  (seen, replayed) = (coverage.merged(shown), coverage.repeated(shown))
+  proof overlaps_count_moments(@scenes, seen, timeline, 1)
+  proof overlaps_count_moments(@scenes, replayed, timeline, 2)
+
   @viewings += 1
-  @spread(coverage.merged(shown), (scene, overlap) => scene.seen += overlap)
-  @spread(coverage.repeated(shown), (scene, overlap) => scene.replayed += overlap)
+  @spread(seen, :seen)
+  @spread(replayed, :replayed)
+  proof seen_adds_up(before, @scenes, timeline, @scenes.size)
+  proof nothing_beyond(timeline.spans, @length, units.max_position)
 
   position = left_during(timeline, @length) else return
   edit scene = @scenes[position / @scene_length]
@@ -74,13 +148,35 @@ fn Curve.add(edit self, timeline: Timeline) {
   if not timeline.has_ended { scene.left_silently += 1 }
 }
 
+spec fn of_program(viewings: [Viewing], program: Str) -> [Viewing] {
+  viewings.filter(viewing => viewing.program == program)
+}
+
 // Returns a curve for each program that has a viewing, by the program's name.
 pub fn by_program(viewings: [Viewing], scene_length: Length) -> Map<Text, Curve> {
+  claim every viewing in viewings { result.has(viewing.program) }
+  claim every program, curve in result {
+    curve.scene_length == scene_length and any viewing in viewings {
+      viewing.program == program and viewing.length == curve.length
+    }
+  }
+
+  claim every program, curve in result { curve.adds_up(of_program(viewings, program)) }
+
   var curves = Map<Text, Curve>()
-  for viewing in viewings {
+  for done, viewing in viewings {
+    invariant every other in viewings[..done] { curves.has(other.program) }
+    invariant every program, curve in curves {
+      curve.adds_up(of_program(viewings[..done], program))
+    }
+
     edit curve =
       curves.get_or_insert_by(viewing.program, () => Curve.new(viewing.length, scene_length))
+    spec earlier = of_program(viewings[..done], viewing.program)
+    prove curve.adds_up(earlier)
     curve.add(viewing.timeline)
+    prove curve.adds_up(earlier + [viewing])
+    prove identical(of_program(viewings[..done + 1], viewing.program), earlier + [viewing])
   }
 
   curves

@@ -3,8 +3,8 @@
 import ./coverage { Range }
 import ./events { Event }
 import ./player { Span }
-import ./timeline { Timeline, count_stalls, is_shown, time_in }
-import ./units { Length }
+import ./timeline { Timeline, count_shown, count_stalls, coverage_of, is_shown, time_in }
+import ./units { Length, Position }
 
 // Less than all of it, since most people don't sit through the credits.
 const finishing_percent = 95
@@ -35,6 +35,9 @@ fn shown_range(span: Span) -> Range? {
 // The stretches of the program that were shown, in the order that they were shown.
 pub fn shown(spans: [Span]) -> List<Range> {
   claim every at: Int { coverage.covers(result, at) == is_shown(spans, at) }
+  claim every at: Int {
+    coverage.count_covering(result, at) == timeline.times_shown(spans, at)
+  }
 
   spans.filter_map(shown_range)
 }
@@ -73,6 +76,7 @@ fn time_spent(spans: [Span]) -> TimeSpent {
 pub fn summarize(timeline: Timeline, length: Length) -> Summary {
   // Each millisecond that was shown counts once, however often it was shown.
   claim result.covered == coverage.count_covered(shown(timeline.spans), units.max_position)
+  claim result.covered == coverage_of(timeline.spans)
   claim if every at: Int {
     if is_shown(timeline.spans, at) { at < length }
   } {
@@ -86,12 +90,20 @@ pub fn summarize(timeline: Timeline, length: Length) -> Summary {
   stretches = shown(timeline.spans)
   covered = coverage.covered_length(stretches)
   proof coverage.count_is_bounded(stretches, length)
+  proof counts_agree(stretches, timeline.spans, units.max_position)
   Summary {
     covered,
     is_finished: covered * 100 >= length * finishing_percent,
     stalls: timeline.spans.count(span => span.ad is none and span.activity is :stalled),
     time: time_spent(timeline.spans),
   }
+}
+
+proof fn counts_agree(stretches: [Range], spans: [Span], upto: Position) {
+  require every at: Int { coverage.covers(stretches, at) == is_shown(spans, at) }
+  claim coverage.count_covered(stretches, upto) == count_shown(spans, 0, upto, 1)
+
+  if upto > 0 { counts_agree(stretches, spans, upto - 1) }
 }
 
 // Whatever a player reports within a program, coverage never exceeds the program's length.

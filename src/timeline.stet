@@ -18,6 +18,23 @@ pub spec fn is_shown(spans: [Span], at: Int) -> Bool {
   }
 }
 
+pub spec fn times_shown(spans: [Span], at: Int) -> Int {
+  spans.count(
+    span => span.ad is none and span.activity is :playing(_) and span.from <= at < span.to
+  )
+}
+
+// How many of the program's milliseconds in `from..to` were shown at least this many times.
+pub spec fn count_shown(spans: [Span], from: Int, to: Int, times: Int) -> Int {
+  decreases to - from
+  claim 0 <= result <= max(to - from, 0)
+
+  if to <= from { return 0 }
+  count_shown(spans, from, to - 1, times) + if times_shown(spans, to - 1) >= times { 1 } else { 0 }
+}
+
+pub spec fn coverage_of(spans: [Span]) -> Int { count_shown(spans, 0, units.max_position, 1) }
+
 // The clock time that the spans give to an activity, outside ads.
 pub spec fn time_in(spans: [Span], activity: Activity) -> Int {
   spans.sum(span => if span.ad is none and span.activity == activity { span.duration() } else { 0 })

@@ -1,0 +1,67 @@
+part of curve
+
+proof fn overlap_counts_moments(
+  parts: [Range],
+  spans: [Span],
+  from: Position,
+  to: Position,
+  times: Int,
+) {
+  require coverage.are_apart(parts)
+  require every at in from..to {
+    coverage.covers(parts, at) == (times_shown(spans, at) >= times)
+  }
+
+  claim overlap(parts, from, to) == count_shown(spans, from, to, times)
+
+  coverage.overlap_grows(parts, from, to)
+  if from < to { overlap_counts_moments(parts, spans, from, to - 1, times) }
+}
+
+proof fn overlaps_count_moments(scenes: [Scene], parts: [Range], timeline: Timeline, times: Int) {
+  require coverage.are_apart(parts)
+  require every at: Int {
+    coverage.covers(parts, at) == (times_shown(timeline.spans, at) >= times)
+  }
+
+  claim every scene in scenes {
+    overlap(parts, scene.range.from, scene.range.to) == scene.shown_to(timeline, times)
+  } by {
+    overlap_counts_moments(parts, timeline.spans, scene.range.from, scene.range.to, times)
+  }
+}
+
+// Whether this is the scene `before`, with an amount added to one tally.
+spec fn Scene.has_grown(self, before: Scene, tally: Tally, amount: Int) -> Bool {
+  @seen == before.seen + (if tally is :seen { amount } else { 0 })
+    and @replayed == before.replayed + (if tally is :replayed { amount } else { 0 })
+    and self == Scene { ..before, seen: @seen, replayed: @replayed }
+}
+
+// What's added to the first `count` scenes is all that was shown up to the end of the last of them.
+proof fn seen_adds_up(before: [Scene], after: [Scene], timeline: Timeline, count: Int) {
+  require 0 < count <= before.size and after.size == before.size and before[0].range.from == 0
+  require every i in 1..before.size { before[i - 1].range.to == before[i].range.from }
+  require every i, scene in before { after[i].seen == scene.seen + scene.shown_to(timeline, 1) }
+  claim after[..count].sum(scene => scene.seen)
+    == before[..count].sum(scene => scene.seen)
+      + count_shown(timeline.spans, 0, before[count - 1].range.to, 1)
+
+  if count > 1 { seen_adds_up(before, after, timeline, count - 1) }
+  counts_join(timeline.spans, before[count - 1].range.from, before[count - 1].range.to)
+}
+
+proof fn counts_join(spans: [Span], middle: Int, to: Int) {
+  require 0 <= middle <= to
+  claim count_shown(spans, 0, to, 1)
+    == count_shown(spans, 0, middle, 1) + count_shown(spans, middle, to, 1)
+
+  if middle < to { counts_join(spans, middle, to - 1) }
+}
+
+proof fn nothing_beyond(spans: [Span], length: Position, to: Position) {
+  require length <= to and every at in length..to { times_shown(spans, at) == 0 }
+  claim count_shown(spans, 0, to, 1) == count_shown(spans, 0, length, 1)
+
+  if length < to { nothing_beyond(spans, length, to - 1) }
+}
