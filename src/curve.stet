@@ -6,7 +6,7 @@ part proofs/curve
 import ./coverage { Range, overlap }
 import ./player { Span }
 import ./summary
-import ./timeline { Timeline, count_shown, coverage_of, times_shown }
+import ./timeline { Timeline, count_shown, coverage_of, is_shown, last_shown_to, times_shown }
 import ./units { Length, Position }
 import ./viewings { Viewing }
 
@@ -38,26 +38,6 @@ pub type Curve {
   }
 
 type Tally = seen | replayed
-
-// How much of the scene a viewing was shown at least this many times.
-spec fn Scene.shown_to(self, timeline: Timeline, times: Int) -> Int {
-  count_shown(timeline.spans, @range.from, @range.to, times)
-}
-
-spec fn total_shown(viewings: [Viewing], range: Range, times: Int) -> Int {
-  viewings.sum(viewing => count_shown(viewing.timeline.spans, range.from, range.to, times))
-}
-
-// Whether the curve counts each of these viewings once, and nothing else.
-spec fn Curve.adds_up(self, viewings: [Viewing]) -> Bool {
-  @viewings == viewings.size
-    and @scenes.sum(scene => scene.seen)
-      == viewings.sum(viewing => coverage_of(viewing.timeline.spans))
-    and every scene in @scenes {
-      scene.seen == total_shown(viewings, scene.range, 1)
-        and scene.replayed == total_shown(viewings, scene.range, 2)
-    }
-}
 
 fn Curve.new(length: Length, scene_length: Length) -> Curve {
   scenes = List.filled_by(length.ceil_div(scene_length), index => {
@@ -108,6 +88,19 @@ fn Curve.spread(edit self, parts: [Range], tally: Tally) {
 // the end. It's the last one shown, so skipping ahead and giving up counts against the scene that
 // they skipped out of.
 fn left_during(timeline: Timeline, length: Length) -> Position? {
+  claim every from: Int {
+    every to in 0..=length {
+      left_within(timeline, length, from, to) == (result is some(at) and from <= at < to)
+    }
+  }
+
+  claim if result is some(at) { at < length }
+
+  // Nobody is said to leave during a moment that they skipped, unless they were shown nothing.
+  claim if result is some(at) {
+    is_shown(timeline.spans, at) or coverage_of(timeline.spans) == 0
+  }
+
   if summary.summarize(timeline, length).is_finished { return none }
 
   last = summary.shown(timeline.spans).last() else {
@@ -129,6 +122,17 @@ fn Curve.add(edit self, timeline: Timeline) {
   claim @scenes.sum(scene => scene.seen)
     == (old @scenes).sum(scene => scene.seen) + coverage_of(timeline.spans)
 
+  claim every index, scene in old @scenes {
+    spec has_left = left_within(timeline, @length, scene.range.from, scene.range.to)
+    @scenes[index].left == scene.left + Int(has_left)
+      and @scenes[index].left_in_ad == scene.left_in_ad + Int(has_left and timeline.is_in_ad)
+      and @scenes[index].left_silently
+        == scene.left_silently + Int(has_left and not timeline.has_ended)
+  }
+
+  claim @scenes.sum(scene => scene.left)
+    == (old @scenes).sum(scene => scene.left) + Int(left_within(timeline, @length, 0, @length))
+
   spec before = @scenes
   shown = summary.shown(timeline.spans)
   (seen, replayed) = (coverage.merged(shown), coverage.repeated(shown))
@@ -148,10 +152,6 @@ fn Curve.add(edit self, timeline: Timeline) {
   if not timeline.has_ended { scene.left_silently += 1 }
 }
 
-spec fn of_program(viewings: [Viewing], program: Str) -> [Viewing] {
-  viewings.filter(viewing => viewing.program == program)
-}
-
 // Returns a curve for each program that has a viewing, by the program's name.
 pub fn by_program(viewings: [Viewing], scene_length: Length) -> Map<Text, Curve> {
   claim every viewing in viewings { result.has(viewing.program) }
@@ -163,8 +163,21 @@ pub fn by_program(viewings: [Viewing], scene_length: Length) -> Map<Text, Curve>
 
   claim every program, curve in result { curve.adds_up(of_program(viewings, program)) }
 
+  // Nobody is counted twice or leaves twice, and nothing is replayed that wasn't seen.
+  claim every _, curve in result {
+    curve.scenes.sum(scene => scene.left) <= curve.viewings and every scene in curve.scenes {
+      0 <= scene.replayed <= scene.seen <= curve.viewings * scene.range.length()
+        and scene.left_in_ad <= scene.left
+        and scene.left_silently <= scene.left
+    }
+  }
+
   var curves = Map<Text, Curve>()
   for done, viewing in viewings {
+    invariant every _, curve in curves {
+      every scene in curve.scenes { scene.replayed <= scene.seen }
+    }
+
     invariant every other in viewings[..done] { curves.has(other.program) }
     invariant every program, curve in curves {
       curve.adds_up(of_program(viewings[..done], program))
@@ -174,10 +187,62 @@ pub fn by_program(viewings: [Viewing], scene_length: Length) -> Map<Text, Curve>
       curves.get_or_insert_by(viewing.program, () => Curve.new(viewing.length, scene_length))
     spec earlier = of_program(viewings[..done], viewing.program)
     prove curve.adds_up(earlier)
+    proof replays_were_seen(curve.scenes, viewing.timeline)
     curve.add(viewing.timeline)
     prove curve.adds_up(earlier + [viewing])
     prove identical(of_program(viewings[..done + 1], viewing.program), earlier + [viewing])
   }
 
   curves
+}
+
+// The rest are the terms that the claims use.
+
+spec fn of_program(viewings: [Viewing], program: Str) -> [Viewing] {
+  viewings.filter(viewing => viewing.program == program)
+}
+
+// How much of the scene a viewing was shown at least this many times.
+spec fn Scene.shown_to(self, timeline: Timeline, times: Int) -> Int {
+  count_shown(timeline.spans, @range.from, @range.to, times)
+}
+
+spec fn total_shown(viewings: [Viewing], range: Range, times: Int) -> Int {
+  viewings.sum(viewing => count_shown(viewing.timeline.spans, range.from, range.to, times))
+}
+
+// Whether a viewing left during the program's `from..to`.
+spec fn left_within(timeline: Timeline, length: Int, from: Int, to: Int) -> Bool {
+  if coverage_of(timeline.spans) * 20 >= length * 19 { return false }
+
+  if last_shown_to(timeline.spans) is some(end) {
+    length - end > 2000 and from < end <= to
+  } else {
+    from <= timeline.stopped_at < to
+  }
+}
+
+spec fn those_who_left(viewings: [Viewing], length: Int, from: Int, to: Int) -> [Viewing] {
+  viewings.filter(viewing => left_within(viewing.timeline, length, from, to))
+}
+
+spec fn Scene.counts_leavers(self, leavers: [Viewing]) -> Bool {
+  @left == leavers.size
+    and @left_in_ad == leavers.count(viewing => viewing.timeline.is_in_ad)
+    and @left_silently == leavers.count(viewing => not viewing.timeline.has_ended)
+}
+
+// Whether the curve counts each of these viewings once, and nothing else.
+spec fn Curve.adds_up(self, viewings: [Viewing]) -> Bool {
+  @viewings == viewings.size
+    and @scenes.sum(scene => scene.left) == those_who_left(viewings, @length, 0, @length).size
+    and @scenes.sum(scene => scene.seen)
+      == viewings.sum(viewing => coverage_of(viewing.timeline.spans))
+    and every scene in @scenes {
+      scene.seen == total_shown(viewings, scene.range, 1)
+        and scene.replayed == total_shown(viewings, scene.range, 2)
+        and scene.counts_leavers(
+          those_who_left(viewings, @length, scene.range.from, scene.range.to)
+        )
+    }
 }

@@ -3,7 +3,9 @@
 import ./coverage { Range }
 import ./events { Event }
 import ./player { Span }
-import ./timeline { Timeline, count_shown, count_stalls, coverage_of, is_shown, time_in }
+import ./timeline {
+  Timeline, count_shown, count_stalls, coverage_of, is_shown, last_shown_to, time_in,
+}
 import ./units { Length, Position }
 
 // Less than all of it, since most people don't sit through the credits.
@@ -37,6 +39,12 @@ pub fn shown(spans: [Span]) -> List<Range> {
   claim every at: Int { coverage.covers(result, at) == is_shown(spans, at) }
   claim every at: Int {
     coverage.count_covering(result, at) == timeline.times_shown(spans, at)
+  }
+
+  claim if result.last() is some(last) {
+    last_shown_to(spans) == last.to
+  } else {
+    last_shown_to(spans) is none
   }
 
   spans.filter_map(shown_range)

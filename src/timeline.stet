@@ -35,6 +35,16 @@ pub spec fn count_shown(spans: [Span], from: Int, to: Int, times: Int) -> Int {
 
 pub spec fn coverage_of(spans: [Span]) -> Int { count_shown(spans, 0, units.max_position, 1) }
 
+// Where the playhead was when the program was last shown, if it ever was.
+pub spec fn last_shown_to(spans: [Span]) -> Int? {
+  last = try spans.last()
+  if last.ad is none and last.activity is :playing(_) {
+    last.to
+  } else {
+    last_shown_to(spans[..spans.size - 1])
+  }
+}
+
 // The clock time that the spans give to an activity, outside ads.
 pub spec fn time_in(spans: [Span], activity: Activity) -> Int {
   spans.sum(span => if span.ad is none and span.activity == activity { span.duration() } else { 0 })

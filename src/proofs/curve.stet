@@ -65,3 +65,7 @@ proof fn nothing_beyond(spans: [Span], length: Position, to: Position) {
 
   if length < to { nothing_beyond(spans, length, to - 1) }
 }
+
+proof fn replays_were_seen(scenes: [Scene], timeline: Timeline) {
+  claim every scene in scenes { scene.shown_to(timeline, 2) <= scene.shown_to(timeline, 1) }
+}
