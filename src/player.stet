@@ -1,6 +1,7 @@
 // Follows a player's state, and decides what was on its screen between one event and the next.
 
 import ./events { AdPlayhead, Event, Pace }
+import ./rules/playing { Gap, Playback }
 import ./units { Instant, Position, Speed, normal_speed }
 
 // A playhead that moves no further than this hasn't really moved.
@@ -71,6 +72,19 @@ pub type Player {
   pub readonly grace: Grace = max_grace,
 }
   claim @run_time >= 0
+
+pub spec fn Player.playback(self) -> Playback {
+  Playback {
+    time: @time,
+    position: @position,
+    ad: @ad,
+    pace: @pace,
+    is_paused: @is_paused,
+    is_buffering: @is_buffering,
+    has_ended: @has_ended,
+    grace: @grace,
+  }
+}
 
 // A log may begin partway through a viewing, so a player isn't paused until it says so.
 pub fn Player.new(first: Event) -> Player { Player { time: first.time, position: first.position } }
@@ -147,6 +161,16 @@ pub fn Player.advance(edit self, event: Event) -> Span {
   claim @has_just_ended == (event.action is :end)
   claim if result.shows_program() {
     old @ad is none and result.from == old @position and result.to == event.position
+  }
+
+  // What's played is exactly what the rules say, break or no break.
+  spec gap = Gap { before: (old self).playback(), next: event }
+  claim @playback() == gap.after()
+  claim result.ad == gap.before.ad?.id and result.from == gap.from() and result.to == gap.to()
+  claim if result.activity is :playing(speed) {
+    gap.plays() and gap.speed() == speed and result.duration() == gap.time_played()
+  } else {
+    not gap.plays() and result.end == event.time
   }
 
   // Even at 4x, whatever is played has to be paid for in clock time or in grace.

@@ -52,7 +52,7 @@ pub fn shown(spans: [Span]) -> List<Range> {
 
 fn time_spent(spans: [Span]) -> TimeSpent {
   claim result.total() == spans.sum(span => span.duration())
-  claim result.viewing == spans.sum(span => if span.shows_program() { span.duration() } else { 0 })
+  claim result.viewing == timeline.viewing_time(spans)
   claim result.paused == time_in(spans, :paused)
   claim result.starting == time_in(spans, :starting)
   claim result.loading == time_in(spans, :loading)

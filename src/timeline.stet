@@ -2,6 +2,7 @@
 
 import ./events { Event }
 import ./player { Activity, Player, Span }
+import ./rules/playing { Gap }
 import ./units { Position }
 
 pub data Timeline {
@@ -54,6 +55,21 @@ pub spec fn count_stalls(spans: [Span]) -> Int {
   spans.count(span => span.ad is none and span.activity is :stalled)
 }
 
+pub spec fn viewing_time(spans: [Span]) -> Int {
+  spans.sum(span => if span.ad is none and span.activity is :playing(_) {
+    span.duration()
+  } else {
+    0
+  })
+}
+
+// Whether the spans show all of the program that's played in the gaps, and no more.
+pub spec fn shows_what_played(spans: [Span], gaps: [Gap]) -> Bool {
+  viewing_time(spans) == playing.time_watched(gaps)
+    and last_shown_to(spans) == playing.last_played_to(gaps)
+    and every at: Int { times_shown(spans, at) == playing.times_played(gaps, at) }
+}
+
 // Whether the playhead went over the program's millisecond `at` between one event and the next,
 // with no ad on screen. A seek's jump happens within one event, so it isn't between two.
 spec fn was_passed_over(events: [Event], at: Int) -> Bool {
@@ -100,6 +116,11 @@ pub fn rebuild(events: [Event]) -> Timeline {
   claim result.stopped_at == if last.action is :seek(target) { target } else { last.position }
   claim fills(result.spans, first.time, last.time)
 
+  spec gaps = playing.gaps_in(events)
+  claim shows_what_played(result.spans, gaps)
+  claim result.has_ended == gaps[events.size - 1].after().has_ended
+  claim result.is_in_ad == (last.ad is not none and last.action is not :ad_end)
+
   // Nothing is shown that was skipped, that an ad hid, or that lies beyond the last report.
   claim every at: Int {
     if is_shown(result.spans, at) { was_passed_over(events, at) }
@@ -125,6 +146,9 @@ pub fn rebuild(events: [Event]) -> Timeline {
         and player.has_just_ended == (events[done - 1].action is :end)
     }
 
+    invariant player.playback()
+      == if done == 0 { playing.at_first(first) } else { gaps[done - 1].after() }
+    invariant shows_what_played(spans, gaps[..done])
     invariant fills(spans, first.time, player.time)
 
     invariant 100 * distance_played(spans) + 400 * player.grace
@@ -156,12 +180,27 @@ fn carries_on(last: Span, next: Span) -> Bool {
 
 // Joins the span to the last one if it carries on from it, so that heartbeats leave no seams.
 fn add_span(edit spans: List<Span>, span: Span) {
+  proved require if spans.last() is some(last) { last.end == span.start }
+
   claim every start: Int {
     if fills(old spans, start, span.start) { fills(spans, start, span.end) }
   }
 
   claim every at: Int {
     is_shown(spans, at) == (is_shown(old spans, at) or is_shown([span], at))
+  }
+
+  claim every at: Int {
+    times_shown(spans, at)
+      == times_shown(old spans, at) + Int(span.shows_program() and span.from <= at < span.to)
+  }
+
+  claim viewing_time(spans)
+    == viewing_time(old spans) + if span.shows_program() { span.duration() } else { 0 }
+  claim if span.shows_program() {
+    last_shown_to(spans) == span.to
+  } else {
+    last_shown_to(spans) == last_shown_to(old spans)
   }
 
   claim distance_played(spans) == distance_played(old spans) + span.distance_played()

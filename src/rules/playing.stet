@@ -1,0 +1,134 @@
+// What NOTES.md says is played between two events, restated for the claims. It's never built, and
+// shares no code or limits with the player that's proved to follow it.
+//
+// Breaks don't come into it, and mustn't: that's what proves that they change nothing that's
+// played.
+
+import ../events { AdPlayhead, Event, Pace }
+import ../units { Speed }
+
+// What's known about a player just after an event.
+pub spec data Playback {
+  time: Int,
+  position: Int,
+  ad: AdPlayhead?,
+  pace: Pace,
+  is_paused: Bool,
+  is_buffering: Bool,
+  has_ended: Bool,
+  grace: Int,
+}
+
+// The time from one event to the next.
+pub spec data Gap { before: Playback, next: Event }
+
+// The gap that leads up to each event. The first is empty.
+pub spec fn gaps_in(events: [Event]) -> [Gap] {
+  claim result.size == events.size
+  claim every i, gap in result {
+    gap.next == events[i]
+      and gap.before == if i == 0 { at_first(events[0]) } else { result[i - 1].after() }
+  }
+
+  next = events.last() else return []
+  earlier = gaps_in(events[..events.size - 1])
+  before = if earlier.last() is some(last) { last.after() } else { at_first(next) }
+  earlier + [Gap { before, next }]
+}
+
+pub spec fn at_first(first: Event) -> Playback {
+  Playback {
+    time: first.time,
+    position: first.position,
+    ad: none,
+    pace: :watching(1000),
+    is_paused: false,
+    is_buffering: false,
+    has_ended: false,
+    grace: 2000,
+  }
+}
+
+pub spec fn Gap.duration(self) -> Int { @next.time - @before.time }
+
+// Whether an ad went without saying how far it got.
+pub spec fn Gap.loses_ad(self) -> Bool { @before.ad is some(ad) and @next.ad?.id != ad.id }
+
+// The playhead of whatever was on screen, at each end of the gap.
+pub spec fn Gap.from(self) -> Int {
+  if @before.ad is some(ad) { ad.position } else { @before.position }
+}
+
+pub spec fn Gap.to(self) -> Int {
+  if @before.ad is none { return @next.position }
+  if @next.ad is some(ad) and not @loses_ad() { ad.position } else { @from() }
+}
+
+pub spec fn Gap.has_moved(self) -> Bool { not (-500 <= @to() - @from() <= 500) }
+
+// Whether the player was paused or buffering, and the next event bears that out.
+pub spec fn Gap.is_wait(self) -> Bool {
+  (@before.is_paused or @before.is_buffering)
+    and (not @has_moved() or @next.action is :play | :buffer_end)
+}
+
+// This is none while the program is being scanned.
+pub spec fn Gap.speed(self) -> Speed? {
+  if @before.ad is not none { return 1000 }
+  if @before.pace is :watching(speed) { speed } else { none }
+}
+
+// How long it would take to play as far as the playhead got.
+pub spec fn Gap.time_needed(self) -> Int {
+  speed = @speed() else return 0
+  max(((@to() - @from()) * 1000).ceil_div(speed), 0)
+}
+
+pub spec fn Gap.time_allowed(self) -> Int { @duration() + @duration() / 50 + @before.grace }
+
+pub spec fn Gap.keeps_up(self) -> Bool { @duration() - @time_needed() <= 2000 }
+
+pub spec fn Gap.plays(self) -> Bool {
+  @speed() is not none
+    and @from() < @to()
+    and @time_needed() <= @time_allowed()
+    and not @is_wait()
+    and (@keeps_up() or not (@before.is_paused or @before.is_buffering))
+}
+
+pub spec fn Gap.time_played(self) -> Int {
+  if not @plays() { 0 } else if @keeps_up() { @duration() } else { @time_needed() }
+}
+
+pub spec fn Gap.plays_program(self) -> Bool { @before.ad is none and @plays() }
+
+pub spec fn Gap.after(self) -> Playback {
+  action = @next.action
+  ends_scanning = action is :play and @before.pace is :scanning
+  Playback {
+    time: @next.time,
+    position: if action is :seek(target) { target } else { @next.position },
+    ad: if action is :ad_end { none } else { @next.ad },
+    pace: @next.pace else if ends_scanning { :watching(1000) } else { @before.pace },
+    is_paused: action is :pause | :end
+      or (@before.is_paused and action is not :play and not @plays()),
+    is_buffering: action is :buffer_start
+      or (@before.is_buffering and action is not :buffer_end and not @plays()),
+    has_ended: action is :end or (@before.has_ended and action is not :play and not @plays()),
+    grace: min(@time_allowed() - if @plays() { @time_needed() } else { 0 }, 2000),
+  }
+}
+
+// How often the program's millisecond `at` was played.
+pub spec fn times_played(gaps: [Gap], at: Int) -> Int {
+  gaps.count(gap => gap.plays_program() and gap.from() <= at < gap.to())
+}
+
+pub spec fn time_watched(gaps: [Gap]) -> Int {
+  gaps.sum(gap => if gap.plays_program() { gap.time_played() } else { 0 })
+}
+
+pub spec fn last_played_to(gaps: [Gap]) -> Int? {
+  last = try gaps.last()
+  if last.plays_program() { last.to() } else { last_played_to(gaps[..gaps.size - 1]) }
+}
