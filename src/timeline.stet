@@ -79,6 +79,25 @@ spec fn was_passed_over(events: [Event], at: Int) -> Bool {
   }
 }
 
+// Whether the millisecond `at` of an ad was played in any of the spans.
+pub spec fn is_shown_in_ad(spans: [Span], id: Text, at: Int) -> Bool {
+  any span in spans {
+    span.ad == id and span.activity is :playing(_) and span.from <= at < span.to
+  }
+}
+
+// Whether any event has that ad on screen, this far into it.
+spec fn was_reported(events: [Event], id: Text, position: Int) -> Bool {
+  any event in events {
+    event.ad is some(ad) and ad.id == id and ad.position == position
+  }
+}
+
+spec fn is_on_reported_positions(span: Span, events: [Event]) -> Bool {
+  id = span.ad else return true
+  was_reported(events, id, span.from) and was_reported(events, id, span.to)
+}
+
 // Whether any of the spans has the viewer buffering or scanning at the clock time `at`.
 spec fn is_kept_waiting(spans: [Span], at: Int) -> Bool {
   any span in spans {
@@ -126,6 +145,14 @@ pub fn rebuild(events: [Event]) -> Timeline {
     if is_shown(result.spans, at) { was_passed_over(events, at) }
   }
 
+  // An ad's spans are on its own timeline, and show all of it that was played.
+  claim every span in result.spans { is_on_reported_positions(span, events) }
+  claim every id: Text {
+    every at: Int {
+      is_shown_in_ad(result.spans, id, at) == playing.is_played_in_ad(gaps, id, at)
+    }
+  }
+
   // The stream is never blamed for time when the set may have been off.
   claim every at: Int {
     if is_kept_waiting(result.spans, at) { was_in_touch(events, at) }
@@ -149,6 +176,13 @@ pub fn rebuild(events: [Event]) -> Timeline {
     invariant player.playback()
       == if done == 0 { playing.at_first(first) } else { gaps[done - 1].after() }
     invariant shows_what_played(spans, gaps[..done])
+    invariant every span in spans { is_on_reported_positions(span, events) }
+    invariant every id: Text {
+      every at: Int {
+        is_shown_in_ad(spans, id, at) == playing.is_played_in_ad(gaps[..done], id, at)
+      }
+    }
+
     invariant fills(spans, first.time, player.time)
 
     invariant 100 * distance_played(spans) + 400 * player.grace
@@ -201,6 +235,13 @@ fn add_span(edit spans: List<Span>, span: Span) {
     last_shown_to(spans) == span.to
   } else {
     last_shown_to(spans) == last_shown_to(old spans)
+  }
+
+  claim every id: Text {
+    every at: Int {
+      is_shown_in_ad(spans, id, at)
+        == (is_shown_in_ad(old spans, id, at) or is_shown_in_ad([span], id, at))
+    }
   }
 
   claim distance_played(spans) == distance_played(old spans) + span.distance_played()

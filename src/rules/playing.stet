@@ -132,3 +132,9 @@ pub spec fn last_played_to(gaps: [Gap]) -> Int? {
   last = try gaps.last()
   if last.plays_program() { last.to() } else { last_played_to(gaps[..gaps.size - 1]) }
 }
+
+pub spec fn is_played_in_ad(gaps: [Gap], id: Text, at: Int) -> Bool {
+  any gap in gaps {
+    gap.before.ad?.id == id and gap.plays() and gap.from() <= at < gap.to()
+  }
+}
