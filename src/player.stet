@@ -2,6 +2,7 @@
 
 import ./events { AdPlayhead, Event, Pace }
 import ./rules/playing { Gap, Playback }
+import ./rules/waiting { Run, Wait }
 import ./units { Instant, Position, Speed, normal_speed }
 
 // A playhead that moves no further than this hasn't really moved.
@@ -84,6 +85,10 @@ pub spec fn Player.playback(self) -> Playback {
     has_ended: @has_ended,
     grace: @grace,
   }
+}
+
+pub spec fn Player.run(self) -> Run {
+  Run { began_with_skip: @has_skipped, time_played: @run_time }
 }
 
 // A log may begin partway through a viewing, so a player isn't paused until it says so.
@@ -172,6 +177,11 @@ pub fn Player.advance(edit self, event: Event) -> Span {
   } else {
     not gap.plays() and result.end == event.time
   }
+
+  // So is the kind of any wait, and the time played since a skip, which decides that.
+  spec wait = Wait { gap, follows_end: old @has_just_ended, run: (old self).run() }
+  claim result.activity is :playing(_) or result.activity == wait.activity()
+  claim @run() == wait.run_after()
 
   // Even at 4x, whatever is played has to be paid for in clock time or in grace.
   claim 50 * result.distance_played() + 200 * (@grace - old @grace)

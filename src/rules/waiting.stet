@@ -1,0 +1,61 @@
+// What NOTES.md and README.md say about the time that isn't playing, restated for the claims. It's
+// never built, and shares no code or limits with the player that's proved to follow it.
+
+import ../player { Activity }
+import ./playing { Gap }
+
+// What has happened since the last start, break, skip or ad.
+pub spec data Run { began_with_skip: Bool, time_played: Int }
+
+// The part of a gap that isn't playing, which comes last and may be empty.
+pub spec data Wait { gap: Gap, follows_end: Bool, run: Run }
+
+pub spec fn waits_in(gaps: [Gap]) -> [Wait] {
+  claim result.size == gaps.size
+  claim every i, wait in result {
+    wait.gap == gaps[i]
+      and wait.follows_end == (i > 0 and gaps[i - 1].next.action is :end)
+      and wait.run == if i == 0 { fresh_run() } else { result[i - 1].run_after() }
+  }
+
+  gap = gaps.last() else return []
+  earlier = waits_in(gaps[..gaps.size - 1])
+  last = earlier.last() else return [Wait { gap, follows_end: false, run: fresh_run() }]
+  earlier + [Wait { gap, follows_end: last.gap.next.action is :end, run: last.run_after() }]
+}
+
+pub spec fn fresh_run() -> Run { Run { began_with_skip: false, time_played: 0 } }
+
+pub spec fn Wait.duration(self) -> Int { @gap.duration() - @gap.time_played() }
+
+pub spec fn Wait.is_break(self) -> Bool {
+  @duration() > 600_000 or (@follows_end and not @gap.plays())
+}
+
+pub spec fn Wait.activity(self) -> Activity {
+  if @gap.plays() or @gap.loses_ad() { return :unknown }
+  if @gap.is_wait() and @gap.before.is_paused { return :paused }
+  if @is_break() { return :unknown }
+  if not @gap.is_wait() {
+    return if @gap.speed() is none { :scanning } else { :unknown }
+  }
+
+  if @run.time_played >= 500 {
+    :stalled
+  } else if @run.began_with_skip {
+    :loading
+  } else {
+    :starting
+  }
+}
+
+pub spec fn Wait.run_after(self) -> Run {
+  after_skip = Run { began_with_skip: true, time_played: 0 }
+  if @gap.next.action is :seek(_) { return after_skip }
+  if @is_break() or @gap.after().ad?.id != @gap.before.ad?.id { return fresh_run() }
+  if not @gap.plays() {
+    return if @gap.has_moved() { after_skip } else { @run }
+  }
+
+  Run { ..@run, time_played: @run.time_played + min(@gap.time_needed(), @gap.duration()) }
+}
