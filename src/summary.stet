@@ -60,8 +60,7 @@ fn time_spent(spans: [Span]) -> TimeSpent {
   claim result.scanning == time_in(spans, :scanning)
 
   // With the total, this leaves `ads` all of an ad's time that's explained.
-  claim result.unknown
-    == spans.sum(span => if span.activity is :unknown { span.duration() } else { 0 })
+  claim result.unknown == timeline.unknown_time(spans)
 
   var time = TimeSpent {}
   for span in spans {

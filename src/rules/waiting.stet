@@ -59,3 +59,45 @@ pub spec fn Wait.run_after(self) -> Run {
 
   Run { ..@run, time_played: @run.time_played + min(@gap.time_needed(), @gap.duration()) }
 }
+
+// The time that's spent on one kind of waiting, outside ads.
+pub spec fn time_in(waits: [Wait], activity: Activity) -> Int {
+  waits.sum(wait => if wait.gap.before.ad is none and wait.activity() == activity {
+    wait.duration()
+  } else {
+    0
+  })
+}
+
+pub spec fn unknown_time(waits: [Wait]) -> Int {
+  waits.sum(wait => if wait.activity() is :unknown { wait.duration() } else { 0 })
+}
+
+pub spec fn Wait.is_stall(self) -> Bool {
+  @gap.before.ad is none and @activity() is :stalled and @duration() > 0
+}
+
+// Whether the last thing that happened was a stall. Two events at one instant may have nothing
+// between them.
+pub spec fn ends_in_stall(waits: [Wait]) -> Bool {
+  last = waits.last() else return false
+  if last.gap.duration() == 0 and not last.gap.plays() {
+    ends_in_stall(waits[..waits.size - 1])
+  } else {
+    last.is_stall()
+  }
+}
+
+// A stall is counted when it begins, however many events arrive during it.
+pub spec fn count_stalls(waits: [Wait]) -> Int {
+  last = waits.last() else return 0
+  earlier = waits[..waits.size - 1]
+  count_stalls(earlier) + Int(last.is_stall() and not ends_in_stall(earlier))
+}
+
+// Whether the viewer is in this kind of wait at the clock time `at`.
+pub spec fn is_waiting(waits: [Wait], activity: Activity, at: Int) -> Bool {
+  any wait in waits {
+    wait.activity() == activity and wait.gap.next.time - wait.duration() <= at < wait.gap.next.time
+  }
+}

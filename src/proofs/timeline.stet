@@ -1,0 +1,100 @@
+part of timeline
+
+// Whether the player is in the state that the rules give after these waits.
+spec fn follows_rules(player: Player, waits: [Wait], first: Event) -> Bool {
+  if waits.last() is some(last) {
+    player.playback() == last.gap.after() and player.run() == last.run_after()
+  } else {
+    player.playback() == playing.at_first(first)
+      and player.run() == waiting.fresh_run()
+      and not player.has_just_ended
+  }
+}
+
+spec fn ends_in_stall(spans: [Span]) -> Bool {
+  spans.last() is some(last) and last.ad is none and last.activity is :stalled
+}
+
+// The next three say that `after` is `before` and one more span, whether or not that was joined on.
+spec fn adds_playing(before: [Span], span: Span, after: [Span]) -> Bool {
+  viewing_time(after)
+      == viewing_time(before) + (if span.shows_program() { span.duration() } else { 0 })
+    and (if span.shows_program() {
+      last_shown_to(after) == span.to
+    } else {
+      last_shown_to(after) == last_shown_to(before)
+    })
+    and every at: Int {
+      times_shown(after, at)
+        == times_shown(before, at) + Int(span.shows_program() and span.from <= at < span.to)
+    }
+}
+
+spec fn adds_ad(before: [Span], span: Span, after: [Span]) -> Bool {
+  every id: Text {
+    every at: Int {
+      is_shown_in_ad(after, id, at)
+          == (is_shown_in_ad(before, id, at) or is_shown_in_ad([span], id, at))
+        and if names_ad_position(after, id, at) {
+          names_ad_position(before, id, at) or names_ad_position([span], id, at)
+        }
+    }
+  }
+}
+
+spec fn adds_waiting(before: [Span], span: Span, after: [Span]) -> Bool {
+  is_stall = span.ad is none and span.activity is :stalled and span.duration() > 0
+  is_empty = span.duration() == 0 and span.activity is not :playing(_)
+  unknown_time(after)
+      == unknown_time(before) + (if span.activity is :unknown { span.duration() } else { 0 })
+    and count_stalls(after) == count_stalls(before) + Int(is_stall and not ends_in_stall(before))
+    and ends_in_stall(after) == (if is_empty { ends_in_stall(before) } else { is_stall })
+    and every activity: Activity {
+      time_in(after, activity)
+          == time_in(before, activity)
+            + (if span.ad is none and span.activity == activity { span.duration() } else { 0 })
+        and every at: Int {
+          is_doing(after, activity, at)
+            == (is_doing(before, activity, at)
+              or (span.activity == activity and span.start <= at < span.end))
+        }
+    }
+}
+
+// Adding the player's span for the last of the waits, and then any time that it leaves over.
+proof fn shows_next_wait(
+  before: [Span],
+  between: [Span],
+  after: [Span],
+  span: Span,
+  waits: [Wait],
+) {
+  require waits.size > 0
+
+  spec earlier = waits[..waits.size - 1]
+  spec wait = waits[waits.size - 1]
+  spec end = wait.gap.next.time
+
+  require shows_waits(before, earlier) and ends_in_stall(before) == waiting.ends_in_stall(earlier)
+  require span.start == wait.gap.before.time
+    and span.end <= end
+    and span.ad == wait.gap.before.ad?.id
+  require if span.activity is :playing(_) {
+    wait.gap.plays() and span.duration() == wait.gap.time_played()
+  } else {
+    not wait.gap.plays() and span.end == end and span.activity == wait.activity()
+  }
+
+  require adds_waiting(before, span, between)
+  require if span.end < end {
+    adds_waiting(
+      between,
+      Span { ..span, start: span.end, end, activity: :unknown, from: span.to },
+      after,
+    )
+  } else {
+    identical(after, between)
+  }
+
+  claim shows_waits(after, waits) and ends_in_stall(after) == waiting.ends_in_stall(waits)
+}
