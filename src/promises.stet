@@ -1,10 +1,15 @@
 // What an analyst can rely on, from a viewing's events to its figures. These are worded from the
 // events alone, so they would catch a slip that the code and src/rules had in common.
 
+part proofs/promises
+
 import ./events { AdPlayhead, Event }
-import ./player { Span }
+import ./player { Activity, Span }
 import ./rules/playing { Gap }
-import ./timeline { is_shown, is_shown_in_ad, rebuild }
+import ./rules/waiting { Wait }
+import ./summary { Summary, summarize }
+import ./timeline { is_doing, is_shown, is_shown_in_ad, rebuild }
+import ./units { Length, Speed }
 
 spec fn is_viewing(events: [Event]) -> Bool {
   events.size > 0 and every i in 1..events.size { events[i - 1].time <= events[i].time }
@@ -84,26 +89,110 @@ pub proof fn an_ordinary_ad_is_shown(
   prove if from.position < to.position { playing.gaps_in(events)[index].plays() }
 }
 
-proof fn is_believed(events: [Event], index: Int) {
-  require is_viewing(events) and 0 <= index < events.size
-
-  spec playback = playing.gaps_in(events)[index].before
-  claim if playback.is_paused { says_paused(events[..index]) }
-  claim if playback.is_buffering { says_buffering(events[..index]) }
-  claim says_speed(events[..index]) == 0
-    or (playback.pace is :watching(speed) and speed == says_speed(events[..index]))
-  claim playback.grace >= 0
-
-  if index > 0 { is_believed(events, index - 1) }
+// Whether the gap before the event at `index` is too short to be a break, doesn't follow an `end`,
+// and has no ad at either end.
+spec fn is_routine(events: [Event], index: Int) -> Bool {
+  0 < index < events.size
+    and events[index].time - events[index - 1].time <= 600_000
+    and events[index - 1].action is not :end
+    and events[index - 1].ad is none
+    and events[index].ad is none
 }
 
-proof fn played_is_shown(spans: [Span], gaps: [Gap], index: Int) {
-  require 0 <= index < gaps.size and gaps[index].plays_program()
-  require timeline.shows_what_played(spans, gaps)
-  claim every at: Int {
-    if gaps[index].from() <= at < gaps[index].to() { is_shown(spans, at) }
-  } by {
-    prove playing.times_played(gaps, at) > 0
-    prove timeline.times_shown(spans, at) > 0
+// Whether the playhead stays where the event at `from` left it, up to the one at `to`.
+spec fn stands_still(events: [Event], from: Int, to: Int) -> Bool {
+  0 <= from <= to < events.size and every i in from + 1..=to {
+    is_routine(events, i) and events[i].position == events[i - 1].position_after()
   }
+}
+
+spec fn has_seek(events: [Event], from: Int, to: Int) -> Bool {
+  any i in 0..events.size { from <= i < to and events[i].action is :seek(_) }
+}
+
+// Whether the viewer is kept waiting before the event at `index`, by buffering that was reported
+// since the playhead stopped at the event at `since`.
+spec fn buffers_up_to(events: [Event], since: Int, index: Int) -> Bool {
+  stands_still(events, since, index)
+    and says_buffering(events[since..index])
+    and not says_paused(events[..index])
+}
+
+// Whether all the time before the event at `index`, since the one before it, has this activity.
+spec fn is_spent(spans: [Span], activity: Activity, events: [Event], index: Int) -> Bool {
+  0 < index < events.size
+    and every at in events[index - 1].time..events[index].time { is_doing(spans, activity, at) }
+}
+
+pub proof fn buffering_after_a_seek_is_loading(events: [Event], seek: Int, index: Int) {
+  require is_viewing(events) and buffers_up_to(events, seek, index)
+  require events[seek].action is :seek(_)
+  claim is_spent(rebuild(events).spans, :loading, events, index)
+
+  standing_keeps_the_run(events, seek, index)
+  is_believed(events, index)
+  wait_is_shown(rebuild(events).spans, events, index)
+}
+
+// The picture runs at one speed from the event at `from` to the one at `to`, for at least half a
+// second, and then freezes. Any number of heartbeats can come in between.
+pub proof fn buffering_during_playback_is_a_stall(
+  events: [Event],
+  from: Int,
+  to: Int,
+  index: Int,
+  speed: Speed,
+) {
+  require is_viewing(events) and 0 <= from < to and buffers_up_to(events, to, index)
+  require every i in from + 1..=to {
+    is_routine(events, i) and plays_up_to(events, i) and says_speed(events[..i]) == speed
+  }
+
+  require (events[to].position - events[from].position_after()) * 1000 >= 500 * speed
+  require not has_seek(events, from + 1, index)
+  claim is_spent(rebuild(events).spans, :stalled, events, index)
+
+  playing_adds_to_the_run(events, from, to, speed)
+  standing_keeps_the_run(events, to, index)
+  is_believed(events, index)
+  prove events[to].position_after() == events[to].position
+  prove waits_of(events)[to].run_after().time_played >= 500
+  prove waits_of(events)[index].activity() is :stalled
+  wait_is_shown(rebuild(events).spans, events, index)
+}
+
+// The event at `back` follows an `end` or a long silence, with the playhead no further on.
+pub proof fn buffering_after_a_break_is_starting(events: [Event], back: Int, index: Int) {
+  require is_viewing(events) and back > 0 and buffers_up_to(events, back, index)
+  require events[back - 1].action is :end or events[back].time - events[back - 1].time > 600_000
+  require events[back].position <= events[back - 1].position_after()
+  require not has_seek(events, back, index)
+  claim is_spent(rebuild(events).spans, :starting, events, index)
+
+  standing_keeps_the_run(events, back, index)
+  is_believed(events, index)
+  wait_is_shown(rebuild(events).spans, events, index)
+}
+
+// The totals are sums of the waits that the rules find, each under its own name.
+pub proof fn figures_follow_the_events(events: [Event], length: Length) {
+  require is_viewing(events)
+
+  spec figures = summarize(rebuild(events), length)
+  spec gaps = playing.gaps_in(events)
+  spec waits = waiting.waits_in(gaps)
+  claim figures.time.viewing == playing.time_watched(gaps)
+  claim figures.time.paused == waiting.time_in(waits, :paused)
+  claim figures.time.starting == waiting.time_in(waits, :starting)
+  claim figures.time.loading == waiting.time_in(waits, :loading)
+  claim figures.time.stalled == waiting.time_in(waits, :stalled)
+  claim figures.time.scanning == waiting.time_in(waits, :scanning)
+  claim figures.time.unknown == waiting.unknown_time(waits)
+  claim figures.stalls == waiting.count_stalls(waits)
+
+  // No stall takes no time, and no stalled time goes without a stall.
+  claim 0 <= figures.stalls <= figures.time.stalled
+    and (figures.stalls == 0) == (figures.time.stalled == 0)
+
+  stalls_take_time(waits)
 }

@@ -1,0 +1,100 @@
+part of promises
+
+proof fn is_believed(events: [Event], index: Int) {
+  require is_viewing(events) and 0 <= index < events.size
+
+  spec playback = playing.gaps_in(events)[index].before
+  claim if playback.is_paused { says_paused(events[..index]) }
+  claim if playback.is_buffering { says_buffering(events[..index]) }
+  claim says_speed(events[..index]) == 0
+    or (playback.pace is :watching(speed) and speed == says_speed(events[..index]))
+  claim playback.grace >= 0
+
+  if index > 0 { is_believed(events, index - 1) }
+}
+
+proof fn played_is_shown(spans: [Span], gaps: [Gap], index: Int) {
+  require 0 <= index < gaps.size and gaps[index].plays_program()
+  require timeline.shows_what_played(spans, gaps)
+  claim every at: Int {
+    if gaps[index].from() <= at < gaps[index].to() { is_shown(spans, at) }
+  } by {
+    prove playing.times_played(gaps, at) > 0
+    prove timeline.times_shown(spans, at) > 0
+  }
+}
+
+spec fn waits_of(events: [Event]) -> [Wait] { waiting.waits_in(playing.gaps_in(events)) }
+
+proof fn wait_is_shown(spans: [Span], events: [Event], index: Int) {
+  require 0 < index < events.size and timeline.shows_waits(spans, waits_of(events))
+
+  spec wait = waits_of(events)[index]
+
+  require not wait.gap.plays()
+
+  claim is_spent(spans, wait.activity(), events, index)
+
+  prove every at in events[index - 1].time..events[index].time {
+    waiting.is_waiting(waits_of(events), wait.activity(), at)
+  }
+}
+
+proof fn standing_keeps_the_run(events: [Event], since: Int, index: Int) {
+  require since < index and stands_still(events, since, index)
+
+  spec (first, wait) = (waits_of(events)[since], waits_of(events)[index])
+  claim wait.run
+    == if has_seek(events, since + 1, index) {
+      waiting.Run { began_with_skip: true, time_played: 0 }
+    } else {
+      first.run_after()
+    }
+
+  claim if says_buffering(events[since..index]) { wait.gap.before.is_buffering }
+
+  if since + 1 < index { standing_keeps_the_run(events, since, index - 1) }
+}
+
+proof fn playing_adds_to_the_run(events: [Event], from: Int, to: Int, speed: Speed) {
+  require is_viewing(events) and 0 <= from <= to < events.size
+  require every i in from + 1..=to {
+    is_routine(events, i) and plays_up_to(events, i) and says_speed(events[..i]) == speed
+  }
+
+  require not has_seek(events, from + 1, to + 1)
+  claim waits_of(events)[to].run_after().time_played * speed
+    >= (events[to].position_after() - events[from].position_after()) * 1000
+
+  if from < to {
+    playing_adds_to_the_run(events, from, to - 1, speed)
+    is_believed(events, to)
+    wait = waits_of(events)[to]
+    prove wait.run == waits_of(events)[to - 1].run_after()
+    prove wait.gap.from() == events[to - 1].position_after()
+      and wait.gap.to() == events[to].position_after()
+    prove wait.gap.speed() == speed and wait.gap.time_needed() <= wait.gap.duration()
+    prove wait.gap.plays() and not wait.is_break()
+    prove wait.run_after().time_played == wait.run.time_played + wait.gap.time_needed()
+    prove wait.gap.time_needed() * speed >= (wait.gap.to() - wait.gap.from()) * 1000
+  } else {
+    run_is_not_negative(events, to)
+  }
+}
+
+proof fn run_is_not_negative(events: [Event], index: Int) {
+  require is_viewing(events) and 0 <= index < events.size
+  claim waits_of(events)[index].run_after().time_played >= 0
+
+  if index > 0 { run_is_not_negative(events, index - 1) }
+}
+
+proof fn stalls_take_time(waits: [Wait]) {
+  require every wait in waits { wait.gap.duration() >= 0 }
+
+  spec (stalls, time) = (waiting.count_stalls(waits), waiting.time_in(waits, :stalled))
+  claim 0 <= stalls <= time and (stalls == 0) == (time == 0)
+  claim if waiting.ends_in_stall(waits) { stalls > 0 }
+
+  if waits.size > 0 { stalls_take_time(waits[..waits.size - 1]) }
+}
