@@ -3,6 +3,7 @@
 
 part proofs/promises
 
+import ./curve
 import ./events { AdPlayhead, Event }
 import ./player { Activity, Span }
 import ./rules/playing { Gap }
@@ -10,6 +11,7 @@ import ./rules/waiting { Wait }
 import ./summary { Summary, summarize }
 import ./timeline { is_doing, is_shown, is_shown_in_ad, rebuild }
 import ./units { Length, Speed }
+import ./viewings { Viewing }
 
 spec fn is_viewing(events: [Event]) -> Bool {
   events.size > 0 and every i in 1..events.size { events[i - 1].time <= events[i].time }
@@ -195,4 +197,43 @@ pub proof fn figures_follow_the_events(events: [Event], length: Length) {
     and (figures.stalls == 0) == (figures.time.stalled == 0)
 
   stalls_take_time(waits)
+}
+
+// Whether the logs are the same but for how long some silences are. In both, such a silence is over
+// 2 seconds longer than the playhead needed, so it can be a hiccup in one and a year in the other.
+spec fn differ_in_silences(events: [Event], others: [Event]) -> Bool {
+  (gaps, other_gaps) = (playing.gaps_in(events), playing.gaps_in(others))
+  events.size == others.size and every i, gap in gaps {
+    others[i] == Event { ..events[i], time: others[i].time }
+      and (gap.duration() == other_gaps[i].duration()
+        or min(gap.duration(), other_gaps[i].duration()) > gap.time_needed() + 2000)
+  }
+}
+
+pub proof fn a_break_changes_nothing_watched(
+  one: Viewing,
+  other: Viewing,
+  events: [Event],
+  others: [Event],
+  scene_length: Length,
+) {
+  require is_viewing(events) and is_viewing(others) and differ_in_silences(events, others)
+  require one.timeline == rebuild(events) and other.timeline == rebuild(others)
+  require one.program == other.program and one.length == other.length
+  require curve.by_program([one], scene_length) returns _
+  require curve.by_program([other], scene_length) returns _
+
+  spec figures = summarize(one.timeline, one.length)
+  spec other_figures = summarize(other.timeline, other.length)
+  claim figures.covered == other_figures.covered
+    and figures.is_finished == other_figures.is_finished
+  claim figures.time.viewing == other_figures.time.viewing
+  claim one.timeline.stopped_at == other.timeline.stopped_at
+  claim curve.by_program([one], scene_length)[one.program].scenes
+    == curve.by_program([other], scene_length)[one.program].scenes
+
+  silences_play_alike(events, others, events.size)
+  prove one.timeline.plays_like(other.timeline)
+  timeline.counts_match(one.timeline, other.timeline, 0, units.max_position, 1)
+  curve.only_playing_counts(one, other, scene_length)
 }

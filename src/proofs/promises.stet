@@ -98,3 +98,32 @@ proof fn stalls_take_time(waits: [Wait]) {
 
   if waits.size > 0 { stalls_take_time(waits[..waits.size - 1]) }
 }
+
+proof fn silences_play_alike(events: [Event], others: [Event], count: Int) {
+  require differ_in_silences(events, others) and 0 < count <= events.size
+  require is_viewing(events) and is_viewing(others)
+
+  spec (gaps, other_gaps) = (playing.gaps_in(events)[..count], playing.gaps_in(others)[..count])
+  claim other_gaps[count - 1].after()
+    == playing.Playback { ..gaps[count - 1].after(), time: others[count - 1].time }
+  claim playing.time_watched(gaps) == playing.time_watched(other_gaps)
+  claim playing.last_played_to(gaps) == playing.last_played_to(other_gaps)
+  claim every at: Int {
+    playing.times_played(gaps, at) == playing.times_played(other_gaps, at)
+  }
+
+  if count > 1 { silences_play_alike(events, others, count - 1) }
+  is_believed(events, count - 1)
+  gaps_play_alike(gaps[count - 1], other_gaps[count - 1])
+}
+
+proof fn gaps_play_alike(gap: Gap, other: Gap) {
+  require other.before == playing.Playback { ..gap.before, time: other.before.time }
+    and gap.before.grace >= 0
+  require other.next == Event { ..gap.next, time: other.next.time }
+  require gap.duration() == other.duration()
+    or min(gap.duration(), other.duration()) > gap.time_needed() + 2000
+  claim other.after() == playing.Playback { ..gap.after(), time: other.next.time }
+  claim gap.plays_program() == other.plays_program() and gap.time_played() == other.time_played()
+  claim gap.from() == other.from() and gap.to() == other.to()
+}

@@ -98,3 +98,16 @@ proof fn shows_next_wait(
 
   claim shows_waits(after, waits) and ends_in_stall(after) == waiting.ends_in_stall(waits)
 }
+
+pub proof fn counts_match(
+  one: Timeline,
+  other: Timeline,
+  from: Position,
+  to: Position,
+  times: Int,
+) {
+  require one.plays_like(other)
+  claim count_shown(one.spans, from, to, times) == count_shown(other.spans, from, to, times)
+
+  if from < to { counts_match(one, other, from, to - 1, times) }
+}

@@ -155,3 +155,13 @@ spec fn fills(spans: [Span], start: Int, end: Int) -> Bool {
 }
 
 spec fn distance_played(spans: [Span]) -> Int { spans.sum(span => span.distance_played()) }
+
+// Whether two timelines differ only in how their other time was spent.
+pub spec fn Timeline.plays_like(self, other: Timeline) -> Bool {
+  viewing_time(@spans) == viewing_time(other.spans)
+    and last_shown_to(@spans) == last_shown_to(other.spans)
+    and @stopped_at == other.stopped_at
+    and @has_ended == other.has_ended
+    and @is_in_ad == other.is_in_ad
+    and every at: Int { times_shown(@spans, at) == times_shown(other.spans, at) }
+}
