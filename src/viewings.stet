@@ -12,15 +12,37 @@ data Identity { viewing: Text, program: Text, length: Length }
 
 pub type EventLog { events: Map<Identity, List<Event>> }
 
+spec fn Viewing.identity(self) -> Identity {
+  Identity { viewing: @id, program: @program, length: @length }
+}
+
 pub fn EventLog.new() -> EventLog { EventLog { events: Map() } }
 
 pub fn EventLog.add(edit self, take entry: Entry) {
+  spec added = old entry
+  spec own = Identity { viewing: added.viewing, program: added.program, length: added.length }
+  claim @events.get(own) is some(events)
+    and events == ((old @events).get(own) else []) + [added.event]
+  claim every other: Identity {
+    other == own or @events.get(other) == (old @events).get(other)
+  }
+
   Entry { viewing, program, length, event } = take entry
   @events.get_or_insert(Identity { viewing, program, length }, []).push(event)
 }
 
 // Returns the viewings in the order that they started.
 pub fn EventLog.viewings(self) -> List<Viewing> {
+  // Everyone in the log is there once, with a timeline of their own events.
+  claim every identity: Identity {
+    result.count(viewing => viewing.identity() == identity) == Int(@events.has(identity))
+  }
+
+  claim every viewing in result {
+    @events.get(viewing.identity()) is some(received)
+      and viewing.timeline == timeline.rebuild(in_order(received))
+  }
+
   var viewings = List<Viewing>()
   for identity, received in @events {
     events = in_order(received)
@@ -39,5 +61,8 @@ pub fn EventLog.viewings(self) -> List<Viewing> {
 
 // Drops the copies that a player's retries leave. Events at one instant keep their order.
 fn in_order(received: [Event]) -> List<Event> {
+  claim every i in 1..result.size { result[i - 1].time <= result[i].time }
+  claim every event: Event { result.count_of(event) == Int(received.has(event)) }
+
   Set.of(received).keys().sorted_by(event => event.time)
 }
