@@ -58,22 +58,11 @@ fn Curve.spread(edit self, parts: [Range], tally: Tally) {
   }
 
   for done, part in parts {
-    invariant @scenes.size == (old @scenes).size
     invariant every at, scene in old @scenes {
       @scenes[at].has_grown(scene, tally, overlap(parts[..done], scene.range.from, scene.range.to))
     }
 
-    spec before = @scenes
     for index in part.from / @scene_length..part.to.ceil_div(@scene_length) {
-      invariant @scenes.size == before.size
-      invariant every at, scene in before {
-        @scenes[at].has_grown(
-          scene,
-          tally,
-          if at < index { part.overlap(scene.range.from, scene.range.to) } else { 0 },
-        )
-      }
-
       edit scene = @scenes[index]
       covered = min(part.to, scene.range.to) - max(part.from, scene.range.from)
       match tally {

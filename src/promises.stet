@@ -67,9 +67,7 @@ pub proof fn ordinary_playing_is_shown(events: [Event], index: Int) {
   }
 
   is_believed(events, index)
-  gaps = playing.gaps_in(events)
-  prove gaps[index].plays_program()
-  played_is_shown(rebuild(events).spans, gaps, index)
+  played_is_shown(rebuild(events).spans, playing.gaps_in(events), index)
 }
 
 // An ad is shown on its own positions, whatever the program's playhead and speed are.
@@ -157,7 +155,6 @@ pub proof fn buffering_during_playback_is_a_stall(
   playing_adds_to_the_run(events, from, to, speed)
   standing_keeps_the_run(events, to, index)
   is_believed(events, index)
-  prove events[to].position_after() == events[to].position
   prove waits_of(events)[to].run_after().time_played >= 500
   prove waits_of(events)[index].activity() is :stalled
   wait_is_shown(rebuild(events).spans, events, index)
@@ -233,7 +230,6 @@ pub proof fn a_break_changes_nothing_watched(
     == curve.by_program([other], scene_length)[one.program].scenes
 
   silences_play_alike(events, others, events.size)
-  prove one.timeline.plays_like(other.timeline)
   timeline.counts_match(one.timeline, other.timeline, 0, units.max_position, 1)
   curve.only_playing_counts(one, other, scene_length)
 }

@@ -41,15 +41,3 @@ pub proof fn rewatching_adds_nothing(ranges: [Range], again: Range, upto: Int) {
   require every at in again.from..again.to { covers(ranges, at) }
   claim count_covered(ranges + [again], upto) == count_covered(ranges, upto)
 }
-
-pub proof fn overlap_grows(parts: [Range], from: Int, to: Int) {
-  require are_apart(parts)
-  claim overlap(parts, from, to)
-    == if to <= from {
-      0
-    } else {
-      overlap(parts, from, to - 1) + if covers(parts, to - 1) { 1 } else { 0 }
-    }
-
-  if parts.size > 0 { overlap_grows(parts[..parts.size - 1], from, to) }
-}

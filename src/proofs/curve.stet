@@ -14,7 +14,6 @@ proof fn overlap_counts_moments(
 
   claim overlap(parts, from, to) == count_shown(spans, from, to, times)
 
-  coverage.overlap_grows(parts, from, to)
   if from < to { overlap_counts_moments(parts, spans, from, to - 1, times) }
 }
 

@@ -18,9 +18,6 @@ proof fn played_is_shown(spans: [Span], gaps: [Gap], index: Int) {
   require timeline.shows_what_played(spans, gaps)
   claim every at: Int {
     if gaps[index].from() <= at < gaps[index].to() { is_shown(spans, at) }
-  } by {
-    prove playing.times_played(gaps, at) > 0
-    prove timeline.times_shown(spans, at) > 0
   }
 }
 
@@ -76,17 +73,7 @@ proof fn playing_adds_to_the_run(events: [Event], from: Int, to: Int, speed: Spe
     prove wait.gap.speed() == speed and wait.gap.time_needed() <= wait.gap.duration()
     prove wait.gap.plays() and not wait.is_break()
     prove wait.run_after().time_played == wait.run.time_played + wait.gap.time_needed()
-    prove wait.gap.time_needed() * speed >= (wait.gap.to() - wait.gap.from()) * 1000
-  } else {
-    run_is_not_negative(events, to)
   }
-}
-
-proof fn run_is_not_negative(events: [Event], index: Int) {
-  require is_viewing(events) and 0 <= index < events.size
-  claim waits_of(events)[index].run_after().time_played >= 0
-
-  if index > 0 { run_is_not_negative(events, index - 1) }
 }
 
 proof fn stalls_take_time(waits: [Wait]) {
