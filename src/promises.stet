@@ -1,5 +1,6 @@
-// What an analyst can rely on, from a viewing's events to its figures. These are worded from the
-// events alone, so they would catch a slip that the code and src/rules had in common.
+// What an analyst can rely on, from a viewing's events to its figures. All but the last two are
+// worded from the events alone, so they would catch a slip that the code and src/rules had in
+// common.
 
 part proofs/promises
 
@@ -8,7 +9,7 @@ import ./events { AdPlayhead, Event }
 import ./player { Activity, Span }
 import ./rules/playing { Gap }
 import ./rules/waiting { Wait }
-import ./summary { Summary, summarize }
+import ./summary { summarize }
 import ./timeline { is_doing, is_shown, is_shown_in_ad, rebuild }
 import ./units { Length, Speed }
 import ./viewings { Viewing }
@@ -189,11 +190,15 @@ pub proof fn figures_follow_the_events(events: [Event], length: Length) {
   claim figures.time.unknown == waiting.unknown_time(waits)
   claim figures.stalls == waiting.count_stalls(waits)
 
+  // Every moment is in one total, so `ads` is just what the others leave.
+  claim figures.time.total() == events[events.size - 1].time - events[0].time
+
   // No stall takes no time, and no stalled time goes without a stall.
   claim 0 <= figures.stalls <= figures.time.stalled
     and (figures.stalls == 0) == (figures.time.stalled == 0)
 
   stalls_take_time(waits)
+  timeline.durations_add_up(rebuild(events).spans, events[0].time, events[events.size - 1].time)
 }
 
 // Whether the logs are the same but for how long some silences are. In both, such a silence is over

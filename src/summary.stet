@@ -23,7 +23,7 @@ pub data TimeSpent {
   unknown: Int = 0,
 }
 
-spec fn TimeSpent.total(self) -> Int {
+pub spec fn TimeSpent.total(self) -> Int {
   @viewing + @ads + @paused + @starting + @loading + @stalled + @scanning + @unknown
 }
 

@@ -6,7 +6,7 @@ import ./events { Event }
 import ./player { Activity, Player, Span }
 import ./rules/playing { Gap }
 import ./rules/waiting { Wait }
-import ./units { Position }
+import ./units { Instant, Position }
 
 pub data Timeline {
   spans: List<Span>,

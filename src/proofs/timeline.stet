@@ -111,3 +111,10 @@ pub proof fn counts_match(
 
   if from < to { counts_match(one, other, from, to - 1, times) }
 }
+
+pub proof fn durations_add_up(spans: [Span], start: Instant, end: Instant) {
+  require fills(spans, start, end)
+  claim spans.sum(span => span.duration()) == end - start
+
+  if spans.last() is some(last) { durations_add_up(spans[..spans.size - 1], start, last.start) }
+}

@@ -146,7 +146,7 @@ spec fn was_in_touch(events: [Event], at: Int) -> Bool {
 }
 
 // Whether the spans run from `start` to `end` with no gap and no overlap.
-spec fn fills(spans: [Span], start: Int, end: Int) -> Bool {
+pub spec fn fills(spans: [Span], start: Int, end: Int) -> Bool {
   if spans.size == 0 { return start == end }
 
   spans[0].start == start
