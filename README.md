@@ -82,22 +82,58 @@ believed. So a skip whose event was lost in a long silence can pass for watching
 NOTES.md has the finer rules.
 
 ## What's proved, and what's tested
-These are proved for any one viewing's events, once they've been read and put in order:
+The proofs run from events that have been read to the figures, and cover every run that doesn't stop
+with a panic.
+
+**What was watched**
 - A moment only counts as shown if the playhead went over it between one event and the next, starting
   with no ad on screen. So a reported skip adds nothing, and nothing is guessed past the last report.
 - Even with unreported skips, no more is played than 4x speed had time for, plus 2% and 8 seconds.
-- Coverage counts each moment shown exactly once, so rewatching adds none, and it never exceeds the
-  program's length. A viewing is finished exactly when its coverage reaches 95%.
+- Ordinary playing is always shown, in the program or in an ad: the player hadn't said that it was
+  paused, buffering or scanning, and its playhead moved on no faster than its speed allowed.
+- Coverage counts each moment shown exactly once, so rewatching adds none. It never exceeds the
+  program's length, given positions inside the program, which is all that the reader accepts. A
+  viewing is finished exactly when its coverage reaches 95%.
+- Viewing time is all the time that the timeline has the program playing, and none of an ad's.
+- An ad's rows begin and end at positions that were reported for that ad.
 - A viewing stops at its last reported position.
-- The timeline runs from the first event to the last with no gap or overlap, and a viewing's times add
-  up to it. Viewing time is all the time that it has the program playing, and none of an ad's.
+
+**Where the time went**
+- The timeline runs from the first event to the last with no gap or overlap, and a viewing's times
+  add up to that.
+- While an unpaused playhead stands still to buffer, outside ads and breaks, it's `loading` after a
+  seek, `stalled` after half a second of ordinary playing at one speed, and `starting` on coming back
+  from a break with the playhead no further on.
 - The timeline never has a stall, loading, starting or scanning between two events in a row that are
   more than 10 minutes apart, or of which the first is an `end`.
-- The wait between two events is never judged a stall until half a second has played since the last
-  reported skip or break, nor loading after a break until there has been a seek or a jump. Carrying
-  those judgments into the totals is only tested.
+- An unbroken stall counts once, and a viewing has stalls exactly when it has stalled time.
+- Each of the totals, `stalls`, `covered`, `finished` and `stopped_at` is put under its own heading.
 
-The rest is only tested: that everything really shown is found, and the rest of telling the kinds of
-waiting apart (against a simulated set that knows what it showed, and that switches off, loses power
-and comes back); the curve (against counting each second); reading, grouping and ordering events; and
-printing. Ranges and overflow are checked as the program runs, where they aren't proved.
+**Any events at all,** with jumps, jitter and lost events too, give just what NOTES.md's rules say:
+how often each moment was shown, the kind of each wait, every total and the number of stalls. The
+proof is against a second statement of those rules, in src/rules, so it can't show that a rule is a
+good one.
+
+**Breaks.** What was played follows rules that make no mention of breaks. And once a silence is over
+2 seconds longer than the playhead needed, making it any longer changes nothing in coverage, viewing
+time, finishing, the stopping position or the viewing's part in the curve.
+
+**The curve**
+- Each viewing in the log is listed once, and is rebuilt from its own events, in order of time and
+  with no copies. Its program's curve counts it once.
+- The scenes fill the program. Each has as seen just the moments of it that each viewing was shown,
+  and as replayed those that were shown at least twice. What's seen adds up to the viewings'
+  coverage.
+- A viewing leaves at most once, in the scene that NOTES.md says, and never if it finished. Unless it
+  was shown nothing, it leaves during a moment that it was shown. `in_ad` and `silent` count just
+  those leavers who had an ad on screen, or sent no ending.
+
+**Only tested:** reading the catalog and the lines, apart from the limit on `position`; `--program`
+and `--viewing`, and passing what's read on to the reports; the order of events at one instant, and
+of the viewings; the speed and the clock times of a row that's playing, and the positions of one
+that's waiting in the program; and printing, which includes the percentages, the bars and the other
+columns. The rules themselves are tested against a simulated set that knows what it showed, and that
+stalls, switches off, loses power and comes back.
+
+**Checked as the program runs:** that what's added to a curve is inside the program, that a viewing
+has events, and ranges and overflow where they aren't proved.
