@@ -1,4 +1,4 @@
-import ./helpers { at, in_ad, seek }
+import ./helpers { at, heartbeats, in_ad, seek }
 
 fn seconds(ms: Int) -> F64 { F64(ms) / 1000.0 }
 
@@ -409,4 +409,44 @@ test "speed, pausing and buffering carry over a break" {
     "86403-86413 2x 20-40",
     "86413-172805 paused 40-40",
   ]
+}
+
+// Frequent heartbeats: each step is within a tolerance, but together they aren't.
+test "frequent heartbeats don't hide playing after a lost buffer_end" {
+  stall = at(10, :buffer_start, 10)
+  before: List<Event> = [at(0, :play, 0), stall]
+  expect story(before + heartbeats(stall, count: 2360, period: 250, step: 250))
+    == ["0-10 1x 0-10", "10-10.5 stalled 10-10.5", "10.5-600 1x 10.5-600"]
+}
+
+test "nor after a lost play, at half speed" {
+  pause = Event { ..at(0, :pause, 0), pace: :watching(500) }
+  before: List<Event> = [pause]
+  expect story(before + heartbeats(pause, count: 1200, period: 1000, step: 500))
+    == ["0-1 paused 0-0.5", "1-1200 0.5x 0.5-600"]
+}
+
+test "nor after losing power in a stall" {
+  back = at(day, :play, 10)
+  before: List<Event> = [at(0, :play, 0), at(10, :buffer_start, 10), back]
+  expect story(before + heartbeats(back, count: 2360, period: 250, step: 250)).last()
+    == "86400.5-86990 1x 10.5-600"
+}
+
+test "a stall that lets a frame through now and then is still one stall" {
+  stall = at(10, :buffer_start, 10)
+  before: List<Event> = [at(0, :play, 0), stall]
+  expect story(before + heartbeats(stall, count: 100, period: 1000, step: 40))
+    == ["0-10 1x 0-10", "10-110 stalled 10-14"]
+}
+
+test "scrubbing while paused isn't playing, though each seek lands a little late" {
+  seeks = List.filled_by(5, i => Event {
+    time: (i + 1) * 300,
+    action: :seek((i + 1) * 10_000),
+    position: i * 10_000 + 300,
+  })
+
+  before: List<Event> = [at(0, :pause, 0)]
+  expect rebuild(before + seeks).spans.all(span => span.activity is :paused)
 }
