@@ -100,6 +100,29 @@ spec fn is_routine(events: [Event], index: Int) -> Bool {
     and events[index].ad is none
 }
 
+// Whether the heartbeat at `index` has the playhead just where playing at this speed would put it.
+spec fn keeps_time(events: [Event], index: Int, speed: Speed) -> Bool {
+  is_routine(events, index)
+    and events[index].action is :heartbeat
+    and says_speed(events[..index]) == speed
+    and 0
+      < (events[index].position - events[index - 1].position_after()) * 1000
+      == (events[index].time - events[index - 1].time) * speed
+}
+
+// A lost `play` or `buffer_end` hides at most half a second, however close the heartbeats are.
+pub proof fn steady_playing_is_shown(events: [Event], from: Int, index: Int, speed: Speed) {
+  require is_viewing(events) and 0 <= from < index < events.size
+  require every i in from + 1..=index { keeps_time(events, i, speed) }
+  require events[index].position - events[from].position_after() > 500
+  claim every at in events[index - 1].position_after()..events[index].position {
+    is_shown(rebuild(events).spans, at)
+  }
+
+  is_believed(events, index)
+  played_is_shown(rebuild(events).spans, playing.gaps_in(events), index)
+}
+
 // Whether the playhead stays where the event at `from` left it, up to the one at `to`.
 spec fn stands_still(events: [Event], from: Int, to: Int) -> Bool {
   0 <= from <= to < events.size and every i in from + 1..=to {

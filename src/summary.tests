@@ -188,3 +188,34 @@ test "a pause splits a stall in two, unless it lasts no time" {
   expect summary_of(before + [at(8, :play, 5), at(9, :buffer_end, 5)]).stalls == 2
   expect summary_of(before + [at(7, :play, 5), at(9, :buffer_end, 5)]).stalls == 1
 }
+
+type Period = Int where 50 <= it <= 10_000
+type Quarters = Int where 1 <= it <= 8
+type Beats = Int where 0 <= it <= 20
+
+test "playing is noticed after a lost event, at any rate of heartbeats" (
+  is_paused: Bool,
+  waited: Beats,
+  period: Period,
+  quarters: Quarters,
+  has_rough_clock: Bool,
+) {
+  speed = quarters * 250
+  stop = Event {
+    ..at(0, if is_paused { :pause } else { :buffer_start }, 0),
+    pace: :watching(speed),
+  }
+
+  var events: List<Event> = [stop], time = 0
+  while events[events.size - 1].position < 60_000 {
+    time += period
+    events.push(Event {
+      time: if has_rough_clock { time - time % 1000 } else { time },
+      action: :heartbeat,
+      position: max(time - waited * period, 0) * speed / 1000,
+    })
+  }
+
+  // The first half second passes for jitter, and so can another if the wait has only just ended.
+  expect summary_of(events).covered >= events[events.size - 1].position - 1000
+}
