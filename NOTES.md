@@ -31,6 +31,8 @@ Playing
   first, and the time left over is `unknown`.
 - If a paused or buffering playhead moves more than half a second, it was playing if it kept up with
   the clock, and otherwise the time is `unknown`. A `play` or a `buffer_end` confirms the wait instead.
+  Smaller steps forward add up from one heartbeat to the next, for as long as they stay within 2
+  seconds of the clock. Those that came before the half second was passed are still part of the wait.
 - If a playing player goes quiet, and then reports a position that it had time to play to, it's
   believed, however long the silence.
 - Up to 4x is watching. Faster or backward is `scanning`, a way of skipping, which a `play` ends. A

@@ -25,6 +25,10 @@ const max_idle_time = 600_000
 
 pub type Grace = Int where 0 <= it <= max_grace
 
+// How far a paused or buffering playhead has edged forward over a row of heartbeats, and how far
+// behind the clock it has fallen in doing so. One that keeps up is playing, in small steps.
+data Creep { distance: Int = 0, lag: Grace = 0 }
+
 pub type Activity =
   | playing(Speed)
   | paused
@@ -63,6 +67,7 @@ pub type Player {
   pace: Pace = :watching(normal_speed),
   is_paused: Bool = false,
   is_buffering: Bool = false,
+  creep: Creep = Creep {},
 
   // Whether the current run of playing began with a skip, and how long it has lasted.
   has_skipped: Bool = false,
@@ -72,7 +77,7 @@ pub type Player {
   // Otherwise a burst of tiny skips could pass for watching a whole program.
   pub readonly grace: Grace = max_grace,
 }
-  claim @run_time >= 0
+  claim @run_time >= 0 and 0 <= @creep.distance <= jitter
 
 pub spec fn Player.playback(self) -> Playback {
   Playback {
@@ -84,6 +89,8 @@ pub spec fn Player.playback(self) -> Playback {
     is_buffering: @is_buffering,
     has_ended: @has_ended,
     grace: @grace,
+    crept: @creep.distance,
+    creep_lag: @creep.lag,
   }
 }
 
@@ -124,17 +131,34 @@ fn Player.current_pace(self) -> Pace {
   if @ad is none { @pace } else { :watching(normal_speed) }
 }
 
+// Where the playhead of whatever is on screen was last reported.
+fn Player.current_position(self) -> Position { @ad?.position else @position }
+
+// The creep once the event's step is added. It starts again if the playhead goes back or is too
+// slow.
+fn Player.creep_by(self, event: Event) -> Creep {
+  to = @next_position(event) else return Creep {}
+  :watching(speed) = @current_pace() else return Creep {}
+  step = to - @current_position()
+  if step < 0 { return Creep {} }
+
+  behind = @creep.lag + (event.time - @time) - time_to_play(step, speed)
+  lag = Grace.of(max(behind, 0)) else return Creep {}
+  Creep { distance: @creep.distance + step, lag }
+}
+
 // Says what followed the last event, judging by the next one. Only a span of playing can end
 // before that event does, when the playhead didn't get far enough to fill the time.
 fn Player.explain(self, event: Event) -> Span {
   require @time <= event.time
 
-  from = @ad?.position else @position
+  from = @current_position()
   blank = Span { start: @time, end: event.time, activity: :unknown, ad: @ad?.id, from, to: from }
   to = @next_position(event) else return blank
   gap = Span { ..blank, to }
   confirms_wait = event.action is :play | :buffer_end
-  if @wait() is some(wait) and (confirms_wait or not gap.has_moved()) {
+  has_moved = gap.has_moved() or @creep_by(event).distance > jitter
+  if @wait() is some(wait) and (confirms_wait or not has_moved) {
     return Span { ..gap, activity: wait }
   }
 
@@ -230,6 +254,10 @@ pub fn Player.advance(edit self, event: Event) -> Span {
   }
 
   var span = @explain(event)
+  creep = @creep_by(event)
+  keeps_creeping = @wait() is not none and event.action is :heartbeat and creep.distance <= jitter
+  @creep = if keeps_creeping { creep } else { Creep {} }
+
   var unspent = @time_available(event.time)
   if span.activity is :playing(speed) {
     needed = time_to_play(span.to - span.from, speed)

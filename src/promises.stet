@@ -119,7 +119,7 @@ pub proof fn steady_playing_is_shown(events: [Event], from: Int, index: Int, spe
     is_shown(rebuild(events).spans, at)
   }
 
-  is_believed(events, index)
+  small_steps_add_up(events, from, index, speed)
   played_is_shown(rebuild(events).spans, playing.gaps_in(events), index)
 }
 

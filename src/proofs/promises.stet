@@ -8,7 +8,7 @@ proof fn is_believed(events: [Event], index: Int) {
   claim if playback.is_buffering { says_buffering(events[..index]) }
   claim says_speed(events[..index]) == 0
     or (playback.pace is :watching(speed) and speed == says_speed(events[..index]))
-  claim playback.grace >= 0
+  claim playback.grace >= 0 and 0 <= playback.crept <= 500 and 0 <= playback.creep_lag <= 2000
 
   if index > 0 { is_believed(events, index - 1) }
 }
@@ -19,6 +19,23 @@ proof fn played_is_shown(spans: [Span], gaps: [Gap], index: Int) {
   claim every at: Int {
     if gaps[index].from() <= at < gaps[index].to() { is_shown(spans, at) }
   }
+}
+
+proof fn small_steps_add_up(events: [Event], from: Int, index: Int, speed: Speed) {
+  require is_viewing(events) and 0 <= from < index < events.size
+  require every i in from + 1..=index { keeps_time(events, i, speed) }
+
+  spec gap = playing.gaps_in(events)[index]
+  spec distance = events[index].position - events[from].position_after()
+  claim if distance > 500 { gap.plays_program() }
+  claim if gap.after().is_paused or gap.after().is_buffering { gap.after().crept >= distance }
+
+  if from + 1 < index { small_steps_add_up(events, from, index - 1, speed) }
+  is_believed(events, index)
+  prove keeps_time(events, index, speed)
+  prove gap.from() == events[index - 1].position_after() and gap.to() == events[index].position
+  prove gap.speed() == speed
+  prove gap.time_needed() == gap.duration()
 }
 
 spec fn waits_of(events: [Event]) -> [Wait] { waiting.waits_in(playing.gaps_in(events)) }
@@ -107,6 +124,7 @@ proof fn silences_play_alike(events: [Event], others: [Event], count: Int) {
 proof fn gaps_play_alike(gap: Gap, other: Gap) {
   require other.before == playing.Playback { ..gap.before, time: other.before.time }
     and gap.before.grace >= 0
+    and gap.before.creep_lag >= 0
   require other.next == Event { ..gap.next, time: other.next.time }
   require gap.duration() == other.duration()
     or min(gap.duration(), other.duration()) > gap.time_needed() + 2000

@@ -17,6 +17,8 @@ pub spec data Playback {
   is_buffering: Bool,
   has_ended: Bool,
   grace: Int,
+  crept: Int,      // how far a paused or buffering playhead has moved in small steps
+  creep_lag: Int,  // how much longer that took than playing would have
 }
 
 // The time from one event to the next.
@@ -46,6 +48,8 @@ pub spec fn at_first(first: Event) -> Playback {
     is_buffering: false,
     has_ended: false,
     grace: 2000,
+    crept: 0,
+    creep_lag: 0,
   }
 }
 
@@ -66,10 +70,21 @@ pub spec fn Gap.to(self) -> Int {
 
 pub spec fn Gap.has_moved(self) -> Bool { not (-500 <= @to() - @from() <= 500) }
 
+pub spec fn Gap.creep_lag(self) -> Int { max(@before.creep_lag + @duration() - @time_needed(), 0) }
+
+// Whether the playhead's step adds to the small ones before it.
+pub spec fn Gap.creeps(self) -> Bool {
+  not @loses_ad() and @speed() is not none and @from() <= @to() and @creep_lag() <= 2000
+}
+
+pub spec fn Gap.crept(self) -> Int {
+  if @creeps() { @before.crept + @to() - @from() } else { 0 }
+}
+
 // Whether the player was paused or buffering, and the next event bears that out.
 pub spec fn Gap.is_wait(self) -> Bool {
   (@before.is_paused or @before.is_buffering)
-    and (not @has_moved() or @next.action is :play | :buffer_end)
+    and (not (@has_moved() or @crept() > 500) or @next.action is :play | :buffer_end)
 }
 
 // This is none while the program is being scanned.
@@ -105,6 +120,7 @@ pub spec fn Gap.plays_program(self) -> Bool { @before.ad is none and @plays() }
 pub spec fn Gap.after(self) -> Playback {
   action = @next.action
   ends_scanning = action is :play and @before.pace is :scanning
+  keeps_creeping = action is :heartbeat and @is_wait() and @creeps()
   Playback {
     time: @next.time,
     position: if action is :seek(target) { target } else { @next.position },
@@ -116,6 +132,8 @@ pub spec fn Gap.after(self) -> Playback {
       or (@before.is_buffering and action is not :buffer_end and not @plays()),
     has_ended: action is :end or (@before.has_ended and action is not :play and not @plays()),
     grace: min(@time_allowed() - if @plays() { @time_needed() } else { 0 }, 2000),
+    crept: if keeps_creeping { @crept() } else { 0 },
+    creep_lag: if keeps_creeping { @creep_lag() } else { 0 },
   }
 }
 
