@@ -219,3 +219,15 @@ test "playing is noticed after a lost event, at any rate of heartbeats" (
   // The first half second passes for jitter, and so can another if the wait has only just ended.
   expect summary_of(events).covered >= events[events.size - 1].position - 1000
 }
+
+test "a frozen picture isn't viewing time, though its playhead jitters" {
+  start = at(0, :play, 0)
+  frozen = List.filled_by(1801, i => Event {
+    time: 10_000 + i * 2000,
+    action: :heartbeat,
+    position: 10_000 + i % 2 * 40,
+  })
+
+  // 10 seconds, 900 steps of 40 ms, and at most 2 seconds and 2% more.
+  expect 46_000 <= summary_of([start] + frozen).time.viewing <= 48_920
+}

@@ -450,3 +450,16 @@ test "scrubbing while paused isn't playing, though each seek lands a little late
   before: List<Event> = [at(0, :pause, 0)]
   expect rebuild(before + seeks).spans.all(span => span.activity is :paused)
 }
+
+test "a playhead that keeps falling behind only gets the 2 seconds once" {
+  start = at(0, :play, 0)
+  before: List<Event> = [start]
+  expect story(before + heartbeats(start, count: 3, period: 2000, step: 100))
+    == ["0-2.1 1x 0-0.2", "2.1-4 unknown 0.2-0.2", "4-4.1 1x 0.2-0.3", "4.1-6 unknown 0.3-0.3"]
+}
+
+test "rough timestamps and a fast clock don't break up an hour of playing" {
+  // The clock gains 1%, and is cut to whole seconds.
+  events = List.filled_by(361, i => at(i * 1010 / 100, :heartbeat, i * 10))
+  expect story(events) == ["0-3636 1x 0-3600"]
+}
