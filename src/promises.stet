@@ -123,6 +123,30 @@ pub proof fn steady_playing_is_shown(events: [Event], from: Int, index: Int, spe
   played_is_shown(rebuild(events).spans, playing.gaps_in(events), index)
 }
 
+// How long it would take to play every step forward that the playhead on screen made, at the speed
+// that was reported for it.
+spec fn time_to_cover(events: [Event]) -> Int {
+  if events.size < 2 { return 0 }
+
+  (earlier, before, next) =
+    (events[..events.size - 1], events[events.size - 2], events[events.size - 1])
+  step = if before.ad_after() is some(ad) {
+    (next.ad?.position else 0) - ad.position
+  } else {
+    speed = if says_speed(earlier) == 0 { 1000 } else { says_speed(earlier) }
+    ((next.position - before.position_after()) * 1000).ceil_div(speed)
+  }
+
+  time_to_cover(earlier) + max(step, 0)
+}
+
+// A picture that's frozen or crawling can't run up viewing time, however often it reports.
+pub proof fn watching_takes_a_moving_playhead(events: [Event], length: Length) {
+  require is_viewing(events)
+  claim 100 * (summarize(rebuild(events), length).time.viewing - 2000)
+    <= 102 * time_to_cover(events)
+}
+
 // Whether the playhead stays where the event at `from` left it, up to the one at `to`.
 spec fn stands_still(events: [Event], from: Int, to: Int) -> Bool {
   0 <= from <= to < events.size and every i in from + 1..=to {
