@@ -27,8 +27,9 @@ Playing
 - A player counts as playing, at normal speed, until it says otherwise.
 - The playhead may outrun the clock by 2%, and by 2 seconds more that it then has to earn back. A
   larger jump, or any move backward without a seek, makes the time between the two events `unknown`.
-- If a playing playhead falls more than 2 seconds behind the clock, the part that it covered is put
-  first, and the time left over is `unknown`.
+- A playing playhead may fall 2 seconds behind the clock in all, and earns that back by catching up,
+  and at 2% of what it plays. If it falls further behind, the part that it covered is put first, and
+  the time left over is `unknown`.
 - If a paused or buffering playhead moves more than half a second, it was playing if it kept up with
   the clock, and otherwise the time is `unknown`. A `play` or a `buffer_end` confirms the wait instead.
   Smaller steps forward add up from one heartbeat to the next, for as long as they stay within 2

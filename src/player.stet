@@ -12,7 +12,7 @@ const jitter = 500
 // far ahead of the clock or behind it.
 const max_grace = 2000
 
-// A player's clock may also be slow by one part in this many.
+// A player's clock may also be slow or fast by one part in this many.
 const drift_divisor = 50
 
 // Buffering is only a stall once the picture has run for this long since a start or a skip. Players
@@ -76,6 +76,10 @@ pub type Player {
   // Grace is spent when the playhead outruns the clock, and only clock time earns it back.
   // Otherwise a burst of tiny skips could pass for watching a whole program.
   pub readonly grace: Grace = max_grace,
+
+  // Leeway is spent when a playing playhead falls behind the clock, and only playing earns it back.
+  // Otherwise a frozen picture that jitters could pass for hours of watching.
+  leeway: Grace = max_grace,
 }
   claim @run_time >= 0 and 0 <= @creep.distance <= jitter
 
@@ -89,6 +93,7 @@ pub spec fn Player.playback(self) -> Playback {
     is_buffering: @is_buffering,
     has_ended: @has_ended,
     grace: @grace,
+    leeway: @leeway,
     crept: @creep.distance,
     creep_lag: @creep.lag,
   }
@@ -167,10 +172,11 @@ fn Player.explain(self, event: Event) -> Span {
   if to <= from or needed > @time_available(event.time) { return gap }
 
   // A playhead that kept up with the clock was playing, even if the event that said so was lost.
-  if gap.duration() <= needed + max_grace { return Span { ..gap, activity: :playing(speed) } }
-  if @wait() is not none { return gap }
+  behind = gap.duration() - needed
+  if @wait() is not none and behind > max_grace { return gap }
 
-  Span { ..gap, end: @time + needed, activity: :playing(speed) }
+  end = if behind <= @leeway { gap.end } else { @time + needed }
+  Span { ..gap, end, activity: :playing(speed) }
 }
 
 // Whether the viewer may have been away between the last event and `now`, given the span that
@@ -262,6 +268,7 @@ pub fn Player.advance(edit self, event: Event) -> Span {
   if span.activity is :playing(speed) {
     needed = time_to_play(span.to - span.from, speed)
     unspent -= needed
+    @leeway = min(@leeway + needed + needed / drift_divisor - span.duration(), max_grace)
     @run_time += min(needed, span.duration())  // The clock and the playhead both have to agree.
     (@is_paused, @is_buffering, @has_ended) = (false, false, false)
   } else if span.has_moved() {

@@ -67,7 +67,7 @@ pub proof fn ordinary_playing_is_shown(events: [Event], index: Int) {
     is_shown(rebuild(events).spans, at)
   }
 
-  is_believed(events, index)
+  ordinary_gap_plays(events, index)
   played_is_shown(rebuild(events).spans, playing.gaps_in(events), index)
 }
 
@@ -128,8 +128,8 @@ pub proof fn steady_playing_is_shown(events: [Event], from: Int, index: Int, spe
 spec fn time_to_cover(events: [Event]) -> Int {
   if events.size < 2 { return 0 }
 
-  (earlier, before, next) =
-    (events[..events.size - 1], events[events.size - 2], events[events.size - 1])
+  (earlier, next) = (events[..events.size - 1], events[events.size - 1])
+  before = earlier[earlier.size - 1]
   step = if before.ad_after() is some(ad) {
     (next.ad?.position else 0) - ad.position
   } else {
@@ -145,6 +145,8 @@ pub proof fn watching_takes_a_moving_playhead(events: [Event], length: Length) {
   require is_viewing(events)
   claim 100 * (summarize(rebuild(events), length).time.viewing - 2000)
     <= 102 * time_to_cover(events)
+
+  leeway_is_earned(events, events.size)
 }
 
 // Whether the playhead stays where the event at `from` left it, up to the one at `to`.

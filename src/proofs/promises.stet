@@ -8,9 +8,26 @@ proof fn is_believed(events: [Event], index: Int) {
   claim if playback.is_buffering { says_buffering(events[..index]) }
   claim says_speed(events[..index]) == 0
     or (playback.pace is :watching(speed) and speed == says_speed(events[..index]))
+  claim if playback.pace is :watching(speed) and says_speed(events[..index]) == 0 { speed == 1000 }
+  claim 0 <= playback.leeway <= 2000
   claim playback.grace >= 0 and 0 <= playback.crept <= 500 and 0 <= playback.creep_lag <= 2000
 
   if index > 0 { is_believed(events, index - 1) }
+}
+
+proof fn ordinary_gap_plays(events: [Event], index: Int) {
+  require is_viewing(events) and plays_up_to(events, index)
+
+  spec gap = playing.gaps_in(events)[index]
+  claim gap.from() == events[index - 1].position_after() and gap.to() == events[index].position
+  claim gap.speed() is some(speed) and speed == says_speed(events[..index])
+  claim gap.time_needed() <= gap.duration() and gap.plays_program()
+
+  is_believed(events, index)
+  prove gap.before.ad is none and gap.duration() == events[index].time - events[index - 1].time
+  prove gap.from() == events[index - 1].position_after() and gap.to() == events[index].position
+  prove says_speed(events[..index]) > 0
+  prove gap.time_needed() <= gap.duration()
 }
 
 proof fn played_is_shown(spans: [Span], gaps: [Gap], index: Int) {
@@ -36,6 +53,23 @@ proof fn small_steps_add_up(events: [Event], from: Int, index: Int, speed: Speed
   prove gap.from() == events[index - 1].position_after() and gap.to() == events[index].position
   prove gap.speed() == speed
   prove gap.time_needed() == gap.duration()
+}
+
+proof fn leeway_is_earned(events: [Event], count: Int) {
+  require is_viewing(events) and 0 < count <= events.size
+
+  spec gaps = playing.gaps_in(events)[..count]
+  spec gap = gaps[count - 1]
+  claim gap.after().leeway >= 0
+  claim 100 * (playing.time_watched(gaps) + gap.after().leeway - 2000)
+    <= 102 * time_to_cover(events[..count])
+
+  is_believed(events, count - 1)
+  if count > 1 {
+    leeway_is_earned(events, count - 1)
+    prove time_to_cover(events[..count])
+      >= time_to_cover(events[..count - 1]) + if gap.plays() { gap.time_needed() } else { 0 }
+  }
 }
 
 spec fn waits_of(events: [Event]) -> [Wait] { waiting.waits_in(playing.gaps_in(events)) }
@@ -82,7 +116,7 @@ proof fn playing_adds_to_the_run(events: [Event], from: Int, to: Int, speed: Spe
 
   if from < to {
     playing_adds_to_the_run(events, from, to - 1, speed)
-    is_believed(events, to)
+    ordinary_gap_plays(events, to)
     wait = waits_of(events)[to]
     prove wait.run == waits_of(events)[to - 1].run_after()
     prove wait.gap.from() == events[to - 1].position_after()
@@ -125,6 +159,7 @@ proof fn gaps_play_alike(gap: Gap, other: Gap) {
   require other.before == playing.Playback { ..gap.before, time: other.before.time }
     and gap.before.grace >= 0
     and gap.before.creep_lag >= 0
+    and gap.before.leeway <= 2000
   require other.next == Event { ..gap.next, time: other.next.time }
   require gap.duration() == other.duration()
     or min(gap.duration(), other.duration()) > gap.time_needed() + 2000

@@ -16,7 +16,8 @@ pub spec data Playback {
   is_paused: Bool,
   is_buffering: Bool,
   has_ended: Bool,
-  grace: Int,
+  grace: Int,      // how far the playhead may still outrun the clock
+  leeway: Int,     // how far it may still fall behind while it plays
   crept: Int,      // how far a paused or buffering playhead has moved in small steps
   creep_lag: Int,  // how much longer that took than playing would have
 }
@@ -48,6 +49,7 @@ pub spec fn at_first(first: Event) -> Playback {
     is_buffering: false,
     has_ended: false,
     grace: 2000,
+    leeway: 2000,
     crept: 0,
     creep_lag: 0,
   }
@@ -112,7 +114,8 @@ pub spec fn Gap.plays(self) -> Bool {
 }
 
 pub spec fn Gap.time_played(self) -> Int {
-  if not @plays() { 0 } else if @keeps_up() { @duration() } else { @time_needed() }
+  if not @plays() { return 0 }
+  if @duration() <= @time_needed() + @before.leeway { @duration() } else { @time_needed() }
 }
 
 pub spec fn Gap.plays_program(self) -> Bool { @before.ad is none and @plays() }
@@ -121,6 +124,7 @@ pub spec fn Gap.after(self) -> Playback {
   action = @next.action
   ends_scanning = action is :play and @before.pace is :scanning
   keeps_creeping = action is :heartbeat and @is_wait() and @creeps()
+  leeway_earned = if @plays() { @time_needed() + @time_needed() / 50 } else { 0 }
   Playback {
     time: @next.time,
     position: if action is :seek(target) { target } else { @next.position },
@@ -132,6 +136,7 @@ pub spec fn Gap.after(self) -> Playback {
       or (@before.is_buffering and action is not :buffer_end and not @plays()),
     has_ended: action is :end or (@before.has_ended and action is not :play and not @plays()),
     grace: min(@time_allowed() - if @plays() { @time_needed() } else { 0 }, 2000),
+    leeway: min(@before.leeway + leeway_earned - @time_played(), 2000),
     crept: if keeps_creeping { @crept() } else { 0 },
     creep_lag: if keeps_creeping { @creep_lag() } else { 0 },
   }
