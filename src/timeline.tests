@@ -463,3 +463,38 @@ test "rough timestamps and a fast clock don't break up an hour of playing" {
   events = List.filled_by(361, i => at(i * 1010 / 100, :heartbeat, i * 10))
   expect story(events) == ["0-3636 1x 0-3600"]
 }
+
+// Plays for 100 seconds, sends `start`, goes back 40 seconds in small steps, and then buffers.
+fn rewinding(start: [Event]) -> List<Event> {
+  [at(0, :play, 0)]
+    + start
+    + heartbeats(start[0], count: 80, period: 250, step: -500)
+    + coming_back(120, 60)
+}
+
+test "buffering after a rewind is loading, however small its steps" {
+  expect story(rewinding([Event { ..at(100, :speed, 100), pace: :scanning }]))
+    == ["0-100 1x 0-100", "100-120 scanning 100-60", "120-123 loading 60-60"]
+}
+
+test "so is buffering after one that wasn't reported" {
+  expect story(rewinding([at(100, :heartbeat, 100)]))
+    == ["0-100 1x 0-100", "100-120 unknown 100-60", "120-123 loading 60-60"]
+}
+
+test "rewinding out of a stall ends it" {
+  start = [at(100, :buffer_start, 100), Event { ..at(100, :speed, 100), pace: :scanning }]
+  expect story(rewinding(start))
+    == ["0-100 1x 0-100", "100-100.5 stalled 100-99", "100.5-123 loading 99-60"]
+}
+
+test "jitter doesn't add up to a skip" {
+  frozen = List.filled_by(101, i => Event {
+    time: 10_000 + i * 1000,
+    action: :heartbeat,
+    position: 10_000 + i % 2 * 400,
+  })
+
+  before: List<Event> = [at(0, :play, 0)]
+  expect story(before + frozen + coming_back(110, 10)).last() == "110-113 stalled 10-10"
+}
