@@ -184,6 +184,36 @@ pub proof fn buffering_after_a_seek_is_loading(events: [Event], seek: Int, index
   wait_is_shown(rebuild(events).spans, events, index)
 }
 
+// Whether the last word on speed was fast-forward or rewind.
+spec fn says_scanning(events: [Event]) -> Bool {
+  last = events.last() else return false
+  if last.pace is some(pace) { return pace is :scanning }
+  last.action is not :play and says_scanning(events[..events.size - 1])
+}
+
+// Whether the player was scanning before the event at `index`, or should have been playing but got
+// no further.
+spec fn winds_up_to(events: [Event], index: Int) -> Bool {
+  is_routine(events, index)
+    and (says_scanning(events[..index])
+      or (events[index].position <= events[index - 1].position_after()
+        and not says_paused(events[..index])
+        and not says_buffering(events[..index])))
+}
+
+// The playhead winds over a second from the event at `from` to the one at `to`, in steps of any
+// size.
+pub proof fn buffering_after_winding_is_loading(events: [Event], from: Int, to: Int, index: Int) {
+  require is_viewing(events) and 0 <= from < to and buffers_up_to(events, to, index)
+  require every i in from + 1..=to { winds_up_to(events, i) }
+  require not (-1000 <= events[to].position_after() - events[from].position_after() <= 1000)
+  claim is_spent(rebuild(events).spans, :loading, events, index)
+
+  standing_keeps_the_run(events, to, index)
+  is_believed(events, index)
+  wait_is_shown(rebuild(events).spans, events, index)
+}
+
 // The picture runs at one speed from the event at `from` to the one at `to`, for at least half a
 // second, and then freezes. Any number of heartbeats can come in between.
 pub proof fn buffering_during_playback_is_a_stall(
