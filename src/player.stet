@@ -73,6 +73,9 @@ pub type Player {
   has_skipped: Bool = false,
   run_time: Int = 0,
 
+  // How far the playhead has got without playing, in steps that are each too small to be a skip.
+  strayed: Int = 0,
+
   // Grace is spent when the playhead outruns the clock, and only clock time earns it back.
   // Otherwise a burst of tiny skips could pass for watching a whole program.
   pub readonly grace: Grace = max_grace,
@@ -81,7 +84,7 @@ pub type Player {
   // Otherwise a frozen picture that jitters could pass for hours of watching.
   leeway: Grace = max_grace,
 }
-  claim @run_time >= 0 and 0 <= @creep.distance <= jitter
+  claim @run_time >= 0 and 0 <= @creep.distance <= jitter and -jitter <= @strayed <= jitter
 
 pub spec fn Player.playback(self) -> Playback {
   Playback {
@@ -100,7 +103,7 @@ pub spec fn Player.playback(self) -> Playback {
 }
 
 pub spec fn Player.run(self) -> Run {
-  Run { began_with_skip: @has_skipped, time_played: @run_time }
+  Run { began_with_skip: @has_skipped, time_played: @run_time, strayed: @strayed }
 }
 
 // A log may begin partway through a viewing, so a player isn't paused until it says so.
@@ -246,7 +249,10 @@ pub fn Player.advance(edit self, event: Event) -> Span {
 
   claim if result.activity is :loading { old @has_skipped }
   claim if @has_skipped {
-    old @has_skipped or event.action is :seek(_) or result.has_moved()
+    old @has_skipped
+      or event.action is :seek(_)
+      or result.has_moved()
+      or (old @strayed + result.to - result.from).abs() > 500
   }
 
   // A playhead that stands still in a pause is always paused. In the middle of playback, and
@@ -271,8 +277,12 @@ pub fn Player.advance(edit self, event: Event) -> Span {
     @leeway = min(@leeway + needed + needed / drift_divisor - span.duration(), max_grace)
     @run_time += min(needed, span.duration())  // The clock and the playhead both have to agree.
     (@is_paused, @is_buffering, @has_ended) = (false, false, false)
-  } else if span.has_moved() {
-    @note_skip()
+    @strayed = 0
+  } else {
+    // A stall may let frames through, so a wait's small steps only add up while scanning.
+    can_stray = @wait() is none or @current_pace() is :scanning
+    strayed = if can_stray { @strayed + span.to - span.from } else { @strayed }
+    if span.has_moved() or strayed.abs() > jitter { @note_skip() } else { @strayed = strayed }
   }
 
   // This forgets a jump during the break, but not a seek that ends it, which is applied below.
@@ -286,9 +296,9 @@ pub fn Player.advance(edit self, event: Event) -> Span {
   span
 }
 
-fn Player.note_skip(edit self) { (@has_skipped, @run_time) = (true, 0) }
+fn Player.note_skip(edit self) { (@has_skipped, @run_time, @strayed) = (true, 0, 0) }
 
-fn Player.start_afresh(edit self) { (@has_skipped, @run_time) = (false, 0) }
+fn Player.start_afresh(edit self) { (@has_skipped, @run_time, @strayed) = (false, 0, 0) }
 
 fn Player.apply(edit self, event: Event) {
   @time = event.time

@@ -209,8 +209,10 @@ pub proof fn buffering_after_winding_is_loading(events: [Event], from: Int, to: 
   require not (-1000 <= events[to].position_after() - events[from].position_after() <= 1000)
   claim is_spent(rebuild(events).spans, :loading, events, index)
 
+  winding_adds_up(events, from, to)
   standing_keeps_the_run(events, to, index)
   is_believed(events, index)
+  prove waits_of(events)[index].activity() is :loading
   wait_is_shown(rebuild(events).spans, events, index)
 }
 

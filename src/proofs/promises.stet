@@ -9,6 +9,7 @@ proof fn is_believed(events: [Event], index: Int) {
   claim says_speed(events[..index]) == 0
     or (playback.pace is :watching(speed) and speed == says_speed(events[..index]))
   claim if playback.pace is :watching(speed) and says_speed(events[..index]) == 0 { speed == 1000 }
+  claim if says_scanning(events[..index]) { playback.pace is :scanning }
   claim 0 <= playback.leeway <= 2000
   claim playback.grace >= 0 and 0 <= playback.crept <= 500 and 0 <= playback.creep_lag <= 2000
 
@@ -93,15 +94,31 @@ proof fn standing_keeps_the_run(events: [Event], since: Int, index: Int) {
 
   spec (first, wait) = (waits_of(events)[since], waits_of(events)[index])
   claim wait.run
-    == if has_seek(events, since + 1, index) {
-      waiting.Run { began_with_skip: true, time_played: 0 }
-    } else {
-      first.run_after()
-    }
+    == if has_seek(events, since + 1, index) { waiting.after_skip() } else { first.run_after() }
 
   claim if says_buffering(events[since..index]) { wait.gap.before.is_buffering }
 
   if since + 1 < index { standing_keeps_the_run(events, since, index - 1) }
+}
+
+proof fn winding_adds_up(events: [Event], from: Int, to: Int) {
+  require is_viewing(events) and 0 <= from <= to < events.size
+  require every i in from + 1..=to { winds_up_to(events, i) }
+
+  spec (first, run) = (waits_of(events)[from].run_after(), waits_of(events)[to].run_after())
+  claim (run.began_with_skip and run.time_played == 0)
+    or run.strayed == first.strayed + events[to].position_after() - events[from].position_after()
+
+  if from < to {
+    winding_adds_up(events, from, to - 1)
+    is_believed(events, to)
+    prove winds_up_to(events, to)
+    wait = waits_of(events)[to]
+    prove wait.run == waits_of(events)[to - 1].run_after()
+    prove wait.gap.from() == events[to - 1].position_after()
+      and wait.gap.to() == events[to].position
+    prove not wait.gap.plays() and not wait.is_break()
+  }
 }
 
 proof fn playing_adds_to_the_run(events: [Event], from: Int, to: Int, speed: Speed) {

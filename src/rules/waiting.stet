@@ -5,7 +5,11 @@ import ../player { Activity }
 import ./playing { Gap }
 
 // What has happened since the last start, break, skip or ad.
-pub spec data Run { began_with_skip: Bool, time_played: Int }
+pub spec data Run {
+  began_with_skip: Bool,
+  time_played: Int,
+  strayed: Int,  // how far small steps have taken the playhead since it last played
+}
 
 // The part of a gap that isn't playing, which comes last and may be empty.
 pub spec data Wait { gap: Gap, follows_end: Bool, run: Run }
@@ -24,7 +28,9 @@ pub spec fn waits_in(gaps: [Gap]) -> [Wait] {
   earlier + [Wait { gap, follows_end: last.gap.next.action is :end, run: last.run_after() }]
 }
 
-pub spec fn fresh_run() -> Run { Run { began_with_skip: false, time_played: 0 } }
+pub spec fn fresh_run() -> Run { Run { began_with_skip: false, time_played: 0, strayed: 0 } }
+
+pub spec fn after_skip() -> Run { Run { began_with_skip: true, time_played: 0, strayed: 0 } }
 
 pub spec fn Wait.duration(self) -> Int { @gap.duration() - @gap.time_played() }
 
@@ -50,14 +56,20 @@ pub spec fn Wait.activity(self) -> Activity {
 }
 
 pub spec fn Wait.run_after(self) -> Run {
-  after_skip = Run { began_with_skip: true, time_played: 0 }
-  if @gap.next.action is :seek(_) { return after_skip }
+  if @gap.next.action is :seek(_) { return after_skip() }
   if @is_break() or @gap.after().ad?.id != @gap.before.ad?.id { return fresh_run() }
   if not @gap.plays() {
-    return if @gap.has_moved() { after_skip } else { @run }
+    is_held = (@gap.before.is_paused or @gap.before.is_buffering) and @gap.speed() is not none
+    strayed = @run.strayed + if is_held { 0 } else { @gap.to() - @gap.from() }
+    is_skip = @gap.has_moved() or not (-500 <= strayed <= 500)
+    return if is_skip { after_skip() } else { Run { ..@run, strayed } }
   }
 
-  Run { ..@run, time_played: @run.time_played + min(@gap.time_needed(), @gap.duration()) }
+  Run {
+    ..@run,
+    time_played: @run.time_played + min(@gap.time_needed(), @gap.duration()),
+    strayed: 0,
+  }
 }
 
 // The time that's spent on one kind of waiting, outside ads.
