@@ -13,11 +13,15 @@ narrow the report, and `--csv` prints exact times in seconds. A bad line is name
 and left out, and the report is still printed, with exit code 1. Code 2 means that there's no report
 because of a wrong option or an unusable file, and 3 that the report couldn't be written.
 
-The log is held in memory. A million events take about two seconds and 400 to 700 MB.
+The log is held in memory. A million events take about two seconds and 400 to 900 MB.
 
 ## Input
 The catalog (`-c`) is CSV with the columns `program` and `length`, in seconds. A log has one JSON
-object on each line, in any order. Other columns and fields are ignored.
+object on each line. Other columns and fields are ignored.
+
+Lines can come in any order, except that **a viewing's events with the same time have to be in the
+order that they happened.** A log that's newest first can give wrong figures, so reverse it. Copies of
+an event count once, even if they differ in a field that's ignored.
 
     {"viewing":"ann","program":"harbor-1","time":"2027-01-05T20:07:32Z","event":"seek","position":420,"to":360}
 
@@ -77,13 +81,17 @@ real stall that's silent for longer comes out as `unknown`.
 
 ## Lost events
 If a playing player goes quiet, and then reports a position that it had time to play to, it's
-believed. So a skip whose event was lost in a long silence can pass for watching.
+believed. So a skip whose event was lost in a long silence can pass for watching. So can one whose
+line was left out as bad, or a set that comes back the next day further on than it left.
+
+If a `play` or a `buffer_end` is lost, playing is noticed once the playhead keeps up with the clock
+again. With heartbeats far apart, the time up to the next one can come out as `unknown`.
 
 NOTES.md has the finer rules.
 
 ## What's proved, and what's tested
-The proofs run from events that have been read to the figures, and cover every run that doesn't stop
-with a panic.
+The proofs run from events that have been read, with copies dropped, to the figures. They cover every
+run that doesn't stop with a panic.
 
 **What was watched**
 - A moment only counts as shown if the playhead went over it between one event and the next, starting
@@ -91,10 +99,14 @@ with a panic.
 - Even with unreported skips, no more is played than 4x speed had time for, plus 2% and 8 seconds.
 - Ordinary playing is always shown, in the program or in an ad: the player hadn't said that it was
   paused, buffering or scanning, and its playhead moved on no faster than its speed allowed.
+- Whatever the player last said about pausing or buffering, heartbeats that keep exact time with the
+  program are shown after the first half second. With rougher timing, that's only tested.
 - Coverage counts each moment shown exactly once, so rewatching adds none. It never exceeds the
   program's length, given positions inside the program, which is all that the reader accepts. A
   viewing is finished exactly when its coverage reaches 95%.
 - Viewing time is all the time that the timeline has the program playing, and none of an ad's.
+- A frozen picture can't run up viewing time. It's at most 2% and 2 seconds more than it would take to
+  play every step forward that was reported, in the program and its ads.
 - An ad's rows begin and end at positions that were reported for that ad.
 - A viewing stops at its last reported position.
 
@@ -102,8 +114,9 @@ with a panic.
 - The timeline runs from the first event to the last with no gap or overlap, and a viewing's times
   add up to that.
 - While an unpaused playhead stands still to buffer, outside ads and breaks, it's `loading` after a
-  seek, `stalled` after half a second of ordinary playing at one speed, and `starting` on coming back
-  from a break with the playhead no further on.
+  seek or after scanning through more than a second of program, `stalled` after half a second of
+  ordinary playing at one speed, and `starting` on coming back from a break with the playhead no
+  further on.
 - The timeline never has a stall, loading, starting or scanning between two events in a row that are
   more than 10 minutes apart, or of which the first is an `end`.
 - An unbroken stall counts once, and a viewing has stalls exactly when it has stalled time.
