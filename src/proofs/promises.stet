@@ -26,9 +26,6 @@ proof fn ordinary_gap_plays(events: [Event], index: Int) {
 
   is_believed(events, index)
   prove gap.before.ad is none and gap.duration() == events[index].time - events[index - 1].time
-  prove gap.from() == events[index - 1].position_after() and gap.to() == events[index].position
-  prove says_speed(events[..index]) > 0
-  prove gap.time_needed() <= gap.duration()
 }
 
 proof fn played_is_shown(spans: [Span], gaps: [Gap], index: Int) {
@@ -52,7 +49,6 @@ proof fn small_steps_add_up(events: [Event], from: Int, index: Int, speed: Speed
   is_believed(events, index)
   prove keeps_time(events, index, speed)
   prove gap.from() == events[index - 1].position_after() and gap.to() == events[index].position
-  prove gap.speed() == speed
   prove gap.time_needed() == gap.duration()
 }
 
@@ -66,11 +62,7 @@ proof fn leeway_is_earned(events: [Event], count: Int) {
     <= 102 * time_to_cover(events[..count])
 
   is_believed(events, count - 1)
-  if count > 1 {
-    leeway_is_earned(events, count - 1)
-    prove time_to_cover(events[..count])
-      >= time_to_cover(events[..count - 1]) + if gap.plays() { gap.time_needed() } else { 0 }
-  }
+  if count > 1 { leeway_is_earned(events, count - 1) }
 }
 
 spec fn waits_of(events: [Event]) -> [Wait] { waiting.waits_in(playing.gaps_in(events)) }
@@ -112,11 +104,8 @@ proof fn winding_adds_up(events: [Event], from: Int, to: Int) {
   if from < to {
     winding_adds_up(events, from, to - 1)
     is_believed(events, to)
-    prove winds_up_to(events, to)
     wait = waits_of(events)[to]
     prove wait.run == waits_of(events)[to - 1].run_after()
-    prove wait.gap.from() == events[to - 1].position_after()
-      and wait.gap.to() == events[to].position
     prove not wait.gap.plays() and not wait.is_break()
   }
 }
