@@ -142,17 +142,19 @@ fn Player.current_pace(self) -> Pace {
 // Where the playhead of whatever is on screen was last reported.
 fn Player.current_position(self) -> Position { @ad?.position else @position }
 
-// The creep once the event's step is added. It starts again if the playhead goes back or is too
-// slow.
+// The creep once the event's step is added. If that's too slow in all, it starts again from this
+// step.
 fn Player.creep_by(self, event: Event) -> Creep {
   to = @next_position(event) else return Creep {}
   :watching(speed) = @current_pace() else return Creep {}
   step = to - @current_position()
   if step < 0 { return Creep {} }
 
-  behind = @creep.lag + (event.time - @time) - time_to_play(step, speed)
-  lag = Grace.of(max(behind, 0)) else return Creep {}
-  Creep { distance: @creep.distance + step, lag }
+  behind = event.time - @time - time_to_play(step, speed)
+  if behind > max_grace { return Creep {} }
+
+  earlier = if @creep.lag + behind <= max_grace { @creep } else { Creep {} }
+  Creep { distance: earlier.distance + step, lag: max(earlier.lag + behind, 0) }
 }
 
 // Says what followed the last event, judging by the next one. Only a span of playing can end

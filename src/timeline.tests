@@ -433,6 +433,19 @@ test "nor after losing power in a stall" {
     == "86400.5-86990 1x 10.5-600"
 }
 
+test "a step that leaves a wait too far behind the clock begins a new count" {
+  stall = at(0, :buffer_start, 0)
+  beats = [(2000, 0), (2000, 346), (3000, 693), (3000, 1039)].map(((time, position)) => Event {
+    time,
+    action: :heartbeat,
+    position,
+  })
+
+  before: List<Event> = [stall]
+  expect story(before + beats)
+    == ["0-2 starting 0-0", "2-3 starting 0.346-0.693", "3-3 1x 0.693-1.039"]
+}
+
 test "a stall that lets a frame through now and then is still one stall" {
   stall = at(10, :buffer_start, 10)
   before: List<Event> = [at(0, :play, 0), stall]

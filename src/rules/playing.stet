@@ -72,15 +72,21 @@ pub spec fn Gap.to(self) -> Int {
 
 pub spec fn Gap.has_moved(self) -> Bool { not (-500 <= @to() - @from() <= 500) }
 
-pub spec fn Gap.creep_lag(self) -> Int { max(@before.creep_lag + @duration() - @time_needed(), 0) }
-
-// Whether the playhead's step adds to the small ones before it.
+// Whether the playhead's step could be one of a row of small ones that keep up with the clock.
 pub spec fn Gap.creeps(self) -> Bool {
-  not @loses_ad() and @speed() is not none and @from() <= @to() and @creep_lag() <= 2000
+  not @loses_ad() and @speed() is not none and @from() <= @to() and @keeps_up()
+}
+
+// Whether it adds to those before it, or else begins a new row.
+pub spec fn Gap.creeps_on(self) -> Bool { @before.creep_lag + @duration() - @time_needed() <= 2000 }
+
+pub spec fn Gap.creep_lag(self) -> Int {
+  max(@duration() - @time_needed() + if @creeps_on() { @before.creep_lag } else { 0 }, 0)
 }
 
 pub spec fn Gap.crept(self) -> Int {
-  if @creeps() { @before.crept + @to() - @from() } else { 0 }
+  if not @creeps() { return 0 }
+  @to() - @from() + if @creeps_on() { @before.crept } else { 0 }
 }
 
 // Whether the player was paused or buffering, and the next event bears that out.
