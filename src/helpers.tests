@@ -1,5 +1,7 @@
 import ./events { Action, AdPlayhead, Event }
 
+pub const day = 24 * 3600
+
 // An event whose time and position are in whole seconds.
 pub fn at(time: Int, action: Action, position: Int) -> Event {
   Event { time: time * 1000, action, position: position * 1000 }

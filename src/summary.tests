@@ -1,8 +1,11 @@
 import ./events { Action, Event }
-import ./helpers { at, in_ad, seek }
+import ./helpers { at, day, in_ad, seek }
 
 // Summarizes a viewing of a program that's 100 seconds long.
 fn summary_of(events: [Event]) -> Summary { summarize(timeline.rebuild(events), 100_000) }
+
+// The same for an episode of 30 minutes.
+fn episode_of(events: [Event]) -> Summary { summarize(timeline.rebuild(events), 1_800_000) }
 
 test "skipping to the end isn't finishing" {
   reported = summary_of([at(0, :play, 0), seek(10, 10, 98), at(12, :end, 100)])
@@ -10,6 +13,24 @@ test "skipping to the end isn't finishing" {
 
   unreported = summary_of([at(0, :play, 0), at(10, :heartbeat, 10), at(12, :end, 100)])
   expect unreported.covered == 10_000 and not unreported.is_finished
+}
+
+test "nor is coming back near the end, whichever event says so" {
+  before: List<Event> = [at(0, :play, 0), at(10, :heartbeat, 10)]
+  expect episode_of(before + [at(day, :play, 1795), at(day + 5, :end, 1800)]) == Summary {
+    covered: 15_000,
+    is_finished: false,
+    stalls: 0,
+    time: TimeSpent { viewing: 15_000, unknown: 86_390_000 },
+  }
+
+  action = each(Action.end, :heartbeat, :pause, :seek(0), :buffer_start, :buffer_end)
+  expect episode_of(before + [at(day, action, 1800)]) == Summary {
+    covered: 10_000,
+    is_finished: false,
+    stalls: 0,
+    time: TimeSpent { viewing: 10_000, unknown: 86_390_000 },
+  }
 }
 
 test "finishing takes 95 percent" {

@@ -1,4 +1,4 @@
-import ./helpers { at, heartbeats, in_ad, seek }
+import ./helpers { at, day, heartbeats, in_ad, seek }
 
 fn seconds(ms: Int) -> F64 { F64(ms) / 1000.0 }
 
@@ -232,7 +232,6 @@ test "power lost during an ad stops the viewing where the ad began" {
 }
 
 // Breaks: the viewer switches off or loses power, and comes back.
-const day = 24 * 3600
 
 // A player that's told to play, and buffers for 3 seconds first.
 fn coming_back(time: Int, position: Int) -> List<Event> {
@@ -289,6 +288,44 @@ test "a player starts afresh after a break, wherever its playhead comes back" {
     "86400-86403 starting 265-265",
     "86403-86438 1x 265-300",
   ]
+}
+
+test "a playhead that comes back from a break is believed for 60 seconds and no further" {
+  before: List<Event> = [at(0, :play, 0), at(100, :heartbeat, 100)]
+  after = coming_back(day, 160) + [at(day + 13, :end, 170)]
+  expect story(before + after) == [
+    "0-160 1x 0-160",
+    "160-86400 unknown 160-160",
+    "86400-86403 starting 160-160",
+    "86403-86413 1x 160-170",
+  ]
+  expect story(before + after.map(event => Event { ..event, position: event.position + 1 })) == [
+    "0-100 1x 0-100",
+    "100-86400 unknown 100-160.001",
+    "86400-86403 starting 160.001-160.001",
+    "86403-86413 1x 160.001-170.001",
+  ]
+}
+
+test "that's 60 seconds of the program at any speed, or of an ad" {
+  double = Event { ..at(0, :play, 0), pace: :watching(2000) }
+  half = Event { ..at(0, :play, 0), pace: :watching(500) }
+  expect story([double, at(day, :play, 61)]) == ["0-86400 unknown 0-61"]
+  expect story([half, at(day, :play, 60)]) == ["0-120 0.5x 0-60", "120-86400 unknown 60-60"]
+  expect story([in_ad(at(0, :ad_start, 5), "soap", 0), in_ad(at(day, :ad_end, 5), "soap", 61)])
+    == ["0-86400 unknown soap:0-61"]
+}
+
+test "a silence is believed however far the playhead went, until it's a break" {
+  start: List<Event> = [at(0, :play, 0)]
+  after: List<Event> = [at(900, :heartbeat, 300), at(910, :end, 310)]
+  expect story(start + after) == ["0-300 1x 0-300", "300-900 unknown 300-300", "900-910 1x 300-310"]
+  expect story(start + after.map(event => Event { ..event, time: event.time + 1 }))
+    == ["0-900.001 unknown 0-300", "900.001-910.001 1x 300-310"]
+}
+
+test "a pause stays a pause, though the playhead comes back much further on" {
+  expect story([at(0, :pause, 10), at(day, :play, 1795)]) == ["0-86400 paused 10-1795"]
 }
 
 test "a silent stall is a break once it's longer than 10 minutes" {
