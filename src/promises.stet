@@ -255,6 +255,28 @@ pub proof fn buffering_after_a_break_is_starting(events: [Event], back: Int, ind
   wait_is_shown(rebuild(events).spans, events, index)
 }
 
+// The last event ends a break: over 10 minutes of the time before it aren't viewing time. The other
+// kind of break, after an `end`, has nothing playing in it.
+pub proof fn a_break_adds_a_minute_at_most(events: [Event], length: Length) {
+  require is_viewing(events) and events.size > 1
+
+  spec (earlier, back) = (events[..events.size - 1], events[events.size - 1])
+  spec left = earlier[earlier.size - 1]
+  spec (before, after) = (summarize(rebuild(earlier), length), summarize(rebuild(events), length))
+
+  require back.time - left.time - (after.time.viewing - before.time.viewing) > 600_000
+
+  claim after.covered <= before.covered + 60_000
+  claim if back.position - left.position_after() > 60_000 {
+    after.covered == before.covered and after.time.viewing == before.time.viewing
+  }
+
+  is_believed(events, events.size - 1)
+  gap = playing.gaps_in(events)[events.size - 1]
+  prove identical(playing.gaps_in(events), playing.gaps_in(earlier) + [gap])
+  coverage_grows_by(rebuild(earlier).spans, rebuild(events).spans, gap, units.max_position)
+}
+
 // The totals are sums of the waits that the rules find, each under its own name.
 pub proof fn figures_follow_the_events(events: [Event], length: Length) {
   require is_viewing(events)

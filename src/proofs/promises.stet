@@ -133,6 +133,18 @@ proof fn playing_adds_to_the_run(events: [Event], from: Int, to: Int, speed: Spe
   }
 }
 
+proof fn coverage_grows_by(before: [Span], after: [Span], gap: Gap, upto: Int) {
+  require upto >= 0 and every at: Int {
+    timeline.times_shown(after, at)
+      == timeline.times_shown(before, at) + playing.times_played([gap], at)
+  }
+
+  spec added = timeline.count_shown(after, 0, upto, 1) - timeline.count_shown(before, 0, upto, 1)
+  claim 0 <= added <= if gap.plays_program() { max(min(gap.to(), upto) - gap.from(), 0) } else { 0 }
+
+  if upto > 0 { coverage_grows_by(before, after, gap, upto - 1) }
+}
+
 proof fn stalls_take_time(waits: [Wait]) {
   require every wait in waits { wait.gap.duration() >= 0 }
 
