@@ -2,29 +2,25 @@
 
 ## Open questions
 The program follows the rules below in each of these cases, but the answer could mislead an analyst.
-1. **Should a `play` after a long silence be believed?** A set reports 0:10 of a 10-minute program,
-   and next day sends `play` at 9:55 and `end` at 10:00. That's 100% and finished, though it may have
-   skipped or been resumed from another set, which rule 1 forbids. The alternative is `unknown` when a
-   break ends in a `play`, which would lose whatever was really watched after the last report.
-2. **Should a seek beyond either end be moved to that end?** A skip from 0:12 to 10:10 is a bad line.
+1. **Should a seek beyond either end be moved to that end?** A skip from 0:12 to 10:10 is a bad line.
    Without it, an `end` at 10:00 that comes 12 minutes later makes the viewing finished.
-3. **Should buffering carry over a break that ends in a `play`?** A set loses power in a stall, and
+2. **Should buffering carry over a break that ends in a `play`?** A set loses power in a stall, and
    next day plays the rest with no heartbeats and a 3-second delay. All of that is `unknown`. If it
    hadn't been stalled, it would have been believed.
-4. **Do players number their events?** The order of events with one time is taken from the log, so
+3. **Do players number their events?** The order of events with one time is taken from the log, so
    example/events.jsonl backward gives bob 1.6% and not 16.6%. And a real repeat at one time and
    position is dropped as a copy: `buffer_start`, `buffer_end`, `buffer_start` turns the stall that
    follows into `unknown`. A sequence number would settle both.
-5. **Is every unexplained move a skip?** If a `buffer_end` is lost and no heartbeat comes before the
+4. **Is every unexplained move a skip?** If a `buffer_end` is lost and no heartbeat comes before the
    next stall, that stall is `loading`. So is the rest of a stall whose playhead slips 0.6 seconds
    between two heartbeats. The alternative is that a move forward that there was time to play isn't
    a skip, and then some loading after a lost seek would be a stall.
-6. **Should a `buffer_end` confirm a stall however far the playhead went?** With the events between
+5. **Should a `buffer_end` confirm a stall however far the playhead went?** With the events between
    them lost, a `buffer_start` at 0:10 and a `buffer_end` at 8:25 are one stall of over 8 minutes. The
    alternative is `unknown`.
-7. **Should an ad after an `end` cancel the ending?** It does, so a viewing with a closing ad and no
+6. **Should an ad after an `end` cancel the ending?** It does, so a viewing with a closing ad and no
    second `end` is `silent`. The alternative is that only the program playing again cancels it.
-8. **Does any player's `position` run on during an ad?** README.md says that it doesn't. If it does, and
+7. **Does any player's `position` run on during an ad?** README.md says that it doesn't. If it does, and
    the `ad_start` is lost, the ad counts as program up to its first event, against rule 4.
 
 ## Rules that must always hold
@@ -36,7 +32,9 @@ The program follows the rules below in each of these cases, but the answer could
 6. Every moment from a viewing's first event to its last is accounted for exactly once.
 7. The curve tells the same story as the viewings: nobody is counted twice, or leaves twice.
 8. Time in a break is never counted as a stall, and nor is the buffering before the picture comes back.
-9. A break changes nothing in coverage, viewing time, finishing, the stopping position or the curve.
+9. How long a break lasts changes nothing in coverage, viewing time, finishing, the stopping position
+   or the curve, so long as the playhead had time for its move.
+10. No break adds more than 60 seconds to a viewing's coverage.
 
 ## Other rules
 Reading
@@ -58,8 +56,8 @@ Playing
   the clock, and otherwise the time is `unknown`. A `play` or a `buffer_end` confirms the wait instead.
   Smaller steps forward add up from one heartbeat to the next, for as long as they stay within 2
   seconds of the clock. Those that came before the half second was passed are still part of the wait.
-- If a playing player goes quiet, and then reports a position that it had time to play to, it's
-  believed, however long the silence.
+- The 60 seconds that are believed of a break are measured on the playhead, at any speed. During an
+  ad, that's the ad's playhead.
 - Up to 4x is watching. Faster or backward is `scanning`, a way of skipping, which a `play` ends. A
   speed of 0 is ignored.
 - Events after an `end` belong to the same viewing, and playing again cancels that ending.

@@ -71,6 +71,11 @@ between two events in a row is a **break** if either of these is true:
 Time in a break that's playing or `paused` stays so. The rest is `unknown`, inside an ad too, so a
 break is never a stall, loading, starting or scanning.
 
+But if the playhead comes back more than 60 seconds further on, the time that would have been playing
+is `unknown` too, and nothing in it was shown, whichever event ends the break. Exactly 60 seconds is
+believed. This is a guess, and its limit is that **a player without heartbeats can lose what it really
+played before a power cut.**
+
 After a break the player starts afresh, wherever its playhead comes back. Until half a second has
 played, buffering is `starting`, or `loading` if there has been a skip since the break. A seek counts
 even when it's the event that ends the break. The player's speed, and whether it's paused or
@@ -81,8 +86,8 @@ real stall that's silent for longer comes out as `unknown`.
 
 ## Lost events
 If a playing player goes quiet, and then reports a position that it had time to play to, it's
-believed. So a skip whose event was lost in a long silence can pass for watching. So can one whose
-line was left out as bad, or a set that comes back the next day further on than it left.
+believed, however far that is, unless the silence is a break. So a skip whose event was lost in a long
+silence can pass for watching. So can one whose line was left out as bad.
 
 If a `play` or a `buffer_end` is lost, playing is noticed once the playhead keeps up with the clock
 again. With heartbeats far apart, the time up to the next one can come out as `unknown`.
@@ -98,7 +103,8 @@ run that doesn't stop with a panic.
   with no ad on screen. So a reported skip adds nothing, and nothing is guessed past the last report.
 - Even with unreported skips, no more is played than 4x speed had time for, plus 2% and 8 seconds.
 - Ordinary playing is always shown, in the program or in an ad: the player hadn't said that it was
-  paused, buffering or scanning, and its playhead moved on no faster than its speed allowed.
+  paused, buffering or scanning, and its playhead moved on no faster than its speed allowed, and by
+  no more than 60 seconds if that was in a break.
 - Whatever the player last said about pausing or buffering, heartbeats that keep exact time with the
   program are shown after the first half second. With rougher timing, that's only tested.
 - Coverage counts each moment shown exactly once, so rewatching adds none. It never exceeds the
@@ -127,9 +133,14 @@ how often each moment was shown, the kind of each wait, every total and the numb
 proof is against a second statement of those rules, in src/rules, so it can't show that a rule is a
 good one.
 
-**Breaks.** What was played follows rules that make no mention of breaks. And once a silence is over
-2 seconds longer than the playhead needed, making it any longer changes nothing in coverage, viewing
-time, finishing, the stopping position or the viewing's part in the curve.
+**Breaks**
+- The event that ends a break of over 10 minutes adds at most 60 seconds to coverage. If the playhead
+  is further on than that, it adds no coverage and no viewing time.
+- How long a break lasts changes nothing in coverage, viewing time, finishing, the stopping position or
+  the viewing's part in the curve, if the playhead had time for its move. For a break of 10 minutes or
+  less, which follows an `end`, that takes over 2 seconds to spare.
+- Nor does it matter whether a silence with over 2 seconds to spare is a break at all, if the playhead
+  comes back no more than 60 seconds further on.
 
 **The curve**
 - Each viewing in the log is listed once, and is rebuilt from its own events, in order of time and

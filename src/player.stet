@@ -23,6 +23,10 @@ const settling_time = 500
 // for longer than these 10 minutes.
 const max_idle_time = 600_000
 
+// A set may play on for this much of the program after its last report, and then lose power. A
+// playhead that comes back from a break any further on may as well have been put there.
+const max_unreported_playing = 60_000
+
 pub type Grace = Int where 0 <= it <= max_grace
 
 // How far a paused or buffering playhead has edged forward over a row of heartbeats, and how far
@@ -95,6 +99,7 @@ pub spec fn Player.playback(self) -> Playback {
     is_paused: @is_paused,
     is_buffering: @is_buffering,
     has_ended: @has_ended,
+    has_just_ended: @has_just_ended,
     grace: @grace,
     leeway: @leeway,
     crept: @creep.distance,
@@ -180,6 +185,9 @@ fn Player.explain(self, event: Event) -> Span {
   behind = gap.duration() - needed
   if @wait() is not none and behind > max_grace { return gap }
 
+  // A break has time for any move, so the clock can't vouch for a long one.
+  if behind > max_idle_time and to - from > max_unreported_playing { return gap }
+
   end = if behind <= @leeway { gap.end } else { @time + needed }
   Span { ..gap, end, activity: :playing(speed) }
 }
@@ -203,7 +211,7 @@ pub fn Player.advance(edit self, event: Event) -> Span {
     old @ad is none and result.from == old @position and result.to == event.position
   }
 
-  // What's played is exactly what the rules say, break or no break.
+  // What's played is exactly what the rules say.
   spec gap = Gap { before: (old self).playback(), next: event }
   claim @playback() == gap.after()
   claim result.ad == gap.before.ad?.id and result.from == gap.from() and result.to == gap.to()
@@ -214,7 +222,7 @@ pub fn Player.advance(edit self, event: Event) -> Span {
   }
 
   // So is the kind of any wait, and the time played since a skip, which decides that.
-  spec wait = Wait { gap, follows_end: old @has_just_ended, run: (old self).run() }
+  spec wait = Wait { gap, run: (old self).run() }
   claim result.activity is :playing(_) or result.activity == wait.activity()
   claim @run() == wait.run_after()
 
@@ -222,10 +230,11 @@ pub fn Player.advance(edit self, event: Event) -> Span {
   claim 50 * result.distance_played() + 200 * (@grace - old @grace)
     <= 204 * (event.time - old @time)
 
-  // Ordinary playing is always counted.
+  // Ordinary playing is always counted, unless it's over a minute's worth in a break.
   claim if old @ad is none and old @wait() is none and old @pace is :watching(speed) {
-    if 0 < (event.position - old @position) * 1000 <= (event.time - old @time) * speed {
-      result.shows_program()
+    spec (step, elapsed) = (event.position - old @position, event.time - old @time)
+    if 0 < step * 1000 <= elapsed * speed {
+      result.shows_program() == (step <= 60_000 or (elapsed - 600_001) * speed < step * 1000)
     }
   }
 

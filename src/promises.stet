@@ -47,18 +47,23 @@ spec fn says_speed(events: [Event]) -> Int {
   }
 }
 
+// Whether a step is over a minute, and playing it would leave over 10 minutes of the time unused.
+spec fn is_lost_in_a_break(step: Int, elapsed: Int, speed: Int) -> Bool {
+  step > 60_000 and step * 1000 <= (elapsed - 600_001) * speed
+}
+
 // Whether the player had said nothing to stop it before the event at `index`, and the program's
-// playhead moved on by then, no faster than the clock allowed.
+// playhead moved on by then, no faster than the clock allowed and no further than a break does.
 spec fn plays_up_to(events: [Event], index: Int) -> Bool {
   if not 0 < index < events.size { return false }
 
   (before, next) = (events[index - 1], events[index])
+  (step, elapsed) = (next.position - before.position_after(), next.time - before.time)
   not says_paused(events[..index])
     and not says_buffering(events[..index])
     and before.ad_after() is none
-    and 0
-      < (next.position - before.position_after()) * 1000
-      <= (next.time - before.time) * says_speed(events[..index])
+    and 0 < step * 1000 <= elapsed * says_speed(events[..index])
+    and not is_lost_in_a_break(step, elapsed, says_speed(events[..index]))
 }
 
 pub proof fn ordinary_playing_is_shown(events: [Event], index: Int) {
@@ -81,7 +86,11 @@ pub proof fn an_ordinary_ad_is_shown(
   require is_viewing(events) and 0 < index < events.size
   require not says_paused(events[..index]) and not says_buffering(events[..index])
   require events[index - 1].ad_after() == from and events[index].ad == to and from.id == to.id
-  require to.position - from.position <= events[index].time - events[index - 1].time
+
+  spec (step, elapsed) = (to.position - from.position, events[index].time - events[index - 1].time)
+
+  require step <= elapsed and not is_lost_in_a_break(step, elapsed, 1000)
+
   claim every at in from.position..to.position {
     is_shown_in_ad(rebuild(events).spans, from.id, at)
   }
@@ -304,18 +313,32 @@ pub proof fn figures_follow_the_events(events: [Event], length: Length) {
   timeline.durations_add_up(rebuild(events).spans, events[0].time, events[events.size - 1].time)
 }
 
-// Whether the logs are the same but for how long some silences are. In both, such a silence is over
-// 2 seconds longer than the playhead needed, so it can be a hiccup in one and a year in the other.
+// Whether the playhead had time for its move. Unless the silence is a break of over 10 minutes, it
+// takes over 2 seconds to spare, in which the playhead earns back its allowance.
+spec fn has_time(gap: Gap) -> Bool {
+  gap.duration() > gap.time_needed() + 2000
+    or (gap.is_break() and gap.duration() > 600_000 and gap.time_needed() <= gap.time_allowed())
+}
+
+// Whether a silence may stand in for another. Two breaks may, however long they are. So may a break
+// and a hiccup, if the playhead comes back within a minute.
+spec fn are_alike(gap: Gap, other: Gap) -> Bool {
+  if gap.duration() == other.duration() { return true }
+
+  has_time(gap)
+    and has_time(other)
+    and (gap.is_break() == other.is_break() or gap.to() - gap.from() <= 60_000)
+}
+
+// Whether the logs are the same but for how long some silences are.
 spec fn differ_in_silences(events: [Event], others: [Event]) -> Bool {
   (gaps, other_gaps) = (playing.gaps_in(events), playing.gaps_in(others))
   events.size == others.size and every i, gap in gaps {
-    others[i] == Event { ..events[i], time: others[i].time }
-      and (gap.duration() == other_gaps[i].duration()
-        or min(gap.duration(), other_gaps[i].duration()) > gap.time_needed() + 2000)
+    others[i] == Event { ..events[i], time: others[i].time } and are_alike(gap, other_gaps[i])
   }
 }
 
-pub proof fn a_break_changes_nothing_watched(
+pub proof fn a_breaks_length_changes_nothing_watched(
   one: Viewing,
   other: Viewing,
   events: [Event],

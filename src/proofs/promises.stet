@@ -106,7 +106,7 @@ proof fn winding_adds_up(events: [Event], from: Int, to: Int) {
     is_believed(events, to)
     wait = waits_of(events)[to]
     prove wait.run == waits_of(events)[to - 1].run_after()
-    prove not wait.gap.plays() and not wait.is_break()
+    prove not wait.gap.plays() and not wait.gap.is_break()
   }
 }
 
@@ -128,7 +128,7 @@ proof fn playing_adds_to_the_run(events: [Event], from: Int, to: Int, speed: Spe
     prove wait.gap.from() == events[to - 1].position_after()
       and wait.gap.to() == events[to].position_after()
     prove wait.gap.speed() == speed and wait.gap.time_needed() <= wait.gap.duration()
-    prove wait.gap.plays() and not wait.is_break()
+    prove wait.gap.plays() and not wait.gap.is_break()
     prove wait.run_after().time_played == wait.run.time_played + wait.gap.time_needed()
   }
 }
@@ -179,8 +179,7 @@ proof fn gaps_play_alike(gap: Gap, other: Gap) {
     and gap.before.creep_lag >= 0
     and gap.before.leeway <= 2000
   require other.next == Event { ..gap.next, time: other.next.time }
-  require gap.duration() == other.duration()
-    or min(gap.duration(), other.duration()) > gap.time_needed() + 2000
+  require are_alike(gap, other)
   claim other.after() == playing.Playback { ..gap.after(), time: other.next.time }
   claim gap.plays_program() == other.plays_program() and gap.time_played() == other.time_played()
   claim gap.from() == other.from() and gap.to() == other.to()

@@ -5,9 +5,7 @@ spec fn follows_rules(player: Player, waits: [Wait], first: Event) -> Bool {
   if waits.last() is some(last) {
     player.playback() == last.gap.after() and player.run() == last.run_after()
   } else {
-    player.playback() == playing.at_first(first)
-      and player.run() == waiting.fresh_run()
-      and not player.has_just_ended
+    player.playback() == playing.at_first(first) and player.run() == waiting.fresh_run()
   }
 }
 

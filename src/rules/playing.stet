@@ -1,8 +1,5 @@
 // What NOTES.md says is played between two events, restated for the claims. It's never built, and
 // shares no code or limits with the player that's proved to follow it.
-//
-// Breaks don't come into it, and mustn't: that's what proves that they change nothing that's
-// played.
 
 import ../events { AdPlayhead, Event, Pace }
 import ../units { Speed }
@@ -16,6 +13,7 @@ pub spec data Playback {
   is_paused: Bool,
   is_buffering: Bool,
   has_ended: Bool,
+  has_just_ended: Bool,
   grace: Int,      // how far the playhead may still outrun the clock
   leeway: Int,     // how far it may still fall behind while it plays
   crept: Int,      // how far a paused or buffering playhead has moved in small steps
@@ -48,6 +46,7 @@ pub spec fn at_first(first: Event) -> Playback {
     is_paused: false,
     is_buffering: false,
     has_ended: false,
+    has_just_ended: false,
     grace: 2000,
     leeway: 2000,
     crept: 0,
@@ -111,11 +110,18 @@ pub spec fn Gap.time_allowed(self) -> Int { @duration() + @duration() / 50 + @be
 
 pub spec fn Gap.keeps_up(self) -> Bool { @duration() - @time_needed() <= 2000 }
 
+// Whether playing would leave a break, from which the playhead comes back too far on to be
+// believed.
+pub spec fn Gap.resumes_further_on(self) -> Bool {
+  @duration() - @time_needed() > 600_000 and @to() - @from() > 60_000
+}
+
 pub spec fn Gap.plays(self) -> Bool {
   @speed() is not none
     and @from() < @to()
     and @time_needed() <= @time_allowed()
     and not @is_wait()
+    and not @resumes_further_on()
     and (@keeps_up() or not (@before.is_paused or @before.is_buffering))
 }
 
@@ -125,6 +131,10 @@ pub spec fn Gap.time_played(self) -> Int {
 }
 
 pub spec fn Gap.plays_program(self) -> Bool { @before.ad is none and @plays() }
+
+pub spec fn Gap.is_break(self) -> Bool {
+  @duration() - @time_played() > 600_000 or (@before.has_just_ended and not @plays())
+}
 
 pub spec fn Gap.after(self) -> Playback {
   action = @next.action
@@ -141,6 +151,7 @@ pub spec fn Gap.after(self) -> Playback {
     is_buffering: action is :buffer_start
       or (@before.is_buffering and action is not :buffer_end and not @plays()),
     has_ended: action is :end or (@before.has_ended and action is not :play and not @plays()),
+    has_just_ended: action is :end,
     grace: min(@time_allowed() - if @plays() { @time_needed() } else { 0 }, 2000),
     leeway: min(@before.leeway + leeway_earned - @time_played(), 2000),
     crept: if keeps_creeping { @crept() } else { 0 },

@@ -12,20 +12,18 @@ pub spec data Run {
 }
 
 // The part of a gap that isn't playing, which comes last and may be empty.
-pub spec data Wait { gap: Gap, follows_end: Bool, run: Run }
+pub spec data Wait { gap: Gap, run: Run }
 
 pub spec fn waits_in(gaps: [Gap]) -> [Wait] {
   claim result.size == gaps.size
   claim every i, wait in result {
-    wait.gap == gaps[i]
-      and wait.follows_end == (i > 0 and gaps[i - 1].next.action is :end)
-      and wait.run == if i == 0 { fresh_run() } else { result[i - 1].run_after() }
+    wait.gap == gaps[i] and wait.run == if i == 0 { fresh_run() } else { result[i - 1].run_after() }
   }
 
   gap = gaps.last() else return []
   earlier = waits_in(gaps[..gaps.size - 1])
-  last = earlier.last() else return [Wait { gap, follows_end: false, run: fresh_run() }]
-  earlier + [Wait { gap, follows_end: last.gap.next.action is :end, run: last.run_after() }]
+  last = earlier.last() else return [Wait { gap, run: fresh_run() }]
+  earlier + [Wait { gap, run: last.run_after() }]
 }
 
 pub spec fn fresh_run() -> Run { Run { began_with_skip: false, time_played: 0, strayed: 0 } }
@@ -34,14 +32,10 @@ pub spec fn after_skip() -> Run { Run { began_with_skip: true, time_played: 0, s
 
 pub spec fn Wait.duration(self) -> Int { @gap.duration() - @gap.time_played() }
 
-pub spec fn Wait.is_break(self) -> Bool {
-  @duration() > 600_000 or (@follows_end and not @gap.plays())
-}
-
 pub spec fn Wait.activity(self) -> Activity {
   if @gap.plays() or @gap.loses_ad() { return :unknown }
   if @gap.is_wait() and @gap.before.is_paused { return :paused }
-  if @is_break() { return :unknown }
+  if @gap.is_break() { return :unknown }
   if not @gap.is_wait() {
     return if @gap.speed() is none { :scanning } else { :unknown }
   }
@@ -57,7 +51,7 @@ pub spec fn Wait.activity(self) -> Activity {
 
 pub spec fn Wait.run_after(self) -> Run {
   if @gap.next.action is :seek(_) { return after_skip() }
-  if @is_break() or @gap.after().ad?.id != @gap.before.ad?.id { return fresh_run() }
+  if @gap.is_break() or @gap.after().ad?.id != @gap.before.ad?.id { return fresh_run() }
   if not @gap.plays() {
     is_held = (@gap.before.is_paused or @gap.before.is_buffering) and @gap.speed() is not none
     strayed = @run.strayed + if is_held { 0 } else { @gap.to() - @gap.from() }
