@@ -24,6 +24,15 @@ test "a position just past the end is the end" {
   expect event_with(`"event":"end","position":102`).position == 100_000
 }
 
+fn seek_to(seconds: Str) -> Action {
+  event_with(`"event":"seek","position":8,"to":` + seconds).action
+}
+
+test "a seek past either end goes to that end, however far" {
+  expect seek_to(each("100.001", "102.001", "110", "1000001", "1e300", "1e999")) == :seek(100_000)
+  expect seek_to(each("-0.001", "-2", "-1e300", "-1e999")) == :seek(0)
+}
+
 fn pace_of(speed: Str) -> Pace? {
   event_with(`"event":"speed","position":0,"speed":` + speed).pace
 }
@@ -42,7 +51,8 @@ fn refusal(fields: Str) -> Text {
 test "a refusal says what's wrong" {
   expect refusal(`"event":"end","position":102.001`) == "position is outside the program"
   expect refusal(`"event":"end","position":-1`) == "position is outside the program"
-  expect refusal(`"event":"seek","position":1,"to":1e300`) == "to is outside the program"
+  expect refusal(`"event":"seek","position":102.001,"to":1`) == "position is outside the program"
+  expect refusal(`"event":"seek","position":1,"to":"12"`) == `"to": must be a number`
   expect refusal(`"event":"seek","position":1`) == "a seek needs to"
   expect refusal(`"event":"speed","position":1`) == "a speed event needs speed"
   expect refusal(`"event":"speed","position":1,"speed":1e300`) == "speed is out of range"

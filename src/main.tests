@@ -168,3 +168,27 @@ test "coming back the next evening isn't reported as a stall" with scenarios {
     }
   })
 }
+
+test "a skip past either end is a good line, and isn't watching" with scenarios {
+  input = """
+    \{"viewing":"gus","program":"ep","time":"2027-01-05T20:00:00Z","event":"play","position":0}
+    \{"viewing":"gus","program":"ep","time":"2027-01-05T20:00:12Z","event":"seek","position":12,"to":1810}
+    \{"viewing":"gus","program":"ep","time":"2027-01-05T20:32:00Z","event":"end","position":1800}
+    \{"viewing":"hal","program":"ep","time":"2027-01-05T20:00:00Z","event":"play","position":0}
+    \{"viewing":"hal","program":"ep","time":"2027-01-05T20:00:08Z","event":"seek","position":8,"to":-2}
+    \{"viewing":"hal","program":"ep","time":"2027-01-05T20:00:08Z","event":"buffer_start","position":0}
+    \{"viewing":"hal","program":"ep","time":"2027-01-05T20:00:10Z","event":"buffer_end","position":0}
+    \{"viewing":"hal","program":"ep","time":"2027-01-05T20:00:30Z","event":"end","position":20}
+    """
+  with_tool(() => {
+    scenarios.write_file("episodes", "program,length\nep,1800\n")
+    expect run_command("viewings -c episodes --csv", input: input) == CommandResult {
+      stdout: """
+        viewing,program,started,length,covered,percent,finished,watched,ads,paused,starting,loading,stalled,stalls,scanning,unknown,stopped_at,ending
+        gus,ep,2027-01-05T20:00:00.000Z,1800,12,0.6,no,12,0,0,0,0,0,0,0,1908,1800,ended
+        hal,ep,2027-01-05T20:00:00.000Z,1800,20,1.1,no,28,0,0,0,2,0,0,0,0,20,ended
+
+        """,
+    }
+  })
+}
