@@ -40,7 +40,9 @@ data Line is Json {
 
 pub fn parse(bytes: [u8], catalog: Catalog) -> Entry {
   claim if succeeds {
-    result.event.position <= result.length and catalog.get(result.program) == result.length
+    result.event.position <= result.length
+      and result.event.position_after() <= result.length
+      and catalog.get(result.program) == result.length
   }
 
   line = json.decode<Line>(bytes, accepts_non_finite: false) catch e { fail bad("{e}") }

@@ -33,6 +33,23 @@ test "a seek past either end goes to that end, however far" {
   expect seek_to(each("-0.001", "-2", "-1e300", "-1e999")) == :seek(0)
 }
 
+type Power = Int where -5 <= it <= 400
+
+test "a seek to any number is kept, and lands as near to it as the program allows" (
+  digits: i32,
+  power: Power,
+) {
+  :seek(target) = seek_to("{digits}e{power}") else panic("it's a seek")
+  milliseconds = F64(digits) * F64(10).powi(min(power + 3, 300))
+  if milliseconds <= 0.0 {
+    expect target == 0
+  } else if milliseconds >= 100_000.0 {
+    expect target == 100_000
+  } else {
+    expect (F64(target) - milliseconds).abs() < 0.501
+  }
+}
+
 fn pace_of(speed: Str) -> Pace? {
   event_with(`"event":"speed","position":0,"speed":` + speed).pace
 }
