@@ -2,25 +2,23 @@
 
 ## Open questions
 The program follows the rules below in each of these cases, but the answer could mislead an analyst.
-1. **Should a seek beyond either end be moved to that end?** A skip from 0:12 to 10:10 is a bad line.
-   Without it, an `end` at 10:00 that comes 12 minutes later makes the viewing finished.
-2. **Should buffering carry over a break that ends in a `play`?** A set loses power in a stall, and
+1. **Should buffering carry over a break that ends in a `play`?** A set loses power in a stall, and
    next day plays the rest with no heartbeats and a 3-second delay. All of that is `unknown`. If it
    hadn't been stalled, it would have been believed.
-3. **Do players number their events?** The order of events with one time is taken from the log, so
+2. **Do players number their events?** The order of events with one time is taken from the log, so
    example/events.jsonl backward gives bob 1.6% and not 16.6%. And a real repeat at one time and
    position is dropped as a copy: `buffer_start`, `buffer_end`, `buffer_start` turns the stall that
    follows into `unknown`. A sequence number would settle both.
-4. **Is every unexplained move a skip?** If a `buffer_end` is lost and no heartbeat comes before the
+3. **Is every unexplained move a skip?** If a `buffer_end` is lost and no heartbeat comes before the
    next stall, that stall is `loading`. So is the rest of a stall whose playhead slips 0.6 seconds
    between two heartbeats. The alternative is that a move forward that there was time to play isn't
    a skip, and then some loading after a lost seek would be a stall.
-5. **Should a `buffer_end` confirm a stall however far the playhead went?** With the events between
+4. **Should a `buffer_end` confirm a stall however far the playhead went?** With the events between
    them lost, a `buffer_start` at 0:10 and a `buffer_end` at 8:25 are one stall of over 8 minutes. The
    alternative is `unknown`.
-6. **Should an ad after an `end` cancel the ending?** It does, so a viewing with a closing ad and no
+5. **Should an ad after an `end` cancel the ending?** It does, so a viewing with a closing ad and no
    second `end` is `silent`. The alternative is that only the program playing again cancels it.
-7. **Does any player's `position` run on during an ad?** README.md says that it doesn't. If it does, and
+6. **Does any player's `position` run on during an ad?** README.md says that it doesn't. If it does, and
    the `ad_start` is lost, the ad counts as program up to its first event, against rule 4.
 
 ## Rules that must always hold
@@ -34,13 +32,15 @@ The program follows the rules below in each of these cases, but the answer could
 8. Time in a break is never counted as a stall, and nor is the buffering before the picture comes back.
 9. How long a break lasts changes nothing in coverage, viewing time, finishing, the stopping position
    or the curve, so long as the playhead had time for its move.
-10. No break adds more than 60 seconds to a viewing's coverage.
+10. No break adds more than 60 seconds to a viewing's coverage, and a reported skip adds none, wherever
+    it goes.
 
 ## Other rules
 Reading
 - Events are JSON Lines, as README.md describes, and each program's length comes from a CSV catalog.
 - Times and positions are kept to the millisecond. Lengths and positions go up to 1,000,000 seconds.
-- A position up to 2 seconds past the program's end is the end. Further out, or negative, is a bad line.
+- A `position` up to 2 seconds past the program's end is the end. Further out, or negative, is a bad
+  line, in a seek too.
 - An event for a program that isn't in the catalog is a bad line. Bad lines are reported even if
   `--program` or `--viewing` would have left them out.
 - Events with the same time keep the log's order. Of the copies of an event, the first is kept.

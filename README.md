@@ -31,7 +31,7 @@ an event count once, even if they differ in a field that's ignored.
 | `time` | Clock time, in RFC 3339. |
 | `event` | `play`, `pause`, `seek`, `speed`, `buffer_start`, `buffer_end`, `ad_start`, `ad_end`, `heartbeat` or `end`. |
 | `position` | Seconds into the program, even during an ad. For a seek, it's where the seek began. |
-| `to` | Where a seek went. |
+| `to` | Where a seek went. Before the start or past the end, however far, means that start or end. |
 | `speed` | The speed from now on, such as 1.5. A `speed` event needs it, and any other may repeat it. |
 | `ad`, `ad_position` | The ad on screen and the seconds into it, on each event from `ad_start` to `ad_end`. |
 
@@ -152,7 +152,8 @@ good one.
   was shown nothing, it leaves during a moment that it was shown. `in_ad` and `silent` count just
   those leavers who had an ad on screen, or sent no ending.
 
-**Only tested:** reading the catalog and the lines, apart from the limit on `position`; `--program`
+**Only tested:** reading the catalog and the lines, apart from keeping `position` and `to` inside the
+program; `--program`
 and `--viewing`, and passing what's read on to the reports; the order of events at one instant, and
 of the viewings; the speed and the clock times of a row that's playing, and the positions of one
 that's waiting in the program; and printing, which includes the percentages, the bars and the other

@@ -32,7 +32,7 @@ data Line is Json {
   time: Moment,
   event: Kind,
   position: F64,
-  to: F64?,
+  to: json.RawJson?,  // A number that's too large for a float is still past one end.
   speed: F64?,
   ad: Name?,
   ad_position: F64?,
@@ -50,7 +50,7 @@ pub fn parse(bytes: [u8], catalog: Catalog) -> Entry {
   event = Event {
     time: Instant.of(line.time.ms()) else fail bad("time must be in the years 0 to 9999"),
     action: line.action(length),
-    position: program_position("position", line.position, length),
+    position: program_position(line.position, length),
     pace: line.pace(),
     ad: line.ad_playhead(),
   }
@@ -60,22 +60,35 @@ pub fn parse(bytes: [u8], catalog: Catalog) -> Entry {
 
 fn bad(message: Str) -> BadLine { BadLine { message } }
 
-fn program_position(field: Str, seconds: F64, length: Length) -> Position {
+fn program_position(seconds: F64, length: Length) -> Position {
   if units.position_of(seconds) is some(position) and position <= length + max_overrun {
     return min(position, length)
   }
 
-  fail bad("{field} is outside the program")
+  fail bad("position is outside the program")
+}
+
+// A `to` that's past either end of the program means that end.
+fn Line.seek_target(self, length: Length) -> Position? {
+  text = try @to?.text()
+  if text == "null" { return none }
+  if text.to_float() is some(seconds) {
+    return (seconds * 1000.0).round().to_int_clamped(0, length)
+  }
+
+  if json.Number.of(text) is none { fail bad(`"to": must be a number`) }
+  if text.starts_with("-") { 0 } else { length }
 }
 
 fn Line.action(self, length: Length) -> Action {
+  target = @seek_target(length)
   if @event is :speed and @speed is none { fail bad("a speed event needs speed") }
   if @event is :ad_start | :ad_end and @ad is none { fail bad("{@event} needs ad") }
 
   match @event {
     :play => :play
     :pause => :pause
-    :seek => :seek(program_position("to", @to else fail bad("a seek needs to"), length))
+    :seek => :seek(target else fail bad("a seek needs to"))
     :speed => :speed
     :buffer_start => :buffer_start
     :buffer_end => :buffer_end

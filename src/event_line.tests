@@ -71,6 +71,8 @@ test "a refusal says what's wrong" {
   expect refusal(`"event":"seek","position":102.001,"to":1`) == "position is outside the program"
   expect refusal(`"event":"seek","position":1,"to":"12"`) == `"to": must be a number`
   expect refusal(`"event":"seek","position":1`) == "a seek needs to"
+  expect refusal(`"event":"seek","position":1,"to":null`) == "a seek needs to"
+  expect refusal(`"event":"play","position":1,"to":null`) == "accepted"
   expect refusal(`"event":"speed","position":1`) == "a speed event needs speed"
   expect refusal(`"event":"speed","position":1,"speed":1e300`) == "speed is out of range"
   expect refusal(`"event":"ad_start","position":1`) == "ad_start needs ad"
