@@ -429,7 +429,7 @@ test "a break isn't fast-forward" {
   ]
 }
 
-test "speed, pausing and buffering carry over a break" {
+test "speed and pausing carry over a break" {
   events = [
     Event { ..at(0, :play, 0), pace: :watching(2000) },
     at(10, :buffer_start, 20),
@@ -441,11 +441,61 @@ test "speed, pausing and buffering carry over a break" {
   ]
   expect story(events) == [
     "0-10 2x 0-20",
-    "10-86400 unknown 20-20",
-    "86400-86403 starting 20-20",
+    "10-86403 unknown 20-20",
     "86403-86413 2x 20-40",
     "86413-172805 paused 40-40",
   ]
+}
+
+test "a power cut in a stall doesn't lose the next day's viewing" {
+  events = [
+    at(0, :play, 0),
+    at(60, :buffer_start, 60),
+    at(day, :play, 60),
+    at(day + 1743, :end, 1800),
+  ]
+  expect story(events) == [
+    "0-60 1x 0-60",
+    "60-86400 unknown 60-60",
+    "86400-88140 1x 60-1800",
+    "88140-88143 unknown 1800-1800",
+  ]
+}
+
+test "nor does switching off in one" {
+  events = [
+    at(0, :play, 0),
+    at(60, :buffer_start, 60),
+    at(70, :end, 60),
+    at(100, :play, 60),
+    at(203, :end, 160),
+  ]
+  expect story(events) == [
+    "0-60 1x 0-60",
+    "60-70 stalled 60-60",
+    "70-100 paused 60-60",
+    "100-200 1x 60-160",
+    "200-203 unknown 160-160",
+  ]
+}
+
+test "after a break it takes a new buffer_start to be buffering, which may end the break" {
+  before: List<Event> = [at(0, :play, 0), at(60, :buffer_start, 60)]
+  after: List<Event> = [at(725, :buffer_end, 60), at(735, :end, 70)]
+  expect story(before + [at(720, :heartbeat, 60)] + after)
+    == ["0-60 1x 0-60", "60-725 unknown 60-60", "725-735 1x 60-70"]
+  expect story(before + [at(720, :buffer_start, 60)] + after)
+    == ["0-60 1x 0-60", "60-720 unknown 60-60", "720-725 starting 60-60", "725-735 1x 60-70"]
+}
+
+test "buffering carries on into an ad, which is no break" {
+  events = [
+    at(0, :play, 0),
+    at(10, :buffer_start, 10),
+    in_ad(at(12, :ad_start, 10), "soap", 0),
+    in_ad(at(15, :buffer_end, 10), "soap", 0),
+  ]
+  expect story(events) == ["0-10 1x 0-10", "10-12 stalled 10-10", "12-15 starting soap:0-0"]
 }
 
 // Frequent heartbeats: each step is within a tolerance, but together they aren't.
@@ -467,7 +517,7 @@ test "nor after losing power in a stall" {
   back = at(day, :play, 10)
   before: List<Event> = [at(0, :play, 0), at(10, :buffer_start, 10), back]
   expect story(before + heartbeats(back, count: 2360, period: 250, step: 250)).last()
-    == "86400.5-86990 1x 10.5-600"
+    == "86400-86990 1x 10-600"
 }
 
 test "a step that leaves a wait too far behind the clock begins a new count" {
