@@ -28,12 +28,21 @@ spec fn says_paused(events: [Event]) -> Bool {
   }
 }
 
+// Whether the gap before the event at `index` is too short to be a break, and doesn't follow an
+// `end`.
+spec fn is_in_touch(events: [Event], index: Int) -> Bool {
+  0 < index < events.size
+    and events[index].time - events[index - 1].time <= 600_000
+    and events[index - 1].action is not :end
+}
+
+// Whether the last word on buffering was a `buffer_start`, and the player has been in touch since.
 spec fn says_buffering(events: [Event]) -> Bool {
   last = events.last() else return false
   match last.action {
     :buffer_start => true
     :buffer_end => false
-    else => says_buffering(events[..events.size - 1])
+    else => is_in_touch(events, events.size - 1) and says_buffering(events[..events.size - 1])
   }
 }
 
@@ -99,14 +108,9 @@ pub proof fn an_ordinary_ad_is_shown(
   prove if from.position < to.position { playing.gaps_in(events)[index].plays() }
 }
 
-// Whether the gap before the event at `index` is too short to be a break, doesn't follow an `end`,
-// and has no ad at either end.
+// Whether the gap before the event at `index` can't be a break, and has no ad at either end.
 spec fn is_routine(events: [Event], index: Int) -> Bool {
-  0 < index < events.size
-    and events[index].time - events[index - 1].time <= 600_000
-    and events[index - 1].action is not :end
-    and events[index - 1].ad is none
-    and events[index].ad is none
+  is_in_touch(events, index) and events[index - 1].ad is none and events[index].ad is none
 }
 
 // Whether the heartbeat at `index` has the playhead just where playing at this speed would put it.
@@ -181,6 +185,21 @@ spec fn buffers_up_to(events: [Event], since: Int, index: Int) -> Bool {
 spec fn is_spent(spans: [Span], activity: Activity, events: [Event], index: Int) -> Bool {
   0 < index < events.size
     and every at in events[index - 1].time..events[index].time { is_doing(spans, activity, at) }
+}
+
+// Whether any of that time is blamed on the stream.
+spec fn has_buffering(spans: [Span], events: [Event], index: Int) -> Bool {
+  0 < index < events.size and any at in events[index - 1].time..events[index].time {
+    is_doing(spans, :starting, at) or is_doing(spans, :loading, at) or is_doing(spans, :stalled, at)
+  }
+}
+
+pub proof fn buffering_takes_a_buffer_start_since_the_break(events: [Event], index: Int) {
+  require is_viewing(events) and 0 < index < events.size and not says_buffering(events[..index])
+  claim not has_buffering(rebuild(events).spans, events, index)
+
+  is_believed(events, index)
+  no_other_wait_is_shown(rebuild(events).spans, events, index)
 }
 
 pub proof fn buffering_after_a_seek_is_loading(events: [Event], seek: Int, index: Int) {

@@ -81,6 +81,30 @@ proof fn wait_is_shown(spans: [Span], events: [Event], index: Int) {
   }
 }
 
+proof fn no_other_wait_is_shown(spans: [Span], events: [Event], index: Int) {
+  require is_viewing(events) and 0 < index < events.size
+  require timeline.shows_waits(spans, waits_of(events))
+  claim if has_buffering(spans, events, index) {
+    waits_of(events)[index].activity() is :starting | :loading | :stalled
+  }
+
+  waits = waits_of(events)
+  (start, end) = (events[index - 1].time, events[index].time)
+  prove every i, wait in waits {
+    i == index or wait.gap.next.time <= start or end <= wait.gap.next.time - wait.duration()
+  } by {
+    if i < index { times_are_in_order(events, i, index - 1) }
+    if i > index { times_are_in_order(events, index, i - 1) }
+  }
+}
+
+proof fn times_are_in_order(events: [Event], from: Int, to: Int) {
+  require is_viewing(events) and 0 <= from <= to < events.size
+  claim events[from].time <= events[to].time
+
+  if from < to { times_are_in_order(events, from, to - 1) }
+}
+
 proof fn standing_keeps_the_run(events: [Event], since: Int, index: Int) {
   require since < index and stands_still(events, since, index)
 
