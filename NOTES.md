@@ -2,23 +2,20 @@
 
 ## Open questions
 The program follows the rules below in each of these cases, but the answer could mislead an analyst.
-1. **Should buffering carry over a break that ends in a `play`?** A set loses power in a stall, and
-   next day plays the rest with no heartbeats and a 3-second delay. All of that is `unknown`. If it
-   hadn't been stalled, it would have been believed.
-2. **Do players number their events?** The order of events with one time is taken from the log, so
+1. **Do players number their events?** The order of events with one time is taken from the log, so
    example/events.jsonl backward gives bob 1.6% and not 16.6%. And a real repeat at one time and
    position is dropped as a copy: `buffer_start`, `buffer_end`, `buffer_start` turns the stall that
    follows into `unknown`. A sequence number would settle both.
-3. **Is every unexplained move a skip?** If a `buffer_end` is lost and no heartbeat comes before the
+2. **Is every unexplained move a skip?** If a `buffer_end` is lost and no heartbeat comes before the
    next stall, that stall is `loading`. So is the rest of a stall whose playhead slips 0.6 seconds
    between two heartbeats. The alternative is that a move forward that there was time to play isn't
    a skip, and then some loading after a lost seek would be a stall.
-4. **Should a `buffer_end` confirm a stall however far the playhead went?** With the events between
+3. **Should a `buffer_end` confirm a stall however far the playhead went?** With the events between
    them lost, a `buffer_start` at 0:10 and a `buffer_end` at 8:25 are one stall of over 8 minutes. The
    alternative is `unknown`.
-5. **Should an ad after an `end` cancel the ending?** It does, so a viewing with a closing ad and no
+4. **Should an ad after an `end` cancel the ending?** It does, so a viewing with a closing ad and no
    second `end` is `silent`. The alternative is that only the program playing again cancels it.
-6. **Does any player's `position` run on during an ad?** README.md says that it doesn't. If it does, and
+5. **Does any player's `position` run on during an ad?** README.md says that it doesn't. If it does, and
    the `ad_start` is lost, the ad counts as program up to its first event, against rule 4.
 
 ## Rules that must always hold

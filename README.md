@@ -78,11 +78,11 @@ played before a power cut.**
 
 After a break the player starts afresh, wherever its playhead comes back. Until half a second has
 played, buffering is `starting`, or `loading` if there has been a skip since the break. A seek counts
-even when it's the event that ends the break. The player's speed, and whether it's paused or
-buffering, carry over.
+even when it's the event that ends the break. The player's speed and a pause carry over, but buffering
+doesn't: that takes a new `buffer_start`, which may be the event that ends the break.
 
 A long stall with heartbeats at most 10 minutes apart is still one stall. The rule's limit is that a
-real stall that's silent for longer comes out as `unknown`.
+real stall that's silent for longer comes out as `unknown`, and so does the rest of it.
 
 ## Lost events
 If a playing player goes quiet, and then reports a position that it had time to play to, it's
@@ -140,7 +140,9 @@ good one.
   the viewing's part in the curve, if the playhead had time for its move. For a break of 10 minutes or
   less, which follows an `end`, that takes over 2 seconds to spare.
 - Nor does it matter whether a silence with over 2 seconds to spare is a break at all, if the playhead
-  comes back no more than 60 seconds further on.
+  comes back no more than 60 seconds further on and the player wasn't buffering.
+- After a break, no time is starting, loading or stalled until there's a new `buffer_start`, and
+  ordinary playing is shown even if the player was buffering before it.
 
 **The curve**
 - Each viewing in the log is listed once, and is rebuilt from its own events, in order of time and

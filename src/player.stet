@@ -296,9 +296,11 @@ pub fn Player.advance(edit self, event: Event) -> Span {
     if span.has_moved() or strayed.abs() > jitter { @note_skip() } else { @strayed = strayed }
   }
 
-  // This forgets a jump during the break, but not a seek that ends it, which is applied below.
+  // This forgets a jump or buffering in the break, but not a seek or a `buffer_start` that ends it,
+  // which is applied below.
   if @is_break(span, event.time) {
     @start_afresh()
+    @is_buffering = false
     if span.activity is not :playing(_) | :paused { span.activity = :unknown }
   }
 

@@ -340,13 +340,13 @@ spec fn has_time(gap: Gap) -> Bool {
 }
 
 // Whether a silence may stand in for another. Two breaks may, however long they are. So may a break
-// and a hiccup, if the playhead comes back within a minute.
+// and a hiccup, if the playhead comes back within a minute and no buffering is carried over.
 spec fn are_alike(gap: Gap, other: Gap) -> Bool {
   if gap.duration() == other.duration() { return true }
 
-  has_time(gap)
-    and has_time(other)
-    and (gap.is_break() == other.is_break() or gap.to() - gap.from() <= 60_000)
+  carries_buffering = gap.before.is_buffering and gap.next.action is not :buffer_start | :buffer_end
+  could_be_either = gap.to() - gap.from() <= 60_000 and not carries_buffering
+  has_time(gap) and has_time(other) and (gap.is_break() == other.is_break() or could_be_either)
 }
 
 // Whether the logs are the same but for how long some silences are.

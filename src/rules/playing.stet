@@ -149,7 +149,7 @@ pub spec fn Gap.after(self) -> Playback {
     is_paused: action is :pause | :end
       or (@before.is_paused and action is not :play and not @plays()),
     is_buffering: action is :buffer_start
-      or (@before.is_buffering and action is not :buffer_end and not @plays()),
+      or (@before.is_buffering and action is not :buffer_end and not @plays() and not @is_break()),
     has_ended: action is :end or (@before.has_ended and action is not :play and not @plays()),
     has_just_ended: action is :end,
     grace: min(@time_allowed() - if @plays() { @time_needed() } else { 0 }, 2000),
