@@ -1,3 +1,4 @@
+import ./events { Action }
 import ./helpers { at, day, heartbeats, in_ad, seek }
 
 fn seconds(ms: Int) -> F64 { F64(ms) / 1000.0 }
@@ -166,6 +167,56 @@ test "buffering behind a pause only counts once play is pressed" {
 test "a lost buffer_end doesn't make the rest of the program a stall" {
   events = [at(0, :play, 0), at(5, :buffer_start, 5), at(15, :heartbeat, 9), at(25, :end, 19)]
   expect story(events) == ["0-5 1x 0-5", "5-15 unknown 5-9", "15-25 1x 9-19"]
+}
+
+test "minutes of playing aren't a stall, though the events between two stalls were lost" {
+  events = [
+    at(0, :play, 0),
+    at(10, :buffer_start, 10),
+    at(515, :buffer_end, 505),
+    at(525, :end, 515),
+  ]
+  expect story(events) == ["0-10 1x 0-10", "10-515 unknown 10-505", "515-525 1x 505-515"]
+}
+
+test "they're playing if the playhead kept up with the clock" {
+  events = [
+    at(0, :play, 0),
+    at(10, :buffer_start, 10),
+    at(13, :play, 10),
+    at(313, each(Action.play, :buffer_end), 310),
+    at(323, :end, 320),
+  ]
+  expect story(events) == ["0-10 1x 0-10", "10-13 stalled 10-10", "13-323 1x 10-320"]
+  expect story([
+    in_ad(at(0, :buffer_start, 5), "soap", 0),
+    in_ad(at(20, :buffer_end, 5), "soap", 20),
+  ]) == ["0-20 1x soap:0-20"]
+}
+
+test "a buffer_end confirms a stall for a move of 10 seconds and no further" {
+  before: List<Event> = [at(0, :play, 0), at(10, :buffer_start, 10)]
+  after: List<Event> = [at(40, :buffer_end, 20), at(50, :end, 30)]
+  expect story(before + after) == ["0-10 1x 0-10", "10-40 stalled 10-20", "40-50 1x 20-30"]
+  expect story(before + after.map(event => Event { ..event, position: event.position + 1 }))
+    == ["0-10 1x 0-10", "10-40 unknown 10-20.001", "40-50 1x 20.001-30.001"]
+}
+
+test "the time to play that far has the usual 2% and 2 seconds" {
+  start = Event { ..at(0, :buffer_start, 0), pace: :watching(2000) }
+  expect story([start, at(100, :buffer_end, 208)]) == ["0-100 2x 0-208"]
+  expect story([start, at(100, :buffer_end, 209)]) == ["0-100 starting 0-209"]
+}
+
+test "a jump, a move backward, a fast-forward and a pause are still confirmed" {
+  expect story([at(0, :play, 0), at(0, :buffer_start, 0), at(3, :buffer_end, 1200)])
+    == ["0-3 starting 0-1200"]
+  expect story([at(0, :buffer_start, 50), at(30, :buffer_end, 20)]) == ["0-30 starting 50-20"]
+  expect story([Event { ..at(0, :buffer_start, 0), pace: :scanning }, at(30, :play, 30)])
+    == ["0-30 starting 0-30"]
+  expect story([at(10, :pause, 10), at(515, :play, 505)]) == ["10-515 paused 10-505"]
+  expect story([at(0, :buffer_start, 0), at(0, :pause, 0), at(30, :buffer_end, 30)])
+    == ["0-30 paused 0-30"]
 }
 
 test "each ad has its own timeline, and plays at normal speed" {
