@@ -202,6 +202,30 @@ pub proof fn buffering_takes_a_buffer_start_since_the_break(events: [Event], ind
   no_other_wait_is_shown(rebuild(events).spans, events, index)
 }
 
+// The program goes on by over 10 seconds, in time enough to play them. Whatever the events at each
+// end are, that isn't buffering, and it's shown if it kept up with the clock and wasn't paused.
+pub proof fn playing_on_is_not_buffering(events: [Event], index: Int) {
+  require is_viewing(events) and 0 < index < events.size and events[index - 1].ad_after() is none
+
+  spec (from, to) = (events[index - 1].position_after(), events[index].position)
+  spec (elapsed, speed) = (events[index].time - events[index - 1].time, says_speed(events[..index]))
+
+  require to - from > 10_000 and (to - from) * 1000 <= elapsed * speed
+
+  claim not has_buffering(rebuild(events).spans, events, index)
+  claim if not says_paused(events[..index]) and (elapsed - 2000) * speed <= (to - from) * 1000 {
+    every at in from..to { is_shown(rebuild(events).spans, at) }
+  }
+
+  is_believed(events, index)
+  gap = playing.gaps_in(events)[index]
+  prove gap.from() == from and gap.to() == to and gap.time_needed() <= gap.duration()
+  no_other_wait_is_shown(rebuild(events).spans, events, index)
+  if gap.plays() {
+    played_is_shown(rebuild(events).spans, playing.gaps_in(events), index)
+  }
+}
+
 pub proof fn buffering_after_a_seek_is_loading(events: [Event], seek: Int, index: Int) {
   require is_viewing(events) and buffers_up_to(events, seek, index)
   require events[seek].action is :seek(_)
