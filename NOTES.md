@@ -10,12 +10,9 @@ The program follows the rules below in each of these cases, but the answer could
    next stall, that stall is `loading`. So is the rest of a stall whose playhead slips 0.6 seconds
    between two heartbeats. The alternative is that a move forward that there was time to play isn't
    a skip, and then some loading after a lost seek would be a stall.
-3. **Should a `buffer_end` confirm a stall however far the playhead went?** With the events between
-   them lost, a `buffer_start` at 0:10 and a `buffer_end` at 8:25 are one stall of over 8 minutes. The
-   alternative is `unknown`.
-4. **Should an ad after an `end` cancel the ending?** It does, so a viewing with a closing ad and no
+3. **Should an ad after an `end` cancel the ending?** It does, so a viewing with a closing ad and no
    second `end` is `silent`. The alternative is that only the program playing again cancels it.
-5. **Does any player's `position` run on during an ad?** README.md says that it doesn't. If it does, and
+4. **Does any player's `position` run on during an ad?** README.md says that it doesn't. If it does, and
    the `ad_start` is lost, the ad counts as program up to its first event, against rule 4.
 
 ## Rules that must always hold
@@ -50,9 +47,12 @@ Playing
   and at 2% of what it plays. If it falls further behind, the part that it covered is put first, and
   the time left over is `unknown`.
 - If a paused or buffering playhead moves more than half a second, it was playing if it kept up with
-  the clock, and otherwise the time is `unknown`. A `play` or a `buffer_end` confirms the wait instead.
-  Smaller steps forward add up from one heartbeat to the next, for as long as they stay within 2
-  seconds of the clock. Those that came before the half second was passed are still part of the wait.
+  the clock, and otherwise the time is `unknown`. Smaller steps forward add up from one heartbeat to
+  the next, for as long as they stay within 2 seconds of the clock. Those that came before the half
+  second was passed are still part of the wait.
+- A `play` or a `buffer_end` confirms the wait instead, unless the player isn't paused, and the playhead
+  went forward more than 10 seconds and had time to play that far, with the allowance above. That goes
+  for an ad's playhead too. A player that's scanning can't have played, so its wait is confirmed.
 - The 60 seconds that are believed of a break are measured on the playhead, at any speed. During an
   ad, that's the ad's playhead.
 - Up to 4x is watching. Faster or backward is `scanning`, a way of skipping, which a `play` ends. A

@@ -90,7 +90,8 @@ believed, however far that is, unless the silence is a break. So a skip whose ev
 silence can pass for watching. So can one whose line was left out as bad.
 
 If a `play` or a `buffer_end` is lost, playing is noticed once the playhead keeps up with the clock
-again. With heartbeats far apart, the time up to the next one can come out as `unknown`.
+again. With heartbeats far apart, the time up to the next one can come out as `unknown`. If the events
+between two stalls are lost, up to 10 seconds of playing can pass for part of one long stall.
 
 NOTES.md has the finer rules.
 
@@ -125,6 +126,8 @@ run that doesn't stop with a panic.
   further on.
 - The timeline never has a stall, loading, starting or scanning between two events in a row that are
   more than 10 minutes apart, or of which the first is an `end`.
+- Time in which the program went on by over 10 seconds, no faster than its speed allowed, is never
+  starting, loading or stalled. It's shown if it kept within 2 seconds of the clock, with no pause.
 - An unbroken stall counts once, and a viewing has stalls exactly when it has stalled time.
 - Each of the totals, `stalls`, `covered`, `finished` and `stopped_at` is put under its own heading.
 

@@ -19,6 +19,10 @@ const drift_divisor = 50
 // often show a few frames before they find that they have to load.
 const settling_time = 500
 
+// A playhead may move a little as it buffers. If it goes further than this, and had time to play
+// that far, the events in between were probably lost.
+const max_buffering_step = 10_000
+
 // The events can't show when a set was off. It may have been if it's silent, with nothing playing,
 // for longer than these 10 minutes.
 const max_idle_time = 600_000
@@ -162,6 +166,15 @@ fn Player.creep_by(self, event: Event) -> Creep {
   Creep { distance: earlier.distance + step, lag: max(earlier.lag + behind, 0) }
 }
 
+// Whether the event shows that a wait lasted until then, though the playhead made this step.
+fn Player.confirms_wait(self, event: Event, step: Int) -> Bool {
+  if event.action is not :play | :buffer_end { return false }
+  if @is_paused or step <= max_buffering_step { return true }
+
+  :watching(speed) = @current_pace() else return true
+  time_to_play(step, speed) > @time_available(event.time)
+}
+
 // Says what followed the last event, judging by the next one. Only a span of playing can end
 // before that event does, when the playhead didn't get far enough to fill the time.
 fn Player.explain(self, event: Event) -> Span {
@@ -171,9 +184,8 @@ fn Player.explain(self, event: Event) -> Span {
   blank = Span { start: @time, end: event.time, activity: :unknown, ad: @ad?.id, from, to: from }
   to = @next_position(event) else return blank
   gap = Span { ..blank, to }
-  confirms_wait = event.action is :play | :buffer_end
   has_moved = gap.has_moved() or @creep_by(event).distance > jitter
-  if @wait() is some(wait) and (confirms_wait or not has_moved) {
+  if @wait() is some(wait) and (@confirms_wait(event, to - from) or not has_moved) {
     return Span { ..gap, activity: wait }
   }
 

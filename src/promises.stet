@@ -219,7 +219,7 @@ pub proof fn playing_on_is_not_buffering(events: [Event], index: Int) {
 
   is_believed(events, index)
   gap = playing.gaps_in(events)[index]
-  prove gap.from() == from and gap.to() == to and gap.time_needed() <= gap.duration()
+  step_fits_the_clock(gap, speed, to - from, elapsed)
   no_other_wait_is_shown(rebuild(events).spans, events, index)
   if gap.plays() {
     played_is_shown(rebuild(events).spans, playing.gaps_in(events), index)

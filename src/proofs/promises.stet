@@ -28,6 +28,14 @@ proof fn ordinary_gap_plays(events: [Event], index: Int) {
   prove gap.before.ad is none and gap.duration() == events[index].time - events[index - 1].time
 }
 
+proof fn step_fits_the_clock(gap: Gap, speed: Int, step: Int, elapsed: Int) {
+  require gap.speed() is some(own) and own == speed
+  require step == gap.to() - gap.from() and elapsed == gap.duration()
+  require 0 < step * 1000 <= elapsed * speed
+  claim gap.time_needed() <= elapsed
+  claim if (elapsed - 2000) * speed <= step * 1000 { gap.keeps_up() }
+}
+
 proof fn played_is_shown(spans: [Span], gaps: [Gap], index: Int) {
   require 0 <= index < gaps.size and gaps[index].plays_program()
   require timeline.shows_what_played(spans, gaps)

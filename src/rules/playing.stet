@@ -88,10 +88,19 @@ pub spec fn Gap.crept(self) -> Int {
   @to() - @from() + if @creeps_on() { @before.crept } else { 0 }
 }
 
+// Whether an unpaused playhead went too far to have been buffering all along.
+pub spec fn Gap.outruns_buffering(self) -> Bool {
+  not @before.is_paused
+    and @to() - @from() > 10_000
+    and @speed() is not none
+    and @time_needed() <= @time_allowed()
+}
+
 // Whether the player was paused or buffering, and the next event bears that out.
 pub spec fn Gap.is_wait(self) -> Bool {
   (@before.is_paused or @before.is_buffering)
     and (not (@has_moved() or @crept() > 500) or @next.action is :play | :buffer_end)
+    and not @outruns_buffering()
 }
 
 // This is none while the program is being scanned.
