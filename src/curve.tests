@@ -45,6 +45,18 @@ test "leaving in an ad, and going silent, are told apart" {
   expect (scene.left, scene.left_in_ad, scene.left_silently) == (4, 1, 2)
 }
 
+test "someone who says goodbye, and is then shown an ad, didn't go silent" {
+  scene = scenes_of([
+    [
+      at(0, :play, 0),
+      at(10, :end, 10),
+      in_ad(at(11, :ad_start, 10), "soap", 0),
+      in_ad(at(41, :ad_end, 10), "soap", 30),
+    ],
+  ])[0]
+  expect (scene.left, scene.left_in_ad, scene.left_silently) == (1, 0, 0)
+}
+
 type Second = Int where 0 <= it <= 100
 
 // Plays from the lower second of each pair to the higher.

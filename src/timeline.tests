@@ -75,6 +75,36 @@ test "an ending stands until the player plays again" {
   expect not rebuild([at(0, :play, 0), at(5, :end, 5), at(6, :play, 0)]).has_ended
 }
 
+test "a closing ad doesn't cancel an ending" {
+  before: List<Event> = [
+    at(0, :play, 0),
+    at(1800, :end, 1800),
+    in_ad(at(1801, :ad_start, 1800), "soap", 0),
+  ]
+  whole = before + [in_ad(at(1831, :ad_end, 1800), "soap", 30)]
+  expect story(whole)
+    == ["0-1800 1x 0-1800", "1800-1801 paused 1800-1800", "1801-1831 1x soap:0-30"]
+  expect rebuild(whole).has_ended
+
+  cut_off = before
+    + [in_ad(at(1801, :play, 1800), "soap", 0), in_ad(at(1811, :heartbeat, 1800), "soap", 10)]
+  expect story(cut_off).last() == "1801-1811 1x soap:0-10"
+  expect rebuild(cut_off).has_ended
+}
+
+test "the program playing after the ad does, and so does a play that names no ad" {
+  before: List<Event> = [
+    at(0, :play, 0),
+    at(300, :end, 300),
+    in_ad(at(301, :ad_start, 300), "soap", 0),
+    in_ad(at(331, :ad_end, 300), "soap", 30),
+  ]
+  expect story(before + [at(361, :heartbeat, 330)]).last() == "331-361 1x 300-330"
+  expect not rebuild(before + [at(361, :heartbeat, 330)]).has_ended
+  expect not rebuild(before + [at(331, :play, 300)]).has_ended
+  expect not rebuild(before[..3] + [at(310, :play, 300)]).has_ended
+}
+
 test "a jump that no seek reported shows nothing" {
   expect story([at(0, :play, 0), at(10, :heartbeat, 900), at(20, :heartbeat, 910)])
     == ["0-10 unknown 0-900", "10-20 1x 900-910"]
