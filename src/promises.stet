@@ -307,6 +307,37 @@ pub proof fn buffering_after_a_break_is_starting(events: [Event], back: Int, ind
   wait_is_shown(rebuild(events).spans, events, index)
 }
 
+// Whether the event at `index` asks for the program, or finds it further on with no ad in the way.
+spec fn may_resume(events: [Event], index: Int) -> Bool {
+  if not 0 < index < events.size { return false }
+
+  (before, next) = (events[index - 1], events[index])
+  (next.action is :play and next.ad is none)
+    or (before.ad_after() is none and before.position_after() < next.position)
+}
+
+// However many ads are played after an `end`, and whatever their events are, the viewing has ended.
+pub proof fn no_ad_cancels_an_ending(events: [Event], end: Int) {
+  require is_viewing(events) and 0 <= end < events.size and events[end].action is :end
+  require every i in end + 1..events.size { not may_resume(events, i) }
+  claim rebuild(events).has_ended
+
+  ending_stands(events, end, events.size - 1)
+}
+
+pub proof fn going_back_to_the_program_cancels_an_ending(events: [Event]) {
+  require is_viewing(events)
+
+  spec last = events[events.size - 1]
+
+  require (last.action is :play and last.ad is none)
+    or (last.action is not :end and plays_up_to(events, events.size - 1))
+
+  claim not rebuild(events).has_ended
+
+  if plays_up_to(events, events.size - 1) { ordinary_gap_plays(events, events.size - 1) }
+}
+
 // The last event ends a break: over 10 minutes of the time before it aren't viewing time. The other
 // kind of break, after an `end`, has nothing playing in it.
 pub proof fn a_break_adds_a_minute_at_most(events: [Event], length: Length) {

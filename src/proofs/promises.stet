@@ -165,6 +165,17 @@ proof fn playing_adds_to_the_run(events: [Event], from: Int, to: Int, speed: Spe
   }
 }
 
+proof fn ending_stands(events: [Event], end: Int, index: Int) {
+  require 0 <= end <= index < events.size and events[end].action is :end
+  require every i in end + 1..=index { not may_resume(events, i) }
+  claim playing.gaps_in(events)[index].after().has_ended
+
+  if end < index {
+    ending_stands(events, end, index - 1)
+    prove not may_resume(events, index)
+  }
+}
+
 proof fn coverage_grows_by(before: [Span], after: [Span], gap: Gap, upto: Int) {
   require upto >= 0 and every at: Int {
     timeline.times_shown(after, at)
