@@ -10,9 +10,7 @@ The program follows the rules below in each of these cases, but the answer could
    next stall, that stall is `loading`. So is the rest of a stall whose playhead slips 0.6 seconds
    between two heartbeats. The alternative is that a move forward that there was time to play isn't
    a skip, and then some loading after a lost seek would be a stall.
-3. **Should an ad after an `end` cancel the ending?** It does, so a viewing with a closing ad and no
-   second `end` is `silent`. The alternative is that only the program playing again cancels it.
-4. **Does any player's `position` run on during an ad?** README.md says that it doesn't. If it does, and
+3. **Does any player's `position` run on during an ad?** README.md says that it doesn't. If it does, and
    the `ad_start` is lost, the ad counts as program up to its first event, against rule 4.
 
 ## Rules that must always hold
@@ -28,6 +26,7 @@ The program follows the rules below in each of these cases, but the answer could
    or the curve, so long as the playhead had time for its move.
 10. No break adds more than 60 seconds to a viewing's coverage, and a reported skip adds none, wherever
     it goes.
+11. Playing an ad never cancels an ending.
 
 ## Other rules
 Reading
@@ -57,7 +56,8 @@ Playing
   ad, that's the ad's playhead.
 - Up to 4x is watching. Faster or backward is `scanning`, a way of skipping, which a `play` ends. A
   speed of 0 is ignored.
-- Events after an `end` belong to the same viewing, and playing again cancels that ending.
+- Events after an `end` belong to the same viewing. Only the program playing again, or a `play` that
+  names no ad, cancels that ending. An `end` pauses the player, and an ad that plays ends that pause.
 
 Buffering
 - It's a stall once half a second has played since the last start, break, skip or ad. Before that

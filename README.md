@@ -39,7 +39,8 @@ an event count once, even if they differ in a field that's ignored.
 **`viewings`** has a row for each viewing. `percent` is its coverage, and 95 makes it `finished`.
 `watched` is clock time spent playing the program, replays included. `loading` is buffering after a
 skip, and `stalled` is buffering in the middle of playback. `unknown` is time that the events don't
-explain. `ending` is `silent` if the player never said goodbye. The CSV has six more columns.
+explain. `ending` is `silent` if the player never said goodbye, or went back to the program after it
+did. A closing ad doesn't count as going back. The CSV has six more columns.
 
     viewing  program   percent  finished  watched     ads  loading  stalled  stalls  unknown  stopped_at  ending
     ann      harbor-1    100.0  yes       11:00.0  0:30.0   0:03.0   0:08.0       1   0:00.0     10:00.0  ended
@@ -116,6 +117,8 @@ run that doesn't stop with a panic.
   play every step forward that was reported, in the program and its ads.
 - An ad's rows begin and end at positions that were reported for that ad.
 - A viewing stops at its last reported position.
+- An ending stands through any ads, until a `play` names no ad or the program's playhead goes forward.
+  Such a `play` cancels it, and so does ordinary playing of the program.
 
 **Where the time went**
 - The timeline runs from the first event to the last with no gap or overlap, and a viewing's times

@@ -299,7 +299,8 @@ pub fn Player.advance(edit self, event: Event) -> Span {
     unspent -= needed
     @leeway = min(@leeway + needed + needed / drift_divisor - span.duration(), max_grace)
     @run_time += min(needed, span.duration())  // The clock and the playhead both have to agree.
-    (@is_paused, @is_buffering, @has_ended) = (false, false, false)
+    (@is_paused, @is_buffering) = (false, false)
+    if span.shows_program() { @has_ended = false }
     @strayed = 0
   } else {
     // A stall may let frames through, so a wait's small steps only add up while scanning.
@@ -339,7 +340,10 @@ fn Player.apply(edit self, event: Event) {
   @ad = event.ad_after()
 
   match event.action {
-    :play => (@is_paused, @has_ended) = (false, false)
+    :play => {
+      @is_paused = false
+      if event.ad is none { @has_ended = false }
+    }
     :pause => @is_paused = true
     :end => (@is_paused, @has_ended) = (true, true)
     :seek(_) => @note_skip()

@@ -148,6 +148,7 @@ pub spec fn Gap.is_break(self) -> Bool {
 pub spec fn Gap.after(self) -> Playback {
   action = @next.action
   ends_scanning = action is :play and @before.pace is :scanning
+  resumes_program = @plays_program() or (action is :play and @next.ad is none)
   keeps_creeping = action is :heartbeat and @is_wait() and @creeps()
   leeway_earned = if @plays() { @time_needed() + @time_needed() / 50 } else { 0 }
   Playback {
@@ -159,7 +160,7 @@ pub spec fn Gap.after(self) -> Playback {
       or (@before.is_paused and action is not :play and not @plays()),
     is_buffering: action is :buffer_start
       or (@before.is_buffering and action is not :buffer_end and not @plays() and not @is_break()),
-    has_ended: action is :end or (@before.has_ended and action is not :play and not @plays()),
+    has_ended: action is :end or (@before.has_ended and not resumes_program),
     has_just_ended: action is :end,
     grace: min(@time_allowed() - if @plays() { @time_needed() } else { 0 }, 2000),
     leeway: min(@before.leeway + leeway_earned - @time_played(), 2000),
