@@ -1,18 +1,5 @@
 # Notes
 
-## Open questions
-The program follows the rules below in each of these cases, but the answer could mislead an analyst.
-1. **Do players number their events?** The order of events with one time is taken from the log, so
-   example/events.jsonl backward gives bob 1.6% and not 16.6%. And a real repeat at one time and
-   position is dropped as a copy: `buffer_start`, `buffer_end`, `buffer_start` turns the stall that
-   follows into `unknown`. A sequence number would settle both.
-2. **Is every unexplained move a skip?** If a `buffer_end` is lost and no heartbeat comes before the
-   next stall, that stall is `loading`. So is the rest of a stall whose playhead slips 0.6 seconds
-   between two heartbeats. The alternative is that a move forward that there was time to play isn't
-   a skip, and then some loading after a lost seek would be a stall.
-3. **Does any player's `position` run on during an ad?** README.md says that it doesn't. If it does, and
-   the `ad_start` is lost, the ad counts as program up to its first event, against rule 4.
-
 ## Rules that must always hold
 1. Skipping to the end never counts as finishing a program: what was skipped is never coverage.
 2. Rewatching adds viewing time but no new coverage, so coverage never exceeds the program's length.

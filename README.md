@@ -21,7 +21,9 @@ object on each line. Other columns and fields are ignored.
 
 Lines can come in any order, except that **a viewing's events with the same time have to be in the
 order that they happened.** A log that's newest first can give wrong figures, so reverse it. Copies of
-an event count once, even if they differ in a field that's ignored.
+an event count once, even if they differ in a field that's ignored. Players don't number their events,
+so a real repeat at one time and position is dropped as a copy too: `buffer_start`, `buffer_end`,
+`buffer_start` at one instant turns the stall that follows into `unknown`.
 
     {"viewing":"ann","program":"harbor-1","time":"2027-01-05T20:07:32Z","event":"seek","position":420,"to":360}
 
@@ -93,6 +95,13 @@ silence can pass for watching. So can one whose line was left out as bad.
 If a `play` or a `buffer_end` is lost, playing is noticed once the playhead keeps up with the clock
 again. With heartbeats far apart, the time up to the next one can come out as `unknown`. If the events
 between two stalls are lost, up to 10 seconds of playing can pass for part of one long stall.
+
+Every move that the events don't explain is a skip. So if a `buffer_end` is lost and no heartbeat comes
+before the next stall, that stall can be `loading`. So is the rest of a stall whose playhead slips over
+half a second between two heartbeats.
+
+A player's `position` has to stand still during an ad. If it ran on, and the `ad_start` was lost, the
+ad would count as program up to its first event.
 
 NOTES.md has the finer rules.
 
