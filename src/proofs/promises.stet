@@ -170,10 +170,7 @@ proof fn ending_stands(events: [Event], end: Int, index: Int) {
   require every i in end + 1..=index { not may_resume(events, i) }
   claim playing.gaps_in(events)[index].after().has_ended
 
-  if end < index {
-    ending_stands(events, end, index - 1)
-    prove not may_resume(events, index)
-  }
+  if end < index { ending_stands(events, end, index - 1) }
 }
 
 proof fn coverage_grows_by(before: [Span], after: [Span], gap: Gap, upto: Int) {
