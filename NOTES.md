@@ -1,5 +1,12 @@
 # Notes
 
+## Open question
+**May rule 9 leave out a restart within 2 seconds of an `end`?** That's a break, but too short to earn
+back the 2 seconds by which a playhead may outrun the clock. So a set that has just used them up, and
+does so again, loses that stretch after a 1-second break and not after a 3-second one. If every break
+gave them back, a burst of `end`s and small jumps could finish a program in no time, against rule 1.
+So after an `end`, "had time for its move" is taken to mean with over 2 seconds to spare.
+
 ## Rules that must always hold
 1. Skipping to the end never counts as finishing a program: what was skipped is never coverage.
 2. Rewatching adds viewing time but no new coverage, so coverage never exceeds the program's length.

@@ -138,8 +138,9 @@ run that doesn't stop with a panic.
   further on.
 - The timeline never has a stall, loading, starting or scanning between two events in a row that are
   more than 10 minutes apart, or of which the first is an `end`.
-- Time in which the program went on by over 10 seconds, no faster than its speed allowed, is never
-  starting, loading or stalled. It's shown if it kept within 2 seconds of the clock, with no pause.
+- If the program goes on by over 10 seconds from one event to the next, no faster than its speed
+  allowed, that time is never starting, loading or stalled. It's shown if it kept within 2 seconds of
+  the clock, and the player hadn't said that it was paused.
 - An unbroken stall counts once, and a viewing has stalls exactly when it has stalled time.
 - Each of the totals, `stalls`, `covered`, `finished` and `stopped_at` is put under its own heading.
 
@@ -149,7 +150,7 @@ proof is against a second statement of those rules, in src/rules, so it can't sh
 good one.
 
 **Breaks**
-- The event that ends a break of over 10 minutes adds at most 60 seconds to coverage. If the playhead
+- The event that ends a break of over 10 minutes adds at most 60 seconds to coverage. If the program
   is further on than that, it adds no coverage and no viewing time.
 - How long a break lasts changes nothing in coverage, viewing time, finishing, the stopping position or
   the viewing's part in the curve, if the playhead had time for its move. For a break of 10 minutes or
@@ -170,12 +171,11 @@ good one.
   those leavers who had an ad on screen, or sent no ending.
 
 **Only tested:** reading the catalog and the lines, apart from keeping `position` and `to` inside the
-program; `--program`
-and `--viewing`, and passing what's read on to the reports; the order of events at one instant, and
-of the viewings; the speed and the clock times of a row that's playing, and the positions of one
-that's waiting in the program; and printing, which includes the percentages, the bars and the other
-columns. The rules themselves are tested against a simulated set that knows what it showed, and that
-stalls, switches off, loses power and comes back.
+program; `--program` and `--viewing`, and passing what's read on to the reports; the order of events
+at one instant, and of the viewings; the speed and the clock times of a row that's playing, and the
+positions of one that's waiting in the program; and printing, which includes the percentages, the
+bars and the other columns. The rules themselves are tested against a simulated set that knows what
+it showed, and that stalls, switches off, loses power and comes back.
 
 **Checked as the program runs:** that what's added to a curve is inside the program, that a viewing
 has events, and ranges and overflow where they aren't proved.

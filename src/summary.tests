@@ -33,6 +33,15 @@ test "nor is coming back near the end, whichever event says so" {
   }
 }
 
+test "nor is a burst of endings and small jumps, though each ending begins a break" {
+  events = List.filled_by(50, i => i * 2).flat_map(from => {
+    steps: List<Event> = [at(0, :play, from), at(0, :end, from + 2)]
+    steps
+  })
+
+  expect summary_of(events).covered == 2000
+}
+
 test "finishing takes 95 percent" {
   expect summary_of([at(0, :play, 0), at(95, :end, 95)]).is_finished
   expect not summary_of([
