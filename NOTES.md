@@ -1,12 +1,5 @@
 # Notes
 
-## Open question
-**May rule 9 leave out a restart within 2 seconds of an `end`?** That's a break, but too short to earn
-back the 2 seconds by which a playhead may outrun the clock. So a set that has just used them up, and
-does so again, loses that stretch after a 1-second break and not after a 3-second one. If every break
-gave them back, a burst of `end`s and small jumps could finish a program in no time, against rule 1.
-So after an `end`, "had time for its move" is taken to mean with over 2 seconds to spare.
-
 ## Rules that must always hold
 1. Skipping to the end never counts as finishing a program: what was skipped is never coverage.
 2. Rewatching adds viewing time but no new coverage, so coverage never exceeds the program's length.
@@ -17,10 +10,16 @@ So after an `end`, "had time for its move" is taken to mean with over 2 seconds 
 7. The curve tells the same story as the viewings: nobody is counted twice, or leaves twice.
 8. Time in a break is never counted as a stall, and nor is the buffering before the picture comes back.
 9. How long a break lasts changes nothing in coverage, viewing time, finishing, the stopping position
-   or the curve, so long as the playhead had time for its move.
+   or the curve, so long as the playhead had time for its move. This leaves out a restart within
+   2 seconds of an `end`, which is too soon to earn back the playhead's 2-second allowance.
 10. No break adds more than 60 seconds to a viewing's coverage, and a reported skip adds none, wherever
     it goes.
 11. Playing an ad never cancels an ending.
+12. Only the story decides finishing: two viewings that were shown the same moments of the story have
+    the same `story%` and `finished`, whatever else they saw.
+13. No viewing both sees and skips a moment, so a scene's `seen%` and `skipped%` never add up to over
+    100.
+14. A scene list never changes a viewing's timeline, coverage, times or stopping position.
 
 ## Other rules
 Reading
@@ -31,6 +30,9 @@ Reading
 - An event for a program that isn't in the catalog is a bad line. Bad lines are reported even if
   `--program` or `--viewing` would have left them out.
 - Events with the same time keep the log's order. Of the copies of an event, the first is kept.
+- A scene's `from` is rounded to the nearest millisecond before it's compared with another, or with the
+  program's end. One that's negative by however little is refused.
+- A scene's `program` and `kind` have to be spelled exactly. Only a list's first mistake is reported.
 
 Playing
 - A player counts as playing, at normal speed, until it says otherwise.
@@ -68,11 +70,17 @@ Advertisements
 - If an ad goes without an `ad_end`, the time from its last event to the next event is `unknown`.
 
 Reports
-- Finishing is 95% coverage, wherever the playhead ends up.
-- A scene is a slice of a fixed length.
+- Finishing is being shown 95% of the story, wherever the playhead ends up. The story is all of a
+  program's `story` scenes, or all of a program that has no listed scenes.
+- The curve has a program's listed scenes, or else slices of a fixed length. A program that has no
+  viewing in the report has no rows, even if it's listed.
+- A viewing skipped a moment if its playhead ever went forward over it, and it was never shown it. The
+  playhead goes through each `position`, during an ad too, and each seek's `to`.
 - Someone leaves during the last moment that they were shown. After a skip, that can differ from
   `stopped_at`, which is always the last reported position.
-- Someone who finished, or whose last stretch came within 2 seconds of the end, didn't leave.
-- Someone who was shown none of the program left at their last reported position, unless it's the end.
+- Someone who finished didn't leave. Nor did someone whose last stretch came within 2 seconds of the
+  end of the last story scene, or went beyond it, even if it began beyond it.
+- Someone who was shown none of the program left at their last reported position, unless that's at or
+  beyond the end of the last story scene.
 - Viewings are listed by when they started. Percentages round down, and the curve's bars round up.
 - In CSV, a name that a spreadsheet would run as a formula gets a `'` in front.
