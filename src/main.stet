@@ -7,15 +7,17 @@ import ./catalog { Catalog }
 import ./curve
 import ./event_line
 import ./reports
+import ./scene_list { SceneList }
 import ./units
 import ./viewings { EventLog, Viewing }
 
 // Rebuilds television viewings from player events, in JSON Lines files or on standard input.
 data Options {
-  catalog: cli.File,  // CSV with the columns program and length, in seconds
-  program: Text?,     // report on this program only
-  viewing: Text?,     // report on this viewing only
-  csv: Bool,          // print CSV, with exact times in seconds
+  catalog: cli.File,      // CSV with the columns program and length, in seconds
+  scene_list: cli.File?,  // CSV with the columns program, from, name and kind
+  program: Text?,         // report on this program only
+  viewing: Text?,         // report on this viewing only
+  csv: Bool,              // print CSV, with exact times in seconds
   command: Command,
 }
 
@@ -34,6 +36,7 @@ CurveOptions is cli.Cli { scene as "--scene SECONDS" }
 
 Options is cli.Cli {
   catalog as "-c --catalog FILE",
+  scene_list as "--scene-list FILE",
   program as "--program ID",
   viewing as "--viewing ID",
   command as "COMMAND"
@@ -46,18 +49,19 @@ const exit_output_lost = 3
 // Stops the run before anything is printed.
 type Unreadable { message: LogLine }
 
-type Input { log: EventLog, skipped_lines: Int = 0 }
+type Input { log: EventLog, scene_list: SceneList?, skipped_lines: Int = 0 }
 
 fn Options.selects(self, entry: event_line.Entry) -> Bool {
   (@program is none or @program == entry.program)
     and (@viewing is none or @viewing == entry.viewing)
 }
 
-fn read_catalog(options: Options) -> Catalog {
-  text = io.read_text(options.catalog.path()) catch e {
-    fail Unreadable { message: "{options.catalog}: {e.reason}" }
-  }
+fn read_text(file: cli.File) -> Text {
+  io.read_text(file.path()) catch e { fail Unreadable { message: "{file}: {e.reason}" } }
+}
 
+fn read_catalog(options: Options) -> Catalog {
+  text = read_text(options.catalog)
   programs = catalog.parse(text) catch e {
     fail Unreadable { message: "{options.catalog}: {system.unquoted_line(e.message)}" }
   }
@@ -67,6 +71,14 @@ fn read_catalog(options: Options) -> Catalog {
   }
 
   programs
+}
+
+fn read_scene_list(options: Options, programs: Catalog) -> SceneList? {
+  file = try options.scene_list
+  text = read_text(file)
+  scene_list.parse(text, programs) catch e {
+    fail Unreadable { message: "{file}: {system.unquoted_line(e.message)}" }
+  }
 }
 
 // A set that loses power can leave half a line, so a bad line is reported and the rest are read.
@@ -94,7 +106,7 @@ fn read_input(options: Options) -> Input {
     :viewings(files) | :timeline(files) | :curve(files, _) => files
   }
 
-  var input = Input { log: EventLog.new() }
+  var input = Input { log: EventLog.new(), scene_list: read_scene_list(options, programs) }
   if logs.is_empty() { input.read(none, "standard input", programs, options) }
   for log in logs { input.read(log.path(), "{log}", programs, options) }
   input

@@ -192,3 +192,42 @@ test "a skip past either end is a good line, and isn't watching" with scenarios 
     }
   })
 }
+
+const episode_scenes = """
+  program,from,name,kind
+  ep,0,Previously,recap
+  ep,45,Cold open,story
+  ep,180,Titles,titles
+  ep,225,"The storm, at sea",story
+  ep,1000,Rescue,story
+  ep,1690,Credits,credits
+
+  """
+
+// Runs a command with a scene list, for an episode of 30 minutes and 100 seconds of news.
+fn run_with_list(command: Str, list: Str, input: Str) -> CommandResult {
+  scenarios.write_file("episodes", "program,length\nep,1800\nnews,100\n")
+  scenarios.write_file("scenes", list)
+  run_command("{command} -c episodes --scene-list scenes", input: input)
+}
+
+test "every command checks the whole scene list, whatever it selects" with scenarios {
+  command = each("viewings", "timeline --program ep", "curve --viewing v")
+  input = line("ep", 0, "play", 0) + line("ep", 9, "end", 9)
+  with_tool(() => {
+    expect run_with_list(command, episode_scenes + "news,5,Headlines,story\n", input)
+      == refused("scenes: news has no scene from 0")
+    expect run_with_list(command, episode_scenes + "news,0,,titles\nnews,20,,credits\n", input)
+      == refused("scenes: news has no story scene")
+    expect run_command("{command} -c episodes --scene-list absent", input: input)
+      == refused("absent: no such file or folder")
+  })
+}
+
+test "a scene list doesn't change the timeline" with scenarios {
+  list = episode_scenes + "news,0,Titles,titles\nnews,5,Headlines,story\n"
+  input = line("news", 0, "play", 0) + line("news", 9, "end", 9)
+  with_tool(() => {
+    expect run_with_list("timeline --csv", list, input) == CommandResult { stdout: nine_seconds }
+  })
+}
