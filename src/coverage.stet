@@ -95,3 +95,35 @@ pub fn repeated(ranges: [Range]) -> List<Range> {
 
   merged(overlaps)
 }
+
+// Returns the parts that any of the ranges covers and none of the holes does, in order and with
+// gaps between them.
+pub fn without(ranges: [Range], holes: [Range]) -> List<Range> {
+  proved require are_apart(holes)
+  claim are_apart(result)
+  claim every at: Int {
+    covers(result, at) == (covers(ranges, at) and not covers(holes, at))
+  }
+
+  var pieces = List<Range>()
+  for part in merged(ranges) { add_pieces(edit pieces, part, holes) }
+  merged(pieces)
+}
+
+// Adds what the holes leave of one part.
+fn add_pieces(edit pieces: List<Range>, part: Range, holes: [Range]) {
+  proved require are_apart(holes)
+  claim every at: Int {
+    covers(pieces, at)
+      == (covers(old pieces, at) or (part.from <= at < part.to and not covers(holes, at)))
+  }
+
+  var from = part.from
+  for hole in holes[holes.partition_point(hole => hole.to <= part.from)..] {
+    if hole.from >= part.to { break }
+    if from < hole.from { pieces.push(Range { from, to: hole.from }) }
+    from = hole.to
+  }
+
+  if from < part.to { pieces.push(Range { from, to: part.to }) }
+}

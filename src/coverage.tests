@@ -30,3 +30,13 @@ test "both agree with counting each millisecond" (pieces: List<(Small, Small)>) 
 
   expect covered_length(ranges) == covered
 }
+
+test "so does taking holes out" (pieces: List<(Small, Small)>, gaps: List<(Small, Small)>) {
+  ranges = pieces.map(((from, extra)) => Range { from, to: from + extra + 1 })
+  holes = gaps.map(((from, extra)) => Range { from: from * 2, to: from * 2 + extra % 4 + 1 })
+  left = without(ranges, merged(holes))
+  for at in 0..45 {
+    is_left = times_covered(ranges, at) > 0 and times_covered(holes, at) == 0
+    expect times_covered(left, at) == Int(is_left)
+  }
+}

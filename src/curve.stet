@@ -4,6 +4,7 @@
 part proofs/curve
 
 import ./coverage { Range, overlap }
+import ./outline { Outline }
 import ./player { Span }
 import ./summary
 import ./timeline { Timeline, count_shown, coverage_of, is_shown, last_shown_to, times_shown }
@@ -90,7 +91,7 @@ fn left_during(timeline: Timeline, length: Length) -> Position? {
     is_shown(timeline.spans, at) or coverage_of(timeline.spans) == 0
   }
 
-  if summary.summarize(timeline, length).is_finished { return none }
+  if summary.summarize(timeline, Outline.whole(length)).is_finished { return none }
 
   last = summary.shown(timeline.spans).last() else {
     return if timeline.stopped_at < length { timeline.stopped_at } else { none }

@@ -1,4 +1,6 @@
+import ./coverage { Range }
 import ./events { Action, AdPlayhead, Event }
+import ./outline { Kind, Outline, Scene }
 
 pub const day = 24 * 3600
 
@@ -20,4 +22,29 @@ pub fn heartbeats(after: Event, count: Int, period: Int, step: Int) -> List<Even
     action: :heartbeat,
     position: after.position + (i + 1) * step,
   })
+}
+
+pub type Cut = Int where 0 <= it < 100
+
+// The kind of each second of a program of 100 seconds, whose scenes begin at the cuts. The scene at
+// `story` is story, so that there's some.
+pub fn kinds_by_second(cuts: [(Cut, Kind)], story: Cut) -> List<Kind> {
+  starts = Map.of_pairs(
+    [(0, Kind.recap)] + cuts.map(((at, kind)) => (Int(at), kind)) + [(Int(story), Kind.story)]
+  )
+  var kinds = List<Kind>()
+  for second in 0..100 { kinds.push(starts.get(second) else kinds[second - 1]) }
+  kinds
+}
+
+// An outline with a scene for each run of seconds of one kind.
+pub fn outline_of(kinds: [Kind]) -> Outline {
+  var scenes = List<Scene>(), from = 0
+  for run in kinds.chunks_by(kind => kind) {
+    to = from + run.size * 1000
+    scenes.push(Scene { range: Range { from, to }, name: "{run[0]}", kind: run[0] })
+    from = to
+  }
+
+  Outline.new(scenes)
 }

@@ -112,10 +112,10 @@ fn read_input(options: Options) -> Input {
   input
 }
 
-fn report(viewings: [Viewing], options: Options) -> Text {
+fn report(viewings: [Viewing], list: SceneList?, options: Options) -> Text {
   sheet = match options.command {
-    :viewings(_) if options.csv => reports.viewings_sheet(viewings)
-    :viewings(_) => reports.viewings_sheet(viewings).without(reports.viewing_details)
+    :viewings(_) if options.csv => reports.viewings_sheet(viewings, list)
+    :viewings(_) => reports.viewings_sheet(viewings, list).without(reports.viewing_details)
     :timeline(_) => reports.timeline_sheet(viewings)
     :curve(_, slices) => {
       curves = curve.by_program(viewings, slices.scene * 1000)
@@ -129,7 +129,7 @@ fn report(viewings: [Viewing], options: Options) -> Text {
 fn main() -> u8 {
   options = cli.read<Options>("watched") catch e { return cli.report(e) }
   input = read_input(options) catch e { return io.report(exit_no_report, "watched: {e.message}") }
-  io.with_stdout(add => add(report(input.log.viewings(), options))) catch e {
+  io.with_stdout(add => add(report(input.log.viewings(), input.scene_list, options))) catch e {
     return io.report(exit_output_lost, "watched: the report is incomplete: {e}")
   }
 

@@ -231,3 +231,86 @@ test "a scene list doesn't change the timeline" with scenarios {
     expect run_with_list("timeline --csv", list, input) == CommandResult { stdout: nine_seconds }
   })
 }
+
+// A viewing's lines. Each event is its minutes and seconds past 20:00, its kind and its position,
+// which other fields may follow.
+fn lines_of(viewing: Str, program: Str, events: [(Str, Str, Str)]) -> Text {
+  events
+    .map(((time, event, rest)) => """
+      \{"viewing":"{viewing}","program":"{program}","time":"2027-01-05T20:{time}Z","event":"{event}","position":{rest}}
+
+      """)
+    .join("")
+}
+
+// Skips the recap and the titles, watches all of the story and stops at the credits.
+fn just_the_story() -> Text {
+  lines_of("ann", "ep", [
+    ("00:00", "play", "0"),
+    ("00:00", "seek", `0,"to":45`),
+    ("02:15", "seek", `180,"to":225`),
+    ("26:40", "end", "1690"),
+  ])
+}
+
+test "finishing is 95% of the story, whatever percent is" with scenarios {
+  input = [
+    just_the_story(),
+    lines_of("bob", "ep", [
+      ("00:00", "play", "0"),
+      ("08:20", "seek", `500,"to":585`),
+      ("28:35", "end", "1800"),
+    ]),
+    lines_of("cho", "ep", [
+      ("00:00", "play", "45"),
+      ("02:15", "seek", `180,"to":225`),
+      ("25:20", "end", "1610"),
+    ]),
+    lines_of("dev", "ep", [
+      ("00:00", "play", "45"),
+      ("02:15", "seek", `180,"to":225`),
+      ("25:19.999", "end", "1609.999"),
+    ]),
+    lines_of("eve", "ep", [
+      ("00:00", "play", "0"),
+      ("00:45", "seek", `45,"to":1690`),
+      ("02:35", "end", "1800"),
+    ]),
+    lines_of("fay", "news", [("00:00", "play", "0"), ("01:35", "end", "95")]),
+  ].join("")
+  with_tool(() => {
+    expect run_with_list("viewings --csv", episode_scenes, input) == CommandResult {
+      stdout: """
+        viewing,program,started,length,covered,percent,story%,finished,watched,ads,paused,starting,loading,stalled,stalls,scanning,unknown,stopped_at,ending
+        ann,ep,2027-01-05T20:00:00.000Z,1800,1600,88.8,100.0,yes,1600,0,0,0,0,0,0,0,0,1690,ended
+        bob,ep,2027-01-05T20:00:00.000Z,1800,1715,95.2,94.6,no,1715,0,0,0,0,0,0,0,0,1800,ended
+        cho,ep,2027-01-05T20:00:00.000Z,1800,1520,84.4,95.0,yes,1520,0,0,0,0,0,0,0,0,1610,ended
+        dev,ep,2027-01-05T20:00:00.000Z,1800,1519.999,84.4,94.9,no,1519.999,0,0,0,0,0,0,0,0,1609.999,ended
+        eve,ep,2027-01-05T20:00:00.000Z,1800,155,8.6,0.0,no,155,0,0,0,0,0,0,0,0,1800,ended
+        fay,news,2027-01-05T20:00:00.000Z,100,95,95.0,95.0,yes,95,0,0,0,0,0,0,0,0,95,ended
+
+        """,
+    }
+
+    expect run_with_list("viewings --viewing ann", episode_scenes, input) == CommandResult {
+      stdout: """
+        viewing  program  percent  story%  finished  watched     ads  loading  stalled  stalls  unknown  stopped_at  ending
+        ann      ep          88.8   100.0  yes       26:40.0  0:00.0   0:00.0   0:00.0       0   0:00.0     28:10.0  ended
+
+        """,
+    }
+  })
+}
+
+test "with only headings in the list, every program is all story" with scenarios {
+  input = just_the_story()
+  with_tool(() => {
+    expect run_with_list("viewings --csv", "program,from,name,kind\n", input) == CommandResult {
+      stdout: """
+        viewing,program,started,length,covered,percent,story%,finished,watched,ads,paused,starting,loading,stalled,stalls,scanning,unknown,stopped_at,ending
+        ann,ep,2027-01-05T20:00:00.000Z,1800,1600,88.8,88.8,no,1600,0,0,0,0,0,0,0,0,1690,ended
+
+        """,
+    }
+  })
+}

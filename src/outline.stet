@@ -1,20 +1,57 @@
-// How a program is divided into scenes.
+// How a program is divided into scenes, and which of it is story.
 
 import ./coverage { Range }
+import ./units { Length }
 
 pub type Kind = story | recap | titles | credits
 
 pub data Scene { range: Range, name: Text, kind: Kind }
 
-pub type Outline { pub readonly scenes: List<Scene> }
+pub type Outline {
+  pub readonly scenes: List<Scene>,
+  pub readonly story: List<Range>,
+  pub readonly story_length: Length,
+}
   // The scenes fill the program, with no gap or overlap.
   claim @scenes.size > 0 and @scenes[0].range.from == 0
   claim every i in 1..@scenes.size { @scenes[i - 1].range.to == @scenes[i].range.from }
+
+  // The story is all of the `story` scenes, and nothing else.
+  claim @story.size > 0 and coverage.are_apart(@story)
+  claim every at: Int { coverage.covers(@story, at) == is_story(@scenes, at) }
+  claim @story_length == coverage.count_covered(@story, units.max_position)
+
+// Whether the program's millisecond `at` is in a `story` scene.
+pub spec fn is_story(scenes: [Scene], at: Int) -> Bool {
+  any scene in scenes {
+    scene.kind is :story and scene.range.from <= at < scene.range.to
+  }
+}
 
 pub fn Outline.new(take scenes: List<Scene>) -> Outline {
   require scenes.any(scene => scene.kind is :story) and scenes[0].range.from == 0
   require every i in 1..scenes.size { scenes[i - 1].range.to == scenes[i].range.from }
   claim result.scenes == old scenes
 
-  Outline { scenes }
+  story = coverage.merged(scenes.filter_map(story_range))
+  Outline { scenes, story, story_length: coverage.covered_length(story) }
 }
+
+fn story_range(scene: Scene) -> Range? {
+  if scene.kind is :story { scene.range } else { none }
+}
+
+// A program that has no listed scenes is all story.
+pub fn Outline.whole(length: Length) -> Outline {
+  claim result.story_length == length
+  claim every at: Int { is_story(result.scenes, at) == (0 <= at < length) }
+
+  range = Range { from: 0, to: length }
+  Outline {
+    scenes: [Scene { range, name: "", kind: :story }],
+    story: [range],
+    story_length: length,
+  }
+}
+
+pub fn Outline.length(self) -> Length { @scenes[@scenes.size - 1].range.to }

@@ -6,6 +6,7 @@ part proofs/promises
 
 import ./curve
 import ./events { AdPlayhead, Event }
+import ./outline { Outline }
 import ./player { Activity, Span }
 import ./rules/playing { Gap }
 import ./rules/waiting { Wait }
@@ -154,9 +155,9 @@ spec fn time_to_cover(events: [Event]) -> Int {
 }
 
 // A picture that's frozen or crawling can't run up viewing time, however often it reports.
-pub proof fn watching_takes_a_moving_playhead(events: [Event], length: Length) {
+pub proof fn watching_takes_a_moving_playhead(events: [Event], outline: Outline) {
   require is_viewing(events)
-  claim 100 * (summarize(rebuild(events), length).time.viewing - 2000)
+  claim 100 * (summarize(rebuild(events), outline).time.viewing - 2000)
     <= 102 * time_to_cover(events)
 
   leeway_is_earned(events, events.size)
@@ -340,12 +341,12 @@ pub proof fn going_back_to_the_program_cancels_an_ending(events: [Event]) {
 
 // The last event ends a break: over 10 minutes of the time before it aren't viewing time. The other
 // kind of break, after an `end`, has nothing playing in it.
-pub proof fn a_break_adds_a_minute_at_most(events: [Event], length: Length) {
+pub proof fn a_break_adds_a_minute_at_most(events: [Event], outline: Outline) {
   require is_viewing(events) and events.size > 1
 
   spec (earlier, back) = (events[..events.size - 1], events[events.size - 1])
   spec left = earlier[earlier.size - 1]
-  spec (before, after) = (summarize(rebuild(earlier), length), summarize(rebuild(events), length))
+  spec (before, after) = (summarize(rebuild(earlier), outline), summarize(rebuild(events), outline))
 
   require back.time - left.time - (after.time.viewing - before.time.viewing) > 600_000
 
@@ -361,10 +362,10 @@ pub proof fn a_break_adds_a_minute_at_most(events: [Event], length: Length) {
 }
 
 // The totals are sums of the waits that the rules find, each under its own name.
-pub proof fn figures_follow_the_events(events: [Event], length: Length) {
+pub proof fn figures_follow_the_events(events: [Event], outline: Outline) {
   require is_viewing(events)
 
-  spec figures = summarize(rebuild(events), length)
+  spec figures = summarize(rebuild(events), outline)
   spec gaps = playing.gaps_in(events)
   spec waits = waiting.waits_in(gaps)
   claim figures.time.viewing == playing.time_watched(gaps)
@@ -425,8 +426,8 @@ pub proof fn a_breaks_length_changes_nothing_watched(
   require curve.by_program([one], scene_length) returns _
   require curve.by_program([other], scene_length) returns _
 
-  spec figures = summarize(one.timeline, one.length)
-  spec other_figures = summarize(other.timeline, other.length)
+  spec figures = summarize(one.timeline, Outline.whole(one.length))
+  spec other_figures = summarize(other.timeline, Outline.whole(other.length))
   claim figures.covered == other_figures.covered
     and figures.is_finished == other_figures.is_finished
   claim figures.time.viewing == other_figures.time.viewing

@@ -2,7 +2,9 @@
 
 import time
 import ./curve { Curve, Scene }
+import ./outline { Outline }
 import ./player { Activity }
+import ./scene_list { SceneList }
 import ./sheet { Cell, Sheet }
 import ./summary
 import ./units { Instant }
@@ -63,22 +65,45 @@ pub const viewing_details: List<Text> = [
   "started", "length", "covered", "paused", "starting", "scanning",
 ]
 
-const viewing_headings: List<Text> = [
+fn viewing_headings(with_story: Bool) -> List<Text> {
+  if with_story { headings_with_story } else { plain_headings }
+}
+
+const plain_headings: List<Text> = [
   "viewing", "program", "started", "length", "covered", "percent", "finished", "watched", "ads",
   "paused", "starting", "loading", "stalled", "stalls", "scanning", "unknown", "stopped_at",
   "ending",
 ]
 
-pub fn viewings_sheet(viewings: [Viewing]) -> Sheet {
-  Sheet { headings: viewing_headings, rows: viewings.map(viewing_row) }
+// With a scene list, `story%` follows `percent`.
+const story_column = 6
+
+const headings_with_story: List<Text> =
+  plain_headings[..story_column] + ["story%"] + plain_headings[story_column..]
+
+pub fn viewings_sheet(viewings: [Viewing], list: SceneList?) -> Sheet {
+  with_story = list is not none
+  rows = viewings.map(viewing => if list?.get(viewing.program) is some(outline) {
+    viewing_row(viewing, outline, with_story)
+  } else {
+    viewing_row(viewing, Outline.whole(viewing.length), with_story)
+  })
+
+  Sheet { headings: viewing_headings(with_story), rows }
 }
 
 // The cell of a viewing's row that's printed under a heading.
-spec fn under(row: [Cell], heading: Str) -> Cell? { row.get(try viewing_headings.find(heading)) }
+spec fn under(row: [Cell], heading: Str) -> Cell? {
+  row.get(try viewing_headings(row.size > plain_headings.size).find(heading))
+}
 
-fn viewing_row(viewing: Viewing) -> List<Cell> {
-  spec figures = summary.summarize(viewing.timeline, viewing.length)
-  claim result.size == viewing_headings.size
+fn viewing_row(viewing: Viewing, outline: Outline, with_story: Bool) -> List<Cell> {
+  spec figures = summary.summarize(viewing.timeline, outline)
+  claim result.size == viewing_headings(with_story).size
+  claim if with_story {
+    under(result, "story%") == percent_cell(figures.story_covered, outline.story_length)
+  }
+
   claim under(result, "covered") == :millis(figures.covered)
   claim under(result, "finished") == :words(if figures.is_finished { "yes" } else { "no" })
   claim under(result, "watched") == :millis(figures.time.viewing)
@@ -93,8 +118,8 @@ fn viewing_row(viewing: Viewing) -> List<Cell> {
   claim under(result, "unknown") == :millis(figures.time.unknown)
   claim under(result, "stopped_at") == :millis(viewing.timeline.stopped_at)
 
-  totals = summary.summarize(viewing.timeline, viewing.length)
-  [
+  totals = summary.summarize(viewing.timeline, outline)
+  var row: List<Cell> = [
     :words(viewing.id),
     :words(viewing.program),
     clock_cell(viewing.started),
@@ -114,6 +139,11 @@ fn viewing_row(viewing: Viewing) -> List<Cell> {
     :millis(viewing.timeline.stopped_at),
     :words(if viewing.timeline.has_ended { "ended" } else { "silent" }),
   ]
+  if with_story {
+    row.insert(story_column, percent_cell(totals.story_covered, outline.story_length))
+  }
+
+  row
 }
 
 const audience_bar_width = 24

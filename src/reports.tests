@@ -16,7 +16,7 @@ fn check_reports(events: [Event], length: units.Length) {
   all_viewings = log.viewings()
   curves = curve.by_program(all_viewings, length.ceil_div(7))
   for sheet in [
-    viewings_sheet(all_viewings),
+    viewings_sheet(all_viewings, none),
     timeline_sheet(all_viewings),
     curve_sheet(curves, true),
   ] {
@@ -26,7 +26,7 @@ fn check_reports(events: [Event], length: units.Length) {
 
   for viewing in all_viewings {
     scenes = (curves.get(viewing.program) else panic("each program has a curve")).scenes
-    covered = summary.summarize(viewing.timeline, length).covered
+    covered = summary.summarize(viewing.timeline, Outline.whole(length)).covered
     expect scenes.sum(scene => scene.seen) == covered
     expect scenes.all(scene => scene.replayed <= scene.seen <= scene.range.length())
     expect scenes.sum(scene => scene.left) <= 1

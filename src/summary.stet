@@ -2,13 +2,14 @@
 
 import ./coverage { Range }
 import ./events { Event }
+import ./outline { Outline }
 import ./player { Span }
 import ./timeline {
   Timeline, count_shown, count_stalls, coverage_of, is_shown, last_shown_to, time_in,
 }
-import ./units { Length, Position }
+import ./units { Position }
 
-// Less than all of it, since most people don't sit through the credits.
+// Of the story. It's less than all, since without a scene list that includes the credits.
 const finishing_percent = 95
 
 // Where a viewing's clock time went.
@@ -27,7 +28,13 @@ pub spec fn TimeSpent.total(self) -> Int {
   @viewing + @ads + @paused + @starting + @loading + @stalled + @scanning + @unknown
 }
 
-pub data Summary { covered: Int, is_finished: Bool, stalls: Int, time: TimeSpent }
+pub data Summary {
+  covered: Int,
+  story_covered: Int,
+  is_finished: Bool,
+  stalls: Int,
+  time: TimeSpent,
+}
 
 fn shown_range(span: Span) -> Range? {
   if not span.shows_program() { return none }
@@ -80,27 +87,44 @@ fn time_spent(spans: [Span]) -> TimeSpent {
   time
 }
 
-pub fn summarize(timeline: Timeline, length: Length) -> Summary {
+// How many of the program's first `upto` milliseconds are story, and were shown.
+pub spec fn count_story_shown(spans: [Span], scenes: [outline.Scene], upto: Int) -> Int {
+  claim 0 <= result <= max(upto, 0)
+
+  if upto <= 0 { return 0 }
+  count_story_shown(spans, scenes, upto - 1)
+    + Int(outline.is_story(scenes, upto - 1) and is_shown(spans, upto - 1))
+}
+
+pub spec fn story_shown(spans: [Span], outline: Outline) -> Int {
+  count_story_shown(spans, outline.scenes, units.max_position)
+}
+
+pub fn summarize(timeline: Timeline, outline: Outline) -> Summary {
   // Each millisecond that was shown counts once, however often it was shown.
   claim result.covered == coverage.count_covered(shown(timeline.spans), units.max_position)
   claim result.covered == coverage_of(timeline.spans)
   claim if every at: Int {
-    if is_shown(timeline.spans, at) { at < length }
+    if is_shown(timeline.spans, at) { at < outline.length() }
   } {
-    0 <= result.covered <= length
+    0 <= result.covered <= outline.length()
   }
 
-  claim result.is_finished == (result.covered * 20 >= length * 19)
+  claim result.story_covered == story_shown(timeline.spans, outline)
+  claim result.story_covered <= outline.story_length
+  claim result.is_finished == (result.story_covered * 20 >= outline.story_length * 19)
   claim result.time == time_spent(timeline.spans)
   claim result.stalls == count_stalls(timeline.spans)
 
   stretches = shown(timeline.spans)
   covered = coverage.covered_length(stretches)
-  proof coverage.count_is_bounded(stretches, length)
+  story_covered = covered - coverage.covered_length(coverage.without(stretches, outline.story))
+  proof coverage.count_is_bounded(stretches, outline.length())
   proof counts_agree(stretches, timeline.spans, units.max_position)
   Summary {
     covered,
-    is_finished: covered * 100 >= length * finishing_percent,
+    story_covered,
+    is_finished: story_covered * 100 >= outline.story_length * finishing_percent,
     stalls: timeline.spans.count(span => span.ad is none and span.activity is :stalled),
     time: time_spent(timeline.spans),
   }
@@ -114,8 +138,8 @@ proof fn counts_agree(stretches: [Range], spans: [Span], upto: Position) {
 }
 
 // Whatever a player reports within a program, coverage never exceeds the program's length.
-pub proof fn coverage_fits_the_program(events: [Event], length: Length) {
+pub proof fn coverage_fits_the_program(events: [Event], outline: Outline) {
   require events.size > 0 and every i in 1..events.size { events[i - 1].time <= events[i].time }
-  require every event in events { event.position <= length }
-  claim summarize(timeline.rebuild(events), length).covered <= length
+  require every event in events { event.position <= outline.length() }
+  claim summarize(timeline.rebuild(events), outline).covered <= outline.length()
 }

@@ -1,11 +1,16 @@
 import ./events { Action, Event }
-import ./helpers { at, day, in_ad, seek }
+import ./helpers { Cut, at, day, in_ad, seek }
+import ./outline { Kind }
 
 // Summarizes a viewing of a program that's 100 seconds long.
-fn summary_of(events: [Event]) -> Summary { summarize(timeline.rebuild(events), 100_000) }
+fn summary_of(events: [Event]) -> Summary {
+  summarize(timeline.rebuild(events), Outline.whole(100_000))
+}
 
 // The same for an episode of 30 minutes.
-fn episode_of(events: [Event]) -> Summary { summarize(timeline.rebuild(events), 1_800_000) }
+fn episode_of(events: [Event]) -> Summary {
+  summarize(timeline.rebuild(events), Outline.whole(1_800_000))
+}
 
 test "skipping to the end isn't finishing" {
   reported = summary_of([at(0, :play, 0), seek(10, 10, 98), at(12, :end, 100)])
@@ -19,6 +24,7 @@ test "nor is coming back near the end, whichever event says so" {
   before: List<Event> = [at(0, :play, 0), at(10, :heartbeat, 10)]
   expect episode_of(before + [at(day, :play, 1795), at(day + 5, :end, 1800)]) == Summary {
     covered: 15_000,
+    story_covered: 15_000,
     is_finished: false,
     stalls: 0,
     time: TimeSpent { viewing: 15_000, unknown: 86_390_000 },
@@ -27,6 +33,7 @@ test "nor is coming back near the end, whichever event says so" {
   action = each(Action.end, :heartbeat, :pause, :seek(0), :buffer_start, :buffer_end)
   expect episode_of(before + [at(day, action, 1800)]) == Summary {
     covered: 10_000,
+    story_covered: 10_000,
     is_finished: false,
     stalls: 0,
     time: TimeSpent { viewing: 10_000, unknown: 86_390_000 },
@@ -189,11 +196,30 @@ test "the summary is what a set really showed, whenever it loses power" (steps: 
 
     // This heartbeat is the last that's heard in one run, and is lost in the longer ones.
     rebuilt = timeline.rebuild(set.sent + [at(set.clock, :heartbeat, set.position)])
-    summary = summarize(rebuilt, 100_000)
+    summary = summarize(rebuilt, Outline.whole(100_000))
     expect summary.covered == set.seconds_shown.size * 1000
     expect summary.is_finished == (set.seconds_shown.size >= 95)
     expect summary.time == set.time and summary.stalls == set.stalls
     expect rebuilt.stopped_at == set.position * 1000 and not rebuilt.has_ended
+  }
+}
+
+test "the story that a set really showed decides finishing, and changes no other figure" (
+  steps: List<Step>,
+  cuts: List<(Cut, Kind)>,
+  story: Cut,
+) {
+  var set = Television {}
+  set.send(:play)
+  for step in steps { set.perform(step) }
+  set.send(:heartbeat)
+
+  kinds = helpers.kinds_by_second(cuts, story)
+  seconds = set.seconds_shown.count(second => kinds[second] is :story)
+  expect summarize(timeline.rebuild(set.sent), helpers.outline_of(kinds)) == Summary {
+    ..summary_of(set.sent),
+    story_covered: seconds * 1000,
+    is_finished: seconds * 100 >= kinds.count(kind => kind is :story) * 95,
   }
 }
 
