@@ -1,17 +1,17 @@
-// Adds a program's viewings up, scene by scene. The events don't say where scenes begin, so a scene
-// is just a slice of a fixed length.
+// Adds a program's viewings up, scene by scene.
 
 part proofs/curve
 
 import ./coverage { Range, overlap }
 import ./outline { Outline }
 import ./player { Span }
+import ./scene_list { SceneList }
 import ./summary
 import ./timeline { Timeline, count_shown, coverage_of, is_shown, last_shown_to, times_shown }
 import ./units { Length, Position }
 import ./viewings { Viewing }
 
-// Someone who gets this close to the end stayed to the end.
+// Someone who gets this close to the end of the story stayed to the end.
 const end_margin = 2000
 
 // `seen` and `replayed` are milliseconds of the scene, to which each viewing adds at most the
@@ -26,32 +26,24 @@ pub data Scene {
 }
 
 pub type Curve {
-  length: Length,
-  scene_length: Length,
+  pub readonly outline: Outline,
   pub readonly viewings: Int = 0,
   pub readonly scenes: List<Scene>,
 }
-  // The scenes fill the program, with no gap or overlap.
-  claim (@scenes.size - 1) * @scene_length < @length <= @scenes.size * @scene_length
-  claim every index, scene in @scenes {
-    scene.range.from == index * @scene_length
-      and scene.range.to == min((index + 1) * @scene_length, @length)
-  }
+  // The scenes are the outline's, so they fill the program, with no gap or overlap.
+  claim @scenes.size == @outline.scenes.size
+  claim every index, scene in @scenes { scene.range == @outline.scenes[index].range }
 
 type Tally = seen | replayed
 
-fn Curve.new(length: Length, scene_length: Length) -> Curve {
-  scenes = List.filled_by(length.ceil_div(scene_length), index => {
-    from = index * scene_length
-    Scene { range: Range { from, to: min(from + scene_length, length) } }
-  })
-
-  Curve { length, scene_length, scenes }
+fn Curve.new(take outline: Outline) -> Curve {
+  scenes = outline.scenes.map(scene => Scene { range: scene.range })
+  Curve { outline, scenes }
 }
 
 // Adds to each scene's tally how much of that scene the parts cover.
 fn Curve.spread(edit self, parts: [Range], tally: Tally) {
-  require every part in parts { part.to <= @length }
+  require every part in parts { part.to <= @outline.length() }
 
   claim self == Curve { ..old self, scenes: @scenes } and @scenes.size == (old @scenes).size
   claim every index, scene in old @scenes {
@@ -63,7 +55,7 @@ fn Curve.spread(edit self, parts: [Range], tally: Tally) {
       @scenes[at].has_grown(scene, tally, overlap(parts[..done], scene.range.from, scene.range.to))
     }
 
-    for index in part.from / @scene_length..part.to.ceil_div(@scene_length) {
+    for index in @outline.scene_at(part.from)..@outline.scene_at(part.to - 1) + 1 {
       edit scene = @scenes[index]
       covered = min(part.to, scene.range.to) - max(part.from, scene.range.from)
       match tally {
@@ -75,34 +67,35 @@ fn Curve.spread(edit self, parts: [Range], tally: Tally) {
 }
 
 // The moment of the program during which the viewer left, or none if they finished it or stayed to
-// the end. It's the last one shown, so skipping ahead and giving up counts against the scene that
-// they skipped out of.
-fn left_during(timeline: Timeline, length: Length) -> Position? {
+// the end of the story. It's the last one shown, so skipping ahead and giving up counts against the
+// scene that they skipped out of.
+fn left_during(timeline: Timeline, outline: Outline) -> Position? {
   claim every from: Int {
-    every to in 0..=length {
-      left_within(timeline, length, from, to) == (result is some(at) and from <= at < to)
+    every to in 0..=outline.length() {
+      left_within(timeline, outline, from, to) == (result is some(at) and from <= at < to)
     }
   }
 
-  claim if result is some(at) { at < length }
+  claim if result is some(at) { at < outline.story_end() }
 
   // Nobody is said to leave during a moment that they skipped, unless they were shown nothing.
   claim if result is some(at) {
     is_shown(timeline.spans, at) or coverage_of(timeline.spans) == 0
   }
 
-  if summary.summarize(timeline, Outline.whole(length)).is_finished { return none }
+  if summary.summarize(timeline, outline).is_finished { return none }
 
+  end = outline.story_end()
   last = summary.shown(timeline.spans).last() else {
-    return if timeline.stopped_at < length { timeline.stopped_at } else { none }
+    return if timeline.stopped_at < end { timeline.stopped_at } else { none }
   }
 
-  if last.to + end_margin < length { last.to - 1 } else { none }
+  if last.to + end_margin < end { last.to - 1 } else { none }
 }
 
 fn Curve.add(edit self, timeline: Timeline) {
   claim @viewings == old @viewings + 1
-  claim @length == old @length and @scene_length == old @scene_length
+  claim @outline == old @outline
   claim @scenes.size == (old @scenes).size
   claim every index, scene in old @scenes {
     @scenes[index].seen == scene.seen + scene.shown_to(timeline, 1)
@@ -113,7 +106,7 @@ fn Curve.add(edit self, timeline: Timeline) {
     == (old @scenes).sum(scene => scene.seen) + coverage_of(timeline.spans)
 
   claim every index, scene in old @scenes {
-    spec has_left = left_within(timeline, @length, scene.range.from, scene.range.to)
+    spec has_left = left_within(timeline, @outline, scene.range.from, scene.range.to)
     @scenes[index].left == scene.left + Int(has_left)
       and @scenes[index].left_in_ad == scene.left_in_ad + Int(has_left and timeline.is_in_ad)
       and @scenes[index].left_silently
@@ -121,7 +114,8 @@ fn Curve.add(edit self, timeline: Timeline) {
   }
 
   claim @scenes.sum(scene => scene.left)
-    == (old @scenes).sum(scene => scene.left) + Int(left_within(timeline, @length, 0, @length))
+    == (old @scenes).sum(scene => scene.left)
+      + Int(left_within(timeline, @outline, 0, @outline.length()))
 
   spec before = @scenes
   shown = summary.shown(timeline.spans)
@@ -133,21 +127,30 @@ fn Curve.add(edit self, timeline: Timeline) {
   @spread(seen, :seen)
   @spread(replayed, :replayed)
   proof seen_adds_up(before, @scenes, timeline, @scenes.size)
-  proof nothing_beyond(timeline.spans, @length, units.max_position)
+  proof nothing_beyond(timeline.spans, @outline.length(), units.max_position)
 
-  position = left_during(timeline, @length) else return
-  edit scene = @scenes[position / @scene_length]
+  position = left_during(timeline, @outline) else return
+  edit scene = @scenes[@outline.scene_at(position)]
   scene.left += 1
   if timeline.is_in_ad { scene.left_in_ad += 1 }
   if not timeline.has_ended { scene.left_silently += 1 }
 }
 
+fn outline_of(viewing: Viewing, scene_length: Length, list: SceneList?) -> Outline {
+  if list?.get(viewing.program) is some(listed) { return listed }
+  Outline.sliced(viewing.length, scene_length)
+}
+
 // Returns a curve for each program that has a viewing, by the program's name.
-pub fn by_program(viewings: [Viewing], scene_length: Length) -> Map<Text, Curve> {
+pub fn by_program(viewings: [Viewing], scene_length: Length, list: SceneList?) -> Map<Text, Curve> {
   claim every viewing in viewings { result.has(viewing.program) }
   claim every program, curve in result {
-    curve.scene_length == scene_length and any viewing in viewings {
-      viewing.program == program and viewing.length == curve.length
+    if list?.get(program) is some(listed) {
+      curve.outline == listed
+    } else {
+      any viewing in viewings {
+        viewing.program == program and curve.outline.is_sliced(viewing.length, scene_length)
+      }
     }
   }
 
@@ -173,8 +176,10 @@ pub fn by_program(viewings: [Viewing], scene_length: Length) -> Map<Text, Curve>
       curve.adds_up(of_program(viewings[..done], program))
     }
 
-    edit curve =
-      curves.get_or_insert_by(viewing.program, () => Curve.new(viewing.length, scene_length))
+    edit curve = curves.get_or_insert_by(
+      viewing.program,
+      () => Curve.new(outline_of(viewing, scene_length, list)),
+    )
     spec earlier = of_program(viewings[..done], viewing.program)
     prove curve.adds_up(earlier)
     proof replays_were_seen(curve.scenes, viewing.timeline)
@@ -202,18 +207,18 @@ spec fn total_shown(viewings: [Viewing], range: Range, times: Int) -> Int {
 }
 
 // Whether a viewing left during the program's `from..to`.
-spec fn left_within(timeline: Timeline, length: Int, from: Int, to: Int) -> Bool {
-  if coverage_of(timeline.spans) * 20 >= length * 19 { return false }
+spec fn left_within(timeline: Timeline, outline: Outline, from: Int, to: Int) -> Bool {
+  if summary.story_shown(timeline.spans, outline) * 20 >= outline.story_length * 19 { return false }
 
   if last_shown_to(timeline.spans) is some(end) {
-    length - end > 2000 and from < end <= to
+    outline.story_end() - end > 2000 and from < end <= to
   } else {
-    from <= timeline.stopped_at < to
+    timeline.stopped_at < outline.story_end() and from <= timeline.stopped_at < to
   }
 }
 
-spec fn those_who_left(viewings: [Viewing], length: Int, from: Int, to: Int) -> [Viewing] {
-  viewings.filter(viewing => left_within(viewing.timeline, length, from, to))
+spec fn those_who_left(viewings: [Viewing], outline: Outline, from: Int, to: Int) -> [Viewing] {
+  viewings.filter(viewing => left_within(viewing.timeline, outline, from, to))
 }
 
 spec fn Scene.counts_leavers(self, leavers: [Viewing]) -> Bool {
@@ -225,14 +230,15 @@ spec fn Scene.counts_leavers(self, leavers: [Viewing]) -> Bool {
 // Whether the curve counts each of these viewings once, and nothing else.
 spec fn Curve.adds_up(self, viewings: [Viewing]) -> Bool {
   @viewings == viewings.size
-    and @scenes.sum(scene => scene.left) == those_who_left(viewings, @length, 0, @length).size
+    and @scenes.sum(scene => scene.left)
+      == those_who_left(viewings, @outline, 0, @outline.length()).size
     and @scenes.sum(scene => scene.seen)
       == viewings.sum(viewing => coverage_of(viewing.timeline.spans))
     and every scene in @scenes {
       scene.seen == total_shown(viewings, scene.range, 1)
         and scene.replayed == total_shown(viewings, scene.range, 2)
         and scene.counts_leavers(
-          those_who_left(viewings, @length, scene.range.from, scene.range.to)
+          those_who_left(viewings, @outline, scene.range.from, scene.range.to)
         )
     }
 }

@@ -3,7 +3,7 @@ import ./helpers { at, in_ad, seek }
 
 // The curve of a program of 100 seconds, whose scenes are 30, 30, 30 and 10 seconds long.
 fn scenes_of(viewings: [List<Event>]) -> List<Scene> {
-  var curve = Curve.new(100_000, 30_000)
+  var curve = Curve.new(Outline.sliced(100_000, 30_000))
   for events in viewings { curve.add(timeline.rebuild(events)) }
   curve.scenes
 }

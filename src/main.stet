@@ -118,8 +118,8 @@ fn report(viewings: [Viewing], list: SceneList?, options: Options) -> Text {
     :viewings(_) => reports.viewings_sheet(viewings, list).without(reports.viewing_details)
     :timeline(_) => reports.timeline_sheet(viewings)
     :curve(_, slices) => {
-      curves = curve.by_program(viewings, slices.scene * 1000)
-      reports.curve_sheet(curves, with_bars: not options.csv)
+      curves = curve.by_program(viewings, slices.scene * 1000, list)
+      reports.curve_sheet(curves, has_list: list is not none, with_bars: not options.csv)
     }
   }
 

@@ -314,3 +314,106 @@ test "with only headings in the list, every program is all story" with scenarios
     }
   })
 }
+
+test "curve has a row for each listed scene, and people leave in one of any kind" with scenarios {
+  input = [
+    just_the_story(),
+    lines_of("gus", "ep", [
+      ("00:00", "play", "0"),
+      ("28:10", "seek", `1690,"to":1000`),
+      ("41:30", "end", "1800"),
+    ]),
+    lines_of("hal", "ep", [("00:00", "play", "0"), ("03:00", "end", "180")]),
+    lines_of("ida", "ep", [
+      ("00:00", "play", "0"),
+      ("03:20", "ad_start", `200,"ad":"soap","ad_position":0`),
+      ("03:30", "heartbeat", `200,"ad":"soap","ad_position":10`),
+    ]),
+  ].join("")
+  with_tool(() => {
+    expect run_with_list("curve --csv", episode_scenes, input) == CommandResult {
+      stdout: """
+        program,scene,kind,from,to,viewings,seen%,replayed%,left,in_ad,silent
+        ep,Previously,recap,0,45,4,75.0,0.0,0,0,0
+        ep,Cold open,story,45,180,4,100.0,0.0,1,0,0
+        ep,Titles,titles,180,225,4,36.1,0.0,1,1,1
+        ep,"The storm, at sea",story,225,1000,4,50.0,0.0,0,0,0
+        ep,Rescue,story,1000,1690,4,50.0,25.0,0,0,0
+        ep,Credits,credits,1690,1800,4,25.0,0.0,0,0,0
+
+        """,
+    }
+  })
+}
+
+test "staying to the end of the story isn't leaving" with scenarios {
+  input = [
+    lines_of("jon", "ep", [("00:00", "play", "1000"), ("11:28", "end", "1688")]),
+    lines_of("kim", "ep", [("00:00", "play", "1000"), ("11:27.999", "end", "1687.999")]),
+    lines_of("lee", "ep", [("00:00", "play", "1000"), ("12:25", "end", "1745")]),
+    lines_of("max", "ep", [("00:00", "play", "1690")]),
+    lines_of("ned", "ep", [("00:00", "play", "1689.999")]),
+  ].join("")
+  with_tool(() => {
+    expect run_with_list("curve --csv", episode_scenes, input) == CommandResult {
+      stdout: """
+        program,scene,kind,from,to,viewings,seen%,replayed%,left,in_ad,silent
+        ep,Previously,recap,0,45,5,0.0,0.0,0,0,0
+        ep,Cold open,story,45,180,5,0.0,0.0,0,0,0
+        ep,Titles,titles,180,225,5,0.0,0.0,0,0,0
+        ep,"The storm, at sea",story,225,1000,5,0.0,0.0,0,0,0
+        ep,Rescue,story,1000,1690,5,59.8,0.0,2,0,1
+        ep,Credits,credits,1690,1800,5,10.0,0.0,0,0,0
+
+        """,
+    }
+  })
+}
+
+test "story may follow the credits, and --scene only slices programs with no rows" with scenarios {
+  list = """
+    kind,name,from,program,note
+    story,Harbor,1700.5,ep,after the credits
+    credits,Credits,1600,ep,
+    story,Harbor,0,ep,
+    """
+  input = [
+    lines_of("sue", "ep", [("00:00", "play", "0"), ("26:40", "end", "1600")]),
+    lines_of("tom", "ep", [("00:00", "play", "100"), ("25:50", "end", "1650")]),
+    lines_of("uma", "ep", [
+      ("00:00", "play", "100"),
+      ("25:00", "seek", `1600,"to":1700.5`),
+      ("26:39.500", "end", "1800"),
+    ]),
+    lines_of("vic", "news", [
+      ("00:00", "play", "0"),
+      ("00:10", "seek", `10,"to":60`),
+      ("00:40", "end", "90"),
+    ]),
+  ].join("")
+  with_tool(() => {
+    expect run_with_list("curve --scene 40 --csv", list, input) == CommandResult {
+      stdout: """
+        program,scene,kind,from,to,viewings,seen%,replayed%,left,in_ad,silent
+        ep,Harbor,story,0,1600,3,95.8,0.0,1,0,0
+        ep,Credits,credits,1600,1700.5,3,16.5,0.0,1,0,0
+        ep,Harbor,story,1700.5,1800,3,33.3,0.0,0,0,0
+        news,,story,0,40,1,25.0,0.0,0,0,0
+        news,,story,40,80,1,50.0,0.0,0,0,0
+        news,,story,80,100,1,50.0,0.0,1,0,0
+
+        """,
+    }
+  })
+}
+
+test "a scene's name can't run as a formula" with scenarios {
+  with_tool(() => {
+    run = run_with_list(
+      "curve --csv",
+      "program,from,name,kind\nnews,0,=1+1,story\n",
+      line("news", 0, "play", 0),
+    )
+    expect run.exit_code == 0 and run.stdout.contains("'=1+1")
+  })
+}

@@ -1,7 +1,7 @@
 // How a program is divided into scenes, and which of it is story.
 
 import ./coverage { Range }
-import ./units { Length }
+import ./units { Length, Position }
 
 pub type Kind = story | recap | titles | credits
 
@@ -41,17 +41,52 @@ fn story_range(scene: Scene) -> Range? {
   if scene.kind is :story { scene.range } else { none }
 }
 
-// A program that has no listed scenes is all story.
-pub fn Outline.whole(length: Length) -> Outline {
-  claim result.story_length == length
+// A program that has no listed scenes is all story, in slices that have no names.
+pub fn Outline.sliced(length: Length, scene_length: Length) -> Outline {
+  claim result.is_sliced(length, scene_length)
+  claim result.length() == length and result.story_length == length and result.story_end() == length
   claim every at: Int { is_story(result.scenes, at) == (0 <= at < length) }
 
-  range = Range { from: 0, to: length }
-  Outline {
-    scenes: [Scene { range, name: "", kind: :story }],
-    story: [range],
-    story_length: length,
-  }
+  scenes = List.filled_by(length.ceil_div(scene_length), index => {
+    from = index * scene_length
+    Scene { range: Range { from, to: min(from + scene_length, length) }, name: "", kind: :story }
+  })
+
+  Outline { scenes, story: [Range { from: 0, to: length }], story_length: length }
 }
 
+pub spec fn Outline.is_sliced(self, length: Int, scene_length: Int) -> Bool {
+  (@scenes.size - 1) * scene_length < length <= @scenes.size * scene_length
+    and every index, scene in @scenes {
+      scene.range.from == index * scene_length
+        and scene.range.to == min((index + 1) * scene_length, length)
+        and scene.name == ""
+        and scene.kind is :story
+    }
+}
+
+pub fn Outline.whole(length: Length) -> Outline { Outline.sliced(length, length) }
+
 pub fn Outline.length(self) -> Length { @scenes[@scenes.size - 1].range.to }
+
+// Where the last story scene ends.
+pub fn Outline.story_end(self) -> Length {
+  claim is_story(@scenes, result - 1) and result <= @length()
+  claim every at: Int {
+    if is_story(@scenes, at) { at < result }
+  }
+
+  @story[@story.size - 1].to
+}
+
+// The index of the scene that holds a moment.
+pub fn Outline.scene_at(self, moment: Position) -> Int {
+  require moment < @length()
+  claim 0 <= result < @scenes.size
+  claim every index, scene in @scenes {
+    (index < result) == (scene.range.to <= moment)
+      and (index > result) == (moment < scene.range.from)
+  }
+
+  @scenes.partition_point(scene => scene.range.to <= moment)
+}

@@ -10,6 +10,7 @@ import ./outline { Outline }
 import ./player { Activity, Span }
 import ./rules/playing { Gap }
 import ./rules/waiting { Wait }
+import ./scene_list { SceneList }
 import ./summary { summarize }
 import ./timeline { is_doing, is_shown, is_shown_in_ad, rebuild }
 import ./units { Length, Speed }
@@ -419,23 +420,26 @@ pub proof fn a_breaks_length_changes_nothing_watched(
   events: [Event],
   others: [Event],
   scene_length: Length,
+  list: SceneList?,
+  outline: Outline,
 ) {
   require is_viewing(events) and is_viewing(others) and differ_in_silences(events, others)
   require one.timeline == rebuild(events) and other.timeline == rebuild(others)
   require one.program == other.program and one.length == other.length
-  require curve.by_program([one], scene_length) returns _
-  require curve.by_program([other], scene_length) returns _
+  require curve.by_program([one], scene_length, list) returns _
+  require curve.by_program([other], scene_length, list) returns _
 
-  spec figures = summarize(one.timeline, Outline.whole(one.length))
-  spec other_figures = summarize(other.timeline, Outline.whole(other.length))
+  spec figures = summarize(one.timeline, outline)
+  spec other_figures = summarize(other.timeline, outline)
   claim figures.covered == other_figures.covered
+    and figures.story_covered == other_figures.story_covered
     and figures.is_finished == other_figures.is_finished
   claim figures.time.viewing == other_figures.time.viewing
   claim one.timeline.stopped_at == other.timeline.stopped_at
-  claim curve.by_program([one], scene_length)[one.program].scenes
-    == curve.by_program([other], scene_length)[one.program].scenes
+  claim curve.by_program([one], scene_length, list)[one.program].scenes
+    == curve.by_program([other], scene_length, list)[one.program].scenes
 
   silences_play_alike(events, others, events.size)
   timeline.counts_match(one.timeline, other.timeline, 0, units.max_position, 1)
-  curve.only_playing_counts(one, other, scene_length)
+  curve.only_playing_counts(one, other, scene_length, list)
 }

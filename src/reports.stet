@@ -149,19 +149,26 @@ fn viewing_row(viewing: Viewing, outline: Outline, with_story: Bool) -> List<Cel
 const audience_bar_width = 24
 const leaving_bar_width = 10
 
-pub fn curve_sheet(curves: Map<Text, Curve>, with_bars: Bool) -> Sheet {
-  var headings: List<Text> = [
-    "program", "from", "to", "viewings", "seen%", "replayed%", "left", "in_ad", "silent",
-  ]
+pub fn curve_sheet(curves: Map<Text, Curve>, has_list: Bool, with_bars: Bool) -> Sheet {
+  var headings: List<Text> = ["program"]
+  if has_list { headings += ["scene", "kind"] }
+  headings += ["from", "to", "viewings", "seen%", "replayed%", "left", "in_ad", "silent"]
   if with_bars { headings += ["█ replayed ░ seen once", "× left"] }
 
   var rows = List<List<Cell>>()
   for program, curve in curves {
     most_left = curve.scenes.map(scene => scene.left).max() else panic("a program has a scene")
-    for scene in curve.scenes {
+    for index, scene in curve.scenes {
       possible = curve.viewings * scene.range.length()
-      var row: List<Cell> = [
-        :words(program),
+      var row = List<Cell>()
+      row.reserve(headings.size)
+      row.push(:words(program))
+      if has_list {
+        listed = curve.outline.scenes[index]
+        row += [:words(listed.name), :words(listed.kind.name)]
+      }
+
+      row += [
         :millis(scene.range.from),
         :millis(scene.range.to),
         :number("{curve.viewings}"),

@@ -14,11 +14,11 @@ fn check_reports(events: [Event], length: units.Length) {
   }
 
   all_viewings = log.viewings()
-  curves = curve.by_program(all_viewings, length.ceil_div(7))
+  curves = curve.by_program(all_viewings, length.ceil_div(7), none)
   for sheet in [
     viewings_sheet(all_viewings, none),
     timeline_sheet(all_viewings),
-    curve_sheet(curves, true),
+    curve_sheet(curves, false, true),
   ] {
     expect sheet.rows.all(row => row.size == sheet.headings.size)
     expect sheet.aligned().lines().size == sheet.rows.size + 1

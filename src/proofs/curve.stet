@@ -70,17 +70,25 @@ proof fn replays_were_seen(scenes: [Scene], timeline: Timeline) {
 }
 
 // A viewing's part in the curve depends only on what it played, and on how it ended.
-pub proof fn only_playing_counts(one: Viewing, other: Viewing, scene_length: Length) {
+pub proof fn only_playing_counts(
+  one: Viewing,
+  other: Viewing,
+  scene_length: Length,
+  list: SceneList?,
+) {
   require one.timeline.plays_like(other.timeline)
   require one.program == other.program and one.length == other.length
-  require by_program([one], scene_length) returns _ and by_program([other], scene_length) returns _
+  require by_program([one], scene_length, list) returns _
+    and by_program([other], scene_length, list) returns _
 
-  spec (curve, other_curve) =
-    (by_program([one], scene_length)[one.program], by_program([other], scene_length)[one.program])
+  spec (curve, other_curve) = (
+    by_program([one], scene_length, list)[one.program],
+    by_program([other], scene_length, list)[one.program],
+  )
   claim curve.scenes == other_curve.scenes
 
   prove curve.adds_up([one]) and other_curve.adds_up([other])
-  prove curve.length == other_curve.length and curve.scenes.size == other_curve.scenes.size
+  prove curve.outline == other_curve.outline and curve.scenes.size == other_curve.scenes.size
   timeline.counts_match(one.timeline, other.timeline, 0, units.max_position, 1)
   prove every index, scene in curve.scenes { scene == other_curve.scenes[index] } by {
     timeline.counts_match(one.timeline, other.timeline, scene.range.from, scene.range.to, 1)
