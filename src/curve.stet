@@ -14,12 +14,13 @@ import ./viewings { Viewing }
 // Someone who gets this close to the end of the story stayed to the end.
 const end_margin = 2000
 
-// `seen` and `replayed` are milliseconds of the scene, to which each viewing adds at most the
-// scene's length. So one person's loop can't pass for a popular scene.
+// `seen`, `replayed` and `skipped` are milliseconds of the scene, to which each viewing adds at
+// most the scene's length. So one person's loop can't pass for a popular scene.
 pub data Scene {
   range: Range,
   seen: Int = 0,
   replayed: Int = 0,
+  skipped: Int = 0,
   left: Int = 0,
   left_in_ad: Int = 0,     // those of `left` that had an advertisement on screen
   left_silently: Int = 0,  // those of `left` that sent no ending
@@ -27,6 +28,7 @@ pub data Scene {
 
 pub type Curve {
   pub readonly outline: Outline,
+  counts_skipping: Bool,  // only if it's reported, since one long skip touches many scenes
   pub readonly viewings: Int = 0,
   pub readonly scenes: List<Scene>,
 }
@@ -34,11 +36,11 @@ pub type Curve {
   claim @scenes.size == @outline.scenes.size
   claim every index, scene in @scenes { scene.range == @outline.scenes[index].range }
 
-type Tally = seen | replayed
+type Tally = seen | replayed | skipped
 
-fn Curve.new(take outline: Outline) -> Curve {
+fn Curve.new(take outline: Outline, counts_skipping: Bool) -> Curve {
   scenes = outline.scenes.map(scene => Scene { range: scene.range })
-  Curve { outline, scenes }
+  Curve { outline, counts_skipping, scenes }
 }
 
 // Adds to each scene's tally how much of that scene the parts cover.
@@ -61,6 +63,7 @@ fn Curve.spread(edit self, parts: [Range], tally: Tally) {
       match tally {
         :seen => scene.seen += covered
         :replayed => scene.replayed += covered
+        :skipped => scene.skipped += covered
       }
     }
   }
@@ -95,11 +98,16 @@ fn left_during(timeline: Timeline, outline: Outline) -> Position? {
 
 fn Curve.add(edit self, timeline: Timeline) {
   claim @viewings == old @viewings + 1
-  claim @outline == old @outline
+  claim @outline == old @outline and @counts_skipping == old @counts_skipping
   claim @scenes.size == (old @scenes).size
   claim every index, scene in old @scenes {
     @scenes[index].seen == scene.seen + scene.shown_to(timeline, 1)
       and @scenes[index].replayed == scene.replayed + scene.shown_to(timeline, 2)
+  }
+
+  claim every index, scene in old @scenes {
+    spec added = timeline.count_skipped(scene.range.from, scene.range.to)
+    @scenes[index].skipped == scene.skipped + if @counts_skipping { added } else { 0 }
   }
 
   claim @scenes.sum(scene => scene.seen)
@@ -126,6 +134,7 @@ fn Curve.add(edit self, timeline: Timeline) {
   @viewings += 1
   @spread(seen, :seen)
   @spread(replayed, :replayed)
+  if @counts_skipping { @spread(coverage.without(timeline.passed, seen), :skipped) }
   proof seen_adds_up(before, @scenes, timeline, @scenes.size)
   proof nothing_beyond(timeline.spans, @outline.length(), units.max_position)
 
@@ -154,6 +163,7 @@ pub fn by_program(viewings: [Viewing], scene_length: Length, list: SceneList?) -
     }
   }
 
+  claim every _, curve in result { curve.counts_skipping == (list is not none) }
   claim every program, curve in result { curve.adds_up(of_program(viewings, program)) }
 
   // Nobody is counted twice or leaves twice, and nothing is replayed that wasn't seen.
@@ -162,6 +172,13 @@ pub fn by_program(viewings: [Viewing], scene_length: Length, list: SceneList?) -
       0 <= scene.replayed <= scene.seen <= curve.viewings * scene.range.length()
         and scene.left_in_ad <= scene.left
         and scene.left_silently <= scene.left
+    }
+  }
+
+  // Nobody both sees and skips a moment.
+  claim every _, curve in result {
+    every scene in curve.scenes {
+      0 <= scene.skipped and scene.seen + scene.skipped <= curve.viewings * scene.range.length()
     }
   }
 
@@ -178,7 +195,7 @@ pub fn by_program(viewings: [Viewing], scene_length: Length, list: SceneList?) -
 
     edit curve = curves.get_or_insert_by(
       viewing.program,
-      () => Curve.new(outline_of(viewing, scene_length, list)),
+      () => Curve.new(outline_of(viewing, scene_length, list), counts_skipping: list is not none),
     )
     spec earlier = of_program(viewings[..done], viewing.program)
     prove curve.adds_up(earlier)
@@ -204,6 +221,10 @@ spec fn Scene.shown_to(self, timeline: Timeline, times: Int) -> Int {
 
 spec fn total_shown(viewings: [Viewing], range: Range, times: Int) -> Int {
   viewings.sum(viewing => count_shown(viewing.timeline.spans, range.from, range.to, times))
+}
+
+spec fn total_skipped(viewings: [Viewing], range: Range) -> Int {
+  viewings.sum(viewing => viewing.timeline.count_skipped(range.from, range.to))
 }
 
 // Whether a viewing left during the program's `from..to`.
@@ -237,6 +258,8 @@ spec fn Curve.adds_up(self, viewings: [Viewing]) -> Bool {
     and every scene in @scenes {
       scene.seen == total_shown(viewings, scene.range, 1)
         and scene.replayed == total_shown(viewings, scene.range, 2)
+        and scene.skipped
+          == (if @counts_skipping { total_skipped(viewings, scene.range) } else { 0 })
         and scene.counts_leavers(
           those_who_left(viewings, @outline, scene.range.from, scene.range.to)
         )

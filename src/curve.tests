@@ -1,9 +1,10 @@
 import ./events { Event }
-import ./helpers { at, in_ad, seek }
+import ./helpers { Cut, at, in_ad, seek }
+import ./outline { Kind }
 
 // The curve of a program of 100 seconds, whose scenes are 30, 30, 30 and 10 seconds long.
 fn scenes_of(viewings: [List<Event>]) -> List<Scene> {
-  var curve = Curve.new(Outline.sliced(100_000, 30_000))
+  var curve = Curve.new(Outline.sliced(100_000, 30_000), counts_skipping: true)
   for events in viewings { curve.add(timeline.rebuild(events)) }
   curve.scenes
 }
@@ -86,4 +87,47 @@ test "the curve agrees with counting each viewing's seconds" (
   scenes = scenes_of(viewings.map(pairs => playing(pairs)))
   expect scenes.map(scene => scene.seen) == seen and scenes.map(scene => scene.replayed) == replayed
   expect scenes.sum(scene => scene.left) <= viewings.size
+}
+
+// Adds one viewing as README.md words it, a second at a time.
+fn count_by_second(edit scenes: List<Scene>, pairs: [(Second, Second)], kinds: [Kind]) {
+  stretches = pairs.map(((a, b)) => (Int(min(a, b)), Int(max(a, b))))
+  path = [0] + stretches.flat_map(((from, to)) => [from, to])
+  shown = List.filled_by(100, second => stretches.count(((from, to)) => from <= second < to))
+  story = List.filled_by(100, second => second).filter(second => kinds[second] is :story)
+
+  has_finished = story.count(second => shown[second] > 0) * 100 >= story.size * 95
+  end = story[story.size - 1] + 1
+  var left_in: Int? = none
+  if stretches.last_where(((from, to)) => from < to) is some((_, to)) {
+    if to + 2 < end and not has_finished { left_in = to - 1 }
+  } else if path[path.size - 1] < end {
+    left_in = path[path.size - 1]
+  }
+
+  for edit scene in scenes {
+    for second in scene.range.from / 1000..scene.range.to / 1000 {
+      was_passed = List.filled_by(path.size - 1, i => path[i] <= second < path[i + 1]).has(true)
+      if shown[second] >= 1 { scene.seen += 1000 }
+      if shown[second] >= 2 { scene.replayed += 1000 }
+      if shown[second] == 0 and was_passed { scene.skipped += 1000 }
+      if left_in == second { scene.left += 1 }
+    }
+  }
+}
+
+test "so does a curve of listed scenes, in who skipped them and who left" (
+  viewings: List<List<(Second, Second)>>,
+  cuts: List<(Cut, Kind)>,
+  story: Cut,
+) {
+  kinds = helpers.kinds_by_second(cuts, story)
+  var curve = Curve.new(helpers.outline_of(kinds), counts_skipping: true)
+  var expected = copy curve.scenes
+  for pairs in viewings {
+    curve.add(timeline.rebuild(playing(pairs)))
+    count_by_second(edit expected, pairs, kinds)
+  }
+
+  expect curve.scenes == expected
 }

@@ -333,13 +333,13 @@ test "curve has a row for each listed scene, and people leave in one of any kind
   with_tool(() => {
     expect run_with_list("curve --csv", episode_scenes, input) == CommandResult {
       stdout: """
-        program,scene,kind,from,to,viewings,seen%,replayed%,left,in_ad,silent
-        ep,Previously,recap,0,45,4,75.0,0.0,0,0,0
-        ep,Cold open,story,45,180,4,100.0,0.0,1,0,0
-        ep,Titles,titles,180,225,4,36.1,0.0,1,1,1
-        ep,"The storm, at sea",story,225,1000,4,50.0,0.0,0,0,0
-        ep,Rescue,story,1000,1690,4,50.0,25.0,0,0,0
-        ep,Credits,credits,1690,1800,4,25.0,0.0,0,0,0
+        program,scene,kind,from,to,viewings,seen%,replayed%,skipped%,left,in_ad,silent
+        ep,Previously,recap,0,45,4,75.0,0.0,25.0,0,0,0
+        ep,Cold open,story,45,180,4,100.0,0.0,0.0,1,0,0
+        ep,Titles,titles,180,225,4,36.1,0.0,25.0,1,1,1
+        ep,"The storm, at sea",story,225,1000,4,50.0,0.0,0.0,0,0,0
+        ep,Rescue,story,1000,1690,4,50.0,25.0,0.0,0,0,0
+        ep,Credits,credits,1690,1800,4,25.0,0.0,0.0,0,0,0
 
         """,
     }
@@ -357,13 +357,13 @@ test "staying to the end of the story isn't leaving" with scenarios {
   with_tool(() => {
     expect run_with_list("curve --csv", episode_scenes, input) == CommandResult {
       stdout: """
-        program,scene,kind,from,to,viewings,seen%,replayed%,left,in_ad,silent
-        ep,Previously,recap,0,45,5,0.0,0.0,0,0,0
-        ep,Cold open,story,45,180,5,0.0,0.0,0,0,0
-        ep,Titles,titles,180,225,5,0.0,0.0,0,0,0
-        ep,"The storm, at sea",story,225,1000,5,0.0,0.0,0,0,0
-        ep,Rescue,story,1000,1690,5,59.8,0.0,2,0,1
-        ep,Credits,credits,1690,1800,5,10.0,0.0,0,0,0
+        program,scene,kind,from,to,viewings,seen%,replayed%,skipped%,left,in_ad,silent
+        ep,Previously,recap,0,45,5,0.0,0.0,0.0,0,0,0
+        ep,Cold open,story,45,180,5,0.0,0.0,0.0,0,0,0
+        ep,Titles,titles,180,225,5,0.0,0.0,0.0,0,0,0
+        ep,"The storm, at sea",story,225,1000,5,0.0,0.0,0.0,0,0,0
+        ep,Rescue,story,1000,1690,5,59.8,0.0,0.0,2,0,1
+        ep,Credits,credits,1690,1800,5,10.0,0.0,0.0,0,0,0
 
         """,
     }
@@ -394,13 +394,13 @@ test "story may follow the credits, and --scene only slices programs with no row
   with_tool(() => {
     expect run_with_list("curve --scene 40 --csv", list, input) == CommandResult {
       stdout: """
-        program,scene,kind,from,to,viewings,seen%,replayed%,left,in_ad,silent
-        ep,Harbor,story,0,1600,3,95.8,0.0,1,0,0
-        ep,Credits,credits,1600,1700.5,3,16.5,0.0,1,0,0
-        ep,Harbor,story,1700.5,1800,3,33.3,0.0,0,0,0
-        news,,story,0,40,1,25.0,0.0,0,0,0
-        news,,story,40,80,1,50.0,0.0,0,0,0
-        news,,story,80,100,1,50.0,0.0,1,0,0
+        program,scene,kind,from,to,viewings,seen%,replayed%,skipped%,left,in_ad,silent
+        ep,Harbor,story,0,1600,3,95.8,0.0,0.0,1,0,0
+        ep,Credits,credits,1600,1700.5,3,16.5,0.0,33.3,1,0,0
+        ep,Harbor,story,1700.5,1800,3,33.3,0.0,0.0,0,0,0
+        news,,story,0,40,1,25.0,0.0,75.0,0,0,0
+        news,,story,40,80,1,50.0,0.0,50.0,0,0,0
+        news,,story,80,100,1,50.0,0.0,0.0,1,0,0
 
         """,
     }
@@ -415,5 +415,47 @@ test "a scene's name can't run as a formula" with scenarios {
       line("news", 0, "play", 0),
     )
     expect run.exit_code == 0 and run.stdout.contains("'=1+1")
+  })
+}
+
+test "seeking, scanning and unexplained moves skip what's never shown" with scenarios {
+  input = [
+    lines_of("oda", "ep", [
+      ("00:00", "play", "0"),
+      ("03:00", "seek", `180,"to":225`),
+      ("03:00", "seek", `225,"to":180`),
+      ("03:45", "end", "225"),
+    ]),
+    lines_of("pam", "ep", [
+      ("00:00", "play", "225"),
+      ("12:55", "seek", `1000,"to":1800`),
+      ("12:55", "end", "1800"),
+    ]),
+    lines_of("quy", "ep", [
+      ("00:00", "play", "0"),
+      ("00:45", "speed", `45,"speed":16`),
+      ("00:55", "play", "225"),
+      ("13:50", "end", "1000"),
+    ]),
+    lines_of("ray", "ep", [
+      ("00:00", "play", "0"),
+      ("03:00", "heartbeat", "180"),
+      ("03:01", "heartbeat", "225"),
+      ("15:56", "end", "1000"),
+    ]),
+  ].join("")
+  with_tool(() => {
+    expect run_with_list("curve --csv", episode_scenes, input) == CommandResult {
+      stdout: """
+        program,scene,kind,from,to,viewings,seen%,replayed%,skipped%,left,in_ad,silent
+        ep,Previously,recap,0,45,4,75.0,0.0,0.0,0,0,0
+        ep,Cold open,story,45,180,4,50.0,0.0,25.0,0,0,0
+        ep,Titles,titles,180,225,4,25.0,0.0,50.0,1,0,0
+        ep,"The storm, at sea",story,225,1000,4,75.0,0.0,0.0,3,0,0
+        ep,Rescue,story,1000,1690,4,0.0,0.0,25.0,0,0,0
+        ep,Credits,credits,1690,1800,4,0.0,0.0,25.0,0,0,0
+
+        """,
+    }
   })
 }

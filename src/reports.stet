@@ -152,7 +152,9 @@ const leaving_bar_width = 10
 pub fn curve_sheet(curves: Map<Text, Curve>, has_list: Bool, with_bars: Bool) -> Sheet {
   var headings: List<Text> = ["program"]
   if has_list { headings += ["scene", "kind"] }
-  headings += ["from", "to", "viewings", "seen%", "replayed%", "left", "in_ad", "silent"]
+  headings += ["from", "to", "viewings", "seen%", "replayed%"]
+  if has_list { headings += ["skipped%"] }
+  headings += ["left", "in_ad", "silent"]
   if with_bars { headings += ["█ replayed ░ seen once", "× left"] }
 
   var rows = List<List<Cell>>()
@@ -174,6 +176,9 @@ pub fn curve_sheet(curves: Map<Text, Curve>, has_list: Bool, with_bars: Bool) ->
         :number("{curve.viewings}"),
         percent_cell(scene.seen, possible),
         percent_cell(scene.replayed, possible),
+      ]
+      if has_list { row.push(percent_cell(scene.skipped, possible)) }
+      row += [
         :number("{scene.left}"),
         :number("{scene.left_in_ad}"),
         :number("{scene.left_silently}"),

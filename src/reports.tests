@@ -7,18 +7,27 @@ type Near = Int where 0 <= it <= 20_000
 // An event with few enough times and positions that some of them play.
 data Noise { time: Near, action: Action, position: Near, pace: Pace?, ad: (Bool, Near)? }
 
+// A list with a recap, and with credits between two scenes of story.
+fn list_for(length: units.Length) -> SceneList {
+  rows = [(0, "recap"), (1, "story"), (6, "credits"), (9, "story")].map(
+    ((tenths, kind)) => "news,{length / 10_000 * tenths},,{kind}\n"
+  )
+  scene_list.parse("program,from,name,kind\n" + rows.join(""), Map.of_pairs([("news", length)]))
+}
+
 fn check_reports(events: [Event], length: units.Length) {
+  list: SceneList? = if each(false, true) { list_for(length) } else { none }
   var log = EventLog.new()
   for event in events {
     log.add(Entry { viewing: "v", program: "news", length, event })
   }
 
   all_viewings = log.viewings()
-  curves = curve.by_program(all_viewings, length.ceil_div(7), none)
+  curves = curve.by_program(all_viewings, length.ceil_div(7), list)
   for sheet in [
-    viewings_sheet(all_viewings, none),
+    viewings_sheet(all_viewings, list),
     timeline_sheet(all_viewings),
-    curve_sheet(curves, false, true),
+    curve_sheet(curves, list is not none, true),
   ] {
     expect sheet.rows.all(row => row.size == sheet.headings.size)
     expect sheet.aligned().lines().size == sheet.rows.size + 1
@@ -29,6 +38,7 @@ fn check_reports(events: [Event], length: units.Length) {
     covered = summary.summarize(viewing.timeline, Outline.whole(length)).covered
     expect scenes.sum(scene => scene.seen) == covered
     expect scenes.all(scene => scene.replayed <= scene.seen <= scene.range.length())
+    expect scenes.all(scene => scene.seen + scene.skipped <= scene.range.length())
     expect scenes.sum(scene => scene.left) <= 1
   }
 }

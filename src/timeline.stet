@@ -2,14 +2,17 @@
 
 part terms/timeline, proofs/timeline
 
+import ./coverage { Range }
 import ./events { Event }
 import ./player { Activity, Player, Span }
+import ./playhead
 import ./rules/playing { Gap }
 import ./rules/waiting { Wait }
 import ./units { Instant, Position }
 
 pub data Timeline {
   spans: List<Span>,
+  passed: List<Range>,   // what the program's playhead went forward over, shown or not
   stopped_at: Position,  // the last position that the player reported
   has_ended: Bool,       // false if the player just went silent
   is_in_ad: Bool,        // whether the last event left an advertisement on screen
@@ -30,6 +33,9 @@ pub fn rebuild(events: [Event]) -> Timeline {
   claim shows_waits(result.spans, waits)
   claim result.has_ended == gaps[events.size - 1].after().has_ended
   claim result.is_in_ad == (last.ad is not none and last.action is not :ad_end)
+  claim every at: Int {
+    coverage.covers(result.passed, at) == playhead.went_over(events, at)
+  }
 
   // Nothing is shown that was skipped, that an ad hid, or that lies beyond the last report.
   claim every at: Int {
@@ -97,6 +103,7 @@ pub fn rebuild(events: [Event]) -> Timeline {
 
   Timeline {
     spans,
+    passed: playhead.forward_moves(events),
     stopped_at: player.position,
     has_ended: player.has_ended,
     is_in_ad: player.ad is not none,

@@ -67,7 +67,7 @@ test "a viewing with no ending stops at its last reported position" {
   expect timeline.spans.map(span => span.to) == [10_000]
   expect rebuild([at(0, :play, 0), seek(10, 10, 50)]).stopped_at == 50_000
   expect rebuild([at(0, :play, 7)])
-    == Timeline { spans: [], stopped_at: 7000, has_ended: false, is_in_ad: false }
+    == Timeline { spans: [], passed: [], stopped_at: 7000, has_ended: false, is_in_ad: false }
 }
 
 test "an ending stands until the player plays again" {

@@ -34,7 +34,8 @@ proof fn overlaps_count_moments(scenes: [Scene], parts: [Range], timeline: Timel
 spec fn Scene.has_grown(self, before: Scene, tally: Tally, amount: Int) -> Bool {
   @seen == before.seen + (if tally is :seen { amount } else { 0 })
     and @replayed == before.replayed + (if tally is :replayed { amount } else { 0 })
-    and self == Scene { ..before, seen: @seen, replayed: @replayed }
+    and @skipped == before.skipped + (if tally is :skipped { amount } else { 0 })
+    and self == Scene { ..before, seen: @seen, replayed: @replayed, skipped: @skipped }
 }
 
 // What's added to the first `count` scenes is all that was shown up to the end of the last of them.

@@ -26,6 +26,19 @@ pub spec fn count_shown(spans: [Span], from: Int, to: Int, times: Int) -> Int {
 
 pub spec fn coverage_of(spans: [Span]) -> Int { count_shown(spans, 0, units.max_position, 1) }
 
+// Whether the playhead went forward over the program's millisecond `at`, which was never shown.
+pub spec fn Timeline.skips(self, at: Int) -> Bool {
+  coverage.covers(@passed, at) and not is_shown(@spans, at)
+}
+
+pub spec fn Timeline.count_skipped(self, from: Int, to: Int) -> Int {
+  decreases to - from
+  claim 0 <= result <= max(to - from, 0)
+
+  if to <= from { return 0 }
+  @count_skipped(from, to - 1) + Int(@skips(to - 1))
+}
+
 // Where the playhead was when the program was last shown, if it ever was.
 pub spec fn last_shown_to(spans: [Span]) -> Int? {
   last = try spans.last()
@@ -163,5 +176,8 @@ pub spec fn Timeline.plays_like(self, other: Timeline) -> Bool {
     and @stopped_at == other.stopped_at
     and @has_ended == other.has_ended
     and @is_in_ad == other.is_in_ad
+    and (every at: Int {
+      coverage.covers(@passed, at) == coverage.covers(other.passed, at)
+    })
     and every at: Int { times_shown(@spans, at) == times_shown(other.spans, at) }
 }
