@@ -167,22 +167,19 @@ pub fn curve_sheet(curves: Map<Text, Curve>, has_list: Bool, with_bars: Bool) ->
       row.push(:words(program))
       if has_list {
         listed = curve.outline.scenes[index]
-        row += [:words(listed.name), :words(listed.kind.name)]
+        row.push(:words(listed.name))
+        row.push(:words(listed.kind.name))
       }
 
-      row += [
-        :millis(scene.range.from),
-        :millis(scene.range.to),
-        :number("{curve.viewings}"),
-        percent_cell(scene.seen, possible),
-        percent_cell(scene.replayed, possible),
-      ]
+      row.push(:millis(scene.range.from))
+      row.push(:millis(scene.range.to))
+      row.push(:number("{curve.viewings}"))
+      row.push(percent_cell(scene.seen, possible))
+      row.push(percent_cell(scene.replayed, possible))
       if has_list { row.push(percent_cell(scene.skipped, possible)) }
-      row += [
-        :number("{scene.left}"),
-        :number("{scene.left_in_ad}"),
-        :number("{scene.left_silently}"),
-      ]
+      row.push(:number("{scene.left}"))
+      row.push(:number("{scene.left_in_ad}"))
+      row.push(:number("{scene.left_silently}"))
       if with_bars {
         row.push(:words(audience_bar(scene, possible)))
         row.push(:words("×".repeat(bar_size(scene.left, most_left, leaving_bar_width))))
