@@ -106,7 +106,15 @@ pub fn without(ranges: [Range], holes: [Range]) -> List<Range> {
   }
 
   var pieces = List<Range>()
-  for part in merged(ranges) { add_pieces(edit pieces, part, holes) }
+  parts = merged(ranges)
+  for done, part in parts {
+    invariant every at: Int {
+      covers(pieces, at) == (covers(parts[..done], at) and not covers(holes, at))
+    }
+
+    add_pieces(edit pieces, part, holes)
+  }
+
   merged(pieces)
 }
 
@@ -118,11 +126,19 @@ fn add_pieces(edit pieces: List<Range>, part: Range, holes: [Range]) {
       == (covers(old pieces, at) or (part.from <= at < part.to and not covers(holes, at)))
   }
 
-  var from = part.from
-  for hole in holes[holes.partition_point(hole => hole.to <= part.from)..] {
-    if hole.from >= part.to { break }
+  var from = part.from, next = holes.partition_point(hole => hole.to <= part.from)
+  while next < holes.size and holes[next].from < part.to {
+    invariant 0 <= next <= holes.size and part.from <= from
+    invariant every i, hole in holes { (i < next) == (hole.to <= from) }
+    invariant every at: Int {
+      covers(pieces, at)
+        == (covers(old pieces, at)
+          or (part.from <= at < min(from, part.to) and not covers(holes, at)))
+    }
+
+    hole = holes[next]
     if from < hole.from { pieces.push(Range { from, to: hole.from }) }
-    from = hole.to
+    (from, next) = (hole.to, next + 1)
   }
 
   if from < part.to { pieces.push(Range { from, to: part.to }) }

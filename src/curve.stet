@@ -134,7 +134,12 @@ fn Curve.add(edit self, timeline: Timeline) {
   @viewings += 1
   @spread(seen, :seen)
   @spread(replayed, :replayed)
-  if @counts_skipping { @spread(coverage.without(timeline.passed, seen), :skipped) }
+  if @counts_skipping {
+    skipped = coverage.without(timeline.passed, seen)
+    proof overlaps_count_skips(@scenes, skipped, timeline)
+    @spread(skipped, :skipped)
+  }
+
   proof seen_adds_up(before, @scenes, timeline, @scenes.size)
   proof nothing_beyond(timeline.spans, @outline.length(), units.max_position)
 
@@ -203,6 +208,14 @@ pub fn by_program(viewings: [Viewing], scene_length: Length, list: SceneList?) -
     curve.add(viewing.timeline)
     prove curve.adds_up(earlier + [viewing])
     prove identical(of_program(viewings[..done + 1], viewing.program), earlier + [viewing])
+  }
+
+  prove every program, curve in curves {
+    every scene in curve.scenes {
+      0 <= scene.skipped and scene.seen + scene.skipped <= curve.viewings * scene.range.length()
+    }
+  } by {
+    seen_and_skipped_fit(curve, of_program(viewings, program))
   }
 
   curves

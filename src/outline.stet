@@ -52,11 +52,16 @@ pub fn Outline.sliced(length: Length, scene_length: Length) -> Outline {
     Scene { range: Range { from, to: min(from + scene_length, length) }, name: "", kind: :story }
   })
 
-  Outline { scenes, story: [Range { from: 0, to: length }], story_length: length }
+  story: List<Range> = [Range { from: 0, to: length }]
+  proof coverage.lengths_add_up(story, units.max_position)
+  Outline { scenes, story, story_length: length }
 }
 
 pub spec fn Outline.is_sliced(self, length: Int, scene_length: Int) -> Bool {
   (@scenes.size - 1) * scene_length < length <= @scenes.size * scene_length
+    and @story.size == 1
+    and @story[0].from == 0
+    and @story[0].to == @story_length == length
     and every index, scene in @scenes {
       scene.range.from == index * scene_length
         and scene.range.to == min((index + 1) * scene_length, length)

@@ -6,13 +6,13 @@ part proofs/promises
 
 import ./curve
 import ./events { AdPlayhead, Event }
-import ./outline { Outline }
+import ./outline { Outline, is_story }
 import ./player { Activity, Span }
 import ./rules/playing { Gap }
 import ./rules/waiting { Wait }
 import ./scene_list { SceneList }
 import ./summary { summarize }
-import ./timeline { is_doing, is_shown, is_shown_in_ad, rebuild }
+import ./timeline { Timeline, is_doing, is_shown, is_shown_in_ad, rebuild }
 import ./units { Length, Speed }
 import ./viewings { Viewing }
 
@@ -362,6 +362,49 @@ pub proof fn a_break_adds_a_minute_at_most(events: [Event], outline: Outline) {
   coverage_grows_by(rebuild(earlier).spans, rebuild(events).spans, gap, units.max_position)
 }
 
+pub proof fn only_the_story_decides_finishing(one: Timeline, other: Timeline, outline: Outline) {
+  require every at: Int {
+    if is_story(outline.scenes, at) { is_shown(one.spans, at) == is_shown(other.spans, at) }
+  }
+
+  claim summarize(one, outline).story_covered == summarize(other, outline).story_covered
+  claim summarize(one, outline).is_finished == summarize(other, outline).is_finished
+
+  summary.stories_match(one.spans, other.spans, outline.scenes, units.max_position)
+}
+
+// With no rows for a program, finishing is 95% of all of it.
+pub proof fn an_unlisted_program_is_all_story(events: [Event], length: Length, slice: Length) {
+  require is_viewing(events) and every event in events { event.position <= length }
+
+  spec figures = summarize(rebuild(events), Outline.sliced(length, slice))
+  claim figures.story_covered == figures.covered <= length
+  claim figures.is_finished == (figures.covered * 20 >= length * 19)
+
+  summary.all_is_story(
+    rebuild(events).spans,
+    Outline.sliced(length, slice).scenes,
+    units.max_position,
+  )
+}
+
+// The timeline, with its stopping position, is rebuilt without a list.
+pub proof fn a_list_changes_no_coverage_or_time(events: [Event], one: Outline, other: Outline) {
+  require is_viewing(events)
+
+  spec (figures, others) = (summarize(rebuild(events), one), summarize(rebuild(events), other))
+  claim figures.covered == others.covered
+  claim figures.time == others.time and figures.stalls == others.stalls
+}
+
+// Nobody is blamed for what came before they joined, or after they left.
+pub proof fn joining_late_or_leaving_skips_nothing(events: [Event], at: Int) {
+  require is_viewing(events)
+  require (every event in events { at < min(event.position, event.position_after()) })
+    or every event in events { at >= max(event.position, event.position_after()) }
+  claim not rebuild(events).skips(at)
+}
+
 // The totals are sums of the waits that the rules find, each under its own name.
 pub proof fn figures_follow_the_events(events: [Event], outline: Outline) {
   require is_viewing(events)
@@ -441,5 +484,9 @@ pub proof fn a_breaks_length_changes_nothing_watched(
 
   silences_play_alike(events, others, events.size)
   timeline.counts_match(one.timeline, other.timeline, 0, units.max_position, 1)
+  timeline.same_moments_are_shown(one.timeline, other.timeline)
+  summary.stories_match(
+    one.timeline.spans, other.timeline.spans, outline.scenes, units.max_position,
+  )
   curve.only_playing_counts(one, other, scene_length, list)
 }

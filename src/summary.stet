@@ -118,7 +118,9 @@ pub fn summarize(timeline: Timeline, outline: Outline) -> Summary {
 
   stretches = shown(timeline.spans)
   covered = coverage.covered_length(stretches)
-  story_covered = covered - coverage.covered_length(coverage.without(stretches, outline.story))
+  extras = coverage.without(stretches, outline.story)
+  story_covered = covered - coverage.covered_length(extras)
+  proof story_is_the_rest(timeline.spans, extras, outline, units.max_position)
   proof coverage.count_is_bounded(stretches, outline.length())
   proof counts_agree(stretches, timeline.spans, units.max_position)
   Summary {
@@ -135,6 +137,38 @@ proof fn counts_agree(stretches: [Range], spans: [Span], upto: Position) {
   claim coverage.count_covered(stretches, upto) == count_shown(spans, 0, upto, 1)
 
   if upto > 0 { counts_agree(stretches, spans, upto - 1) }
+}
+
+proof fn story_is_the_rest(spans: [Span], extras: [Range], outline: Outline, upto: Position) {
+  require every at: Int {
+    coverage.covers(extras, at) == (is_shown(spans, at) and not coverage.covers(outline.story, at))
+  }
+
+  spec story = count_story_shown(spans, outline.scenes, upto)
+  claim story == count_shown(spans, 0, upto, 1) - coverage.count_covered(extras, upto)
+  claim story <= coverage.count_covered(outline.story, upto)
+
+  if upto > 0 { story_is_the_rest(spans, extras, outline, upto - 1) }
+}
+
+pub proof fn stories_match(one: [Span], other: [Span], scenes: [outline.Scene], upto: Position) {
+  require every at: Int {
+    if outline.is_story(scenes, at) { is_shown(one, at) == is_shown(other, at) }
+  }
+
+  claim count_story_shown(one, scenes, upto) == count_story_shown(other, scenes, upto)
+
+  if upto > 0 { stories_match(one, other, scenes, upto - 1) }
+}
+
+pub proof fn all_is_story(spans: [Span], scenes: [outline.Scene], upto: Position) {
+  require every at: Int {
+    if is_shown(spans, at) { outline.is_story(scenes, at) }
+  }
+
+  claim count_story_shown(spans, scenes, upto) == count_shown(spans, 0, upto, 1)
+
+  if upto > 0 { all_is_story(spans, scenes, upto - 1) }
 }
 
 // Whatever a player reports within a program, coverage never exceeds the program's length.

@@ -10,7 +10,7 @@ proof fn count_across(ranges: [Range], from: Int, to: Int, is_covered: Bool) {
   if from < to { count_across(ranges, from, to - 1, is_covered) }
 }
 
-proof fn lengths_add_up(parts: [Range], upto: Int) {
+pub proof fn lengths_add_up(parts: [Range], upto: Int) {
   require upto >= 0 and are_apart(parts)
   require every part in parts { part.to <= upto }
   claim parts.sum(part => part.length()) == count_covered(parts, upto)

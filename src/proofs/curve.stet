@@ -30,6 +30,25 @@ proof fn overlaps_count_moments(scenes: [Scene], parts: [Range], timeline: Timel
   }
 }
 
+proof fn overlap_counts_skips(parts: [Range], timeline: Timeline, from: Position, to: Position) {
+  require coverage.are_apart(parts)
+  require every at in from..to { coverage.covers(parts, at) == timeline.skips(at) }
+  claim overlap(parts, from, to) == timeline.count_skipped(from, to)
+
+  if from < to { overlap_counts_skips(parts, timeline, from, to - 1) }
+}
+
+proof fn overlaps_count_skips(scenes: [Scene], parts: [Range], timeline: Timeline) {
+  require coverage.are_apart(parts)
+  require every at: Int { coverage.covers(parts, at) == timeline.skips(at) }
+  claim every scene in scenes {
+    overlap(parts, scene.range.from, scene.range.to)
+      == timeline.count_skipped(scene.range.from, scene.range.to)
+  } by {
+    overlap_counts_skips(parts, timeline, scene.range.from, scene.range.to)
+  }
+}
+
 // Whether this is the scene `before`, with an amount added to one tally.
 spec fn Scene.has_grown(self, before: Scene, tally: Tally, amount: Int) -> Bool {
   @seen == before.seen + (if tally is :seen { amount } else { 0 })
@@ -70,6 +89,31 @@ proof fn replays_were_seen(scenes: [Scene], timeline: Timeline) {
   claim every scene in scenes { scene.shown_to(timeline, 2) <= scene.shown_to(timeline, 1) }
 }
 
+proof fn skips_were_not_seen(timeline: Timeline, from: Position, to: Position) {
+  require from <= to
+  claim count_shown(timeline.spans, from, to, 1) + timeline.count_skipped(from, to) <= to - from
+
+  if from < to { skips_were_not_seen(timeline, from, to - 1) }
+}
+
+proof fn nobody_sees_and_skips(viewings: [Viewing], range: Range) {
+  claim total_shown(viewings, range, 1) + total_skipped(viewings, range)
+    <= viewings.size * range.length()
+
+  last = viewings.last() else return
+  nobody_sees_and_skips(viewings[..viewings.size - 1], range)
+  skips_were_not_seen(last.timeline, range.from, range.to)
+}
+
+proof fn seen_and_skipped_fit(curve: Curve, viewings: [Viewing]) {
+  require curve.adds_up(viewings)
+  claim every scene in curve.scenes {
+    0 <= scene.skipped and scene.seen + scene.skipped <= curve.viewings * scene.range.length()
+  } by {
+    nobody_sees_and_skips(viewings, scene.range)
+  }
+}
+
 // A viewing's part in the curve depends only on what it played, and on how it ended.
 pub proof fn only_playing_counts(
   one: Viewing,
@@ -91,6 +135,9 @@ pub proof fn only_playing_counts(
   prove curve.adds_up([one]) and other_curve.adds_up([other])
   prove curve.outline == other_curve.outline and curve.scenes.size == other_curve.scenes.size
   timeline.counts_match(one.timeline, other.timeline, 0, units.max_position, 1)
+  summary.stories_match(
+    one.timeline.spans, other.timeline.spans, curve.outline.scenes, units.max_position,
+  )
   prove every index, scene in curve.scenes { scene == other_curve.scenes[index] } by {
     timeline.counts_match(one.timeline, other.timeline, scene.range.from, scene.range.to, 1)
     timeline.counts_match(one.timeline, other.timeline, scene.range.from, scene.range.to, 2)

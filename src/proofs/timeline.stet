@@ -106,8 +106,14 @@ pub proof fn counts_match(
 ) {
   require one.plays_like(other)
   claim count_shown(one.spans, from, to, times) == count_shown(other.spans, from, to, times)
+  claim one.count_skipped(from, to) == other.count_skipped(from, to)
 
   if from < to { counts_match(one, other, from, to - 1, times) }
+}
+
+pub proof fn same_moments_are_shown(one: Timeline, other: Timeline) {
+  require one.plays_like(other)
+  claim every at: Int { is_shown(one.spans, at) == is_shown(other.spans, at) }
 }
 
 pub proof fn durations_add_up(spans: [Span], start: Instant, end: Instant) {
