@@ -9,9 +9,10 @@ were really shown, through skips, rewinds, speed changes, stalls, advertisements
     tmp/watched curve    -c example/programs.csv --scene 30 --csv < example/events.jsonl
 
 Each command takes any number of logs, or reads standard input. `--program ID` and `--viewing ID`
-narrow the report, and `--csv` prints exact times in seconds. A bad line is named on standard error
-and left out, and the report is still printed, with exit code 1. Code 2 means that there's no report
-because of a wrong option or an unusable file, and 3 that the report couldn't be written.
+narrow the report, `--scene-list FILE` gives programs their [real scenes](#scene-lists), and `--csv`
+prints exact times in seconds. A bad line is named on standard error and left out, and the report is
+still printed, with exit code 1. Code 2 means that there's no report because of a wrong option or an
+unusable file, and 3 that the report couldn't be written.
 
 The log is held in memory. A million events take about two seconds and 400 to 900 MB.
 
@@ -38,6 +39,8 @@ so a real repeat at one time and position is dropped as a copy too: `buffer_star
 | `ad`, `ad_position` | The ad on screen and the seconds into it, on each event from `ad_start` to `ad_end`. |
 
 ## Output
+These are the reports without a scene list.
+
 **`viewings`** has a row for each viewing. `percent` is its coverage, and 95 makes it `finished`.
 `watched` is clock time spent playing the program, replays included. `loading` is buffering after a
 skip, and `stalled` is buffering in the middle of playback. `unknown` is time that the events don't
@@ -64,6 +67,61 @@ more than once. `left` counts those who left during it, and of those, `in_ad` ha
     harbor-1  4:00.0   5:00.0         4   50.0        0.0     0      0       0  ░░░░░░░░░░░░
     harbor-1  5:00.0   6:00.0         4   50.0       12.5     0      0       0  ███░░░░░░░░░
     harbor-1  6:00.0   7:00.0         4   50.0       50.0     0      0       0  ████████████
+
+## Scene lists
+`--scene-list FILE` is CSV with the columns `program`, `from`, `name` and `kind`, as in
+example/scenes.csv:
+
+    program,from,name,kind
+    harbor-1,0,Previously,recap
+    harbor-1,30,Fog,story
+    harbor-1,90,Titles,titles
+    harbor-1,120,The pilot boat,story
+    harbor-1,330,The wreck,story
+    harbor-1,490,Credits,credits
+
+Columns and rows come in any order, and other columns are ignored. `from` is in seconds, and a scene
+runs up to its program's next scene, or to the end. Names may repeat or be empty. `kind` is `story`,
+`recap`, `titles` or `credits`. A program's **story** is all its `story` scenes, and a program with no
+rows is all story.
+
+Every command checks the whole list, whatever it selects, and gives no report if it's unusable. A
+listed program has to be in the catalog, and needs a scene from 0 and a `story` scene. Each of its
+scenes has to begin before its end, on a millisecond of its own.
+
+**`viewings`** gains `story%`, the share of the story that was shown, and it's 95 of that which makes a
+viewing `finished`, whatever `percent` is.
+
+    tmp/watched viewings -c example/programs.csv --scene-list example/scenes.csv example/events.jsonl
+
+    viewing  program   percent  story%  finished  watched     ads  loading  stalled  stalls  unknown  stopped_at  ending
+    ann      harbor-1    100.0   100.0  yes       11:00.0  0:30.0   0:03.0   0:08.0       1   0:00.0     10:00.0  ended
+    bob      harbor-1     16.6    13.9  no         1:40.0  0:00.0   0:04.0   0:00.0       0   0:00.0     10:00.0  ended
+    cho      harbor-1     80.0    97.6  yes        5:15.0  0:30.0   0:00.0   0:00.0       0   0:00.0      8:00.0  silent
+    dev      harbor-1     30.0    27.9  no         3:00.0  0:12.0   0:00.0   0:00.0       0   0:00.0      3:00.0  ended
+
+**`curve`** has a row for each listed scene. `--scene` only slices programs with no rows.
+
+    tmp/watched curve -c example/programs.csv --scene-list example/scenes.csv example/events.jsonl
+
+    program   scene           kind       from       to  viewings  seen%  replayed%  skipped%  left  in_ad  silent  █ replayed ░ seen once    × left
+    harbor-1  Previously      recap    0:00.0   0:30.0         4  100.0        0.0       0.0     0      0       0  ░░░░░░░░░░░░░░░░░░░░░░░░
+    harbor-1  Fog             story    0:30.0   1:30.0         4  100.0        0.0       0.0     0      0       0  ░░░░░░░░░░░░░░░░░░░░░░░░
+    harbor-1  Titles          titles   1:30.0   2:00.0         4   75.0        0.0      25.0     0      0       0  ░░░░░░░░░░░░░░░░░░
+    harbor-1  The pilot boat  story    2:00.0   5:30.0         4   57.1        0.0      25.0     1      1       0  ░░░░░░░░░░░░░░            ××××××××××
+    harbor-1  The wreck       story    5:30.0   8:10.0         4   48.4       23.4      25.0     0      0       0  ██████░░░░░░
+    harbor-1  Credits         credits  8:10.0  10:00.0         4   27.2        0.0      22.7     0      0       0  ░░░░░░░
+
+`skipped%` is the share of viewings that skipped the scene's average moment: their playhead went
+forward over it, and they were never shown it, before or afterward. Seeking, scanning and unexplained
+moves all count. Joining late doesn't skip the start, and leaving doesn't skip the rest. The limit is
+that **watching that lost events hide can pass for skipping.**
+
+Someone who finished didn't leave. Nor did someone whose last stretch came within 2 seconds of the end
+of the last story scene, or went beyond it, or who was shown nothing and stopped there or beyond.
+Everyone else leaves in a scene, of whatever kind.
+
+**`timeline`** is the same with a list as without.
 
 ## Breaks
 People switch off or lose power, and come back. The events can't show when a set was off, so the time
@@ -119,8 +177,12 @@ run that doesn't stop with a panic.
 - Whatever the player last said about pausing or buffering, heartbeats that keep exact time with the
   program are shown after the first half second. With rougher timing, that's only tested.
 - Coverage counts each moment shown exactly once, so rewatching adds none. It never exceeds the
-  program's length, given positions inside the program, which is all that the reader accepts. A
-  viewing is finished exactly when its coverage reaches 95%.
+  program's length, given positions inside the program, which is all that the reader accepts.
+- The story that was shown counts each moment of the `story` scenes once, and a viewing is finished
+  exactly when that reaches 95% of the story. For a program with no listed scenes, that's 95% coverage.
+  So two viewings that were shown the same moments of the story have the same `story%` and `finished`.
+- A program's scenes change nothing in a viewing's coverage, times or stalls. Its timeline and stopping
+  position are worked out from its events alone.
 - Viewing time is all the time that the timeline has the program playing, and none of an ad's.
 - A frozen picture can't run up viewing time. It's at most 2% and 2 seconds more than it would take to
   play every step forward that was reported, in the program and its ads.
@@ -142,7 +204,8 @@ run that doesn't stop with a panic.
   allowed, that time is never starting, loading or stalled. It's shown if it kept within 2 seconds of
   the clock, and the player hadn't said that it was paused.
 - An unbroken stall counts once, and a viewing has stalls exactly when it has stalled time.
-- Each of the totals, `stalls`, `covered`, `finished` and `stopped_at` is put under its own heading.
+- Each of the totals, `stalls`, `covered`, `story%`, `finished` and `stopped_at` is put under its own
+  heading.
 
 **Any events at all,** with jumps, jitter and lost events too, give just what NOTES.md's rules say:
 how often each moment was shown, the kind of each wait, every total and the number of stalls. The
@@ -163,19 +226,24 @@ good one.
 **The curve**
 - Each viewing in the log is listed once, and is rebuilt from its own events, in order of time and
   with no copies. Its program's curve counts it once.
-- The scenes fill the program. Each has as seen just the moments of it that each viewing was shown,
-  and as replayed those that were shown at least twice. What's seen adds up to the viewings'
-  coverage.
+- The scenes are the listed ones, or else slices of the program, with no gap or overlap. Each has as
+  seen just the moments of it that each viewing was shown, and as replayed those that were shown at
+  least twice. What's seen adds up to the viewings' coverage.
+- With a list, each scene has as skipped just the moments that each viewing's playhead went forward
+  over, and that it was never shown. So what's seen and what's skipped never add up to more than all of
+  it, and nothing is skipped before the lowest position that was reported, or beyond the highest.
 - A viewing leaves at most once, in the scene that NOTES.md says, and never if it finished. Unless it
   was shown nothing, it leaves during a moment that it was shown. `in_ad` and `silent` count just
   those leavers who had an ad on screen, or sent no ending.
 
-**Only tested:** reading the catalog and the lines, apart from keeping `position` and `to` inside the
-program; `--program` and `--viewing`, and passing what's read on to the reports; the order of events
-at one instant, and of the viewings; the speed and the clock times of a row that's playing, and the
-positions of one that's waiting in the program; and printing, which includes the percentages, the
-bars and the other columns. The rules themselves are tested against a simulated set that knows what
-it showed, and that stalls, switches off, loses power and comes back.
+**Only tested:** reading the catalog, the scene list and the lines, apart from keeping `position` and
+`to` inside the program; `--program` and `--viewing`, and passing what's read on to the reports, which
+includes finding a program's listed scenes for `viewings`; the order of events at one instant, and of
+the viewings; the speed and the clock times of a row that's playing, and the positions of one that's
+waiting in the program; and printing, which includes the percentages, the bars and the other columns.
+The rules themselves are tested against a simulated set that knows what it showed, and that stalls,
+switches off, loses power and comes back.
 
-**Checked as the program runs:** that what's added to a curve is inside the program, that a viewing
-has events, and ranges and overflow where they aren't proved.
+**Checked as the program runs:** that what's added to a curve is inside the program, that listed
+scenes join up from 0 and include some story, that a viewing has events, and ranges and overflow
+where they aren't proved.

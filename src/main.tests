@@ -2,12 +2,14 @@
 import server/scenarios { CommandResult, run_command }
 
 const example_catalog: [u8] = embed "../example/programs.csv"
+const example_scenes: [u8] = embed "../example/scenes.csv"
 const example_events: [u8] = embed "../example/events.jsonl"
 
 fn with_tool(scene: fn()) {
   files: [(Str, [u8])] = [
     ("programs", example_catalog),
     ("events", example_events),
+    ("harbor", example_scenes),
     ("two", "program,length\nnews,100\nfilm,200\n"),
     ("twice", "program,length\nnews,100\nnews,200\n"),
     ("start", line("news", 0, "play", 0)),
@@ -454,6 +456,34 @@ test "seeking, scanning and unexplained moves skip what's never shown" with scen
         ep,"The storm, at sea",story,225,1000,4,75.0,0.0,0.0,3,0,0
         ep,Rescue,story,1000,1690,4,0.0,0.0,25.0,0,0,0
         ep,Credits,credits,1690,1800,4,0.0,0.0,25.0,0,0,0
+
+        """,
+    }
+  })
+}
+
+test "the example in README.md runs as shown, and its curve keeps the bars" with scenarios {
+  with_tool(() => {
+    expect run_command("viewings -c programs --scene-list harbor events") == CommandResult {
+      stdout: """
+        viewing  program   percent  story%  finished  watched     ads  loading  stalled  stalls  unknown  stopped_at  ending
+        ann      harbor-1    100.0   100.0  yes       11:00.0  0:30.0   0:03.0   0:08.0       1   0:00.0     10:00.0  ended
+        bob      harbor-1     16.6    13.9  no         1:40.0  0:00.0   0:04.0   0:00.0       0   0:00.0     10:00.0  ended
+        cho      harbor-1     80.0    97.6  yes        5:15.0  0:30.0   0:00.0   0:00.0       0   0:00.0      8:00.0  silent
+        dev      harbor-1     30.0    27.9  no         3:00.0  0:12.0   0:00.0   0:00.0       0   0:00.0      3:00.0  ended
+
+        """,
+    }
+
+    expect run_command("curve -c programs --scene-list harbor events") == CommandResult {
+      stdout: """
+        program   scene           kind       from       to  viewings  seen%  replayed%  skipped%  left  in_ad  silent  █ replayed ░ seen once    × left
+        harbor-1  Previously      recap    0:00.0   0:30.0         4  100.0        0.0       0.0     0      0       0  ░░░░░░░░░░░░░░░░░░░░░░░░
+        harbor-1  Fog             story    0:30.0   1:30.0         4  100.0        0.0       0.0     0      0       0  ░░░░░░░░░░░░░░░░░░░░░░░░
+        harbor-1  Titles          titles   1:30.0   2:00.0         4   75.0        0.0      25.0     0      0       0  ░░░░░░░░░░░░░░░░░░
+        harbor-1  The pilot boat  story    2:00.0   5:30.0         4   57.1        0.0      25.0     1      1       0  ░░░░░░░░░░░░░░            ××××××××××
+        harbor-1  The wreck       story    5:30.0   8:10.0         4   48.4       23.4      25.0     0      0       0  ██████░░░░░░
+        harbor-1  Credits         credits  8:10.0  10:00.0         4   27.2        0.0      22.7     0      0       0  ░░░░░░░
 
         """,
     }

@@ -29,6 +29,15 @@ expect_lines() {
   [ "$(wc -l < out)" -eq "$expected" ] || { echo "$*: expected $expected lines"; exit 1; }
 }
 
+# Prints a list of $2 scenes of the program $1, last first. Each lasts a second, and every other one is
+# story.
+scenes() {
+  awk -v program="$1" -v count="$2" 'BEGIN {
+    print "program,from,name,kind"
+    for (n = count - 1; n >= 0; n--) printf "%s,%d,s%d,%s\n", program, n, n, n % 2 ? "titles" : "story"
+  }'
+}
+
 # Many short viewings, mixed together.
 events 100000 news 10 4 > log
 expect_lines 100001 viewings --csv
@@ -36,6 +45,11 @@ expect_lines 100001 viewings --csv
 expect_lines 900001 timeline --csv
 expect_lines 3601 curve --scene 1 --csv
 grep -qx 'news,57,58,100000,100.0,0.0,100000,0,100000' out
+scenes news 3600 > scenes.csv
+expect_lines 100001 viewings --scene-list scenes.csv --csv
+[ "$(grep -c ',3600,58,1.6,1.6,no,90,' out)" -eq 100000 ]
+expect_lines 3601 curve --scene-list scenes.csv --csv
+grep -qx 'news,s57,titles,57,58,100000,100.0,0.0,0.0,100000,0,100000' out
 
 # One enormous viewing, of the longest program.
 events 1 marathon 200000 6 > log
@@ -43,6 +57,14 @@ expect_lines 2 viewings --csv
 grep -q ',1000000,800002,80.0,no,1999990,' out
 expect_lines 200000 timeline
 expect_lines 1000001 curve --scene 1
+
+# One that skips 10 seconds and plays 10, over and over, through a million scenes.
+events 1 marathon 50000 -10 > log
+scenes marathon 1000000 > scenes.csv
+expect_lines 2 viewings --scene-list scenes.csv --csv
+grep -q ',1000000,499990,49.9,49.9,no,499990,' out
+expect_lines 1000001 curve --scene-list scenes.csv --csv
+[ "$(grep -c ',1,0.0,0.0,100.0,' out)" -eq 499990 ]
 
 # A report that can't be written is a failure.
 if [ -c /dev/full ]; then
