@@ -369,8 +369,6 @@ pub proof fn only_the_story_decides_finishing(one: Timeline, other: Timeline, ou
 
   claim summarize(one, outline).story_covered == summarize(other, outline).story_covered
   claim summarize(one, outline).is_finished == summarize(other, outline).is_finished
-
-  summary.stories_match(one.spans, other.spans, outline.scenes, units.max_position)
 }
 
 // With no rows for a program, finishing is 95% of all of it.
@@ -485,8 +483,5 @@ pub proof fn a_breaks_length_changes_nothing_watched(
   silences_play_alike(events, others, events.size)
   timeline.counts_match(one.timeline, other.timeline, 0, units.max_position, 1)
   timeline.same_moments_are_shown(one.timeline, other.timeline)
-  summary.stories_match(
-    one.timeline.spans, other.timeline.spans, outline.scenes, units.max_position,
-  )
   curve.only_playing_counts(one, other, scene_length, list)
 }
