@@ -1,5 +1,11 @@
 # Notes
 
+## Open question
+Should what a version shows past its program's end count as coverage? The ticket on versions says that
+"whatever was shown of any version counts as shown", but a version may be longer than its program, and
+rule 2 says that coverage never exceeds the program's length. Rule 2 is kept: see Versions below. To
+have those moments counted, give the program the length of its longest version.
+
 ## Rules that must always hold
 1. Skipping to the end never counts as finishing a program: what was skipped is never coverage.
 2. Rewatching adds viewing time but no new coverage, so coverage never exceeds the program's length.
@@ -20,19 +26,32 @@
 13. No viewing both sees and skips a moment, so a scene's `seen%` and `skipped%` never add up to over
     100.
 14. A scene list never changes a viewing's timeline, coverage, times or stopping position.
+15. Among versions as long as their program, which one a line names changes nothing in any report.
+16. A catalog with no versions gives the same reports as one with no `version_of` column.
 
 ## Other rules
 Reading
 - Events are JSON Lines, as README.md describes, and each program's length comes from a CSV catalog.
 - Times and positions are kept to the millisecond. Lengths and positions go up to 1,000,000 seconds.
-- A `position` up to 2 seconds past the program's end is the end. Further out, or negative, is a bad
-  line, in a seek too.
+- A `position` up to 2 seconds past the end of the program or version that its line names is that end.
+  Further out, or negative, is a bad line, in a seek too.
 - An event for a program that isn't in the catalog is a bad line. Bad lines are reported even if
   `--program` or `--viewing` would have left them out.
 - Events with the same time keep the log's order. Of the copies of an event, the first is kept.
 - A scene's `from` is rounded to the nearest millisecond before it's compared with another, or with the
   program's end. One that's negative by however little is refused.
 - A scene's `program` and `kind` have to be spelled exactly. Only a list's first mistake is reported.
+
+Versions
+- What a longer version shows past its program's end is in no `covered`, `percent`, `story%` or scene,
+  and doesn't help anyone finish. It's still playing: it's in the timeline and in `watched`, `stopped_at`
+  can be there, and someone whose last stretch went there didn't leave.
+- The end of a shorter version isn't the program's. Someone who stops there unfinished, over 2 seconds
+  before the end of the story, left.
+- Copies are found after each line is read against its own row. So two lines that differ only in their
+  version are two events if those versions' ends give them different positions.
+- `version_of` has to be spelled exactly, and a cell of spaces isn't empty. The column may be missing,
+  but a row with fewer cells than the headings is refused. Only a catalog's first mistake is reported.
 
 Playing
 - A player counts as playing, at normal speed, until it says otherwise.
