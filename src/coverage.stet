@@ -63,6 +63,17 @@ pub fn merged(ranges: [Range]) -> List<Range> {
   parts
 }
 
+// Returns what each of the ranges has before `end`.
+pub fn cut_at(ranges: [Range], end: Position) -> List<Range> {
+  claim every at: Int { covers(result, at) == (covers(ranges, at) and at < end) }
+
+  ranges.filter_map(range => range.cut_at(end))
+}
+
+fn Range.cut_at(self, end: Position) -> Range? {
+  if @from < end { Range { from: @from, to: min(@to, end) } } else { none }
+}
+
 // How much of the program any of the ranges covers.
 pub fn covered_length(ranges: [Range]) -> Int {
   claim result == count_covered(ranges, units.max_position)

@@ -43,10 +43,9 @@ fn Curve.new(take outline: Outline, counts_skipping: Bool) -> Curve {
   Curve { outline, counts_skipping, scenes }
 }
 
-// Adds to each scene's tally how much of that scene the parts cover.
+// Adds to each scene's tally how much of that scene the parts cover. What a version has past the
+// end of its program is in no scene.
 fn Curve.spread(edit self, parts: [Range], tally: Tally) {
-  require every part in parts { part.to <= @outline.length() }
-
   claim self == Curve { ..old self, scenes: @scenes } and @scenes.size == (old @scenes).size
   claim every index, scene in old @scenes {
     @scenes[index].has_grown(scene, tally, overlap(parts, scene.range.from, scene.range.to))
@@ -57,7 +56,10 @@ fn Curve.spread(edit self, parts: [Range], tally: Tally) {
       @scenes[at].has_grown(scene, tally, overlap(parts[..done], scene.range.from, scene.range.to))
     }
 
-    for index in @outline.scene_at(part.from)..@outline.scene_at(part.to - 1) + 1 {
+    end = min(part.to, @outline.length())
+    if end <= part.from { continue }
+
+    for index in @outline.scene_at(part.from)..@outline.scene_at(end - 1) + 1 {
       edit scene = @scenes[index]
       covered = min(part.to, scene.range.to) - max(part.from, scene.range.from)
       match tally {
@@ -83,7 +85,7 @@ fn left_during(timeline: Timeline, outline: Outline) -> Position? {
 
   // Nobody is said to leave during a moment that they skipped, unless they were shown nothing.
   claim if result is some(at) {
-    is_shown(timeline.spans, at) or coverage_of(timeline.spans) == 0
+    is_shown(timeline.spans, at) or coverage_of(timeline.spans, units.max_position) == 0
   }
 
   if summary.summarize(timeline, outline).is_finished { return none }
@@ -111,7 +113,7 @@ fn Curve.add(edit self, timeline: Timeline) {
   }
 
   claim @scenes.sum(scene => scene.seen)
-    == (old @scenes).sum(scene => scene.seen) + coverage_of(timeline.spans)
+    == (old @scenes).sum(scene => scene.seen) + coverage_of(timeline.spans, @outline.length())
 
   claim every index, scene in old @scenes {
     spec has_left = left_within(timeline, @outline, scene.range.from, scene.range.to)
@@ -141,7 +143,6 @@ fn Curve.add(edit self, timeline: Timeline) {
   }
 
   proof seen_adds_up(before, @scenes, timeline, @scenes.size)
-  proof nothing_beyond(timeline.spans, @outline.length(), units.max_position)
 
   position = left_during(timeline, @outline) else return
   edit scene = @scenes[@outline.scene_at(position)]
@@ -267,7 +268,7 @@ spec fn Curve.adds_up(self, viewings: [Viewing]) -> Bool {
     and @scenes.sum(scene => scene.left)
       == those_who_left(viewings, @outline, 0, @outline.length()).size
     and @scenes.sum(scene => scene.seen)
-      == viewings.sum(viewing => coverage_of(viewing.timeline.spans))
+      == viewings.sum(viewing => coverage_of(viewing.timeline.spans, @outline.length()))
     and every scene in @scenes {
       scene.seen == total_shown(viewings, scene.range, 1)
         and scene.replayed == total_shown(viewings, scene.range, 2)

@@ -58,7 +58,17 @@ test "someone who says goodbye, and is then shown an ad, didn't go silent" {
   expect (scene.left, scene.left_in_ad, scene.left_silently) == (1, 0, 0)
 }
 
-type Second = Int where 0 <= it <= 100
+test "what's seen, replayed or skipped past the program's end is in no scene" {
+  scenes = scenes_of([
+    [at(0, :play, 95), seek(15, 110, 98), seek(22, 105, 120), at(27, :end, 125)],
+    [at(0, :play, 96), seek(0, 96, 120)],
+  ])
+  expect scenes.map(scene => (scene.seen, scene.replayed, scene.skipped, scene.left))
+    == [(0, 0, 0, 0), (0, 0, 0, 0), (0, 0, 0, 0), (5000, 2000, 4000, 0)]
+}
+
+// This goes past the program's end, as a longer version may.
+type Second = Int where 0 <= it <= 110
 
 // Plays from the lower second of each pair to the higher.
 fn playing(pairs: [(Second, Second)]) -> List<Event> {

@@ -373,7 +373,7 @@ pub proof fn only_the_story_decides_finishing(one: Timeline, other: Timeline, ou
 
 // With no rows for a program, finishing is 95% of all of it.
 pub proof fn an_unlisted_program_is_all_story(events: [Event], length: Length, slice: Length) {
-  require is_viewing(events) and every event in events { event.position <= length }
+  require is_viewing(events)
 
   spec figures = summarize(rebuild(events), Outline.sliced(length, slice))
   claim figures.story_covered == figures.covered <= length
@@ -388,7 +388,7 @@ pub proof fn an_unlisted_program_is_all_story(events: [Event], length: Length, s
 
 // The timeline, with its stopping position, is rebuilt without a list.
 pub proof fn a_list_changes_no_coverage_or_time(events: [Event], one: Outline, other: Outline) {
-  require is_viewing(events)
+  require is_viewing(events) and one.length() == other.length()
 
   spec (figures, others) = (summarize(rebuild(events), one), summarize(rebuild(events), other))
   claim figures.covered == others.covered

@@ -54,9 +54,9 @@ test "events that make no sense still give a curve that agrees with the viewing"
     ad: each_one.ad.map(((is_soap, position)) => AdPlayhead { id: "{is_soap}", position }),
   })
 
-  check_reports(events, 20_000)
+  check_reports(events, each(20_000, 10_000))  // The second has positions past its end.
 }
 
 test "so do events at any time and position" (events: List<Event>) {
-  check_reports(events, units.max_position)
+  check_reports(events, each(units.max_position, 10_000))
 }

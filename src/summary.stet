@@ -101,14 +101,10 @@ pub spec fn story_shown(spans: [Span], outline: Outline) -> Int {
 }
 
 pub fn summarize(timeline: Timeline, outline: Outline) -> Summary {
-  // Each millisecond that was shown counts once, however often it was shown.
-  claim result.covered == coverage.count_covered(shown(timeline.spans), units.max_position)
-  claim result.covered == coverage_of(timeline.spans)
-  claim if every at: Int {
-    if is_shown(timeline.spans, at) { at < outline.length() }
-  } {
-    0 <= result.covered <= outline.length()
-  }
+  // Each millisecond of the program that was shown counts once, however often it was shown.
+  claim result.covered == coverage.count_covered(shown(timeline.spans), outline.length())
+  claim result.covered == coverage_of(timeline.spans, outline.length())
+  claim 0 <= result.covered <= outline.length()
 
   claim result.story_covered == story_shown(timeline.spans, outline)
   claim result.story_covered <= outline.story_length
@@ -116,7 +112,8 @@ pub fn summarize(timeline: Timeline, outline: Outline) -> Summary {
   claim result.time == time_spent(timeline.spans)
   claim result.stalls == count_stalls(timeline.spans)
 
-  stretches = shown(timeline.spans)
+  // A version may play on past the end of its program.
+  stretches = coverage.cut_at(shown(timeline.spans), outline.length())
   covered = coverage.covered_length(stretches)
   extras = coverage.without(stretches, outline.story)
   story_covered = covered - coverage.covered_length(extras)
@@ -171,9 +168,8 @@ pub proof fn all_is_story(spans: [Span], scenes: [outline.Scene], upto: Position
   if upto > 0 { all_is_story(spans, scenes, upto - 1) }
 }
 
-// Whatever a player reports within a program, coverage never exceeds the program's length.
+// Whatever a player reports, coverage never exceeds the program's length.
 pub proof fn coverage_fits_the_program(events: [Event], outline: Outline) {
   require events.size > 0 and every i in 1..events.size { events[i - 1].time <= events[i].time }
-  require every event in events { event.position <= outline.length() }
   claim summarize(timeline.rebuild(events), outline).covered <= outline.length()
 }

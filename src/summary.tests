@@ -65,6 +65,21 @@ test "rewatching adds viewing time but no coverage" {
   expect half.covered == 50_000 and not half.is_finished
 }
 
+test "playing past the program's end is viewing time, but isn't coverage" {
+  whole = summary_of([at(0, :play, 0), at(110, :end, 110)])
+  expect whole.covered == 100_000 and whole.story_covered == 100_000 and whole.is_finished
+  expect whole.time == TimeSpent { viewing: 110_000 }
+
+  // It can't make up for what was skipped.
+  skipper = summary_of([at(0, :play, 0), seek(10, 10, 20), at(100, :end, 110)])
+  expect skipper.covered == 90_000 and not skipper.is_finished
+  expect summary_of([at(0, :play, each(100, 101)), at(100, :end, 200)]).covered == 0
+}
+
+test "a jump past the program's end isn't playing, though there was time to reach that end" {
+  expect summary_of([at(0, :play, 0), at(100, :end, 200)]).covered == 0
+}
+
 // The rest is a make-believe set, which knows what it really showed, a second at a time. It shares
 // nothing with the code that has to work that out from its events.
 type Seconds = Int where 1 <= it <= 30
@@ -220,6 +235,26 @@ test "the story that a set really showed decides finishing, and changes no other
     ..summary_of(set.sent),
     story_covered: seconds * 1000,
     is_finished: seconds * 100 >= kinds.count(kind => kind is :story) * 95,
+  }
+}
+
+test "a set whose file is longer than the program covers just the program's seconds" (
+  steps: List<Step>,
+  last_second: Cut,
+) {
+  var set = Television {}
+  set.send(:play)
+  for step in steps { set.perform(step) }
+  set.send(:heartbeat)
+
+  length = last_second + 1
+  seconds = set.seconds_shown.count(second => second < length)
+  expect summarize(timeline.rebuild(set.sent), Outline.whole(length * 1000)) == Summary {
+    covered: seconds * 1000,
+    story_covered: seconds * 1000,
+    is_finished: seconds * 100 >= length * 95,
+    stalls: set.stalls,
+    time: set.time,
   }
 }
 

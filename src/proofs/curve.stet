@@ -78,13 +78,6 @@ proof fn counts_join(spans: [Span], middle: Int, to: Int) {
   if middle < to { counts_join(spans, middle, to - 1) }
 }
 
-proof fn nothing_beyond(spans: [Span], length: Position, to: Position) {
-  require length <= to and every at in length..to { times_shown(spans, at) == 0 }
-  claim count_shown(spans, 0, to, 1) == count_shown(spans, 0, length, 1)
-
-  if length < to { nothing_beyond(spans, length, to - 1) }
-}
-
 proof fn replays_were_seen(scenes: [Scene], timeline: Timeline) {
   claim every scene in scenes { scene.shown_to(timeline, 2) <= scene.shown_to(timeline, 1) }
 }

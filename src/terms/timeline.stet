@@ -24,7 +24,8 @@ pub spec fn count_shown(spans: [Span], from: Int, to: Int, times: Int) -> Int {
   count_shown(spans, from, to - 1, times) + if times_shown(spans, to - 1) >= times { 1 } else { 0 }
 }
 
-pub spec fn coverage_of(spans: [Span]) -> Int { count_shown(spans, 0, units.max_position, 1) }
+// How much of a program of this length was shown.
+pub spec fn coverage_of(spans: [Span], length: Int) -> Int { count_shown(spans, 0, length, 1) }
 
 // Whether the playhead went forward over the program's millisecond `at`, which was never shown.
 pub spec fn Timeline.skips(self, at: Int) -> Bool {
