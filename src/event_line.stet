@@ -42,11 +42,11 @@ pub fn parse(bytes: [u8], catalog: Catalog) -> Entry {
   claim if succeeds {
     result.event.position <= result.length
       and result.event.position_after() <= result.length
-      and catalog.get(result.program) == result.length
+      and catalog.get(result.program)?.length == result.length
   }
 
   line = json.decode<Line>(bytes, accepts_non_finite: false) catch e { fail bad("{e}") }
-  length = catalog.get(line.program) else fail bad("{line.program} isn't in the catalog")
+  length = catalog.get(line.program)?.length else fail bad("{line.program} isn't in the catalog")
   event = Event {
     time: Instant.of(line.time.ms()) else fail bad("time must be in the years 0 to 9999"),
     action: line.action(length),

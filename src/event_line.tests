@@ -1,4 +1,6 @@
-const programs: Catalog = Map.of_pairs([("news", 100_000)])
+import ./catalog { Listing }
+
+const programs: Catalog = Map.of_pairs([("news", Listing { length: 100_000 })])
 
 fn event_with(fields: Str) -> Event {
   start = `{"viewing":"v","program":"news","time":"1970-01-01T01:00:02.5+01:00",`

@@ -13,7 +13,7 @@ import ./viewings { EventLog, Viewing }
 
 // Rebuilds television viewings from player events, in JSON Lines files or on standard input.
 data Options {
-  catalog: cli.File,      // CSV with the columns program and length, in seconds
+  catalog: cli.File,      // CSV with the columns program, length in seconds, and perhaps version_of
   scene_list: cli.File?,  // CSV with the columns program, from, name and kind
   program: Text?,         // report on this program only
   viewing: Text?,         // report on this viewing only

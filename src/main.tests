@@ -489,3 +489,41 @@ test "the example in README.md runs as shown, and its curve keeps the bars" with
     }
   })
 }
+
+const with_versions = """
+  program,version_of,length
+  ep-sub,ep,1800
+  ep,,1800
+  ep-sd,ep,1790
+  ep-long,ep,1900
+  news,,100
+
+  """
+
+const storm_scenes = """
+  program,from,name,kind
+  ep,0,Titles,titles
+  ep,60,The storm,story
+  ep,1000,Rescue,story
+  ep,1700,Credits,credits
+
+  """
+
+test "every command checks all of the versions, whatever it selects" with scenarios {
+  command = each("viewings", "timeline --program news", "curve --viewing v")
+  input = line("news", 0, "play", 0) + line("news", 9, "end", 9)
+  with_tool(() => {
+    scenarios.write_file("versions", with_versions + "signed,ep-sub,1800\n")
+    expect run_command("{command} -c versions", input: input)
+      == refused("versions: signed is a version of ep-sub, which is itself a version")
+
+    scenarios.write_file("versions", with_versions + "signed,film,1800\n")
+    expect run_command("{command} -c versions", input: input)
+      == refused("versions: signed is a version of film, which isn't in the catalog")
+
+    scenarios.write_file("versions", with_versions)
+    scenarios.write_file("scenes", storm_scenes + "ep-sub,0,All of it,story\n")
+    expect run_command("{command} -c versions --scene-list scenes", input: input)
+      == refused("scenes: ep-sub is a version of ep, so it can't have scenes")
+  })
+}

@@ -1,3 +1,4 @@
+import ./catalog { Listing }
 import ./event_line { Entry }
 import ./events { Action, AdPlayhead, Event, Pace }
 import ./viewings { EventLog }
@@ -12,7 +13,9 @@ fn list_for(length: units.Length) -> SceneList {
   rows = [(0, "recap"), (1, "story"), (6, "credits"), (9, "story")].map(
     ((tenths, kind)) => "news,{length / 10_000 * tenths},,{kind}\n"
   )
-  scene_list.parse("program,from,name,kind\n" + rows.join(""), Map.of_pairs([("news", length)]))
+  scene_list.parse("program,from,name,kind\n" + rows.join(""), Map.of_pairs([
+    ("news", Listing { length }),
+  ]))
 }
 
 fn check_reports(events: [Event], length: units.Length) {

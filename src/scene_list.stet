@@ -25,8 +25,12 @@ pub fn parse(text: Str, catalog: Catalog) -> SceneList {
 
   var list = SceneList()
   for program, own_rows in rows.group_by(row => row.program) {
-    length = catalog.get(program) else fail Error { message: "{program} isn't in the catalog" }
-    list[program] = outline_of(program, own_rows.map(row => row.scene_to_the_end(length)))
+    listing = catalog.get(program) else fail Error { message: "{program} isn't in the catalog" }
+    if listing.version_of is some(original) {
+      fail Error { message: "{program} is a version of {original}, so it can't have scenes" }
+    }
+
+    list[program] = outline_of(program, own_rows.map(row => row.scene_to_the_end(listing.length)))
   }
 
   list

@@ -1,4 +1,12 @@
-fn programs() -> Catalog { Map.of_pairs([("ep", 1_800_000), ("news", 100_000)]) }
+import ./catalog { Listing }
+
+fn programs() -> Catalog {
+  Map.of_pairs([
+    ("ep", Listing { length: 1_800_000 }),
+    ("ep-sub", Listing { length: 1_800_000, version_of: "ep" }),
+    ("news", Listing { length: 100_000 }),
+  ])
+}
 
 fn list_of(rows: Str) -> SceneList { parse("program,from,name,kind\n{rows}\n", programs()) }
 
@@ -46,6 +54,7 @@ test "a malformed list is refused" {
 test "a mistake in a program's scenes is refused, and names the program" {
   (rows, expected) = each(
     ("quiz,0,a,story", "quiz isn't in the catalog"),
+    ("ep-sub,0,a,story", "ep-sub is a version of ep, so it can't have scenes"),
     ("news,0.001,a,story", "news has no scene from 0"),
     ("news,0,a,story\nnews,5.5,b,story\nnews,5.5004,b,story", "news has two scenes from 5.5"),
     ("news,0,a,Story", `news has a scene of the unknown kind "Story"`),
