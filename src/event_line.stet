@@ -8,6 +8,7 @@ import ./units { Instant, Length, Position, Speed }
 // A player's idea of where a program ends differs a little from the catalog's.
 const max_overrun = 2000
 
+// `program` and `length` are the program's, whichever of its versions the line named.
 pub data Entry { viewing: Text, program: Text, length: Length, event: Event }
 
 pub type BadLine { pub message: Text }
@@ -39,23 +40,37 @@ data Line is Json {
 }
 
 pub fn parse(bytes: [u8], catalog: Catalog) -> Entry {
+  claim if succeeds { catalog.get(result.program)?.length == result.length }
+
+  line = json.decode<Line>(bytes, accepts_non_finite: false) catch e { fail bad("{e}") }
+  line.entry(catalog)
+}
+
+// The line is read against the row that it names, and from there on it belongs to the program.
+fn Line.entry(take self, catalog: Catalog) -> Entry {
+  spec named = old @program
   claim if succeeds {
-    result.event.position <= result.length
-      and result.event.position_after() <= result.length
+    catalog.get(named) is some(row)
+      and result.event.position <= row.length
+      and result.event.position_after() <= row.length
+      and result.program == (row.version_of else named)
       and catalog.get(result.program)?.length == result.length
   }
 
-  line = json.decode<Line>(bytes, accepts_non_finite: false) catch e { fail bad("{e}") }
-  length = catalog.get(line.program)?.length else fail bad("{line.program} isn't in the catalog")
+  listing = catalog.get(@program) else fail bad("{@program} isn't in the catalog")
   event = Event {
-    time: Instant.of(line.time.ms()) else fail bad("time must be in the years 0 to 9999"),
-    action: line.action(length),
-    position: program_position(line.position, length),
-    pace: line.pace(),
-    ad: line.ad_playhead(),
+    time: Instant.of(@time.ms()) else fail bad("time must be in the years 0 to 9999"),
+    action: @action(listing.length),
+    position: program_position(@position, listing.length),
+    pace: @pace(),
+    ad: @ad_playhead(),
   }
 
-  Entry { viewing: line.viewing, program: line.program, length, event }
+  if listing.version_of is some(program) {
+    return Entry { viewing: @viewing, program, length: catalog[program].length, event }
+  }
+
+  Entry { viewing: @viewing, program: @program, length: listing.length, event }
 }
 
 fn bad(message: Str) -> BadLine { BadLine { message } }

@@ -1,6 +1,10 @@
 import ./catalog { Listing }
 
-const programs: Catalog = Map.of_pairs([("news", Listing { length: 100_000 })])
+const programs: Catalog = Map.of_pairs([
+  ("news", Listing { length: 100_000 }),
+  ("short", Listing { length: 90_000, version_of: "news" }),
+  ("long", Listing { length: 110_000, version_of: "news" }),
+])
 
 fn event_with(fields: Str) -> Event {
   start = `{"viewing":"v","program":"news","time":"1970-01-01T01:00:02.5+01:00",`
@@ -90,4 +94,25 @@ test "a program has to be in the catalog" {
   line =
     `{"viewing":"v","program":"film","time":"2027-01-05T20:00:00Z","event":"play","position":0}`
   expect parse(line, programs) fails BadLine { message: "film isn't in the catalog" }
+}
+
+fn seek_in(version: Str, position: Str) -> Entry {
+  line = """
+    \{"viewing":"v","program":"{version}","time":"1970-01-01T00:00:00Z","event":"seek","position":{position},"to":5000}
+    """
+  parse(line, programs)
+}
+
+test "a line is read against its version's length, and then belongs to the program" {
+  (version, end) = each(("short", 90), ("news", 100), ("long", 110))
+  expect seek_in(version, "{end + each(0, 2)}") == Entry {
+    viewing: "v",
+    program: "news",
+    length: 100_000,
+    event: Event { time: 0, action: :seek(end * 1000), position: end * 1000 },
+  }
+
+  expect seek_in(version, "{end + 2}.001") fails BadLine {
+    message: "position is outside the program",
+  }
 }

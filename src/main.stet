@@ -15,7 +15,7 @@ import ./viewings { EventLog, Viewing }
 data Options {
   catalog: cli.File,      // CSV with the columns program, length in seconds, and perhaps version_of
   scene_list: cli.File?,  // CSV with the columns program, from, name and kind
-  program: Text?,         // report on this program only
+  program: Text?,         // report on this program only, with all of its versions
   viewing: Text?,         // report on this viewing only
   csv: Bool,              // print CSV, with exact times in seconds
   command: Command,
@@ -100,8 +100,12 @@ fn Input.read(edit self, path: Path?, name: LogLine, programs: Catalog, options:
   }
 }
 
-fn read_input(options: Options) -> Input {
+fn read_input(take options: Options) -> Input {
   programs = read_catalog(options)
+  if options.program is some(name) and programs[name].version_of is some(program) {
+    options.program = program
+  }
+
   logs = match options.command {
     :viewings(files) | :timeline(files) | :curve(files, _) => files
   }

@@ -527,3 +527,158 @@ test "every command checks all of the versions, whatever it selects" with scenar
       == refused("scenes: ep-sub is a version of ep, so it can't have scenes")
   })
 }
+
+fn run_with_versions(command: Str, input: Str) -> CommandResult {
+  scenarios.write_file("versions", with_versions)
+  scenarios.write_file("scenes", storm_scenes)
+  run_command("{command} -c versions --csv", input: input)
+}
+
+// Two people who change to subtitles partway, and one of them also watches the news.
+fn changing_version() -> Text {
+  [
+    lines_of("ann", "ep", [("00:00", "play", "0"), ("15:00", "end", "900")]),
+    lines_of("ann", "ep-sub", [("15:05", "play", "900"), ("30:05", "end", "1800")]),
+    lines_of("bob", "ep", [("00:00", "play", "0"), ("10:00", "end", "600")]),
+    lines_of("bob", "ep-sub", [("10:10", "play", "300"), ("20:10", "end", "900")]),
+    lines_of("ann", "news", [("00:00", "play", "0"), ("01:35", "end", "95")]),
+  ].join("")
+}
+
+test "lines with one id make one viewing, whichever versions they name" with scenarios {
+  input = changing_version()
+    + lines_of("cho", "ep-sub", [("00:00", "play", "0"), ("07:30", "end", "450")])
+  with_tool(() => {
+    expect run_with_versions("viewings", input) == CommandResult {
+      stdout: """
+        viewing,program,started,length,covered,percent,finished,watched,ads,paused,starting,loading,stalled,stalls,scanning,unknown,stopped_at,ending
+        ann,ep,2027-01-05T20:00:00.000Z,1800,1800,100.0,yes,1800,0,5,0,0,0,0,0,0,1800,ended
+        ann,news,2027-01-05T20:00:00.000Z,100,95,95.0,yes,95,0,0,0,0,0,0,0,0,95,ended
+        bob,ep,2027-01-05T20:00:00.000Z,1800,900,50.0,no,1200,0,10,0,0,0,0,0,0,900,ended
+        cho,ep,2027-01-05T20:00:00.000Z,1800,450,25.0,no,450,0,0,0,0,0,0,0,0,450,ended
+
+        """,
+    }
+  })
+}
+
+test "changing version isn't an event, and a copy may name another version" with scenarios {
+  input = [
+    lines_of("dev", "ep", [
+      ("00:00", "play", "0"),
+      ("00:30", "speed", `30,"speed":2`),
+      ("01:00", "seek", `90,"to":200`),
+    ]),
+    lines_of("dev", "ep-sub", [
+      ("01:00", "seek", `90,"to":200`),
+      ("01:00", "buffer_start", "200"),
+      ("01:03", "buffer_end", "200"),
+      ("01:33", "heartbeat", "260"),
+    ]),
+    lines_of("ann", "news", [("00:00", "play", "0"), ("01:35", "end", "95")]),
+  ].join("")
+  with_tool(() => {
+    expect run_with_versions("timeline --program ep", input) == CommandResult {
+      stdout: """
+        viewing,program,start,lasted,activity,ad,from,to,speed
+        dev,ep,2027-01-05T20:00:00.000Z,30,playing,,0,30,1
+        dev,ep,2027-01-05T20:00:30.000Z,30,playing,,30,90,2
+        dev,ep,2027-01-05T20:01:00.000Z,3,loading,,200,200,
+        dev,ep,2027-01-05T20:01:03.000Z,30,playing,,200,260,2
+
+        """,
+    }
+  })
+}
+
+test "--program selects the whole program by any of its names" with scenarios {
+  name = each("ep", "ep-sub", "ep-long")
+  input = [
+    changing_version(),
+    lines_of("eve", "ep-sd", [
+      ("00:00", "play", "0"),
+      ("00:00", "seek", `0,"to":60`),
+      ("27:20", "end", "1700"),
+    ]),
+    lines_of("fay", "ep", [("00:00", "play", "0"), ("22:30", "end", "1350")]),
+  ].join("")
+  with_tool(() => {
+    expect run_with_versions("curve --program {name} --scene-list scenes", input) == CommandResult {
+      stdout: """
+        program,scene,kind,from,to,viewings,seen%,replayed%,skipped%,left,in_ad,silent
+        ep,Titles,titles,0,60,4,75.0,0.0,25.0,0,0,0
+        ep,The storm,story,60,1000,4,97.3,7.9,0.0,1,0,0
+        ep,Rescue,story,1000,1700,4,62.5,0.0,0.0,1,0,0
+        ep,Credits,credits,1700,1800,4,25.0,0.0,0.0,0,0,0
+
+        """,
+    }
+  })
+}
+
+test "a shorter version's lines stop at its own end" with scenarios {
+  input = [
+    lines_of("gus", "ep-sd", [("00:00", "play", "0"), ("29:50", "end", "1792")]),
+    lines_of("hal", "ep-sd", [("00:00", "play", "0"), ("01:40", "seek", `100,"to":5000`)]),
+    lines_of("ida", "ep-sd", [
+      ("00:00", "play", "0"),
+      ("28:20", "heartbeat", "1700"),
+      ("29:52", "end", "1792.001"),
+    ]),
+  ].join("")
+  with_tool(() => {
+    expect run_with_versions("viewings", input) == CommandResult {
+      exit_code: 1,
+      stdout: """
+        viewing,program,started,length,covered,percent,finished,watched,ads,paused,starting,loading,stalled,stalls,scanning,unknown,stopped_at,ending
+        gus,ep,2027-01-05T20:00:00.000Z,1800,1790,99.4,yes,1790,0,0,0,0,0,0,0,0,1790,ended
+        hal,ep,2027-01-05T20:00:00.000Z,1800,100,5.5,no,100,0,0,0,0,0,0,0,0,1790,silent
+        ida,ep,2027-01-05T20:00:00.000Z,1800,1700,94.4,no,1700,0,0,0,0,0,0,0,0,1700,silent
+
+        """,
+      stderr: """
+        watched: standard input: line 7: position is outside the program
+        watched: bad lines left out of the report: 1
+
+        """,
+    }
+  })
+}
+
+test "a longer version plays on past the program's end, which adds no coverage" with scenarios {
+  input = [
+    lines_of("jon", "ep-long", [("00:00", "play", "0"), ("31:40", "heartbeat", "1902")]),
+    lines_of("kim", "ep-long", [("00:00", "play", "100"), ("30:00", "end", "1900")]),
+    lines_of("lee", "ep-long", [("00:00", "play", "0"), ("01:40", "seek", `100,"to":5000`)]),
+  ].join("")
+  with_tool(() => {
+    expect run_with_versions("viewings", input) == CommandResult {
+      stdout: """
+        viewing,program,started,length,covered,percent,finished,watched,ads,paused,starting,loading,stalled,stalls,scanning,unknown,stopped_at,ending
+        jon,ep,2027-01-05T20:00:00.000Z,1800,1800,100.0,yes,1900,0,0,0,0,0,0,0,0,1900,silent
+        kim,ep,2027-01-05T20:00:00.000Z,1800,1700,94.4,no,1800,0,0,0,0,0,0,0,0,1900,ended
+        lee,ep,2027-01-05T20:00:00.000Z,1800,100,5.5,no,100,0,0,0,0,0,0,0,0,1900,silent
+
+        """,
+    }
+
+    expect run_with_versions("timeline --viewing jon", input) == CommandResult {
+      stdout: """
+        viewing,program,start,lasted,activity,ad,from,to,speed
+        jon,ep,2027-01-05T20:00:00.000Z,1900,playing,,0,1900,1
+
+        """,
+    }
+
+    expect run_with_versions("curve --scene-list scenes", input) == CommandResult {
+      stdout: """
+        program,scene,kind,from,to,viewings,seen%,replayed%,skipped%,left,in_ad,silent
+        ep,Titles,titles,0,60,3,66.6,0.0,0.0,0,0,0
+        ep,The storm,story,60,1000,3,66.6,0.0,31.9,1,0,1
+        ep,Rescue,story,1000,1700,3,66.6,0.0,33.3,0,0,0
+        ep,Credits,credits,1700,1800,3,66.6,0.0,33.3,0,0,0
+
+        """,
+    }
+  })
+}
