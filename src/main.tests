@@ -682,3 +682,43 @@ test "a longer version plays on past the program's end, which adds no coverage" 
     }
   })
 }
+
+type Version = Int where 0 <= it < 3
+
+// Sends each of the example's lines under the version that's picked for it, and then again as a
+// copy under the next.
+fn example_under(picks: [Version]) -> Text {
+  names = ["harbor-1", "harbor-1-sub", "harbor-1-sd"]
+  var log = ""
+  for index, text in example_events.utf8_lossy().lines() {
+    pick = picks[index % picks.size]
+    for name in [names[pick], names[(pick + 1) % 3]] {
+      log.add(text.replace("harbor-1", name) + "\n")
+    }
+  }
+
+  log
+}
+
+test "versions as long as their program change no report" (first: Version, picks: List<Version>)
+    with scenarios {
+  with_tool(() => {
+    scenarios.write_file(
+      "versions",
+      "program,length,version_of\nharbor-1-sd,600,harbor-1\nharbor-1,600,\nharbor-1-sub,600,harbor-1\n",
+    )
+    scenarios.write_file("mixed", example_under([first] + picks))
+    for command in ["viewings --csv", "timeline", "curve", "curve --scene-list harbor"] {
+      expect run_command("{command} -c versions mixed")
+        == run_command("{command} -c programs events")
+    }
+  })
+}
+
+test "nor does a version_of column that's empty" with scenarios {
+  command = each("viewings --csv", "timeline", "curve", "curve --scene-list harbor")
+  with_tool(() => {
+    scenarios.write_file("empty", "program,length,version_of\nharbor-1,600,\n")
+    expect run_command("{command} -c empty events") == run_command("{command} -c programs events")
+  })
+}

@@ -66,6 +66,20 @@ grep -q ',1000000,499990,49.9,49.9,no,499990,' out
 expect_lines 1000001 curve --scene-list scenes.csv --csv
 [ "$(grep -c ',1,0.0,0.0,100.0,' out)" -eq 499990 ]
 
+# Many short viewings again, with each line under another of 99,991 versions. They're longer than
+# their program, and everyone plays on past its end.
+awk 'BEGIN {
+  print "program,length,version_of"
+  for (n = 0; n < 99991; n++) printf "news-%d,3600,news\n", n
+  print "news,50,"
+}' > programs.csv
+events 100000 news 10 4 | awk -F news '{ print $1 "news-" NR % 99991 $2 }' > log
+expect_lines 100001 viewings --csv
+[ "$(grep -c ',news,.*,50,50,100.0,yes,90,' out)" -eq 100000 ]
+expect_lines 900001 timeline --program news-7 --csv
+expect_lines 51 curve --scene 1 --csv
+grep -qx 'news,49,50,100000,100.0,100.0,0,0,0' out
+
 # A report that can't be written is a failure.
 if [ -c /dev/full ]; then
   code=0
