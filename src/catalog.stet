@@ -16,6 +16,15 @@ Row is csv.Csv
 // Reads CSV with the columns `program` and `length`, in seconds, and perhaps `version_of`. Other
 // columns are ignored.
 pub fn parse(text: Str) -> Catalog {
+  // Every version is of a program, and never of another version.
+  claim if succeeds {
+    every _, listing in result {
+      if listing.version_of is some(program) {
+        result.get(program) is some(original) and original.version_of is none
+      }
+    }
+  }
+
   options = csv.RecordOptions { allow_missing: ["version_of"] }
   rows = csv.decode<Row>(text, ',', options) catch e { fail Error { message: "{e}" } }
   var catalog = Catalog()

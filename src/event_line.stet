@@ -73,6 +73,23 @@ fn Line.entry(take self, catalog: Catalog) -> Entry {
   Entry { viewing: @viewing, program: @program, length: listing.length, event }
 }
 
+// Whether `name` is the program, or a version of it that's just as long.
+spec fn stands_for(name: Text, program: Text, catalog: Catalog) -> Bool {
+  catalog.get(name) is some(row)
+    and catalog.get(program) is some(original)
+    and (row.version_of else name) == program
+    and row.length == original.length
+}
+
+// Only entries reach the reports, so among such versions it can't matter which one a line names.
+pub proof fn equal_versions_read_alike(line: Line, other: Name, program: Text, catalog: Catalog) {
+  require stands_for(line.program, program, catalog) and stands_for(other, program, catalog)
+
+  spec renamed = Line { ..line, program: other }
+  claim (line.entry(catalog) returns _) == (renamed.entry(catalog) returns _)
+  claim if line.entry(catalog) returns _ { line.entry(catalog) == renamed.entry(catalog) }
+}
+
 fn bad(message: Str) -> BadLine { BadLine { message } }
 
 fn program_position(seconds: F64, length: Length) -> Position {

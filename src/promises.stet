@@ -359,7 +359,7 @@ pub proof fn a_break_adds_a_minute_at_most(events: [Event], outline: Outline) {
   is_believed(events, events.size - 1)
   gap = playing.gaps_in(events)[events.size - 1]
   prove identical(playing.gaps_in(events), playing.gaps_in(earlier) + [gap])
-  coverage_grows_by(rebuild(earlier).spans, rebuild(events).spans, gap, units.max_position)
+  coverage_grows_by(rebuild(earlier).spans, rebuild(events).spans, gap, outline.length())
 }
 
 pub proof fn only_the_story_decides_finishing(one: Timeline, other: Timeline, outline: Outline) {
@@ -382,6 +382,7 @@ pub proof fn an_unlisted_program_is_all_story(events: [Event], length: Length, s
   summary.all_is_story(
     rebuild(events).spans,
     Outline.sliced(length, slice).scenes,
+    length,
     units.max_position,
   )
 }
@@ -481,7 +482,7 @@ pub proof fn a_breaks_length_changes_nothing_watched(
     == curve.by_program([other], scene_length, list)[one.program].scenes
 
   silences_play_alike(events, others, events.size)
-  timeline.counts_match(one.timeline, other.timeline, 0, units.max_position, 1)
+  timeline.counts_match(one.timeline, other.timeline, 0, outline.length(), 1)
   timeline.same_moments_are_shown(one.timeline, other.timeline)
   curve.only_playing_counts(one, other, scene_length, list)
 }

@@ -118,8 +118,8 @@ pub fn summarize(timeline: Timeline, outline: Outline) -> Summary {
   extras = coverage.without(stretches, outline.story)
   story_covered = covered - coverage.covered_length(extras)
   proof story_is_the_rest(timeline.spans, extras, outline, units.max_position)
-  proof coverage.count_is_bounded(stretches, outline.length())
-  proof counts_agree(stretches, timeline.spans, units.max_position)
+  proof counts_agree(stretches, timeline.spans, outline.length(), units.max_position)
+  proof counts_agree(shown(timeline.spans), timeline.spans, units.max_position, outline.length())
   Summary {
     covered,
     story_covered,
@@ -129,20 +129,25 @@ pub fn summarize(timeline: Timeline, outline: Outline) -> Summary {
   }
 }
 
-proof fn counts_agree(stretches: [Range], spans: [Span], upto: Position) {
-  require every at: Int { coverage.covers(stretches, at) == is_shown(spans, at) }
-  claim coverage.count_covered(stretches, upto) == count_shown(spans, 0, upto, 1)
+proof fn counts_agree(stretches: [Range], spans: [Span], end: Position, upto: Position) {
+  require every at: Int {
+    coverage.covers(stretches, at) == (is_shown(spans, at) and at < end)
+  }
 
-  if upto > 0 { counts_agree(stretches, spans, upto - 1) }
+  claim coverage.count_covered(stretches, upto) == count_shown(spans, 0, min(upto, end), 1)
+
+  if upto > 0 { counts_agree(stretches, spans, end, upto - 1) }
 }
 
 proof fn story_is_the_rest(spans: [Span], extras: [Range], outline: Outline, upto: Position) {
   require every at: Int {
-    coverage.covers(extras, at) == (is_shown(spans, at) and not coverage.covers(outline.story, at))
+    coverage.covers(extras, at)
+      == (is_shown(spans, at) and at < outline.length() and not coverage.covers(outline.story, at))
   }
 
   spec story = count_story_shown(spans, outline.scenes, upto)
-  claim story == count_shown(spans, 0, upto, 1) - coverage.count_covered(extras, upto)
+  claim story
+    == count_shown(spans, 0, min(upto, outline.length()), 1) - coverage.count_covered(extras, upto)
   claim story <= coverage.count_covered(outline.story, upto)
 
   if upto > 0 { story_is_the_rest(spans, extras, outline, upto - 1) }
@@ -158,14 +163,16 @@ pub proof fn stories_match(one: [Span], other: [Span], scenes: [outline.Scene], 
   if upto > 0 { stories_match(one, other, scenes, upto - 1) }
 }
 
-pub proof fn all_is_story(spans: [Span], scenes: [outline.Scene], upto: Position) {
-  require every at: Int {
-    if is_shown(spans, at) { outline.is_story(scenes, at) }
-  }
+pub proof fn all_is_story(
+  spans: [Span],
+  scenes: [outline.Scene],
+  length: Position,
+  upto: Position,
+) {
+  require every at: Int { outline.is_story(scenes, at) == (0 <= at < length) }
+  claim count_story_shown(spans, scenes, upto) == count_shown(spans, 0, min(upto, length), 1)
 
-  claim count_story_shown(spans, scenes, upto) == count_shown(spans, 0, upto, 1)
-
-  if upto > 0 { all_is_story(spans, scenes, upto - 1) }
+  if upto > 0 { all_is_story(spans, scenes, length, upto - 1) }
 }
 
 // Whatever a player reports, coverage never exceeds the program's length.

@@ -22,20 +22,6 @@ pub proof fn lengths_add_up(parts: [Range], upto: Int) {
   count_across(parts, last.to, upto, false)  // Nothing after the last part is covered.
 }
 
-pub proof fn count_is_bounded(ranges: [Range], length: Position) {
-  claim if every at: Int {
-    if covers(ranges, at) { at < length }
-  } {
-    count_covered(ranges, units.max_position) <= length
-  }
-
-  if every at: Int {
-    if covers(ranges, at) { at < length }
-  } {
-    count_across(ranges, length, units.max_position, false)
-  }
-}
-
 // Watching something again adds no coverage.
 pub proof fn rewatching_adds_nothing(ranges: [Range], again: Range, upto: Int) {
   require every at in again.from..again.to { covers(ranges, at) }

@@ -107,6 +107,14 @@ proof fn seen_and_skipped_fit(curve: Curve, viewings: [Viewing]) {
   }
 }
 
+proof fn slices_match(one: Outline, other: Outline, length: Length, scene_length: Length) {
+  require one.is_sliced(length, scene_length) and other.is_sliced(length, scene_length)
+  claim one == other
+
+  prove one.scenes.size == other.scenes.size
+  prove every index, scene in one.scenes { scene == other.scenes[index] }
+}
+
 // A viewing's part in the curve depends only on what it played, and on how it ended.
 pub proof fn only_playing_counts(
   one: Viewing,
@@ -126,8 +134,12 @@ pub proof fn only_playing_counts(
   claim curve.scenes == other_curve.scenes
 
   prove curve.adds_up([one]) and other_curve.adds_up([other])
+  if list?.get(one.program) is none {
+    slices_match(curve.outline, other_curve.outline, one.length, scene_length)
+  }
+
   prove curve.outline == other_curve.outline and curve.scenes.size == other_curve.scenes.size
-  timeline.counts_match(one.timeline, other.timeline, 0, units.max_position, 1)
+  timeline.same_moments_are_shown(one.timeline, other.timeline)
   summary.stories_match(
     one.timeline.spans, other.timeline.spans, curve.outline.scenes, units.max_position,
   )
