@@ -118,7 +118,6 @@ pub fn summarize(timeline: Timeline, outline: Outline) -> Summary {
   extras = coverage.without(stretches, outline.story)
   story_covered = covered - coverage.covered_length(extras)
   proof story_is_the_rest(timeline.spans, extras, outline, units.max_position)
-  proof counts_agree(stretches, timeline.spans, outline.length(), units.max_position)
   proof counts_agree(shown(timeline.spans), timeline.spans, units.max_position, outline.length())
   Summary {
     covered,

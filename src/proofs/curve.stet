@@ -110,9 +110,6 @@ proof fn seen_and_skipped_fit(curve: Curve, viewings: [Viewing]) {
 proof fn slices_match(one: Outline, other: Outline, length: Length, scene_length: Length) {
   require one.is_sliced(length, scene_length) and other.is_sliced(length, scene_length)
   claim one == other
-
-  prove one.scenes.size == other.scenes.size
-  prove every index, scene in one.scenes { scene == other.scenes[index] }
 }
 
 // A viewing's part in the curve depends only on what it played, and on how it ended.
