@@ -17,8 +17,8 @@ unusable file, and 3 that the report couldn't be written.
 The log is held in memory. A million events take about two seconds and 400 to 900 MB.
 
 ## Input
-The catalog (`-c`) is CSV with the columns `program` and `length`, in seconds. A log has one JSON
-object on each line. Other columns and fields are ignored.
+The catalog (`-c`) is CSV with the columns `program` and `length`, in seconds, and perhaps
+[`version_of`](#versions). A log has one JSON object on each line. Other columns and fields are ignored.
 
 Lines can come in any order, except that **a viewing's events with the same time have to be in the
 order that they happened.** A log that's newest first can give wrong figures, so reverse it. Copies of
@@ -30,7 +30,7 @@ so a real repeat at one time and position is dropped as a copy too: `buffer_star
 
 | Field | Meaning |
 |-|-|
-| `viewing`, `program` | Together, they name the viewing. |
+| `viewing`, `program` | Together, they name the viewing. A version stands for its program. |
 | `time` | Clock time, in RFC 3339. |
 | `event` | `play`, `pause`, `seek`, `speed`, `buffer_start`, `buffer_end`, `ad_start`, `ad_end`, `heartbeat` or `end`. |
 | `position` | Seconds into the program, even during an ad. For a seek, it's where the seek began. |
@@ -68,6 +68,34 @@ more than once. `left` counts those who left during it, and of those, `in_ad` ha
     harbor-1  5:00.0   6:00.0         4   50.0       12.5     0      0       0  ███░░░░░░░░░
     harbor-1  6:00.0   7:00.0         4   50.0       50.0     0      0       0  ████████████
 
+## Versions
+An episode may be carried under several ids, such as plain, subtitled and low definition. The catalog's
+optional column `version_of` makes them one program:
+
+    program,length,version_of
+    ep,1800,
+    ep-sub,1800,ep
+    ep-sd,1790,ep
+
+A row where it's empty is a program, and so is every row if there's no such column. A row that names a
+program there is a **version** of it. Rows come in any order. A position means the same moment in every
+version, but each row has its own `length`.
+
+A line is read against the row that it names. That row's length decides whether its `position` is bad,
+and is the end for a `position` up to 2 seconds past it, and for any seek past it. From there on, the
+event belongs to the program. Lines with one `viewing` id make one viewing, whichever versions they
+name. Changing version isn't an event, and events that differ only in their version are copies.
+
+All three reports give the program's name, and use its length and its scenes. `--program` takes a
+program or any of its versions, and selects the whole program.
+
+**What a longer version shows past the program's end isn't coverage,** and is in no scene. It's still in
+the timeline and in `watched`, and `stopped_at` can be there. The end of a shorter version isn't the
+program's end, so someone who stops there unfinished can count as leaving.
+
+There's no report, whatever is selected, if a `version_of` names something that isn't in the catalog or
+is itself a version, or if a scene list has a row for a version.
+
 ## Scene lists
 `--scene-list FILE` is CSV with the columns `program`, `from`, `name` and `kind`, as in
 example/scenes.csv:
@@ -86,8 +114,8 @@ runs up to its program's next scene, or to the end. Names may repeat or be empty
 rows is all story.
 
 Every command checks the whole list, whatever it selects, and gives no report if it's unusable. A
-listed program has to be in the catalog, and needs a scene from 0 and a `story` scene. Each of its
-scenes has to begin before its end, on a millisecond of its own.
+listed program has to be in the catalog, can't be a version, and needs a scene from 0 and a `story`
+scene. Each of its scenes has to begin before its end, on a millisecond of its own.
 
 **`viewings`** gains `story%`, the share of the story that was shown, and it's 95 of that which makes a
 viewing `finished`, whatever `percent` is.
@@ -176,13 +204,13 @@ run that doesn't stop with a panic.
   no more than 60 seconds if that was in a break.
 - Whatever the player last said about pausing or buffering, heartbeats that keep exact time with the
   program are shown after the first half second. With rougher timing, that's only tested.
-- Coverage counts each moment shown exactly once, so rewatching adds none. It never exceeds the
-  program's length, given positions inside the program, which is all that the reader accepts.
+- Coverage counts each moment of the program that was shown exactly once, so rewatching adds none. It
+  never exceeds the program's length, even if a longer version plays on past that.
 - The story that was shown counts each moment of the `story` scenes once, and a viewing is finished
   exactly when that reaches 95% of the story. For a program with no listed scenes, that's 95% coverage.
   So two viewings that were shown the same moments of the story have the same `story%` and `finished`.
-- A program's scenes change nothing in a viewing's coverage, times or stalls. Its timeline and stopping
-  position are worked out from its events alone.
+- How a program is divided into scenes changes nothing in a viewing's coverage, times or stalls. Its
+  timeline and stopping position are worked out from its events alone.
 - Viewing time is all the time that the timeline has the program playing, and none of an ad's.
 - A frozen picture can't run up viewing time. It's at most 2% and 2 seconds more than it would take to
   play every step forward that was reported, in the program and its ads.
@@ -236,14 +264,21 @@ good one.
   was shown nothing, it leaves during a moment that it was shown. `in_ad` and `silent` count just
   those leavers who had an ad on screen, or sent no ending.
 
-**Only tested:** reading the catalog, the scene list and the lines, apart from keeping `position` and
-`to` inside the program; `--program` and `--viewing`, and passing what's read on to the reports, which
-includes finding a program's listed scenes for `viewings`; the order of events at one instant, and of
-the viewings; the speed and the clock times of a row that's playing, and the positions of one that's
-waiting in the program; and printing, which includes the percentages, the bars and the other columns.
+**Versions,** from a line whose JSON has been decoded
+- In a catalog that's accepted, every version is of a program that's in it, and never of a version.
+- A line that's accepted gets its program's name and length, and its `position` and `to` are inside the
+  row that it names.
+- Among versions as long as their program, which one a line names changes neither whether it's accepted
+  nor anything that's read from it. That the reports then come out the same is only tested.
+
+**Only tested:** the rest of reading the catalog, the scene list and the lines, which includes that a
+program's listed scenes end at its length, and that a catalog with no versions gives the reports that it
+always did; `--program` and `--viewing`, and passing what's read on to the reports, which includes
+finding a program's listed scenes for `viewings`; the order of events at one instant, and of the
+viewings; the speed and the clock times of a row that's playing, and the positions of one that's waiting
+in the program; and printing, which includes the percentages, the bars and the other columns.
 The rules themselves are tested against a simulated set that knows what it showed, and that stalls,
 switches off, loses power and comes back.
 
-**Checked as the program runs:** that what's added to a curve is inside the program, that listed
-scenes join up from 0 and include some story, that a viewing has events, and ranges and overflow
-where they aren't proved.
+**Checked as the program runs:** that listed scenes join up from 0 and include some story, that a
+viewing has events, and ranges and overflow where they aren't proved.
