@@ -118,7 +118,7 @@ pub fn summarize(timeline: Timeline, outline: Outline) -> Summary {
   extras = coverage.without(stretches, outline.story)
   story_covered = covered - coverage.covered_length(extras)
   proof story_is_the_rest(timeline.spans, extras, outline, units.max_position)
-  proof counts_agree(shown(timeline.spans), timeline.spans, units.max_position, outline.length())
+  proof counts_agree(shown(timeline.spans), timeline.spans, outline.length())
   Summary {
     covered,
     story_covered,
@@ -128,14 +128,11 @@ pub fn summarize(timeline: Timeline, outline: Outline) -> Summary {
   }
 }
 
-proof fn counts_agree(stretches: [Range], spans: [Span], end: Position, upto: Position) {
-  require every at: Int {
-    coverage.covers(stretches, at) == (is_shown(spans, at) and at < end)
-  }
+proof fn counts_agree(stretches: [Range], spans: [Span], upto: Position) {
+  require every at: Int { coverage.covers(stretches, at) == is_shown(spans, at) }
+  claim coverage.count_covered(stretches, upto) == count_shown(spans, 0, upto, 1)
 
-  claim coverage.count_covered(stretches, upto) == count_shown(spans, 0, min(upto, end), 1)
-
-  if upto > 0 { counts_agree(stretches, spans, end, upto - 1) }
+  if upto > 0 { counts_agree(stretches, spans, upto - 1) }
 }
 
 proof fn story_is_the_rest(spans: [Span], extras: [Range], outline: Outline, upto: Position) {
