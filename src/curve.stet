@@ -144,6 +144,9 @@ fn Curve.add(edit self, timeline: Timeline) {
 
   proof seen_adds_up(before, @scenes, timeline, @scenes.size)
 
+  // So far, nobody has been added to those who left.
+  prove @scenes.sum(scene => scene.left) == before.sum(scene => scene.left)
+
   position = left_during(timeline, @outline) else return
   edit scene = @scenes[@outline.scene_at(position)]
   scene.left += 1
