@@ -192,48 +192,52 @@ ad would count as program up to its first event.
 NOTES.md has the finer rules.
 
 ## What's proved, and what's tested
-The proofs run from events that have been read, with copies dropped, to the figures. They cover every
-run that doesn't stop with a panic.
+The proofs begin once the events have been read and their copies dropped, and end at the figures. They
+cover every run that doesn't stop with a panic. "Shown" means that the timeline counts a moment as
+played. The events can't prove that it was on screen: see [Lost events](#lost-events).
 
 **What was watched**
 - A moment only counts as shown if the playhead went over it between one event and the next, starting
   with no ad on screen. So a reported skip adds nothing, and nothing is guessed past the last report.
 - Even with unreported skips, no more is played than 4x speed had time for, plus 2% and 8 seconds.
-- Ordinary playing is always shown, in the program or in an ad: the player hadn't said that it was
-  paused, buffering or scanning, and its playhead moved on no faster than its speed allowed, and by
-  no more than 60 seconds if that was in a break.
+- Ordinary playing is always shown, in the program or in an ad. Playing is **ordinary** if the player
+  hadn't said that it was paused, buffering or scanning, and its playhead moved on no faster than its
+  speed. In a break, it also has to move no more than 60 seconds.
 - Whatever the player last said about pausing or buffering, heartbeats that keep exact time with the
   program are shown after the first half second. With rougher timing, that's only tested.
 - Coverage counts each moment of the program that was shown exactly once, so rewatching adds none. It
   never exceeds the program's length, even if a longer version plays on past that.
-- The story that was shown counts each moment of the `story` scenes once, and a viewing is finished
-  exactly when that reaches 95% of the story. For a program with no listed scenes, that's 95% coverage.
-  So two viewings that were shown the same moments of the story have the same `story%` and `finished`.
+- A viewing is finished exactly when it was shown at least 95% of the story, counting each moment once.
+  For a program with no listed scenes, that's 95% coverage. Two viewings that were shown the same
+  moments of the story have the same `story%` and `finished`.
 - How a program is divided into scenes changes nothing in a viewing's coverage, times or stalls. Its
   timeline and stopping position are worked out from its events alone.
 - Viewing time is all the time that the timeline has the program playing, and none of an ad's.
-- A frozen picture can't run up viewing time. It's at most 2% and 2 seconds more than it would take to
-  play every step forward that was reported, in the program and its ads.
+- Viewing time is at most 2% and 2 seconds more than it would take to play every step forward that was
+  reported, in the program and its ads. So a playhead that stands still can't run it up. **One that
+  jitters back and forth can,** since each step forward counts.
 - An ad's rows begin and end at positions that were reported for that ad.
 - A viewing stops at its last reported position.
-- An ending stands through any ads, until a `play` names no ad or the program's playhead goes forward.
-  Such a `play` cancels it, and so does ordinary playing of the program.
+- An ending stands through any ads, so long as the program's playhead doesn't go forward and no `play`
+  comes without an ad. Such a `play` cancels it, and so does ordinary playing of the program. **After a
+  closing ad, even the smallest step forward can cancel it.**
 
 **Where the time went**
 - The timeline runs from the first event to the last with no gap or overlap, and a viewing's times
   add up to that.
-- While an unpaused playhead stands still to buffer, outside ads and breaks, it's `loading` after a
-  seek or after scanning through more than a second of program, `stalled` after half a second of
-  ordinary playing at one speed, and `starting` on coming back from a break with the playhead no
-  further on.
+- Buffering is named as follows while the playhead stands exactly still, outside pauses, ads and breaks.
+  (If it slips over half a second, the rest of a stall can come out as `loading` or `unknown`.)
+  - It's `loading` after a seek, or after scanning through more than a second of program.
+  - It's `stalled` after half a second of ordinary playing at one speed.
+  - It's `starting` on coming back from a break with the playhead no further on.
 - The timeline never has a stall, loading, starting or scanning between two events in a row that are
   more than 10 minutes apart, or of which the first is an `end`.
 - If the program goes on by over 10 seconds from one event to the next, no faster than its speed
   allowed, that time is never starting, loading or stalled. It's shown if it kept within 2 seconds of
   the clock, and the player hadn't said that it was paused.
 - An unbroken stall counts once, and a viewing has stalls exactly when it has stalled time.
-- Each of the totals, `stalls`, `covered`, `story%`, `finished` and `stopped_at` is put under its own
-  heading.
+- In `viewings`, each total of time is put under the right heading, and so are `stalls`, `covered`,
+  `story%`, `finished` and `stopped_at`.
 
 **Any events at all,** with jumps, jitter and lost events too, give just what NOTES.md's rules say:
 how often each moment was shown, the kind of each wait, every total and the number of stalls. The
@@ -244,39 +248,43 @@ good one.
 - The event that ends a break of over 10 minutes adds at most 60 seconds to coverage. If the program
   is further on than that, it adds no coverage and no viewing time.
 - How long a break lasts changes nothing in coverage, viewing time, finishing, the stopping position or
-  the viewing's part in the curve, if the playhead had time for its move. For a break of 10 minutes or
-  less, which follows an `end`, that takes over 2 seconds to spare.
-- Nor does it matter whether a silence with over 2 seconds to spare is a break at all, if the playhead
-  comes back no more than 60 seconds further on and the player wasn't buffering.
+  the viewing's part in the curve, if there was time to play as far as the playhead moved. A break of 10
+  minutes or less, after an `end`, has to last over 2 seconds longer than that playing would take.
+- Those figures are also the same after a shorter silence that isn't a break, if it too has over 2
+  seconds to spare, the playhead comes back at most 60 seconds further on, and the player wasn't buffering.
 - After a break, no time is starting, loading or stalled until there's a new `buffer_start`, and
   ordinary playing is shown even if the player was buffering before it.
 
 **The curve**
 - Each viewing in the log is listed once, and is rebuilt from its own events, in order of time and
   with no copies. Its program's curve counts it once.
-- The scenes are the listed ones, or else slices of the program, with no gap or overlap. Each has as
-  seen just the moments of it that each viewing was shown, and as replayed those that were shown at
-  least twice. What's seen adds up to the viewings' coverage.
-- With a list, each scene has as skipped just the moments that each viewing's playhead went forward
-  over, and that it was never shown. So what's seen and what's skipped never add up to more than all of
-  it, and nothing is skipped before the lowest position that was reported, or beyond the highest.
+- The scenes are the listed ones, or else slices of the program, with no gap or overlap.
+- A moment counts as seen once for each viewing that was shown it, and as replayed once for each that
+  was shown it at least twice. What's seen adds up to the viewings' coverage.
+- With a list, a moment counts as skipped once for each viewing whose playhead went forward over it, and
+  that was never shown it. So no viewing both sees and skips a moment, or skips anything before its
+  lowest reported position or beyond its highest.
 - A viewing leaves at most once, in the scene that NOTES.md says, and never if it finished. Unless it
   was shown nothing, it leaves during a moment that it was shown. `in_ad` and `silent` count just
-  those leavers who had an ad on screen, or sent no ending.
+  those leavers who had an ad on screen, or whose ending was never sent or was cancelled.
 
 **Versions,** from a line whose JSON has been decoded
 - In a catalog that's accepted, every version is of a program that's in it, and never of a version.
-- A line that's accepted gets its program's name and length, and its `position` and `to` are inside the
-  row that it names.
+- A line that's accepted gets its program's name and length, and its `position` and `to` are within the
+  length of the program or version that it names.
 - Among versions as long as their program, which one a line names changes neither whether it's accepted
   nor anything that's read from it. That the reports then come out the same is only tested.
 
-**Only tested:** the rest of reading the catalog, the scene list and the lines, which includes that a
-program's listed scenes end at its length, and that a catalog with no versions gives the reports that it
-always did; `--program` and `--viewing`, and passing what's read on to the reports, which includes
-finding a program's listed scenes for `viewings`; the order of events at one instant, and of the
-viewings; the speed and the clock times of a row that's playing, and the positions of one that's waiting
-in the program; and printing, which includes the percentages, the bars and the other columns.
+**Only tested**
+- The rest of reading the catalog, the scene list and the lines. That includes that a program's listed
+  scenes end at its length, and that a catalog with no versions gives the reports that it always did.
+- `--program` and `--viewing`, and passing what's read on to the reports. That includes finding a
+  program's listed scenes for `viewings`.
+- The order of events at one instant, and the order of the viewings.
+- In the timeline, the speed and clock times of a row that's playing, and the positions of one that's
+  waiting in the program.
+- Printing, which includes the percentages, the bars and the columns that aren't named above.
+
 The rules themselves are tested against a simulated set that knows what it showed, and that stalls,
 switches off, loses power and comes back.
 
