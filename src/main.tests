@@ -722,3 +722,79 @@ test "nor does a version_of column that's empty" with scenarios {
     expect run_command("{command} -c empty events") == run_command("{command} -c programs events")
   })
 }
+
+// Writes out an event such as `seek 100 to 900 @100.5` as a line of a log. The time is in seconds
+// past 20:00, and `soap 10` is 10 seconds into that ad.
+fn line_for(viewing: Str, event: Str) -> Text {
+  (what, some(when)) = event.cut('@') else panic("an event has a time")
+  words = what.words().list()
+  rest = match words[2..] {
+    ["soap", position] => `,"ad":"soap","ad_position":` + position
+    [name, value] => ",\"{name}\":{value}"
+    else => ""
+  }
+
+  offset = units.position_of(when.to_float() else panic("a time")) else panic("a time")
+  moment = Moment.from_ms(1_799_179_200_000 + offset)
+  """
+    \{"viewing":"{viewing}","program":"ep","time":"{moment}","event":"{words[0]}","position":{words[1]}{rest}}
+
+    """
+}
+
+// Checks a command's CSV for an episode of 30 minutes. Each row of the log names a viewing, and
+// lists some of its events.
+fn expect_report(command: Str, log: Str, report: Str) {
+  var input = ""
+  for row in log.lines() {
+    (viewing, some(events)) = row.cut(':') else panic("a row names its viewing")
+    for event in events.split(',') { input.add(line_for(viewing, event)) }
+  }
+
+  with_tool(() => {
+    scenarios.write_file("episodes", "program,length\nep,1800\n")
+    expect run_command("{command} -c episodes --csv", input: input)
+      == CommandResult { stdout: report }
+  })
+}
+
+test "an ad doesn't set someone who has stopped watching" with scenarios {
+  log = """
+    ann: play 0 @0, end 10 @10, ad_start 10 soap 0 @10, ad_end 10 soap 15 @25, play 1795 @1900
+    ann: end 1800 @1905
+    bob: play 0 @0, pause 10 @10, ad_start 10 soap 0 @10, ad_end 10 soap 15 @25, play 1795 @1900
+    bob: end 1800 @1905
+    cho: play 0 @0, end 600 @600, ad_start 600 soap 0 @600, ad_end 600 soap 15 @615
+    cho: heartbeat 600.1 @620
+    dev: play 0 @0, end 600 @600, ad_start 600 soap 0 @600, ad_end 600 soap 15 @615
+    dev: heartbeat 630 @645
+    eve: play 0 @0, end 600 @600, ad_start 600 soap 0 @600, play 600 soap 0 @600
+    eve: ad_end 600 soap 15 @615, play 660 @86400
+    """
+  expect_report("viewings", log, """
+    viewing,program,started,length,covered,percent,finished,watched,ads,paused,starting,loading,stalled,stalls,scanning,unknown,stopped_at,ending
+    ann,ep,2027-01-05T20:00:00.000Z,1800,15,0.8,no,15,15,1875,0,0,0,0,0,0,1800,ended
+    bob,ep,2027-01-05T20:00:00.000Z,1800,15,0.8,no,15,15,1875,0,0,0,0,0,0,1800,ended
+    cho,ep,2027-01-05T20:00:00.000Z,1800,600,33.3,no,600,15,5,0,0,0,0,0,0,600.1,ended
+    dev,ep,2027-01-05T20:00:00.000Z,1800,630,35.0,no,630,15,0,0,0,0,0,0,0,630,silent
+    eve,ep,2027-01-05T20:00:00.000Z,1800,600,33.3,no,600,15,85785,0,0,0,0,0,0,660,silent
+
+    """)
+}
+
+test "someone who said goodbye before an ad didn't leave in it" with scenarios {
+  log = """
+    cho: play 0 @0, end 600 @600, ad_start 600 soap 0 @600, ad_end 600 soap 15 @615
+    cho: heartbeat 600.1 @620
+    fay: play 0 @0, end 600 @600, ad_start 600 soap 0 @601
+    gus: play 0 @0, ad_start 900 soap 0 @900, end 900 soap 10 @910
+    hal: play 0 @0, end 600 @600, play 600 @610, ad_start 1500 soap 0 @1510
+    """
+  expect_report("curve --scene 600", log, """
+    program,from,to,viewings,seen%,replayed%,left,in_ad,silent
+    ep,0,600,4,100.0,0.0,2,0,0
+    ep,600,1200,4,37.5,0.0,1,1,0
+    ep,1200,1800,4,12.5,0.0,1,1,1
+
+    """)
+}
