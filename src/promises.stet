@@ -20,6 +20,12 @@ spec fn is_viewing(events: [Event]) -> Bool {
   events.size > 0 and every i in 1..events.size { events[i - 1].time <= events[i].time }
 }
 
+spec fn stops_program(event: Event) -> Bool {
+  event.action is :end or (event.action is :pause and event.ad is none)
+}
+
+spec fn asks_for_program(event: Event) -> Bool { event.action is :play and event.ad is none }
+
 // Whether the last word on pausing was a `pause` or an `end`.
 spec fn says_paused(events: [Event]) -> Bool {
   last = events.last() else return false
@@ -138,6 +144,12 @@ pub proof fn steady_playing_is_shown(events: [Event], from: Int, index: Int, spe
   played_is_shown(rebuild(events).spans, playing.gaps_in(events), index)
 }
 
+// How long it would take to play a step of the program, at the speed that the events last gave.
+spec fn time_to_play(step: Int, events: [Event]) -> Int {
+  speed = if says_speed(events) == 0 { 1000 } else { says_speed(events) }
+  (step * 1000).ceil_div(speed)
+}
+
 // How long it would take to play every step forward that the playhead on screen made, at the speed
 // that was reported for it.
 spec fn time_to_cover(events: [Event]) -> Int {
@@ -148,8 +160,7 @@ spec fn time_to_cover(events: [Event]) -> Int {
   step = if before.ad_after() is some(ad) {
     (next.ad?.position else 0) - ad.position
   } else {
-    speed = if says_speed(earlier) == 0 { 1000 } else { says_speed(earlier) }
-    ((next.position - before.position_after()) * 1000).ceil_div(speed)
+    time_to_play(next.position - before.position_after(), earlier)
   }
 
   time_to_cover(earlier) + max(step, 0)
@@ -309,13 +320,36 @@ pub proof fn buffering_after_a_break_is_starting(events: [Event], back: Int, ind
   wait_is_shown(rebuild(events).spans, events, index)
 }
 
-// Whether the event at `index` asks for the program, or finds it further on with no ad in the way.
-spec fn may_resume(events: [Event], index: Int) -> Bool {
+// Whether the program's playhead may have kept up with the clock before the event at `index`. That
+// takes a step of over half a second, or else a row of heartbeats. A `play` or a `buffer_end` says
+// that it had been waiting.
+spec fn may_keep_up(events: [Event], index: Int) -> Bool {
   if not 0 < index < events.size { return false }
 
   (before, next) = (events[index - 1], events[index])
-  (next.action is :play and next.ad is none)
-    or (before.ad_after() is none and before.position_after() < next.position)
+  step = next.position - before.position_after()
+  before.ad_after() is none
+    and next.action is not :play | :buffer_end
+    and (step > 500 or (step > 0 and before.action is :heartbeat))
+    and next.time - before.time <= time_to_play(step, events[..index]) + 2000
+}
+
+spec fn may_resume(events: [Event], index: Int) -> Bool {
+  0 < index < events.size and (asks_for_program(events[index]) or may_keep_up(events, index))
+}
+
+// Whatever ads follow a pause or an ending, and wherever the playhead goes, no more of the program
+// is watched up to the `play` that asks for it.
+pub proof fn no_ad_lifts_a_pause(events: [Event], stop: Int) {
+  require is_viewing(events) and 0 <= stop < events.size and stops_program(events[stop])
+  require every i in stop + 1..events.size - 1 { not may_resume(events, i) }
+  require not may_keep_up(events, events.size - 1)
+
+  spec (before, after) = (rebuild(events[..stop + 1]).spans, rebuild(events).spans)
+  claim timeline.viewing_time(after) == timeline.viewing_time(before)
+  claim every at: Int {
+    timeline.times_shown(after, at) == timeline.times_shown(before, at)
+  }
 }
 
 // However many ads are played after an `end`, and whatever their events are, the viewing has ended.
@@ -327,12 +361,26 @@ pub proof fn no_ad_cancels_an_ending(events: [Event], end: Int) {
   ending_stands(events, end, events.size - 1)
 }
 
+// Whether the event at `index` starts an ad, or is the first to name one.
+spec fn begins_ad(events: [Event], index: Int) -> Bool {
+  0 < index < events.size
+    and events[index].ad is some(ad)
+    and (events[index].action is :ad_start or events[index - 1].ad_after()?.id != ad.id)
+}
+
+pub proof fn nobody_leaves_in_a_closing_ad(events: [Event], end: Int, start: Int) {
+  require is_viewing(events) and 0 <= end < start and events.size > start
+  require events[end].action is :end and begins_ad(events, start)
+  require every i in end + 1..events.size { not may_resume(events, i) }
+  claim not rebuild(events).is_in_ad
+}
+
 pub proof fn going_back_to_the_program_cancels_an_ending(events: [Event]) {
   require is_viewing(events)
 
   spec last = events[events.size - 1]
 
-  require (last.action is :play and last.ad is none)
+  require asks_for_program(last)
     or (last.action is not :end and plays_up_to(events, events.size - 1))
 
   claim not rebuild(events).has_ended
