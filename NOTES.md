@@ -20,7 +20,7 @@ have those moments counted, give the program the length of its longest version.
    2 seconds of an `end`, which is too soon to earn back the playhead's 2-second allowance.
 10. No break adds more than 60 seconds to a viewing's coverage, and a reported skip adds none, wherever
     it goes.
-11. Playing an ad never cancels an ending.
+11. An ad never lifts the program's pause, or cancels an ending.
 12. Only the story decides finishing: two viewings that were shown the same moments of the story have
     the same `story%` and `finished`, whatever else they saw.
 13. No viewing both sees and skips a moment, so a scene's `seen%` and `skipped%` never add up to over
@@ -72,7 +72,11 @@ Playing
 - Up to 4x is watching. Faster or backward is `scanning`, a way of skipping, which a `play` ends. A
   speed of 0 is ignored.
 - Events after an `end` belong to the same viewing. Only the program playing again, or a `play` that
-  names no ad, cancels that ending. An `end` pauses the player, and an ad that plays ends that pause.
+  names no ad, cancels that ending.
+- After any `end`, or a `pause` that names no ad, the program stays paused through whatever ads follow.
+  A `play` that names no ad lifts that, and so does the program's playhead keeping up with the clock.
+- An ad that follows a `pause` or an `end` is paused too, until there's a `play` or an ad keeps up with
+  the clock. That also lifts a `pause` that names an ad, for the program too.
 
 Buffering
 - It's a stall once half a second has played since the last start, break, skip or ad. Before that
@@ -101,5 +105,7 @@ Reports
   end of the last story scene, or went beyond it, even if it began beyond it.
 - Someone who was shown none of the program left at their last reported position, unless that's at or
   beyond the end of the last story scene.
+- An ad that begins after an ending that still stands never counts under `in_ad`. An ad begins at an
+  `ad_start`, or at an event that names it when it wasn't on screen.
 - Viewings are listed by when they started. Percentages round down, and the curve's bars round up.
 - In CSV, a name that a spreadsheet would run as a formula gets a `'` in front.

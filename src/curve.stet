@@ -22,7 +22,7 @@ pub data Scene {
   replayed: Int = 0,
   skipped: Int = 0,
   left: Int = 0,
-  left_in_ad: Int = 0,     // those of `left` that had an advertisement on screen
+  left_in_ad: Int = 0,     // those of `left` that had an ad on screen, other than a closing one
   left_silently: Int = 0,  // those of `left` that sent no ending
 }
 

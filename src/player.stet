@@ -72,8 +72,13 @@ pub type Player {
   pub readonly ad: AdPlayhead? = none,
   pub readonly has_ended: Bool = false,
   pub readonly has_just_ended: Bool = false,  // whether the very last event was an `end`
+  pub readonly is_ad_closing: Bool = false,   // whether the latest ad began after an ending
   pace: Pace = :watching(normal_speed),
-  is_paused: Bool = false,
+
+  // Anything that plays lifts the player's pause, but the program's outlasts any ads.
+  is_player_paused: Bool = false,
+  is_program_paused: Bool = false,
+
   is_buffering: Bool = false,
   creep: Creep = Creep {},
 
@@ -100,10 +105,12 @@ pub spec fn Player.playback(self) -> Playback {
     position: @position,
     ad: @ad,
     pace: @pace,
-    is_paused: @is_paused,
+    is_player_paused: @is_player_paused,
+    is_program_paused: @is_program_paused,
     is_buffering: @is_buffering,
     has_ended: @has_ended,
     has_just_ended: @has_just_ended,
+    is_ad_closing: @is_ad_closing,
     grace: @grace,
     leeway: @leeway,
     crept: @creep.distance,
@@ -127,10 +134,13 @@ fn Player.time_available(self, now: Instant) -> Int {
   elapsed + elapsed / drift_divisor + @grace
 }
 
+// Whether what's on screen is paused.
+fn Player.is_paused(self) -> Bool { @is_player_paused or (@is_program_paused and @ad is none) }
+
 // Why the playhead should be standing still, if it should. Buffering behind a pause keeps nobody
 // waiting, so it's just a pause.
 fn Player.wait(self) -> Activity? {
-  if @is_paused { return :paused }
+  if @is_paused() { return :paused }
   if not @is_buffering { return none }
 
   if @run_time >= settling_time { :stalled } else if @has_skipped { :loading } else { :starting }
@@ -169,7 +179,7 @@ fn Player.creep_by(self, event: Event) -> Creep {
 // Whether the event shows that a wait lasted until then, though the playhead made this step.
 fn Player.confirms_wait(self, event: Event, step: Int) -> Bool {
   if event.action is not :play | :buffer_end { return false }
-  if @is_paused or step <= max_buffering_step { return true }
+  if @is_paused() or step <= max_buffering_step { return true }
 
   :watching(speed) = @current_pace() else return true
   time_to_play(step, speed) > @time_available(event.time)
@@ -281,7 +291,7 @@ pub fn Player.advance(edit self, event: Event) -> Span {
   // A playhead that stands still in a pause is always paused. In the middle of playback, and
   // outside a break, one that stands still to buffer is always stalled.
   claim if old @ad is none and event.position == old @position {
-    if old @is_paused {
+    if old @is_paused() {
       result.activity is :paused
     } else if old @is_buffering and old @run_time >= 500 and not is_break {
       result.activity is :stalled
@@ -299,8 +309,8 @@ pub fn Player.advance(edit self, event: Event) -> Span {
     unspent -= needed
     @leeway = min(@leeway + needed + needed / drift_divisor - span.duration(), max_grace)
     @run_time += min(needed, span.duration())  // The clock and the playhead both have to agree.
-    (@is_paused, @is_buffering) = (false, false)
-    if span.shows_program() { @has_ended = false }
+    (@is_player_paused, @is_buffering) = (false, false)
+    if span.shows_program() { @resume_program() }
     @strayed = 0
   } else {
     // A stall may let frames through, so a wait's small steps only add up while scanning.
@@ -326,6 +336,8 @@ fn Player.note_skip(edit self) { (@has_skipped, @run_time, @strayed) = (true, 0,
 
 fn Player.start_afresh(edit self) { (@has_skipped, @run_time, @strayed) = (false, 0, 0) }
 
+fn Player.resume_program(edit self) { (@is_program_paused, @has_ended) = (false, false) }
+
 fn Player.apply(edit self, event: Event) {
   @time = event.time
   @position = event.position_after()
@@ -336,16 +348,21 @@ fn Player.apply(edit self, event: Event) {
     @pace = :watching(normal_speed)  // On a remote control, play is how fast-forward ends.
   }
 
-  if event.ad_after()?.id != @ad?.id { @start_afresh() }
+  changes_ad = event.ad_after()?.id != @ad?.id
+  if changes_ad { @start_afresh() }
+  if changes_ad or event.action is :ad_start { @is_ad_closing = @has_ended }
   @ad = event.ad_after()
 
   match event.action {
     :play => {
-      @is_paused = false
-      if event.ad is none { @has_ended = false }
+      @is_player_paused = false
+      if event.ad is none { @resume_program() }
     }
-    :pause => @is_paused = true
-    :end => (@is_paused, @has_ended) = (true, true)
+    :pause => {
+      @is_player_paused = true
+      if event.ad is none { @is_program_paused = true }
+    }
+    :end => (@is_player_paused, @is_program_paused, @has_ended) = (true, true, true)
     :seek(_) => @note_skip()
     :buffer_start => @is_buffering = true
     :buffer_end => @is_buffering = false

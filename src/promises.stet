@@ -26,14 +26,26 @@ spec fn stops_program(event: Event) -> Bool {
 
 spec fn asks_for_program(event: Event) -> Bool { event.action is :play and event.ad is none }
 
+// Whether the program was stopped, and hasn't been asked for since.
+spec fn says_program_paused(events: [Event]) -> Bool {
+  last = events.last() else return false
+  stops_program(last)
+    or (not asks_for_program(last) and says_program_paused(events[..events.size - 1]))
+}
+
 // Whether the last word on pausing was a `pause` or an `end`.
-spec fn says_paused(events: [Event]) -> Bool {
+spec fn says_player_paused(events: [Event]) -> Bool {
   last = events.last() else return false
   match last.action {
     :pause | :end => true
     :play => false
-    else => says_paused(events[..events.size - 1])
+    else => says_player_paused(events[..events.size - 1])
   }
+}
+
+spec fn says_paused(events: [Event]) -> Bool {
+  last = events.last() else return false
+  says_player_paused(events) or (last.ad_after() is none and says_program_paused(events))
 }
 
 // Whether the gap before the event at `index` is too short to be a break, and doesn't follow an

@@ -15,7 +15,7 @@ pub data Timeline {
   passed: List<Range>,   // what the program's playhead went forward over, shown or not
   stopped_at: Position,  // the last position that the player reported
   has_ended: Bool,       // false if the player just went silent
-  is_in_ad: Bool,        // whether the last event left an advertisement on screen
+  is_in_ad: Bool,        // whether an ad was left on screen, and didn't begin after an ending
 }
 
 pub fn rebuild(events: [Event]) -> Timeline {
@@ -32,7 +32,8 @@ pub fn rebuild(events: [Event]) -> Timeline {
   claim shows_what_played(result.spans, gaps)
   claim shows_waits(result.spans, waits)
   claim result.has_ended == gaps[events.size - 1].after().has_ended
-  claim result.is_in_ad == (last.ad is not none and last.action is not :ad_end)
+  claim result.is_in_ad
+    == (last.ad_after() is not none and not gaps[events.size - 1].after().is_ad_closing)
   claim every at: Int {
     coverage.covers(result.passed, at) == playhead.went_over(events, at)
   }
@@ -106,7 +107,7 @@ pub fn rebuild(events: [Event]) -> Timeline {
     passed: playhead.forward_moves(events),
     stopped_at: player.position,
     has_ended: player.has_ended,
-    is_in_ad: player.ad is not none,
+    is_in_ad: player.ad is not none and not player.is_ad_closing,
   }
 }
 

@@ -105,6 +105,50 @@ test "the program playing after the ad does, and so does a play that names no ad
   expect not rebuild(before[..3] + [at(310, :play, 300)]).has_ended
 }
 
+test "the program stays paused through a row of ads, which play and buffer as usual" {
+  events = [
+    at(0, each(Action.pause, :end), 300),
+    in_ad(at(0, :ad_start, 300), "soap", 0),
+    in_ad(at(15, :ad_end, 300), "soap", 15),
+    in_ad(Event { ..at(16, :ad_start, 300), position: 300_040 }, "cars", 0),
+    in_ad(at(16, :buffer_start, 300), "cars", 0),
+    in_ad(at(18, :buffer_end, 300), "cars", 0),
+    in_ad(at(28, :ad_end, 300), "cars", 10),
+    at(128, :heartbeat, 350),
+    at(138, :heartbeat, 360),
+  ]
+  expect story(events) == [
+    "0-15 1x soap:0-15",
+    "15-16 paused 300-300.04",
+    "16-18 starting cars:0-0",
+    "18-28 1x cars:0-10",
+    "28-128 unknown 300-350",
+    "128-138 1x 350-360",
+  ]
+}
+
+test "an end in an ad pauses the program, but a pause in one doesn't" {
+  stop = each(Action.pause, :end)
+  events = [
+    in_ad(at(0, stop, 300), "soap", 10),
+    in_ad(at(60, :play, 300), "soap", 10),
+    in_ad(at(80, :ad_end, 300), "soap", 30),
+    at(180, :play, 350),
+  ]
+  expect story(events)[2]
+    == if stop is :end { "80-180 paused 300-350" } else { "80-130 1x 300-350" }
+}
+
+test "an ad is only closing if it begins after an ending that still stands" {
+  left: List<Event> = [in_ad(at(0, :ad_start, 9), "soap", 0), in_ad(at(5, :end, 9), "soap", 5)]
+  expect rebuild(left + [in_ad(at(6, :heartbeat, 9), "soap", 5)]).is_in_ad
+  expect not rebuild(left + [in_ad(at(6, :ad_start, 9), "soap", 0)]).is_in_ad
+  expect not rebuild(left + [in_ad(at(6, :end, 9), "cars", 0)]).is_in_ad
+
+  expect rebuild([at(0, :play, 0), in_ad(at(9, :end, 9), "soap", 0)]).is_in_ad
+  expect rebuild([at(0, :end, 0), in_ad(at(9, :ad_start, 9), "soap", 0)]).is_in_ad
+}
+
 test "a jump that no seek reported shows nothing" {
   expect story([at(0, :play, 0), at(10, :heartbeat, 900), at(20, :heartbeat, 910)])
     == ["0-10 unknown 0-900", "10-20 1x 900-910"]

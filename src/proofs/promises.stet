@@ -4,7 +4,9 @@ proof fn is_believed(events: [Event], index: Int) {
   require is_viewing(events) and 0 <= index < events.size
 
   spec playback = playing.gaps_in(events)[index].before
-  claim if playback.is_paused { says_paused(events[..index]) }
+  claim if playback.is_player_paused { says_player_paused(events[..index]) }
+  claim if playback.is_program_paused { says_program_paused(events[..index]) }
+  claim if playback.is_paused() { says_paused(events[..index]) }
   claim if playback.is_buffering { says_buffering(events[..index]) }
   claim says_speed(events[..index]) == 0
     or (playback.pace is :watching(speed) and speed == says_speed(events[..index]))
@@ -51,7 +53,7 @@ proof fn small_steps_add_up(events: [Event], from: Int, index: Int, speed: Speed
   spec gap = playing.gaps_in(events)[index]
   spec distance = events[index].position - events[from].position_after()
   claim if distance > 500 { gap.plays_program() }
-  claim if gap.after().is_paused or gap.after().is_buffering { gap.after().crept >= distance }
+  claim if gap.after().is_paused() or gap.after().is_buffering { gap.after().crept >= distance }
 
   if from + 1 < index { small_steps_add_up(events, from, index - 1, speed) }
   is_believed(events, index)

@@ -10,14 +10,20 @@ pub spec data Playback {
   position: Int,
   ad: AdPlayhead?,
   pace: Pace,
-  is_paused: Bool,
+  is_player_paused: Bool,
+  is_program_paused: Bool,
   is_buffering: Bool,
   has_ended: Bool,
   has_just_ended: Bool,
+  is_ad_closing: Bool,
   grace: Int,      // how far the playhead may still outrun the clock
   leeway: Int,     // how far it may still fall behind while it plays
   crept: Int,      // how far a paused or buffering playhead has moved in small steps
   creep_lag: Int,  // how much longer that took than playing would have
+}
+
+pub spec fn Playback.is_paused(self) -> Bool {
+  @is_player_paused or (@ad is none and @is_program_paused)
 }
 
 // The time from one event to the next.
@@ -43,10 +49,12 @@ pub spec fn at_first(first: Event) -> Playback {
     position: first.position,
     ad: none,
     pace: :watching(1000),
-    is_paused: false,
+    is_player_paused: false,
+    is_program_paused: false,
     is_buffering: false,
     has_ended: false,
     has_just_ended: false,
+    is_ad_closing: false,
     grace: 2000,
     leeway: 2000,
     crept: 0,
@@ -90,7 +98,7 @@ pub spec fn Gap.crept(self) -> Int {
 
 // Whether an unpaused playhead went too far to have been buffering all along.
 pub spec fn Gap.outruns_buffering(self) -> Bool {
-  not @before.is_paused
+  not @before.is_paused()
     and @to() - @from() > 10_000
     and @speed() is not none
     and @time_needed() <= @time_allowed()
@@ -98,7 +106,7 @@ pub spec fn Gap.outruns_buffering(self) -> Bool {
 
 // Whether the player was paused or buffering, and the next event bears that out.
 pub spec fn Gap.is_wait(self) -> Bool {
-  (@before.is_paused or @before.is_buffering)
+  (@before.is_paused() or @before.is_buffering)
     and (not (@has_moved() or @crept() > 500) or @next.action is :play | :buffer_end)
     and not @outruns_buffering()
 }
@@ -131,7 +139,7 @@ pub spec fn Gap.plays(self) -> Bool {
     and @time_needed() <= @time_allowed()
     and not @is_wait()
     and not @resumes_further_on()
-    and (@keeps_up() or not (@before.is_paused or @before.is_buffering))
+    and (@keeps_up() or not (@before.is_paused() or @before.is_buffering))
 }
 
 pub spec fn Gap.time_played(self) -> Int {
@@ -147,6 +155,7 @@ pub spec fn Gap.is_break(self) -> Bool {
 
 pub spec fn Gap.after(self) -> Playback {
   action = @next.action
+  ad = if action is :ad_end { none } else { @next.ad }
   ends_scanning = action is :play and @before.pace is :scanning
   resumes_program = @plays_program() or (action is :play and @next.ad is none)
   keeps_creeping = action is :heartbeat and @is_wait() and @creeps()
@@ -154,14 +163,22 @@ pub spec fn Gap.after(self) -> Playback {
   Playback {
     time: @next.time,
     position: if action is :seek(target) { target } else { @next.position },
-    ad: if action is :ad_end { none } else { @next.ad },
+    ad,
     pace: @next.pace else if ends_scanning { :watching(1000) } else { @before.pace },
-    is_paused: action is :pause | :end
-      or (@before.is_paused and action is not :play and not @plays()),
+    is_player_paused: action is :pause | :end
+      or (@before.is_player_paused and action is not :play and not @plays()),
+    is_program_paused: action is :end
+      or (action is :pause and @next.ad is none)
+      or (@before.is_program_paused and not resumes_program),
     is_buffering: action is :buffer_start
       or (@before.is_buffering and action is not :buffer_end and not @plays() and not @is_break()),
     has_ended: action is :end or (@before.has_ended and not resumes_program),
     has_just_ended: action is :end,
+    is_ad_closing: if action is :ad_start or ad?.id != @before.ad?.id {
+      @before.has_ended and not @plays_program()
+    } else {
+      @before.is_ad_closing
+    },
     grace: min(@time_allowed() - if @plays() { @time_needed() } else { 0 }, 2000),
     leeway: min(@before.leeway + leeway_earned - @time_played(), 2000),
     crept: if keeps_creeping { @crept() } else { 0 },

@@ -34,7 +34,7 @@ pub spec fn Wait.duration(self) -> Int { @gap.duration() - @gap.time_played() }
 
 pub spec fn Wait.activity(self) -> Activity {
   if @gap.plays() or @gap.loses_ad() { return :unknown }
-  if @gap.is_wait() and @gap.before.is_paused { return :paused }
+  if @gap.is_wait() and @gap.before.is_paused() { return :paused }
   if @gap.is_break() { return :unknown }
   if not @gap.is_wait() {
     return if @gap.speed() is none { :scanning } else { :unknown }
@@ -53,7 +53,7 @@ pub spec fn Wait.run_after(self) -> Run {
   if @gap.next.action is :seek(_) { return after_skip() }
   if @gap.is_break() or @gap.after().ad?.id != @gap.before.ad?.id { return fresh_run() }
   if not @gap.plays() {
-    is_held = (@gap.before.is_paused or @gap.before.is_buffering) and @gap.speed() is not none
+    is_held = (@gap.before.is_paused() or @gap.before.is_buffering) and @gap.speed() is not none
     strayed = @run.strayed + if is_held { 0 } else { @gap.to() - @gap.from() }
     is_skip = @gap.has_moved() or not (-500 <= strayed <= 500)
     return if is_skip { after_skip() } else { Run { ..@run, strayed } }
