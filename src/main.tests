@@ -798,3 +798,39 @@ test "someone who said goodbye before an ad didn't leave in it" with scenarios {
 
     """)
 }
+
+test "watching is noticed after the play that ends scanning is lost" with scenarios {
+  log = """
+    ida: play 0 @0, speed 100 speed 8 @100, heartbeat 150 @115, heartbeat 160 @125
+    ida: heartbeat 1790 @1755, end 1800 @1765
+    jon: play 0 @0, speed 100 speed -8 @100, heartbeat 70 @115, heartbeat 80 @125
+    jon: buffer_start 100 @145, buffer_end 100 @165, end 200 @265
+    """
+  expect_report("viewings", log, """
+    viewing,program,started,length,covered,percent,finished,watched,ads,paused,starting,loading,stalled,stalls,scanning,unknown,stopped_at,ending
+    ida,ep,2027-01-05T20:00:00.000Z,1800,1750,97.2,yes,1750,0,0,0,0,0,0,15,0,1800,ended
+    jon,ep,2027-01-05T20:00:00.000Z,1800,200,11.1,no,230,0,0,0,0,20,1,15,0,200,ended
+
+    """)
+}
+
+test "it takes 5 seconds at normal speed, which small steps of a fast-forward never are"
+    with scenarios {
+  log = """
+    kim: play 0 @0, speed 100 speed 8 @100, heartbeat 108 @101, heartbeat 116 @102
+    kim: heartbeat 117 @103, heartbeat 118 @104, heartbeat 119 @105, heartbeat 120 @106
+    kim: heartbeat 121 @107, heartbeat 122 @108, heartbeat 123 @109, end 133 @119
+    lee: play 0 @0, speed 100 speed 8 @100, heartbeat 102 @100.25, heartbeat 104 @100.5
+    lee: heartbeat 106 @100.75, heartbeat 108 @101, heartbeat 110 @101.25, heartbeat 112 @101.5
+    lee: heartbeat 114 @101.75, heartbeat 116 @102, end 1800 @312.5
+    """
+  expect_report("timeline", log, """
+    viewing,program,start,lasted,activity,ad,from,to,speed
+    kim,ep,2027-01-05T20:00:00.000Z,100,playing,,0,100,1
+    kim,ep,2027-01-05T20:01:40.000Z,6,scanning,,100,120,
+    kim,ep,2027-01-05T20:01:46.000Z,13,playing,,120,133,1
+    lee,ep,2027-01-05T20:00:00.000Z,100,playing,,0,100,1
+    lee,ep,2027-01-05T20:01:40.000Z,212.5,scanning,,100,1800,
+
+    """)
+}
