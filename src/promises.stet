@@ -156,6 +156,35 @@ pub proof fn steady_playing_is_shown(events: [Event], from: Int, index: Int, spe
   played_is_shown(rebuild(events).spans, playing.gaps_in(events), index)
 }
 
+// Whether the event at `index` is a heartbeat that gives no speed, with no ad on screen before it.
+spec fn is_bare_heartbeat(events: [Event], index: Int) -> Bool {
+  0 < index < events.size
+    and events[index].action is :heartbeat
+    and events[index].pace is none
+    and events[index - 1].ad_after() is none
+}
+
+// Whether it has the playhead just where playing at normal speed would put it.
+spec fn keeps_normal_time(events: [Event], index: Int) -> Bool {
+  is_bare_heartbeat(events, index)
+    and events[index - 1].action is not :end
+    and 0
+      < events[index].position - events[index - 1].position_after()
+      == events[index].time - events[index - 1].time
+}
+
+// Losing the `play` that ends a fast-forward or a rewind hides less than 5 seconds, however close
+// the heartbeats are, and whatever else the player last said.
+pub proof fn steady_playing_is_shown_after_scanning(events: [Event], from: Int, index: Int) {
+  require is_viewing(events) and 0 <= from < index < events.size
+  require says_speed(events[..from + 1]) is 0 | 1000
+  require every i in from + 1..=index { keeps_normal_time(events, i) }
+  require events[index].position - events[from].position_after() >= 5000
+  claim every at in events[index - 1].position_after()..events[index].position {
+    is_shown(rebuild(events).spans, at)
+  }
+}
+
 // How long it would take to play a step of the program, at the speed that the events last gave.
 spec fn time_to_play(step: Int, events: [Event]) -> Int {
   speed = if says_speed(events) == 0 { 1000 } else { says_speed(events) }

@@ -311,6 +311,38 @@ test "playing is noticed after a lost event, at any rate of heartbeats" (
   expect summary_of(events).covered >= events[events.size - 1].position - 1000
 }
 
+type WindingSpeed = Int where 5 <= it.abs() <= 32
+type WindingTime = Int where 0 <= it <= 20_000
+
+// Winds from 700 seconds for a while, and then plays at normal speed until 40 seconds have passed.
+// All that it says about the playing is in its heartbeats.
+fn winding(speed: Int, lasts: Int, period: Int, in_whole_seconds: Bool) -> List<Event> {
+  start: List<Event> = [Event { ..at(0, :speed, 700), pace: :scanning }]
+  start + List.filled_by(40_000 / period, i => {
+    time = (i + 1) * period
+    position = 700_000 + min(time, lasts) * speed + max(time - lasts, 0)
+    Event {
+      time,
+      action: :heartbeat,
+      position: if in_whole_seconds { position - position % 1000 } else { position },
+    }
+  })
+}
+
+test "playing is noticed after scanning, at any rate of heartbeats, and scanning isn't playing" (
+  speed: WindingSpeed,
+  lasts: WindingTime,
+  period: Period,
+  in_whole_seconds: Bool,
+) {
+  events = winding(speed, lasts, period, in_whole_seconds)
+  played = events[events.size - 1].time - lasts
+
+  // The step in which the winding stops may go either way, and a position may be a second short.
+  expect played - period - 6000 <= episode_of(events).covered <= played + period + 1000
+  expect episode_of(events.filter(event => event.time <= lasts)).covered == 0
+}
+
 test "a frozen picture isn't viewing time, though its playhead jitters" {
   start = at(0, :play, 0)
   frozen = List.filled_by(1801, i => Event {
