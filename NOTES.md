@@ -28,6 +28,8 @@ have those moments counted, give the program the length of its longest version.
 14. A scene list never changes a viewing's timeline, coverage, times or stopping position.
 15. Among versions as long as their program, which one a line names changes nothing in any report.
 16. A catalog with no versions gives the same reports as one with no `version_of` column.
+17. Heartbeats that keep exact time at normal speed, and give no `speed`, are shown after their first
+    5 seconds, even if the player said that it was scanning.
 
 ## Other rules
 Reading
@@ -71,6 +73,12 @@ Playing
   ad, that's the ad's playhead.
 - Up to 4x is watching. Faster or backward is `scanning`, a way of skipping, which a `play` ends. A
   speed of 0 is ignored.
+- Scanning also ends, as if by a `play`, once the program's playhead has gone 5 seconds forward at normal
+  speed, in a row of steps that each end in a heartbeat with no `speed`. The step that reaches 5 seconds
+  is playing, even if the player was paused or buffering, and earlier ones stay as they were.
+- That row has the allowances above, in all and not for each step. A step that overspends them begins a
+  new row, if it's within them by itself. A step backward, or an ad, ends the row. A break of over
+  2 seconds is never part of one, which keeps rule 9.
 - Events after an `end` belong to the same viewing. Only the program playing again, or a `play` that
   names no ad, cancels that ending.
 - After any `end`, or a `pause` that names no ad, the program stays paused through whatever ads follow.

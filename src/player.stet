@@ -1,7 +1,7 @@
 // Follows a player's state, and decides what was on its screen between one event and the next.
 
 import ./events { AdPlayhead, Event, Pace }
-import ./rules/playing { Gap, Playback }
+import ./rules/playing { Gap, Playback, Row }
 import ./rules/waiting { Run, Wait }
 import ./units { Instant, Position, Speed, normal_speed }
 
@@ -31,11 +31,30 @@ const max_idle_time = 600_000
 // playhead that comes back from a break any further on may as well have been put there.
 const max_unreported_playing = 60_000
 
+// A playhead that goes this far at normal speed isn't scanning, so the `play` was probably lost.
+const recovery_distance = 5000
+
 pub type Grace = Int where 0 <= it <= max_grace
 
 // How far a paused or buffering playhead has edged forward over a row of heartbeats, and how far
 // behind the clock it has fallen in doing so. One that keeps up is playing, in small steps.
 data Creep { distance: Int = 0, lag: Grace = 0 }
+
+// How far a scanning playhead has gone at normal speed over a row of heartbeats, and how much
+// further it may get ahead of the clock or behind it.
+data Recovery { distance: Int = 0, grace: Grace = max_grace, leeway: Grace = max_grace }
+
+// This is none if the step takes the row too far from normal speed.
+fn Recovery.after(self, step: Int, elapsed: Int) -> Recovery? {
+  grace = @grace + elapsed + elapsed / drift_divisor - step
+  if step < 0 or grace < 0 or elapsed - step > @leeway { return none }
+
+  Recovery {
+    distance: @distance + step,
+    grace: min(grace, max_grace),
+    leeway: min(@leeway + step + step / drift_divisor - elapsed, max_grace),
+  }
+}
 
 pub type Activity =
   | playing(Speed)
@@ -81,6 +100,7 @@ pub type Player {
 
   is_buffering: Bool = false,
   creep: Creep = Creep {},
+  recovery: Recovery = Recovery {},
 
   // Whether the current run of playing began with a skip, and how long it has lasted.
   has_skipped: Bool = false,
@@ -98,6 +118,7 @@ pub type Player {
   leeway: Grace = max_grace,
 }
   claim @run_time >= 0 and 0 <= @creep.distance <= jitter and -jitter <= @strayed <= jitter
+  claim 0 <= @recovery.distance < recovery_distance
 
 pub spec fn Player.playback(self) -> Playback {
   Playback {
@@ -115,6 +136,7 @@ pub spec fn Player.playback(self) -> Playback {
     leeway: @leeway,
     crept: @creep.distance,
     creep_lag: @creep.lag,
+    row: Row { distance: @recovery.distance, grace: @recovery.grace, leeway: @recovery.leeway },
   }
 }
 
@@ -174,6 +196,30 @@ fn Player.creep_by(self, event: Event) -> Creep {
 
   earlier = if @creep.lag + behind <= max_grace { @creep } else { Creep {} }
   Creep { distance: earlier.distance + step, lag: max(earlier.lag + behind, 0) }
+}
+
+// The recovery once the event's step is added. If that's too fast or too slow in all, it starts
+// again from this step.
+fn Player.recovery_by(self, event: Event) -> Recovery {
+  if @current_pace() is not :scanning { return Recovery {} }
+  if event.action is not :heartbeat or event.pace is not none { return Recovery {} }
+
+  (step, elapsed) = (event.position - @position, event.time - @time)
+  if step > @time_available(event.time) { return Recovery {} }
+
+  @recovery.after(step, elapsed) else Recovery {}.after(step, elapsed) else Recovery {}
+}
+
+// Ends scanning if the event shows that the program is playing again, from the last event on.
+fn Player.recover(edit self, event: Event) {
+  recovery = @recovery_by(event)
+  if recovery.distance < recovery_distance {
+    @recovery = recovery
+    return
+  }
+
+  (@pace, @recovery) = (:watching(normal_speed), Recovery {})
+  (@is_player_paused, @is_program_paused, @is_buffering) = (false, false, false)
 }
 
 // Whether the event shows that a wait lasted until then, though the playhead made this step.
@@ -298,6 +344,7 @@ pub fn Player.advance(edit self, event: Event) -> Span {
     }
   }
 
+  @recover(event)
   var span = @explain(event)
   creep = @creep_by(event)
   keeps_creeping = @wait() is not none and event.action is :heartbeat and creep.distance <= jitter
@@ -325,6 +372,9 @@ pub fn Player.advance(edit self, event: Event) -> Span {
     @start_afresh()
     @is_buffering = false
     if span.activity is not :playing(_) | :paused { span.activity = :unknown }
+
+    // Otherwise how long a break lasted would decide how soon scanning ends.
+    if event.time - @time > max_grace { @recovery = Recovery {} }
   }
 
   @grace = min(unspent, max_grace)

@@ -290,18 +290,37 @@ pub proof fn buffering_after_a_seek_is_loading(events: [Event], seek: Int, index
   wait_is_shown(rebuild(events).spans, events, index)
 }
 
-// Whether the last word on speed was fast-forward or rewind.
-spec fn says_scanning(events: [Event]) -> Bool {
-  last = events.last() else return false
-  if last.pace is some(pace) { return pace is :scanning }
-  last.action is not :play and says_scanning(events[..events.size - 1])
+// Whether only heartbeats with no speed follow the event at `from`, up to the one at `to`, and take
+// the playhead 5 seconds on at about normal speed.
+spec fn runs_normally(events: [Event], from: Int, to: Int) -> Bool {
+  if not 0 <= from < to < events.size { return false }
+
+  distance = events[to].position - events[from].position_after()
+  elapsed = events[to].time - events[from].time
+  distance >= 5000
+    and 100 * (distance - 2000) <= 102 * elapsed
+    and 100 * (elapsed - 2000) <= 102 * distance
+    and every i in from + 1..=to { is_bare_heartbeat(events, i) }
+}
+
+// Whether the last word on speed before the event at `index` was fast-forward or rewind, and the
+// playhead hasn't run normally between then and that event.
+spec fn scans_up_to(events: [Event], index: Int) -> Bool {
+  decreases index
+
+  if not 0 < index < events.size { return false }
+  if any from in 0..index { runs_normally(events, from, index) } { return false }
+
+  before = events[index - 1]
+  if before.pace is some(pace) { return pace is :scanning }
+  before.action is not :play and scans_up_to(events, index - 1)
 }
 
 // Whether the player was scanning before the event at `index`, or should have been playing but got
 // no further.
 spec fn winds_up_to(events: [Event], index: Int) -> Bool {
   is_routine(events, index)
-    and (says_scanning(events[..index])
+    and (scans_up_to(events, index)
       or (events[index].position <= events[index - 1].position_after()
         and not says_paused(events[..index])
         and not says_buffering(events[..index])))
@@ -521,8 +540,11 @@ pub proof fn figures_follow_the_events(events: [Event], outline: Outline) {
 }
 
 // Whether the playhead had time for its move. Unless the silence is a break of over 10 minutes, it
-// takes over 2 seconds to spare, in which the playhead earns back its allowance.
+// takes over 2 seconds to spare, in which the playhead earns back its allowance. A scanning
+// playhead that kept to normal speed had none to spare.
 spec fn has_time(gap: Gap) -> Bool {
+  if gap.fits(playing.no_row()) and not gap.is_break() { return false }
+
   gap.duration() > gap.time_needed() + 2000
     or (gap.is_break() and gap.duration() > 600_000 and gap.time_needed() <= gap.time_allowed())
 }

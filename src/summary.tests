@@ -338,8 +338,11 @@ test "playing is noticed after scanning, at any rate of heartbeats, and scanning
   events = winding(speed, lasts, period, in_whole_seconds)
   played = events[events.size - 1].time - lasts
 
-  // The step in which the winding stops may go either way, and a position may be a second short.
-  expect played - period - 6000 <= episode_of(events).covered <= played + period + 1000
+  // The step in which the winding stops may go either way. A rounded position may be a second
+  // short, and may overspend what that step left of the allowance, so that the count starts again
+  // once.
+  unnoticed = period + if in_whole_seconds { 11_000 } else { 5000 }
+  expect played - unnoticed <= episode_of(events).covered <= played + period + 1000
   expect episode_of(events.filter(event => event.time <= lasts)).covered == 0
 }
 

@@ -713,6 +713,78 @@ test "rewinding out of a stall ends it" {
     == ["0-100 1x 0-100", "100-100.5 stalled 100-99", "100.5-123 loading 99-60"]
 }
 
+// Scanning that ends without a `play`.
+
+fn scan(time: Int, position: Int) -> Event {
+  Event { ..at(time, :speed, position), pace: :scanning }
+}
+
+test "scanning ends after 5 seconds at normal speed and no less, whatever the speed was before" {
+  before: List<Event> = [Event { ..at(0, :play, 0), pace: :watching(2000) }, scan(0, 0)]
+  expect story(before + [at(5, :heartbeat, 5), at(15, :end, 15)]) == ["0-15 1x 0-15"]
+  expect story(before + heartbeats(before[1], count: 1, period: 5000, step: 4999))
+    == ["0-5 scanning 0-4.999"]
+}
+
+test "normal speed has the usual 2% and 2 seconds" {
+  before: List<Event> = [scan(0, 0)]
+  step = each(97_999, 98_000, 104_000, 104_001)
+  activity = if 98_000 <= step <= 104_000 { "1x" } else { "scanning" }
+  expect story(before + heartbeats(before[0], count: 1, period: 100_000, step: step))
+    == ["0-100 {activity} 0-{seconds(step)}"]
+}
+
+test "the 2 seconds are for the whole row, and not for each step" {
+  before: List<Event> = [scan(0, 0)]
+  step = each(500, 2000)
+  expect story(before + heartbeats(before[0], count: 100, period: 1000, step: step))
+    == ["0-100 scanning 0-{step / 10}"]
+}
+
+test "a step that overspends what the fast-forward left of them begins a new row" {
+  beats = [(1, 3), (1, 4), (4, 7), (5, 8)].map(((time, to)) => at(time, :heartbeat, to))
+  before: List<Event> = [scan(0, 0)]
+  expect story(before + beats) == ["0-1 scanning 0-3", "1-4 scanning 4-7", "4-5 1x 7-8"]
+}
+
+test "anything but a step forward to a heartbeat with no speed ends the row" {
+  other =
+    each(at(4, :buffer_end, 4), seek(4, 4, 4), Event { ..at(4, :heartbeat, 4), pace: :scanning })
+  expect story([
+    scan(0, 0),
+    at(3, :heartbeat, 3),
+    other,
+    at(8, :heartbeat, 8),
+    at(9, :heartbeat, 9),
+  ]) == ["0-8 scanning 0-8", "8-9 1x 8-9"]
+  expect story([scan(0, 0), at(4, :heartbeat, 4), at(4, :heartbeat, 3), at(7, :heartbeat, 6)])
+    == ["0-4 scanning 0-4", "4-7 scanning 3-6"]
+  expect story([scan(0, 0), at(60, :end, 60)]) == ["0-60 scanning 0-60"]
+}
+
+test "an ad that plays doesn't end scanning" {
+  events = [
+    in_ad(scan(0, 0), "soap", 0),
+    in_ad(at(10, :heartbeat, 10), "soap", 10),
+    in_ad(at(15, :ad_end, 10), "soap", 15),
+    at(20, :heartbeat, 50),
+  ]
+  expect story(events) == ["0-15 1x soap:0-15", "15-20 scanning 10-50"]
+}
+
+test "the step that ends scanning lifts a pause or buffering, however small it is" {
+  before: List<Event> = [scan(0, 0), at(0, each(Action.pause, :end, :buffer_start), 0)]
+  events = before + heartbeats(before[1], count: 40, period: 250, step: 250)
+  expect story(events).last() == "4.75-10 1x 4.75-10" and not rebuild(events).has_ended
+}
+
+test "how long a break lasts doesn't decide when scanning ends" {
+  back = each(3, 5, day)
+  events =
+    [scan(0, 0), at(0, :end, 0)] + List.filled_by(4, i => at(back + 3 * i, :heartbeat, 3 + 3 * i))
+  expect story(events).last() == "{back + 3}-{back + 9} 1x 6-12"
+}
+
 test "jitter doesn't add up to a skip" {
   frozen = List.filled_by(101, i => Event {
     time: 10_000 + i * 1000,

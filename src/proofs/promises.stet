@@ -11,7 +11,7 @@ proof fn is_believed(events: [Event], index: Int) {
   claim says_speed(events[..index]) == 0
     or (playback.pace is :watching(speed) and speed == says_speed(events[..index]))
   claim if playback.pace is :watching(speed) and says_speed(events[..index]) == 0 { speed == 1000 }
-  claim if says_scanning(events[..index]) { playback.pace is :scanning }
+  claim if scans_up_to(events, index) { playback.pace is :scanning }
   claim 0 <= playback.leeway <= 2000
   claim playback.grace >= 0 and 0 <= playback.crept <= 500 and 0 <= playback.creep_lag <= 2000
 

@@ -20,7 +20,14 @@ pub spec data Playback {
   leeway: Int,     // how far it may still fall behind while it plays
   crept: Int,      // how far a paused or buffering playhead has moved in small steps
   creep_lag: Int,  // how much longer that took than playing would have
+  row: Row,
 }
+
+// The latest steps in a row that a scanning playhead made at normal speed, with their own
+// allowances.
+pub spec data Row { distance: Int, grace: Int, leeway: Int }
+
+pub spec fn no_row() -> Row { Row { distance: 0, grace: 2000, leeway: 2000 } }
 
 pub spec fn Playback.is_paused(self) -> Bool {
   @is_player_paused or (@ad is none and @is_program_paused)
@@ -59,6 +66,7 @@ pub spec fn at_first(first: Event) -> Playback {
     leeway: 2000,
     crept: 0,
     creep_lag: 0,
+    row: no_row(),
   }
 }
 
@@ -78,6 +86,33 @@ pub spec fn Gap.to(self) -> Int {
 }
 
 pub spec fn Gap.has_moved(self) -> Bool { not (-500 <= @to() - @from() <= 500) }
+
+// Whether the program is being scanned, but its step could be the next of this row at normal speed.
+pub spec fn Gap.fits(self, row: Row) -> Bool {
+  step = @to() - @from()
+  @before.ad is none
+    and @before.pace is :scanning
+    and @next.action is :heartbeat
+    and @next.pace is none
+    and 0 <= step <= @duration() + @duration() / 50 + min(row.grace, @before.grace)
+    and @duration() <= step + row.leeway
+}
+
+// The row once the step is added to it, or has begun a new one.
+pub spec fn Gap.row(self) -> Row {
+  earlier = if @fits(@before.row) { @before.row } else { no_row() }
+  if not @fits(earlier) { return no_row() }
+
+  step = @to() - @from()
+  Row {
+    distance: earlier.distance + step,
+    grace: min(earlier.grace + @duration() + @duration() / 50 - step, 2000),
+    leeway: min(earlier.leeway + step + step / 50 - @duration(), 2000),
+  }
+}
+
+// Whether scanning ends here without a `play`.
+pub spec fn Gap.recovers(self) -> Bool { @row().distance >= 5000 }
 
 // Whether the playhead's step could be one of a row of small ones that keep up with the clock.
 pub spec fn Gap.creeps(self) -> Bool {
@@ -109,11 +144,12 @@ pub spec fn Gap.is_wait(self) -> Bool {
   (@before.is_paused() or @before.is_buffering)
     and (not (@has_moved() or @crept() > 500) or @next.action is :play | :buffer_end)
     and not @outruns_buffering()
+    and not @recovers()
 }
 
 // This is none while the program is being scanned.
 pub spec fn Gap.speed(self) -> Speed? {
-  if @before.ad is not none { return 1000 }
+  if @before.ad is not none or @recovers() { return 1000 }
   if @before.pace is :watching(speed) { speed } else { none }
 }
 
@@ -156,7 +192,7 @@ pub spec fn Gap.is_break(self) -> Bool {
 pub spec fn Gap.after(self) -> Playback {
   action = @next.action
   ad = if action is :ad_end { none } else { @next.ad }
-  ends_scanning = action is :play and @before.pace is :scanning
+  ends_scanning = @recovers() or (action is :play and @before.pace is :scanning)
   resumes_program = @plays_program() or (action is :play and @next.ad is none)
   keeps_creeping = action is :heartbeat and @is_wait() and @creeps()
   leeway_earned = if @plays() { @time_needed() + @time_needed() / 50 } else { 0 }
@@ -183,6 +219,7 @@ pub spec fn Gap.after(self) -> Playback {
     leeway: min(@before.leeway + leeway_earned - @time_played(), 2000),
     crept: if keeps_creeping { @crept() } else { 0 },
     creep_lag: if keeps_creeping { @creep_lag() } else { 0 },
+    row: if @recovers() or (@is_break() and @duration() > 2000) { no_row() } else { @row() },
   }
 }
 
