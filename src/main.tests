@@ -834,3 +834,21 @@ test "it takes 5 seconds at normal speed, which small steps of a fast-forward ne
 
     """)
 }
+
+test "a buffer_start up to half a second before a seek is part of its loading" with scenarios {
+  log = """
+    max: play 0 @0, buffer_start 100 @100, seek 100 to 900 @100.005, buffer_end 900 @103
+    max: end 910 @113
+    ned: play 0 @0, buffer_start 100 @100, seek 100 to 900 @100.5, buffer_end 900 @103
+    ned: end 910 @113
+    oli: play 0 @0, buffer_start 100 @100, seek 100 to 900 @100.501, buffer_end 900 @103
+    oli: end 910 @113
+    """
+  expect_report("viewings", log, """
+    viewing,program,started,length,covered,percent,finished,watched,ads,paused,starting,loading,stalled,stalls,scanning,unknown,stopped_at,ending
+    max,ep,2027-01-05T20:00:00.000Z,1800,110,6.1,no,110,0,0,0,3,0,0,0,0,910,ended
+    ned,ep,2027-01-05T20:00:00.000Z,1800,110,6.1,no,110,0,0,0,3,0,0,0,0,910,ended
+    oli,ep,2027-01-05T20:00:00.000Z,1800,110,6.1,no,110,0,0,0,2.499,0.501,1,0,0,910,ended
+
+    """)
+}
