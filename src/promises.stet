@@ -290,6 +290,22 @@ pub proof fn buffering_after_a_seek_is_loading(events: [Event], seek: Int, index
   wait_is_shown(rebuild(events).spans, events, index)
 }
 
+// Whether the event at `index` is a seek whose `buffer_start` came just before it.
+spec fn buffers_for_seek(events: [Event], index: Int) -> Bool {
+  0 < index < events.size
+    and events[index - 1].action is :buffer_start
+    and events[index].action is :seek(_)
+    and events[index].time - events[index - 1].time <= 500
+}
+
+// Whatever came before, and wherever the playhead is, in the program or in an ad.
+pub proof fn buffering_for_a_seek_is_no_stall(events: [Event], index: Int) {
+  require is_viewing(events) and buffers_for_seek(events, index)
+  claim every at in events[index - 1].time..events[index].time {
+    not is_doing(rebuild(events).spans, :stalled, at)
+  }
+}
+
 // Whether only heartbeats with no speed follow the event at `from`, up to the one at `to`, and take
 // the playhead 5 seconds on at about normal speed.
 spec fn runs_normally(events: [Event], from: Int, to: Int) -> Bool {
@@ -357,13 +373,15 @@ pub proof fn buffering_during_playback_is_a_stall(
 
   require (events[to].position - events[from].position_after()) * 1000 >= 500 * speed
   require not has_seek(events, from + 1, index)
-  claim is_spent(rebuild(events).spans, :stalled, events, index)
+
+  spec activity = if buffers_for_seek(events, index) { Activity.loading } else { Activity.stalled }
+  claim is_spent(rebuild(events).spans, activity, events, index)
 
   playing_adds_to_the_run(events, from, to, speed)
   standing_keeps_the_run(events, to, index)
   is_believed(events, index)
   prove waits_of(events)[to].run_after().time_played >= 500
-  prove waits_of(events)[index].activity() is :stalled
+  prove waits_of(events)[index].activity() == activity
   wait_is_shown(rebuild(events).spans, events, index)
 }
 
