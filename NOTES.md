@@ -89,6 +89,8 @@ Playing
 Buffering
 - It's a stall once half a second has played since the last start, break, skip or ad. Before that
   it's `loading` if the last of those was a skip, reported or not, and otherwise `starting`.
+- If a `seek` is the very next event after a `buffer_start`, at most half a second later, time between
+  them that would be stalled is `loading`.
 - Moving over half a second without playing is a skip. Smaller steps add up to one while the player
   is scanning, or is neither paused nor buffering.
 - Buffering behind a pause is `paused`. A stall that's split by a pause counts as two.

@@ -19,6 +19,9 @@ const drift_divisor = 50
 // often show a few frames before they find that they have to load.
 const settling_time = 500
 
+// Some players say that they're buffering up to this long before they report the seek that's why.
+const max_seek_delay = 500
+
 // A playhead may move a little as it buffers. If it goes further than this, and had time to play
 // that far, the events in between were probably lost.
 const max_buffering_step = 10_000
@@ -99,6 +102,7 @@ pub type Player {
   is_program_paused: Bool = false,
 
   is_buffering: Bool = false,
+  has_just_buffered: Bool = false,  // whether the very last event was a `buffer_start`
   creep: Creep = Creep {},
   recovery: Recovery = Recovery {},
 
@@ -129,6 +133,7 @@ pub spec fn Player.playback(self) -> Playback {
     is_player_paused: @is_player_paused,
     is_program_paused: @is_program_paused,
     is_buffering: @is_buffering,
+    has_just_buffered: @has_just_buffered,
     has_ended: @has_ended,
     has_just_ended: @has_just_ended,
     is_ad_closing: @is_ad_closing,
@@ -231,6 +236,11 @@ fn Player.confirms_wait(self, event: Event, step: Int) -> Bool {
   time_to_play(step, speed) > @time_available(event.time)
 }
 
+// Whether the event is the seek that the player began to buffer for.
+fn Player.was_buffering_for(self, event: Event) -> Bool {
+  @has_just_buffered and event.action is :seek(_) and event.time - @time <= max_seek_delay
+}
+
 // Says what followed the last event, judging by the next one. Only a span of playing can end
 // before that event does, when the playhead didn't get far enough to fill the time.
 fn Player.explain(self, event: Event) -> Span {
@@ -242,7 +252,8 @@ fn Player.explain(self, event: Event) -> Span {
   gap = Span { ..blank, to }
   has_moved = gap.has_moved() or @creep_by(event).distance > jitter
   if @wait() is some(wait) and (@confirms_wait(event, to - from) or not has_moved) {
-    return Span { ..gap, activity: wait }
+    is_loading = wait is :stalled and @was_buffering_for(event)
+    return Span { ..gap, activity: if is_loading { :loading } else { wait } }
   }
 
   :watching(speed) = @current_pace() else return Span { ..gap, activity: :scanning }
@@ -310,8 +321,12 @@ pub fn Player.advance(edit self, event: Event) -> Span {
   claim if event.action is :seek(_) { @run_time == 0 }
   claim @run_time
     <= old @run_time + if result.activity is :playing(_) { result.duration() } else { 0 }
-  claim if result.activity is :stalled { old @run_time >= 500 }
-  claim if result.activity is :loading | :starting { old @run_time < 500 }
+
+  // Buffering that's reported just before a seek isn't one either.
+  spec is_for_seek =
+    old @has_just_buffered and event.action is :seek(_) and event.time - old @time <= 500
+  claim if result.activity is :stalled { old @run_time >= 500 and not is_for_seek }
+  claim if result.activity is :starting { old @run_time < 500 }
 
   // A break is never a wait for the stream, and afterward it takes that half second again. Only a
   // skip since the break can make the buffering before then loading.
@@ -326,7 +341,10 @@ pub fn Player.advance(edit self, event: Event) -> Span {
     @run_time == 0 and @has_skipped == (event.action is :seek(_))
   }
 
-  claim if result.activity is :loading { old @has_skipped }
+  claim if result.activity is :loading {
+    if old @run_time < 500 { old @has_skipped } else { is_for_seek }
+  }
+
   claim if @has_skipped {
     old @has_skipped
       or event.action is :seek(_)
@@ -335,12 +353,12 @@ pub fn Player.advance(edit self, event: Event) -> Span {
   }
 
   // A playhead that stands still in a pause is always paused. In the middle of playback, and
-  // outside a break, one that stands still to buffer is always stalled.
+  // outside a break, one that stands still to buffer is always stalled, unless that's for a seek.
   claim if old @ad is none and event.position == old @position {
     if old @is_paused() {
       result.activity is :paused
     } else if old @is_buffering and old @run_time >= 500 and not is_break {
-      result.activity is :stalled
+      if is_for_seek { result.activity is :loading } else { result.activity is :stalled }
     }
   }
 
@@ -392,6 +410,7 @@ fn Player.apply(edit self, event: Event) {
   @time = event.time
   @position = event.position_after()
   @has_just_ended = event.action is :end
+  @has_just_buffered = event.action is :buffer_start
   if event.pace is some(pace) {
     @pace = pace
   } else if event.action is :play and @pace is :scanning {

@@ -208,6 +208,16 @@ test "a skip out of a stall ends the stall and starts loading" {
   expect story(events) == ["0-10 1x 0-10", "10-13 stalled 10-10", "13-15 loading 50-50"]
 }
 
+test "only a stall's time becomes loading, and only if the seek is the very next event" {
+  skip = Event { ..seek(10, 10, 50), time: 10_400 }
+  stall: List<Event> = [at(0, :play, 0), at(10, :buffer_start, 10)]
+  expect story(stall + [skip]).last() == "10-10.4 loading 10-10"
+  expect story(stall + [at(10, :heartbeat, 10), skip]).last() == "10-10.4 stalled 10-10"
+  expect story([at(10, :buffer_start, 10), skip]) == ["10-10.4 starting 10-10"]
+  expect story([at(0, :play, 0), at(10, :pause, 10), at(10, :buffer_start, 10), skip]).last()
+    == "10-10.4 paused 10-10"
+}
+
 test "a few frames after a skip don't turn loading into a stall" {
   frames = Event { time: 10_100, action: :buffer_start, position: 50_100 }
   events = [at(0, :play, 0), seek(10, 10, 50), frames, at(13, :buffer_end, 52)]

@@ -13,6 +13,7 @@ pub spec data Playback {
   is_player_paused: Bool,
   is_program_paused: Bool,
   is_buffering: Bool,
+  has_just_buffered: Bool,
   has_ended: Bool,
   has_just_ended: Bool,
   is_ad_closing: Bool,
@@ -59,6 +60,7 @@ pub spec fn at_first(first: Event) -> Playback {
     is_player_paused: false,
     is_program_paused: false,
     is_buffering: false,
+    has_just_buffered: false,
     has_ended: false,
     has_just_ended: false,
     is_ad_closing: false,
@@ -208,6 +210,7 @@ pub spec fn Gap.after(self) -> Playback {
       or (@before.is_program_paused and not resumes_program),
     is_buffering: action is :buffer_start
       or (@before.is_buffering and action is not :buffer_end and not @plays() and not @is_break()),
+    has_just_buffered: action is :buffer_start,
     has_ended: action is :end or (@before.has_ended and not resumes_program),
     has_just_ended: action is :end,
     is_ad_closing: if action is :ad_start or ad?.id != @before.ad?.id {

@@ -40,8 +40,10 @@ pub spec fn Wait.activity(self) -> Activity {
     return if @gap.speed() is none { :scanning } else { :unknown }
   }
 
+  is_for_seek =
+    @gap.before.has_just_buffered and @gap.next.action is :seek(_) and @gap.duration() <= 500
   if @run.time_played >= 500 {
-    :stalled
+    if is_for_seek { :loading } else { :stalled }
   } else if @run.began_with_skip {
     :loading
   } else {
