@@ -852,3 +852,25 @@ test "a buffer_start up to half a second before a seek is part of its loading" w
 
     """)
 }
+
+test "positions in whole seconds lose no viewing time, and a frozen picture gains none"
+    with scenarios {
+  log = """
+    pam: play 0 @0, heartbeat 0 @0.5, heartbeat 1 @1, heartbeat 1 @1.5, end 2 @2
+    quin: play 0 speed 0.75 @0, heartbeat 0 @1, heartbeat 1 @2, heartbeat 2 @3, heartbeat 3 @4
+    quin: heartbeat 3 @5, heartbeat 4 @6, heartbeat 5 @7, heartbeat 6 @8, heartbeat 6 @9
+    quin: heartbeat 7 @10, heartbeat 8 @11, end 9 @12
+    ray: play 0 @0, heartbeat 100 @100, heartbeat 100 @101, heartbeat 100 @102, heartbeat 100 @103
+    ray: heartbeat 100 @104, heartbeat 100 @105, heartbeat 100 @106, heartbeat 100 @107
+    ray: heartbeat 100 @108, heartbeat 100 @109, heartbeat 100 @110
+    sue: play 0 @0, heartbeat 0 @0.5, heartbeat 1 @1, heartbeat 1 @1.5
+    """
+  expect_report("viewings", log, """
+    viewing,program,started,length,covered,percent,finished,watched,ads,paused,starting,loading,stalled,stalls,scanning,unknown,stopped_at,ending
+    pam,ep,2027-01-05T20:00:00.000Z,1800,2,0.1,no,2,0,0,0,0,0,0,0,0,2,ended
+    quin,ep,2027-01-05T20:00:00.000Z,1800,9,0.5,no,12,0,0,0,0,0,0,0,0,9,ended
+    ray,ep,2027-01-05T20:00:00.000Z,1800,100,5.5,no,100,0,0,0,0,0,0,0,10,100,silent
+    sue,ep,2027-01-05T20:00:00.000Z,1800,1,0.0,no,1,0,0,0,0,0,0,0,0.5,1,silent
+
+    """)
+}
