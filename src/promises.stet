@@ -216,6 +216,13 @@ pub proof fn watching_takes_a_moving_playhead(events: [Event], outline: Outline)
   leeway_is_earned(events, events.size)
 }
 
+// A playhead that never moves, except in a seek, adds no viewing time at all.
+pub proof fn standing_still_is_not_watching(events: [Event], outline: Outline) {
+  require is_viewing(events)
+  require every i in 1..events.size { events[i].position == events[i - 1].position_after() }
+  claim summarize(rebuild(events), outline).time.viewing == 0
+}
+
 // Whether the playhead stays where the event at `from` left it, up to the one at `to`.
 spec fn stands_still(events: [Event], from: Int, to: Int) -> Bool {
   0 <= from <= to < events.size and every i in from + 1..=to {

@@ -346,6 +346,38 @@ test "playing is noticed after scanning, at any rate of heartbeats, and scanning
   expect episode_of(events.filter(event => event.time <= lasts)).covered == 0
 }
 
+type SteadySpeed = Int where 500 <= it <= 4000
+
+// Plays a minute of the program without a hitch, and rounds its position down to a whole second.
+fn rounding(speed: SteadySpeed, period: Int, repeats_speed: Bool) -> List<Event> {
+  play = Event { ..at(0, :play, 0), pace: :watching(speed) }
+  end = Event { ..at(0, :end, 60), time: 60_000_000.ceil_div(speed) }
+  beats = List.filled_by((end.time - 1) / period, i => Event {
+    ..at(0, :heartbeat, (i + 1) * period * speed / 1_000_000),
+    time: (i + 1) * period,
+    pace: if repeats_speed { play.pace } else { none },
+  })
+
+  [play] + beats + [end]
+}
+
+test "steady playing is all viewing time, however often a rounded position is reported" (
+  speed: SteadySpeed,
+  period: Period,
+  repeats_speed: Bool,
+) {
+  events = rounding(speed, period, repeats_speed)
+  expect summary_of(events).covered == 60_000
+  expect summary_of(events).time == TimeSpent { viewing: events[events.size - 1].time }
+}
+
+test "and a steady ad is all advertising" (period: Period, repeats_speed: Bool) {
+  events = rounding(1000, period, repeats_speed)
+    .map(event => in_ad(Event { ..event, position: 0 }, "soap", event.position / 1000))
+
+  expect summary_of(events).time == TimeSpent { ads: 60_000 }
+}
+
 test "a frozen picture isn't viewing time, though its playhead jitters" {
   start = at(0, :play, 0)
   frozen = List.filled_by(1801, i => Event {
