@@ -30,6 +30,7 @@ have those moments counted, give the program the length of its longest version.
 16. A catalog with no versions gives the same reports as one with no `version_of` column.
 17. Heartbeats that keep exact time at normal speed, and give no `speed`, are shown after their first
     5 seconds, even if the player said that it was scanning.
+18. A playhead that never moves adds no viewing time.
 
 ## Other rules
 Reading
@@ -62,6 +63,10 @@ Playing
 - A playing playhead may fall 2 seconds behind the clock in all, and earns that back by catching up,
   and at 2% of what it plays. If it falls further behind, the part that it covered is put first, and
   the time left over is `unknown`.
+- While the player isn't paused, buffering or scanning, a heartbeat changes nothing if it reports no new
+  position, speed or ad, and comes at most 2 seconds after the last event that wasn't passed over in this
+  way. So a break is measured from that event too. A viewing's last event is never passed over.
+- That goes for an ad's position too. While an ad is on screen, the player isn't scanning.
 - If a paused or buffering playhead moves more than half a second, it was playing if it kept up with
   the clock, and otherwise the time is `unknown`. Smaller steps forward add up from one heartbeat to
   the next, for as long as they stay within 2 seconds of the clock. Those that came before the half

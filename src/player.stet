@@ -173,6 +173,20 @@ fn Player.wait(self) -> Activity? {
   if @run_time >= settling_time { :stalled } else if @has_skipped { :loading } else { :starting }
 }
 
+// A position in whole seconds stands still between its ticks, though the picture is playing. So a
+// heartbeat that soon repeats the last event says nothing, and the next tick accounts for its time.
+pub fn Player.can_pass_over(self, event: Event) -> Bool {
+  claim result == @playback().passes_over(event)
+
+  event.action is :heartbeat
+    and event.position == @position
+    and event.ad == @ad
+    and (event.pace is none or event.pace == @pace)
+    and event.time - @time <= max_grace
+    and @wait() is none
+    and @current_pace() is not :scanning
+}
+
 // Where the event puts the playhead of whatever is on screen. That's none for an ad that has gone
 // without saying how far it got.
 fn Player.next_position(self, event: Event) -> Position? {

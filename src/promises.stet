@@ -48,6 +48,22 @@ spec fn says_paused(events: [Event]) -> Bool {
   says_player_paused(events) or (last.ad_after() is none and says_program_paused(events))
 }
 
+// Whether the event at `index` is a heartbeat that may have been passed over.
+spec fn may_be_repeat(events: [Event], index: Int) -> Bool {
+  0 < index < events.size
+    and events[index].action is :heartbeat
+    and events[index].position == events[index - 1].position_after()
+    and events[index].ad == events[index - 1].ad_after()
+    and events[index].time - events[index - 1].time <= 2000
+}
+
+// The longest that the silence before the event at `index` can count as. It takes in up to
+// 2 seconds of heartbeats that were passed over.
+spec fn longest_silence(events: [Event], index: Int) -> Int {
+  if not 0 < index < events.size { return 0 }
+  events[index].time - events[index - 1].time + 2000 * Int(may_be_repeat(events, index - 1))
+}
+
 // Whether the gap before the event at `index` is too short to be a break, and doesn't follow an
 // `end`.
 spec fn is_in_touch(events: [Event], index: Int) -> Bool {
@@ -92,7 +108,7 @@ spec fn plays_up_to(events: [Event], index: Int) -> Bool {
     and not says_buffering(events[..index])
     and before.ad_after() is none
     and 0 < step * 1000 <= elapsed * says_speed(events[..index])
-    and not is_lost_in_a_break(step, elapsed, says_speed(events[..index]))
+    and not is_lost_in_a_break(step, longest_silence(events, index), says_speed(events[..index]))
 }
 
 pub proof fn ordinary_playing_is_shown(events: [Event], index: Int) {
@@ -118,7 +134,7 @@ pub proof fn an_ordinary_ad_is_shown(
 
   spec (step, elapsed) = (to.position - from.position, events[index].time - events[index - 1].time)
 
-  require step <= elapsed and not is_lost_in_a_break(step, elapsed, 1000)
+  require step <= elapsed and not is_lost_in_a_break(step, longest_silence(events, index), 1000)
 
   claim every at in from.position..to.position {
     is_shown_in_ad(rebuild(events).spans, from.id, at)
@@ -130,12 +146,17 @@ pub proof fn an_ordinary_ad_is_shown(
 
 // Whether the gap before the event at `index` can't be a break, and has no ad at either end.
 spec fn is_routine(events: [Event], index: Int) -> Bool {
-  is_in_touch(events, index) and events[index - 1].ad is none and events[index].ad is none
+  is_in_touch(events, index)
+    and longest_silence(events, index) <= 600_000
+    and events[index - 1].ad is none
+    and events[index].ad is none
 }
 
 // Whether the heartbeat at `index` has the playhead just where playing at this speed would put it.
 spec fn keeps_time(events: [Event], index: Int, speed: Speed) -> Bool {
-  is_routine(events, index)
+  is_in_touch(events, index)
+    and events[index - 1].ad is none
+    and events[index].ad is none
     and events[index].action is :heartbeat
     and says_speed(events[..index]) == speed
     and 0

@@ -68,8 +68,7 @@ pub fn rebuild(events: [Event]) -> Timeline {
     invariant if done == 0 {
       player.time == first.time and player.position == first.position
     } else {
-      player.time == events[done - 1].time
-        and player.position == events[done - 1].position_after()
+      player.position == events[done - 1].position_after()
         and player.ad == events[done - 1].ad_after()
         and player.has_just_ended == (events[done - 1].action is :end)
     }
@@ -89,6 +88,8 @@ pub fn rebuild(events: [Event]) -> Timeline {
 
     invariant 100 * distance_played(spans) + 400 * player.grace
       <= 408 * (player.time - first.time) + 800_000
+
+    if done < events.size - 1 and player.can_pass_over(event) { continue }
 
     span = player.advance(event)
     spec (before, added) = (spans, span)

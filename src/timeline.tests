@@ -723,6 +723,43 @@ test "rewinding out of a stall ends it" {
     == ["0-100 1x 0-100", "100-100.5 stalled 100-99", "100.5-123 loading 99-60"]
 }
 
+// Heartbeats that repeat the last event.
+test "a repeat is passed over for 2 seconds after the last event that wasn't" {
+  repeat = at(2, :heartbeat, 0)
+  expect story([at(0, :play, 0), repeat, at(3, :end, 3)]) == ["0-3 1x 0-3"]
+  expect story([
+    at(0, :play, 0),
+    at(1, :heartbeat, 0),
+    Event { ..repeat, time: 2001 },
+    at(3, :end, 2),
+  ]) == ["0-2.001 unknown 0-0", "2.001-3 1x 0-2"]
+  expect story([at(0, :play, 0), repeat]) == ["0-2 unknown 0-0"]
+}
+
+test "a new speed or ad isn't a repeat, and nor is any other event" {
+  double = Event { ..at(1, :heartbeat, 0), pace: :watching(2000) }
+  expect story([at(0, :play, 0), double, at(2, :end, 2)]) == ["0-1 unknown 0-0", "1-2 2x 0-2"]
+  expect story([at(0, :play, 0), at(1, :play, 0), at(2, :end, 1)])
+    == ["0-1 unknown 0-0", "1-2 1x 0-1"]
+  expect story([
+    at(0, :play, 0),
+    in_ad(at(1, :heartbeat, 0), "soap", 0),
+    in_ad(at(2, :ad_end, 0), "soap", 1),
+  ]) == ["0-1 unknown 0-0", "1-2 1x soap:0-1"]
+}
+
+test "nothing is passed over while the player is paused, buffering or scanning" {
+  after: List<Event> = [at(2, :heartbeat, 0), at(7, :heartbeat, 5)]
+  expect story([at(0, :pause, 0)] + after) == ["0-2 paused 0-0", "2-7 1x 0-5"]
+  expect story([at(0, :buffer_start, 0)] + after) == ["0-2 starting 0-0", "2-7 1x 0-5"]
+  expect story([scan(0, 0)] + after) == ["0-2 scanning 0-0", "2-7 1x 0-5"]
+}
+
+test "a silence is measured from before a heartbeat that's passed over" {
+  expect story([at(0, :play, 0), at(2, :heartbeat, 0), at(701, :end, 100)])
+    == ["0-701 unknown 0-100"]
+}
+
 // Scanning that ends without a `play`.
 
 fn scan(time: Int, position: Int) -> Event {

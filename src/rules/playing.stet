@@ -2,11 +2,11 @@
 // shares no code or limits with the player that's proved to follow it.
 
 import ../events { AdPlayhead, Event, Pace }
-import ../units { Speed }
+import ../units { Instant, Speed }
 
 // What's known about a player just after an event.
 pub spec data Playback {
-  time: Int,
+  time: Instant,  // of the last event that wasn't passed over
   position: Int,
   ad: AdPlayhead?,
   pace: Pace,
@@ -34,21 +34,47 @@ pub spec fn Playback.is_paused(self) -> Bool {
   @is_player_paused or (@ad is none and @is_program_paused)
 }
 
+// Whether the player should be playing whatever is on screen.
+pub spec fn Playback.is_running(self) -> Bool {
+  not @is_paused() and not @is_buffering and (@ad is not none or @pace is :watching(_))
+}
+
+// Whether the event changes nothing, unless it's the viewing's last.
+pub spec fn Playback.passes_over(self, event: Event) -> Bool {
+  is_news = event.position != @position or event.ad != @ad or (event.pace else @pace) != @pace
+  @is_running() and event.action is :heartbeat and not is_news and event.time <= @time + 2000
+}
+
 // The time from one event to the next.
 pub spec data Gap { before: Playback, next: Event }
 
-// The gap that leads up to each event. The first is empty.
-pub spec fn gaps_in(events: [Event]) -> [Gap] {
-  claim result.size == events.size
-  claim every i, gap in result {
-    gap.next == events[i]
-      and gap.before == if i == 0 { at_first(events[0]) } else { result[i - 1].after() }
+// The gap that leads up to each event. The first is empty, and so is that of a heartbeat that's
+// passed over, whose time goes to the next gap.
+pub spec fn gaps_in(events: [Event]) -> [Gap] { first_gaps(events, events.size) }
+
+spec fn first_gaps(events: [Event], count: Int) -> [Gap] {
+  decreases count
+  claim if 0 <= count <= events.size { result.size == count }
+  claim if count <= events.size {
+    every i, gap in result {
+      gap.next == as_counted(events, i, gap.before)
+        and gap.before == if i == 0 { at_first(events[0]) } else { result[i - 1].after() }
+    }
   }
 
-  next = events.last() else return []
-  earlier = gaps_in(events[..events.size - 1])
-  before = if earlier.last() is some(last) { last.after() } else { at_first(next) }
-  earlier + [Gap { before, next }]
+  if not 0 < count <= events.size { return [] }
+
+  earlier = first_gaps(events, count - 1)
+  before = if earlier.last() is some(last) { last.after() } else { at_first(events[0]) }
+  earlier + [Gap { before, next: as_counted(events, count - 1, before) }]
+}
+
+spec fn as_counted(events: [Event], index: Int, before: Playback) -> Event {
+  require 0 <= index < events.size
+
+  event = events[index]
+  is_passed_over = index < events.size - 1 and before.passes_over(event)
+  if is_passed_over { Event { ..event, time: before.time } } else { event }
 }
 
 pub spec fn at_first(first: Event) -> Playback {
