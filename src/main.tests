@@ -874,3 +874,22 @@ test "positions in whole seconds lose no viewing time, and a frozen picture gain
 
     """)
 }
+
+test "time paused in an ad isn't advertising, but buffering in one is" with scenarios {
+  log = """
+    tom: play 0 @0, ad_start 300 soap 0 @300, pause 300 soap 10 @310, play 300 soap 10 @39910
+    tom: ad_end 300 soap 30 @39930, end 400 @40030
+    una: play 0 @0, ad_start 300 soap 0 @300, end 300 soap 10 @310, play 300 soap 10 @39910
+    una: ad_end 300 soap 30 @39930, end 400 @40030
+    val: play 0 @0, ad_start 300 soap 0 @300, buffer_start 300 soap 5 @305
+    val: buffer_end 300 soap 5 @309, pause 300 soap 10 @314, play 300 soap 10 @334
+    val: ad_end 300 soap 30 @354, end 400 @454
+    """
+  expect_report("viewings", log, """
+    viewing,program,started,length,covered,percent,finished,watched,ads,paused,starting,loading,stalled,stalls,scanning,unknown,stopped_at,ending
+    tom,ep,2027-01-05T20:00:00.000Z,1800,400,22.2,no,400,30,39600,0,0,0,0,0,0,400,ended
+    una,ep,2027-01-05T20:00:00.000Z,1800,400,22.2,no,400,30,39600,0,0,0,0,0,0,400,ended
+    val,ep,2027-01-05T20:00:00.000Z,1800,400,22.2,no,400,34,20,0,0,0,0,0,0,400,ended
+
+    """)
+}
