@@ -60,13 +60,14 @@ pub fn shown(spans: [Span]) -> List<Range> {
 fn time_spent(spans: [Span]) -> TimeSpent {
   claim result.total() == spans.sum(span => span.duration())
   claim result.viewing == timeline.viewing_time(spans)
-  claim result.paused == time_in(spans, :paused)
+  claim result.paused
+    == spans.sum(span => if span.activity is :paused { span.duration() } else { 0 })
   claim result.starting == time_in(spans, :starting)
   claim result.loading == time_in(spans, :loading)
   claim result.stalled == time_in(spans, :stalled)
   claim result.scanning == time_in(spans, :scanning)
 
-  // With the total, this leaves `ads` all of an ad's time that's explained.
+  // With the total, this leaves `ads` the time that an ad is playing or buffering.
   claim result.unknown == timeline.unknown_time(spans)
 
   var time = TimeSpent {}

@@ -88,6 +88,8 @@ type Multiple = Int where 1 <= it <= 4
 type Outage = Int where 600 < it <= 200_000
 type Doing = playback | buffering | fast_forwarding | an_ad
 
+type Interruption = a_pause | an_end | a_stall
+
 type Step =
   | watch(Seconds)
   | rest(Seconds)
@@ -96,6 +98,7 @@ type Step =
   | change_speed(Multiple)
   | fast_forward(Seconds)
   | advertise(Seconds)
+  | interrupt_an_ad(Interruption, Seconds, away: Outage)
   | switch_off(Seconds, resume_at: Target)
   | lose_power(during: Doing, Outage, resume_at: Target)
 
@@ -117,6 +120,10 @@ fn Television.send(edit self, action: Action) { @sent.push(at(@clock, action, @p
 
 fn Television.send_speed(edit self) {
   @sent.push(Event { ..at(@clock, :speed, @position), pace: :watching(@speed * 1000) })
+}
+
+fn Television.send_in_ad(edit self, action: Action, position: Int) {
+  @sent.push(in_ad(at(@clock, action, @position), "soap", position))
 }
 
 fn Television.wait(edit self, before: Action, seconds: Int, after: Action) {
@@ -175,10 +182,29 @@ fn Television.perform(edit self, step: Step) {
       @send_speed()
     }
     :advertise(seconds) => {
-      @sent.push(in_ad(at(@clock, :ad_start, @position), "soap", 0))
+      @send_in_ad(:ad_start, 0)
       (@clock, @last_seen) = (@clock + seconds, :nothing)
       @time.ads += seconds * 1000
-      @sent.push(in_ad(at(@clock, :ad_end, @position), "soap", seconds))
+      @send_in_ad(:ad_end, seconds)
+    }
+    :interrupt_an_ad(interruption, seconds, away) => {
+      @send_in_ad(:ad_start, 0)
+      (@clock, @last_seen) = (@clock + seconds, :nothing)
+      @time.ads += seconds * 1000
+      if interruption is :a_stall {
+        @send_in_ad(:buffer_start, seconds)
+        @clock += seconds
+        @time.ads += seconds * 1000
+        @send_in_ad(:buffer_end, seconds)
+      } else {
+        @send_in_ad(if interruption is :a_pause { :pause } else { :end }, seconds)
+        @clock += away
+        @time.paused += away * 1000
+        @send_in_ad(:play, seconds)
+      }
+
+      @send_in_ad(:ad_end, seconds)
+      if interruption is :an_end { @send(:play) }
     }
     :switch_off(seconds, resume_at) => {
       @send(:end)
