@@ -103,8 +103,8 @@ Buffering
   pauses or stops buffering and goes back at the same instant.
 
 Advertisements
-- Ads play at normal speed. `ads` includes pauses and buffering inside them, which aren't in `stalls`.
-  Of a break inside an ad, it only includes what's playing or `paused`.
+- Ads play at normal speed. `ads` includes buffering inside them, which isn't in `stalls`. Time paused
+  in an ad is under `paused`, and the timeline still names the ad.
 - If an ad goes without an `ad_end`, the time from its last event to the next event is `unknown`.
 
 Reports

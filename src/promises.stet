@@ -566,12 +566,12 @@ pub proof fn figures_follow_the_events(events: [Event], outline: Outline) {
   spec gaps = playing.gaps_in(events)
   spec waits = waiting.waits_in(gaps)
   claim figures.time.viewing == playing.time_watched(gaps)
-  claim figures.time.paused == waiting.time_in(waits, :paused)
+  claim figures.time.paused == waiting.total_time(waits, :paused)
   claim figures.time.starting == waiting.time_in(waits, :starting)
   claim figures.time.loading == waiting.time_in(waits, :loading)
   claim figures.time.stalled == waiting.time_in(waits, :stalled)
   claim figures.time.scanning == waiting.time_in(waits, :scanning)
-  claim figures.time.unknown == waiting.unknown_time(waits)
+  claim figures.time.unknown == waiting.total_time(waits, :unknown)
   claim figures.stalls == waiting.count_stalls(waits)
 
   // Every moment is in one total, so `ads` is just what the others leave.

@@ -15,7 +15,7 @@ const finishing_percent = 95
 // Where a viewing's clock time went.
 pub data TimeSpent {
   viewing: Int = 0,
-  ads: Int = 0,  // including pauses and buffering inside them
+  ads: Int = 0,  // including buffering inside them, but not pauses
   paused: Int = 0,
   starting: Int = 0,
   loading: Int = 0,
@@ -60,24 +60,23 @@ pub fn shown(spans: [Span]) -> List<Range> {
 fn time_spent(spans: [Span]) -> TimeSpent {
   claim result.total() == spans.sum(span => span.duration())
   claim result.viewing == timeline.viewing_time(spans)
-  claim result.paused
-    == spans.sum(span => if span.activity is :paused { span.duration() } else { 0 })
+  claim result.paused == timeline.total_time(spans, :paused)
   claim result.starting == time_in(spans, :starting)
   claim result.loading == time_in(spans, :loading)
   claim result.stalled == time_in(spans, :stalled)
   claim result.scanning == time_in(spans, :scanning)
 
   // With the total, this leaves `ads` the time that an ad is playing or buffering.
-  claim result.unknown == timeline.unknown_time(spans)
+  claim result.unknown == timeline.total_time(spans, :unknown)
 
   var time = TimeSpent {}
   for span in spans {
     duration = span.duration()
     match span.activity {
       :unknown => time.unknown += duration
+      :paused => time.paused += duration
       _ if span.ad is not none => time.ads += duration
       :playing(_) => time.viewing += duration
-      :paused => time.paused += duration
       :starting => time.starting += duration
       :loading => time.loading += duration
       :stalled => time.stalled += duration

@@ -43,14 +43,15 @@ spec fn adds_ad(before: [Span], span: Span, after: [Span]) -> Bool {
 spec fn adds_waiting(before: [Span], span: Span, after: [Span]) -> Bool {
   is_stall = span.ad is none and span.activity is :stalled and span.duration() > 0
   is_empty = span.duration() == 0 and span.activity is not :playing(_)
-  unknown_time(after)
-      == unknown_time(before) + (if span.activity is :unknown { span.duration() } else { 0 })
-    and count_stalls(after) == count_stalls(before) + Int(is_stall and not ends_in_stall(before))
+  count_stalls(after) == count_stalls(before) + Int(is_stall and not ends_in_stall(before))
     and ends_in_stall(after) == (if is_empty { ends_in_stall(before) } else { is_stall })
     and every activity: Activity {
       time_in(after, activity)
           == time_in(before, activity)
             + (if span.ad is none and span.activity == activity { span.duration() } else { 0 })
+        and total_time(after, activity)
+          == total_time(before, activity)
+            + (if span.activity == activity { span.duration() } else { 0 })
         and every at: Int {
           is_doing(after, activity, at)
             == (is_doing(before, activity, at)

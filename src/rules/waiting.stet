@@ -77,8 +77,9 @@ pub spec fn time_in(waits: [Wait], activity: Activity) -> Int {
   })
 }
 
-pub spec fn unknown_time(waits: [Wait]) -> Int {
-  waits.sum(wait => if wait.activity() is :unknown { wait.duration() } else { 0 })
+// The same, with ads included.
+pub spec fn total_time(waits: [Wait], activity: Activity) -> Int {
+  waits.sum(wait => if wait.activity() == activity { wait.duration() } else { 0 })
 }
 
 pub spec fn Wait.is_stall(self) -> Bool {

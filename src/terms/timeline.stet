@@ -55,8 +55,9 @@ pub spec fn time_in(spans: [Span], activity: Activity) -> Int {
   spans.sum(span => if span.ad is none and span.activity == activity { span.duration() } else { 0 })
 }
 
-pub spec fn unknown_time(spans: [Span]) -> Int {
-  spans.sum(span => if span.activity is :unknown { span.duration() } else { 0 })
+// The same, with ads included.
+pub spec fn total_time(spans: [Span], activity: Activity) -> Int {
+  spans.sum(span => if span.activity == activity { span.duration() } else { 0 })
 }
 
 // Whether any of the spans has this activity at the clock time `at`.
@@ -93,15 +94,15 @@ pub spec fn shows_ads(spans: [Span], gaps: [Gap]) -> Bool {
 
 // Whether the spans have each of the waits as the right kind, and no others.
 pub spec fn shows_waits(spans: [Span], waits: [Wait]) -> Bool {
-  unknown_time(spans) == waiting.unknown_time(waits)
-    and count_stalls(spans) == waiting.count_stalls(waits)
-    and every activity: Activity {
-      if activity is not :playing(_) {
-        time_in(spans, activity) == waiting.time_in(waits, activity) and every at: Int {
+  count_stalls(spans) == waiting.count_stalls(waits) and every activity: Activity {
+    if activity is not :playing(_) {
+      time_in(spans, activity) == waiting.time_in(waits, activity)
+        and total_time(spans, activity) == waiting.total_time(waits, activity)
+        and every at: Int {
           is_doing(spans, activity, at) == waiting.is_waiting(waits, activity, at)
         }
-      }
     }
+  }
 }
 
 // Whether the playhead went over the program's millisecond `at` between one event and the next,
