@@ -305,7 +305,7 @@ pub fn Player.advance(edit self, event: Event) -> Span {
   }
 
   // What's played is exactly what the rules say.
-  spec gap = Gap { before: (old self).playback(), next: event }
+  spec gap = Gap { before: (old self).playback(), next: event, is_passed_over: false }
   claim @playback() == gap.after()
   claim result.ad == gap.before.ad?.id and result.from == gap.from() and result.to == gap.to()
   claim if result.activity is :playing(speed) {

@@ -141,6 +141,7 @@ pub proof fn an_ordinary_ad_is_shown(
   }
 
   is_believed(events, index)
+  gap_begins(events, index)
   prove if from.position < to.position { playing.gaps_in(events)[index].plays() }
 }
 
@@ -204,6 +205,9 @@ pub proof fn steady_playing_is_shown_after_scanning(events: [Event], from: Int, 
   claim every at in events[index - 1].position_after()..events[index].position {
     is_shown(rebuild(events).spans, at)
   }
+
+  normal_steps_add_up(events, from, index)
+  played_is_shown(rebuild(events).spans, playing.gaps_in(events), index)
 }
 
 // How long it would take to play a step of the program, at the speed that the events last gave.
@@ -242,6 +246,8 @@ pub proof fn standing_still_is_not_watching(events: [Event], outline: Outline) {
   require is_viewing(events)
   require every i in 1..events.size { events[i].position == events[i - 1].position_after() }
   claim summarize(rebuild(events), outline).time.viewing == 0
+
+  standing_plays_nothing(events, events.size)
 }
 
 // Whether the playhead stays where the event at `from` left it, up to the one at `to`.
@@ -281,6 +287,7 @@ pub proof fn buffering_takes_a_buffer_start_since_the_break(events: [Event], ind
   claim not has_buffering(rebuild(events).spans, events, index)
 
   is_believed(events, index)
+  gap_begins(events, index)
   no_other_wait_is_shown(rebuild(events).spans, events, index)
 }
 
@@ -300,6 +307,7 @@ pub proof fn playing_on_is_not_buffering(events: [Event], index: Int) {
   }
 
   is_believed(events, index)
+  gap_begins(events, index)
   gap = playing.gaps_in(events)[index]
   step_fits_the_clock(gap, speed, to - from, elapsed)
   no_other_wait_is_shown(rebuild(events).spans, events, index)
@@ -315,6 +323,7 @@ pub proof fn buffering_after_a_seek_is_loading(events: [Event], seek: Int, index
 
   standing_keeps_the_run(events, seek, index)
   is_believed(events, index)
+  gap_begins(events, index)
   wait_is_shown(rebuild(events).spans, events, index)
 }
 
@@ -332,6 +341,9 @@ pub proof fn buffering_for_a_seek_is_no_stall(events: [Event], index: Int) {
   claim every at in events[index - 1].time..events[index].time {
     not is_doing(rebuild(events).spans, :stalled, at)
   }
+
+  gap_begins(events, index)
+  no_other_wait_is_shown(rebuild(events).spans, events, index)
 }
 
 // Whether only heartbeats with no speed follow the event at `from`, up to the one at `to`, and take
@@ -379,8 +391,11 @@ pub proof fn buffering_after_winding_is_loading(events: [Event], from: Int, to: 
   claim is_spent(rebuild(events).spans, :loading, events, index)
 
   winding_adds_up(events, from, to)
+  run_is_in_range(events, from)
+  run_is_in_range(events, to)
   standing_keeps_the_run(events, to, index)
   is_believed(events, index)
+  gap_begins(events, index)
   prove waits_of(events)[index].activity() is :loading
   wait_is_shown(rebuild(events).spans, events, index)
 }
@@ -408,6 +423,7 @@ pub proof fn buffering_during_playback_is_a_stall(
   playing_adds_to_the_run(events, from, to, speed)
   standing_keeps_the_run(events, to, index)
   is_believed(events, index)
+  gap_begins(events, index)
   prove waits_of(events)[to].run_after().time_played >= 500
   prove waits_of(events)[index].activity() == activity
   wait_is_shown(rebuild(events).spans, events, index)
@@ -421,8 +437,11 @@ pub proof fn buffering_after_a_break_is_starting(events: [Event], back: Int, ind
   require not has_seek(events, back, index)
   claim is_spent(rebuild(events).spans, :starting, events, index)
 
+  is_believed(events, back)
+  gap_begins(events, back)
   standing_keeps_the_run(events, back, index)
   is_believed(events, index)
+  gap_begins(events, index)
   wait_is_shown(rebuild(events).spans, events, index)
 }
 
@@ -456,6 +475,10 @@ pub proof fn no_ad_lifts_a_pause(events: [Event], stop: Int) {
   claim every at: Int {
     timeline.times_shown(after, at) == timeline.times_shown(before, at)
   }
+
+  gaps_agree(events, stop + 1, stop)
+  prove identical(playing.gaps_in(events[..stop + 1]), playing.gaps_in(events)[..stop + 1])
+  pause_plays_nothing(events, stop, events.size)
 }
 
 // However many ads are played after an `end`, and whatever their events are, the viewing has ended.
@@ -464,7 +487,7 @@ pub proof fn no_ad_cancels_an_ending(events: [Event], end: Int) {
   require every i in end + 1..events.size { not may_resume(events, i) }
   claim rebuild(events).has_ended
 
-  ending_stands(events, end, events.size - 1)
+  pause_stands(events, end, events.size - 1)
 }
 
 // Whether the event at `index` starts an ad, or is the first to name one.
@@ -479,6 +502,8 @@ pub proof fn nobody_leaves_in_a_closing_ad(events: [Event], end: Int, start: Int
   require events[end].action is :end and begins_ad(events, start)
   require every i in end + 1..events.size { not may_resume(events, i) }
   claim not rebuild(events).is_in_ad
+
+  ad_stays_closing(events, end, start, events.size - 1)
 }
 
 pub proof fn going_back_to_the_program_cancels_an_ending(events: [Event]) {
@@ -512,7 +537,22 @@ pub proof fn a_break_adds_a_minute_at_most(events: [Event], outline: Outline) {
 
   is_believed(events, events.size - 1)
   gap = playing.gaps_in(events)[events.size - 1]
-  prove identical(playing.gaps_in(events), playing.gaps_in(earlier) + [gap])
+  gap_begins(events, events.size - 1)
+  gaps_agree(events, earlier.size, earlier.size - 1)
+  (gaps, cut) = (playing.gaps_in(events), playing.gaps_in(earlier))
+  last = earlier.size - 1
+  prove if gaps[last].is_passed_over {
+    not gaps[last].plays() and not cut[last].plays()
+  } else {
+    identical(gaps[last], cut[last])
+  }
+
+  prove identical(gaps, cut[..last] + [gaps[last]] + [gap])
+  prove every at: Int {
+    playing.times_played(gaps, at)
+      == playing.times_played(cut, at) + playing.times_played([gap], at)
+  }
+
   coverage_grows_by(rebuild(earlier).spans, rebuild(events).spans, gap, outline.length())
 }
 
@@ -581,6 +621,7 @@ pub proof fn figures_follow_the_events(events: [Event], outline: Outline) {
   claim 0 <= figures.stalls <= figures.time.stalled
     and (figures.stalls == 0) == (figures.time.stalled == 0)
 
+  prove every i in 1..events.size { gaps[i].duration() >= 0 } by { gap_begins(events, i) }
   stalls_take_time(waits)
   timeline.durations_add_up(rebuild(events).spans, events[0].time, events[events.size - 1].time)
 }

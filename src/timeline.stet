@@ -68,9 +68,13 @@ pub fn rebuild(events: [Event]) -> Timeline {
     invariant if done == 0 {
       player.time == first.time and player.position == first.position
     } else {
-      player.position == events[done - 1].position_after()
+      player.time <= events[done - 1].time
+        and (player.time == events[done - 1].time
+          or (player.playback().is_running() and done < events.size))
+        and player.position == events[done - 1].position_after()
         and player.ad == events[done - 1].ad_after()
         and player.has_just_ended == (events[done - 1].action is :end)
+        and (player.playback().is_player_paused or not player.has_just_ended)
     }
 
     invariant follows_rules(player, waits[..done], first)
@@ -89,7 +93,10 @@ pub fn rebuild(events: [Event]) -> Timeline {
     invariant 100 * distance_played(spans) + 400 * player.grace
       <= 408 * (player.time - first.time) + 800_000
 
-    if done < events.size - 1 and player.can_pass_over(event) { continue }
+    if done < events.size - 1 and player.can_pass_over(event) {
+      proof shows_no_wait(spans, waits[..done + 1])
+      continue
+    }
 
     span = player.advance(event)
     spec (before, added) = (spans, span)

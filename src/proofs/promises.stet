@@ -11,11 +11,48 @@ proof fn is_believed(events: [Event], index: Int) {
   claim says_speed(events[..index]) == 0
     or (playback.pace is :watching(speed) and speed == says_speed(events[..index]))
   claim if playback.pace is :watching(speed) and says_speed(events[..index]) == 0 { speed == 1000 }
-  claim if scans_up_to(events, index) { playback.pace is :scanning }
+  claim 0 <= playback.row.distance < 5000
+  claim if index == 0 or events[index - 1].action is not :heartbeat {
+    playback.crept == 0 and playback.row.distance == 0
+  }
+
+  claim 0 <= playback.row.grace <= 2000 and 0 <= playback.row.leeway <= 2000
   claim 0 <= playback.leeway <= 2000
   claim playback.grace >= 0 and 0 <= playback.crept <= 500 and 0 <= playback.creep_lag <= 2000
 
-  if index > 0 { is_believed(events, index - 1) }
+  if index > 0 {
+    is_believed(events, index - 1)
+    gap_begins(events, index)
+  }
+
+  if index > 1 { gap_begins(events, index - 1) }
+}
+
+// The gap before an event begins at the one before it, or at most 2 seconds earlier if that one was
+// passed over.
+proof fn gap_begins(events: [Event], index: Int) {
+  require is_viewing(events) and 0 < index < events.size
+
+  spec (before, last) = (playing.gaps_in(events)[index].before, events[index - 1])
+  claim before.position == last.position_after() and before.ad == last.ad_after()
+  claim before.has_just_ended == (last.action is :end)
+  claim before.has_just_buffered == (last.action is :buffer_start)
+  claim if before.has_just_ended { before.is_player_paused }
+  claim if before.has_just_buffered { before.is_buffering }
+  claim last.time - 2000 <= before.time <= last.time
+  claim before.time == last.time or (before.is_running() and may_be_repeat(events, index - 1))
+
+  if index > 1 { gap_begins(events, index - 1) }
+}
+
+// Cutting a log short only changes whether its last event is passed over.
+proof fn gaps_agree(events: [Event], count: Int, index: Int) {
+  require 0 <= index < count <= events.size
+
+  spec (gaps, cut) = (playing.gaps_in(events), playing.gaps_in(events[..count]))
+  claim identical(gaps[..index], cut[..index]) and identical(gaps[index].before, cut[index].before)
+
+  if index > 0 { gaps_agree(events, count, index - 1) }
 }
 
 proof fn ordinary_gap_plays(events: [Event], index: Int) {
@@ -27,15 +64,28 @@ proof fn ordinary_gap_plays(events: [Event], index: Int) {
   claim gap.time_needed() <= gap.duration() and gap.plays_program()
 
   is_believed(events, index)
-  prove gap.before.ad is none and gap.duration() == events[index].time - events[index - 1].time
+  gap_begins(events, index)
+  prove gap.before.ad is none and not gap.is_passed_over
+  prove events[index].time - events[index - 1].time
+    <= gap.duration()
+    <= longest_silence(events, index)
+  if gap.speed() is some(speed) { step_is_believed(gap, speed, longest_silence(events, index)) }
 }
 
 proof fn step_fits_the_clock(gap: Gap, speed: Int, step: Int, elapsed: Int) {
   require gap.speed() is some(own) and own == speed
-  require step == gap.to() - gap.from() and elapsed == gap.duration()
+  require step == gap.to() - gap.from() and elapsed <= gap.duration()
   require 0 < step * 1000 <= elapsed * speed
   claim gap.time_needed() <= elapsed
-  claim if (elapsed - 2000) * speed <= step * 1000 { gap.keeps_up() }
+  claim if (elapsed - 2000) * speed <= step * 1000 { elapsed - 2000 <= gap.time_needed() }
+}
+
+proof fn step_is_believed(gap: Gap, speed: Speed, silence: Int) {
+  require gap.speed() == speed and gap.from() < gap.to() and gap.duration() <= silence
+  require not is_lost_in_a_break(gap.to() - gap.from(), silence, speed)
+  claim not gap.resumes_further_on()
+
+  prove (gap.duration() - 600_001) * speed <= (silence - 600_001) * speed
 }
 
 proof fn played_is_shown(spans: [Span], gaps: [Gap], index: Int) {
@@ -57,9 +107,85 @@ proof fn small_steps_add_up(events: [Event], from: Int, index: Int, speed: Speed
 
   if from + 1 < index { small_steps_add_up(events, from, index - 1, speed) }
   is_believed(events, index)
+  gap_begins(events, index)
   prove keeps_time(events, index, speed)
   prove gap.from() == events[index - 1].position_after() and gap.to() == events[index].position
-  prove gap.time_needed() == gap.duration()
+  prove gap.time_needed() == events[index].time - events[index - 1].time
+}
+
+proof fn normal_steps_add_up(events: [Event], from: Int, index: Int) {
+  require is_viewing(events) and 0 <= from < index < events.size
+  require says_speed(events[..from + 1]) is 0 | 1000
+  require every i in from + 1..=index { keeps_normal_time(events, i) }
+
+  spec gap = playing.gaps_in(events)[index]
+  spec distance = events[index].position - events[from].position_after()
+  claim says_speed(events[..index + 1]) is 0 | 1000
+  claim if distance >= 5000 { gap.plays_program() }
+  claim gap.from() == events[index - 1].position_after() and gap.to() == events[index].position
+  claim if gap.after().pace is :scanning {
+    gap.after().row.distance >= distance
+  } else if gap.after().is_paused() or gap.after().is_buffering {
+    gap.after().crept >= distance or events[index].ad is not none
+  }
+
+  if from + 1 < index { normal_steps_add_up(events, from, index - 1) }
+  is_believed(events, index)
+  gap_begins(events, index)
+  prove keeps_normal_time(events, index)
+}
+
+// The event from which the row of steps that ends at `index` began.
+spec fn row_start(gaps: [Gap], index: Int) -> Int {
+  decreases index
+
+  if not 0 < index < gaps.size { return index }
+
+  gap = gaps[index]
+  if gap.fits(gap.before.row) and gap.before.row != playing.no_row() {
+    row_start(gaps, index - 1)
+  } else {
+    index - Int(gap.fits(playing.no_row()))
+  }
+}
+
+proof fn row_runs_normally(events: [Event], index: Int) {
+  require is_viewing(events) and 0 <= index < events.size
+
+  spec gaps = playing.gaps_in(events)
+  spec (row, from) = (gaps[index].row(), row_start(gaps, index))
+  claim 0 <= from <= index
+  claim if index > 0 {
+    spec elapsed = events[index].time - events[from].time
+    row.distance == events[index].position_after() - events[from].position_after()
+      and 100 * (row.distance + row.grace - 2000) <= 102 * elapsed
+      and 100 * (elapsed + row.leeway - 2000) <= 102 * row.distance
+  }
+
+  claim every i in from + 1..=index { is_bare_heartbeat(events, i) }
+  claim gaps[index].after().row == row
+    or gaps[index].after().row == playing.no_row()
+    or gaps[index].after().is_running()
+
+  is_believed(events, index)
+  if index > 0 {
+    row_runs_normally(events, index - 1)
+    gap_begins(events, index)
+  }
+}
+
+proof fn scanning_goes_on(events: [Event], index: Int) {
+  require is_viewing(events) and scans_up_to(events, index)
+
+  spec gap = playing.gaps_in(events)[index]
+  claim gap.before.pace is :scanning and not gap.recovers()
+
+  if scans_up_to(events, index - 1) { scanning_goes_on(events, index - 1) }
+  is_believed(events, index)
+  row_runs_normally(events, index)
+  prove if gap.recovers() {
+    runs_normally(events, row_start(playing.gaps_in(events), index), index)
+  }
 }
 
 proof fn leeway_is_earned(events: [Event], count: Int) {
@@ -72,20 +198,48 @@ proof fn leeway_is_earned(events: [Event], count: Int) {
     <= 102 * time_to_cover(events[..count])
 
   is_believed(events, count - 1)
-  if count > 1 { leeway_is_earned(events, count - 1) }
+  if count > 1 {
+    leeway_is_earned(events, count - 1)
+    gap_begins(events, count - 1)
+  }
+}
+
+proof fn standing_plays_nothing(events: [Event], count: Int) {
+  require is_viewing(events) and 0 < count <= events.size
+  require every i in 1..events.size { events[i].position == events[i - 1].position_after() }
+  claim playing.time_watched(playing.gaps_in(events)[..count]) == 0
+
+  if count > 1 {
+    standing_plays_nothing(events, count - 1)
+    gap_begins(events, count - 1)
+  }
 }
 
 spec fn waits_of(events: [Event]) -> [Wait] { waiting.waits_in(playing.gaps_in(events)) }
 
+proof fn run_is_in_range(events: [Event], index: Int) {
+  require is_viewing(events) and 0 <= index < events.size
+
+  spec run = waits_of(events)[index].run_after()
+  claim run.time_played >= 0 and -500 <= run.strayed <= 500
+
+  if index > 0 {
+    run_is_in_range(events, index - 1)
+    gap_begins(events, index)
+  }
+}
+
 proof fn wait_is_shown(spans: [Span], events: [Event], index: Int) {
-  require 0 < index < events.size and timeline.shows_waits(spans, waits_of(events))
+  require is_viewing(events) and 0 < index < events.size
+  require timeline.shows_waits(spans, waits_of(events))
 
   spec wait = waits_of(events)[index]
 
-  require not wait.gap.plays()
+  require not wait.gap.plays() and not wait.gap.is_passed_over
 
   claim is_spent(spans, wait.activity(), events, index)
 
+  gap_begins(events, index)
   prove every at in events[index - 1].time..events[index].time {
     waiting.is_waiting(waits_of(events), wait.activity(), at)
   }
@@ -98,11 +252,19 @@ proof fn no_other_wait_is_shown(spans: [Span], events: [Event], index: Int) {
     waits_of(events)[index].activity() is :starting | :loading | :stalled
   }
 
+  claim every at in events[index - 1].time..events[index].time {
+    if is_doing(spans, :stalled, at) { waits_of(events)[index].activity() is :stalled }
+  }
+
   waits = waits_of(events)
   (start, end) = (events[index - 1].time, events[index].time)
   prove every i, wait in waits {
-    i == index or wait.gap.next.time <= start or end <= wait.gap.next.time - wait.duration()
+    i == index
+      or wait.activity() is not :starting | :loading | :stalled
+      or wait.gap.next.time <= start
+      or end <= wait.gap.next.time - wait.duration()
   } by {
+    if i > index { gap_begins(events, i) }
     if i < index { times_are_in_order(events, i, index - 1) }
     if i > index { times_are_in_order(events, index, i - 1) }
   }
@@ -116,7 +278,7 @@ proof fn times_are_in_order(events: [Event], from: Int, to: Int) {
 }
 
 proof fn standing_keeps_the_run(events: [Event], since: Int, index: Int) {
-  require since < index and stands_still(events, since, index)
+  require is_viewing(events) and since < index and stands_still(events, since, index)
 
   spec (first, wait) = (waits_of(events)[since], waits_of(events)[index])
   claim wait.run
@@ -124,7 +286,16 @@ proof fn standing_keeps_the_run(events: [Event], since: Int, index: Int) {
 
   claim if says_buffering(events[since..index]) { wait.gap.before.is_buffering }
 
-  if since + 1 < index { standing_keeps_the_run(events, since, index - 1) }
+  if since + 1 < index {
+    standing_keeps_the_run(events, since, index - 1)
+    is_believed(events, index - 1)
+    gap_begins(events, index - 1)
+    run_is_in_range(events, since)
+    last = waits_of(events)[index - 1]
+    prove wait.run == last.run_after() and wait.gap.before == last.gap.after()
+    prove is_routine(events, index - 1) and last.gap.from() == last.gap.to()
+    prove not last.gap.plays() and not last.gap.is_break()
+  }
 }
 
 proof fn winding_adds_up(events: [Event], from: Int, to: Int) {
@@ -138,6 +309,8 @@ proof fn winding_adds_up(events: [Event], from: Int, to: Int) {
   if from < to {
     winding_adds_up(events, from, to - 1)
     is_believed(events, to)
+    gap_begins(events, to)
+    if scans_up_to(events, to) { scanning_goes_on(events, to) }
     wait = waits_of(events)[to]
     prove wait.run == waits_of(events)[to - 1].run_after()
     prove not wait.gap.plays() and not wait.gap.is_break()
@@ -154,9 +327,11 @@ proof fn playing_adds_to_the_run(events: [Event], from: Int, to: Int, speed: Spe
   claim waits_of(events)[to].run_after().time_played * speed
     >= (events[to].position_after() - events[from].position_after()) * 1000
 
+  run_is_in_range(events, from)
   if from < to {
     playing_adds_to_the_run(events, from, to - 1, speed)
     ordinary_gap_plays(events, to)
+    gap_begins(events, to)
     wait = waits_of(events)[to]
     prove wait.run == waits_of(events)[to - 1].run_after()
     prove wait.gap.from() == events[to - 1].position_after()
@@ -167,12 +342,63 @@ proof fn playing_adds_to_the_run(events: [Event], from: Int, to: Int, speed: Spe
   }
 }
 
-proof fn ending_stands(events: [Event], end: Int, index: Int) {
-  require 0 <= end <= index < events.size and events[end].action is :end
-  require every i in end + 1..=index { not may_resume(events, i) }
-  claim playing.gaps_in(events)[index].after().has_ended
+proof fn paused_gap_is_not_played(events: [Event], index: Int) {
+  require is_viewing(events) and 0 < index < events.size and not may_keep_up(events, index)
 
-  if end < index { ending_stands(events, end, index - 1) }
+  spec gap = playing.gaps_in(events)[index]
+
+  require gap.before.is_program_paused
+
+  claim not gap.plays_program()
+
+  is_believed(events, index)
+  gap_begins(events, index)
+}
+
+proof fn pause_stands(events: [Event], stop: Int, index: Int) {
+  require is_viewing(events) and 0 <= stop <= index < events.size and stops_program(events[stop])
+  require every i in stop + 1..=index { not may_resume(events, i) }
+
+  spec after = playing.gaps_in(events)[index].after()
+  claim after.is_program_paused
+  claim if events[stop].action is :end { after.has_ended }
+
+  if stop < index {
+    pause_stands(events, stop, index - 1)
+    paused_gap_is_not_played(events, index)
+  }
+}
+
+proof fn pause_plays_nothing(events: [Event], stop: Int, count: Int) {
+  require is_viewing(events) and 0 <= stop < count <= events.size and stops_program(events[stop])
+  require every i in stop + 1..events.size - 1 { not may_resume(events, i) }
+  require not may_keep_up(events, events.size - 1)
+
+  spec (before, after) = (playing.gaps_in(events)[..stop + 1], playing.gaps_in(events)[..count])
+  claim playing.time_watched(after) == playing.time_watched(before)
+  claim every at: Int {
+    playing.times_played(after, at) == playing.times_played(before, at)
+  }
+
+  if stop + 1 < count {
+    pause_plays_nothing(events, stop, count - 1)
+    pause_stands(events, stop, count - 2)
+    paused_gap_is_not_played(events, count - 1)
+  }
+}
+
+proof fn ad_stays_closing(events: [Event], end: Int, start: Int, index: Int) {
+  require is_viewing(events) and 0 <= end < start <= index < events.size
+  require events[end].action is :end and begins_ad(events, start)
+  require every i in end + 1..events.size { not may_resume(events, i) }
+
+  spec after = playing.gaps_in(events)[index].after()
+  claim after.ad is none or after.is_ad_closing
+
+  if start < index { ad_stays_closing(events, end, start, index - 1) }
+  gap_begins(events, index)
+  pause_stands(events, end, index - 1)
+  paused_gap_is_not_played(events, index)
 }
 
 proof fn coverage_grows_by(before: [Span], after: [Span], gap: Gap, upto: Int) {
@@ -203,7 +429,7 @@ proof fn silences_play_alike(events: [Event], others: [Event], count: Int) {
 
   spec (gaps, other_gaps) = (playing.gaps_in(events)[..count], playing.gaps_in(others)[..count])
   claim other_gaps[count - 1].after()
-    == playing.Playback { ..gaps[count - 1].after(), time: others[count - 1].time }
+    == playing.Playback { ..gaps[count - 1].after(), time: other_gaps[count - 1].after().time }
   claim playing.time_watched(gaps) == playing.time_watched(other_gaps)
   claim playing.last_played_to(gaps) == playing.last_played_to(other_gaps)
   claim every at: Int {
@@ -220,9 +446,11 @@ proof fn gaps_play_alike(gap: Gap, other: Gap) {
     and gap.before.grace >= 0
     and gap.before.creep_lag >= 0
     and gap.before.leeway <= 2000
+    and gap.before.row.grace <= 2000
+    and gap.before.row.leeway <= 2000
   require other.next == Event { ..gap.next, time: other.next.time }
-  require are_alike(gap, other)
-  claim other.after() == playing.Playback { ..gap.after(), time: other.next.time }
+  require are_alike(gap, other) and gap.is_passed_over == other.is_passed_over
+  claim other.after() == playing.Playback { ..gap.after(), time: other.after().time }
   claim gap.plays_program() == other.plays_program() and gap.time_played() == other.time_played()
   claim gap.from() == other.from() and gap.to() == other.to()
 }

@@ -75,6 +75,7 @@ proof fn shows_next_wait(
   spec end = wait.gap.next.time
 
   require shows_waits(before, earlier) and ends_in_stall(before) == waiting.ends_in_stall(earlier)
+  require not wait.gap.is_passed_over
   require span.start == wait.gap.before.time
     and span.end <= end
     and span.ad == wait.gap.before.ad?.id
@@ -96,6 +97,19 @@ proof fn shows_next_wait(
   }
 
   claim shows_waits(after, waits) and ends_in_stall(after) == waiting.ends_in_stall(waits)
+}
+
+// The last of the waits is that of a heartbeat that's passed over.
+proof fn shows_no_wait(spans: [Span], waits: [Wait]) {
+  require waits.size > 0
+
+  spec earlier = waits[..waits.size - 1]
+  spec gap = waits[waits.size - 1].gap
+
+  require shows_waits(spans, earlier) and ends_in_stall(spans) == waiting.ends_in_stall(earlier)
+  require gap.duration() == 0 and not gap.plays()
+
+  claim shows_waits(spans, waits) and ends_in_stall(spans) == waiting.ends_in_stall(waits)
 }
 
 pub proof fn counts_match(

@@ -2,11 +2,11 @@
 // shares no code or limits with the player that's proved to follow it.
 
 import ../events { AdPlayhead, Event, Pace }
-import ../units { Instant, Speed }
+import ../units { Speed }
 
 // What's known about a player just after an event.
 pub spec data Playback {
-  time: Instant,  // of the last event that wasn't passed over
+  time: Int,  // of the last event that wasn't passed over
   position: Int,
   ad: AdPlayhead?,
   pace: Pace,
@@ -46,7 +46,7 @@ pub spec fn Playback.passes_over(self, event: Event) -> Bool {
 }
 
 // The time from one event to the next.
-pub spec data Gap { before: Playback, next: Event }
+pub spec data Gap { before: Playback, next: Event, is_passed_over: Bool }
 
 // The gap that leads up to each event. The first is empty, and so is that of a heartbeat that's
 // passed over, whose time goes to the next gap.
@@ -57,7 +57,8 @@ spec fn first_gaps(events: [Event], count: Int) -> [Gap] {
   claim if 0 <= count <= events.size { result.size == count }
   claim if count <= events.size {
     every i, gap in result {
-      gap.next == as_counted(events, i, gap.before)
+      gap.next == events[i]
+        and gap.is_passed_over == (i < events.size - 1 and gap.before.passes_over(events[i]))
         and gap.before == if i == 0 { at_first(events[0]) } else { result[i - 1].after() }
     }
   }
@@ -66,15 +67,8 @@ spec fn first_gaps(events: [Event], count: Int) -> [Gap] {
 
   earlier = first_gaps(events, count - 1)
   before = if earlier.last() is some(last) { last.after() } else { at_first(events[0]) }
-  earlier + [Gap { before, next: as_counted(events, count - 1, before) }]
-}
-
-spec fn as_counted(events: [Event], index: Int, before: Playback) -> Event {
-  require 0 <= index < events.size
-
-  event = events[index]
-  is_passed_over = index < events.size - 1 and before.passes_over(event)
-  if is_passed_over { Event { ..event, time: before.time } } else { event }
+  next = events[count - 1]
+  earlier + [Gap { before, next, is_passed_over: count < events.size and before.passes_over(next) }]
 }
 
 pub spec fn at_first(first: Event) -> Playback {
@@ -98,7 +92,9 @@ pub spec fn at_first(first: Event) -> Playback {
   }
 }
 
-pub spec fn Gap.duration(self) -> Int { @next.time - @before.time }
+pub spec fn Gap.duration(self) -> Int {
+  if @is_passed_over { 0 } else { @next.time - @before.time }
+}
 
 // Whether an ad went without saying how far it got.
 pub spec fn Gap.loses_ad(self) -> Bool { @before.ad is some(ad) and @next.ad?.id != ad.id }
@@ -218,6 +214,8 @@ pub spec fn Gap.is_break(self) -> Bool {
 }
 
 pub spec fn Gap.after(self) -> Playback {
+  if @is_passed_over { return @before }
+
   action = @next.action
   ad = if action is :ad_end { none } else { @next.ad }
   ends_scanning = @recovers() or (action is :play and @before.pace is :scanning)
