@@ -287,7 +287,6 @@ pub proof fn buffering_takes_a_buffer_start_since_the_break(events: [Event], ind
   claim not has_buffering(rebuild(events).spans, events, index)
 
   is_believed(events, index)
-  gap_begins(events, index)
   no_other_wait_is_shown(rebuild(events).spans, events, index)
 }
 
@@ -437,7 +436,6 @@ pub proof fn buffering_after_a_break_is_starting(events: [Event], back: Int, ind
   require not has_seek(events, back, index)
   claim is_spent(rebuild(events).spans, :starting, events, index)
 
-  is_believed(events, back)
   gap_begins(events, back)
   standing_keeps_the_run(events, back, index)
   is_believed(events, index)
@@ -553,6 +551,10 @@ pub proof fn a_break_adds_a_minute_at_most(events: [Event], outline: Outline) {
       == playing.times_played(cut, at) + playing.times_played([gap], at)
   }
 
+  prove playing.time_watched(gaps) == playing.time_watched(cut) + playing.time_watched([gap])
+
+  // The gap is a break, even if it began before a heartbeat that was passed over.
+  prove if gap.plays_program() { gap.to() - gap.from() <= 60_000 }
   coverage_grows_by(rebuild(earlier).spans, rebuild(events).spans, gap, outline.length())
 }
 

@@ -84,8 +84,6 @@ proof fn step_is_believed(gap: Gap, speed: Speed, silence: Int) {
   require gap.speed() == speed and gap.from() < gap.to() and gap.duration() <= silence
   require not is_lost_in_a_break(gap.to() - gap.from(), silence, speed)
   claim not gap.resumes_further_on()
-
-  prove (gap.duration() - 600_001) * speed <= (silence - 600_001) * speed
 }
 
 proof fn played_is_shown(spans: [Span], gaps: [Gap], index: Int) {
@@ -181,11 +179,7 @@ proof fn scanning_goes_on(events: [Event], index: Int) {
   claim gap.before.pace is :scanning and not gap.recovers()
 
   if scans_up_to(events, index - 1) { scanning_goes_on(events, index - 1) }
-  is_believed(events, index)
   row_runs_normally(events, index)
-  prove if gap.recovers() {
-    runs_normally(events, row_start(playing.gaps_in(events), index), index)
-  }
 }
 
 proof fn leeway_is_earned(events: [Event], count: Int) {
@@ -266,7 +260,6 @@ proof fn no_other_wait_is_shown(spans: [Span], events: [Event], index: Int) {
   } by {
     if i > index { gap_begins(events, i) }
     if i < index { times_are_in_order(events, i, index - 1) }
-    if i > index { times_are_in_order(events, index, i - 1) }
   }
 }
 
@@ -352,7 +345,6 @@ proof fn paused_gap_is_not_played(events: [Event], index: Int) {
   claim not gap.plays_program()
 
   is_believed(events, index)
-  gap_begins(events, index)
 }
 
 proof fn pause_stands(events: [Event], stop: Int, index: Int) {
@@ -396,7 +388,6 @@ proof fn ad_stays_closing(events: [Event], end: Int, start: Int, index: Int) {
   claim after.ad is none or after.is_ad_closing
 
   if start < index { ad_stays_closing(events, end, start, index - 1) }
-  gap_begins(events, index)
   pause_stands(events, end, index - 1)
   paused_gap_is_not_played(events, index)
 }
