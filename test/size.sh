@@ -66,6 +66,20 @@ grep -q ',1000000,499990,49.9,49.9,no,499990,' out
 expect_lines 1000001 curve --scene-list scenes.csv --csv
 [ "$(grep -c ',1,0.0,0.0,100.0,' out)" -eq 499990 ]
 
+# One that reports whole seconds four times a second, and loses the play after a fast-forward.
+awk 'BEGIN {
+  for (n = 0; n <= 1000000; n++) {
+    t = int(n / 4)
+    time = sprintf("2027-01-%02dT%02d:%02d:%02d.%02dZ", 1 + t / 86400, t / 3600 % 24, t / 60 % 60, t % 60, n % 4 * 25)
+    printf "{\"viewing\":\"v\",\"program\":\"marathon\",\"time\":\"%s\",\"event\":%s,\"position\":%d}\n",
+      time, n ? "\"heartbeat\"" : "\"speed\",\"speed\":8", t
+  }
+}' > log
+expect_lines 2 viewings --csv
+grep -q ',1000000,249996,24.9,no,249995.25,0,0,0,0,0,0,4.75,0,' out
+expect_lines 3 timeline
+expect_lines 1001 curve --scene 1000
+
 # Many short viewings again, with each line under another of 99,991 versions. They're longer than
 # their program, and everyone plays on past its end.
 awk 'BEGIN {
