@@ -1,10 +1,10 @@
 # Notes
 
 ## Open question
-Should what a version shows past its program's end count as coverage? The ticket on versions says that
-"whatever was shown of any version counts as shown", but a version may be longer than its program, and
-rule 2 says that coverage never exceeds the program's length. Rule 2 is kept: see Versions below. To
-have those moments counted, give the program the length of its longest version.
+Should a step that's a break count toward the 5 seconds that end scanning? The ticket counts every step
+that ends in a heartbeat with no `speed`. But if a scanning player sends `end`, and a heartbeat 3 seconds
+later and 3 further on, counting that step would let the break's length change coverage, against rule 9.
+Rule 9 is kept: a break of over 2 seconds isn't counted, so the 5 seconds begin at that heartbeat.
 
 ## Rules that must always hold
 1. Skipping to the end never counts as finishing a program: what was skipped is never coverage.
@@ -66,7 +66,7 @@ Playing
 - While the player isn't paused, buffering or scanning, a heartbeat changes nothing if it reports no new
   position, speed or ad, and comes at most 2 seconds after the last event that wasn't passed over in this
   way. So a break is measured from that event too. A viewing's last event is never passed over.
-- That goes for an ad's position too. While an ad is on screen, the player isn't scanning.
+- Heartbeats in an ad are passed over too, even if the program was being scanned or stays paused.
 - If a paused or buffering playhead moves more than half a second, it was playing if it kept up with
   the clock, and otherwise the time is `unknown`. Smaller steps forward add up from one heartbeat to
   the next, for as long as they stay within 2 seconds of the clock. Those that came before the half

@@ -44,8 +44,10 @@ These are the reports without a scene list.
 **`viewings`** has a row for each viewing. `percent` is its coverage, and 95 makes it `finished`.
 `watched` is clock time spent playing the program, replays included. `loading` is buffering after a
 skip, and `stalled` is buffering in the middle of playback. `unknown` is time that the events don't
-explain. `ending` is `silent` if the player never said goodbye, or went back to the program after it
-did. A closing ad doesn't count as going back. The CSV has six more columns.
+explain. `ads` includes buffering in an ad, but time paused in one goes under `paused`, which is one of
+the CSV's six more columns. `ending` is `silent` if the player never said goodbye, or went back to the
+program after it did. A closing ad doesn't count as going back: after an `end`, or a `pause` that names
+no ad, the program stays paused through any ads.
 
     viewing  program   percent  finished  watched     ads  loading  stalled  stalls  unknown  stopped_at  ending
     ann      harbor-1    100.0  yes       11:00.0  0:30.0   0:03.0   0:08.0       1   0:00.0     10:00.0  ended
@@ -59,7 +61,7 @@ row names an `ad`, its `from` and `to` are on that ad's own timeline.
 **`curve`** cuts each program into scenes of `--scene` seconds, 60 by default. `seen%` is the share of
 viewings that were shown the scene's average moment, and `replayed%` the share that were shown it
 more than once. `left` counts those who left during it, and of those, `in_ad` had an ad on screen and
-`silent` sent no ending.
+`silent` sent no ending. An ad that begins after an ending that still stands isn't counted in `in_ad`.
 
     program     from       to  viewings  seen%  replayed%  left  in_ad  silent  █ replayed ░ seen once    × left
     harbor-1  2:00.0   3:00.0         4   75.0        0.0     1      1       0  ░░░░░░░░░░░░░░░░░░        ××××××××××
@@ -91,7 +93,8 @@ program or any of its versions, and selects the whole program.
 
 **What a longer version shows past the program's end isn't coverage,** and is in no scene. It's still in
 the timeline and in `watched`, and `stopped_at` can be there. The end of a shorter version isn't the
-program's end, so someone who stops there unfinished can count as leaving.
+program's end, so someone who stops there unfinished can count as leaving. To have all of a longer
+version counted, give the program that version's length.
 
 There's no report, whatever is selected, if a `version_of` names something that isn't in the catalog or
 is itself a version, or if a scene list has a row for a version.
@@ -157,6 +160,8 @@ between two events in a row is a **break** if either of these is true:
 - More than 10 minutes of it is spent playing neither the program nor an ad. Exactly 10 isn't a break.
 - The first of the two is an `end`, and nothing plays between them, however close they are.
 
+A heartbeat that's [passed over](#lost-events) isn't one of those two events.
+
 Time in a break that's playing or `paused` stays so. The rest is `unknown`, inside an ad too, so a
 break is never a stall, loading, starting or scanning.
 
@@ -186,6 +191,28 @@ Every move that the events don't explain is a skip. So if a `buffer_end` is lost
 before the next stall, that stall can be `loading`. So is the rest of a stall whose playhead slips over
 half a second between two heartbeats.
 
+If the `play` that ends a fast-forward or a rewind is lost, scanning ends once the playhead has gone
+5 seconds forward at normal speed, over a row of heartbeats that give no `speed`. Only the step that
+reaches 5 seconds is playing, and the earlier ones stay `scanning`. This is a guess, and has limits:
+- Up to 5 seconds of watching are lost, and so is the step in which the scanning really stopped. With
+  rough positions or times, the count can start again, which loses up to 5 seconds more.
+- It's never noticed without such heartbeats, or if they go on repeating the scanning speed.
+- Normal speed has the usual allowance of 2% and 2 seconds, so with frequent heartbeats anything from
+  about 0.7x to 1.7x can pass for it. So can **scanning to and fro between two heartbeats, if it happens
+  to keep time with the clock.** Any more scanning is then taken for unexplained moves.
+
+**A lost change of speed can leave the rest of a viewing `unknown`,** since no other speed is guessed.
+Repeating `speed` on heartbeats prevents that.
+
+If a `seek` is the very next event after a `buffer_start`, at most half a second later, time between them
+that would be stalled is `loading`. This is a guess too. **A real stall that the viewer skips out of
+within half a second isn't counted,** and a skip still gets a stall if its `seek` comes later than that,
+or after another event, even a heartbeat.
+
+Positions may be in whole seconds. While the player is playing, a heartbeat with no new position, speed
+or ad is passed over for 2 seconds after the last event that wasn't, unless it's the viewing's last. Below
+half speed a position can stand for longer than that, and then some of the playing is `unknown`.
+
 A player's `position` has to stand still during an ad. If it ran on, and the `ad_start` was lost, the
 ad would count as program up to its first event.
 
@@ -195,6 +222,8 @@ NOTES.md has the finer rules.
 The proofs begin once the events have been read and their copies dropped, and end at the figures. They
 cover every run that doesn't stop with a panic. "Shown" means that the timeline counts a moment as
 played. The events can't prove that it was on screen: see [Lost events](#lost-events).
+Where a promise needs a silence not to be a break, one that follows a repeated heartbeat is taken to be
+2 seconds longer, since that heartbeat may have been passed over.
 
 **What was watched**
 - A moment only counts as shown if the playhead went over it between one event and the next, starting
@@ -204,7 +233,9 @@ played. The events can't prove that it was on screen: see [Lost events](#lost-ev
   hadn't said that it was paused, buffering or scanning, and its playhead moved on no faster than its
   speed. In a break, it also has to move no more than 60 seconds.
 - Whatever the player last said about pausing or buffering, heartbeats that keep exact time with the
-  program are shown after the first half second. With rougher timing, that's only tested.
+  program are shown after the first half second. If it said that it was scanning, those that keep exact
+  time at normal speed and give no `speed` are shown from the step that reaches 5 seconds, not counting
+  a step that follows an `end`. With rougher timing, both are only tested.
 - Coverage counts each moment of the program that was shown exactly once, so rewatching adds none. It
   never exceeds the program's length, even if a longer version plays on past that.
 - A viewing is finished exactly when it was shown at least 95% of the story, counting each moment once.
@@ -214,22 +245,28 @@ played. The events can't prove that it was on screen: see [Lost events](#lost-ev
   timeline and stopping position are worked out from its events alone.
 - Viewing time is all the time that the timeline has the program playing, and none of an ad's.
 - Viewing time is at most 2% and 2 seconds more than it would take to play every step forward that was
-  reported, in the program and its ads. So a playhead that stands still can't run it up. **One that
-  jitters back and forth can,** since each step forward counts.
+  reported, in the program and its ads. A playhead that never moves adds none at all. **One that
+  jitters back and forth can run it up,** since each step forward counts.
 - An ad's rows begin and end at positions that were reported for that ad.
 - A viewing stops at its last reported position.
-- An ending stands through any ads, so long as the program's playhead doesn't go forward and no `play`
-  comes without an ad. Such a `play` cancels it, and so does ordinary playing of the program. **After a
-  closing ad, even the smallest step forward can cancel it.**
+- After an `end`, or a `pause` that names no ad, no more of the program is watched, whatever ads follow,
+  until a `play` comes without an ad or the program's playhead keeps up with the clock. That takes a step
+  forward that's within 2 seconds of the clock or ahead of it, and is over half a second or follows a
+  heartbeat.
+- Until then an ending stands too, and no ad that begins after it counts under `in_ad`. Such a `play`
+  cancels the ending, and so does ordinary playing of the program.
 
 **Where the time went**
 - The timeline runs from the first event to the last with no gap or overlap, and a viewing's times
   add up to that.
 - Buffering is named as follows while the playhead stands exactly still, outside pauses, ads and breaks.
   (If it slips over half a second, the rest of a stall can come out as `loading` or `unknown`.)
-  - It's `loading` after a seek, or after scanning through more than a second of program.
-  - It's `stalled` after half a second of ordinary playing at one speed.
+  - It's `loading` after a seek, or after scanning through more than a second of program, unless the
+    playhead ran for 5 seconds at about normal speed.
+  - It's `stalled` after half a second of ordinary playing at one speed, but `loading` from a
+    `buffer_start` to a `seek` that's the next event and at most half a second later.
   - It's `starting` on coming back from a break with the playhead no further on.
+- The time between such a `buffer_start` and its `seek` is never a stall, wherever the playhead is.
 - The timeline never has a stall, loading, starting or scanning between two events in a row that are
   more than 10 minutes apart, or of which the first is an `end`.
 - If the program goes on by over 10 seconds from one event to the next, no faster than its speed
@@ -252,6 +289,7 @@ good one.
   minutes or less, after an `end`, has to last over 2 seconds longer than that playing would take.
 - Those figures are also the same after a shorter silence that isn't a break, if it too has over 2
   seconds to spare, the playhead comes back at most 60 seconds further on, and the player wasn't buffering.
+  If it was scanning, the move mustn't be one that could count toward ending that.
 - After a break, no time is starting, loading or stalled until there's a new `buffer_start`, and
   ordinary playing is shown even if the player was buffering before it.
 
@@ -266,7 +304,8 @@ good one.
   lowest reported position or beyond its highest.
 - A viewing leaves at most once, in the scene that NOTES.md says, and never if it finished. Unless it
   was shown nothing, it leaves during a moment that it was shown. `in_ad` and `silent` count just
-  those leavers who had an ad on screen, or whose ending was never sent or was cancelled.
+  those leavers who had an ad on screen that wasn't a closing one, or whose ending was never sent or
+  was cancelled.
 
 **Versions,** from a line whose JSON has been decoded
 - In a catalog that's accepted, every version is of a program that's in it, and never of a version.
@@ -281,6 +320,7 @@ good one.
 - `--program` and `--viewing`, and passing what's read on to the reports. That includes finding a
   program's listed scenes for `viewings`.
 - The order of events at one instant, and the order of the viewings.
+- That positions in whole seconds lose no viewing time, from half speed up.
 - In the timeline, the speed and clock times of a row that's playing, and the positions of one that's
   waiting in the program.
 - Printing, which includes the percentages, the bars and the columns that aren't named above.
