@@ -5,22 +5,59 @@ const example_catalog: [u8] = embed "../example/programs.csv"
 const example_scenes: [u8] = embed "../example/scenes.csv"
 const example_events: [u8] = embed "../example/events.jsonl"
 
-fn with_tool(scene: fn()) {
-  files: [(Str, [u8])] = [
+// Runs a command on a new machine, which has these files and the usual ones.
+fn run(command: Str, input: Str = "", files: [(Str, Str)] = []) -> CommandResult {
+  usual: [(Str, [u8])] = [
     ("programs", example_catalog),
     ("events", example_events),
     ("harbor", example_scenes),
     ("two", "program,length\nnews,100\nfilm,200\n"),
     ("twice", "program,length\nnews,100\nnews,200\n"),
-    ("start", line("news", 0, "play", 0)),
-    ("finish", line("news", 9, "end", 9)),
+    ("start", log("v news: play 0 @0")),
+    ("finish", log("v news: end 9 @9")),
+    ("episodes", "program,length\nep,1800\nnews,100\n"),
+    ("scenes", episode_scenes),
+    ("versions", version_catalog),
+    ("storm", storm_scenes),
   ]
-  scenarios.run(main, autostart: false, files: files, scene)
+  var outcome: CommandResult? = none
+  scenarios.run(main, autostart: false, files: usual, () => {
+    for (name, text) in files { scenarios.write_file(name, text) }
+    outcome = run_command(command, input: input)
+  })
+
+  outcome else panic("the command was run")
 }
 
-fn line(program: Str, second: Int, event: Str, position: Int) -> Text {
+// Writes out a log. Each row names a viewing and a program, and lists some of its events, as in
+// `ann ep: play 0 @0, seek 100 to 900 @100.5`.
+fn log(rows: Str) -> Text {
+  var lines = ""
+  for row in rows.lines() {
+    (names, some(events)) = row.cut(':') else panic("a row has a colon")
+    (viewing, some(program)) = names.cut(' ') else panic("a row names a viewing and a program")
+    for event in events.split(',') { lines.add(log_line(viewing, program, event)) }
+  }
+
+  lines
+}
+
+// An event is its kind, its position and its time in seconds past 20:00. Before the time it may
+// have a `to`, a `speed` or an ad, where `soap 10` is 10 seconds into that ad.
+fn log_line(viewing: Str, program: Str, event: Str) -> Text {
+  (what, some(when)) = event.cut('@') else panic("an event has a time")
+  words = what.words().list()
+  rest = match words[2..] {
+    [] => ""
+    ["to" | "speed", value] => ",\"{words[2]}\":{value}"
+    [ad, position] => ",\"ad\":\"{ad}\",\"ad_position\":{position}"
+    else => panic("an event has at most one more field")
+  }
+
+  offset = units.position_of(when.to_float() else panic("a time")) else panic("a time")
+  moment = Moment.from_ms(1_799_179_200_000 + offset)
   """
-    \{"viewing":"v","program":"{program}","time":"2027-01-05T20:00:{second.zero_pad(2)}Z","event":"{event}","position":{position}}
+    \{"viewing":"{viewing}","program":"{program}","time":"{moment}","event":"{words[0]}","position":{words[1]}{rest}}
 
     """
 }
@@ -32,47 +69,41 @@ const nine_seconds = """
   """
 
 test "timeline lists a viewing's stretches" with scenarios {
-  with_tool(() => {
-    expect run_command("timeline -c programs --viewing dev events") == CommandResult {
-      stdout: """
-        viewing  program   start                     lasted  activity  ad      from      to  speed
-        dev      harbor-1  2027-01-05T20:03:00.000Z  3:00.0  playing         0:00.0  3:00.0      1
-        dev      harbor-1  2027-01-05T20:06:00.000Z  0:12.0  playing   soap  0:00.0  0:12.0      1
+  expect run("timeline -c programs --viewing dev events") == CommandResult {
+    stdout: """
+      viewing  program   start                     lasted  activity  ad      from      to  speed
+      dev      harbor-1  2027-01-05T20:03:00.000Z  3:00.0  playing         0:00.0  3:00.0      1
+      dev      harbor-1  2027-01-05T20:06:00.000Z  0:12.0  playing   soap  0:00.0  0:12.0      1
 
-        """,
-    }
-  })
+      """,
+  }
 }
 
 test "a viewing can span files, and --program leaves out the others" with scenarios {
-  with_tool(() => {
-    expect run_command("timeline -c two --csv finish start")
-      == CommandResult { stdout: nine_seconds }
+  expect run("timeline -c two --csv finish start") == CommandResult { stdout: nine_seconds }
 
-    input =
-      ["film", "news"].map(name => line(name, 0, "play", 0) + line(name, 9, "end", 9)).join("\n")
-    expect run_command("timeline -c two --csv --program news", input: input)
-      == CommandResult { stdout: nine_seconds }
-  })
+  input = ["film", "news"].map(name => log("v {name}: play 0 @0, end 9 @9")).join("\n")
+  expect run("timeline -c two --csv --program news", input)
+    == CommandResult { stdout: nine_seconds }
 }
 
 test "a bad line is named and left out, and the exit code says so" with scenarios {
-  with_tool(() => {
-    input = line("news", 0, "play", 0) + line("quiz", 5, "play", 0) + line("news", 9, "end", 9)
-    expect run_command("timeline -c two --csv", input: input) == CommandResult {
-      exit_code: 1,
-      stdout: nine_seconds,
-      stderr: """
-        watched: standard input: line 2: quiz isn't in the catalog
-        watched: bad lines left out of the report: 1
+  input = log("v news: play 0 @0\nv quiz: play 0 @5\nv news: end 9 @9")
+  expect run("timeline -c two --csv", input) == CommandResult {
+    exit_code: 1,
+    stdout: nine_seconds,
+    stderr: """
+      watched: standard input: line 2: quiz isn't in the catalog
+      watched: bad lines left out of the report: 1
 
-        """,
-    }
+      """,
+  }
 
-    cut_off = line("news", 0, "play", 0) + line("news", 9, "end", 9) + `{"viewing":"v","pro`
-    run = run_command("timeline -c two --csv", input: cut_off)
-    expect run.exit_code == 1 and run.stdout == nine_seconds and run.stderr.contains("line 3")
-  })
+  cut_off = log("v news: play 0 @0, end 9 @9") + `{"viewing":"v","pro`
+  outcome = run("timeline -c two --csv", cut_off)
+  expect outcome.exit_code == 1
+    and outcome.stdout == nine_seconds
+    and outcome.stderr.contains("line 3")
 }
 
 fn refused(message: Str) -> CommandResult {
@@ -80,119 +111,95 @@ fn refused(message: Str) -> CommandResult {
 }
 
 test "there's no report if an input can't be used" with scenarios {
-  with_tool(() => {
-    expect run_command("timeline -c two start absent") == refused("absent: no such file or folder")
-    expect run_command("timeline -c absent") == refused("absent: no such file or folder")
-    expect run_command("timeline -c twice") == refused("twice: news is listed twice")
-    expect run_command("timeline -c two --program quiz") == refused("quiz isn't in the catalog")
-    expect run_command("timeline").exit_code == 2
-  })
+  expect run("timeline -c two start absent") == refused("absent: no such file or folder")
+  expect run("timeline -c absent") == refused("absent: no such file or folder")
+  expect run("timeline -c twice") == refused("twice: news is listed twice")
+  expect run("timeline -c two --program quiz") == refused("quiz isn't in the catalog")
+  expect run("timeline").exit_code == 2
 }
 
 test "viewings gives every figure as CSV, and the main ones as a table" with scenarios {
-  with_tool(() => {
-    expect run_command("viewings -c programs --csv events") == CommandResult {
-      stdout: """
-        viewing,program,started,length,covered,percent,finished,watched,ads,paused,starting,loading,stalled,stalls,scanning,unknown,stopped_at,ending
-        ann,harbor-1,2027-01-05T20:00:00.000Z,600,600,100.0,yes,660,30,0,2,3,8,1,0,0,600,ended
-        bob,harbor-1,2027-01-05T20:01:00.000Z,600,100,16.6,no,100,0,0,0,4,0,0,0,0,600,ended
-        cho,harbor-1,2027-01-05T20:02:00.000Z,600,480,80.0,no,315,30,60,0,0,0,0,0,0,480,silent
-        dev,harbor-1,2027-01-05T20:03:00.000Z,600,180,30.0,no,180,12,0,0,0,0,0,0,0,180,ended
+  expect run("viewings -c programs --csv events") == CommandResult {
+    stdout: """
+      viewing,program,started,length,covered,percent,finished,watched,ads,paused,starting,loading,stalled,stalls,scanning,unknown,stopped_at,ending
+      ann,harbor-1,2027-01-05T20:00:00.000Z,600,600,100.0,yes,660,30,0,2,3,8,1,0,0,600,ended
+      bob,harbor-1,2027-01-05T20:01:00.000Z,600,100,16.6,no,100,0,0,0,4,0,0,0,0,600,ended
+      cho,harbor-1,2027-01-05T20:02:00.000Z,600,480,80.0,no,315,30,60,0,0,0,0,0,0,480,silent
+      dev,harbor-1,2027-01-05T20:03:00.000Z,600,180,30.0,no,180,12,0,0,0,0,0,0,0,180,ended
 
-        """,
-    }
+      """,
+  }
 
-    input = line("news", 0, "play", 0) + line("news", 50, "heartbeat", 9)
-    expect run_command("viewings -c two", input: input) == CommandResult {
-      stdout: """
-        viewing  program  percent  finished  watched     ads  loading  stalled  stalls  unknown  stopped_at  ending
-        v        news         9.0  no         0:09.0  0:00.0   0:00.0   0:00.0       0   0:41.0      0:09.0  silent
+  input = log("v news: play 0 @0, heartbeat 9 @50")
+  expect run("viewings -c two", input) == CommandResult {
+    stdout: """
+      viewing  program  percent  finished  watched     ads  loading  stalled  stalls  unknown  stopped_at  ending
+      v        news         9.0  no         0:09.0  0:00.0   0:00.0   0:00.0       0   0:41.0      0:09.0  silent
 
-        """,
-    }
-  })
+      """,
+  }
 }
 
 test "curve draws bars in a terminal, and leaves them out of CSV" with scenarios {
-  with_tool(() => {
-    expect run_command("curve -c programs --scene 250 events") == CommandResult {
-      stdout: """
-        program     from       to  viewings  seen%  replayed%  left  in_ad  silent  █ replayed ░ seen once  × left
-        harbor-1  0:00.0   4:10.0         4   77.0        0.0     1      1       0  ░░░░░░░░░░░░░░░░░░░     ××××××××××
-        harbor-1  4:10.0   8:20.0         4   48.0       15.0     1      0       1  ████░░░░░░░░            ××××××××××
-        harbor-1  8:20.0  10:00.0         4   27.5        0.0     0      0       0  ░░░░░░░
+  expect run("curve -c programs --scene 250 events") == CommandResult {
+    stdout: """
+      program     from       to  viewings  seen%  replayed%  left  in_ad  silent  █ replayed ░ seen once  × left
+      harbor-1  0:00.0   4:10.0         4   77.0        0.0     1      1       0  ░░░░░░░░░░░░░░░░░░░     ××××××××××
+      harbor-1  4:10.0   8:20.0         4   48.0       15.0     1      0       1  ████░░░░░░░░            ××××××××××
+      harbor-1  8:20.0  10:00.0         4   27.5        0.0     0      0       0  ░░░░░░░
 
-        """,
-    }
+      """,
+  }
 
-    input = line("news", 0, "play", 0) + line("news", 6, "end", 6) + line("film", 7, "play", 130)
-    expect run_command("curve -c two --csv", input: input) == CommandResult {
-      stdout: """
-        program,from,to,viewings,seen%,replayed%,left,in_ad,silent
-        news,0,60,1,10.0,0.0,1,0,0
-        news,60,100,1,0.0,0.0,0,0,0
-        film,0,60,1,0.0,0.0,0,0,0
-        film,60,120,1,0.0,0.0,0,0,0
-        film,120,180,1,0.0,0.0,1,0,1
-        film,180,200,1,0.0,0.0,0,0,0
+  input = log("v news: play 0 @0, end 6 @6\nv film: play 130 @7")
+  expect run("curve -c two --csv", input) == CommandResult {
+    stdout: """
+      program,from,to,viewings,seen%,replayed%,left,in_ad,silent
+      news,0,60,1,10.0,0.0,1,0,0
+      news,60,100,1,0.0,0.0,0,0,0
+      film,0,60,1,0.0,0.0,0,0,0
+      film,60,120,1,0.0,0.0,0,0,0
+      film,120,180,1,0.0,0.0,1,0,1
+      film,180,200,1,0.0,0.0,0,0,0
 
-        """,
-    }
+      """,
+  }
 
-    expect run_command("curve -c two --scene 0").exit_code == 2
-  })
+  expect run("curve -c two --scene 0").exit_code == 2
 }
 
 test "an empty log gives just the headings" with scenarios {
-  with_tool(() => {
-    run = run_command("{each("viewings", "timeline", "curve")} -c two")
-    expect run.exit_code == 0 and run.stdout.lines().size == 1
-  })
+  outcome = run("{each("viewings", "timeline", "curve")} -c two")
+  expect outcome.exit_code == 0 and outcome.stdout.lines().size == 1
 }
 
 test "coming back the next evening isn't reported as a stall" with scenarios {
-  input = """
-    \{"viewing":"ann","program":"ep","time":"2027-01-05T20:00:00Z","event":"play","position":0}
-    \{"viewing":"ann","program":"ep","time":"2027-01-05T20:05:00Z","event":"buffer_start","position":300}
-    \{"viewing":"ann","program":"ep","time":"2027-01-06T20:00:00Z","event":"play","position":300}
-    \{"viewing":"ann","program":"ep","time":"2027-01-06T20:00:00Z","event":"buffer_start","position":300}
-    \{"viewing":"ann","program":"ep","time":"2027-01-06T20:00:03Z","event":"buffer_end","position":300}
-    \{"viewing":"ann","program":"ep","time":"2027-01-06T20:05:03Z","event":"end","position":600}
-    """
-  with_tool(() => {
-    scenarios.write_file("episodes", "program,length\nep,1800\n")
-    expect run_command("viewings -c episodes --csv", input: input) == CommandResult {
-      stdout: """
-        viewing,program,started,length,covered,percent,finished,watched,ads,paused,starting,loading,stalled,stalls,scanning,unknown,stopped_at,ending
-        ann,ep,2027-01-05T20:00:00.000Z,1800,600,33.3,no,600,0,0,3,0,0,0,0,86100,600,ended
+  input = log("""
+    ann ep: play 0 @0, buffer_start 300 @300, play 300 @86400, buffer_start 300 @86400
+    ann ep: buffer_end 300 @86403, end 600 @86703
+    """)
+  expect run("viewings -c episodes --csv", input) == CommandResult {
+    stdout: """
+      viewing,program,started,length,covered,percent,finished,watched,ads,paused,starting,loading,stalled,stalls,scanning,unknown,stopped_at,ending
+      ann,ep,2027-01-05T20:00:00.000Z,1800,600,33.3,no,600,0,0,3,0,0,0,0,86100,600,ended
 
-        """,
-    }
-  })
+      """,
+  }
 }
 
 test "a skip past either end is a good line, and isn't watching" with scenarios {
-  input = """
-    \{"viewing":"gus","program":"ep","time":"2027-01-05T20:00:00Z","event":"play","position":0}
-    \{"viewing":"gus","program":"ep","time":"2027-01-05T20:00:12Z","event":"seek","position":12,"to":1810}
-    \{"viewing":"gus","program":"ep","time":"2027-01-05T20:32:00Z","event":"end","position":1800}
-    \{"viewing":"hal","program":"ep","time":"2027-01-05T20:00:00Z","event":"play","position":0}
-    \{"viewing":"hal","program":"ep","time":"2027-01-05T20:00:08Z","event":"seek","position":8,"to":-2}
-    \{"viewing":"hal","program":"ep","time":"2027-01-05T20:00:08Z","event":"buffer_start","position":0}
-    \{"viewing":"hal","program":"ep","time":"2027-01-05T20:00:10Z","event":"buffer_end","position":0}
-    \{"viewing":"hal","program":"ep","time":"2027-01-05T20:00:30Z","event":"end","position":20}
-    """
-  with_tool(() => {
-    scenarios.write_file("episodes", "program,length\nep,1800\n")
-    expect run_command("viewings -c episodes --csv", input: input) == CommandResult {
-      stdout: """
-        viewing,program,started,length,covered,percent,finished,watched,ads,paused,starting,loading,stalled,stalls,scanning,unknown,stopped_at,ending
-        gus,ep,2027-01-05T20:00:00.000Z,1800,12,0.6,no,12,0,0,0,0,0,0,0,1908,1800,ended
-        hal,ep,2027-01-05T20:00:00.000Z,1800,20,1.1,no,28,0,0,0,2,0,0,0,0,20,ended
+  input = log("""
+    gus ep: play 0 @0, seek 12 to 1810 @12, end 1800 @1920
+    hal ep: play 0 @0, seek 8 to -2 @8, buffer_start 0 @8, buffer_end 0 @10, end 20 @30
+    """)
+  expect run("viewings -c episodes --csv", input) == CommandResult {
+    stdout: """
+      viewing,program,started,length,covered,percent,finished,watched,ads,paused,starting,loading,stalled,stalls,scanning,unknown,stopped_at,ending
+      gus,ep,2027-01-05T20:00:00.000Z,1800,12,0.6,no,12,0,0,0,0,0,0,0,1908,1800,ended
+      hal,ep,2027-01-05T20:00:00.000Z,1800,20,1.1,no,28,0,0,0,2,0,0,0,0,20,ended
 
-        """,
-    }
-  })
+      """,
+  }
 }
 
 const episode_scenes = """
@@ -206,170 +213,115 @@ const episode_scenes = """
 
   """
 
-// Runs a command with a scene list, for an episode of 30 minutes and 100 seconds of news.
-fn run_with_list(command: Str, list: Str, input: Str) -> CommandResult {
-  scenarios.write_file("episodes", "program,length\nep,1800\nnews,100\n")
-  scenarios.write_file("scenes", list)
-  run_command("{command} -c episodes --scene-list scenes", input: input)
-}
-
 test "every command checks the whole scene list, whatever it selects" with scenarios {
   command = each("viewings", "timeline --program ep", "curve --viewing v")
-  input = line("ep", 0, "play", 0) + line("ep", 9, "end", 9)
-  with_tool(() => {
-    expect run_with_list(command, episode_scenes + "news,5,Headlines,story\n", input)
-      == refused("scenes: news has no scene from 0")
-    expect run_with_list(command, episode_scenes + "news,0,,titles\nnews,20,,credits\n", input)
-      == refused("scenes: news has no story scene")
-    expect run_command("{command} -c episodes --scene-list absent", input: input)
-      == refused("absent: no such file or folder")
-  })
+  input = log("v ep: play 0 @0, end 9 @9")
+  late = episode_scenes + "news,5,Headlines,story\n"
+  expect run("{command} -c episodes --scene-list list", input, [("list", late)])
+    == refused("list: news has no scene from 0")
+
+  no_story = episode_scenes + "news,0,,titles\nnews,20,,credits\n"
+  expect run("{command} -c episodes --scene-list list", input, [("list", no_story)])
+    == refused("list: news has no story scene")
+  expect run("{command} -c episodes --scene-list absent", input)
+    == refused("absent: no such file or folder")
 }
 
 test "a scene list doesn't change the timeline" with scenarios {
   list = episode_scenes + "news,0,Titles,titles\nnews,5,Headlines,story\n"
-  input = line("news", 0, "play", 0) + line("news", 9, "end", 9)
-  with_tool(() => {
-    expect run_with_list("timeline --csv", list, input) == CommandResult { stdout: nine_seconds }
-  })
-}
-
-// A viewing's lines. Each event is its minutes and seconds past 20:00, its kind and its position,
-// which other fields may follow.
-fn lines_of(viewing: Str, program: Str, events: [(Str, Str, Str)]) -> Text {
-  events
-    .map(((time, event, rest)) => """
-      \{"viewing":"{viewing}","program":"{program}","time":"2027-01-05T20:{time}Z","event":"{event}","position":{rest}}
-
-      """)
-    .join("")
+  input = log("v news: play 0 @0, end 9 @9")
+  expect run("timeline --csv -c episodes --scene-list list", input, [("list", list)])
+    == CommandResult { stdout: nine_seconds }
 }
 
 // Skips the recap and the titles, watches all of the story and stops at the credits.
 fn just_the_story() -> Text {
-  lines_of("ann", "ep", [
-    ("00:00", "play", "0"),
-    ("00:00", "seek", `0,"to":45`),
-    ("02:15", "seek", `180,"to":225`),
-    ("26:40", "end", "1690"),
-  ])
+  log("ann ep: play 0 @0, seek 0 to 45 @0, seek 180 to 225 @135, end 1690 @1600")
 }
 
 test "finishing is 95% of the story, whatever percent is" with scenarios {
-  input = [
-    just_the_story(),
-    lines_of("bob", "ep", [
-      ("00:00", "play", "0"),
-      ("08:20", "seek", `500,"to":585`),
-      ("28:35", "end", "1800"),
-    ]),
-    lines_of("cho", "ep", [
-      ("00:00", "play", "45"),
-      ("02:15", "seek", `180,"to":225`),
-      ("25:20", "end", "1610"),
-    ]),
-    lines_of("dev", "ep", [
-      ("00:00", "play", "45"),
-      ("02:15", "seek", `180,"to":225`),
-      ("25:19.999", "end", "1609.999"),
-    ]),
-    lines_of("eve", "ep", [
-      ("00:00", "play", "0"),
-      ("00:45", "seek", `45,"to":1690`),
-      ("02:35", "end", "1800"),
-    ]),
-    lines_of("fay", "news", [("00:00", "play", "0"), ("01:35", "end", "95")]),
-  ].join("")
-  with_tool(() => {
-    expect run_with_list("viewings --csv", episode_scenes, input) == CommandResult {
-      stdout: """
-        viewing,program,started,length,covered,percent,story%,finished,watched,ads,paused,starting,loading,stalled,stalls,scanning,unknown,stopped_at,ending
-        ann,ep,2027-01-05T20:00:00.000Z,1800,1600,88.8,100.0,yes,1600,0,0,0,0,0,0,0,0,1690,ended
-        bob,ep,2027-01-05T20:00:00.000Z,1800,1715,95.2,94.6,no,1715,0,0,0,0,0,0,0,0,1800,ended
-        cho,ep,2027-01-05T20:00:00.000Z,1800,1520,84.4,95.0,yes,1520,0,0,0,0,0,0,0,0,1610,ended
-        dev,ep,2027-01-05T20:00:00.000Z,1800,1519.999,84.4,94.9,no,1519.999,0,0,0,0,0,0,0,0,1609.999,ended
-        eve,ep,2027-01-05T20:00:00.000Z,1800,155,8.6,0.0,no,155,0,0,0,0,0,0,0,0,1800,ended
-        fay,news,2027-01-05T20:00:00.000Z,100,95,95.0,95.0,yes,95,0,0,0,0,0,0,0,0,95,ended
+  input = just_the_story() + log("""
+    bob ep: play 0 @0, seek 500 to 585 @500, end 1800 @1715
+    cho ep: play 45 @0, seek 180 to 225 @135, end 1610 @1520
+    dev ep: play 45 @0, seek 180 to 225 @135, end 1609.999 @1519.999
+    eve ep: play 0 @0, seek 45 to 1690 @45, end 1800 @155
+    fay news: play 0 @0, end 95 @95
+    """)
+  expect run("viewings --csv -c episodes --scene-list scenes", input) == CommandResult {
+    stdout: """
+      viewing,program,started,length,covered,percent,story%,finished,watched,ads,paused,starting,loading,stalled,stalls,scanning,unknown,stopped_at,ending
+      ann,ep,2027-01-05T20:00:00.000Z,1800,1600,88.8,100.0,yes,1600,0,0,0,0,0,0,0,0,1690,ended
+      bob,ep,2027-01-05T20:00:00.000Z,1800,1715,95.2,94.6,no,1715,0,0,0,0,0,0,0,0,1800,ended
+      cho,ep,2027-01-05T20:00:00.000Z,1800,1520,84.4,95.0,yes,1520,0,0,0,0,0,0,0,0,1610,ended
+      dev,ep,2027-01-05T20:00:00.000Z,1800,1519.999,84.4,94.9,no,1519.999,0,0,0,0,0,0,0,0,1609.999,ended
+      eve,ep,2027-01-05T20:00:00.000Z,1800,155,8.6,0.0,no,155,0,0,0,0,0,0,0,0,1800,ended
+      fay,news,2027-01-05T20:00:00.000Z,100,95,95.0,95.0,yes,95,0,0,0,0,0,0,0,0,95,ended
 
-        """,
-    }
+      """,
+  }
 
-    expect run_with_list("viewings --viewing ann", episode_scenes, input) == CommandResult {
-      stdout: """
-        viewing  program  percent  story%  finished  watched     ads  loading  stalled  stalls  unknown  stopped_at  ending
-        ann      ep          88.8   100.0  yes       26:40.0  0:00.0   0:00.0   0:00.0       0   0:00.0     28:10.0  ended
+  expect run("viewings --viewing ann -c episodes --scene-list scenes", input) == CommandResult {
+    stdout: """
+      viewing  program  percent  story%  finished  watched     ads  loading  stalled  stalls  unknown  stopped_at  ending
+      ann      ep          88.8   100.0  yes       26:40.0  0:00.0   0:00.0   0:00.0       0   0:00.0     28:10.0  ended
 
-        """,
-    }
-  })
+      """,
+  }
 }
 
 test "with only headings in the list, every program is all story" with scenarios {
   input = just_the_story()
-  with_tool(() => {
-    expect run_with_list("viewings --csv", "program,from,name,kind\n", input) == CommandResult {
+  list = "program,from,name,kind\n"
+  expect run("viewings --csv -c episodes --scene-list list", input, [("list", list)])
+    == CommandResult {
       stdout: """
         viewing,program,started,length,covered,percent,story%,finished,watched,ads,paused,starting,loading,stalled,stalls,scanning,unknown,stopped_at,ending
         ann,ep,2027-01-05T20:00:00.000Z,1800,1600,88.8,88.8,no,1600,0,0,0,0,0,0,0,0,1690,ended
 
         """,
     }
-  })
 }
 
 test "curve has a row for each listed scene, and people leave in one of any kind" with scenarios {
-  input = [
-    just_the_story(),
-    lines_of("gus", "ep", [
-      ("00:00", "play", "0"),
-      ("28:10", "seek", `1690,"to":1000`),
-      ("41:30", "end", "1800"),
-    ]),
-    lines_of("hal", "ep", [("00:00", "play", "0"), ("03:00", "end", "180")]),
-    lines_of("ida", "ep", [
-      ("00:00", "play", "0"),
-      ("03:20", "ad_start", `200,"ad":"soap","ad_position":0`),
-      ("03:30", "heartbeat", `200,"ad":"soap","ad_position":10`),
-    ]),
-  ].join("")
-  with_tool(() => {
-    expect run_with_list("curve --csv", episode_scenes, input) == CommandResult {
-      stdout: """
-        program,scene,kind,from,to,viewings,seen%,replayed%,skipped%,left,in_ad,silent
-        ep,Previously,recap,0,45,4,75.0,0.0,25.0,0,0,0
-        ep,Cold open,story,45,180,4,100.0,0.0,0.0,1,0,0
-        ep,Titles,titles,180,225,4,36.1,0.0,25.0,1,1,1
-        ep,"The storm, at sea",story,225,1000,4,50.0,0.0,0.0,0,0,0
-        ep,Rescue,story,1000,1690,4,50.0,25.0,0.0,0,0,0
-        ep,Credits,credits,1690,1800,4,25.0,0.0,0.0,0,0,0
+  input = just_the_story() + log("""
+    gus ep: play 0 @0, seek 1690 to 1000 @1690, end 1800 @2490
+    hal ep: play 0 @0, end 180 @180
+    ida ep: play 0 @0, ad_start 200 soap 0 @200, heartbeat 200 soap 10 @210
+    """)
+  expect run("curve --csv -c episodes --scene-list scenes", input) == CommandResult {
+    stdout: """
+      program,scene,kind,from,to,viewings,seen%,replayed%,skipped%,left,in_ad,silent
+      ep,Previously,recap,0,45,4,75.0,0.0,25.0,0,0,0
+      ep,Cold open,story,45,180,4,100.0,0.0,0.0,1,0,0
+      ep,Titles,titles,180,225,4,36.1,0.0,25.0,1,1,1
+      ep,"The storm, at sea",story,225,1000,4,50.0,0.0,0.0,0,0,0
+      ep,Rescue,story,1000,1690,4,50.0,25.0,0.0,0,0,0
+      ep,Credits,credits,1690,1800,4,25.0,0.0,0.0,0,0,0
 
-        """,
-    }
-  })
+      """,
+  }
 }
 
 test "staying to the end of the story isn't leaving" with scenarios {
-  input = [
-    lines_of("jon", "ep", [("00:00", "play", "1000"), ("11:28", "end", "1688")]),
-    lines_of("kim", "ep", [("00:00", "play", "1000"), ("11:27.999", "end", "1687.999")]),
-    lines_of("lee", "ep", [("00:00", "play", "1000"), ("12:25", "end", "1745")]),
-    lines_of("max", "ep", [("00:00", "play", "1690")]),
-    lines_of("ned", "ep", [("00:00", "play", "1689.999")]),
-  ].join("")
-  with_tool(() => {
-    expect run_with_list("curve --csv", episode_scenes, input) == CommandResult {
-      stdout: """
-        program,scene,kind,from,to,viewings,seen%,replayed%,skipped%,left,in_ad,silent
-        ep,Previously,recap,0,45,5,0.0,0.0,0.0,0,0,0
-        ep,Cold open,story,45,180,5,0.0,0.0,0.0,0,0,0
-        ep,Titles,titles,180,225,5,0.0,0.0,0.0,0,0,0
-        ep,"The storm, at sea",story,225,1000,5,0.0,0.0,0.0,0,0,0
-        ep,Rescue,story,1000,1690,5,59.8,0.0,0.0,2,0,1
-        ep,Credits,credits,1690,1800,5,10.0,0.0,0.0,0,0,0
+  input = log("""
+    jon ep: play 1000 @0, end 1688 @688
+    kim ep: play 1000 @0, end 1687.999 @687.999
+    lee ep: play 1000 @0, end 1745 @745
+    max ep: play 1690 @0
+    ned ep: play 1689.999 @0
+    """)
+  expect run("curve --csv -c episodes --scene-list scenes", input) == CommandResult {
+    stdout: """
+      program,scene,kind,from,to,viewings,seen%,replayed%,skipped%,left,in_ad,silent
+      ep,Previously,recap,0,45,5,0.0,0.0,0.0,0,0,0
+      ep,Cold open,story,45,180,5,0.0,0.0,0.0,0,0,0
+      ep,Titles,titles,180,225,5,0.0,0.0,0.0,0,0,0
+      ep,"The storm, at sea",story,225,1000,5,0.0,0.0,0.0,0,0,0
+      ep,Rescue,story,1000,1690,5,59.8,0.0,0.0,2,0,1
+      ep,Credits,credits,1690,1800,5,10.0,0.0,0.0,0,0,0
 
-        """,
-    }
-  })
+      """,
+  }
 }
 
 test "story may follow the credits, and --scene only slices programs with no rows" with scenarios {
@@ -379,22 +331,14 @@ test "story may follow the credits, and --scene only slices programs with no row
     credits,Credits,1600,ep,
     story,Harbor,0,ep,
     """
-  input = [
-    lines_of("sue", "ep", [("00:00", "play", "0"), ("26:40", "end", "1600")]),
-    lines_of("tom", "ep", [("00:00", "play", "100"), ("25:50", "end", "1650")]),
-    lines_of("uma", "ep", [
-      ("00:00", "play", "100"),
-      ("25:00", "seek", `1600,"to":1700.5`),
-      ("26:39.500", "end", "1800"),
-    ]),
-    lines_of("vic", "news", [
-      ("00:00", "play", "0"),
-      ("00:10", "seek", `10,"to":60`),
-      ("00:40", "end", "90"),
-    ]),
-  ].join("")
-  with_tool(() => {
-    expect run_with_list("curve --scene 40 --csv", list, input) == CommandResult {
+  input = log("""
+    sue ep: play 0 @0, end 1600 @1600
+    tom ep: play 100 @0, end 1650 @1550
+    uma ep: play 100 @0, seek 1600 to 1700.5 @1500, end 1800 @1599.5
+    vic news: play 0 @0, seek 10 to 60 @10, end 90 @40
+    """)
+  expect run("curve --scene 40 --csv -c episodes --scene-list list", input, [("list", list)])
+    == CommandResult {
       stdout: """
         program,scene,kind,from,to,viewings,seen%,replayed%,skipped%,left,in_ad,silent
         ep,Harbor,story,0,1600,3,95.8,0.0,0.0,1,0,0
@@ -406,91 +350,63 @@ test "story may follow the credits, and --scene only slices programs with no row
 
         """,
     }
-  })
 }
 
 test "a scene's name can't run as a formula" with scenarios {
-  with_tool(() => {
-    run = run_with_list(
-      "curve --csv",
-      "program,from,name,kind\nnews,0,=1+1,story\n",
-      line("news", 0, "play", 0),
-    )
-    expect run.exit_code == 0 and run.stdout.contains("'=1+1")
-  })
+  list = "program,from,name,kind\nnews,0,=1+1,story\n"
+  outcome =
+    run("curve --csv -c episodes --scene-list list", log("v news: play 0 @0"), [("list", list)])
+  expect outcome.exit_code == 0 and outcome.stdout.contains("'=1+1")
 }
 
 test "seeking, scanning and unexplained moves skip what's never shown" with scenarios {
-  input = [
-    lines_of("oda", "ep", [
-      ("00:00", "play", "0"),
-      ("03:00", "seek", `180,"to":225`),
-      ("03:00", "seek", `225,"to":180`),
-      ("03:45", "end", "225"),
-    ]),
-    lines_of("pam", "ep", [
-      ("00:00", "play", "225"),
-      ("12:55", "seek", `1000,"to":1800`),
-      ("12:55", "end", "1800"),
-    ]),
-    lines_of("quy", "ep", [
-      ("00:00", "play", "0"),
-      ("00:45", "speed", `45,"speed":16`),
-      ("00:55", "play", "225"),
-      ("13:50", "end", "1000"),
-    ]),
-    lines_of("ray", "ep", [
-      ("00:00", "play", "0"),
-      ("03:00", "heartbeat", "180"),
-      ("03:01", "heartbeat", "225"),
-      ("15:56", "end", "1000"),
-    ]),
-  ].join("")
-  with_tool(() => {
-    expect run_with_list("curve --csv", episode_scenes, input) == CommandResult {
-      stdout: """
-        program,scene,kind,from,to,viewings,seen%,replayed%,skipped%,left,in_ad,silent
-        ep,Previously,recap,0,45,4,75.0,0.0,0.0,0,0,0
-        ep,Cold open,story,45,180,4,50.0,0.0,25.0,0,0,0
-        ep,Titles,titles,180,225,4,25.0,0.0,50.0,1,0,0
-        ep,"The storm, at sea",story,225,1000,4,75.0,0.0,0.0,3,0,0
-        ep,Rescue,story,1000,1690,4,0.0,0.0,25.0,0,0,0
-        ep,Credits,credits,1690,1800,4,0.0,0.0,25.0,0,0,0
+  input = log("""
+    oda ep: play 0 @0, seek 180 to 225 @180, seek 225 to 180 @180, end 225 @225
+    pam ep: play 225 @0, seek 1000 to 1800 @775, end 1800 @775
+    quy ep: play 0 @0, speed 45 speed 16 @45, play 225 @55, end 1000 @830
+    ray ep: play 0 @0, heartbeat 180 @180, heartbeat 225 @181, end 1000 @956
+    """)
+  expect run("curve --csv -c episodes --scene-list scenes", input) == CommandResult {
+    stdout: """
+      program,scene,kind,from,to,viewings,seen%,replayed%,skipped%,left,in_ad,silent
+      ep,Previously,recap,0,45,4,75.0,0.0,0.0,0,0,0
+      ep,Cold open,story,45,180,4,50.0,0.0,25.0,0,0,0
+      ep,Titles,titles,180,225,4,25.0,0.0,50.0,1,0,0
+      ep,"The storm, at sea",story,225,1000,4,75.0,0.0,0.0,3,0,0
+      ep,Rescue,story,1000,1690,4,0.0,0.0,25.0,0,0,0
+      ep,Credits,credits,1690,1800,4,0.0,0.0,25.0,0,0,0
 
-        """,
-    }
-  })
+      """,
+  }
 }
 
 test "the example in README.md runs as shown, and its curve keeps the bars" with scenarios {
-  with_tool(() => {
-    expect run_command("viewings -c programs --scene-list harbor events") == CommandResult {
-      stdout: """
-        viewing  program   percent  story%  finished  watched     ads  loading  stalled  stalls  unknown  stopped_at  ending
-        ann      harbor-1    100.0   100.0  yes       11:00.0  0:30.0   0:03.0   0:08.0       1   0:00.0     10:00.0  ended
-        bob      harbor-1     16.6    13.9  no         1:40.0  0:00.0   0:04.0   0:00.0       0   0:00.0     10:00.0  ended
-        cho      harbor-1     80.0    97.6  yes        5:15.0  0:30.0   0:00.0   0:00.0       0   0:00.0      8:00.0  silent
-        dev      harbor-1     30.0    27.9  no         3:00.0  0:12.0   0:00.0   0:00.0       0   0:00.0      3:00.0  ended
+  expect run("viewings -c programs --scene-list harbor events") == CommandResult {
+    stdout: """
+      viewing  program   percent  story%  finished  watched     ads  loading  stalled  stalls  unknown  stopped_at  ending
+      ann      harbor-1    100.0   100.0  yes       11:00.0  0:30.0   0:03.0   0:08.0       1   0:00.0     10:00.0  ended
+      bob      harbor-1     16.6    13.9  no         1:40.0  0:00.0   0:04.0   0:00.0       0   0:00.0     10:00.0  ended
+      cho      harbor-1     80.0    97.6  yes        5:15.0  0:30.0   0:00.0   0:00.0       0   0:00.0      8:00.0  silent
+      dev      harbor-1     30.0    27.9  no         3:00.0  0:12.0   0:00.0   0:00.0       0   0:00.0      3:00.0  ended
 
-        """,
-    }
+      """,
+  }
 
-    expect run_command("curve -c programs --scene-list harbor events") == CommandResult {
-      stdout: """
-        program   scene           kind       from       to  viewings  seen%  replayed%  skipped%  left  in_ad  silent  █ replayed ░ seen once    × left
-        harbor-1  Previously      recap    0:00.0   0:30.0         4  100.0        0.0       0.0     0      0       0  ░░░░░░░░░░░░░░░░░░░░░░░░
-        harbor-1  Fog             story    0:30.0   1:30.0         4  100.0        0.0       0.0     0      0       0  ░░░░░░░░░░░░░░░░░░░░░░░░
-        harbor-1  Titles          titles   1:30.0   2:00.0         4   75.0        0.0      25.0     0      0       0  ░░░░░░░░░░░░░░░░░░
-        harbor-1  The pilot boat  story    2:00.0   5:30.0         4   57.1        0.0      25.0     1      1       0  ░░░░░░░░░░░░░░            ××××××××××
-        harbor-1  The wreck       story    5:30.0   8:10.0         4   48.4       23.4      25.0     0      0       0  ██████░░░░░░
-        harbor-1  Credits         credits  8:10.0  10:00.0         4   27.2        0.0      22.7     0      0       0  ░░░░░░░
+  expect run("curve -c programs --scene-list harbor events") == CommandResult {
+    stdout: """
+      program   scene           kind       from       to  viewings  seen%  replayed%  skipped%  left  in_ad  silent  █ replayed ░ seen once    × left
+      harbor-1  Previously      recap    0:00.0   0:30.0         4  100.0        0.0       0.0     0      0       0  ░░░░░░░░░░░░░░░░░░░░░░░░
+      harbor-1  Fog             story    0:30.0   1:30.0         4  100.0        0.0       0.0     0      0       0  ░░░░░░░░░░░░░░░░░░░░░░░░
+      harbor-1  Titles          titles   1:30.0   2:00.0         4   75.0        0.0      25.0     0      0       0  ░░░░░░░░░░░░░░░░░░
+      harbor-1  The pilot boat  story    2:00.0   5:30.0         4   57.1        0.0      25.0     1      1       0  ░░░░░░░░░░░░░░            ××××××××××
+      harbor-1  The wreck       story    5:30.0   8:10.0         4   48.4       23.4      25.0     0      0       0  ██████░░░░░░
+      harbor-1  Credits         credits  8:10.0  10:00.0         4   27.2        0.0      22.7     0      0       0  ░░░░░░░
 
-        """,
-    }
-  })
+      """,
+  }
 }
 
-const with_versions = """
+const version_catalog = """
   program,version_of,length
   ep-sub,ep,1800
   ep,,1800
@@ -511,99 +427,68 @@ const storm_scenes = """
 
 test "every command checks all of the versions, whatever it selects" with scenarios {
   command = each("viewings", "timeline --program news", "curve --viewing v")
-  input = line("news", 0, "play", 0) + line("news", 9, "end", 9)
-  with_tool(() => {
-    scenarios.write_file("versions", with_versions + "signed,ep-sub,1800\n")
-    expect run_command("{command} -c versions", input: input)
-      == refused("versions: signed is a version of ep-sub, which is itself a version")
+  input = log("v news: play 0 @0, end 9 @9")
+  expect run("{command} -c bad", input, [("bad", version_catalog + "signed,ep-sub,1800\n")])
+    == refused("bad: signed is a version of ep-sub, which is itself a version")
+  expect run("{command} -c bad", input, [("bad", version_catalog + "signed,film,1800\n")])
+    == refused("bad: signed is a version of film, which isn't in the catalog")
 
-    scenarios.write_file("versions", with_versions + "signed,film,1800\n")
-    expect run_command("{command} -c versions", input: input)
-      == refused("versions: signed is a version of film, which isn't in the catalog")
-
-    scenarios.write_file("versions", with_versions)
-    scenarios.write_file("scenes", storm_scenes + "ep-sub,0,All of it,story\n")
-    expect run_command("{command} -c versions --scene-list scenes", input: input)
-      == refused("scenes: ep-sub is a version of ep, so it can't have scenes")
-  })
-}
-
-fn run_with_versions(command: Str, input: Str) -> CommandResult {
-  scenarios.write_file("versions", with_versions)
-  scenarios.write_file("scenes", storm_scenes)
-  run_command("{command} -c versions --csv", input: input)
+  list = storm_scenes + "ep-sub,0,All of it,story\n"
+  expect run("{command} -c versions --scene-list list", input, [("list", list)])
+    == refused("list: ep-sub is a version of ep, so it can't have scenes")
 }
 
 // Two people who change to subtitles partway, and one of them also watches the news.
 fn changing_version() -> Text {
-  [
-    lines_of("ann", "ep", [("00:00", "play", "0"), ("15:00", "end", "900")]),
-    lines_of("ann", "ep-sub", [("15:05", "play", "900"), ("30:05", "end", "1800")]),
-    lines_of("bob", "ep", [("00:00", "play", "0"), ("10:00", "end", "600")]),
-    lines_of("bob", "ep-sub", [("10:10", "play", "300"), ("20:10", "end", "900")]),
-    lines_of("ann", "news", [("00:00", "play", "0"), ("01:35", "end", "95")]),
-  ].join("")
+  log("""
+    ann ep: play 0 @0, end 900 @900
+    ann ep-sub: play 900 @905, end 1800 @1805
+    bob ep: play 0 @0, end 600 @600
+    bob ep-sub: play 300 @610, end 900 @1210
+    ann news: play 0 @0, end 95 @95
+    """)
 }
 
 test "lines with one id make one viewing, whichever versions they name" with scenarios {
-  input = changing_version()
-    + lines_of("cho", "ep-sub", [("00:00", "play", "0"), ("07:30", "end", "450")])
-  with_tool(() => {
-    expect run_with_versions("viewings", input) == CommandResult {
-      stdout: """
-        viewing,program,started,length,covered,percent,finished,watched,ads,paused,starting,loading,stalled,stalls,scanning,unknown,stopped_at,ending
-        ann,ep,2027-01-05T20:00:00.000Z,1800,1800,100.0,yes,1800,0,5,0,0,0,0,0,0,1800,ended
-        ann,news,2027-01-05T20:00:00.000Z,100,95,95.0,yes,95,0,0,0,0,0,0,0,0,95,ended
-        bob,ep,2027-01-05T20:00:00.000Z,1800,900,50.0,no,1200,0,10,0,0,0,0,0,0,900,ended
-        cho,ep,2027-01-05T20:00:00.000Z,1800,450,25.0,no,450,0,0,0,0,0,0,0,0,450,ended
+  input = changing_version() + log("cho ep-sub: play 0 @0, end 450 @450")
+  expect run("viewings -c versions --csv", input) == CommandResult {
+    stdout: """
+      viewing,program,started,length,covered,percent,finished,watched,ads,paused,starting,loading,stalled,stalls,scanning,unknown,stopped_at,ending
+      ann,ep,2027-01-05T20:00:00.000Z,1800,1800,100.0,yes,1800,0,5,0,0,0,0,0,0,1800,ended
+      ann,news,2027-01-05T20:00:00.000Z,100,95,95.0,yes,95,0,0,0,0,0,0,0,0,95,ended
+      bob,ep,2027-01-05T20:00:00.000Z,1800,900,50.0,no,1200,0,10,0,0,0,0,0,0,900,ended
+      cho,ep,2027-01-05T20:00:00.000Z,1800,450,25.0,no,450,0,0,0,0,0,0,0,0,450,ended
 
-        """,
-    }
-  })
+      """,
+  }
 }
 
 test "changing version isn't an event, and a copy may name another version" with scenarios {
-  input = [
-    lines_of("dev", "ep", [
-      ("00:00", "play", "0"),
-      ("00:30", "speed", `30,"speed":2`),
-      ("01:00", "seek", `90,"to":200`),
-    ]),
-    lines_of("dev", "ep-sub", [
-      ("01:00", "seek", `90,"to":200`),
-      ("01:00", "buffer_start", "200"),
-      ("01:03", "buffer_end", "200"),
-      ("01:33", "heartbeat", "260"),
-    ]),
-    lines_of("ann", "news", [("00:00", "play", "0"), ("01:35", "end", "95")]),
-  ].join("")
-  with_tool(() => {
-    expect run_with_versions("timeline --program ep", input) == CommandResult {
-      stdout: """
-        viewing,program,start,lasted,activity,ad,from,to,speed
-        dev,ep,2027-01-05T20:00:00.000Z,30,playing,,0,30,1
-        dev,ep,2027-01-05T20:00:30.000Z,30,playing,,30,90,2
-        dev,ep,2027-01-05T20:01:00.000Z,3,loading,,200,200,
-        dev,ep,2027-01-05T20:01:03.000Z,30,playing,,200,260,2
+  input = log("""
+    dev ep: play 0 @0, speed 30 speed 2 @30, seek 90 to 200 @60
+    dev ep-sub: seek 90 to 200 @60, buffer_start 200 @60, buffer_end 200 @63, heartbeat 260 @93
+    ann news: play 0 @0, end 95 @95
+    """)
+  expect run("timeline --program ep -c versions --csv", input) == CommandResult {
+    stdout: """
+      viewing,program,start,lasted,activity,ad,from,to,speed
+      dev,ep,2027-01-05T20:00:00.000Z,30,playing,,0,30,1
+      dev,ep,2027-01-05T20:00:30.000Z,30,playing,,30,90,2
+      dev,ep,2027-01-05T20:01:00.000Z,3,loading,,200,200,
+      dev,ep,2027-01-05T20:01:03.000Z,30,playing,,200,260,2
 
-        """,
-    }
-  })
+      """,
+  }
 }
 
 test "--program selects the whole program by any of its names" with scenarios {
   name = each("ep", "ep-sub", "ep-long")
-  input = [
-    changing_version(),
-    lines_of("eve", "ep-sd", [
-      ("00:00", "play", "0"),
-      ("00:00", "seek", `0,"to":60`),
-      ("27:20", "end", "1700"),
-    ]),
-    lines_of("fay", "ep", [("00:00", "play", "0"), ("22:30", "end", "1350")]),
-  ].join("")
-  with_tool(() => {
-    expect run_with_versions("curve --program {name} --scene-list scenes", input) == CommandResult {
+  input = changing_version() + log("""
+    eve ep-sd: play 0 @0, seek 0 to 60 @0, end 1700 @1640
+    fay ep: play 0 @0, end 1350 @1350
+    """)
+  expect run("curve --program {name} --scene-list storm -c versions --csv", input)
+    == CommandResult {
       stdout: """
         program,scene,kind,from,to,viewings,seen%,replayed%,skipped%,left,in_ad,silent
         ep,Titles,titles,0,60,4,75.0,0.0,25.0,0,0,0
@@ -613,74 +498,65 @@ test "--program selects the whole program by any of its names" with scenarios {
 
         """,
     }
-  })
 }
 
 test "a shorter version's lines stop at its own end" with scenarios {
-  input = [
-    lines_of("gus", "ep-sd", [("00:00", "play", "0"), ("29:50", "end", "1792")]),
-    lines_of("hal", "ep-sd", [("00:00", "play", "0"), ("01:40", "seek", `100,"to":5000`)]),
-    lines_of("ida", "ep-sd", [
-      ("00:00", "play", "0"),
-      ("28:20", "heartbeat", "1700"),
-      ("29:52", "end", "1792.001"),
-    ]),
-  ].join("")
-  with_tool(() => {
-    expect run_with_versions("viewings", input) == CommandResult {
-      exit_code: 1,
-      stdout: """
-        viewing,program,started,length,covered,percent,finished,watched,ads,paused,starting,loading,stalled,stalls,scanning,unknown,stopped_at,ending
-        gus,ep,2027-01-05T20:00:00.000Z,1800,1790,99.4,yes,1790,0,0,0,0,0,0,0,0,1790,ended
-        hal,ep,2027-01-05T20:00:00.000Z,1800,100,5.5,no,100,0,0,0,0,0,0,0,0,1790,silent
-        ida,ep,2027-01-05T20:00:00.000Z,1800,1700,94.4,no,1700,0,0,0,0,0,0,0,0,1700,silent
+  input = log("""
+    gus ep-sd: play 0 @0, end 1792 @1790
+    hal ep-sd: play 0 @0, seek 100 to 5000 @100
+    ida ep-sd: play 0 @0, heartbeat 1700 @1700, end 1792.001 @1792
+    """)
+  expect run("viewings -c versions --csv", input) == CommandResult {
+    exit_code: 1,
+    stdout: """
+      viewing,program,started,length,covered,percent,finished,watched,ads,paused,starting,loading,stalled,stalls,scanning,unknown,stopped_at,ending
+      gus,ep,2027-01-05T20:00:00.000Z,1800,1790,99.4,yes,1790,0,0,0,0,0,0,0,0,1790,ended
+      hal,ep,2027-01-05T20:00:00.000Z,1800,100,5.5,no,100,0,0,0,0,0,0,0,0,1790,silent
+      ida,ep,2027-01-05T20:00:00.000Z,1800,1700,94.4,no,1700,0,0,0,0,0,0,0,0,1700,silent
 
-        """,
-      stderr: """
-        watched: standard input: line 7: position is outside the program
-        watched: bad lines left out of the report: 1
+      """,
+    stderr: """
+      watched: standard input: line 7: position is outside the program
+      watched: bad lines left out of the report: 1
 
-        """,
-    }
-  })
+      """,
+  }
 }
 
 test "a longer version plays on past the program's end, which adds no coverage" with scenarios {
-  input = [
-    lines_of("jon", "ep-long", [("00:00", "play", "0"), ("31:40", "heartbeat", "1902")]),
-    lines_of("kim", "ep-long", [("00:00", "play", "100"), ("30:00", "end", "1900")]),
-    lines_of("lee", "ep-long", [("00:00", "play", "0"), ("01:40", "seek", `100,"to":5000`)]),
-  ].join("")
-  with_tool(() => {
-    expect run_with_versions("viewings", input) == CommandResult {
-      stdout: """
-        viewing,program,started,length,covered,percent,finished,watched,ads,paused,starting,loading,stalled,stalls,scanning,unknown,stopped_at,ending
-        jon,ep,2027-01-05T20:00:00.000Z,1800,1800,100.0,yes,1900,0,0,0,0,0,0,0,0,1900,silent
-        kim,ep,2027-01-05T20:00:00.000Z,1800,1700,94.4,no,1800,0,0,0,0,0,0,0,0,1900,ended
-        lee,ep,2027-01-05T20:00:00.000Z,1800,100,5.5,no,100,0,0,0,0,0,0,0,0,1900,silent
+  input = log("""
+    jon ep-long: play 0 @0, heartbeat 1902 @1900
+    kim ep-long: play 100 @0, end 1900 @1800
+    lee ep-long: play 0 @0, seek 100 to 5000 @100
+    """)
+  expect run("viewings -c versions --csv", input) == CommandResult {
+    stdout: """
+      viewing,program,started,length,covered,percent,finished,watched,ads,paused,starting,loading,stalled,stalls,scanning,unknown,stopped_at,ending
+      jon,ep,2027-01-05T20:00:00.000Z,1800,1800,100.0,yes,1900,0,0,0,0,0,0,0,0,1900,silent
+      kim,ep,2027-01-05T20:00:00.000Z,1800,1700,94.4,no,1800,0,0,0,0,0,0,0,0,1900,ended
+      lee,ep,2027-01-05T20:00:00.000Z,1800,100,5.5,no,100,0,0,0,0,0,0,0,0,1900,silent
 
-        """,
-    }
+      """,
+  }
 
-    expect run_with_versions("timeline --viewing jon", input) == CommandResult {
-      stdout: """
-        viewing,program,start,lasted,activity,ad,from,to,speed
-        jon,ep,2027-01-05T20:00:00.000Z,1900,playing,,0,1900,1
+  expect run("timeline --viewing jon -c versions --csv", input) == CommandResult {
+    stdout: """
+      viewing,program,start,lasted,activity,ad,from,to,speed
+      jon,ep,2027-01-05T20:00:00.000Z,1900,playing,,0,1900,1
 
-        """,
-    }
+      """,
+  }
 
-    expect run_with_versions("curve --scene-list scenes", input) == CommandResult {
-      stdout: """
-        program,scene,kind,from,to,viewings,seen%,replayed%,skipped%,left,in_ad,silent
-        ep,Titles,titles,0,60,3,66.6,0.0,0.0,0,0,0
-        ep,The storm,story,60,1000,3,66.6,0.0,31.9,1,0,1
-        ep,Rescue,story,1000,1700,3,66.6,0.0,33.3,0,0,0
-        ep,Credits,credits,1700,1800,3,66.6,0.0,33.3,0,0,0
+  expect run("curve --scene-list storm -c versions --csv", input) == CommandResult {
+    stdout: """
+      program,scene,kind,from,to,viewings,seen%,replayed%,skipped%,left,in_ad,silent
+      ep,Titles,titles,0,60,3,66.6,0.0,0.0,0,0,0
+      ep,The storm,story,60,1000,3,66.6,0.0,31.9,1,0,1
+      ep,Rescue,story,1000,1700,3,66.6,0.0,33.3,0,0,0
+      ep,Credits,credits,1700,1800,3,66.6,0.0,33.3,0,0,0
 
-        """,
-    }
-  })
+      """,
+  }
 }
 
 type Version = Int where 0 <= it < 3
@@ -702,194 +578,167 @@ fn example_under(picks: [Version]) -> Text {
 
 test "versions as long as their program change no report" (first: Version, picks: List<Version>)
     with scenarios {
-  with_tool(() => {
-    scenarios.write_file(
-      "versions",
-      "program,length,version_of\nharbor-1-sd,600,harbor-1\nharbor-1,600,\nharbor-1-sub,600,harbor-1\n",
-    )
-    scenarios.write_file("mixed", example_under([first] + picks))
-    for command in ["viewings --csv", "timeline", "curve", "curve --scene-list harbor"] {
-      expect run_command("{command} -c versions mixed")
-        == run_command("{command} -c programs events")
-    }
-  })
+  equal = "program,length,version_of\nharbor-1-sd,600,harbor-1\nharbor-1,600,\nharbor-1-sub,600,harbor-1\n"
+  mixed = example_under([first] + picks)
+  for command in ["viewings --csv", "timeline", "curve", "curve --scene-list harbor"] {
+    expect run("{command} -c equal mixed", files: [("equal", equal), ("mixed", mixed)])
+      == run("{command} -c programs events")
+  }
 }
 
 test "nor does a version_of column that's empty" with scenarios {
   command = each("viewings --csv", "timeline", "curve", "curve --scene-list harbor")
-  with_tool(() => {
-    scenarios.write_file("empty", "program,length,version_of\nharbor-1,600,\n")
-    expect run_command("{command} -c empty events") == run_command("{command} -c programs events")
-  })
-}
-
-// Writes out an event such as `seek 100 to 900 @100.5` as a line of a log. The time is in seconds
-// past 20:00, and `soap 10` is 10 seconds into that ad.
-fn line_for(viewing: Str, event: Str) -> Text {
-  (what, some(when)) = event.cut('@') else panic("an event has a time")
-  words = what.words().list()
-  rest = match words[2..] {
-    ["soap", position] => `,"ad":"soap","ad_position":` + position
-    [name, value] => ",\"{name}\":{value}"
-    else => ""
-  }
-
-  offset = units.position_of(when.to_float() else panic("a time")) else panic("a time")
-  moment = Moment.from_ms(1_799_179_200_000 + offset)
-  """
-    \{"viewing":"{viewing}","program":"ep","time":"{moment}","event":"{words[0]}","position":{words[1]}{rest}}
-
-    """
-}
-
-// Checks a command's CSV for an episode of 30 minutes. Each row of the log names a viewing, and
-// lists some of its events.
-fn expect_report(command: Str, log: Str, report: Str) {
-  var input = ""
-  for row in log.lines() {
-    (viewing, some(events)) = row.cut(':') else panic("a row names its viewing")
-    for event in events.split(',') { input.add(line_for(viewing, event)) }
-  }
-
-  with_tool(() => {
-    scenarios.write_file("episodes", "program,length\nep,1800\n")
-    expect run_command("{command} -c episodes --csv", input: input)
-      == CommandResult { stdout: report }
-  })
+  empty = "program,length,version_of\nharbor-1,600,\n"
+  expect run("{command} -c empty events", files: [("empty", empty)])
+    == run("{command} -c programs events")
 }
 
 test "an ad doesn't set someone who has stopped watching" with scenarios {
-  log = """
-    ann: play 0 @0, end 10 @10, ad_start 10 soap 0 @10, ad_end 10 soap 15 @25, play 1795 @1900
-    ann: end 1800 @1905
-    bob: play 0 @0, pause 10 @10, ad_start 10 soap 0 @10, ad_end 10 soap 15 @25, play 1795 @1900
-    bob: end 1800 @1905
-    cho: play 0 @0, end 600 @600, ad_start 600 soap 0 @600, ad_end 600 soap 15 @615
-    cho: heartbeat 600.1 @620
-    dev: play 0 @0, end 600 @600, ad_start 600 soap 0 @600, ad_end 600 soap 15 @615
-    dev: heartbeat 630 @645
-    eve: play 0 @0, end 600 @600, ad_start 600 soap 0 @600, play 600 soap 0 @600
-    eve: ad_end 600 soap 15 @615, play 660 @86400
-    """
-  expect_report("viewings", log, """
-    viewing,program,started,length,covered,percent,finished,watched,ads,paused,starting,loading,stalled,stalls,scanning,unknown,stopped_at,ending
-    ann,ep,2027-01-05T20:00:00.000Z,1800,15,0.8,no,15,15,1875,0,0,0,0,0,0,1800,ended
-    bob,ep,2027-01-05T20:00:00.000Z,1800,15,0.8,no,15,15,1875,0,0,0,0,0,0,1800,ended
-    cho,ep,2027-01-05T20:00:00.000Z,1800,600,33.3,no,600,15,5,0,0,0,0,0,0,600.1,ended
-    dev,ep,2027-01-05T20:00:00.000Z,1800,630,35.0,no,630,15,0,0,0,0,0,0,0,630,silent
-    eve,ep,2027-01-05T20:00:00.000Z,1800,600,33.3,no,600,15,85785,0,0,0,0,0,0,660,silent
-
+  input = log("""
+    ann ep: play 0 @0, end 10 @10, ad_start 10 soap 0 @10, ad_end 10 soap 15 @25, play 1795 @1900
+    ann ep: end 1800 @1905
+    bob ep: play 0 @0, pause 10 @10, ad_start 10 soap 0 @10, ad_end 10 soap 15 @25, play 1795 @1900
+    bob ep: end 1800 @1905
+    cho ep: play 0 @0, end 600 @600, ad_start 600 soap 0 @600, ad_end 600 soap 15 @615
+    cho ep: heartbeat 600.1 @620
+    dev ep: play 0 @0, end 600 @600, ad_start 600 soap 0 @600, ad_end 600 soap 15 @615
+    dev ep: heartbeat 630 @645
+    eve ep: play 0 @0, end 600 @600, ad_start 600 soap 0 @600, play 600 soap 0 @600
+    eve ep: ad_end 600 soap 15 @615, play 660 @86400
     """)
+  expect run("viewings -c episodes --csv", input) == CommandResult {
+    stdout: """
+      viewing,program,started,length,covered,percent,finished,watched,ads,paused,starting,loading,stalled,stalls,scanning,unknown,stopped_at,ending
+      ann,ep,2027-01-05T20:00:00.000Z,1800,15,0.8,no,15,15,1875,0,0,0,0,0,0,1800,ended
+      bob,ep,2027-01-05T20:00:00.000Z,1800,15,0.8,no,15,15,1875,0,0,0,0,0,0,1800,ended
+      cho,ep,2027-01-05T20:00:00.000Z,1800,600,33.3,no,600,15,5,0,0,0,0,0,0,600.1,ended
+      dev,ep,2027-01-05T20:00:00.000Z,1800,630,35.0,no,630,15,0,0,0,0,0,0,0,630,silent
+      eve,ep,2027-01-05T20:00:00.000Z,1800,600,33.3,no,600,15,85785,0,0,0,0,0,0,660,silent
+
+      """,
+  }
 }
 
 test "someone who said goodbye before an ad didn't leave in it" with scenarios {
-  log = """
-    cho: play 0 @0, end 600 @600, ad_start 600 soap 0 @600, ad_end 600 soap 15 @615
-    cho: heartbeat 600.1 @620
-    fay: play 0 @0, end 600 @600, ad_start 600 soap 0 @601
-    gus: play 0 @0, ad_start 900 soap 0 @900, end 900 soap 10 @910
-    hal: play 0 @0, end 600 @600, play 600 @610, ad_start 1500 soap 0 @1510
-    """
-  expect_report("curve --scene 600", log, """
-    program,from,to,viewings,seen%,replayed%,left,in_ad,silent
-    ep,0,600,4,100.0,0.0,2,0,0
-    ep,600,1200,4,37.5,0.0,1,1,0
-    ep,1200,1800,4,12.5,0.0,1,1,1
-
+  input = log("""
+    cho ep: play 0 @0, end 600 @600, ad_start 600 soap 0 @600, ad_end 600 soap 15 @615
+    cho ep: heartbeat 600.1 @620
+    fay ep: play 0 @0, end 600 @600, ad_start 600 soap 0 @601
+    gus ep: play 0 @0, ad_start 900 soap 0 @900, end 900 soap 10 @910
+    hal ep: play 0 @0, end 600 @600, play 600 @610, ad_start 1500 soap 0 @1510
     """)
+  expect run("curve --scene 600 -c episodes --csv", input) == CommandResult {
+    stdout: """
+      program,from,to,viewings,seen%,replayed%,left,in_ad,silent
+      ep,0,600,4,100.0,0.0,2,0,0
+      ep,600,1200,4,37.5,0.0,1,1,0
+      ep,1200,1800,4,12.5,0.0,1,1,1
+
+      """,
+  }
 }
 
 test "watching is noticed after the play that ends scanning is lost" with scenarios {
-  log = """
-    ida: play 0 @0, speed 100 speed 8 @100, heartbeat 150 @115, heartbeat 160 @125
-    ida: heartbeat 1790 @1755, end 1800 @1765
-    jon: play 0 @0, speed 100 speed -8 @100, heartbeat 70 @115, heartbeat 80 @125
-    jon: buffer_start 100 @145, buffer_end 100 @165, end 200 @265
-    """
-  expect_report("viewings", log, """
-    viewing,program,started,length,covered,percent,finished,watched,ads,paused,starting,loading,stalled,stalls,scanning,unknown,stopped_at,ending
-    ida,ep,2027-01-05T20:00:00.000Z,1800,1750,97.2,yes,1750,0,0,0,0,0,0,15,0,1800,ended
-    jon,ep,2027-01-05T20:00:00.000Z,1800,200,11.1,no,230,0,0,0,0,20,1,15,0,200,ended
-
+  input = log("""
+    ida ep: play 0 @0, speed 100 speed 8 @100, heartbeat 150 @115, heartbeat 160 @125
+    ida ep: heartbeat 1790 @1755, end 1800 @1765
+    jon ep: play 0 @0, speed 100 speed -8 @100, heartbeat 70 @115, heartbeat 80 @125
+    jon ep: buffer_start 100 @145, buffer_end 100 @165, end 200 @265
     """)
+  expect run("viewings -c episodes --csv", input) == CommandResult {
+    stdout: """
+      viewing,program,started,length,covered,percent,finished,watched,ads,paused,starting,loading,stalled,stalls,scanning,unknown,stopped_at,ending
+      ida,ep,2027-01-05T20:00:00.000Z,1800,1750,97.2,yes,1750,0,0,0,0,0,0,15,0,1800,ended
+      jon,ep,2027-01-05T20:00:00.000Z,1800,200,11.1,no,230,0,0,0,0,20,1,15,0,200,ended
+
+      """,
+  }
 }
 
 test "it takes 5 seconds at normal speed, which small steps of a fast-forward never are"
     with scenarios {
-  log = """
-    kim: play 0 @0, speed 100 speed 8 @100, heartbeat 108 @101, heartbeat 116 @102
-    kim: heartbeat 117 @103, heartbeat 118 @104, heartbeat 119 @105, heartbeat 120 @106
-    kim: heartbeat 121 @107, heartbeat 122 @108, heartbeat 123 @109, end 133 @119
-    lee: play 0 @0, speed 100 speed 8 @100, heartbeat 102 @100.25, heartbeat 104 @100.5
-    lee: heartbeat 106 @100.75, heartbeat 108 @101, heartbeat 110 @101.25, heartbeat 112 @101.5
-    lee: heartbeat 114 @101.75, heartbeat 116 @102, end 1800 @312.5
-    """
-  expect_report("timeline", log, """
-    viewing,program,start,lasted,activity,ad,from,to,speed
-    kim,ep,2027-01-05T20:00:00.000Z,100,playing,,0,100,1
-    kim,ep,2027-01-05T20:01:40.000Z,6,scanning,,100,120,
-    kim,ep,2027-01-05T20:01:46.000Z,13,playing,,120,133,1
-    lee,ep,2027-01-05T20:00:00.000Z,100,playing,,0,100,1
-    lee,ep,2027-01-05T20:01:40.000Z,212.5,scanning,,100,1800,
-
+  input = log("""
+    kim ep: play 0 @0, speed 100 speed 8 @100, heartbeat 108 @101, heartbeat 116 @102
+    kim ep: heartbeat 117 @103, heartbeat 118 @104, heartbeat 119 @105, heartbeat 120 @106
+    kim ep: heartbeat 121 @107, heartbeat 122 @108, heartbeat 123 @109, end 133 @119
+    lee ep: play 0 @0, speed 100 speed 8 @100, heartbeat 102 @100.25, heartbeat 104 @100.5
+    lee ep: heartbeat 106 @100.75, heartbeat 108 @101, heartbeat 110 @101.25, heartbeat 112 @101.5
+    lee ep: heartbeat 114 @101.75, heartbeat 116 @102, end 1800 @312.5
     """)
+  expect run("timeline -c episodes --csv", input) == CommandResult {
+    stdout: """
+      viewing,program,start,lasted,activity,ad,from,to,speed
+      kim,ep,2027-01-05T20:00:00.000Z,100,playing,,0,100,1
+      kim,ep,2027-01-05T20:01:40.000Z,6,scanning,,100,120,
+      kim,ep,2027-01-05T20:01:46.000Z,13,playing,,120,133,1
+      lee,ep,2027-01-05T20:00:00.000Z,100,playing,,0,100,1
+      lee,ep,2027-01-05T20:01:40.000Z,212.5,scanning,,100,1800,
+
+      """,
+  }
 }
 
 test "a buffer_start up to half a second before a seek is part of its loading" with scenarios {
-  log = """
-    max: play 0 @0, buffer_start 100 @100, seek 100 to 900 @100.005, buffer_end 900 @103
-    max: end 910 @113
-    ned: play 0 @0, buffer_start 100 @100, seek 100 to 900 @100.5, buffer_end 900 @103
-    ned: end 910 @113
-    oli: play 0 @0, buffer_start 100 @100, seek 100 to 900 @100.501, buffer_end 900 @103
-    oli: end 910 @113
-    """
-  expect_report("viewings", log, """
-    viewing,program,started,length,covered,percent,finished,watched,ads,paused,starting,loading,stalled,stalls,scanning,unknown,stopped_at,ending
-    max,ep,2027-01-05T20:00:00.000Z,1800,110,6.1,no,110,0,0,0,3,0,0,0,0,910,ended
-    ned,ep,2027-01-05T20:00:00.000Z,1800,110,6.1,no,110,0,0,0,3,0,0,0,0,910,ended
-    oli,ep,2027-01-05T20:00:00.000Z,1800,110,6.1,no,110,0,0,0,2.499,0.501,1,0,0,910,ended
-
+  input = log("""
+    max ep: play 0 @0, buffer_start 100 @100, seek 100 to 900 @100.005, buffer_end 900 @103
+    max ep: end 910 @113
+    ned ep: play 0 @0, buffer_start 100 @100, seek 100 to 900 @100.5, buffer_end 900 @103
+    ned ep: end 910 @113
+    oli ep: play 0 @0, buffer_start 100 @100, seek 100 to 900 @100.501, buffer_end 900 @103
+    oli ep: end 910 @113
     """)
+  expect run("viewings -c episodes --csv", input) == CommandResult {
+    stdout: """
+      viewing,program,started,length,covered,percent,finished,watched,ads,paused,starting,loading,stalled,stalls,scanning,unknown,stopped_at,ending
+      max,ep,2027-01-05T20:00:00.000Z,1800,110,6.1,no,110,0,0,0,3,0,0,0,0,910,ended
+      ned,ep,2027-01-05T20:00:00.000Z,1800,110,6.1,no,110,0,0,0,3,0,0,0,0,910,ended
+      oli,ep,2027-01-05T20:00:00.000Z,1800,110,6.1,no,110,0,0,0,2.499,0.501,1,0,0,910,ended
+
+      """,
+  }
 }
 
 test "positions in whole seconds lose no viewing time, and a frozen picture gains none"
     with scenarios {
-  log = """
-    pam: play 0 @0, heartbeat 0 @0.5, heartbeat 1 @1, heartbeat 1 @1.5, end 2 @2
-    quin: play 0 speed 0.75 @0, heartbeat 0 @1, heartbeat 1 @2, heartbeat 2 @3, heartbeat 3 @4
-    quin: heartbeat 3 @5, heartbeat 4 @6, heartbeat 5 @7, heartbeat 6 @8, heartbeat 6 @9
-    quin: heartbeat 7 @10, heartbeat 8 @11, end 9 @12
-    ray: play 0 @0, heartbeat 100 @100, heartbeat 100 @101, heartbeat 100 @102, heartbeat 100 @103
-    ray: heartbeat 100 @104, heartbeat 100 @105, heartbeat 100 @106, heartbeat 100 @107
-    ray: heartbeat 100 @108, heartbeat 100 @109, heartbeat 100 @110
-    sue: play 0 @0, heartbeat 0 @0.5, heartbeat 1 @1, heartbeat 1 @1.5
-    """
-  expect_report("viewings", log, """
-    viewing,program,started,length,covered,percent,finished,watched,ads,paused,starting,loading,stalled,stalls,scanning,unknown,stopped_at,ending
-    pam,ep,2027-01-05T20:00:00.000Z,1800,2,0.1,no,2,0,0,0,0,0,0,0,0,2,ended
-    quin,ep,2027-01-05T20:00:00.000Z,1800,9,0.5,no,12,0,0,0,0,0,0,0,0,9,ended
-    ray,ep,2027-01-05T20:00:00.000Z,1800,100,5.5,no,100,0,0,0,0,0,0,0,10,100,silent
-    sue,ep,2027-01-05T20:00:00.000Z,1800,1,0.0,no,1,0,0,0,0,0,0,0,0.5,1,silent
-
+  input = log("""
+    pam ep: play 0 @0, heartbeat 0 @0.5, heartbeat 1 @1, heartbeat 1 @1.5, end 2 @2
+    quin ep: play 0 speed 0.75 @0, heartbeat 0 @1, heartbeat 1 @2, heartbeat 2 @3, heartbeat 3 @4
+    quin ep: heartbeat 3 @5, heartbeat 4 @6, heartbeat 5 @7, heartbeat 6 @8, heartbeat 6 @9
+    quin ep: heartbeat 7 @10, heartbeat 8 @11, end 9 @12
+    ray ep: play 0 @0, heartbeat 100 @100, heartbeat 100 @101, heartbeat 100 @102
+    ray ep: heartbeat 100 @103, heartbeat 100 @104, heartbeat 100 @105, heartbeat 100 @106
+    ray ep: heartbeat 100 @107, heartbeat 100 @108, heartbeat 100 @109, heartbeat 100 @110
+    sue ep: play 0 @0, heartbeat 0 @0.5, heartbeat 1 @1, heartbeat 1 @1.5
     """)
+  expect run("viewings -c episodes --csv", input) == CommandResult {
+    stdout: """
+      viewing,program,started,length,covered,percent,finished,watched,ads,paused,starting,loading,stalled,stalls,scanning,unknown,stopped_at,ending
+      pam,ep,2027-01-05T20:00:00.000Z,1800,2,0.1,no,2,0,0,0,0,0,0,0,0,2,ended
+      quin,ep,2027-01-05T20:00:00.000Z,1800,9,0.5,no,12,0,0,0,0,0,0,0,0,9,ended
+      ray,ep,2027-01-05T20:00:00.000Z,1800,100,5.5,no,100,0,0,0,0,0,0,0,10,100,silent
+      sue,ep,2027-01-05T20:00:00.000Z,1800,1,0.0,no,1,0,0,0,0,0,0,0,0.5,1,silent
+
+      """,
+  }
 }
 
 test "time paused in an ad isn't advertising, but buffering in one is" with scenarios {
-  log = """
-    tom: play 0 @0, ad_start 300 soap 0 @300, pause 300 soap 10 @310, play 300 soap 10 @39910
-    tom: ad_end 300 soap 30 @39930, end 400 @40030
-    una: play 0 @0, ad_start 300 soap 0 @300, end 300 soap 10 @310, play 300 soap 10 @39910
-    una: ad_end 300 soap 30 @39930, end 400 @40030
-    val: play 0 @0, ad_start 300 soap 0 @300, buffer_start 300 soap 5 @305
-    val: buffer_end 300 soap 5 @309, pause 300 soap 10 @314, play 300 soap 10 @334
-    val: ad_end 300 soap 30 @354, end 400 @454
-    """
-  expect_report("viewings", log, """
-    viewing,program,started,length,covered,percent,finished,watched,ads,paused,starting,loading,stalled,stalls,scanning,unknown,stopped_at,ending
-    tom,ep,2027-01-05T20:00:00.000Z,1800,400,22.2,no,400,30,39600,0,0,0,0,0,0,400,ended
-    una,ep,2027-01-05T20:00:00.000Z,1800,400,22.2,no,400,30,39600,0,0,0,0,0,0,400,ended
-    val,ep,2027-01-05T20:00:00.000Z,1800,400,22.2,no,400,34,20,0,0,0,0,0,0,400,ended
-
+  input = log("""
+    tom ep: play 0 @0, ad_start 300 soap 0 @300, pause 300 soap 10 @310, play 300 soap 10 @39910
+    tom ep: ad_end 300 soap 30 @39930, end 400 @40030
+    una ep: play 0 @0, ad_start 300 soap 0 @300, end 300 soap 10 @310, play 300 soap 10 @39910
+    una ep: ad_end 300 soap 30 @39930, end 400 @40030
+    val ep: play 0 @0, ad_start 300 soap 0 @300, buffer_start 300 soap 5 @305
+    val ep: buffer_end 300 soap 5 @309, pause 300 soap 10 @314, play 300 soap 10 @334
+    val ep: ad_end 300 soap 30 @354, end 400 @454
     """)
+  expect run("viewings -c episodes --csv", input) == CommandResult {
+    stdout: """
+      viewing,program,started,length,covered,percent,finished,watched,ads,paused,starting,loading,stalled,stalls,scanning,unknown,stopped_at,ending
+      tom,ep,2027-01-05T20:00:00.000Z,1800,400,22.2,no,400,30,39600,0,0,0,0,0,0,400,ended
+      una,ep,2027-01-05T20:00:00.000Z,1800,400,22.2,no,400,30,39600,0,0,0,0,0,0,400,ended
+      val,ep,2027-01-05T20:00:00.000Z,1800,400,22.2,no,400,34,20,0,0,0,0,0,0,400,ended
+
+      """,
+  }
 }
