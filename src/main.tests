@@ -5,6 +5,36 @@ const example_catalog: [u8] = embed "../example/programs.csv"
 const example_scenes: [u8] = embed "../example/scenes.csv"
 const example_events: [u8] = embed "../example/events.jsonl"
 
+const episode_scenes = """
+  program,from,name,kind
+  ep,0,Previously,recap
+  ep,45,Cold open,story
+  ep,180,Titles,titles
+  ep,225,"The storm, at sea",story
+  ep,1000,Rescue,story
+  ep,1690,Credits,credits
+
+  """
+
+const version_catalog = """
+  program,version_of,length
+  ep-sub,ep,1800
+  ep,,1800
+  ep-sd,ep,1790
+  ep-long,ep,1900
+  news,,100
+
+  """
+
+const storm_scenes = """
+  program,from,name,kind
+  ep,0,Titles,titles
+  ep,60,The storm,story
+  ep,1000,Rescue,story
+  ep,1700,Credits,credits
+
+  """
+
 // Runs a command on a new machine, which has these files and the usual ones.
 fn run(command: Str, input: Str = "", files: [(Str, Str)] = []) -> CommandResult {
   usual: [(Str, [u8])] = [
@@ -62,22 +92,17 @@ fn log_line(viewing: Str, program: Str, event: Str) -> Text {
     """
 }
 
+fn refused(message: Str) -> CommandResult {
+  CommandResult { exit_code: 2, stderr: "watched: {message}\n" }
+}
+
+// Reading the input, and refusing it.
+
 const nine_seconds = """
   viewing,program,start,lasted,activity,ad,from,to,speed
   v,news,2027-01-05T20:00:00.000Z,9,playing,,0,9,1
 
   """
-
-test "timeline lists a viewing's stretches" with scenarios {
-  expect run("timeline -c programs --viewing dev events") == CommandResult {
-    stdout: """
-      viewing  program   start                     lasted  activity  ad      from      to  speed
-      dev      harbor-1  2027-01-05T20:03:00.000Z  3:00.0  playing         0:00.0  3:00.0      1
-      dev      harbor-1  2027-01-05T20:06:00.000Z  0:12.0  playing   soap  0:00.0  0:12.0      1
-
-      """,
-  }
-}
 
 test "a viewing can span files, and --program leaves out the others" with scenarios {
   expect run("timeline -c two --csv finish start") == CommandResult { stdout: nine_seconds }
@@ -106,8 +131,19 @@ test "a bad line is named and left out, and the exit code says so" with scenario
     and outcome.stderr.contains("line 3")
 }
 
-fn refused(message: Str) -> CommandResult {
-  CommandResult { exit_code: 2, stderr: "watched: {message}\n" }
+test "a skip past either end is a good line, and isn't watching" with scenarios {
+  input = log("""
+    gus ep: play 0 @0, seek 12 to 1810 @12, end 1800 @1920
+    hal ep: play 0 @0, seek 8 to -2 @8, buffer_start 0 @8, buffer_end 0 @10, end 20 @30
+    """)
+  expect run("viewings -c episodes --csv", input) == CommandResult {
+    stdout: """
+      viewing,program,started,length,covered,percent,finished,watched,ads,paused,starting,loading,stalled,stalls,scanning,unknown,stopped_at,ending
+      gus,ep,2027-01-05T20:00:00.000Z,1800,12,0.6,no,12,0,0,0,0,0,0,0,1908,1800,ended
+      hal,ep,2027-01-05T20:00:00.000Z,1800,20,1.1,no,28,0,0,0,2,0,0,0,0,20,ended
+
+      """,
+  }
 }
 
 test "there's no report if an input can't be used" with scenarios {
@@ -116,6 +152,24 @@ test "there's no report if an input can't be used" with scenarios {
   expect run("timeline -c twice") == refused("twice: news is listed twice")
   expect run("timeline -c two --program quiz") == refused("quiz isn't in the catalog")
   expect run("timeline").exit_code == 2
+}
+
+test "an empty log gives just the headings" with scenarios {
+  outcome = run("{each("viewings", "timeline", "curve")} -c two")
+  expect outcome.exit_code == 0 and outcome.stdout.lines().size == 1
+}
+
+// The layout of each report.
+
+test "timeline lists a viewing's stretches" with scenarios {
+  expect run("timeline -c programs --viewing dev events") == CommandResult {
+    stdout: """
+      viewing  program   start                     lasted  activity  ad      from      to  speed
+      dev      harbor-1  2027-01-05T20:03:00.000Z  3:00.0  playing         0:00.0  3:00.0      1
+      dev      harbor-1  2027-01-05T20:06:00.000Z  0:12.0  playing   soap  0:00.0  0:12.0      1
+
+      """,
+  }
 }
 
 test "viewings gives every figure as CSV, and the main ones as a table" with scenarios {
@@ -168,10 +222,40 @@ test "curve draws bars in a terminal, and leaves them out of CSV" with scenarios
   expect run("curve -c two --scene 0").exit_code == 2
 }
 
-test "an empty log gives just the headings" with scenarios {
-  outcome = run("{each("viewings", "timeline", "curve")} -c two")
-  expect outcome.exit_code == 0 and outcome.stdout.lines().size == 1
+test "the example in README.md runs as shown, and its curve keeps the bars" with scenarios {
+  expect run("viewings -c programs --scene-list harbor events") == CommandResult {
+    stdout: """
+      viewing  program   percent  story%  finished  watched     ads  loading  stalled  stalls  unknown  stopped_at  ending
+      ann      harbor-1    100.0   100.0  yes       11:00.0  0:30.0   0:03.0   0:08.0       1   0:00.0     10:00.0  ended
+      bob      harbor-1     16.6    13.9  no         1:40.0  0:00.0   0:04.0   0:00.0       0   0:00.0     10:00.0  ended
+      cho      harbor-1     80.0    97.6  yes        5:15.0  0:30.0   0:00.0   0:00.0       0   0:00.0      8:00.0  silent
+      dev      harbor-1     30.0    27.9  no         3:00.0  0:12.0   0:00.0   0:00.0       0   0:00.0      3:00.0  ended
+
+      """,
+  }
+
+  expect run("curve -c programs --scene-list harbor events") == CommandResult {
+    stdout: """
+      program   scene           kind       from       to  viewings  seen%  replayed%  skipped%  left  in_ad  silent  █ replayed ░ seen once    × left
+      harbor-1  Previously      recap    0:00.0   0:30.0         4  100.0        0.0       0.0     0      0       0  ░░░░░░░░░░░░░░░░░░░░░░░░
+      harbor-1  Fog             story    0:30.0   1:30.0         4  100.0        0.0       0.0     0      0       0  ░░░░░░░░░░░░░░░░░░░░░░░░
+      harbor-1  Titles          titles   1:30.0   2:00.0         4   75.0        0.0      25.0     0      0       0  ░░░░░░░░░░░░░░░░░░
+      harbor-1  The pilot boat  story    2:00.0   5:30.0         4   57.1        0.0      25.0     1      1       0  ░░░░░░░░░░░░░░            ××××××××××
+      harbor-1  The wreck       story    5:30.0   8:10.0         4   48.4       23.4      25.0     0      0       0  ██████░░░░░░
+      harbor-1  Credits         credits  8:10.0  10:00.0         4   27.2        0.0      22.7     0      0       0  ░░░░░░░
+
+      """,
+  }
 }
+
+test "a scene's name can't run as a formula" with scenarios {
+  list = "program,from,name,kind\nnews,0,=1+1,story\n"
+  outcome =
+    run("curve --csv -c episodes --scene-list list", log("v news: play 0 @0"), [("list", list)])
+  expect outcome.exit_code == 0 and outcome.stdout.contains("'=1+1")
+}
+
+// Stalls, loading and breaks.
 
 test "coming back the next evening isn't reported as a stall" with scenarios {
   input = log("""
@@ -187,31 +271,161 @@ test "coming back the next evening isn't reported as a stall" with scenarios {
   }
 }
 
-test "a skip past either end is a good line, and isn't watching" with scenarios {
+test "a buffer_start up to half a second before a seek is part of its loading" with scenarios {
   input = log("""
-    gus ep: play 0 @0, seek 12 to 1810 @12, end 1800 @1920
-    hal ep: play 0 @0, seek 8 to -2 @8, buffer_start 0 @8, buffer_end 0 @10, end 20 @30
+    max ep: play 0 @0, buffer_start 100 @100, seek 100 to 900 @100.005, buffer_end 900 @103
+    max ep: end 910 @113
+    ned ep: play 0 @0, buffer_start 100 @100, seek 100 to 900 @100.5, buffer_end 900 @103
+    ned ep: end 910 @113
+    oli ep: play 0 @0, buffer_start 100 @100, seek 100 to 900 @100.501, buffer_end 900 @103
+    oli ep: end 910 @113
     """)
   expect run("viewings -c episodes --csv", input) == CommandResult {
     stdout: """
       viewing,program,started,length,covered,percent,finished,watched,ads,paused,starting,loading,stalled,stalls,scanning,unknown,stopped_at,ending
-      gus,ep,2027-01-05T20:00:00.000Z,1800,12,0.6,no,12,0,0,0,0,0,0,0,1908,1800,ended
-      hal,ep,2027-01-05T20:00:00.000Z,1800,20,1.1,no,28,0,0,0,2,0,0,0,0,20,ended
+      max,ep,2027-01-05T20:00:00.000Z,1800,110,6.1,no,110,0,0,0,3,0,0,0,0,910,ended
+      ned,ep,2027-01-05T20:00:00.000Z,1800,110,6.1,no,110,0,0,0,3,0,0,0,0,910,ended
+      oli,ep,2027-01-05T20:00:00.000Z,1800,110,6.1,no,110,0,0,0,2.499,0.501,1,0,0,910,ended
 
       """,
   }
 }
 
-const episode_scenes = """
-  program,from,name,kind
-  ep,0,Previously,recap
-  ep,45,Cold open,story
-  ep,180,Titles,titles
-  ep,225,"The storm, at sea",story
-  ep,1000,Rescue,story
-  ep,1690,Credits,credits
+// Ads, pauses and endings.
 
-  """
+test "time paused in an ad isn't advertising, but buffering in one is" with scenarios {
+  input = log("""
+    tom ep: play 0 @0, ad_start 300 soap 0 @300, pause 300 soap 10 @310, play 300 soap 10 @39910
+    tom ep: ad_end 300 soap 30 @39930, end 400 @40030
+    una ep: play 0 @0, ad_start 300 soap 0 @300, end 300 soap 10 @310, play 300 soap 10 @39910
+    una ep: ad_end 300 soap 30 @39930, end 400 @40030
+    val ep: play 0 @0, ad_start 300 soap 0 @300, buffer_start 300 soap 5 @305
+    val ep: buffer_end 300 soap 5 @309, pause 300 soap 10 @314, play 300 soap 10 @334
+    val ep: ad_end 300 soap 30 @354, end 400 @454
+    """)
+  expect run("viewings -c episodes --csv", input) == CommandResult {
+    stdout: """
+      viewing,program,started,length,covered,percent,finished,watched,ads,paused,starting,loading,stalled,stalls,scanning,unknown,stopped_at,ending
+      tom,ep,2027-01-05T20:00:00.000Z,1800,400,22.2,no,400,30,39600,0,0,0,0,0,0,400,ended
+      una,ep,2027-01-05T20:00:00.000Z,1800,400,22.2,no,400,30,39600,0,0,0,0,0,0,400,ended
+      val,ep,2027-01-05T20:00:00.000Z,1800,400,22.2,no,400,34,20,0,0,0,0,0,0,400,ended
+
+      """,
+  }
+}
+
+test "an ad doesn't set someone who has stopped watching" with scenarios {
+  input = log("""
+    ann ep: play 0 @0, end 10 @10, ad_start 10 soap 0 @10, ad_end 10 soap 15 @25, play 1795 @1900
+    ann ep: end 1800 @1905
+    bob ep: play 0 @0, pause 10 @10, ad_start 10 soap 0 @10, ad_end 10 soap 15 @25, play 1795 @1900
+    bob ep: end 1800 @1905
+    cho ep: play 0 @0, end 600 @600, ad_start 600 soap 0 @600, ad_end 600 soap 15 @615
+    cho ep: heartbeat 600.1 @620
+    dev ep: play 0 @0, end 600 @600, ad_start 600 soap 0 @600, ad_end 600 soap 15 @615
+    dev ep: heartbeat 630 @645
+    eve ep: play 0 @0, end 600 @600, ad_start 600 soap 0 @600, play 600 soap 0 @600
+    eve ep: ad_end 600 soap 15 @615, play 660 @86400
+    """)
+  expect run("viewings -c episodes --csv", input) == CommandResult {
+    stdout: """
+      viewing,program,started,length,covered,percent,finished,watched,ads,paused,starting,loading,stalled,stalls,scanning,unknown,stopped_at,ending
+      ann,ep,2027-01-05T20:00:00.000Z,1800,15,0.8,no,15,15,1875,0,0,0,0,0,0,1800,ended
+      bob,ep,2027-01-05T20:00:00.000Z,1800,15,0.8,no,15,15,1875,0,0,0,0,0,0,1800,ended
+      cho,ep,2027-01-05T20:00:00.000Z,1800,600,33.3,no,600,15,5,0,0,0,0,0,0,600.1,ended
+      dev,ep,2027-01-05T20:00:00.000Z,1800,630,35.0,no,630,15,0,0,0,0,0,0,0,630,silent
+      eve,ep,2027-01-05T20:00:00.000Z,1800,600,33.3,no,600,15,85785,0,0,0,0,0,0,660,silent
+
+      """,
+  }
+}
+
+test "someone who said goodbye before an ad didn't leave in it" with scenarios {
+  input = log("""
+    cho ep: play 0 @0, end 600 @600, ad_start 600 soap 0 @600, ad_end 600 soap 15 @615
+    cho ep: heartbeat 600.1 @620
+    fay ep: play 0 @0, end 600 @600, ad_start 600 soap 0 @601
+    gus ep: play 0 @0, ad_start 900 soap 0 @900, end 900 soap 10 @910
+    hal ep: play 0 @0, end 600 @600, play 600 @610, ad_start 1500 soap 0 @1510
+    """)
+  expect run("curve --scene 600 -c episodes --csv", input) == CommandResult {
+    stdout: """
+      program,from,to,viewings,seen%,replayed%,left,in_ad,silent
+      ep,0,600,4,100.0,0.0,2,0,0
+      ep,600,1200,4,37.5,0.0,1,1,0
+      ep,1200,1800,4,12.5,0.0,1,1,1
+
+      """,
+  }
+}
+
+// Heartbeats, and scanning that ends without a `play`.
+
+test "positions in whole seconds lose no viewing time, and a frozen picture gains none"
+    with scenarios {
+  input = log("""
+    pam ep: play 0 @0, heartbeat 0 @0.5, heartbeat 1 @1, heartbeat 1 @1.5, end 2 @2
+    quin ep: play 0 speed 0.75 @0, heartbeat 0 @1, heartbeat 1 @2, heartbeat 2 @3, heartbeat 3 @4
+    quin ep: heartbeat 3 @5, heartbeat 4 @6, heartbeat 5 @7, heartbeat 6 @8, heartbeat 6 @9
+    quin ep: heartbeat 7 @10, heartbeat 8 @11, end 9 @12
+    ray ep: play 0 @0, heartbeat 100 @100, heartbeat 100 @101, heartbeat 100 @102
+    ray ep: heartbeat 100 @103, heartbeat 100 @104, heartbeat 100 @105, heartbeat 100 @106
+    ray ep: heartbeat 100 @107, heartbeat 100 @108, heartbeat 100 @109, heartbeat 100 @110
+    sue ep: play 0 @0, heartbeat 0 @0.5, heartbeat 1 @1, heartbeat 1 @1.5
+    """)
+  expect run("viewings -c episodes --csv", input) == CommandResult {
+    stdout: """
+      viewing,program,started,length,covered,percent,finished,watched,ads,paused,starting,loading,stalled,stalls,scanning,unknown,stopped_at,ending
+      pam,ep,2027-01-05T20:00:00.000Z,1800,2,0.1,no,2,0,0,0,0,0,0,0,0,2,ended
+      quin,ep,2027-01-05T20:00:00.000Z,1800,9,0.5,no,12,0,0,0,0,0,0,0,0,9,ended
+      ray,ep,2027-01-05T20:00:00.000Z,1800,100,5.5,no,100,0,0,0,0,0,0,0,10,100,silent
+      sue,ep,2027-01-05T20:00:00.000Z,1800,1,0.0,no,1,0,0,0,0,0,0,0,0.5,1,silent
+
+      """,
+  }
+}
+
+test "watching is noticed after the play that ends scanning is lost" with scenarios {
+  input = log("""
+    ida ep: play 0 @0, speed 100 speed 8 @100, heartbeat 150 @115, heartbeat 160 @125
+    ida ep: heartbeat 1790 @1755, end 1800 @1765
+    jon ep: play 0 @0, speed 100 speed -8 @100, heartbeat 70 @115, heartbeat 80 @125
+    jon ep: buffer_start 100 @145, buffer_end 100 @165, end 200 @265
+    """)
+  expect run("viewings -c episodes --csv", input) == CommandResult {
+    stdout: """
+      viewing,program,started,length,covered,percent,finished,watched,ads,paused,starting,loading,stalled,stalls,scanning,unknown,stopped_at,ending
+      ida,ep,2027-01-05T20:00:00.000Z,1800,1750,97.2,yes,1750,0,0,0,0,0,0,15,0,1800,ended
+      jon,ep,2027-01-05T20:00:00.000Z,1800,200,11.1,no,230,0,0,0,0,20,1,15,0,200,ended
+
+      """,
+  }
+}
+
+test "it takes 5 seconds at normal speed, which small steps of a fast-forward never are"
+    with scenarios {
+  input = log("""
+    kim ep: play 0 @0, speed 100 speed 8 @100, heartbeat 108 @101, heartbeat 116 @102
+    kim ep: heartbeat 117 @103, heartbeat 118 @104, heartbeat 119 @105, heartbeat 120 @106
+    kim ep: heartbeat 121 @107, heartbeat 122 @108, heartbeat 123 @109, end 133 @119
+    lee ep: play 0 @0, speed 100 speed 8 @100, heartbeat 102 @100.25, heartbeat 104 @100.5
+    lee ep: heartbeat 106 @100.75, heartbeat 108 @101, heartbeat 110 @101.25, heartbeat 112 @101.5
+    lee ep: heartbeat 114 @101.75, heartbeat 116 @102, end 1800 @312.5
+    """)
+  expect run("timeline -c episodes --csv", input) == CommandResult {
+    stdout: """
+      viewing,program,start,lasted,activity,ad,from,to,speed
+      kim,ep,2027-01-05T20:00:00.000Z,100,playing,,0,100,1
+      kim,ep,2027-01-05T20:01:40.000Z,6,scanning,,100,120,
+      kim,ep,2027-01-05T20:01:46.000Z,13,playing,,120,133,1
+      lee,ep,2027-01-05T20:00:00.000Z,100,playing,,0,100,1
+      lee,ep,2027-01-05T20:01:40.000Z,212.5,scanning,,100,1800,
+
+      """,
+  }
+}
+
+// Scene lists.
 
 test "every command checks the whole scene list, whatever it selects" with scenarios {
   command = each("viewings", "timeline --program ep", "curve --viewing v")
@@ -302,28 +516,6 @@ test "curve has a row for each listed scene, and people leave in one of any kind
   }
 }
 
-test "staying to the end of the story isn't leaving" with scenarios {
-  input = log("""
-    jon ep: play 1000 @0, end 1688 @688
-    kim ep: play 1000 @0, end 1687.999 @687.999
-    lee ep: play 1000 @0, end 1745 @745
-    max ep: play 1690 @0
-    ned ep: play 1689.999 @0
-    """)
-  expect run("curve --csv -c episodes --scene-list scenes", input) == CommandResult {
-    stdout: """
-      program,scene,kind,from,to,viewings,seen%,replayed%,skipped%,left,in_ad,silent
-      ep,Previously,recap,0,45,5,0.0,0.0,0.0,0,0,0
-      ep,Cold open,story,45,180,5,0.0,0.0,0.0,0,0,0
-      ep,Titles,titles,180,225,5,0.0,0.0,0.0,0,0,0
-      ep,"The storm, at sea",story,225,1000,5,0.0,0.0,0.0,0,0,0
-      ep,Rescue,story,1000,1690,5,59.8,0.0,0.0,2,0,1
-      ep,Credits,credits,1690,1800,5,10.0,0.0,0.0,0,0,0
-
-      """,
-  }
-}
-
 test "story may follow the credits, and --scene only slices programs with no rows" with scenarios {
   list = """
     kind,name,from,program,note
@@ -352,11 +544,26 @@ test "story may follow the credits, and --scene only slices programs with no row
     }
 }
 
-test "a scene's name can't run as a formula" with scenarios {
-  list = "program,from,name,kind\nnews,0,=1+1,story\n"
-  outcome =
-    run("curve --csv -c episodes --scene-list list", log("v news: play 0 @0"), [("list", list)])
-  expect outcome.exit_code == 0 and outcome.stdout.contains("'=1+1")
+test "staying to the end of the story isn't leaving" with scenarios {
+  input = log("""
+    jon ep: play 1000 @0, end 1688 @688
+    kim ep: play 1000 @0, end 1687.999 @687.999
+    lee ep: play 1000 @0, end 1745 @745
+    max ep: play 1690 @0
+    ned ep: play 1689.999 @0
+    """)
+  expect run("curve --csv -c episodes --scene-list scenes", input) == CommandResult {
+    stdout: """
+      program,scene,kind,from,to,viewings,seen%,replayed%,skipped%,left,in_ad,silent
+      ep,Previously,recap,0,45,5,0.0,0.0,0.0,0,0,0
+      ep,Cold open,story,45,180,5,0.0,0.0,0.0,0,0,0
+      ep,Titles,titles,180,225,5,0.0,0.0,0.0,0,0,0
+      ep,"The storm, at sea",story,225,1000,5,0.0,0.0,0.0,0,0,0
+      ep,Rescue,story,1000,1690,5,59.8,0.0,0.0,2,0,1
+      ep,Credits,credits,1690,1800,5,10.0,0.0,0.0,0,0,0
+
+      """,
+  }
 }
 
 test "seeking, scanning and unexplained moves skip what's never shown" with scenarios {
@@ -380,50 +587,7 @@ test "seeking, scanning and unexplained moves skip what's never shown" with scen
   }
 }
 
-test "the example in README.md runs as shown, and its curve keeps the bars" with scenarios {
-  expect run("viewings -c programs --scene-list harbor events") == CommandResult {
-    stdout: """
-      viewing  program   percent  story%  finished  watched     ads  loading  stalled  stalls  unknown  stopped_at  ending
-      ann      harbor-1    100.0   100.0  yes       11:00.0  0:30.0   0:03.0   0:08.0       1   0:00.0     10:00.0  ended
-      bob      harbor-1     16.6    13.9  no         1:40.0  0:00.0   0:04.0   0:00.0       0   0:00.0     10:00.0  ended
-      cho      harbor-1     80.0    97.6  yes        5:15.0  0:30.0   0:00.0   0:00.0       0   0:00.0      8:00.0  silent
-      dev      harbor-1     30.0    27.9  no         3:00.0  0:12.0   0:00.0   0:00.0       0   0:00.0      3:00.0  ended
-
-      """,
-  }
-
-  expect run("curve -c programs --scene-list harbor events") == CommandResult {
-    stdout: """
-      program   scene           kind       from       to  viewings  seen%  replayed%  skipped%  left  in_ad  silent  █ replayed ░ seen once    × left
-      harbor-1  Previously      recap    0:00.0   0:30.0         4  100.0        0.0       0.0     0      0       0  ░░░░░░░░░░░░░░░░░░░░░░░░
-      harbor-1  Fog             story    0:30.0   1:30.0         4  100.0        0.0       0.0     0      0       0  ░░░░░░░░░░░░░░░░░░░░░░░░
-      harbor-1  Titles          titles   1:30.0   2:00.0         4   75.0        0.0      25.0     0      0       0  ░░░░░░░░░░░░░░░░░░
-      harbor-1  The pilot boat  story    2:00.0   5:30.0         4   57.1        0.0      25.0     1      1       0  ░░░░░░░░░░░░░░            ××××××××××
-      harbor-1  The wreck       story    5:30.0   8:10.0         4   48.4       23.4      25.0     0      0       0  ██████░░░░░░
-      harbor-1  Credits         credits  8:10.0  10:00.0         4   27.2        0.0      22.7     0      0       0  ░░░░░░░
-
-      """,
-  }
-}
-
-const version_catalog = """
-  program,version_of,length
-  ep-sub,ep,1800
-  ep,,1800
-  ep-sd,ep,1790
-  ep-long,ep,1900
-  news,,100
-
-  """
-
-const storm_scenes = """
-  program,from,name,kind
-  ep,0,Titles,titles
-  ep,60,The storm,story
-  ep,1000,Rescue,story
-  ep,1700,Credits,credits
-
-  """
+// Versions.
 
 test "every command checks all of the versions, whatever it selects" with scenarios {
   command = each("viewings", "timeline --program news", "curve --viewing v")
@@ -591,154 +755,4 @@ test "nor does a version_of column that's empty" with scenarios {
   empty = "program,length,version_of\nharbor-1,600,\n"
   expect run("{command} -c empty events", files: [("empty", empty)])
     == run("{command} -c programs events")
-}
-
-test "an ad doesn't set someone who has stopped watching" with scenarios {
-  input = log("""
-    ann ep: play 0 @0, end 10 @10, ad_start 10 soap 0 @10, ad_end 10 soap 15 @25, play 1795 @1900
-    ann ep: end 1800 @1905
-    bob ep: play 0 @0, pause 10 @10, ad_start 10 soap 0 @10, ad_end 10 soap 15 @25, play 1795 @1900
-    bob ep: end 1800 @1905
-    cho ep: play 0 @0, end 600 @600, ad_start 600 soap 0 @600, ad_end 600 soap 15 @615
-    cho ep: heartbeat 600.1 @620
-    dev ep: play 0 @0, end 600 @600, ad_start 600 soap 0 @600, ad_end 600 soap 15 @615
-    dev ep: heartbeat 630 @645
-    eve ep: play 0 @0, end 600 @600, ad_start 600 soap 0 @600, play 600 soap 0 @600
-    eve ep: ad_end 600 soap 15 @615, play 660 @86400
-    """)
-  expect run("viewings -c episodes --csv", input) == CommandResult {
-    stdout: """
-      viewing,program,started,length,covered,percent,finished,watched,ads,paused,starting,loading,stalled,stalls,scanning,unknown,stopped_at,ending
-      ann,ep,2027-01-05T20:00:00.000Z,1800,15,0.8,no,15,15,1875,0,0,0,0,0,0,1800,ended
-      bob,ep,2027-01-05T20:00:00.000Z,1800,15,0.8,no,15,15,1875,0,0,0,0,0,0,1800,ended
-      cho,ep,2027-01-05T20:00:00.000Z,1800,600,33.3,no,600,15,5,0,0,0,0,0,0,600.1,ended
-      dev,ep,2027-01-05T20:00:00.000Z,1800,630,35.0,no,630,15,0,0,0,0,0,0,0,630,silent
-      eve,ep,2027-01-05T20:00:00.000Z,1800,600,33.3,no,600,15,85785,0,0,0,0,0,0,660,silent
-
-      """,
-  }
-}
-
-test "someone who said goodbye before an ad didn't leave in it" with scenarios {
-  input = log("""
-    cho ep: play 0 @0, end 600 @600, ad_start 600 soap 0 @600, ad_end 600 soap 15 @615
-    cho ep: heartbeat 600.1 @620
-    fay ep: play 0 @0, end 600 @600, ad_start 600 soap 0 @601
-    gus ep: play 0 @0, ad_start 900 soap 0 @900, end 900 soap 10 @910
-    hal ep: play 0 @0, end 600 @600, play 600 @610, ad_start 1500 soap 0 @1510
-    """)
-  expect run("curve --scene 600 -c episodes --csv", input) == CommandResult {
-    stdout: """
-      program,from,to,viewings,seen%,replayed%,left,in_ad,silent
-      ep,0,600,4,100.0,0.0,2,0,0
-      ep,600,1200,4,37.5,0.0,1,1,0
-      ep,1200,1800,4,12.5,0.0,1,1,1
-
-      """,
-  }
-}
-
-test "watching is noticed after the play that ends scanning is lost" with scenarios {
-  input = log("""
-    ida ep: play 0 @0, speed 100 speed 8 @100, heartbeat 150 @115, heartbeat 160 @125
-    ida ep: heartbeat 1790 @1755, end 1800 @1765
-    jon ep: play 0 @0, speed 100 speed -8 @100, heartbeat 70 @115, heartbeat 80 @125
-    jon ep: buffer_start 100 @145, buffer_end 100 @165, end 200 @265
-    """)
-  expect run("viewings -c episodes --csv", input) == CommandResult {
-    stdout: """
-      viewing,program,started,length,covered,percent,finished,watched,ads,paused,starting,loading,stalled,stalls,scanning,unknown,stopped_at,ending
-      ida,ep,2027-01-05T20:00:00.000Z,1800,1750,97.2,yes,1750,0,0,0,0,0,0,15,0,1800,ended
-      jon,ep,2027-01-05T20:00:00.000Z,1800,200,11.1,no,230,0,0,0,0,20,1,15,0,200,ended
-
-      """,
-  }
-}
-
-test "it takes 5 seconds at normal speed, which small steps of a fast-forward never are"
-    with scenarios {
-  input = log("""
-    kim ep: play 0 @0, speed 100 speed 8 @100, heartbeat 108 @101, heartbeat 116 @102
-    kim ep: heartbeat 117 @103, heartbeat 118 @104, heartbeat 119 @105, heartbeat 120 @106
-    kim ep: heartbeat 121 @107, heartbeat 122 @108, heartbeat 123 @109, end 133 @119
-    lee ep: play 0 @0, speed 100 speed 8 @100, heartbeat 102 @100.25, heartbeat 104 @100.5
-    lee ep: heartbeat 106 @100.75, heartbeat 108 @101, heartbeat 110 @101.25, heartbeat 112 @101.5
-    lee ep: heartbeat 114 @101.75, heartbeat 116 @102, end 1800 @312.5
-    """)
-  expect run("timeline -c episodes --csv", input) == CommandResult {
-    stdout: """
-      viewing,program,start,lasted,activity,ad,from,to,speed
-      kim,ep,2027-01-05T20:00:00.000Z,100,playing,,0,100,1
-      kim,ep,2027-01-05T20:01:40.000Z,6,scanning,,100,120,
-      kim,ep,2027-01-05T20:01:46.000Z,13,playing,,120,133,1
-      lee,ep,2027-01-05T20:00:00.000Z,100,playing,,0,100,1
-      lee,ep,2027-01-05T20:01:40.000Z,212.5,scanning,,100,1800,
-
-      """,
-  }
-}
-
-test "a buffer_start up to half a second before a seek is part of its loading" with scenarios {
-  input = log("""
-    max ep: play 0 @0, buffer_start 100 @100, seek 100 to 900 @100.005, buffer_end 900 @103
-    max ep: end 910 @113
-    ned ep: play 0 @0, buffer_start 100 @100, seek 100 to 900 @100.5, buffer_end 900 @103
-    ned ep: end 910 @113
-    oli ep: play 0 @0, buffer_start 100 @100, seek 100 to 900 @100.501, buffer_end 900 @103
-    oli ep: end 910 @113
-    """)
-  expect run("viewings -c episodes --csv", input) == CommandResult {
-    stdout: """
-      viewing,program,started,length,covered,percent,finished,watched,ads,paused,starting,loading,stalled,stalls,scanning,unknown,stopped_at,ending
-      max,ep,2027-01-05T20:00:00.000Z,1800,110,6.1,no,110,0,0,0,3,0,0,0,0,910,ended
-      ned,ep,2027-01-05T20:00:00.000Z,1800,110,6.1,no,110,0,0,0,3,0,0,0,0,910,ended
-      oli,ep,2027-01-05T20:00:00.000Z,1800,110,6.1,no,110,0,0,0,2.499,0.501,1,0,0,910,ended
-
-      """,
-  }
-}
-
-test "positions in whole seconds lose no viewing time, and a frozen picture gains none"
-    with scenarios {
-  input = log("""
-    pam ep: play 0 @0, heartbeat 0 @0.5, heartbeat 1 @1, heartbeat 1 @1.5, end 2 @2
-    quin ep: play 0 speed 0.75 @0, heartbeat 0 @1, heartbeat 1 @2, heartbeat 2 @3, heartbeat 3 @4
-    quin ep: heartbeat 3 @5, heartbeat 4 @6, heartbeat 5 @7, heartbeat 6 @8, heartbeat 6 @9
-    quin ep: heartbeat 7 @10, heartbeat 8 @11, end 9 @12
-    ray ep: play 0 @0, heartbeat 100 @100, heartbeat 100 @101, heartbeat 100 @102
-    ray ep: heartbeat 100 @103, heartbeat 100 @104, heartbeat 100 @105, heartbeat 100 @106
-    ray ep: heartbeat 100 @107, heartbeat 100 @108, heartbeat 100 @109, heartbeat 100 @110
-    sue ep: play 0 @0, heartbeat 0 @0.5, heartbeat 1 @1, heartbeat 1 @1.5
-    """)
-  expect run("viewings -c episodes --csv", input) == CommandResult {
-    stdout: """
-      viewing,program,started,length,covered,percent,finished,watched,ads,paused,starting,loading,stalled,stalls,scanning,unknown,stopped_at,ending
-      pam,ep,2027-01-05T20:00:00.000Z,1800,2,0.1,no,2,0,0,0,0,0,0,0,0,2,ended
-      quin,ep,2027-01-05T20:00:00.000Z,1800,9,0.5,no,12,0,0,0,0,0,0,0,0,9,ended
-      ray,ep,2027-01-05T20:00:00.000Z,1800,100,5.5,no,100,0,0,0,0,0,0,0,10,100,silent
-      sue,ep,2027-01-05T20:00:00.000Z,1800,1,0.0,no,1,0,0,0,0,0,0,0,0.5,1,silent
-
-      """,
-  }
-}
-
-test "time paused in an ad isn't advertising, but buffering in one is" with scenarios {
-  input = log("""
-    tom ep: play 0 @0, ad_start 300 soap 0 @300, pause 300 soap 10 @310, play 300 soap 10 @39910
-    tom ep: ad_end 300 soap 30 @39930, end 400 @40030
-    una ep: play 0 @0, ad_start 300 soap 0 @300, end 300 soap 10 @310, play 300 soap 10 @39910
-    una ep: ad_end 300 soap 30 @39930, end 400 @40030
-    val ep: play 0 @0, ad_start 300 soap 0 @300, buffer_start 300 soap 5 @305
-    val ep: buffer_end 300 soap 5 @309, pause 300 soap 10 @314, play 300 soap 10 @334
-    val ep: ad_end 300 soap 30 @354, end 400 @454
-    """)
-  expect run("viewings -c episodes --csv", input) == CommandResult {
-    stdout: """
-      viewing,program,started,length,covered,percent,finished,watched,ads,paused,starting,loading,stalled,stalls,scanning,unknown,stopped_at,ending
-      tom,ep,2027-01-05T20:00:00.000Z,1800,400,22.2,no,400,30,39600,0,0,0,0,0,0,400,ended
-      una,ep,2027-01-05T20:00:00.000Z,1800,400,22.2,no,400,30,39600,0,0,0,0,0,0,400,ended
-      val,ep,2027-01-05T20:00:00.000Z,1800,400,22.2,no,400,34,20,0,0,0,0,0,0,400,ended
-
-      """,
-  }
 }
