@@ -131,6 +131,22 @@ test "a bad line is named and left out, and the exit code says so" with scenario
     and outcome.stderr.contains("line 3")
 }
 
+test "each log is named in its own errors" with scenarios {
+  early = log("eve ep: play 0 @0, seek 100 to 40 @100\neve news: play 0 @0, end 95 @95")
+  late = log("eve ep: seek 100 to 40 @100, end 100 @160") + `{"viewing":"eve","pro`
+  outcome = run("viewings late early --csv -c episodes", files: [("early", early), ("late", late)])
+  expect outcome.exit_code == 1 and outcome.stderr.starts_with("watched: late: line 3: ")
+  expect outcome.stdout == """
+    viewing,program,started,length,covered,percent,finished,watched,ads,paused,starting,loading,stalled,stalls,scanning,unknown,stopped_at,ending
+    eve,ep,2027-01-05T20:00:00.000Z,1800,100,5.5,no,160,0,0,0,0,0,0,0,0,100,ended
+    eve,news,2027-01-05T20:00:00.000Z,100,95,95.0,yes,95,0,0,0,0,0,0,0,0,95,ended
+
+    """
+
+  expect run("curve early absent -c episodes", files: [("early", early)])
+    == refused("absent: no such file or folder")
+}
+
 test "a skip past either end is a good line, and isn't watching" with scenarios {
   input = log("""
     gus ep: play 0 @0, seek 12 to 1810 @12, end 1800 @1920
@@ -220,6 +236,57 @@ test "curve draws bars in a terminal, and leaves them out of CSV" with scenarios
   }
 
   expect run("curve -c two --scene 0").exit_code == 2
+}
+
+// Someone who sees just the story, someone who sees it all twice, and someone who leaves in an ad.
+fn three_viewers() -> Text {
+  log("""
+    ann ep: play 60 @0, end 1700 @1640
+    bob ep: play 0 @0, seek 1800 to 0 @1800, seek 1800 to 1000 @3600, end 1350 @3950
+    cho ep: play 0 @0, buffer_start 200 @200, buffer_end 200 @207.25, ad_start 500 soap 0 @507.25
+    cho ep: heartbeat 500 soap 10 @517.25
+    """)
+}
+
+test "with a scene list, the tables gain columns for the story and its scenes" with scenarios {
+  expect run("viewings --scene-list storm -c episodes", three_viewers()) == CommandResult {
+    stdout: """
+      viewing  program  percent  story%  finished    watched     ads  loading  stalled  stalls  unknown  stopped_at  ending
+      ann      ep          91.1   100.0  yes         27:20.0  0:00.0   0:00.0   0:00.0       0   0:00.0     28:20.0  ended
+      bob      ep         100.0   100.0  yes       1:05:50.0  0:00.0   0:00.0   0:00.0       0   0:00.0     22:30.0  ended
+      cho      ep          27.7    26.8  no           8:20.0  0:10.0   0:00.0   0:07.2       1   0:00.0      8:20.0  silent
+
+      """,
+  }
+
+  expect run("curve --scene-list storm -c episodes", three_viewers()) == CommandResult {
+    stdout: """
+      program  scene      kind        from       to  viewings  seen%  replayed%  skipped%  left  in_ad  silent  █ replayed ░ seen once  × left
+      ep       Titles     titles    0:00.0   1:00.0         3   66.6       33.3       0.0     0      0       0  ████████░░░░░░░░
+      ep       The storm  story     1:00.0  16:40.0         3   82.2       33.3       0.0     1      1       1  ████████░░░░░░░░░░░░    ××××××××××
+      ep       Rescue     story    16:40.0  28:20.0         3   66.6       33.3       0.0     0      0       0  ████████░░░░░░░░
+      ep       Credits    credits  28:20.0  30:00.0         3   33.3       33.3       0.0     0      0       0  ████████
+
+      """,
+  }
+}
+
+test "a table's columns widen for times of over an hour" with scenarios {
+  input = three_viewers() + log("""
+    dev ep: play 0 speed 1.5 @0, seek 30 to 600 @20, buffer_start 600 @20, buffer_end 600 @22.5
+    dev ep: ad_start 630 soap 0 @42.5, ad_end 630 soap 15 @57.5, pause 630 @57.5, end 630 @4000
+    """)
+  expect run("timeline --viewing dev -c episodes", input) == CommandResult {
+    stdout: """
+      viewing  program  start                        lasted  activity  ad       from       to  speed
+      dev      ep       2027-01-05T20:00:00.000Z     0:20.0  playing          0:00.0   0:30.0    1.5
+      dev      ep       2027-01-05T20:00:20.000Z     0:02.5  loading         10:00.0  10:00.0
+      dev      ep       2027-01-05T20:00:22.500Z     0:20.0  playing         10:00.0  10:30.0    1.5
+      dev      ep       2027-01-05T20:00:42.500Z     0:15.0  playing   soap   0:00.0   0:15.0      1
+      dev      ep       2027-01-05T20:00:57.500Z  1:05:42.5  paused          10:30.0  10:30.0
+
+      """,
+  }
 }
 
 test "the example in README.md runs as shown, and its curve keeps the bars" with scenarios {
@@ -314,6 +381,24 @@ test "time paused in an ad isn't advertising, but buffering in one is" with scen
   }
 }
 
+test "buffering in an ad after a pause is paused, until an ad has played" with scenarios {
+  input = log("""
+    hal ep: play 0 @0, pause 300 @300, ad_start 300 cars 0 @300, buffer_start 300 cars 0 @300
+    hal ep: buffer_end 300 cars 0 @302, ad_end 300 cars 10 @312
+    ida ep: play 0 @0, pause 300 @300, ad_start 300 soap 0 @300, ad_end 300 soap 15 @315
+    ida ep: ad_start 300 cars 0 @315, buffer_start 300 cars 0 @315, buffer_end 300 cars 0 @317
+    ida ep: ad_end 300 cars 10 @327
+    """)
+  expect run("viewings --csv -c episodes", input) == CommandResult {
+    stdout: """
+      viewing,program,started,length,covered,percent,finished,watched,ads,paused,starting,loading,stalled,stalls,scanning,unknown,stopped_at,ending
+      hal,ep,2027-01-05T20:00:00.000Z,1800,300,16.6,no,300,10,2,0,0,0,0,0,0,300,silent
+      ida,ep,2027-01-05T20:00:00.000Z,1800,300,16.6,no,300,27,0,0,0,0,0,0,0,300,silent
+
+      """,
+  }
+}
+
 test "an ad doesn't set someone who has stopped watching" with scenarios {
   input = log("""
     ann ep: play 0 @0, end 10 @10, ad_start 10 soap 0 @10, ad_end 10 soap 15 @25, play 1795 @1900
@@ -354,6 +439,23 @@ test "someone who said goodbye before an ad didn't leave in it" with scenarios {
       ep,0,600,4,100.0,0.0,2,0,0
       ep,600,1200,4,37.5,0.0,1,1,0
       ep,1200,1800,4,12.5,0.0,1,1,1
+
+      """,
+  }
+}
+
+test "an ad that starts again after an ending is a closing one" with scenarios {
+  input = log("""
+    jon ep: play 0 @0, ad_start 900 soap 0 @900, end 900 soap 5 @905, ad_start 900 soap 0 @906
+    kim ep: play 0 @0, ad_start 1500 soap 0 @1500, end 1500 soap 5 @1505
+    kim ep: heartbeat 1500 soap 5 @1506
+    """)
+  expect run("curve --scene 600 --csv -c episodes", input) == CommandResult {
+    stdout: """
+      program,from,to,viewings,seen%,replayed%,left,in_ad,silent
+      ep,0,600,2,100.0,0.0,0,0,0
+      ep,600,1200,2,75.0,0.0,1,0,0
+      ep,1200,1800,2,25.0,0.0,1,1,0
 
       """,
   }
@@ -420,6 +522,30 @@ test "it takes 5 seconds at normal speed, which small steps of a fast-forward ne
       kim,ep,2027-01-05T20:01:46.000Z,13,playing,,120,133,1
       lee,ep,2027-01-05T20:00:00.000Z,100,playing,,0,100,1
       lee,ep,2027-01-05T20:01:40.000Z,212.5,scanning,,100,1800,
+
+      """,
+  }
+}
+
+test "a break of over 2 seconds doesn't count toward those 5 seconds" with scenarios {
+  input = log("""
+    fay ep: play 0 @0, speed 100 speed 8 @100, end 180 @110, heartbeat 183 @113, heartbeat 186 @116
+    fay ep: heartbeat 189 @119
+    gus ep: play 0 @0, speed 100 speed 8 @100, end 180 @110, heartbeat 182 @112, heartbeat 185 @115
+    gus ep: heartbeat 188 @118
+    """)
+  expect run("timeline --csv -c episodes", input) == CommandResult {
+    stdout: """
+      viewing,program,start,lasted,activity,ad,from,to,speed
+      fay,ep,2027-01-05T20:00:00.000Z,100,playing,,0,100,1
+      fay,ep,2027-01-05T20:01:40.000Z,10,scanning,,100,180,
+      fay,ep,2027-01-05T20:01:50.000Z,3,unknown,,180,183,
+      fay,ep,2027-01-05T20:01:53.000Z,3,scanning,,183,186,
+      fay,ep,2027-01-05T20:01:56.000Z,3,playing,,186,189,1
+      gus,ep,2027-01-05T20:00:00.000Z,100,playing,,0,100,1
+      gus,ep,2027-01-05T20:01:40.000Z,10,scanning,,100,180,
+      gus,ep,2027-01-05T20:01:50.000Z,2,unknown,,180,182,
+      gus,ep,2027-01-05T20:01:52.000Z,6,playing,,182,188,1
 
       """,
   }
