@@ -18,6 +18,21 @@ fn story(events: [Event]) -> List<Text> {
   })
 }
 
+fn scan(time: Int, position: Int) -> Event {
+  Event { ..at(time, :speed, position), pace: :scanning }
+}
+
+// A player that's told to play, and buffers for 3 seconds first.
+fn coming_back(time: Int, position: Int) -> List<Event> {
+  [
+    at(time, :play, position),
+    at(time, :buffer_start, position),
+    at(time + 3, :buffer_end, position),
+  ]
+}
+
+// Playing, skipping and changing speed.
+
 test "heartbeats join into one stretch, and a pause splits it" {
   events = [
     at(0, :play, 0),
@@ -61,6 +76,77 @@ test "play ends fast-forward, but keeps a speed that the viewer chose" {
   ]) == ["0-10 paused 0-0", "10-20 2x 0-20"]
 }
 
+test "a jump that no seek reported shows nothing" {
+  expect story([at(0, :play, 0), at(10, :heartbeat, 900), at(20, :heartbeat, 910)])
+    == ["0-10 unknown 0-900", "10-20 1x 900-910"]
+  expect story([at(0, :play, 50), at(10, :heartbeat, 20)]) == ["0-10 unknown 50-20"]
+}
+
+// The allowances for a playhead that's ahead of the clock or behind it.
+
+test "time that the playhead doesn't account for isn't viewing time" {
+  expect story([at(0, :play, 0), at(3600, :end, 8)]) == ["0-8 1x 0-8", "8-3600 unknown 8-8"]
+}
+
+test "a burst of tiny jumps only gets the grace once" {
+  expect story(List.filled_by(1000, i => at(0, :heartbeat, i))) == ["0-0 1x 0-2"]
+}
+
+test "a playhead that keeps falling behind only gets the 2 seconds once" {
+  start = at(0, :play, 0)
+  before: List<Event> = [start]
+  expect story(before + heartbeats(start, count: 3, period: 2000, step: 100))
+    == ["0-2.1 1x 0-0.2", "2.1-4 unknown 0.2-0.2", "4-4.1 1x 0.2-0.3", "4.1-6 unknown 0.3-0.3"]
+}
+
+test "rough timestamps and a slow clock don't break up an hour of playing" {
+  // The clock loses 1%, and is cut to whole seconds.
+  events = List.filled_by(361, i => at(i * 990 / 100, :heartbeat, i * 10))
+  expect story(events) == ["0-3564 1x 0-3600"]
+}
+
+test "rough timestamps and a fast clock don't break up an hour of playing" {
+  // The clock gains 1%, and is cut to whole seconds.
+  events = List.filled_by(361, i => at(i * 1010 / 100, :heartbeat, i * 10))
+  expect story(events) == ["0-3636 1x 0-3600"]
+}
+
+// Pauses and endings.
+
+test "a jump during a pause shows nothing, however long the pause" {
+  expect story([at(0, :pause, 0), at(5000, :end, 1800)]) == ["0-5000 unknown 0-1800"]
+  expect story([at(0, :pause, 0), at(30, :play, 30)]) == ["0-30 paused 0-30"]
+}
+
+test "playing is noticed again after a lost play event" {
+  expect story([at(0, :pause, 0), at(10, :heartbeat, 4), at(20, :heartbeat, 14), at(30, :end, 17)])
+    == ["0-10 unknown 0-4", "10-23 1x 4-17", "23-30 unknown 17-17"]
+}
+
+test "scrubbing while paused isn't playing, though each seek lands a little late" {
+  seeks = List.filled_by(5, i => Event {
+    time: (i + 1) * 300,
+    action: :seek((i + 1) * 10_000),
+    position: i * 10_000 + 300,
+  })
+
+  before: List<Event> = [at(0, :pause, 0)]
+  expect rebuild(before + seeks).spans.all(span => span.activity is :paused)
+}
+
+test "buffering behind a pause only counts once play is pressed" {
+  events = [
+    at(0, :play, 0),
+    at(10, :pause, 10),
+    seek(11, 10, 50),
+    at(11, :buffer_start, 50),
+    at(60, :play, 50),
+    at(62, :buffer_end, 50),
+  ]
+  expect story(events)
+    == ["0-10 1x 0-10", "10-11 paused 10-10", "11-60 paused 50-50", "60-62 loading 50-50"]
+}
+
 test "a viewing with no ending stops at its last reported position" {
   timeline = rebuild([at(0, :play, 0), at(10, :heartbeat, 10)])
   expect timeline.stopped_at == 10_000 and not timeline.has_ended
@@ -75,35 +161,82 @@ test "an ending stands until the player plays again" {
   expect not rebuild([at(0, :play, 0), at(5, :end, 5), at(6, :play, 0)]).has_ended
 }
 
-test "a closing ad doesn't cancel an ending" {
-  before: List<Event> = [
-    at(0, :play, 0),
-    at(1800, :end, 1800),
-    in_ad(at(1801, :ad_start, 1800), "soap", 0),
-  ]
-  whole = before + [in_ad(at(1831, :ad_end, 1800), "soap", 30)]
-  expect story(whole)
-    == ["0-1800 1x 0-1800", "1800-1801 paused 1800-1800", "1801-1831 1x soap:0-30"]
-  expect rebuild(whole).has_ended
+// Ads.
 
-  cut_off = before
-    + [in_ad(at(1801, :play, 1800), "soap", 0), in_ad(at(1811, :heartbeat, 1800), "soap", 10)]
-  expect story(cut_off).last() == "1801-1811 1x soap:0-10"
-  expect rebuild(cut_off).has_ended
+test "each ad has its own timeline, and plays at normal speed" {
+  events = [
+    Event { ..at(0, :play, 0), pace: :watching(2000) },
+    in_ad(at(5, :ad_start, 10), "soap", 0),
+    in_ad(at(20, :ad_end, 10), "soap", 15),
+    in_ad(at(20, :ad_start, 10), "cars", 0),
+    in_ad(at(30, :ad_end, 10), "cars", 10),
+    at(35, :end, 20),
+  ]
+  expect story(events)
+    == ["0-5 2x 0-10", "5-20 1x soap:0-15", "20-30 1x cars:0-10", "30-35 2x 10-20"]
 }
 
-test "the program playing after the ad does, and so does a play that names no ad" {
-  before: List<Event> = [
-    at(0, :play, 0),
-    at(300, :end, 300),
-    in_ad(at(301, :ad_start, 300), "soap", 0),
-    in_ad(at(331, :ad_end, 300), "soap", 30),
-  ]
-  expect story(before + [at(361, :heartbeat, 330)]).last() == "331-361 1x 300-330"
-  expect not rebuild(before + [at(361, :heartbeat, 330)]).has_ended
-  expect not rebuild(before + [at(331, :play, 300)]).has_ended
-  expect not rebuild(before[..3] + [at(310, :play, 300)]).has_ended
+test "a program position that runs on during an ad isn't program shown" {
+  events = [in_ad(at(0, :ad_start, 0), "soap", 0), in_ad(at(30, :ad_end, 30), "soap", 30)]
+  expect story(events) == ["0-30 1x soap:0-30"]
 }
+
+test "an ad is followed without its ad_start and ad_end" {
+  events = [
+    at(0, :play, 0),
+    in_ad(at(20, :heartbeat, 12), "soap", 8),
+    in_ad(at(30, :heartbeat, 12), "soap", 18),
+    at(40, :heartbeat, 20),
+    at(50, :end, 30),
+  ]
+  expect story(events) == [
+    "0-12 1x 0-12",
+    "12-20 unknown 12-12",
+    "20-30 1x soap:8-18",
+    "30-40 unknown soap:18-18",
+    "40-50 1x 20-30",
+  ]
+}
+
+test "an ad can stall, and buffering on the way back to the program is no stall" {
+  events = [
+    at(0, :play, 0),
+    in_ad(at(10, :ad_start, 10), "soap", 0),
+    in_ad(at(15, :buffer_start, 10), "soap", 5),
+    in_ad(at(17, :buffer_end, 10), "soap", 5),
+    in_ad(at(20, :ad_end, 10), "soap", 8),
+    at(20, :buffer_start, 10),
+    at(21, :buffer_end, 10),
+  ]
+  expect story(events) == [
+    "0-10 1x 0-10",
+    "10-15 1x soap:0-5",
+    "15-17 stalled soap:5-5",
+    "17-20 1x soap:5-8",
+    "20-21 starting 10-10",
+  ]
+}
+
+test "buffering carries on into an ad, which is no break" {
+  events = [
+    at(0, :play, 0),
+    at(10, :buffer_start, 10),
+    in_ad(at(12, :ad_start, 10), "soap", 0),
+    in_ad(at(15, :buffer_end, 10), "soap", 0),
+  ]
+  expect story(events) == ["0-10 1x 0-10", "10-12 stalled 10-10", "12-15 starting soap:0-0"]
+}
+
+test "power lost during an ad stops the viewing where the ad began" {
+  events = [
+    at(0, :play, 0),
+    in_ad(at(10, :ad_start, 10), "soap", 0),
+    in_ad(at(35, :heartbeat, 10), "soap", 25),
+  ]
+  expect rebuild(events).stopped_at == 10_000
+}
+
+// Ads after a pause or an ending.
 
 test "the program stays paused through a row of ads, which play and buffer as usual" {
   events = [
@@ -139,6 +272,36 @@ test "an end in an ad pauses the program, but a pause in one doesn't" {
     == if stop is :end { "80-180 paused 300-350" } else { "80-130 1x 300-350" }
 }
 
+test "a closing ad doesn't cancel an ending" {
+  before: List<Event> = [
+    at(0, :play, 0),
+    at(1800, :end, 1800),
+    in_ad(at(1801, :ad_start, 1800), "soap", 0),
+  ]
+  whole = before + [in_ad(at(1831, :ad_end, 1800), "soap", 30)]
+  expect story(whole)
+    == ["0-1800 1x 0-1800", "1800-1801 paused 1800-1800", "1801-1831 1x soap:0-30"]
+  expect rebuild(whole).has_ended
+
+  cut_off = before
+    + [in_ad(at(1801, :play, 1800), "soap", 0), in_ad(at(1811, :heartbeat, 1800), "soap", 10)]
+  expect story(cut_off).last() == "1801-1811 1x soap:0-10"
+  expect rebuild(cut_off).has_ended
+}
+
+test "the program playing after the ad does, and so does a play that names no ad" {
+  before: List<Event> = [
+    at(0, :play, 0),
+    at(300, :end, 300),
+    in_ad(at(301, :ad_start, 300), "soap", 0),
+    in_ad(at(331, :ad_end, 300), "soap", 30),
+  ]
+  expect story(before + [at(361, :heartbeat, 330)]).last() == "331-361 1x 300-330"
+  expect not rebuild(before + [at(361, :heartbeat, 330)]).has_ended
+  expect not rebuild(before + [at(331, :play, 300)]).has_ended
+  expect not rebuild(before[..3] + [at(310, :play, 300)]).has_ended
+}
+
 test "an ad is only closing if it begins after an ending that still stands" {
   left: List<Event> = [in_ad(at(0, :ad_start, 9), "soap", 0), in_ad(at(5, :end, 9), "soap", 5)]
   expect rebuild(left + [in_ad(at(6, :heartbeat, 9), "soap", 5)]).is_in_ad
@@ -149,35 +312,7 @@ test "an ad is only closing if it begins after an ending that still stands" {
   expect rebuild([at(0, :end, 0), in_ad(at(9, :ad_start, 9), "soap", 0)]).is_in_ad
 }
 
-test "a jump that no seek reported shows nothing" {
-  expect story([at(0, :play, 0), at(10, :heartbeat, 900), at(20, :heartbeat, 910)])
-    == ["0-10 unknown 0-900", "10-20 1x 900-910"]
-  expect story([at(0, :play, 50), at(10, :heartbeat, 20)]) == ["0-10 unknown 50-20"]
-}
-
-test "a jump during a pause shows nothing, however long the pause" {
-  expect story([at(0, :pause, 0), at(5000, :end, 1800)]) == ["0-5000 unknown 0-1800"]
-  expect story([at(0, :pause, 0), at(30, :play, 30)]) == ["0-30 paused 0-30"]
-}
-
-test "time that the playhead doesn't account for isn't viewing time" {
-  expect story([at(0, :play, 0), at(3600, :end, 8)]) == ["0-8 1x 0-8", "8-3600 unknown 8-8"]
-}
-
-test "playing is noticed again after a lost play event" {
-  expect story([at(0, :pause, 0), at(10, :heartbeat, 4), at(20, :heartbeat, 14), at(30, :end, 17)])
-    == ["0-10 unknown 0-4", "10-23 1x 4-17", "23-30 unknown 17-17"]
-}
-
-test "a burst of tiny jumps only gets the grace once" {
-  expect story(List.filled_by(1000, i => at(0, :heartbeat, i))) == ["0-0 1x 0-2"]
-}
-
-test "rough timestamps and a slow clock don't break up an hour of playing" {
-  // The clock loses 1%, and is cut to whole seconds.
-  events = List.filled_by(361, i => at(i * 990 / 100, :heartbeat, i * 10))
-  expect story(events) == ["0-3564 1x 0-3600"]
-}
+// Starting, loading and stalling.
 
 test "buffering is starting, stalling or loading, by what came before it" {
   events = [
@@ -235,18 +370,29 @@ test "buffering after an unreported skip is loading" {
   expect story(events) == ["0-9 1x 0-9", "9-10 unknown 9-90", "10-12 loading 90-90"]
 }
 
-test "buffering behind a pause only counts once play is pressed" {
+test "a long stall with heartbeats is one stall" {
   events = [
     at(0, :play, 0),
-    at(10, :pause, 10),
-    seek(11, 10, 50),
-    at(11, :buffer_start, 50),
-    at(60, :play, 50),
-    at(62, :buffer_end, 50),
+    at(60, :buffer_start, 60),
+    at(420, :heartbeat, 60),
+    at(780, :buffer_end, 60),
+    at(790, :end, 70),
   ]
-  expect story(events)
-    == ["0-10 1x 0-10", "10-11 paused 10-10", "11-60 paused 50-50", "60-62 loading 50-50"]
+  expect story(events) == ["0-60 1x 0-60", "60-780 stalled 60-60", "780-790 1x 60-70"]
 }
+
+test "a stall stays whole when two events at one instant differ a little in position" {
+  events = [
+    at(0, :play, 0),
+    at(10, :buffer_start, 10),
+    at(20, :heartbeat, 10),
+    Event { time: 20_000, action: :buffer_start, position: 10_040 },
+    Event { time: 30_000, action: :buffer_end, position: 10_040 },
+  ]
+  expect story(events) == ["0-10 1x 0-10", "10-30 stalled 10-10.04"]
+}
+
+// Buffering whose events were lost.
 
 test "a lost buffer_end doesn't make the rest of the program a stall" {
   events = [at(0, :play, 0), at(5, :buffer_start, 5), at(15, :heartbeat, 9), at(25, :end, 19)]
@@ -303,79 +449,7 @@ test "a jump, a move backward, a fast-forward and a pause are still confirmed" {
     == ["0-30 paused 0-30"]
 }
 
-test "each ad has its own timeline, and plays at normal speed" {
-  events = [
-    Event { ..at(0, :play, 0), pace: :watching(2000) },
-    in_ad(at(5, :ad_start, 10), "soap", 0),
-    in_ad(at(20, :ad_end, 10), "soap", 15),
-    in_ad(at(20, :ad_start, 10), "cars", 0),
-    in_ad(at(30, :ad_end, 10), "cars", 10),
-    at(35, :end, 20),
-  ]
-  expect story(events)
-    == ["0-5 2x 0-10", "5-20 1x soap:0-15", "20-30 1x cars:0-10", "30-35 2x 10-20"]
-}
-
-test "an ad can stall, and buffering on the way back to the program is no stall" {
-  events = [
-    at(0, :play, 0),
-    in_ad(at(10, :ad_start, 10), "soap", 0),
-    in_ad(at(15, :buffer_start, 10), "soap", 5),
-    in_ad(at(17, :buffer_end, 10), "soap", 5),
-    in_ad(at(20, :ad_end, 10), "soap", 8),
-    at(20, :buffer_start, 10),
-    at(21, :buffer_end, 10),
-  ]
-  expect story(events) == [
-    "0-10 1x 0-10",
-    "10-15 1x soap:0-5",
-    "15-17 stalled soap:5-5",
-    "17-20 1x soap:5-8",
-    "20-21 starting 10-10",
-  ]
-}
-
-test "a program position that runs on during an ad isn't program shown" {
-  events = [in_ad(at(0, :ad_start, 0), "soap", 0), in_ad(at(30, :ad_end, 30), "soap", 30)]
-  expect story(events) == ["0-30 1x soap:0-30"]
-}
-
-test "an ad is followed without its ad_start and ad_end" {
-  events = [
-    at(0, :play, 0),
-    in_ad(at(20, :heartbeat, 12), "soap", 8),
-    in_ad(at(30, :heartbeat, 12), "soap", 18),
-    at(40, :heartbeat, 20),
-    at(50, :end, 30),
-  ]
-  expect story(events) == [
-    "0-12 1x 0-12",
-    "12-20 unknown 12-12",
-    "20-30 1x soap:8-18",
-    "30-40 unknown soap:18-18",
-    "40-50 1x 20-30",
-  ]
-}
-
-test "power lost during an ad stops the viewing where the ad began" {
-  events = [
-    at(0, :play, 0),
-    in_ad(at(10, :ad_start, 10), "soap", 0),
-    in_ad(at(35, :heartbeat, 10), "soap", 25),
-  ]
-  expect rebuild(events).stopped_at == 10_000
-}
-
 // Breaks: the viewer switches off or loses power, and comes back.
-
-// A player that's told to play, and buffers for 3 seconds first.
-fn coming_back(time: Int, position: Int) -> List<Event> {
-  [
-    at(time, :play, position),
-    at(time, :buffer_start, position),
-    at(time + 3, :buffer_end, position),
-  ]
-}
 
 test "a night without power isn't a stall, though the set was buffering" {
   before: List<Event> = [at(0, :play, 0), at(300, :buffer_start, 300)]
@@ -459,10 +533,6 @@ test "a silence is believed however far the playhead went, until it's a break" {
     == ["0-900.001 unknown 0-300", "900.001-910.001 1x 300-310"]
 }
 
-test "a pause stays a pause, though the playhead comes back much further on" {
-  expect story([at(0, :pause, 10), at(day, :play, 1795)]) == ["0-86400 paused 10-1795"]
-}
-
 test "a silent stall is a break once it's longer than 10 minutes" {
   before: List<Event> = [at(0, :play, 0), at(60, :buffer_start, 60)]
   expect story(before + [at(660, :buffer_end, 60), at(670, :end, 70)])
@@ -471,28 +541,6 @@ test "a silent stall is a break once it's longer than 10 minutes" {
   late = Event { time: 660_001, action: :buffer_end, position: 60_000 }
   expect story(before + [late, Event { time: 670_001, action: :end, position: 70_000 }])
     == ["0-60 1x 0-60", "60-660.001 unknown 60-60", "660.001-670.001 1x 60-70"]
-}
-
-test "a long stall with heartbeats is one stall" {
-  events = [
-    at(0, :play, 0),
-    at(60, :buffer_start, 60),
-    at(420, :heartbeat, 60),
-    at(780, :buffer_end, 60),
-    at(790, :end, 70),
-  ]
-  expect story(events) == ["0-60 1x 0-60", "60-780 stalled 60-60", "780-790 1x 60-70"]
-}
-
-test "a stall stays whole when two events at one instant differ a little in position" {
-  events = [
-    at(0, :play, 0),
-    at(10, :buffer_start, 10),
-    at(20, :heartbeat, 10),
-    Event { time: 20_000, action: :buffer_start, position: 10_040 },
-    Event { time: 30_000, action: :buffer_end, position: 10_040 },
-  ]
-  expect story(events) == ["0-10 1x 0-10", "10-30 stalled 10-10.04"]
 }
 
 test "only the part of a silence that isn't playing counts toward a break" {
@@ -514,6 +562,10 @@ test "a long pause stays a pause, but is a break" {
     == ["0-60 1x 0-60", "60-3600 paused 60-60", "3600-3603 starting 60-60", "3603-3613 1x 60-70"]
   expect story(before + coming_back(120, 60) + [at(133, :end, 70)])
     == ["0-60 1x 0-60", "60-120 paused 60-60", "120-123 stalled 60-60", "123-133 1x 60-70"]
+}
+
+test "a pause stays a pause, though the playhead comes back much further on" {
+  expect story([at(0, :pause, 10), at(day, :play, 1795)]) == ["0-86400 paused 10-1795"]
 }
 
 test "a seek that ends a break is a skip, and one that begins it is forgotten" {
@@ -623,17 +675,8 @@ test "after a break it takes a new buffer_start to be buffering, which may end t
     == ["0-60 1x 0-60", "60-720 unknown 60-60", "720-725 starting 60-60", "725-735 1x 60-70"]
 }
 
-test "buffering carries on into an ad, which is no break" {
-  events = [
-    at(0, :play, 0),
-    at(10, :buffer_start, 10),
-    in_ad(at(12, :ad_start, 10), "soap", 0),
-    in_ad(at(15, :buffer_end, 10), "soap", 0),
-  ]
-  expect story(events) == ["0-10 1x 0-10", "10-12 stalled 10-10", "12-15 starting soap:0-0"]
-}
-
 // Frequent heartbeats: each step is within a tolerance, but together they aren't.
+
 test "frequent heartbeats don't hide playing after a lost buffer_end" {
   stall = at(10, :buffer_start, 10)
   before: List<Event> = [at(0, :play, 0), stall]
@@ -675,30 +718,6 @@ test "a stall that lets a frame through now and then is still one stall" {
     == ["0-10 1x 0-10", "10-110 stalled 10-14"]
 }
 
-test "scrubbing while paused isn't playing, though each seek lands a little late" {
-  seeks = List.filled_by(5, i => Event {
-    time: (i + 1) * 300,
-    action: :seek((i + 1) * 10_000),
-    position: i * 10_000 + 300,
-  })
-
-  before: List<Event> = [at(0, :pause, 0)]
-  expect rebuild(before + seeks).spans.all(span => span.activity is :paused)
-}
-
-test "a playhead that keeps falling behind only gets the 2 seconds once" {
-  start = at(0, :play, 0)
-  before: List<Event> = [start]
-  expect story(before + heartbeats(start, count: 3, period: 2000, step: 100))
-    == ["0-2.1 1x 0-0.2", "2.1-4 unknown 0.2-0.2", "4-4.1 1x 0.2-0.3", "4.1-6 unknown 0.3-0.3"]
-}
-
-test "rough timestamps and a fast clock don't break up an hour of playing" {
-  // The clock gains 1%, and is cut to whole seconds.
-  events = List.filled_by(361, i => at(i * 1010 / 100, :heartbeat, i * 10))
-  expect story(events) == ["0-3636 1x 0-3600"]
-}
-
 // Plays for 100 seconds, sends `start`, goes back 40 seconds in small steps, and then buffers.
 fn rewinding(start: [Event]) -> List<Event> {
   [at(0, :play, 0)]
@@ -723,7 +742,19 @@ test "rewinding out of a stall ends it" {
     == ["0-100 1x 0-100", "100-100.5 stalled 100-99", "100.5-123 loading 99-60"]
 }
 
+test "jitter doesn't add up to a skip" {
+  frozen = List.filled_by(101, i => Event {
+    time: 10_000 + i * 1000,
+    action: :heartbeat,
+    position: 10_000 + i % 2 * 400,
+  })
+
+  before: List<Event> = [at(0, :play, 0)]
+  expect story(before + frozen + coming_back(110, 10)).last() == "110-113 stalled 10-10"
+}
+
 // Heartbeats that repeat the last event.
+
 test "a repeat is passed over for 2 seconds after the last event that wasn't" {
   repeat = at(2, :heartbeat, 0)
   expect story([at(0, :play, 0), repeat, at(3, :end, 3)]) == ["0-3 1x 0-3"]
@@ -761,10 +792,6 @@ test "a silence is measured from before a heartbeat that's passed over" {
 }
 
 // Scanning that ends without a `play`.
-
-fn scan(time: Int, position: Int) -> Event {
-  Event { ..at(time, :speed, position), pace: :scanning }
-}
 
 test "scanning ends after 5 seconds at normal speed and no less, whatever the speed was before" {
   before: List<Event> = [Event { ..at(0, :play, 0), pace: :watching(2000) }, scan(0, 0)]
@@ -830,15 +857,4 @@ test "how long a break lasts doesn't decide when scanning ends" {
   events =
     [scan(0, 0), at(0, :end, 0)] + List.filled_by(4, i => at(back + 3 * i, :heartbeat, 3 + 3 * i))
   expect story(events).last() == "{back + 3}-{back + 9} 1x 6-12"
-}
-
-test "jitter doesn't add up to a skip" {
-  frozen = List.filled_by(101, i => Event {
-    time: 10_000 + i * 1000,
-    action: :heartbeat,
-    position: 10_000 + i % 2 * 400,
-  })
-
-  before: List<Event> = [at(0, :play, 0)]
-  expect story(before + frozen + coming_back(110, 10)).last() == "110-113 stalled 10-10"
 }
