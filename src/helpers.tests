@@ -11,6 +11,11 @@ pub fn at(time: Int, action: Action, position: Int) -> Event {
 
 pub fn seek(time: Int, from: Int, to: Int) -> Event { at(time, :seek(to * 1000), from) }
 
+// The start of a fast-forward or a rewind.
+pub fn scan(time: Int, position: Int) -> Event {
+  Event { ..at(time, :speed, position), pace: :scanning }
+}
+
 pub fn in_ad(event: Event, id: Str, position: Int) -> Event {
   Event { ..event, ad: AdPlayhead { id, position: position * 1000 } }
 }

@@ -1,5 +1,5 @@
 import ./events { Action, Event }
-import ./helpers { Cut, at, day, in_ad, seek }
+import ./helpers { Cut, at, day, in_ad, scan, seek }
 import ./outline { Kind }
 
 // Summarizes a viewing of a program that's 100 seconds long.
@@ -176,7 +176,7 @@ fn Television.perform(edit self, step: Step) {
       @send_speed()
     }
     :fast_forward(seconds) => if @position + seconds <= 100 {
-      @sent.push(Event { ..at(@clock, :speed, @position), pace: :scanning })
+      @sent.push(scan(@clock, @position))
       (@clock, @position, @last_seen) = (@clock + 1, @position + seconds, :a_skip)
       @time.scanning += 1000
       @send_speed()
@@ -215,7 +215,7 @@ fn Television.perform(edit self, step: Step) {
       @sent.push(match during {
         :playback => at(@clock, :heartbeat, @position)
         :buffering => at(@clock, :buffer_start, @position)
-        :fast_forwarding => Event { ..at(@clock, :speed, @position), pace: :scanning }
+        :fast_forwarding => scan(@clock, @position)
         :an_ad => in_ad(at(@clock, :buffer_start, @position), "soap", 0)
       })
 
@@ -343,7 +343,7 @@ type WindingTime = Int where 0 <= it <= 20_000
 // Winds from 700 seconds for a while, and then plays at normal speed until 40 seconds have passed.
 // All that it says about the playing is in its heartbeats.
 fn winding(speed: Int, lasts: Int, period: Int, in_whole_seconds: Bool) -> List<Event> {
-  start: List<Event> = [Event { ..at(0, :speed, 700), pace: :scanning }]
+  start: List<Event> = [scan(0, 700)]
   start + List.filled_by(40_000 / period, i => {
     time = (i + 1) * period
     position = 700_000 + min(time, lasts) * speed + max(time - lasts, 0)

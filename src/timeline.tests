@@ -1,5 +1,5 @@
 import ./events { Action }
-import ./helpers { at, day, heartbeats, in_ad, seek }
+import ./helpers { at, day, heartbeats, in_ad, scan, seek }
 
 fn seconds(ms: Int) -> F64 { F64(ms) / 1000.0 }
 
@@ -16,10 +16,6 @@ fn story(events: [Event]) -> List<Text> {
     ad = if span.ad is some(id) { "{id}:" } else { "" }
     "{clock} {activity} {ad}{seconds(span.from)}-{seconds(span.to)}"
   })
-}
-
-fn scan(time: Int, position: Int) -> Event {
-  Event { ..at(time, :speed, position), pace: :scanning }
 }
 
 // A player that's told to play, and buffers for 3 seconds first.
@@ -64,11 +60,8 @@ test "fast-forward shows nothing" {
 }
 
 test "play ends fast-forward, but keeps a speed that the viewer chose" {
-  expect story([
-    Event { ..at(0, :speed, 0), pace: :scanning },
-    at(10, :play, 320),
-    at(20, :end, 330),
-  ]) == ["0-10 scanning 0-320", "10-20 1x 320-330"]
+  expect story([scan(0, 0), at(10, :play, 320), at(20, :end, 330)])
+    == ["0-10 scanning 0-320", "10-20 1x 320-330"]
   expect story([
     Event { ..at(0, :pause, 0), pace: :watching(2000) },
     at(10, :play, 0),
@@ -607,7 +600,7 @@ test "a break inside an ad is unknown, unless it's paused" {
 }
 
 test "a break isn't fast-forward" {
-  before: List<Event> = [at(0, :play, 0), Event { ..at(60, :speed, 60), pace: :scanning }]
+  before: List<Event> = [at(0, :play, 0), scan(60, 60)]
   expect story(before + coming_back(day, 220) + [at(day + 13, :end, 230)]) == [
     "0-60 1x 0-60",
     "60-86400 unknown 60-220",
@@ -727,7 +720,7 @@ fn rewinding(start: [Event]) -> List<Event> {
 }
 
 test "buffering after a rewind is loading, however small its steps" {
-  expect story(rewinding([Event { ..at(100, :speed, 100), pace: :scanning }]))
+  expect story(rewinding([scan(100, 100)]))
     == ["0-100 1x 0-100", "100-120 scanning 100-60", "120-123 loading 60-60"]
 }
 
@@ -737,7 +730,7 @@ test "so is buffering after one that wasn't reported" {
 }
 
 test "rewinding out of a stall ends it" {
-  start = [at(100, :buffer_start, 100), Event { ..at(100, :speed, 100), pace: :scanning }]
+  start = [at(100, :buffer_start, 100), scan(100, 100)]
   expect story(rewinding(start))
     == ["0-100 1x 0-100", "100-100.5 stalled 100-99", "100.5-123 loading 99-60"]
 }
