@@ -12,6 +12,8 @@ fn episode_of(events: [Event]) -> Summary {
   summarize(timeline.rebuild(events), Outline.whole(1_800_000))
 }
 
+// Coverage and finishing.
+
 test "skipping to the end isn't finishing" {
   reported = summary_of([at(0, :play, 0), seek(10, 10, 98), at(12, :end, 100)])
   expect reported.covered == 12_000 and not reported.is_finished
@@ -80,8 +82,45 @@ test "a jump past the program's end isn't playing, though there was time to reac
   expect summary_of([at(0, :play, 0), at(100, :end, 200)]).covered == 0
 }
 
-// The rest is a make-believe set, which knows what it really showed, a second at a time. It shares
-// nothing with the code that has to work that out from its events.
+// Stalls and viewing time.
+
+test "stalls are counted in the program only, and loading isn't one" {
+  events = [
+    at(0, :play, 0),
+    at(5, :buffer_start, 5),
+    at(6, :heartbeat, 5),
+    at(7, :buffer_end, 5),
+    seek(10, 8, 50),
+    at(10, :buffer_start, 50),
+    at(12, :buffer_end, 50),
+    in_ad(at(20, :ad_start, 58), "soap", 0),
+    in_ad(at(25, :buffer_start, 58), "soap", 5),
+    in_ad(at(30, :end, 58), "soap", 5),
+  ]
+  expect summary_of(events).stalls == 1
+}
+
+test "a pause splits a stall in two, unless it lasts no time" {
+  before: List<Event> = [at(0, :play, 0), at(5, :buffer_start, 5), at(7, :pause, 5)]
+  expect summary_of(before + [at(8, :play, 5), at(9, :buffer_end, 5)]).stalls == 2
+  expect summary_of(before + [at(7, :play, 5), at(9, :buffer_end, 5)]).stalls == 1
+}
+
+test "a frozen picture isn't viewing time, though its playhead jitters" {
+  start = at(0, :play, 0)
+  frozen = List.filled_by(1801, i => Event {
+    time: 10_000 + i * 2000,
+    action: :heartbeat,
+    position: 10_000 + i % 2 * 40,
+  })
+
+  // 10 seconds, 900 steps of 40 ms, and at most 2 seconds and 2% more.
+  expect 46_000 <= summary_of([start] + frozen).time.viewing <= 48_920
+}
+
+// A make-believe set, which knows what it really showed, a second at a time. It shares nothing with
+// the code that has to work that out from its events.
+
 type Seconds = Int where 1 <= it <= 30
 type Target = Int where 0 <= it <= 100
 type Multiple = Int where 1 <= it <= 4
@@ -284,27 +323,7 @@ test "a set whose file is longer than the program covers just the program's seco
   }
 }
 
-test "stalls are counted in the program only, and loading isn't one" {
-  events = [
-    at(0, :play, 0),
-    at(5, :buffer_start, 5),
-    at(6, :heartbeat, 5),
-    at(7, :buffer_end, 5),
-    seek(10, 8, 50),
-    at(10, :buffer_start, 50),
-    at(12, :buffer_end, 50),
-    in_ad(at(20, :ad_start, 58), "soap", 0),
-    in_ad(at(25, :buffer_start, 58), "soap", 5),
-    in_ad(at(30, :end, 58), "soap", 5),
-  ]
-  expect summary_of(events).stalls == 1
-}
-
-test "a pause splits a stall in two, unless it lasts no time" {
-  before: List<Event> = [at(0, :play, 0), at(5, :buffer_start, 5), at(7, :pause, 5)]
-  expect summary_of(before + [at(8, :play, 5), at(9, :buffer_end, 5)]).stalls == 2
-  expect summary_of(before + [at(7, :play, 5), at(9, :buffer_end, 5)]).stalls == 1
-}
+// Players that send heartbeats at any rate, with lost events or rough positions.
 
 type Period = Int where 50 <= it <= 10_000
 type Quarters = Int where 1 <= it <= 8
@@ -402,16 +421,4 @@ test "and a steady ad is all advertising" (period: Period, repeats_speed: Bool) 
     .map(event => in_ad(Event { ..event, position: 0 }, "soap", event.position / 1000))
 
   expect summary_of(events).time == TimeSpent { ads: 60_000 }
-}
-
-test "a frozen picture isn't viewing time, though its playhead jitters" {
-  start = at(0, :play, 0)
-  frozen = List.filled_by(1801, i => Event {
-    time: 10_000 + i * 2000,
-    action: :heartbeat,
-    position: 10_000 + i % 2 * 40,
-  })
-
-  // 10 seconds, 900 steps of 40 ms, and at most 2 seconds and 2% more.
-  expect 46_000 <= summary_of([start] + frozen).time.viewing <= 48_920
 }
