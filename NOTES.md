@@ -75,7 +75,7 @@ Buffering
   stops buffering and goes back at the same instant.
 
 Advertisements
-- Ads play at normal speed, and their repeated heartbeats are passed over, even if the program was being
+- Ads play at normal speed, and their repeated heartbeats are ignored, even if the program was being
   scanned or stays paused.
 - An ad begins at an `ad_start`, or at an event that names it when it wasn't on screen. If it goes
   without an `ad_end`, the time from its last event to the next event is `unknown`.

@@ -160,7 +160,7 @@ between two events in a row is a **break** if either of these is true:
 - More than 10 minutes of it is spent playing neither the program nor an ad. Exactly 10 isn't a break.
 - The first of the two is an `end`, and nothing plays between them, however close they are.
 
-A heartbeat that's [passed over](#lost-events) isn't one of those two events.
+A heartbeat that's [ignored](#lost-events) isn't one of those two events.
 
 Time in a break that's playing or `paused` stays so. The rest is `unknown`, inside an ad too, so a
 break is never a stall, loading, starting or scanning.
@@ -210,7 +210,7 @@ within half a second isn't counted,** and a skip still gets a stall if its `seek
 or after another event, even a heartbeat.
 
 Positions may be in whole seconds. While the player is playing, a heartbeat with no new position, speed
-or ad is passed over for 2 seconds after the last event that wasn't, unless it's the viewing's last. Below
+or ad is ignored for 2 seconds after the last event that wasn't, unless it's the viewing's last. Below
 half speed a position can stand for longer than that, and then some of the playing is `unknown`.
 
 A player's `position` has to stand still during an ad. If it ran on, and the `ad_start` was lost, the
@@ -223,7 +223,7 @@ The proofs begin once the events have been read and their copies dropped, and en
 cover every run that doesn't stop with a panic. "Shown" means that the timeline counts a moment as
 played. The events can't prove that it was on screen: see [Lost events](#lost-events).
 Where a promise needs a silence not to be a break, one that follows a repeated heartbeat is taken to be
-2 seconds longer, since that heartbeat may have been passed over.
+2 seconds longer, since that heartbeat may have been ignored.
 
 **What was watched**
 - A moment only counts as shown if the playhead went over it between one event and the next, starting

@@ -137,7 +137,7 @@ fn Curve.add(edit self, timeline: Timeline) {
   @spread(seen, :seen)
   @spread(replayed, :replayed)
   if @counts_skipping {
-    skipped = coverage.without(timeline.passed, seen)
+    skipped = coverage.without(timeline.crossed, seen)
     proof overlaps_count_skips(@scenes, skipped, timeline)
     @spread(skipped, :skipped)
   }

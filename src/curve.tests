@@ -117,10 +117,10 @@ fn count_by_second(edit scenes: List<Scene>, pairs: [(Second, Second)], kinds: [
 
   for edit scene in scenes {
     for second in scene.range.from / 1000..scene.range.to / 1000 {
-      was_passed = List.filled_by(path.size - 1, i => path[i] <= second < path[i + 1]).has(true)
+      was_crossed = List.filled_by(path.size - 1, i => path[i] <= second < path[i + 1]).has(true)
       if shown[second] >= 1 { scene.seen += 1000 }
       if shown[second] >= 2 { scene.replayed += 1000 }
-      if shown[second] == 0 and was_passed { scene.skipped += 1000 }
+      if shown[second] == 0 and was_crossed { scene.skipped += 1000 }
       if left_in == second { scene.left += 1 }
     }
   }

@@ -175,8 +175,8 @@ fn Player.wait(self) -> Activity? {
 
 // A position in whole seconds stands still between its ticks, though the picture is playing. So a
 // heartbeat that soon repeats the last event says nothing, and the next tick accounts for its time.
-pub fn Player.can_pass_over(self, event: Event) -> Bool {
-  claim result == @playback().passes_over(event)
+pub fn Player.ignores(self, event: Event) -> Bool {
+  claim result == @playback().ignores(event)
 
   event.action is :heartbeat
     and event.position == @position
@@ -305,7 +305,7 @@ pub fn Player.advance(edit self, event: Event) -> Span {
   }
 
   // What's played is exactly what the rules say.
-  spec gap = Gap { before: (old self).playback(), next: event, is_passed_over: false }
+  spec gap = Gap { before: (old self).playback(), next: event, is_ignored: false }
   claim @playback() == gap.after()
   claim result.ad == gap.before.ad?.id and result.from == gap.from() and result.to == gap.to()
   claim if result.activity is :playing(speed) {

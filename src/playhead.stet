@@ -7,7 +7,7 @@ import ./units { Position }
 
 // Whether the playhead ever went forward over the program's millisecond `at`, in a seek or from one
 // event to the next.
-pub spec fn went_over(events: [Event], at: Int) -> Bool {
+pub spec fn was_crossed(events: [Event], at: Int) -> Bool {
   any i in 0..events.size {
     events[i].position <= at < events[i].position_after()
       or (i > 0 and events[i - 1].position_after() <= at < events[i].position)
@@ -16,7 +16,7 @@ pub spec fn went_over(events: [Event], at: Int) -> Bool {
 
 // Returns the stretches that the playhead went forward over, shown or not. They may overlap.
 pub fn forward_moves(events: [Event]) -> List<Range> {
-  claim every at: Int { covers(result, at) == went_over(events, at) }
+  claim every at: Int { covers(result, at) == was_crossed(events, at) }
 
   var moves = List<Range>()
   for index, event in events {

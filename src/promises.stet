@@ -48,7 +48,7 @@ spec fn says_paused(events: [Event]) -> Bool {
   says_player_paused(events) or (last.ad_after() is none and says_program_paused(events))
 }
 
-// Whether the event at `index` is a heartbeat that may have been passed over.
+// Whether the event at `index` is a heartbeat that may have been ignored.
 spec fn may_be_repeat(events: [Event], index: Int) -> Bool {
   0 < index < events.size
     and events[index].action is :heartbeat
@@ -58,7 +58,7 @@ spec fn may_be_repeat(events: [Event], index: Int) -> Bool {
 }
 
 // The longest that the silence before the event at `index` can count as. It takes in up to
-// 2 seconds of heartbeats that were passed over.
+// 2 seconds of heartbeats that were ignored.
 spec fn longest_silence(events: [Event], index: Int) -> Int {
   if not 0 < index < events.size { return 0 }
   events[index].time - events[index - 1].time + 2000 * Int(may_be_repeat(events, index - 1))
@@ -539,7 +539,7 @@ pub proof fn a_break_adds_a_minute_at_most(events: [Event], outline: Outline) {
   gaps_agree(events, earlier.size, earlier.size - 1)
   (gaps, cut) = (playing.gaps_in(events), playing.gaps_in(earlier))
   last = earlier.size - 1
-  prove if gaps[last].is_passed_over {
+  prove if gaps[last].is_ignored {
     not gaps[last].plays() and not cut[last].plays()
   } else {
     identical(gaps[last], cut[last])
@@ -553,7 +553,7 @@ pub proof fn a_break_adds_a_minute_at_most(events: [Event], outline: Outline) {
 
   prove playing.time_watched(gaps) == playing.time_watched(cut) + playing.time_watched([gap])
 
-  // The gap is a break, even if it began before a heartbeat that was passed over.
+  // The gap is a break, even if it began before a heartbeat that was ignored.
   prove if gap.plays_program() { gap.to() - gap.from() <= 60_000 }
   coverage_grows_by(rebuild(earlier).spans, rebuild(events).spans, gap, outline.length())
 }

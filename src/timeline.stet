@@ -12,7 +12,7 @@ import ./units { Instant, Position }
 
 pub data Timeline {
   spans: List<Span>,
-  passed: List<Range>,   // what the program's playhead went forward over, shown or not
+  crossed: List<Range>,  // what the program's playhead went forward over, shown or not
   stopped_at: Position,  // the last position that the player reported
   has_ended: Bool,       // false if the player just went silent
   is_in_ad: Bool,        // whether an ad was left on screen, and didn't begin after an ending
@@ -35,12 +35,12 @@ pub fn rebuild(events: [Event]) -> Timeline {
   claim result.is_in_ad
     == (last.ad_after() is not none and not gaps[events.size - 1].after().is_ad_closing)
   claim every at: Int {
-    coverage.covers(result.passed, at) == playhead.went_over(events, at)
+    coverage.covers(result.crossed, at) == playhead.was_crossed(events, at)
   }
 
   // Nothing is shown that was skipped, that an ad hid, or that lies beyond the last report.
   claim every at: Int {
-    if is_shown(result.spans, at) { was_passed_over(events, at) }
+    if is_shown(result.spans, at) { was_crossed_between_events(events, at) }
   }
 
   // An ad's spans are on its own timeline, and show all of it that was played.
@@ -93,7 +93,7 @@ pub fn rebuild(events: [Event]) -> Timeline {
     invariant 100 * distance_played(spans) + 400 * player.grace
       <= 408 * (player.time - first.time) + 800_000
 
-    if done < events.size - 1 and player.can_pass_over(event) {
+    if done < events.size - 1 and player.ignores(event) {
       proof shows_no_wait(spans, waits[..done + 1])
       continue
     }
@@ -112,7 +112,7 @@ pub fn rebuild(events: [Event]) -> Timeline {
 
   Timeline {
     spans,
-    passed: playhead.forward_moves(events),
+    crossed: playhead.forward_moves(events),
     stopped_at: player.position,
     has_ended: player.has_ended,
     is_in_ad: player.ad is not none and not player.is_ad_closing,

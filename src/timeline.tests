@@ -146,7 +146,7 @@ test "a viewing with no ending stops at its last reported position" {
   expect timeline.spans.map(span => span.to) == [10_000]
   expect rebuild([at(0, :play, 0), seek(10, 10, 50)]).stopped_at == 50_000
   expect rebuild([at(0, :play, 7)])
-    == Timeline { spans: [], passed: [], stopped_at: 7000, has_ended: false, is_in_ad: false }
+    == Timeline { spans: [], crossed: [], stopped_at: 7000, has_ended: false, is_in_ad: false }
 }
 
 test "an ending stands until the player plays again" {
@@ -748,7 +748,7 @@ test "jitter doesn't add up to a skip" {
 
 // Heartbeats that repeat the last event.
 
-test "a repeat is passed over for 2 seconds after the last event that wasn't" {
+test "a repeat is ignored for 2 seconds after the last event that wasn't" {
   repeat = at(2, :heartbeat, 0)
   expect story([at(0, :play, 0), repeat, at(3, :end, 3)]) == ["0-3 1x 0-3"]
   expect story([
@@ -772,14 +772,14 @@ test "a new speed or ad isn't a repeat, and nor is any other event" {
   ]) == ["0-1 unknown 0-0", "1-2 1x soap:0-1"]
 }
 
-test "nothing is passed over while the player is paused, buffering or scanning" {
+test "nothing is ignored while the player is paused, buffering or scanning" {
   after: List<Event> = [at(2, :heartbeat, 0), at(7, :heartbeat, 5)]
   expect story([at(0, :pause, 0)] + after) == ["0-2 paused 0-0", "2-7 1x 0-5"]
   expect story([at(0, :buffer_start, 0)] + after) == ["0-2 starting 0-0", "2-7 1x 0-5"]
   expect story([scan(0, 0)] + after) == ["0-2 scanning 0-0", "2-7 1x 0-5"]
 }
 
-test "a silence is measured from before a heartbeat that's passed over" {
+test "a silence is measured from before a heartbeat that's ignored" {
   expect story([at(0, :play, 0), at(2, :heartbeat, 0), at(701, :end, 100)])
     == ["0-701 unknown 0-100"]
 }

@@ -29,7 +29,7 @@ proof fn is_believed(events: [Event], index: Int) {
 }
 
 // The gap before an event begins at the one before it, or at most 2 seconds earlier if that one was
-// passed over.
+// ignored.
 proof fn gap_begins(events: [Event], index: Int) {
   require is_viewing(events) and 0 < index < events.size
 
@@ -45,7 +45,7 @@ proof fn gap_begins(events: [Event], index: Int) {
   if index > 1 { gap_begins(events, index - 1) }
 }
 
-// Cutting a log short only changes whether its last event is passed over.
+// Cutting a log short only changes whether its last event is ignored.
 proof fn gaps_agree(events: [Event], count: Int, index: Int) {
   require 0 <= index < count <= events.size
 
@@ -65,7 +65,7 @@ proof fn ordinary_gap_plays(events: [Event], index: Int) {
 
   is_believed(events, index)
   gap_begins(events, index)
-  prove gap.before.ad is none and not gap.is_passed_over
+  prove gap.before.ad is none and not gap.is_ignored
   prove events[index].time - events[index - 1].time
     <= gap.duration()
     <= longest_silence(events, index)
@@ -229,7 +229,7 @@ proof fn wait_is_shown(spans: [Span], events: [Event], index: Int) {
 
   spec wait = waits_of(events)[index]
 
-  require not wait.gap.plays() and not wait.gap.is_passed_over
+  require not wait.gap.plays() and not wait.gap.is_ignored
 
   claim is_spent(spans, wait.activity(), events, index)
 
@@ -440,7 +440,7 @@ proof fn gaps_play_alike(gap: Gap, other: Gap) {
     and gap.before.row.grace <= 2000
     and gap.before.row.leeway <= 2000
   require other.next == Event { ..gap.next, time: other.next.time }
-  require are_alike(gap, other) and gap.is_passed_over == other.is_passed_over
+  require are_alike(gap, other) and gap.is_ignored == other.is_ignored
   claim other.after() == playing.Playback { ..gap.after(), time: other.after().time }
   claim gap.plays_program() == other.plays_program() and gap.time_played() == other.time_played()
   claim gap.from() == other.from() and gap.to() == other.to()

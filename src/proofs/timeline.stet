@@ -75,7 +75,7 @@ proof fn shows_next_wait(
   spec end = wait.gap.next.time
 
   require shows_waits(before, earlier) and ends_in_stall(before) == waiting.ends_in_stall(earlier)
-  require not wait.gap.is_passed_over
+  require not wait.gap.is_ignored
   require span.start == wait.gap.before.time
     and span.end <= end
     and span.ad == wait.gap.before.ad?.id
@@ -99,7 +99,7 @@ proof fn shows_next_wait(
   claim shows_waits(after, waits) and ends_in_stall(after) == waiting.ends_in_stall(waits)
 }
 
-// The last of the waits is that of a heartbeat that's passed over.
+// The last of the waits is that of a heartbeat that's ignored.
 proof fn shows_no_wait(spans: [Span], waits: [Wait]) {
   require waits.size > 0
 

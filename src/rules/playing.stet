@@ -6,7 +6,7 @@ import ../units { Speed }
 
 // What's known about a player just after an event.
 pub spec data Playback {
-  time: Int,  // of the last event that wasn't passed over
+  time: Int,  // of the last event that wasn't ignored
   position: Int,
   ad: AdPlayhead?,
   pace: Pace,
@@ -40,16 +40,16 @@ pub spec fn Playback.is_running(self) -> Bool {
 }
 
 // Whether the event changes nothing, unless it's the viewing's last.
-pub spec fn Playback.passes_over(self, event: Event) -> Bool {
+pub spec fn Playback.ignores(self, event: Event) -> Bool {
   is_news = event.position != @position or event.ad != @ad or (event.pace else @pace) != @pace
   @is_running() and event.action is :heartbeat and not is_news and event.time <= @time + 2000
 }
 
 // The time from one event to the next.
-pub spec data Gap { before: Playback, next: Event, is_passed_over: Bool }
+pub spec data Gap { before: Playback, next: Event, is_ignored: Bool }
 
 // The gap that leads up to each event. The first is empty, and so is that of a heartbeat that's
-// passed over, whose time goes to the next gap.
+// ignored, whose time goes to the next gap.
 pub spec fn gaps_in(events: [Event]) -> [Gap] { first_gaps(events, events.size) }
 
 spec fn first_gaps(events: [Event], count: Int) -> [Gap] {
@@ -58,7 +58,7 @@ spec fn first_gaps(events: [Event], count: Int) -> [Gap] {
   claim if count <= events.size {
     every i, gap in result {
       gap.next == events[i]
-        and gap.is_passed_over == (i < events.size - 1 and gap.before.passes_over(events[i]))
+        and gap.is_ignored == (i < events.size - 1 and gap.before.ignores(events[i]))
         and gap.before == if i == 0 { at_first(events[0]) } else { result[i - 1].after() }
     }
   }
@@ -68,7 +68,7 @@ spec fn first_gaps(events: [Event], count: Int) -> [Gap] {
   earlier = first_gaps(events, count - 1)
   before = if earlier.last() is some(last) { last.after() } else { at_first(events[0]) }
   next = events[count - 1]
-  earlier + [Gap { before, next, is_passed_over: count < events.size and before.passes_over(next) }]
+  earlier + [Gap { before, next, is_ignored: count < events.size and before.ignores(next) }]
 }
 
 pub spec fn at_first(first: Event) -> Playback {
@@ -93,7 +93,7 @@ pub spec fn at_first(first: Event) -> Playback {
 }
 
 pub spec fn Gap.duration(self) -> Int {
-  if @is_passed_over { 0 } else { @next.time - @before.time }
+  if @is_ignored { 0 } else { @next.time - @before.time }
 }
 
 // Whether an ad went without saying how far it got.
@@ -214,7 +214,7 @@ pub spec fn Gap.is_break(self) -> Bool {
 }
 
 pub spec fn Gap.after(self) -> Playback {
-  if @is_passed_over { return @before }
+  if @is_ignored { return @before }
 
   action = @next.action
   ad = if action is :ad_end { none } else { @next.ad }

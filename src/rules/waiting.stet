@@ -52,7 +52,7 @@ pub spec fn Wait.activity(self) -> Activity {
 }
 
 pub spec fn Wait.run_after(self) -> Run {
-  if @gap.is_passed_over { return @run }
+  if @gap.is_ignored { return @run }
   if @gap.next.action is :seek(_) { return after_skip() }
   if @gap.is_break() or @gap.after().ad?.id != @gap.before.ad?.id { return fresh_run() }
   if not @gap.plays() {

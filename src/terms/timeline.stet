@@ -29,7 +29,7 @@ pub spec fn coverage_of(spans: [Span], length: Int) -> Int { count_shown(spans, 
 
 // Whether the playhead went forward over the program's millisecond `at`, which was never shown.
 pub spec fn Timeline.skips(self, at: Int) -> Bool {
-  coverage.covers(@passed, at) and not is_shown(@spans, at)
+  coverage.covers(@crossed, at) and not is_shown(@spans, at)
 }
 
 pub spec fn Timeline.count_skipped(self, from: Int, to: Int) -> Int {
@@ -107,7 +107,7 @@ pub spec fn shows_waits(spans: [Span], waits: [Wait]) -> Bool {
 
 // Whether the playhead went over the program's millisecond `at` between one event and the next,
 // with no ad on screen. A seek's jump happens within one event, so it isn't between two.
-spec fn was_passed_over(events: [Event], at: Int) -> Bool {
+spec fn was_crossed_between_events(events: [Event], at: Int) -> Bool {
   any i in 1..events.size {
     (events[i - 1].ad is none or events[i - 1].action is :ad_end)
       and events[i - 1].position_after() <= at < events[i].position
@@ -179,7 +179,7 @@ pub spec fn Timeline.plays_like(self, other: Timeline) -> Bool {
     and @has_ended == other.has_ended
     and @is_in_ad == other.is_in_ad
     and (every at: Int {
-      coverage.covers(@passed, at) == coverage.covers(other.passed, at)
+      coverage.covers(@crossed, at) == coverage.covers(other.crossed, at)
     })
     and every at: Int { times_shown(@spans, at) == times_shown(other.spans, at) }
 }
