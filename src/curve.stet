@@ -16,7 +16,7 @@ const end_margin = 2000
 
 // `seen`, `replayed` and `skipped` are milliseconds of the scene, to which each viewing adds at
 // most the scene's length. So one person's loop can't pass for a popular scene.
-pub data Scene {
+pub data SceneTotals {
   range: Range,
   seen: Int = 0,
   replayed: Int = 0,
@@ -30,7 +30,7 @@ pub type Curve {
   pub readonly outline: Outline,
   counts_skipping: Bool,  // only if it's reported, since one long skip touches many scenes
   pub readonly viewings: Int = 0,
-  pub readonly scenes: List<Scene>,
+  pub readonly scenes: List<SceneTotals>,
 }
   // The scenes are the outline's, so they fill the program, with no gap or overlap.
   claim @scenes.size == @outline.scenes.size
@@ -39,7 +39,7 @@ pub type Curve {
 type Tally = seen | replayed | skipped
 
 fn Curve.new(take outline: Outline, counts_skipping: Bool) -> Curve {
-  scenes = outline.scenes.map(scene => Scene { range: scene.range })
+  scenes = outline.scenes.map(scene => SceneTotals { range: scene.range })
   Curve { outline, counts_skipping, scenes }
 }
 
@@ -118,7 +118,8 @@ fn Curve.add(edit self, timeline: Timeline) {
   claim every index, scene in old @scenes {
     spec has_left = left_within(timeline, @outline, scene.range.from, scene.range.to)
     @scenes[index].left == scene.left + Int(has_left)
-      and @scenes[index].left_in_ad == scene.left_in_ad + Int(has_left and timeline.is_in_ad)
+      and @scenes[index].left_in_ad
+        == scene.left_in_ad + Int(has_left and timeline.is_interrupted_by_ad)
       and @scenes[index].left_silently
         == scene.left_silently + Int(has_left and not timeline.has_ended)
   }
@@ -150,7 +151,7 @@ fn Curve.add(edit self, timeline: Timeline) {
   position = left_during(timeline, @outline) else return
   edit scene = @scenes[@outline.scene_at(position)]
   scene.left += 1
-  if timeline.is_in_ad { scene.left_in_ad += 1 }
+  if timeline.is_interrupted_by_ad { scene.left_in_ad += 1 }
   if not timeline.has_ended { scene.left_silently += 1 }
 }
 
@@ -232,7 +233,7 @@ spec fn of_program(viewings: [Viewing], program: Str) -> [Viewing] {
 }
 
 // How much of the scene a viewing was shown at least this many times.
-spec fn Scene.shown_to(self, timeline: Timeline, times: Int) -> Int {
+spec fn SceneTotals.shown_to(self, timeline: Timeline, times: Int) -> Int {
   count_shown(timeline.spans, @range.from, @range.to, times)
 }
 
@@ -259,9 +260,9 @@ spec fn those_who_left(viewings: [Viewing], outline: Outline, from: Int, to: Int
   viewings.filter(viewing => left_within(viewing.timeline, outline, from, to))
 }
 
-spec fn Scene.counts_leavers(self, leavers: [Viewing]) -> Bool {
+spec fn SceneTotals.counts_leavers(self, leavers: [Viewing]) -> Bool {
   @left == leavers.size
-    and @left_in_ad == leavers.count(viewing => viewing.timeline.is_in_ad)
+    and @left_in_ad == leavers.count(viewing => viewing.timeline.is_interrupted_by_ad)
     and @left_silently == leavers.count(viewing => not viewing.timeline.has_ended)
 }
 

@@ -3,7 +3,7 @@ import ./helpers { Cut, at, in_ad, seek }
 import ./outline { Kind }
 
 // The curve of a program of 100 seconds, whose scenes are 30, 30, 30 and 10 seconds long.
-fn scenes_of(viewings: [List<Event>]) -> List<Scene> {
+fn scenes_of(viewings: [List<Event>]) -> List<SceneTotals> {
   var curve = Curve.new(Outline.sliced(100_000, 30_000), counts_skipping: true)
   for events in viewings { curve.add(timeline.rebuild(events)) }
   curve.scenes
@@ -100,7 +100,7 @@ test "the curve agrees with counting each viewing's seconds" (
 }
 
 // Adds one viewing as README.md words it, a second at a time.
-fn count_by_second(edit scenes: List<Scene>, pairs: [(Second, Second)], kinds: [Kind]) {
+fn count_by_second(edit scenes: List<SceneTotals>, pairs: [(Second, Second)], kinds: [Kind]) {
   stretches = pairs.map(((a, b)) => (Int(min(a, b)), Int(max(a, b))))
   path = [0] + stretches.flat_map(((from, to)) => [from, to])
   shown = List.filled_by(100, second => stretches.count(((from, to)) => from <= second < to))

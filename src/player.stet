@@ -1,7 +1,7 @@
 // Follows a player's state, and decides what was on its screen between one event and the next.
 
 import ./events { AdPlayhead, Event, Pace }
-import ./rules/playing { Gap, Playback, Row }
+import ./rules/playing { Gap, Playback }
 import ./rules/waiting { Run, Wait }
 import ./units { Instant, Position, Speed, normal_speed }
 
@@ -141,7 +141,11 @@ pub spec fn Player.playback(self) -> Playback {
     leeway: @leeway,
     crept: @creep.distance,
     creep_lag: @creep.lag,
-    row: Row { distance: @recovery.distance, grace: @recovery.grace, leeway: @recovery.leeway },
+    recovery: playing.Recovery {
+      distance: @recovery.distance,
+      grace: @recovery.grace,
+      leeway: @recovery.leeway,
+    },
   }
 }
 

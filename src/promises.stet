@@ -499,7 +499,7 @@ pub proof fn nobody_leaves_in_a_closing_ad(events: [Event], end: Int, start: Int
   require is_viewing(events) and 0 <= end < start and events.size > start
   require events[end].action is :end and begins_ad(events, start)
   require every i in end + 1..events.size { not may_resume(events, i) }
-  claim not rebuild(events).is_in_ad
+  claim not rebuild(events).is_interrupted_by_ad
 
   ad_stays_closing(events, end, start, events.size - 1)
 }
@@ -632,7 +632,7 @@ pub proof fn figures_follow_the_events(events: [Event], outline: Outline) {
 // takes over 2 seconds to spare, in which the playhead earns back its allowance. A scanning
 // playhead that kept to normal speed had none to spare.
 spec fn has_time(gap: Gap) -> Bool {
-  if gap.fits(playing.no_row()) and not gap.is_break() { return false }
+  if gap.fits(playing.no_recovery()) and not gap.is_break() { return false }
 
   gap.duration() > gap.time_needed() + 2000
     or (gap.is_break() and gap.duration() > 600_000 and gap.time_needed() <= gap.time_allowed())

@@ -1,7 +1,7 @@
 // Lays out what each command prints.
 
 import time
-import ./curve { Curve, Scene }
+import ./curve { Curve, SceneTotals }
 import ./outline { Outline }
 import ./player { Activity }
 import ./scene_list { SceneList }
@@ -197,7 +197,7 @@ fn bar_size(part: Int, whole: Int, width: Int) -> Int {
   if part == 0 { 0 } else { (part * width).ceil_div(whole) }
 }
 
-fn audience_bar(scene: Scene, possible: Int) -> Text {
+fn audience_bar(scene: SceneTotals, possible: Int) -> Text {
   seen = bar_size(scene.seen, possible, audience_bar_width)
   replayed = bar_size(scene.replayed, possible, audience_bar_width)
   "█".repeat(replayed) + "░".repeat(seen - replayed)

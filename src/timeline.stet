@@ -12,10 +12,10 @@ import ./units { Instant, Position }
 
 pub data Timeline {
   spans: List<Span>,
-  crossed: List<Range>,  // what the program's playhead went forward over, shown or not
-  stopped_at: Position,  // the last position that the player reported
-  has_ended: Bool,       // false if the player just went silent
-  is_in_ad: Bool,        // whether an ad was left on screen, and didn't begin after an ending
+  crossed: List<Range>,        // what the program's playhead went forward over, shown or not
+  stopped_at: Position,        // the last position that the player reported
+  has_ended: Bool,             // false if the player just went silent
+  is_interrupted_by_ad: Bool,  // whether an ad was left on screen, other than a closing one
 }
 
 pub fn rebuild(events: [Event]) -> Timeline {
@@ -32,7 +32,7 @@ pub fn rebuild(events: [Event]) -> Timeline {
   claim shows_what_played(result.spans, gaps)
   claim shows_waits(result.spans, waits)
   claim result.has_ended == gaps[events.size - 1].after().has_ended
-  claim result.is_in_ad
+  claim result.is_interrupted_by_ad
     == (last.ad_after() is not none and not gaps[events.size - 1].after().is_ad_closing)
   claim every at: Int {
     coverage.covers(result.crossed, at) == playhead.was_crossed(events, at)
@@ -115,7 +115,7 @@ pub fn rebuild(events: [Event]) -> Timeline {
     crossed: playhead.forward_moves(events),
     stopped_at: player.position,
     has_ended: player.has_ended,
-    is_in_ad: player.ad is not none and not player.is_ad_closing,
+    is_interrupted_by_ad: player.ad is not none and not player.is_ad_closing,
   }
 }
 

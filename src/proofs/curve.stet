@@ -17,7 +17,12 @@ proof fn overlap_counts_moments(
   if from < to { overlap_counts_moments(parts, spans, from, to - 1, times) }
 }
 
-proof fn overlaps_count_moments(scenes: [Scene], parts: [Range], timeline: Timeline, times: Int) {
+proof fn overlaps_count_moments(
+  scenes: [SceneTotals],
+  parts: [Range],
+  timeline: Timeline,
+  times: Int,
+) {
   require coverage.are_apart(parts)
   require every at: Int {
     coverage.covers(parts, at) == (times_shown(timeline.spans, at) >= times)
@@ -38,7 +43,7 @@ proof fn overlap_counts_skips(parts: [Range], timeline: Timeline, from: Position
   if from < to { overlap_counts_skips(parts, timeline, from, to - 1) }
 }
 
-proof fn overlaps_count_skips(scenes: [Scene], parts: [Range], timeline: Timeline) {
+proof fn overlaps_count_skips(scenes: [SceneTotals], parts: [Range], timeline: Timeline) {
   require coverage.are_apart(parts)
   require every at: Int { coverage.covers(parts, at) == timeline.skips(at) }
   claim every scene in scenes {
@@ -50,15 +55,15 @@ proof fn overlaps_count_skips(scenes: [Scene], parts: [Range], timeline: Timelin
 }
 
 // Whether this is the scene `before`, with an amount added to one tally.
-spec fn Scene.has_grown(self, before: Scene, tally: Tally, amount: Int) -> Bool {
+spec fn SceneTotals.has_grown(self, before: SceneTotals, tally: Tally, amount: Int) -> Bool {
   @seen == before.seen + (if tally is :seen { amount } else { 0 })
     and @replayed == before.replayed + (if tally is :replayed { amount } else { 0 })
     and @skipped == before.skipped + (if tally is :skipped { amount } else { 0 })
-    and self == Scene { ..before, seen: @seen, replayed: @replayed, skipped: @skipped }
+    and self == SceneTotals { ..before, seen: @seen, replayed: @replayed, skipped: @skipped }
 }
 
 // What's added to the first `count` scenes is all that was shown up to the end of the last of them.
-proof fn seen_adds_up(before: [Scene], after: [Scene], timeline: Timeline, count: Int) {
+proof fn seen_adds_up(before: [SceneTotals], after: [SceneTotals], timeline: Timeline, count: Int) {
   require 0 < count <= before.size and after.size == before.size and before[0].range.from == 0
   require every i in 1..before.size { before[i - 1].range.to == before[i].range.from }
   require every i, scene in before { after[i].seen == scene.seen + scene.shown_to(timeline, 1) }
@@ -78,7 +83,7 @@ proof fn counts_join(spans: [Span], middle: Int, to: Int) {
   if middle < to { counts_join(spans, middle, to - 1) }
 }
 
-proof fn replays_were_seen(scenes: [Scene], timeline: Timeline) {
+proof fn replays_were_seen(scenes: [SceneTotals], timeline: Timeline) {
   claim every scene in scenes { scene.shown_to(timeline, 2) <= scene.shown_to(timeline, 1) }
 }
 

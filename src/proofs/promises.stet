@@ -11,12 +11,12 @@ proof fn is_believed(events: [Event], index: Int) {
   claim says_speed(events[..index]) == 0
     or (playback.pace is :watching(speed) and speed == says_speed(events[..index]))
   claim if playback.pace is :watching(speed) and says_speed(events[..index]) == 0 { speed == 1000 }
-  claim 0 <= playback.row.distance < 5000
+  claim 0 <= playback.recovery.distance < 5000
   claim if index == 0 or events[index - 1].action is not :heartbeat {
-    playback.crept == 0 and playback.row.distance == 0
+    playback.crept == 0 and playback.recovery.distance == 0
   }
 
-  claim 0 <= playback.row.grace <= 2000 and 0 <= playback.row.leeway <= 2000
+  claim 0 <= playback.recovery.grace <= 2000 and 0 <= playback.recovery.leeway <= 2000
   claim 0 <= playback.leeway <= 2000
   claim playback.grace >= 0 and 0 <= playback.crept <= 500 and 0 <= playback.creep_lag <= 2000
 
@@ -122,7 +122,7 @@ proof fn normal_steps_add_up(events: [Event], from: Int, index: Int) {
   claim if distance >= 5000 { gap.plays_program() }
   claim gap.from() == events[index - 1].position_after() and gap.to() == events[index].position
   claim if gap.after().pace is :scanning {
-    gap.after().row.distance >= distance
+    gap.after().recovery.distance >= distance
   } else if gap.after().is_paused() or gap.after().is_buffering {
     gap.after().crept >= distance or events[index].ad is not none
   }
@@ -133,41 +133,41 @@ proof fn normal_steps_add_up(events: [Event], from: Int, index: Int) {
   prove keeps_normal_time(events, index)
 }
 
-// The event from which the row of steps that ends at `index` began.
-spec fn row_start(gaps: [Gap], index: Int) -> Int {
+// The event from which the recovery that ends at `index` began.
+spec fn recovery_start(gaps: [Gap], index: Int) -> Int {
   decreases index
 
   if not 0 < index < gaps.size { return index }
 
   gap = gaps[index]
-  if gap.fits(gap.before.row) and gap.before.row != playing.no_row() {
-    row_start(gaps, index - 1)
+  if gap.fits(gap.before.recovery) and gap.before.recovery != playing.no_recovery() {
+    recovery_start(gaps, index - 1)
   } else {
-    index - Int(gap.fits(playing.no_row()))
+    index - Int(gap.fits(playing.no_recovery()))
   }
 }
 
-proof fn row_runs_normally(events: [Event], index: Int) {
+proof fn recovery_runs_normally(events: [Event], index: Int) {
   require is_viewing(events) and 0 <= index < events.size
 
   spec gaps = playing.gaps_in(events)
-  spec (row, from) = (gaps[index].row(), row_start(gaps, index))
+  spec (recovery, from) = (gaps[index].recovery(), recovery_start(gaps, index))
   claim 0 <= from <= index
   claim if index > 0 {
     spec elapsed = events[index].time - events[from].time
-    row.distance == events[index].position_after() - events[from].position_after()
-      and 100 * (row.distance + row.grace - 2000) <= 102 * elapsed
-      and 100 * (elapsed + row.leeway - 2000) <= 102 * row.distance
+    recovery.distance == events[index].position_after() - events[from].position_after()
+      and 100 * (recovery.distance + recovery.grace - 2000) <= 102 * elapsed
+      and 100 * (elapsed + recovery.leeway - 2000) <= 102 * recovery.distance
   }
 
   claim every i in from + 1..=index { is_bare_heartbeat(events, i) }
-  claim gaps[index].after().row == row
-    or gaps[index].after().row == playing.no_row()
+  claim gaps[index].after().recovery == recovery
+    or gaps[index].after().recovery == playing.no_recovery()
     or gaps[index].after().is_running()
 
   is_believed(events, index)
   if index > 0 {
-    row_runs_normally(events, index - 1)
+    recovery_runs_normally(events, index - 1)
     gap_begins(events, index)
   }
 }
@@ -179,7 +179,7 @@ proof fn scanning_goes_on(events: [Event], index: Int) {
   claim gap.before.pace is :scanning and not gap.recovers()
 
   if scans_up_to(events, index - 1) { scanning_goes_on(events, index - 1) }
-  row_runs_normally(events, index)
+  recovery_runs_normally(events, index)
 }
 
 proof fn leeway_is_earned(events: [Event], count: Int) {
@@ -437,8 +437,8 @@ proof fn gaps_play_alike(gap: Gap, other: Gap) {
     and gap.before.grace >= 0
     and gap.before.creep_lag >= 0
     and gap.before.leeway <= 2000
-    and gap.before.row.grace <= 2000
-    and gap.before.row.leeway <= 2000
+    and gap.before.recovery.grace <= 2000
+    and gap.before.recovery.leeway <= 2000
   require other.next == Event { ..gap.next, time: other.next.time }
   require are_alike(gap, other) and gap.is_ignored == other.is_ignored
   claim other.after() == playing.Playback { ..gap.after(), time: other.after().time }

@@ -21,14 +21,14 @@ pub spec data Playback {
   leeway: Int,     // how far it may still fall behind while it plays
   crept: Int,      // how far a paused or buffering playhead has moved in small steps
   creep_lag: Int,  // how much longer that took than playing would have
-  row: Row,
+  recovery: Recovery,
 }
 
 // The latest steps in a row that a scanning playhead made at normal speed, with their own
 // allowances.
-pub spec data Row { distance: Int, grace: Int, leeway: Int }
+pub spec data Recovery { distance: Int, grace: Int, leeway: Int }
 
-pub spec fn no_row() -> Row { Row { distance: 0, grace: 2000, leeway: 2000 } }
+pub spec fn no_recovery() -> Recovery { Recovery { distance: 0, grace: 2000, leeway: 2000 } }
 
 pub spec fn Playback.is_paused(self) -> Bool {
   @is_player_paused or (@ad is none and @is_program_paused)
@@ -88,7 +88,7 @@ pub spec fn at_first(first: Event) -> Playback {
     leeway: 2000,
     crept: 0,
     creep_lag: 0,
-    row: no_row(),
+    recovery: no_recovery(),
   }
 }
 
@@ -111,24 +111,24 @@ pub spec fn Gap.to(self) -> Int {
 
 pub spec fn Gap.has_moved(self) -> Bool { not (-500 <= @to() - @from() <= 500) }
 
-// Whether the program is being scanned, but its step could be the next of this row at normal speed.
-pub spec fn Gap.fits(self, row: Row) -> Bool {
+// Whether the program is being scanned, but this step could be the next of the recovery.
+pub spec fn Gap.fits(self, recovery: Recovery) -> Bool {
   step = @to() - @from()
   @before.ad is none
     and @before.pace is :scanning
     and @next.action is :heartbeat
     and @next.pace is none
-    and 0 <= step <= @duration() + @duration() / 50 + min(row.grace, @before.grace)
-    and @duration() <= step + row.leeway
+    and 0 <= step <= @duration() + @duration() / 50 + min(recovery.grace, @before.grace)
+    and @duration() <= step + recovery.leeway
 }
 
-// The row once the step is added to it, or has begun a new one.
-pub spec fn Gap.row(self) -> Row {
-  earlier = if @fits(@before.row) { @before.row } else { no_row() }
-  if not @fits(earlier) { return no_row() }
+// The recovery once the step is added to it, or has begun a new one.
+pub spec fn Gap.recovery(self) -> Recovery {
+  earlier = if @fits(@before.recovery) { @before.recovery } else { no_recovery() }
+  if not @fits(earlier) { return no_recovery() }
 
   step = @to() - @from()
-  Row {
+  Recovery {
     distance: earlier.distance + step,
     grace: min(earlier.grace + @duration() + @duration() / 50 - step, 2000),
     leeway: min(earlier.leeway + step + step / 50 - @duration(), 2000),
@@ -136,7 +136,7 @@ pub spec fn Gap.row(self) -> Row {
 }
 
 // Whether scanning ends here without a `play`.
-pub spec fn Gap.recovers(self) -> Bool { @row().distance >= 5000 }
+pub spec fn Gap.recovers(self) -> Bool { @recovery().distance >= 5000 }
 
 // Whether the playhead's step could be one of a row of small ones that keep up with the clock.
 pub spec fn Gap.creeps(self) -> Bool {
@@ -246,7 +246,11 @@ pub spec fn Gap.after(self) -> Playback {
     leeway: min(@before.leeway + leeway_earned - @time_played(), 2000),
     crept: if keeps_creeping { @crept() } else { 0 },
     creep_lag: if keeps_creeping { @creep_lag() } else { 0 },
-    row: if @recovers() or (@is_break() and @duration() > 2000) { no_row() } else { @row() },
+    recovery: if @recovers() or (@is_break() and @duration() > 2000) {
+      no_recovery()
+    } else {
+      @recovery()
+    },
   }
 }
 

@@ -177,7 +177,7 @@ pub spec fn Timeline.plays_like(self, other: Timeline) -> Bool {
     and last_shown_to(@spans) == last_shown_to(other.spans)
     and @stopped_at == other.stopped_at
     and @has_ended == other.has_ended
-    and @is_in_ad == other.is_in_ad
+    and @is_interrupted_by_ad == other.is_interrupted_by_ad
     and (every at: Int {
       coverage.covers(@crossed, at) == coverage.covers(other.crossed, at)
     })
