@@ -1,5 +1,6 @@
 // Follows a player's state, and decides what was on its screen between one event and the next.
 
+import ./allowance { Allowance, Slack, max_slack }
 import ./events { AdPlayhead, Event, Pace }
 import ./rules/playing { Gap, Playback }
 import ./rules/waiting { Run, Wait }
@@ -8,12 +9,8 @@ import ./units { Instant, Position, Speed, normal_speed }
 // A playhead that moves no further than this hasn't really moved.
 const jitter = 500
 
-// Timestamps and positions are sampled at slightly different moments, so the playhead may get this
-// far ahead of the clock or behind it.
-const max_grace = 2000
-
-// A player's clock may also be slow or fast by one part in this many.
-const drift_divisor = 50
+// A position in whole seconds may stand still for this long while it plays, at half speed.
+const max_repeat_delay = 2000
 
 // Buffering is only a stall once the picture has run for this long since a start or a skip. Players
 // often show a few frames before they find that they have to load.
@@ -37,26 +34,27 @@ const max_unreported_playing = 60_000
 // A playhead that goes this far at normal speed isn't scanning, so the `play` was probably lost.
 const recovery_distance = 5000
 
-pub type Grace = Int where 0 <= it <= max_grace
+// How far a paused or buffering playhead has edged forward over a row of heartbeats, and how much
+// further it may fall behind the clock. One that keeps up is playing, in small steps.
+data Creep { distance: Int = 0, leeway: Slack = max_slack }
 
-// How far a paused or buffering playhead has edged forward over a row of heartbeats, and how far
-// behind the clock it has fallen in doing so. One that keeps up is playing, in small steps.
-data Creep { distance: Int = 0, lag: Grace = 0 }
+// This is none if the step takes the row too far behind the clock.
+fn Creep.after(self, step: Int, behind: Int) -> Creep? {
+  if behind > @leeway { return none }
+  Creep { distance: @distance + step, leeway: min(@leeway - behind, max_slack) }
+}
 
 // How far a scanning playhead has gone at normal speed over a row of heartbeats, and how much
 // further it may get ahead of the clock or behind it.
-data Recovery { distance: Int = 0, grace: Grace = max_grace, leeway: Grace = max_grace }
+data Recovery { distance: Int = 0, allowance: Allowance = Allowance {} }
 
 // This is none if the step takes the row too far from normal speed.
 fn Recovery.after(self, step: Int, elapsed: Int) -> Recovery? {
-  grace = @grace + elapsed + elapsed / drift_divisor - step
-  if step < 0 or grace < 0 or elapsed - step > @leeway { return none }
-
-  Recovery {
-    distance: @distance + step,
-    grace: min(grace, max_grace),
-    leeway: min(@leeway + step + step / drift_divisor - elapsed, max_grace),
+  if not (@allowance.has_time(step, elapsed) and @allowance.fills_time(step, elapsed)) {
+    return none
   }
+
+  Recovery { distance: @distance + step, allowance: @allowance.after(step, elapsed, elapsed) }
 }
 
 pub type Activity =
@@ -113,13 +111,7 @@ pub type Player {
   // How far the playhead has got without playing, in steps that are each too small to be a skip.
   strayed: Int = 0,
 
-  // Grace is spent when the playhead outruns the clock, and only clock time earns it back.
-  // Otherwise a burst of tiny skips could pass for watching a whole program.
-  pub readonly grace: Grace = max_grace,
-
-  // Leeway is spent when a playing playhead falls behind the clock, and only playing earns it back.
-  // Otherwise a frozen picture that jitters could pass for hours of watching.
-  leeway: Grace = max_grace,
+  pub readonly allowance: Allowance = Allowance {},
 }
   claim @run_time >= 0 and 0 <= @creep.distance <= jitter and -jitter <= @strayed <= jitter
   claim 0 <= @recovery.distance < recovery_distance
@@ -137,14 +129,14 @@ pub spec fn Player.playback(self) -> Playback {
     has_ended: @has_ended,
     has_just_ended: @has_just_ended,
     is_ad_closing: @is_ad_closing,
-    grace: @grace,
-    leeway: @leeway,
+    grace: @allowance.grace,
+    leeway: @allowance.leeway,
     crept: @creep.distance,
-    creep_lag: @creep.lag,
+    creep_lag: max_slack - @creep.leeway,
     recovery: playing.Recovery {
       distance: @recovery.distance,
-      grace: @recovery.grace,
-      leeway: @recovery.leeway,
+      grace: @recovery.allowance.grace,
+      leeway: @recovery.allowance.leeway,
     },
   }
 }
@@ -158,12 +150,6 @@ pub fn Player.new(first: Event) -> Player { Player { time: first.time, position:
 
 // The clock time that it takes to play this much of a program.
 fn time_to_play(distance: Int, speed: Speed) -> Int { (distance * normal_speed).ceil_div(speed) }
-
-// The most playing time that could fit between the last event and `now`.
-fn Player.time_available(self, now: Instant) -> Int {
-  elapsed = now - @time
-  elapsed + elapsed / drift_divisor + @grace
-}
 
 // Whether what's on screen is paused.
 fn Player.is_paused(self) -> Bool { @is_player_paused or (@is_program_paused and @ad is none) }
@@ -186,7 +172,7 @@ pub fn Player.ignores(self, event: Event) -> Bool {
     and event.position == @position
     and event.ad == @ad
     and (event.pace is none or event.pace == @pace)
-    and event.time - @time <= max_grace
+    and event.time - @time <= max_repeat_delay
     and @wait() is none
     and @current_pace() is not :scanning
 }
@@ -215,10 +201,7 @@ fn Player.creep_by(self, event: Event) -> Creep {
   if step < 0 { return Creep {} }
 
   behind = event.time - @time - time_to_play(step, speed)
-  if behind > max_grace { return Creep {} }
-
-  earlier = if @creep.lag + behind <= max_grace { @creep } else { Creep {} }
-  Creep { distance: earlier.distance + step, lag: max(earlier.lag + behind, 0) }
+  @creep.after(step, behind) else Creep {}.after(step, behind) else Creep {}
 }
 
 // The recovery once the event's step is added. If that's too fast or too slow in all, it starts
@@ -228,7 +211,7 @@ fn Player.recovery_by(self, event: Event) -> Recovery {
   if event.action is not :heartbeat or event.pace is not none { return Recovery {} }
 
   (step, elapsed) = (event.position - @position, event.time - @time)
-  if step > @time_available(event.time) { return Recovery {} }
+  if step < 0 or not @allowance.has_time(step, elapsed) { return Recovery {} }
 
   @recovery.after(step, elapsed) else Recovery {}.after(step, elapsed) else Recovery {}
 }
@@ -251,7 +234,7 @@ fn Player.confirms_wait(self, event: Event, step: Int) -> Bool {
   if @is_paused() or step <= max_buffering_step { return true }
 
   :watching(speed) = @current_pace() else return true
-  time_to_play(step, speed) > @time_available(event.time)
+  not @allowance.has_time(time_to_play(step, speed), event.time - @time)
 }
 
 // Whether the event is the seek that the player began to buffer for.
@@ -276,16 +259,16 @@ fn Player.explain(self, event: Event) -> Span {
 
   :watching(speed) = @current_pace() else return Span { ..gap, activity: :scanning }
   needed = time_to_play(to - from, speed)
-  if to <= from or needed > @time_available(event.time) { return gap }
+  if to <= from or not @allowance.has_time(needed, gap.duration()) { return gap }
 
   // A playhead that kept up with the clock was playing, even if the event that said so was lost.
   behind = gap.duration() - needed
-  if @wait() is not none and behind > max_grace { return gap }
+  if @wait() is not none and behind > max_slack { return gap }
 
   // A break has time for any move, so the clock can't vouch for a long one.
   if behind > max_idle_time and to - from > max_unreported_playing { return gap }
 
-  end = if behind <= @leeway { gap.end } else { @time + needed }
+  end = if @allowance.fills_time(needed, gap.duration()) { gap.end } else { @time + needed }
   Span { ..gap, end, activity: :playing(speed) }
 }
 
@@ -324,7 +307,7 @@ pub fn Player.advance(edit self, event: Event) -> Span {
   claim @run() == wait.run_after()
 
   // Even at 4x, whatever is played has to be paid for in clock time or in grace.
-  claim 50 * result.distance_played() + 200 * (@grace - old @grace)
+  claim 50 * result.distance_played() + 200 * (@allowance.grace - old @allowance.grace)
     <= 204 * (event.time - old @time)
 
   // Ordinary playing is always counted, unless it's over a minute's worth in a break.
@@ -386,16 +369,16 @@ pub fn Player.advance(edit self, event: Event) -> Span {
   keeps_creeping = @wait() is not none and event.action is :heartbeat and creep.distance <= jitter
   @creep = if keeps_creeping { creep } else { Creep {} }
 
-  var unspent = @time_available(event.time)
   if span.activity is :playing(speed) {
     needed = time_to_play(span.to - span.from, speed)
-    unspent -= needed
-    @leeway = min(@leeway + needed + needed / drift_divisor - span.duration(), max_grace)
+    @allowance = @allowance.after(needed, event.time - @time, played: span.duration())
     @run_time += min(needed, span.duration())  // The clock and the playhead both have to agree.
     (@is_player_paused, @is_buffering) = (false, false)
     if span.shows_program() { @resume_program() }
     @strayed = 0
   } else {
+    @allowance = @allowance.after(needed: 0, elapsed: event.time - @time, played: 0)
+
     // A stall may let frames through, so a wait's small steps only add up while scanning.
     can_stray = @wait() is none or @current_pace() is :scanning
     strayed = if can_stray { @strayed + span.to - span.from } else { @strayed }
@@ -410,10 +393,9 @@ pub fn Player.advance(edit self, event: Event) -> Span {
     if span.activity is not :playing(_) | :paused { span.activity = :unknown }
 
     // Otherwise how long a break lasted would decide how soon scanning ends.
-    if event.time - @time > max_grace { @recovery = Recovery {} }
+    if event.time - @time > max_slack { @recovery = Recovery {} }
   }
 
-  @grace = min(unspent, max_grace)
   @apply(event)
   span
 }

@@ -90,7 +90,7 @@ pub fn rebuild(events: [Event]) -> Timeline {
 
     invariant fills(spans, first.time, player.time)
 
-    invariant 100 * distance_played(spans) + 400 * player.grace
+    invariant 100 * distance_played(spans) + 400 * player.allowance.grace
       <= 408 * (player.time - first.time) + 800_000
 
     if done < events.size - 1 and player.ignores(event) {
