@@ -1,9 +1,9 @@
 // Follows a player's state, and decides what was on its screen between one event and the next.
 
 import ./allowance { Allowance, Slack, max_slack }
-import ./events { AdPlayhead, Event, Pace }
+import ./events { Action, AdPlayhead, Event, Pace }
 import ./rules/playing { Gap, Playback }
-import ./rules/waiting { Run, Wait }
+import ./rules/waiting { Wait }
 import ./units { Instant, Position, Speed, normal_speed }
 
 // A playhead that moves no further than this hasn't really moved.
@@ -86,35 +86,68 @@ pub spec fn Span.distance_played(self) -> Int {
 
 fn Span.has_moved(self) -> Bool { (@to - @from).abs() > jitter }
 
-pub type Player {
-  pub readonly time: Instant,
-  pub readonly position: Position,
-  pub readonly ad: AdPlayhead? = none,
-  pub readonly has_ended: Bool = false,
-  pub readonly has_just_ended: Bool = false,  // whether the very last event was an `end`
-  pub readonly is_ad_closing: Bool = false,   // whether the latest ad began after an ending
-  pace: Pace = :watching(normal_speed),
+// What has happened since the last start, break, skip or ad, which decides what buffering is.
+data Run {
+  began_with_skip: Bool = false,
+  time_played: Int = 0,
+  strayed: Int = 0,  // how far the playhead has got without playing, in steps too small to be skips
+}
 
+const after_skip = Run { began_with_skip: true }
+
+// Why the player has stopped, if it has.
+pub data Status {
   // Anything that plays lifts the player's pause, but the program's outlasts any ads.
   is_player_paused: Bool = false,
   is_program_paused: Bool = false,
 
   is_buffering: Bool = false,
-  has_just_buffered: Bool = false,  // whether the very last event was a `buffer_start`
+  has_ended: Bool = false,
+}
+
+fn Status.resume_program(edit self) { (@is_program_paused, @has_ended) = (false, false) }
+
+// A playhead that plays outweighs whatever the player last said.
+fn Status.note_playing(edit self, is_program: Bool) {
+  (@is_player_paused, @is_buffering) = (false, false)
+  if is_program { @resume_program() }
+}
+
+fn Status.apply(edit self, event: Event) {
+  match event.action {
+    :play => {
+      @is_player_paused = false
+      if event.ad is none { @resume_program() }
+    }
+    :pause => {
+      @is_player_paused = true
+      if event.ad is none { @is_program_paused = true }
+    }
+    :end => (@is_player_paused, @is_program_paused, @has_ended) = (true, true, true)
+    :buffer_start => @is_buffering = true
+    :buffer_end => @is_buffering = false
+    :seek(_) | :speed | :ad_start | :ad_end | :heartbeat => {}
+  }
+}
+
+pub type Player {
+  // What the events have said.
+  pub readonly time: Instant,
+  pub readonly position: Position,
+  pub readonly last_action: Action? = none,
+  pub readonly ad: AdPlayhead? = none,
+  pub readonly is_ad_closing: Bool = false,  // whether the latest ad began after an ending
+  pub readonly status: Status = Status {},
+  pace: Pace = :watching(normal_speed),
+
+  // What the playhead's steps have added up to.
+  pub readonly allowance: Allowance = Allowance {},
+  run: Run = Run {},
   creep: Creep = Creep {},
   recovery: Recovery = Recovery {},
-
-  // Whether the current run of playing began with a skip, and how long it has lasted.
-  has_skipped: Bool = false,
-  run_time: Int = 0,
-
-  // How far the playhead has got without playing, in steps that are each too small to be a skip.
-  strayed: Int = 0,
-
-  pub readonly allowance: Allowance = Allowance {},
 }
-  claim @run_time >= 0 and 0 <= @creep.distance <= jitter and -jitter <= @strayed <= jitter
-  claim 0 <= @recovery.distance < recovery_distance
+  claim @run.time_played >= 0 and -jitter <= @run.strayed <= jitter
+  claim 0 <= @creep.distance <= jitter and 0 <= @recovery.distance < recovery_distance
 
 pub spec fn Player.playback(self) -> Playback {
   Playback {
@@ -122,12 +155,12 @@ pub spec fn Player.playback(self) -> Playback {
     position: @position,
     ad: @ad,
     pace: @pace,
-    is_player_paused: @is_player_paused,
-    is_program_paused: @is_program_paused,
-    is_buffering: @is_buffering,
-    has_just_buffered: @has_just_buffered,
-    has_ended: @has_ended,
-    has_just_ended: @has_just_ended,
+    is_player_paused: @status.is_player_paused,
+    is_program_paused: @status.is_program_paused,
+    is_buffering: @status.is_buffering,
+    has_just_buffered: @last_action is some(:buffer_start),
+    has_ended: @status.has_ended,
+    has_just_ended: @last_action is some(:end),
     is_ad_closing: @is_ad_closing,
     grace: @allowance.grace,
     leeway: @allowance.leeway,
@@ -141,8 +174,12 @@ pub spec fn Player.playback(self) -> Playback {
   }
 }
 
-pub spec fn Player.run(self) -> Run {
-  Run { began_with_skip: @has_skipped, time_played: @run_time, strayed: @strayed }
+pub spec fn Player.rules_run(self) -> waiting.Run {
+  waiting.Run {
+    began_with_skip: @run.began_with_skip,
+    time_played: @run.time_played,
+    strayed: @run.strayed,
+  }
 }
 
 // A log may begin partway through a viewing, so a player isn't paused until it says so.
@@ -152,15 +189,23 @@ pub fn Player.new(first: Event) -> Player { Player { time: first.time, position:
 fn time_to_play(distance: Int, speed: Speed) -> Int { (distance * normal_speed).ceil_div(speed) }
 
 // Whether what's on screen is paused.
-fn Player.is_paused(self) -> Bool { @is_player_paused or (@is_program_paused and @ad is none) }
+fn Player.is_paused(self) -> Bool {
+  @status.is_player_paused or (@status.is_program_paused and @ad is none)
+}
 
 // Why the playhead should be standing still, if it should. Buffering behind a pause keeps nobody
 // waiting, so it's just a pause.
 fn Player.wait(self) -> Activity? {
   if @is_paused() { return :paused }
-  if not @is_buffering { return none }
+  if not @status.is_buffering { return none }
 
-  if @run_time >= settling_time { :stalled } else if @has_skipped { :loading } else { :starting }
+  if @run.time_played >= settling_time {
+    :stalled
+  } else if @run.began_with_skip {
+    :loading
+  } else {
+    :starting
+  }
 }
 
 // A position in whole seconds stands still between its ticks, though the picture is playing. So a
@@ -225,7 +270,7 @@ fn Player.recover(edit self, event: Event) {
   }
 
   (@pace, @recovery) = (:watching(normal_speed), Recovery {})
-  (@is_player_paused, @is_program_paused, @is_buffering) = (false, false, false)
+  @status.note_playing(is_program: true)
 }
 
 // Whether the event shows that a wait lasted until then, though the playhead made this step.
@@ -239,7 +284,9 @@ fn Player.confirms_wait(self, event: Event, step: Int) -> Bool {
 
 // Whether the event is the seek that the player began to buffer for.
 fn Player.was_buffering_for(self, event: Event) -> Bool {
-  @has_just_buffered and event.action is :seek(_) and event.time - @time <= max_seek_delay
+  @last_action is some(:buffer_start)
+    and event.action is :seek(_)
+    and event.time - @time <= max_seek_delay
 }
 
 // Says what followed the last event, judging by the next one. Only a span of playing can end
@@ -277,7 +324,7 @@ fn Player.explain(self, event: Event) -> Span {
 fn Player.is_break(self, span: Span, now: Instant) -> Bool {
   if span.activity is :playing(_) { return now - span.end > max_idle_time }
 
-  @has_just_ended or span.duration() > max_idle_time
+  @last_action is some(:end) or span.duration() > max_idle_time
 }
 
 // Moves on to the next event, and returns what followed the one before.
@@ -286,7 +333,7 @@ pub fn Player.advance(edit self, event: Event) -> Span {
 
   claim result.start == old @time and result.end <= event.time and @time == event.time
   claim @position == event.position_after() and @ad == event.ad_after()
-  claim @has_just_ended == (event.action is :end)
+  claim @last_action == event.action
   claim if result.shows_program() {
     old @ad is none and result.from == old @position and result.to == event.position
   }
@@ -302,9 +349,9 @@ pub fn Player.advance(edit self, event: Event) -> Span {
   }
 
   // So is the kind of any wait, and the time played since a skip, which decides that.
-  spec wait = Wait { gap, run: (old self).run() }
+  spec wait = Wait { gap, run: (old self).rules_run() }
   claim result.activity is :playing(_) or result.activity == wait.activity()
-  claim @run() == wait.run_after()
+  claim @rules_run() == wait.run_after()
 
   // Even at 4x, whatever is played has to be paid for in clock time or in grace.
   claim 50 * result.distance_played() + 200 * (@allowance.grace - old @allowance.grace)
@@ -319,38 +366,39 @@ pub fn Player.advance(edit self, event: Event) -> Span {
   }
 
   // It takes half a second of playing after a seek before buffering can be a stall.
-  claim if event.action is :seek(_) { @run_time == 0 }
-  claim @run_time
-    <= old @run_time + if result.activity is :playing(_) { result.duration() } else { 0 }
+  claim if event.action is :seek(_) { @run.time_played == 0 }
+  claim @run.time_played
+    <= old @run.time_played + if result.activity is :playing(_) { result.duration() } else { 0 }
 
   // Buffering that's reported just before a seek isn't one either.
-  spec is_for_seek =
-    old @has_just_buffered and event.action is :seek(_) and event.time - old @time <= 500
-  claim if result.activity is :stalled { old @run_time >= 500 and not is_for_seek }
-  claim if result.activity is :starting { old @run_time < 500 }
+  spec is_for_seek = old @last_action is some(:buffer_start)
+    and event.action is :seek(_)
+    and event.time - old @time <= 500
+  claim if result.activity is :stalled { old @run.time_played >= 500 and not is_for_seek }
+  claim if result.activity is :starting { old @run.time_played < 500 }
 
   // A break is never a wait for the stream, and afterward it takes that half second again. Only a
   // skip since the break can make the buffering before then loading.
   spec is_break = if result.activity is :playing(_) {
     event.time - result.end > 600_000
   } else {
-    event.time - old @time > 600_000 or old @has_just_ended
+    event.time - old @time > 600_000 or old @last_action is some(:end)
   }
 
   claim if is_break { result.activity is :playing(_) | :paused | :unknown }
   claim if is_break {
-    @run_time == 0 and @has_skipped == (event.action is :seek(_))
+    @run.time_played == 0 and @run.began_with_skip == (event.action is :seek(_))
   }
 
   claim if result.activity is :loading {
-    if old @run_time < 500 { old @has_skipped } else { is_for_seek }
+    if old @run.time_played < 500 { old @run.began_with_skip } else { is_for_seek }
   }
 
-  claim if @has_skipped {
-    old @has_skipped
+  claim if @run.began_with_skip {
+    old @run.began_with_skip
       or event.action is :seek(_)
       or result.has_moved()
-      or (old @strayed + result.to - result.from).abs() > 500
+      or (old @run.strayed + result.to - result.from).abs() > 500
   }
 
   // A playhead that stands still in a pause is always paused. In the middle of playback, and
@@ -358,7 +406,7 @@ pub fn Player.advance(edit self, event: Event) -> Span {
   claim if old @ad is none and event.position == old @position {
     if old @is_paused() {
       result.activity is :paused
-    } else if old @is_buffering and old @run_time >= 500 and not is_break {
+    } else if old @status.is_buffering and old @run.time_played >= 500 and not is_break {
       if is_for_seek { result.activity is :loading } else { result.activity is :stalled }
     }
   }
@@ -372,24 +420,29 @@ pub fn Player.advance(edit self, event: Event) -> Span {
   if span.activity is :playing(speed) {
     needed = time_to_play(span.to - span.from, speed)
     @allowance = @allowance.after(needed, event.time - @time, played: span.duration())
-    @run_time += min(needed, span.duration())  // The clock and the playhead both have to agree.
-    (@is_player_paused, @is_buffering) = (false, false)
-    if span.shows_program() { @resume_program() }
-    @strayed = 0
+
+    // The clock and the playhead both have to agree.
+    @run.time_played += min(needed, span.duration())
+    @status.note_playing(is_program: span.ad is none)
+    @run.strayed = 0
   } else {
     @allowance = @allowance.after(needed: 0, elapsed: event.time - @time, played: 0)
 
     // A stall may let frames through, so a wait's small steps only add up while scanning.
     can_stray = @wait() is none or @current_pace() is :scanning
-    strayed = if can_stray { @strayed + span.to - span.from } else { @strayed }
-    if span.has_moved() or strayed.abs() > jitter { @note_skip() } else { @strayed = strayed }
+    strayed = if can_stray { @run.strayed + span.to - span.from } else { @run.strayed }
+    if span.has_moved() or strayed.abs() > jitter {
+      @run = after_skip
+    } else {
+      @run.strayed = strayed
+    }
   }
 
   // This forgets a jump or buffering in the break, but not a seek or a `buffer_start` that ends it,
   // which is applied below.
   if @is_break(span, event.time) {
-    @start_afresh()
-    @is_buffering = false
+    @run = Run {}
+    @status.is_buffering = false
     if span.activity is not :playing(_) | :paused { span.activity = :unknown }
 
     // Otherwise how long a break lasted would decide how soon scanning ends.
@@ -400,17 +453,10 @@ pub fn Player.advance(edit self, event: Event) -> Span {
   span
 }
 
-fn Player.note_skip(edit self) { (@has_skipped, @run_time, @strayed) = (true, 0, 0) }
-
-fn Player.start_afresh(edit self) { (@has_skipped, @run_time, @strayed) = (false, 0, 0) }
-
-fn Player.resume_program(edit self) { (@is_program_paused, @has_ended) = (false, false) }
-
 fn Player.apply(edit self, event: Event) {
   @time = event.time
   @position = event.position_after()
-  @has_just_ended = event.action is :end
-  @has_just_buffered = event.action is :buffer_start
+  @last_action = event.action
   if event.pace is some(pace) {
     @pace = pace
   } else if event.action is :play and @pace is :scanning {
@@ -418,23 +464,10 @@ fn Player.apply(edit self, event: Event) {
   }
 
   changes_ad = event.ad_after()?.id != @ad?.id
-  if changes_ad { @start_afresh() }
-  if changes_ad or event.action is :ad_start { @is_ad_closing = @has_ended }
+  if changes_ad { @run = Run {} }
+  if changes_ad or event.action is :ad_start { @is_ad_closing = @status.has_ended }
   @ad = event.ad_after()
 
-  match event.action {
-    :play => {
-      @is_player_paused = false
-      if event.ad is none { @resume_program() }
-    }
-    :pause => {
-      @is_player_paused = true
-      if event.ad is none { @is_program_paused = true }
-    }
-    :end => (@is_player_paused, @is_program_paused, @has_ended) = (true, true, true)
-    :seek(_) => @note_skip()
-    :buffer_start => @is_buffering = true
-    :buffer_end => @is_buffering = false
-    :speed | :ad_start | :ad_end | :heartbeat => {}
-  }
+  if event.action is :seek(_) { @run = after_skip }
+  @status.apply(event)
 }

@@ -73,8 +73,8 @@ pub fn rebuild(events: [Event]) -> Timeline {
           or (player.playback().is_running() and done < events.size))
         and player.position == events[done - 1].position_after()
         and player.ad == events[done - 1].ad_after()
-        and player.has_just_ended == (events[done - 1].action is :end)
-        and (player.playback().is_player_paused or not player.has_just_ended)
+        and player.playback().has_just_ended == (events[done - 1].action is :end)
+        and (player.playback().is_player_paused or not player.playback().has_just_ended)
     }
 
     invariant follows_rules(player, waits[..done], first)
@@ -114,7 +114,7 @@ pub fn rebuild(events: [Event]) -> Timeline {
     spans,
     crossed: playhead.forward_moves(events),
     stopped_at: player.position,
-    has_ended: player.has_ended,
+    has_ended: player.status.has_ended,
     is_interrupted_by_ad: player.ad is not none and not player.is_ad_closing,
   }
 }

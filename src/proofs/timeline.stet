@@ -3,9 +3,9 @@ part of timeline
 // Whether the player is in the state that the rules give after these waits.
 spec fn follows_rules(player: Player, waits: [Wait], first: Event) -> Bool {
   if waits.last() is some(last) {
-    player.playback() == last.gap.after() and player.run() == last.run_after()
+    player.playback() == last.gap.after() and player.rules_run() == last.run_after()
   } else {
-    player.playback() == playing.at_first(first) and player.run() == waiting.fresh_run()
+    player.playback() == playing.at_first(first) and player.rules_run() == waiting.fresh_run()
   }
 }
 
