@@ -86,6 +86,15 @@ pub spec fn Span.distance_played(self) -> Int {
 
 fn Span.has_moved(self) -> Bool { (@to - @from).abs() > jitter }
 
+// How long the clock says that the span played for, and how long its playhead does.
+fn Span.time_played(self) -> Int {
+  if @activity is :playing(_) { @duration() } else { 0 }
+}
+
+fn Span.time_needed(self) -> Int {
+  if @activity is :playing(speed) { time_to_play(@to - @from, speed) } else { 0 }
+}
+
 // What has happened since the last start, break, skip or ad, which decides what buffering is.
 data Run {
   began_with_skip: Bool = false,
@@ -94,6 +103,12 @@ data Run {
 }
 
 const after_skip = Run { began_with_skip: true }
+
+// Small steps add up to a skip, as one large one is.
+fn Run.after_straying(self, step: Int) -> Run {
+  strayed = @strayed + step
+  if strayed.abs() > jitter { after_skip } else { Run { ..self, strayed } }
+}
 
 // Why the player has stopped, if it has.
 pub data Status {
@@ -193,20 +208,8 @@ fn Player.is_paused(self) -> Bool {
   @status.is_player_paused or (@status.is_program_paused and @ad is none)
 }
 
-// Why the playhead should be standing still, if it should. Buffering behind a pause keeps nobody
-// waiting, so it's just a pause.
-fn Player.wait(self) -> Activity? {
-  if @is_paused() { return :paused }
-  if not @status.is_buffering { return none }
-
-  if @run.time_played >= settling_time {
-    :stalled
-  } else if @run.began_with_skip {
-    :loading
-  } else {
-    :starting
-  }
-}
+// Whether the playhead should be standing still.
+fn Player.is_waiting(self) -> Bool { @is_paused() or @status.is_buffering }
 
 // A position in whole seconds stands still between its ticks, though the picture is playing. So a
 // heartbeat that soon repeats the last event says nothing, and the next tick accounts for its time.
@@ -218,7 +221,7 @@ pub fn Player.ignores(self, event: Event) -> Bool {
     and event.ad == @ad
     and (event.pace is none or event.pace == @pace)
     and event.time - @time <= max_repeat_delay
-    and @wait() is none
+    and not @is_waiting()
     and @current_pace() is not :scanning
 }
 
@@ -262,15 +265,26 @@ fn Player.recovery_by(self, event: Event) -> Recovery {
 }
 
 // Ends scanning if the event shows that the program is playing again, from the last event on.
-fn Player.recover(edit self, event: Event) {
+fn Player.follow_scanning(edit self, event: Event) {
   recovery = @recovery_by(event)
-  if recovery.distance < recovery_distance {
+  if recovery.distance >= recovery_distance {
+    (@pace, @recovery) = (:watching(normal_speed), Recovery {})
+    @status.note_playing(is_program: true)
+  } else if @is_idle_break(event.time) and event.time - @time > max_slack {
+    @recovery = Recovery {}  // Otherwise how long a break lasted would decide when scanning ends.
+  } else {
     @recovery = recovery
-    return
   }
+}
 
-  (@pace, @recovery) = (:watching(normal_speed), Recovery {})
-  @status.note_playing(is_program: true)
+// Whether the viewer may have been away between the last event and `now`, if nothing played.
+fn Player.is_idle_break(self, now: Instant) -> Bool {
+  @last_action is some(:end) or now - @time > max_idle_time
+}
+
+// The same, given the span that followed that event.
+fn Player.is_break(self, span: Span, now: Instant) -> Bool {
+  if span.activity is :playing(_) { now - span.end > max_idle_time } else { @is_idle_break(now) }
 }
 
 // Whether the event shows that a wait lasted until then, though the playhead made this step.
@@ -289,6 +303,18 @@ fn Player.was_buffering_for(self, event: Event) -> Bool {
     and event.time - @time <= max_seek_delay
 }
 
+// The kind of a wait that lasted until the event. Buffering behind a pause keeps nobody waiting, so
+// it's just a pause, and in a break the set may have been off.
+fn Player.kind_of_wait(self, event: Event) -> Activity {
+  if @is_paused() { return :paused }
+  if @is_idle_break(event.time) { return :unknown }
+  if @run.time_played < settling_time {
+    return if @run.began_with_skip { :loading } else { :starting }
+  }
+
+  if @was_buffering_for(event) { :loading } else { :stalled }
+}
+
 // Says what followed the last event, judging by the next one. Only a span of playing can end
 // before that event does, when the playhead didn't get far enough to fill the time.
 fn Player.explain(self, event: Event) -> Span {
@@ -298,33 +324,29 @@ fn Player.explain(self, event: Event) -> Span {
   blank = Span { start: @time, end: event.time, activity: :unknown, ad: @ad?.id, from, to: from }
   to = @next_position(event) else return blank
   gap = Span { ..blank, to }
-  has_moved = gap.has_moved() or @creep_by(event).distance > jitter
-  if @wait() is some(wait) and (@confirms_wait(event, to - from) or not has_moved) {
-    is_loading = wait is :stalled and @was_buffering_for(event)
-    return Span { ..gap, activity: if is_loading { :loading } else { wait } }
+  if @is_waiting() {
+    has_moved = gap.has_moved() or @creep_by(event).distance > jitter
+    if @confirms_wait(event, to - from) or not has_moved {
+      return Span { ..gap, activity: @kind_of_wait(event) }
+    }
   }
 
-  :watching(speed) = @current_pace() else return Span { ..gap, activity: :scanning }
+  :watching(speed) = @current_pace() else {
+    return if @is_idle_break(event.time) { gap } else { Span { ..gap, activity: :scanning } }
+  }
+
   needed = time_to_play(to - from, speed)
   if to <= from or not @allowance.has_time(needed, gap.duration()) { return gap }
 
   // A playhead that kept up with the clock was playing, even if the event that said so was lost.
   behind = gap.duration() - needed
-  if @wait() is not none and behind > max_slack { return gap }
+  if @is_waiting() and behind > max_slack { return gap }
 
   // A break has time for any move, so the clock can't vouch for a long one.
   if behind > max_idle_time and to - from > max_unreported_playing { return gap }
 
   end = if @allowance.fills_time(needed, gap.duration()) { gap.end } else { @time + needed }
   Span { ..gap, end, activity: :playing(speed) }
-}
-
-// Whether the viewer may have been away between the last event and `now`, given the span that
-// followed that event.
-fn Player.is_break(self, span: Span, now: Instant) -> Bool {
-  if span.activity is :playing(_) { return now - span.end > max_idle_time }
-
-  @last_action is some(:end) or span.duration() > max_idle_time
 }
 
 // Moves on to the next event, and returns what followed the one before.
@@ -358,7 +380,7 @@ pub fn Player.advance(edit self, event: Event) -> Span {
     <= 204 * (event.time - old @time)
 
   // Ordinary playing is always counted, unless it's over a minute's worth in a break.
-  claim if old @ad is none and old @wait() is none and old @pace is :watching(speed) {
+  claim if old @ad is none and not (old self).is_waiting() and old @pace is :watching(speed) {
     spec (step, elapsed) = (event.position - old @position, event.time - old @time)
     if 0 < step * 1000 <= elapsed * speed {
       result.shows_program() == (step <= 60_000 or (elapsed - 600_001) * speed < step * 1000)
@@ -411,48 +433,54 @@ pub fn Player.advance(edit self, event: Event) -> Span {
     }
   }
 
-  @recover(event)
-  var span = @explain(event)
-  creep = @creep_by(event)
-  keeps_creeping = @wait() is not none and event.action is :heartbeat and creep.distance <= jitter
-  @creep = if keeps_creeping { creep } else { Creep {} }
-
-  if span.activity is :playing(speed) {
-    needed = time_to_play(span.to - span.from, speed)
-    @allowance = @allowance.after(needed, event.time - @time, played: span.duration())
-
-    // The clock and the playhead both have to agree.
-    @run.time_played += min(needed, span.duration())
-    @status.note_playing(is_program: span.ad is none)
-    @run.strayed = 0
-  } else {
-    @allowance = @allowance.after(needed: 0, elapsed: event.time - @time, played: 0)
-
-    // A stall may let frames through, so a wait's small steps only add up while scanning.
-    can_stray = @wait() is none or @current_pace() is :scanning
-    strayed = if can_stray { @run.strayed + span.to - span.from } else { @run.strayed }
-    if span.has_moved() or strayed.abs() > jitter {
-      @run = after_skip
-    } else {
-      @run.strayed = strayed
-    }
-  }
-
-  // This forgets a jump or buffering in the break, but not a seek or a `buffer_start` that ends it,
-  // which is applied below.
-  if @is_break(span, event.time) {
-    @run = Run {}
-    @status.is_buffering = false
-    if span.activity is not :playing(_) | :paused { span.activity = :unknown }
-
-    // Otherwise how long a break lasted would decide how soon scanning ends.
-    if event.time - @time > max_slack { @recovery = Recovery {} }
-  }
-
+  // This comes first, since the step that ends scanning is itself playing.
+  @follow_scanning(event)
+  span = @explain(event)
+  @account_for(span, event)
   @apply(event)
   span
 }
 
+// Takes in what happened before the event. Each part is worked out from the player as it was.
+fn Player.account_for(edit self, span: Span, event: Event) {
+  (@allowance, @run, @creep, @status) = (
+    @allowance.after(span.time_needed(), event.time - @time, span.time_played()),
+    @run_after(span, event.time),
+    @creep_after(event),
+    @status_after(span, event.time),
+  )
+}
+
+fn Player.run_after(self, span: Span, now: Instant) -> Run {
+  if @is_break(span, now) { return Run {} }
+  if span.activity is :playing(_) {
+    played = min(span.time_needed(), span.duration())  // The clock and the playhead have to agree.
+    return Run { ..@run, time_played: @run.time_played + played, strayed: 0 }
+  }
+
+  if span.has_moved() { return after_skip }
+
+  // A stall may let frames through, so a wait's small steps only add up while scanning.
+  if @is_waiting() and @current_pace() is not :scanning { return @run }
+  @run.after_straying(span.to - span.from)
+}
+
+fn Player.creep_after(self, event: Event) -> Creep {
+  if not @is_waiting() or event.action is not :heartbeat { return Creep {} }
+
+  creep = @creep_by(event)
+  if creep.distance <= jitter { creep } else { Creep {} }
+}
+
+fn Player.status_after(self, span: Span, now: Instant) -> Status {
+  var status = @status
+  if span.activity is :playing(_) { status.note_playing(is_program: span.ad is none) }
+  if @is_break(span, now) { status.is_buffering = false }
+  status
+}
+
+// Takes in what the event itself says. That comes last, so that a break doesn't wipe out the seek
+// or the `buffer_start` that ends it.
 fn Player.apply(edit self, event: Event) {
   @time = event.time
   @position = event.position_after()
