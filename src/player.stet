@@ -1,5 +1,7 @@
 // Follows a player's state, and decides what was on its screen between one event and the next.
 
+part terms/player
+
 import ./allowance { Allowance, Slack, max_slack }
 import ./events { Action, AdPlayhead, Event, Pace }
 import ./rules/playing { Gap, Playback }
@@ -79,10 +81,6 @@ pub data Span {
 pub fn Span.duration(self) -> Int { @end - @start }
 
 pub fn Span.shows_program(self) -> Bool { @ad is none and @activity is :playing(_) }
-
-pub spec fn Span.distance_played(self) -> Int {
-  if @activity is :playing(_) { @to - @from } else { 0 }
-}
 
 fn Span.has_moved(self) -> Bool { (@to - @from).abs() > jitter }
 
@@ -164,39 +162,6 @@ pub type Player {
   claim @run.time_played >= 0 and -jitter <= @run.strayed <= jitter
   claim 0 <= @creep.distance <= jitter and 0 <= @recovery.distance < recovery_distance
 
-pub spec fn Player.playback(self) -> Playback {
-  Playback {
-    time: @time,
-    position: @position,
-    ad: @ad,
-    pace: @pace,
-    is_player_paused: @status.is_player_paused,
-    is_program_paused: @status.is_program_paused,
-    is_buffering: @status.is_buffering,
-    has_just_buffered: @last_action is some(:buffer_start),
-    has_ended: @status.has_ended,
-    has_just_ended: @last_action is some(:end),
-    is_ad_closing: @is_ad_closing,
-    grace: @allowance.grace,
-    leeway: @allowance.leeway,
-    crept: @creep.distance,
-    creep_lag: max_slack - @creep.leeway,
-    recovery: playing.Recovery {
-      distance: @recovery.distance,
-      grace: @recovery.allowance.grace,
-      leeway: @recovery.allowance.leeway,
-    },
-  }
-}
-
-pub spec fn Player.rules_run(self) -> waiting.Run {
-  waiting.Run {
-    began_with_skip: @run.began_with_skip,
-    time_played: @run.time_played,
-    strayed: @run.strayed,
-  }
-}
-
 // A log may begin partway through a viewing, so a player isn't paused until it says so.
 pub fn Player.new(first: Event) -> Player { Player { time: first.time, position: first.position } }
 
@@ -213,10 +178,12 @@ fn Player.is_waiting(self) -> Bool { @is_paused() or @status.is_buffering }
 
 // A position in whole seconds stands still between its ticks, though the picture is playing. So a
 // heartbeat that soon repeats the last event says nothing, and the next tick accounts for its time.
-pub fn Player.ignores(self, event: Event) -> Bool {
-  claim result == @playback().ignores(event)
+// A viewing's last event has no next tick, and the timeline has to reach it.
+fn Player.ignores(self, event: Event, is_last: Bool) -> Bool {
+  claim result == @playback().gap_to(event, is_last).is_ignored
 
-  event.action is :heartbeat
+  not is_last
+    and event.action is :heartbeat
     and event.position == @position
     and event.ad == @ad
     and (event.pace is none or event.pace == @pace)
@@ -349,89 +316,34 @@ fn Player.explain(self, event: Event) -> Span {
   Span { ..gap, end, activity: :playing(speed) }
 }
 
-// Moves on to the next event, and returns what followed the one before.
-pub fn Player.advance(edit self, event: Event) -> Span {
+// Moves on to the next event, and returns what followed the one before. A heartbeat that's ignored
+// leaves the player as it was, and has no span.
+pub fn Player.advance(edit self, event: Event, is_last: Bool) -> Span? {
   require @time <= event.time
 
-  claim result.start == old @time and result.end <= event.time and @time == event.time
-  claim @position == event.position_after() and @ad == event.ad_after()
-  claim @last_action == event.action
-  claim if result.shows_program() {
-    old @ad is none and result.from == old @position and result.to == event.position
+  spec wait = Wait {
+    gap: (old self).playback().gap_to(event, is_last),
+    run: (old self).rules_run(),
   }
 
-  // What's played is exactly what the rules say.
-  spec gap = Gap { before: (old self).playback(), next: event, is_ignored: false }
-  claim @playback() == gap.after()
-  claim result.ad == gap.before.ad?.id and result.from == gap.from() and result.to == gap.to()
-  claim if result.activity is :playing(speed) {
-    gap.plays() and gap.speed() == speed and result.duration() == gap.time_played()
+  claim (result is none) == wait.gap.is_ignored
+  claim if result is some(span) {
+    spec step = Step { before: old self, event, span, after: self }
+
+    // Only the first of these uses src/rules, so the rest would catch a slip that it had too.
+    step.follows(wait)
+      and step.reaches_the_event()
+      and step.pays_for_playing()
+      and step.counts_ordinary_playing()
+      and step.settles_by_playing()
+      and step.starts_afresh_after_a_break()
+      and step.has_a_reason_for_its_buffering()
+      and step.names_a_standstill()
   } else {
-    not gap.plays() and result.end == event.time
+    self == old self
   }
 
-  // So is the kind of any wait, and the time played since a skip, which decides that.
-  spec wait = Wait { gap, run: (old self).rules_run() }
-  claim result.activity is :playing(_) or result.activity == wait.activity()
-  claim @rules_run() == wait.run_after()
-
-  // Even at 4x, whatever is played has to be paid for in clock time or in grace.
-  claim 50 * result.distance_played() + 200 * (@allowance.grace - old @allowance.grace)
-    <= 204 * (event.time - old @time)
-
-  // Ordinary playing is always counted, unless it's over a minute's worth in a break.
-  claim if old @ad is none and not (old self).is_waiting() and old @pace is :watching(speed) {
-    spec (step, elapsed) = (event.position - old @position, event.time - old @time)
-    if 0 < step * 1000 <= elapsed * speed {
-      result.shows_program() == (step <= 60_000 or (elapsed - 600_001) * speed < step * 1000)
-    }
-  }
-
-  // It takes half a second of playing after a seek before buffering can be a stall.
-  claim if event.action is :seek(_) { @run.time_played == 0 }
-  claim @run.time_played
-    <= old @run.time_played + if result.activity is :playing(_) { result.duration() } else { 0 }
-
-  // Buffering that's reported just before a seek isn't one either.
-  spec is_for_seek = old @last_action is some(:buffer_start)
-    and event.action is :seek(_)
-    and event.time - old @time <= 500
-  claim if result.activity is :stalled { old @run.time_played >= 500 and not is_for_seek }
-  claim if result.activity is :starting { old @run.time_played < 500 }
-
-  // A break is never a wait for the stream, and afterward it takes that half second again. Only a
-  // skip since the break can make the buffering before then loading.
-  spec is_break = if result.activity is :playing(_) {
-    event.time - result.end > 600_000
-  } else {
-    event.time - old @time > 600_000 or old @last_action is some(:end)
-  }
-
-  claim if is_break { result.activity is :playing(_) | :paused | :unknown }
-  claim if is_break {
-    @run.time_played == 0 and @run.began_with_skip == (event.action is :seek(_))
-  }
-
-  claim if result.activity is :loading {
-    if old @run.time_played < 500 { old @run.began_with_skip } else { is_for_seek }
-  }
-
-  claim if @run.began_with_skip {
-    old @run.began_with_skip
-      or event.action is :seek(_)
-      or result.has_moved()
-      or (old @run.strayed + result.to - result.from).abs() > 500
-  }
-
-  // A playhead that stands still in a pause is always paused. In the middle of playback, and
-  // outside a break, one that stands still to buffer is always stalled, unless that's for a seek.
-  claim if old @ad is none and event.position == old @position {
-    if old @is_paused() {
-      result.activity is :paused
-    } else if old @status.is_buffering and old @run.time_played >= 500 and not is_break {
-      if is_for_seek { result.activity is :loading } else { result.activity is :stalled }
-    }
-  }
+  if @ignores(event, is_last) { return none }
 
   // This comes first, since the step that ends scanning is itself playing.
   @follow_scanning(event)

@@ -65,48 +65,20 @@ pub fn rebuild(events: [Event]) -> Timeline {
 
   var player = Player.new(events[0]), spans = List<Span>()
   for done, event in events {
-    invariant if done == 0 {
-      player.time == first.time and player.position == first.position
-    } else {
-      player.time <= events[done - 1].time
-        and (player.time == events[done - 1].time
-          or (player.playback().is_running() and done < events.size))
-        and player.position == events[done - 1].position_after()
-        and player.ad == events[done - 1].ad_after()
-        and player.playback().has_just_ended == (events[done - 1].action is :end)
-        and (player.playback().is_player_paused or not player.playback().has_just_ended)
-    }
+    invariant has_followed(player, events, done) and follows_rules(player, waits[..done], first)
+    invariant shows_so_far(spans, gaps[..done], waits[..done])
+    invariant keeps_to_reports(spans, events)
+    invariant keeps_to_clock(spans, first.time, player)
 
-    invariant follows_rules(player, waits[..done], first)
-    invariant shows_what_played(spans, gaps[..done]) and shows_ads(spans, gaps[..done])
-    invariant shows_waits(spans, waits[..done])
-    invariant ends_in_stall(spans) == waiting.ends_in_stall(waits[..done])
-    invariant has_whole_stalls(spans)
-    invariant every id: Text {
-      every at: Int {
-        if names_ad_position(spans, id, at) { was_reported(events, id, at) }
-      }
-    }
-
-    invariant fills(spans, first.time, player.time)
-
-    invariant 100 * distance_played(spans) + 400 * player.allowance.grace
-      <= 408 * (player.time - first.time) + 800_000
-
-    if done < events.size - 1 and player.ignores(event) {
+    span = player.advance(event, is_last: done == events.size - 1) else {
       proof shows_no_wait(spans, waits[..done + 1])
       continue
     }
 
-    span = player.advance(event)
     spec (before, added) = (spans, span)
     add_span(edit spans, span)
     spec between = spans
-    if span.end < event.time {
-      rest = Span { ..span, start: span.end, end: event.time, activity: :unknown, from: span.to }
-      add_span(edit spans, rest)
-    }
-
+    if time_left_over(span, event.time) is some(rest) { add_span(edit spans, rest) }
     proof shows_next_wait(before, between, spans, added, waits[..done + 1])
   }
 
@@ -117,6 +89,13 @@ pub fn rebuild(events: [Event]) -> Timeline {
     has_ended: player.status.has_ended,
     is_interrupted_by_ad: player.ad is not none and not player.is_ad_closing,
   }
+}
+
+// A span of playing ends early if its playhead didn't get far enough to fill the time up to the
+// next event. Nothing says what happened in the rest, but every moment has to be in some span.
+fn time_left_over(span: Span, next_event: Instant) -> Span? {
+  if span.end >= next_event { return none }
+  Span { ..span, start: span.end, end: next_event, activity: :unknown, from: span.to }
 }
 
 // Stalls are counted by their spans, so jitter in the playhead mustn't cut one in two. A real skip

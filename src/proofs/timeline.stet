@@ -1,5 +1,24 @@
 part of timeline
 
+// The next five are what `rebuild` keeps true as it goes.
+
+// Whether the player is where the first `done` events left it. Its time is behind theirs only after
+// a heartbeat that it ignored.
+spec fn has_followed(player: Player, events: [Event], done: Int) -> Bool {
+  if not 0 <= done <= events.size or events.size == 0 { return false }
+  if done == 0 {
+    return player.time == events[0].time and player.position == events[0].position
+  }
+
+  (last, playback) = (events[done - 1], player.playback())
+  player.time <= last.time
+    and (player.time == last.time or (playback.is_running() and done < events.size))
+    and player.position == last.position_after()
+    and player.ad == last.ad_after()
+    and playback.has_just_ended == (last.action is :end)
+    and (playback.is_player_paused or not playback.has_just_ended)
+}
+
 // Whether the player is in the state that the rules give after these waits.
 spec fn follows_rules(player: Player, waits: [Wait], first: Event) -> Bool {
   if waits.last() is some(last) {
@@ -7,6 +26,29 @@ spec fn follows_rules(player: Player, waits: [Wait], first: Event) -> Bool {
   } else {
     player.playback() == playing.at_first(first) and player.rules_run() == waiting.fresh_run()
   }
+}
+
+spec fn shows_so_far(spans: [Span], gaps: [Gap], waits: [Wait]) -> Bool {
+  shows_what_played(spans, gaps)
+    and shows_ads(spans, gaps)
+    and shows_waits(spans, waits)
+    and ends_in_stall(spans) == waiting.ends_in_stall(waits)
+    and has_whole_stalls(spans)
+}
+
+spec fn keeps_to_reports(spans: [Span], events: [Event]) -> Bool {
+  every id: Text {
+    every at: Int {
+      if names_ad_position(spans, id, at) { was_reported(events, id, at) }
+    }
+  }
+}
+
+// Whether the spans fill the time up to the player's, and have paid for all that they played.
+spec fn keeps_to_clock(spans: [Span], start: Int, player: Player) -> Bool {
+  fills(spans, start, player.time)
+    and 100 * distance_played(spans) + 400 * player.allowance.grace
+      <= 408 * (player.time - start) + 800_000
 }
 
 spec fn ends_in_stall(spans: [Span]) -> Bool {

@@ -39,14 +39,19 @@ pub spec fn Playback.is_running(self) -> Bool {
   not @is_paused() and not @is_buffering and (@ad is not none or @pace is :watching(_))
 }
 
-// Whether the event changes nothing, unless it's the viewing's last.
-pub spec fn Playback.ignores(self, event: Event) -> Bool {
+// Whether the event is a heartbeat that soon repeats what's known of a running player.
+spec fn Playback.is_repeated_by(self, event: Event) -> Bool {
   is_news = event.position != @position or event.ad != @ad or (event.pace else @pace) != @pace
   @is_running() and event.action is :heartbeat and not is_news and event.time <= @time + 2000
 }
 
 // The time from one event to the next.
 pub spec data Gap { before: Playback, next: Event, is_ignored: Bool }
+
+// A repeat is ignored, unless it's the viewing's last event.
+pub spec fn Playback.gap_to(self, next: Event, is_last: Bool) -> Gap {
+  Gap { before: self, next, is_ignored: not is_last and @is_repeated_by(next) }
+}
 
 // The gap that leads up to each event. The first is empty, and so is that of a heartbeat that's
 // ignored, whose time goes to the next gap.
@@ -58,7 +63,7 @@ spec fn first_gaps(events: [Event], count: Int) -> [Gap] {
   claim if count <= events.size {
     every i, gap in result {
       gap.next == events[i]
-        and gap.is_ignored == (i < events.size - 1 and gap.before.ignores(events[i]))
+        and gap.is_ignored == (i < events.size - 1 and gap.before.is_repeated_by(events[i]))
         and gap.before == if i == 0 { at_first(events[0]) } else { result[i - 1].after() }
     }
   }
@@ -67,8 +72,7 @@ spec fn first_gaps(events: [Event], count: Int) -> [Gap] {
 
   earlier = first_gaps(events, count - 1)
   before = if earlier.last() is some(last) { last.after() } else { at_first(events[0]) }
-  next = events[count - 1]
-  earlier + [Gap { before, next, is_ignored: count < events.size and before.ignores(next) }]
+  earlier + [before.gap_to(events[count - 1], is_last: count == events.size)]
 }
 
 pub spec fn at_first(first: Event) -> Playback {
