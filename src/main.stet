@@ -118,12 +118,11 @@ fn read_input(take options: Options) -> Input {
 
 fn report(viewings: [Viewing], list: SceneList?, options: Options) -> Text {
   sheet = match options.command {
-    :viewings(_) if options.csv => reports.viewings_sheet(viewings, list)
-    :viewings(_) => reports.viewings_sheet(viewings, list).without(reports.viewing_details)
+    :viewings(_) => reports.viewings_sheet(viewings, list, is_csv: options.csv)
     :timeline(_) => reports.timeline_sheet(viewings)
     :curve(_, slices) => {
       curves = curve.by_program(viewings, slices.scene * 1000, list)
-      reports.curve_sheet(curves, has_list: list is not none, with_bars: not options.csv)
+      reports.curve_sheet(curves, has_list: list is not none, is_csv: options.csv)
     }
   }
 

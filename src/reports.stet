@@ -1,4 +1,5 @@
-// Lays out what each command prints.
+// Lays out what each command prints. A report with optional columns has a table of all of its
+// columns, in order, and a match that gives the cell for each.
 
 import time
 import ./curve { Curve, SceneTotals }
@@ -12,6 +13,18 @@ import ./viewings { Viewing }
 
 type Multiple = Decimal(3)
 type Percent = Decimal(1)
+
+// When a column is printed. A terminal has no room for every figure, and CSV has no use for bars.
+type When = always | with_list | in_csv | in_terminal
+
+fn When.holds(self, has_list: Bool, is_csv: Bool) -> Bool {
+  match self {
+    :always => true
+    :with_list => has_list
+    :in_csv => is_csv
+    :in_terminal => not is_csv
+  }
+}
 
 table activity_name(activity: Activity) -> Str {
   :playing(_) => "playing"
@@ -60,136 +73,152 @@ pub fn timeline_sheet(viewings: [Viewing]) -> Sheet {
   }
 }
 
-// The columns that a terminal has no room for.
-pub const viewing_details: List<Text> = [
-  "started", "length", "covered", "paused", "starting", "scanning",
-]
-
-fn viewing_headings(with_story: Bool) -> List<Text> {
-  if with_story { headings_with_story } else { plain_headings }
+table ViewingColumn | when: When = :always | heading: Str = name {
+  viewing
+  program
+  started           | :in_csv
+  length            | :in_csv
+  covered           | :in_csv
+  percent
+  story             | :with_list           | "story%"
+  finished
+  watched
+  ads
+  paused            | :in_csv
+  starting          | :in_csv
+  loading
+  stalled
+  stalls
+  scanning          | :in_csv
+  unknown
+  stopped_at
+  ending
 }
 
-const plain_headings: List<Text> = [
-  "viewing", "program", "started", "length", "covered", "percent", "finished", "watched", "ads",
-  "paused", "starting", "loading", "stalled", "stalls", "scanning", "unknown", "stopped_at",
-  "ending",
-]
+fn viewing_columns(has_list: Bool, is_csv: Bool) -> List<ViewingColumn> {
+  claim if has_list { has_heading(result, "story%") }
+  claim every heading in [
+    "finished", "watched", "ads", "loading", "stalled", "stalls", "unknown", "stopped_at",
+  ] {
+    has_heading(result, heading)
+  }
 
-// With a scene list, `story%` follows `percent`.
-const story_column = 6
+  claim if is_csv {
+    every heading in ["covered", "paused", "starting", "scanning"] { has_heading(result, heading) }
+  }
 
-const headings_with_story: List<Text> =
-  plain_headings[..story_column] + ["story%"] + plain_headings[story_column..]
+  ViewingColumn.all.filter(column => column.when.holds(has_list, is_csv))
+}
 
-pub fn viewings_sheet(viewings: [Viewing], list: SceneList?) -> Sheet {
-  with_story = list is not none
+spec fn has_heading(columns: [ViewingColumn], heading: Str) -> Bool {
+  any column in columns { column.heading == heading }
+}
+
+pub fn viewings_sheet(viewings: [Viewing], list: SceneList?, is_csv: Bool) -> Sheet {
+  columns = viewing_columns(has_list: list is not none, is_csv: is_csv)
   rows = viewings.map(viewing => if list?.get(viewing.program) is some(outline) {
-    viewing_row(viewing, outline, with_story)
+    viewing_row(viewing, outline, columns)
   } else {
-    viewing_row(viewing, Outline.whole(viewing.length), with_story)
+    viewing_row(viewing, Outline.whole(viewing.length), columns)
   })
 
-  Sheet { headings: viewing_headings(with_story), rows }
+  Sheet { headings: columns.map(column => column.heading), rows }
 }
 
-// The cell of a viewing's row that's printed under a heading.
-spec fn under(row: [Cell], heading: Str) -> Cell? {
-  row.get(try viewing_headings(row.size > plain_headings.size).find(heading))
-}
-
-fn viewing_row(viewing: Viewing, outline: Outline, with_story: Bool) -> List<Cell> {
+fn viewing_row(viewing: Viewing, outline: Outline, columns: [ViewingColumn]) -> List<Cell> {
   spec figures = summary.summarize(viewing.timeline, outline)
-  claim result.size == viewing_headings(with_story).size
-  claim if with_story {
-    under(result, "story%") == percent_cell(figures.story_covered, outline.story_length)
+  claim result.size == columns.size
+  claim every index, cell in result {
+    match columns[index].heading {
+      "story%" => cell == percent_cell(figures.story_covered, outline.story_length)
+      "covered" => cell == :millis(figures.covered)
+      "finished" => cell == :words(if figures.is_finished { "yes" } else { "no" })
+      "watched" => cell == :millis(figures.time.viewing)
+      "ads" => cell == :millis(figures.time.ads)
+      "paused" => cell == :millis(figures.time.paused)
+      "starting" => cell == :millis(figures.time.starting)
+      "loading" => cell == :millis(figures.time.loading)
+      "stalled" => cell == :millis(figures.time.stalled)
+      "stalls" => cell is :number(digits) and digits == signed_decimal(figures.stalls)
+      "scanning" => cell == :millis(figures.time.scanning)
+      "unknown" => cell == :millis(figures.time.unknown)
+      "stopped_at" => cell == :millis(viewing.timeline.stopped_at)
+      else => true
+    }
   }
-
-  claim under(result, "covered") == :millis(figures.covered)
-  claim under(result, "finished") == :words(if figures.is_finished { "yes" } else { "no" })
-  claim under(result, "watched") == :millis(figures.time.viewing)
-  claim under(result, "ads") == :millis(figures.time.ads)
-  claim under(result, "paused") == :millis(figures.time.paused)
-  claim under(result, "starting") == :millis(figures.time.starting)
-  claim under(result, "loading") == :millis(figures.time.loading)
-  claim under(result, "stalled") == :millis(figures.time.stalled)
-  claim under(result, "stalls") is some(:number(digits))
-    and digits == signed_decimal(figures.stalls)
-  claim under(result, "scanning") == :millis(figures.time.scanning)
-  claim under(result, "unknown") == :millis(figures.time.unknown)
-  claim under(result, "stopped_at") == :millis(viewing.timeline.stopped_at)
 
   totals = summary.summarize(viewing.timeline, outline)
-  var row: List<Cell> = [
-    :words(viewing.id),
-    :words(viewing.program),
-    clock_cell(viewing.started),
-    :millis(viewing.length),
-    :millis(totals.covered),
-    percent_cell(totals.covered, viewing.length),
-    :words(if totals.is_finished { "yes" } else { "no" }),
-    :millis(totals.time.viewing),
-    :millis(totals.time.ads),
-    :millis(totals.time.paused),
-    :millis(totals.time.starting),
-    :millis(totals.time.loading),
-    :millis(totals.time.stalled),
-    :number("{totals.stalls}"),
-    :millis(totals.time.scanning),
-    :millis(totals.time.unknown),
-    :millis(viewing.timeline.stopped_at),
-    :words(if viewing.timeline.has_ended { "ended" } else { "silent" }),
-  ]
-  if with_story {
-    row.insert(story_column, percent_cell(totals.story_covered, outline.story_length))
-  }
+  columns.map(column => match column {
+    :viewing => :words(viewing.id)
+    :program => :words(viewing.program)
+    :started => clock_cell(viewing.started)
+    :length => :millis(viewing.length)
+    :covered => :millis(totals.covered)
+    :percent => percent_cell(totals.covered, viewing.length)
+    :story => percent_cell(totals.story_covered, outline.story_length)
+    :finished => :words(if totals.is_finished { "yes" } else { "no" })
+    :watched => :millis(totals.time.viewing)
+    :ads => :millis(totals.time.ads)
+    :paused => :millis(totals.time.paused)
+    :starting => :millis(totals.time.starting)
+    :loading => :millis(totals.time.loading)
+    :stalled => :millis(totals.time.stalled)
+    :stalls => :number("{totals.stalls}")
+    :scanning => :millis(totals.time.scanning)
+    :unknown => :millis(totals.time.unknown)
+    :stopped_at => :millis(viewing.timeline.stopped_at)
+    :ending => :words(if viewing.timeline.has_ended { "ended" } else { "silent" })
+  })
+}
 
-  row
+table CurveColumn | when: When = :always | heading: Str = name {
+  program
+  scene           | :with_list
+  kind            | :with_list
+  from
+  to
+  viewings
+  seen            | _                    | "seen%"
+  replayed        | _                    | "replayed%"
+  skipped         | :with_list           | "skipped%"
+  left
+  in_ad
+  silent
+  audience_bar    | :in_terminal         | "█ replayed ░ seen once"
+  leaving_bar     | :in_terminal         | "× left"
 }
 
 const audience_bar_width = 24
 const leaving_bar_width = 10
 
-pub fn curve_sheet(curves: Map<Text, Curve>, has_list: Bool, with_bars: Bool) -> Sheet {
-  var headings: List<Text> = ["program"]
-  if has_list { headings += ["scene", "kind"] }
-  headings += ["from", "to", "viewings", "seen%", "replayed%"]
-  if has_list { headings += ["skipped%"] }
-  headings += ["left", "in_ad", "silent"]
-  if with_bars { headings += ["█ replayed ░ seen once", "× left"] }
-
+pub fn curve_sheet(curves: Map<Text, Curve>, has_list: Bool, is_csv: Bool) -> Sheet {
+  columns = CurveColumn.all.filter(column => column.when.holds(has_list, is_csv))
   var rows = List<List<Cell>>()
   for program, curve in curves {
     most_left = curve.scenes.map(scene => scene.left).max() else panic("a program has a scene")
     for index, scene in curve.scenes {
+      listed = curve.outline.scenes[index]
       possible = curve.viewings * scene.range.length()
-      var row = List<Cell>()
-      row.reserve(headings.size)
-      row.push(:words(program))
-      if has_list {
-        listed = curve.outline.scenes[index]
-        row.push(:words(listed.name))
-        row.push(:words(listed.kind.name))
-      }
-
-      row.push(:millis(scene.range.from))
-      row.push(:millis(scene.range.to))
-      row.push(:number("{curve.viewings}"))
-      row.push(percent_cell(scene.seen, possible))
-      row.push(percent_cell(scene.replayed, possible))
-      if has_list { row.push(percent_cell(scene.skipped, possible)) }
-      row.push(:number("{scene.left}"))
-      row.push(:number("{scene.left_in_ad}"))
-      row.push(:number("{scene.left_silently}"))
-      if with_bars {
-        row.push(:words(audience_bar(scene, possible)))
-        row.push(:words("×".repeat(bar_size(scene.left, most_left, leaving_bar_width))))
-      }
-
-      rows.push(row)
+      rows.push(columns.map(column => match column {
+        :program => :words(program)
+        :scene => :words(listed.name)
+        :kind => :words(listed.kind.name)
+        :from => :millis(scene.range.from)
+        :to => :millis(scene.range.to)
+        :viewings => :number("{curve.viewings}")
+        :seen => percent_cell(scene.seen, possible)
+        :replayed => percent_cell(scene.replayed, possible)
+        :skipped => percent_cell(scene.skipped, possible)
+        :left => :number("{scene.left}")
+        :in_ad => :number("{scene.left_in_ad}")
+        :silent => :number("{scene.left_silently}")
+        :audience_bar => :words(audience_bar(scene, possible))
+        :leaving_bar => :words("×".repeat(bar_size(scene.left, most_left, leaving_bar_width)))
+      }))
     }
   }
 
-  Sheet { headings, rows }
+  Sheet { headings: columns.map(column => column.heading), rows }
 }
 
 // This rounds up, so that only nothing looks like nothing.

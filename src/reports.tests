@@ -27,10 +27,11 @@ fn check_reports(events: [Event], length: units.Length) {
 
   all_viewings = log.viewings()
   curves = curve.by_program(all_viewings, length.ceil_div(7), list)
+  is_csv = each(false, true)
   for sheet in [
-    viewings_sheet(all_viewings, list),
+    viewings_sheet(all_viewings, list, is_csv),
     timeline_sheet(all_viewings),
-    curve_sheet(curves, list is not none, true),
+    curve_sheet(curves, list is not none, is_csv),
   ] {
     expect sheet.rows.all(row => row.size == sheet.headings.size)
     expect sheet.aligned().lines().size == sheet.rows.size + 1

@@ -10,18 +10,6 @@ pub data Sheet { headings: List<Text>, rows: List<List<Cell>> }
 
 type Seconds = Decimal(3)
 
-pub fn Sheet.without(self, headings: [Text]) -> Sheet {
-  var kept = List<Int>()
-  for column, heading in @headings {
-    if not headings.has(heading) { kept.push(column) }
-  }
-
-  Sheet {
-    headings: kept.map(column => @headings[column]),
-    rows: @rows.map(row => kept.map(column => row[column])),
-  }
-}
-
 // Names come from players, so the writer stops a spreadsheet from running one as a formula.
 pub fn Sheet.csv(self) -> Text {
   var writer = csv.Writer.for_people(',', line_ending: :lf)
