@@ -1,7 +1,8 @@
 // Adds up a timeline into the figures that an analyst wants for one viewing.
 
+part terms/summary, proofs/summary
+
 import ./coverage { Range }
-import ./events { Event }
 import ./outline { Outline }
 import ./player { Span }
 import ./timeline {
@@ -22,10 +23,6 @@ pub data TimeSpent {
   stalled: Int = 0,
   scanning: Int = 0,
   unknown: Int = 0,
-}
-
-pub spec fn TimeSpent.total(self) -> Int {
-  @viewing + @ads + @paused + @starting + @loading + @stalled + @scanning + @unknown
 }
 
 pub data Summary {
@@ -87,19 +84,6 @@ fn time_spent(spans: [Span]) -> TimeSpent {
   time
 }
 
-// How many of the program's first `upto` milliseconds are story, and were shown.
-pub spec fn count_story_shown(spans: [Span], scenes: [outline.Scene], upto: Int) -> Int {
-  claim 0 <= result <= max(upto, 0)
-
-  if upto <= 0 { return 0 }
-  count_story_shown(spans, scenes, upto - 1)
-    + Int(outline.is_story(scenes, upto - 1) and is_shown(spans, upto - 1))
-}
-
-pub spec fn story_shown(spans: [Span], outline: Outline) -> Int {
-  count_story_shown(spans, outline.scenes, units.max_position)
-}
-
 pub fn summarize(timeline: Timeline, outline: Outline) -> Summary {
   // Each millisecond of the program that was shown counts once, however often it was shown.
   claim result.covered == coverage.count_covered(shown(timeline.spans), outline.length())
@@ -126,53 +110,4 @@ pub fn summarize(timeline: Timeline, outline: Outline) -> Summary {
     stalls: timeline.spans.count(span => span.ad is none and span.activity is :stalled),
     time: time_spent(timeline.spans),
   }
-}
-
-proof fn counts_agree(stretches: [Range], spans: [Span], upto: Position) {
-  require every at: Int { coverage.covers(stretches, at) == is_shown(spans, at) }
-  claim coverage.count_covered(stretches, upto) == count_shown(spans, 0, upto, 1)
-
-  if upto > 0 { counts_agree(stretches, spans, upto - 1) }
-}
-
-proof fn story_is_the_rest(spans: [Span], extras: [Range], outline: Outline, upto: Position) {
-  require every at: Int {
-    coverage.covers(extras, at)
-      == (is_shown(spans, at) and at < outline.length() and not coverage.covers(outline.story, at))
-  }
-
-  spec story = count_story_shown(spans, outline.scenes, upto)
-  claim story
-    == count_shown(spans, 0, min(upto, outline.length()), 1) - coverage.count_covered(extras, upto)
-  claim story <= coverage.count_covered(outline.story, upto)
-
-  if upto > 0 { story_is_the_rest(spans, extras, outline, upto - 1) }
-}
-
-pub proof fn stories_match(one: [Span], other: [Span], scenes: [outline.Scene], upto: Position) {
-  require every at: Int {
-    if outline.is_story(scenes, at) { is_shown(one, at) == is_shown(other, at) }
-  }
-
-  claim count_story_shown(one, scenes, upto) == count_story_shown(other, scenes, upto)
-
-  if upto > 0 { stories_match(one, other, scenes, upto - 1) }
-}
-
-pub proof fn all_is_story(
-  spans: [Span],
-  scenes: [outline.Scene],
-  length: Position,
-  upto: Position,
-) {
-  require every at: Int { outline.is_story(scenes, at) == (0 <= at < length) }
-  claim count_story_shown(spans, scenes, upto) == count_shown(spans, 0, min(upto, length), 1)
-
-  if upto > 0 { all_is_story(spans, scenes, length, upto - 1) }
-}
-
-// Whatever a player reports, coverage never exceeds the program's length.
-pub proof fn coverage_fits_the_program(events: [Event], outline: Outline) {
-  require events.size > 0 and every i in 1..events.size { events[i - 1].time <= events[i].time }
-  claim summarize(timeline.rebuild(events), outline).covered <= outline.length()
 }

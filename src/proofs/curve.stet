@@ -54,14 +54,6 @@ proof fn overlaps_count_skips(scenes: [SceneTotals], parts: [Range], timeline: T
   }
 }
 
-// Whether this is the scene `before`, with an amount added to one tally.
-spec fn SceneTotals.has_grown(self, before: SceneTotals, tally: Tally, amount: Int) -> Bool {
-  @seen == before.seen + (if tally is :seen { amount } else { 0 })
-    and @replayed == before.replayed + (if tally is :replayed { amount } else { 0 })
-    and @skipped == before.skipped + (if tally is :skipped { amount } else { 0 })
-    and self == SceneTotals { ..before, seen: @seen, replayed: @replayed, skipped: @skipped }
-}
-
 // What's added to the first `count` scenes is all that was shown up to the end of the last of them.
 proof fn seen_adds_up(before: [SceneTotals], after: [SceneTotals], timeline: Timeline, count: Int) {
   require 0 < count <= before.size and after.size == before.size and before[0].range.from == 0
