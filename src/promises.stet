@@ -1,8 +1,9 @@
-// What an analyst can rely on, from a viewing's events to its figures. All but the last two are
-// worded from the events alone, so they would catch a slip that the code and src/rules had in
-// common.
+// What an analyst can rely on, from a viewing's events to its figures. A promise is its `require`
+// and `claim` lines, in words that terms/promises.stet defines, and the lines after them are its
+// proof. All but the last section are worded from the events alone, so they would catch a slip that
+// the code and src/rules had in common.
 
-part proofs/promises
+part terms/promises, proofs/promises
 
 import ./curve
 import ./events { AdPlayhead, Event }
@@ -16,100 +17,7 @@ import ./timeline { Timeline, is_doing, is_shown, is_shown_in_ad, rebuild }
 import ./units { Length, Speed }
 import ./viewings { Viewing }
 
-spec fn is_viewing(events: [Event]) -> Bool {
-  events.size > 0 and every i in 1..events.size { events[i - 1].time <= events[i].time }
-}
-
-spec fn stops_program(event: Event) -> Bool {
-  event.action is :end or (event.action is :pause and event.ad is none)
-}
-
-spec fn asks_for_program(event: Event) -> Bool { event.action is :play and event.ad is none }
-
-// Whether the program was stopped, and hasn't been asked for since.
-spec fn says_program_paused(events: [Event]) -> Bool {
-  last = events.last() else return false
-  stops_program(last)
-    or (not asks_for_program(last) and says_program_paused(events[..events.size - 1]))
-}
-
-// Whether the last word on pausing was a `pause` or an `end`.
-spec fn says_player_paused(events: [Event]) -> Bool {
-  last = events.last() else return false
-  match last.action {
-    :pause | :end => true
-    :play => false
-    else => says_player_paused(events[..events.size - 1])
-  }
-}
-
-spec fn says_paused(events: [Event]) -> Bool {
-  last = events.last() else return false
-  says_player_paused(events) or (last.ad_after() is none and says_program_paused(events))
-}
-
-// Whether the event at `index` is a heartbeat that may have been ignored.
-spec fn may_be_repeat(events: [Event], index: Int) -> Bool {
-  0 < index < events.size
-    and events[index].action is :heartbeat
-    and events[index].position == events[index - 1].position_after()
-    and events[index].ad == events[index - 1].ad_after()
-    and events[index].time - events[index - 1].time <= 2000
-}
-
-// The longest that the silence before the event at `index` can count as. It takes in up to
-// 2 seconds of heartbeats that were ignored.
-spec fn longest_silence(events: [Event], index: Int) -> Int {
-  if not 0 < index < events.size { return 0 }
-  events[index].time - events[index - 1].time + 2000 * Int(may_be_repeat(events, index - 1))
-}
-
-// Whether the gap before the event at `index` is too short to be a break, and doesn't follow an
-// `end`.
-spec fn is_in_touch(events: [Event], index: Int) -> Bool {
-  0 < index < events.size
-    and events[index].time - events[index - 1].time <= 600_000
-    and events[index - 1].action is not :end
-}
-
-// Whether the last word on buffering was a `buffer_start`, and the player has been in touch since.
-spec fn says_buffering(events: [Event]) -> Bool {
-  last = events.last() else return false
-  match last.action {
-    :buffer_start => true
-    :buffer_end => false
-    else => is_in_touch(events, events.size - 1) and says_buffering(events[..events.size - 1])
-  }
-}
-
-// The last speed that was reported, which is 0 for scanning.
-spec fn says_speed(events: [Event]) -> Int {
-  last = events.last() else return 1000
-  match last.pace {
-    some(:watching(speed)) => speed
-    some(:scanning) => 0
-    none => says_speed(events[..events.size - 1])
-  }
-}
-
-// Whether a step is over a minute, and playing it would leave over 10 minutes of the time unused.
-spec fn is_lost_in_a_break(step: Int, elapsed: Int, speed: Int) -> Bool {
-  step > 60_000 and step * 1000 <= (elapsed - 600_001) * speed
-}
-
-// Whether the player had said nothing to stop it before the event at `index`, and the program's
-// playhead moved on by then, no faster than the clock allowed and no further than a break does.
-spec fn plays_up_to(events: [Event], index: Int) -> Bool {
-  if not 0 < index < events.size { return false }
-
-  (before, next) = (events[index - 1], events[index])
-  (step, elapsed) = (next.position - before.position_after(), next.time - before.time)
-  not says_paused(events[..index])
-    and not says_buffering(events[..index])
-    and before.ad_after() is none
-    and 0 < step * 1000 <= elapsed * says_speed(events[..index])
-    and not is_lost_in_a_break(step, longest_silence(events, index), says_speed(events[..index]))
-}
+// What's always counted as shown.
 
 pub proof fn ordinary_playing_is_shown(events: [Event], index: Int) {
   require is_viewing(events) and plays_up_to(events, index)
@@ -145,26 +53,6 @@ pub proof fn an_ordinary_ad_is_shown(
   prove if from.position < to.position { playing.gaps_in(events)[index].plays() }
 }
 
-// Whether the gap before the event at `index` can't be a break, and has no ad at either end.
-spec fn is_routine(events: [Event], index: Int) -> Bool {
-  is_in_touch(events, index)
-    and longest_silence(events, index) <= 600_000
-    and events[index - 1].ad is none
-    and events[index].ad is none
-}
-
-// Whether the heartbeat at `index` has the playhead just where playing at this speed would put it.
-spec fn keeps_time(events: [Event], index: Int, speed: Speed) -> Bool {
-  is_in_touch(events, index)
-    and events[index - 1].ad is none
-    and events[index].ad is none
-    and events[index].action is :heartbeat
-    and says_speed(events[..index]) == speed
-    and 0
-      < (events[index].position - events[index - 1].position_after()) * 1000
-      == (events[index].time - events[index - 1].time) * speed
-}
-
 // A lost `play` or `buffer_end` hides at most half a second, however close the heartbeats are.
 pub proof fn steady_playing_is_shown(events: [Event], from: Int, index: Int, speed: Speed) {
   require is_viewing(events) and 0 <= from < index < events.size
@@ -176,23 +64,6 @@ pub proof fn steady_playing_is_shown(events: [Event], from: Int, index: Int, spe
 
   small_steps_add_up(events, from, index, speed)
   played_is_shown(rebuild(events).spans, playing.gaps_in(events), index)
-}
-
-// Whether the event at `index` is a heartbeat that gives no speed, with no ad on screen before it.
-spec fn is_bare_heartbeat(events: [Event], index: Int) -> Bool {
-  0 < index < events.size
-    and events[index].action is :heartbeat
-    and events[index].pace is none
-    and events[index - 1].ad_after() is none
-}
-
-// Whether it has the playhead just where playing at normal speed would put it.
-spec fn keeps_normal_time(events: [Event], index: Int) -> Bool {
-  is_bare_heartbeat(events, index)
-    and events[index - 1].action is not :end
-    and 0
-      < events[index].position - events[index - 1].position_after()
-      == events[index].time - events[index - 1].time
 }
 
 // Losing the `play` that ends a fast-forward or a rewind hides less than 5 seconds, however close
@@ -210,27 +81,7 @@ pub proof fn steady_playing_is_shown_after_scanning(events: [Event], from: Int, 
   played_is_shown(rebuild(events).spans, playing.gaps_in(events), index)
 }
 
-// How long it would take to play a step of the program, at the speed that the events last gave.
-spec fn time_to_play(step: Int, events: [Event]) -> Int {
-  speed = if says_speed(events) == 0 { 1000 } else { says_speed(events) }
-  (step * 1000).ceil_div(speed)
-}
-
-// How long it would take to play every step forward that the playhead on screen made, at the speed
-// that was reported for it.
-spec fn time_to_cover(events: [Event]) -> Int {
-  if events.size < 2 { return 0 }
-
-  (earlier, next) = (events[..events.size - 1], events[events.size - 1])
-  before = earlier[earlier.size - 1]
-  step = if before.ad_after() is some(ad) {
-    (next.ad?.position else 0) - ad.position
-  } else {
-    time_to_play(next.position - before.position_after(), earlier)
-  }
-
-  time_to_cover(earlier) + max(step, 0)
-}
+// What can't run up viewing time or coverage.
 
 // A picture that's frozen or crawling can't run up viewing time, however often it reports.
 pub proof fn watching_takes_a_moving_playhead(events: [Event], outline: Outline) {
@@ -250,70 +101,48 @@ pub proof fn standing_still_is_not_watching(events: [Event], outline: Outline) {
   standing_plays_nothing(events, events.size)
 }
 
-// Whether the playhead stays where the event at `from` left it, up to the one at `to`.
-spec fn stands_still(events: [Event], from: Int, to: Int) -> Bool {
-  0 <= from <= to < events.size and every i in from + 1..=to {
-    is_routine(events, i) and events[i].position == events[i - 1].position_after()
-  }
-}
+// The last event ends a break: over 10 minutes of the time before it aren't viewing time. The other
+// kind of break, after an `end`, has nothing playing in it.
+pub proof fn a_break_adds_a_minute_at_most(events: [Event], outline: Outline) {
+  require is_viewing(events) and events.size > 1
 
-spec fn has_seek(events: [Event], from: Int, to: Int) -> Bool {
-  any i in 0..events.size { from <= i < to and events[i].action is :seek(_) }
-}
+  spec (earlier, back) = (events[..events.size - 1], events[events.size - 1])
+  spec left = earlier[earlier.size - 1]
+  spec (before, after) = (summarize(rebuild(earlier), outline), summarize(rebuild(events), outline))
 
-// Whether the viewer is kept waiting before the event at `index`, by buffering that was reported
-// since the playhead stopped at the event at `since`.
-spec fn buffers_up_to(events: [Event], since: Int, index: Int) -> Bool {
-  stands_still(events, since, index)
-    and says_buffering(events[since..index])
-    and not says_paused(events[..index])
-}
+  require back.time - left.time - (after.time.viewing - before.time.viewing) > 600_000
 
-// Whether all the time before the event at `index`, since the one before it, has this activity.
-spec fn is_spent(spans: [Span], activity: Activity, events: [Event], index: Int) -> Bool {
-  0 < index < events.size
-    and every at in events[index - 1].time..events[index].time { is_doing(spans, activity, at) }
-}
-
-// Whether any of that time is blamed on the stream.
-spec fn has_buffering(spans: [Span], events: [Event], index: Int) -> Bool {
-  0 < index < events.size and any at in events[index - 1].time..events[index].time {
-    is_doing(spans, :starting, at) or is_doing(spans, :loading, at) or is_doing(spans, :stalled, at)
-  }
-}
-
-pub proof fn buffering_takes_a_buffer_start_since_the_break(events: [Event], index: Int) {
-  require is_viewing(events) and 0 < index < events.size and not says_buffering(events[..index])
-  claim not has_buffering(rebuild(events).spans, events, index)
-
-  is_believed(events, index)
-  no_other_wait_is_shown(rebuild(events).spans, events, index)
-}
-
-// The program goes on by over 10 seconds, in time enough to play them. Whatever the events at each
-// end are, that isn't buffering, and it's shown if it kept up with the clock and wasn't paused.
-pub proof fn playing_on_is_not_buffering(events: [Event], index: Int) {
-  require is_viewing(events) and 0 < index < events.size and events[index - 1].ad_after() is none
-
-  spec (from, to) = (events[index - 1].position_after(), events[index].position)
-  spec (elapsed, speed) = (events[index].time - events[index - 1].time, says_speed(events[..index]))
-
-  require to - from > 10_000 and (to - from) * 1000 <= elapsed * speed
-
-  claim not has_buffering(rebuild(events).spans, events, index)
-  claim if not says_paused(events[..index]) and (elapsed - 2000) * speed <= (to - from) * 1000 {
-    every at in from..to { is_shown(rebuild(events).spans, at) }
+  claim after.covered <= before.covered + 60_000
+  claim if back.position - left.position_after() > 60_000 {
+    after.covered == before.covered and after.time.viewing == before.time.viewing
   }
 
-  is_believed(events, index)
-  gap_begins(events, index)
-  gap = playing.gaps_in(events)[index]
-  step_fits_the_clock(gap, speed, to - from, elapsed)
-  no_other_wait_is_shown(rebuild(events).spans, events, index)
-  if gap.plays() {
-    played_is_shown(rebuild(events).spans, playing.gaps_in(events), index)
+  is_believed(events, events.size - 1)
+  gap = playing.gaps_in(events)[events.size - 1]
+  gap_begins(events, events.size - 1)
+  gaps_agree(events, earlier.size, earlier.size - 1)
+  (gaps, cut) = (playing.gaps_in(events), playing.gaps_in(earlier))
+  last = earlier.size - 1
+  prove if gaps[last].is_ignored {
+    not gaps[last].plays() and not cut[last].plays()
+  } else {
+    identical(gaps[last], cut[last])
   }
+
+  prove identical(gaps, cut[..last] + [gaps[last]] + [gap])
+  prove every at: Int {
+    playing.times_played(gaps, at)
+      == playing.times_played(cut, at) + playing.times_played([gap], at)
+  }
+
+  prove playing.time_watched(gaps) == playing.time_watched(cut) + playing.time_watched([gap])
+
+  // The gap is a break, even if it began before a heartbeat that was ignored.
+  prove if gap.plays_program() { gap.to() - gap.from() <= 60_000 }
+  coverage_grows_by(rebuild(earlier).spans, rebuild(events).spans, gap, outline.length())
 }
+
+// Which buffering is starting, loading or a stall.
 
 pub proof fn buffering_after_a_seek_is_loading(events: [Event], seek: Int, index: Int) {
   require is_viewing(events) and buffers_up_to(events, seek, index)
@@ -324,61 +153,6 @@ pub proof fn buffering_after_a_seek_is_loading(events: [Event], seek: Int, index
   is_believed(events, index)
   gap_begins(events, index)
   wait_is_shown(rebuild(events).spans, events, index)
-}
-
-// Whether the event at `index` is a seek whose `buffer_start` came just before it.
-spec fn buffers_for_seek(events: [Event], index: Int) -> Bool {
-  0 < index < events.size
-    and events[index - 1].action is :buffer_start
-    and events[index].action is :seek(_)
-    and events[index].time - events[index - 1].time <= 500
-}
-
-// Whatever came before, and wherever the playhead is, in the program or in an ad.
-pub proof fn buffering_for_a_seek_is_no_stall(events: [Event], index: Int) {
-  require is_viewing(events) and buffers_for_seek(events, index)
-  claim every at in events[index - 1].time..events[index].time {
-    not is_doing(rebuild(events).spans, :stalled, at)
-  }
-
-  gap_begins(events, index)
-  no_other_wait_is_shown(rebuild(events).spans, events, index)
-}
-
-// Whether only heartbeats with no speed follow the event at `from`, up to the one at `to`, and take
-// the playhead 5 seconds on at about normal speed.
-spec fn runs_normally(events: [Event], from: Int, to: Int) -> Bool {
-  if not 0 <= from < to < events.size { return false }
-
-  distance = events[to].position - events[from].position_after()
-  elapsed = events[to].time - events[from].time
-  distance >= 5000
-    and 100 * (distance - 2000) <= 102 * elapsed
-    and 100 * (elapsed - 2000) <= 102 * distance
-    and every i in from + 1..=to { is_bare_heartbeat(events, i) }
-}
-
-// Whether the last word on speed before the event at `index` was fast-forward or rewind, and the
-// playhead hasn't run normally between then and that event.
-spec fn scans_up_to(events: [Event], index: Int) -> Bool {
-  decreases index
-
-  if not 0 < index < events.size { return false }
-  if any from in 0..index { runs_normally(events, from, index) } { return false }
-
-  before = events[index - 1]
-  if before.pace is some(pace) { return pace is :scanning }
-  before.action is not :play and scans_up_to(events, index - 1)
-}
-
-// Whether the player was scanning before the event at `index`, or should have been playing but got
-// no further.
-spec fn winds_up_to(events: [Event], index: Int) -> Bool {
-  is_routine(events, index)
-    and (scans_up_to(events, index)
-      or (events[index].position <= events[index - 1].position_after()
-        and not says_paused(events[..index])
-        and not says_buffering(events[..index])))
 }
 
 // The playhead winds over a second from the event at `from` to the one at `to`, in steps of any
@@ -397,6 +171,17 @@ pub proof fn buffering_after_winding_is_loading(events: [Event], from: Int, to: 
   gap_begins(events, index)
   prove waits_of(events)[index].activity() is :loading
   wait_is_shown(rebuild(events).spans, events, index)
+}
+
+// Whatever came before, and wherever the playhead is, in the program or in an ad.
+pub proof fn buffering_for_a_seek_is_no_stall(events: [Event], index: Int) {
+  require is_viewing(events) and buffers_for_seek(events, index)
+  claim every at in events[index - 1].time..events[index].time {
+    not is_doing(rebuild(events).spans, :stalled, at)
+  }
+
+  gap_begins(events, index)
+  no_other_wait_is_shown(rebuild(events).spans, events, index)
 }
 
 // The picture runs at one speed from the event at `from` to the one at `to`, for at least half a
@@ -443,23 +228,40 @@ pub proof fn buffering_after_a_break_is_starting(events: [Event], back: Int, ind
   wait_is_shown(rebuild(events).spans, events, index)
 }
 
-// Whether the program's playhead may have kept up with the clock before the event at `index`. That
-// takes a step of over half a second, or else a row of heartbeats. A `play` or a `buffer_end` says
-// that it had been waiting.
-spec fn may_keep_up(events: [Event], index: Int) -> Bool {
-  if not 0 < index < events.size { return false }
+pub proof fn buffering_takes_a_buffer_start_since_the_break(events: [Event], index: Int) {
+  require is_viewing(events) and 0 < index < events.size and not says_buffering(events[..index])
+  claim not has_buffering(rebuild(events).spans, events, index)
 
-  (before, next) = (events[index - 1], events[index])
-  step = next.position - before.position_after()
-  before.ad_after() is none
-    and next.action is not :play | :buffer_end
-    and (step > 500 or (step > 0 and before.action is :heartbeat))
-    and next.time - before.time <= time_to_play(step, events[..index]) + 2000
+  is_believed(events, index)
+  no_other_wait_is_shown(rebuild(events).spans, events, index)
 }
 
-spec fn may_resume(events: [Event], index: Int) -> Bool {
-  0 < index < events.size and (asks_for_program(events[index]) or may_keep_up(events, index))
+// The program goes on by over 10 seconds, in time enough to play them. Whatever the events at each
+// end are, that isn't buffering, and it's shown if it kept up with the clock and wasn't paused.
+pub proof fn playing_on_is_not_buffering(events: [Event], index: Int) {
+  require is_viewing(events) and 0 < index < events.size and events[index - 1].ad_after() is none
+
+  spec (from, to) = (events[index - 1].position_after(), events[index].position)
+  spec (elapsed, speed) = (events[index].time - events[index - 1].time, says_speed(events[..index]))
+
+  require to - from > 10_000 and (to - from) * 1000 <= elapsed * speed
+
+  claim not has_buffering(rebuild(events).spans, events, index)
+  claim if not says_paused(events[..index]) and (elapsed - 2000) * speed <= (to - from) * 1000 {
+    every at in from..to { is_shown(rebuild(events).spans, at) }
+  }
+
+  is_believed(events, index)
+  gap_begins(events, index)
+  gap = playing.gaps_in(events)[index]
+  step_fits_the_clock(gap, speed, to - from, elapsed)
+  no_other_wait_is_shown(rebuild(events).spans, events, index)
+  if gap.plays() {
+    played_is_shown(rebuild(events).spans, playing.gaps_in(events), index)
+  }
 }
+
+// Pauses and endings, and the ads that follow them.
 
 // Whatever ads follow a pause or an ending, and wherever the playhead goes, no more of the program
 // is watched up to the `play` that asks for it.
@@ -488,13 +290,6 @@ pub proof fn no_ad_cancels_an_ending(events: [Event], end: Int) {
   pause_stands(events, end, events.size - 1)
 }
 
-// Whether the event at `index` starts an ad, or is the first to name one.
-spec fn begins_ad(events: [Event], index: Int) -> Bool {
-  0 < index < events.size
-    and events[index].ad is some(ad)
-    and (events[index].action is :ad_start or events[index - 1].ad_after()?.id != ad.id)
-}
-
 pub proof fn nobody_leaves_in_a_closing_ad(events: [Event], end: Int, start: Int) {
   require is_viewing(events) and 0 <= end < start and events.size > start
   require events[end].action is :end and begins_ad(events, start)
@@ -517,46 +312,7 @@ pub proof fn going_back_to_the_program_cancels_an_ending(events: [Event]) {
   if plays_up_to(events, events.size - 1) { ordinary_gap_plays(events, events.size - 1) }
 }
 
-// The last event ends a break: over 10 minutes of the time before it aren't viewing time. The other
-// kind of break, after an `end`, has nothing playing in it.
-pub proof fn a_break_adds_a_minute_at_most(events: [Event], outline: Outline) {
-  require is_viewing(events) and events.size > 1
-
-  spec (earlier, back) = (events[..events.size - 1], events[events.size - 1])
-  spec left = earlier[earlier.size - 1]
-  spec (before, after) = (summarize(rebuild(earlier), outline), summarize(rebuild(events), outline))
-
-  require back.time - left.time - (after.time.viewing - before.time.viewing) > 600_000
-
-  claim after.covered <= before.covered + 60_000
-  claim if back.position - left.position_after() > 60_000 {
-    after.covered == before.covered and after.time.viewing == before.time.viewing
-  }
-
-  is_believed(events, events.size - 1)
-  gap = playing.gaps_in(events)[events.size - 1]
-  gap_begins(events, events.size - 1)
-  gaps_agree(events, earlier.size, earlier.size - 1)
-  (gaps, cut) = (playing.gaps_in(events), playing.gaps_in(earlier))
-  last = earlier.size - 1
-  prove if gaps[last].is_ignored {
-    not gaps[last].plays() and not cut[last].plays()
-  } else {
-    identical(gaps[last], cut[last])
-  }
-
-  prove identical(gaps, cut[..last] + [gaps[last]] + [gap])
-  prove every at: Int {
-    playing.times_played(gaps, at)
-      == playing.times_played(cut, at) + playing.times_played([gap], at)
-  }
-
-  prove playing.time_watched(gaps) == playing.time_watched(cut) + playing.time_watched([gap])
-
-  // The gap is a break, even if it began before a heartbeat that was ignored.
-  prove if gap.plays_program() { gap.to() - gap.from() <= 60_000 }
-  coverage_grows_by(rebuild(earlier).spans, rebuild(events).spans, gap, outline.length())
-}
+// Finishing, scenes and skipping.
 
 pub proof fn only_the_story_decides_finishing(one: Timeline, other: Timeline, outline: Outline) {
   require every at: Int {
@@ -600,6 +356,8 @@ pub proof fn joining_late_or_leaving_skips_nothing(events: [Event], at: Int) {
   claim not rebuild(events).skips(at)
 }
 
+// Promises that are worded with src/rules.
+
 // The totals are sums of the waits that the rules find, each under its own name.
 pub proof fn figures_follow_the_events(events: [Event], outline: Outline) {
   require is_viewing(events)
@@ -626,34 +384,6 @@ pub proof fn figures_follow_the_events(events: [Event], outline: Outline) {
   prove every i in 1..events.size { gaps[i].duration() >= 0 } by { gap_begins(events, i) }
   stalls_take_time(waits)
   timeline.durations_add_up(rebuild(events).spans, events[0].time, events[events.size - 1].time)
-}
-
-// Whether the playhead had time for its move. Unless the silence is a break of over 10 minutes, it
-// takes over 2 seconds to spare, in which the playhead earns back its allowance. A scanning
-// playhead that kept to normal speed had none to spare.
-spec fn has_time(gap: Gap) -> Bool {
-  if gap.fits(playing.no_recovery()) and not gap.is_break() { return false }
-
-  gap.duration() > gap.time_needed() + 2000
-    or (gap.is_break() and gap.duration() > 600_000 and gap.time_needed() <= gap.time_allowed())
-}
-
-// Whether a silence may stand in for another. Two breaks may, however long they are. So may a break
-// and a hiccup, if the playhead comes back within a minute and no buffering is carried over.
-spec fn are_alike(gap: Gap, other: Gap) -> Bool {
-  if gap.duration() == other.duration() { return true }
-
-  carries_buffering = gap.before.is_buffering and gap.next.action is not :buffer_start | :buffer_end
-  could_be_either = gap.to() - gap.from() <= 60_000 and not carries_buffering
-  has_time(gap) and has_time(other) and (gap.is_break() == other.is_break() or could_be_either)
-}
-
-// Whether the logs are the same but for how long some silences are.
-spec fn differ_in_silences(events: [Event], others: [Event]) -> Bool {
-  (gaps, other_gaps) = (playing.gaps_in(events), playing.gaps_in(others))
-  events.size == others.size and every i, gap in gaps {
-    others[i] == Event { ..events[i], time: others[i].time } and are_alike(gap, other_gaps[i])
-  }
 }
 
 pub proof fn a_breaks_length_changes_nothing_watched(
