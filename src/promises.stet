@@ -117,28 +117,9 @@ pub proof fn a_break_adds_a_minute_at_most(events: [Event], outline: Outline) {
     after.covered == before.covered and after.time.viewing == before.time.viewing
   }
 
-  is_believed(events, events.size - 1)
   gap = playing.gaps_in(events)[events.size - 1]
-  gap_begins(events, events.size - 1)
-  gaps_agree(events, earlier.size, earlier.size - 1)
-  (gaps, cut) = (playing.gaps_in(events), playing.gaps_in(earlier))
-  last = earlier.size - 1
-  prove if gaps[last].is_ignored {
-    not gaps[last].plays() and not cut[last].plays()
-  } else {
-    identical(gaps[last], cut[last])
-  }
-
-  prove identical(gaps, cut[..last] + [gaps[last]] + [gap])
-  prove every at: Int {
-    playing.times_played(gaps, at)
-      == playing.times_played(cut, at) + playing.times_played([gap], at)
-  }
-
-  prove playing.time_watched(gaps) == playing.time_watched(cut) + playing.time_watched([gap])
-
-  // The gap is a break, even if it began before a heartbeat that was ignored.
-  prove if gap.plays_program() { gap.to() - gap.from() <= 60_000 }
+  last_gap_adds_its_own(events)
+  long_break_plays_a_minute(events)
   coverage_grows_by(rebuild(earlier).spans, rebuild(events).spans, gap, outline.length())
 }
 

@@ -392,6 +392,47 @@ proof fn ad_stays_closing(events: [Event], end: Int, start: Int, index: Int) {
   paused_gap_is_not_played(events, index)
 }
 
+// One more event adds what's played in its own gap, and changes nothing that was played before.
+proof fn last_gap_adds_its_own(events: [Event]) {
+  require is_viewing(events) and events.size > 1
+
+  spec (gaps, cut) = (playing.gaps_in(events), playing.gaps_in(events[..events.size - 1]))
+  spec gap = gaps[events.size - 1]
+  claim every at: Int {
+    playing.times_played(gaps, at)
+      == playing.times_played(cut, at) + playing.times_played([gap], at)
+  }
+
+  claim playing.time_watched(gaps) == playing.time_watched(cut) + playing.time_watched([gap])
+
+  last = events.size - 2
+  gaps_agree(events, last + 1, last)
+  prove if gaps[last].is_ignored {
+    not gaps[last].plays() and not cut[last].plays()
+  } else {
+    identical(gaps[last], cut[last])
+  }
+
+  prove identical(gaps, cut[..last] + [gaps[last]] + [gap])
+}
+
+// The last gap is a break, even if it began before a heartbeat that was ignored.
+proof fn long_break_plays_a_minute(events: [Event]) {
+  require is_viewing(events) and events.size > 1
+
+  spec (left, back) = (events[events.size - 2], events[events.size - 1])
+  spec gap = playing.gaps_in(events)[events.size - 1]
+
+  require back.time - left.time - playing.time_watched([gap]) > 600_000
+
+  claim if gap.plays_program() {
+    gap.to() - gap.from() == back.position - left.position_after() <= 60_000
+  }
+
+  is_believed(events, events.size - 1)
+  gap_begins(events, events.size - 1)
+}
+
 proof fn coverage_grows_by(before: [Span], after: [Span], gap: Gap, upto: Int) {
   require upto >= 0 and every at: Int {
     timeline.times_shown(after, at)

@@ -82,12 +82,14 @@ spec fn is_in_touch(events: [Event], index: Int) -> Bool {
     and events[index - 1].action is not :end
 }
 
-// Whether the gap before the event at `index` can't be a break, and has no ad at either end.
+// Whether it also has no ad at either end.
+spec fn is_in_touch_without_ads(events: [Event], index: Int) -> Bool {
+  is_in_touch(events, index) and events[index - 1].ad is none and events[index].ad is none
+}
+
+// Whether it also can't be a break by taking in heartbeats that were ignored.
 spec fn is_routine(events: [Event], index: Int) -> Bool {
-  is_in_touch(events, index)
-    and longest_silence(events, index) <= 600_000
-    and events[index - 1].ad is none
-    and events[index].ad is none
+  is_in_touch_without_ads(events, index) and longest_silence(events, index) <= 600_000
 }
 
 // Whether a step is over a minute, and playing it would leave over 10 minutes of the time unused.
@@ -113,9 +115,7 @@ spec fn plays_up_to(events: [Event], index: Int) -> Bool {
 
 // Whether the heartbeat at `index` has the playhead just where playing at this speed would put it.
 spec fn keeps_time(events: [Event], index: Int, speed: Speed) -> Bool {
-  is_in_touch(events, index)
-    and events[index - 1].ad is none
-    and events[index].ad is none
+  is_in_touch_without_ads(events, index)
     and events[index].action is :heartbeat
     and says_speed(events[..index]) == speed
     and 0
