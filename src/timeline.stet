@@ -75,11 +75,11 @@ pub fn rebuild(events: [Event]) -> Timeline {
       continue
     }
 
-    spec (before, added) = (spans, span)
+    spec before = spans
     add_span(edit spans, span)
     spec between = spans
     if time_left_over(span, event.time) is some(rest) { add_span(edit spans, rest) }
-    proof shows_next_wait(before, between, spans, added, waits[..done + 1])
+    proof shows_next_wait(before, between, spans, span, waits[..done + 1])
   }
 
   Timeline {
