@@ -180,8 +180,6 @@ fn Player.is_waiting(self) -> Bool { @is_paused() or @status.is_buffering }
 // heartbeat that soon repeats the last event says nothing, and the next tick accounts for its time.
 // A viewing's last event has no next tick, and the timeline has to reach it.
 fn Player.ignores(self, event: Event, is_last: Bool) -> Bool {
-  claim result == @playback().gap_to(event, is_last).is_ignored
-
   not is_last
     and event.action is :heartbeat
     and event.position == @position

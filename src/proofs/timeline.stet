@@ -36,12 +36,16 @@ spec fn shows_so_far(spans: [Span], gaps: [Gap], waits: [Wait]) -> Bool {
     and has_whole_stalls(spans)
 }
 
+// Whether the events bear out each ad's positions, and each wait that's blamed on the stream.
 spec fn keeps_to_reports(spans: [Span], events: [Event]) -> Bool {
-  every id: Text {
+  (every id: Text {
     every at: Int {
       if names_ad_position(spans, id, at) { was_reported(events, id, at) }
     }
-  }
+  })
+    and every at: Int {
+      if is_kept_waiting(spans, at) { was_in_touch(events, at) }
+    }
 }
 
 // Whether the spans fill the time up to the player's, and have paid for all that they played.
