@@ -327,6 +327,8 @@ proof fn playing_adds_to_the_run(events: [Event], from: Int, to: Int, speed: Spe
     gap_begins(events, to)
     wait = waits_of(events)[to]
     prove wait.run == waits_of(events)[to - 1].run_after()
+
+    // The gap is just this step, so all of the step's time goes to the run.
     prove wait.gap.from() == events[to - 1].position_after()
       and wait.gap.to() == events[to].position_after()
     prove wait.gap.speed() == speed and wait.gap.time_needed() <= wait.gap.duration()
@@ -429,7 +431,6 @@ proof fn long_break_plays_a_minute(events: [Event]) {
     gap.to() - gap.from() == back.position - left.position_after() <= 60_000
   }
 
-  is_believed(events, events.size - 1)
   gap_begins(events, events.size - 1)
 }
 
