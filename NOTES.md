@@ -31,13 +31,11 @@ Reading
 - A line is bad if its program isn't in the catalog. So is one whose `position`, rounded to the nearest
   millisecond, is negative or over 2 seconds past the end, in a seek too. Bad lines are reported even if
   `--program` or `--viewing` would have left them out.
-- Of the copies of an event, the first is kept. Copies are found after each line is read against its own
-  row, so lines that differ only in their version are two events if that gives them different positions.
+- Of the copies of an event, the first is kept.
 - A scene's `from` is rounded to the nearest millisecond before it's compared with another, or with the
   program's end. One that's negative is refused, even if it would round to 0.
 - A catalog's `version_of`, and a scene's `program` and `kind`, have to be spelled exactly, and a cell of
-  spaces isn't empty. A row with fewer cells than the headings is refused. Only the first mistake in a
-  catalog or a scene list is reported.
+  spaces isn't empty. Only the first mistake in a catalog or a scene list is reported.
 
 Playing
 - A player counts as playing, at normal speed, until it says otherwise.
@@ -90,4 +88,3 @@ Reports
   were shown nothing. After a skip, that can differ from `stopped_at`, which is always the last reported
   position.
 - Viewings are listed by when they started. Percentages round down, and the curve's bars round up.
-- In CSV, a name that a spreadsheet would run as a formula gets a `'` in front.

@@ -1,30 +1,77 @@
 # What Was Really Watched
 
-`watched` rebuilds television viewings from player events. It works out which stretches of a program
-were really shown, through skips, rewinds, speed changes, stalls, advertisements and power cuts.
+`watched` is a command for the analysts of a television portal. It reads the events that the portal's
+players report, and works out which stretches of a program were really shown, through skips, rewinds,
+speed changes, stalls, advertisements and power cuts. It tells you how much of a program each viewing
+covered, where its time went, and which scenes people replay or leave during.
+
+Before you rely on a figure, read about the [limits](#other-limits) and
+[what's proved](#whats-proved-and-whats-tested).
+
+## Try it
+Build the program, from the top of this project:
 
     stet build -o tmp/watched
-    tmp/watched viewings -c example/programs.csv example/events.jsonl
-    tmp/watched timeline -c example/programs.csv --viewing ann example/events.jsonl
-    tmp/watched curve    -c example/programs.csv --scene 30 --csv < example/events.jsonl
 
+The folder example/ has a catalog with one program of 10 minutes, and a log of four viewings of it.
+The command `viewings` lists them:
+
+    $ tmp/watched viewings -c example/programs.csv example/events.jsonl
+    viewing  program   percent  finished  watched     ads  loading  stalled  stalls  unknown  stopped_at  ending
+    ann      harbor-1    100.0  yes       11:00.0  0:30.0   0:03.0   0:08.0       1   0:00.0     10:00.0  ended
+    bob      harbor-1     16.6  no         1:40.0  0:00.0   0:04.0   0:00.0       0   0:00.0     10:00.0  ended
+    cho      harbor-1     80.0  no         5:15.0  0:30.0   0:00.0   0:00.0       0   0:00.0      8:00.0  silent
+    dev      harbor-1     30.0  no         3:00.0  0:12.0   0:00.0   0:00.0       0   0:00.0      3:00.0  ended
+
+Ann saw all of it, and one minute twice. Bob reached the end by skipping, so he didn't finish. Cho's set
+went silent at 8:00, and Dev left during an ad. The command `timeline` shows what Ann had on screen:
+
+    $ tmp/watched timeline -c example/programs.csv --viewing ann example/events.jsonl
+    viewing  program   start                     lasted  activity  ad      from       to  speed
+    ann      harbor-1  2027-01-05T20:00:00.000Z  0:02.0  starting        0:00.0   0:00.0
+    ann      harbor-1  2027-01-05T20:00:02.000Z  3:00.0  playing         0:00.0   3:00.0      1
+    ann      harbor-1  2027-01-05T20:03:02.000Z  0:30.0  playing   soap  0:00.0   0:30.0      1
+    ann      harbor-1  2027-01-05T20:03:32.000Z  4:00.0  playing         3:00.0   7:00.0      1
+    ann      harbor-1  2027-01-05T20:07:32.000Z  0:03.0  loading         6:00.0   6:00.0
+    ann      harbor-1  2027-01-05T20:07:35.000Z  1:40.0  playing         6:00.0   7:40.0      1
+    ann      harbor-1  2027-01-05T20:09:15.000Z  0:08.0  stalled         7:40.0   7:40.0
+    ann      harbor-1  2027-01-05T20:09:23.000Z  2:20.0  playing         7:40.0  10:00.0      1
+
+The command `curve` adds all four up, a minute at a time:
+
+    $ tmp/watched curve -c example/programs.csv example/events.jsonl
+    program     from       to  viewings  seen%  replayed%  left  in_ad  silent  █ replayed ░ seen once    × left
+    harbor-1  0:00.0   1:00.0         4  100.0        0.0     0      0       0  ░░░░░░░░░░░░░░░░░░░░░░░░
+    harbor-1  1:00.0   2:00.0         4   87.5        0.0     0      0       0  ░░░░░░░░░░░░░░░░░░░░░
+    harbor-1  2:00.0   3:00.0         4   75.0        0.0     1      1       0  ░░░░░░░░░░░░░░░░░░        ××××××××××
+    harbor-1  3:00.0   4:00.0         4   50.0        0.0     0      0       0  ░░░░░░░░░░░░
+    harbor-1  4:00.0   5:00.0         4   50.0        0.0     0      0       0  ░░░░░░░░░░░░
+    harbor-1  5:00.0   6:00.0         4   50.0       12.5     0      0       0  ███░░░░░░░░░
+    harbor-1  6:00.0   7:00.0         4   50.0       50.0     0      0       0  ████████████
+    harbor-1  7:00.0   8:00.0         4   50.0        0.0     1      0       1  ░░░░░░░░░░░░              ××××××××××
+    harbor-1  8:00.0   9:00.0         4   25.0        0.0     0      0       0  ░░░░░░
+    harbor-1  9:00.0  10:00.0         4   29.1        0.0     0      0       0  ░░░░░░░
+
+## Options and exit codes
 Each command takes any number of logs, or reads standard input. `--program ID` and `--viewing ID`
 narrow the report, `--scene-list FILE` gives programs their [real scenes](#scene-lists), and `--csv`
-prints exact times in seconds. A bad line is named on standard error and left out, and the report is
-still printed, with exit code 1. Code 2 means that there's no report because of a wrong option or an
-unusable file, and 3 that the report couldn't be written.
+prints exact times in seconds. **If you repeat an option, only the last one counts,** and there's no
+warning, so `--viewing ann --viewing bob` reports on Bob alone.
 
-The log is held in memory. A million events take about two seconds and 400 to 900 MB.
+A bad line is named on standard error and left out, and the report is still printed, with exit code 1.
+Code 2 means that there's no report because of a wrong option or an unusable file, and 3 that the report
+couldn't be written.
 
 ## Input
 The catalog (`-c`) is CSV with the columns `program` and `length`, in seconds, and perhaps
 [`version_of`](#versions). A log has one JSON object on each line. Other columns and fields are ignored.
 
-Lines can come in any order, except that **a viewing's events with the same time have to be in the
-order that they happened.** A log that's newest first can give wrong figures, so reverse it. Copies of
-an event count once, even if they differ in a field that's ignored. Players don't number their events,
-so a real repeat at one time and position is dropped as a copy too: `buffer_start`, `buffer_end`,
-`buffer_start` at one instant turns the stall that follows into `unknown`.
+Lines can come in any order, except that **a viewing's events in the same millisecond have to be in the
+order that they happened.** Finer times don't order them. A log that's newest first can give wrong
+figures, so reverse it. Copies of an event count once, even if they differ in a field that's ignored.
+Players don't number their events, so a real repeat at one time and position is dropped as a copy too.
+For example, `buffer_start`, `buffer_end`, `buffer_start` at one instant turns the stall that follows into
+`unknown`, and `pause`, `play`, `pause` does the same to a pause.
 
     {"viewing":"ann","program":"harbor-1","time":"2027-01-05T20:07:32Z","event":"seek","position":420,"to":360}
 
@@ -38,8 +85,8 @@ so a real repeat at one time and position is dropped as a copy too: `buffer_star
 | `speed` | The speed from now on, such as 1.5. A `speed` event needs it, and any other may repeat it. |
 | `ad`, `ad_position` | The ad on screen and the seconds into it, on each event from `ad_start` to `ad_end`. |
 
-## Output
-These are the reports without a scene list.
+## The reports
+This section describes the reports without a scene list.
 
 **`viewings`** has a row for each viewing. `percent` is its coverage, and 95 makes it `finished`.
 `watched` is clock time spent playing the program, replays included. `loading` is buffering after a
@@ -49,12 +96,6 @@ the CSV's six more columns. `ending` is `silent` if the player never said goodby
 program after it did. A closing ad doesn't count as going back: after an `end`, or a `pause` that names
 no ad, the program stays paused through any ads.
 
-    viewing  program   percent  finished  watched     ads  loading  stalled  stalls  unknown  stopped_at  ending
-    ann      harbor-1    100.0  yes       11:00.0  0:30.0   0:03.0   0:08.0       1   0:00.0     10:00.0  ended
-    bob      harbor-1     16.6  no         1:40.0  0:00.0   0:04.0   0:00.0       0   0:00.0     10:00.0  ended
-    cho      harbor-1     80.0  no         5:15.0  0:30.0   0:00.0   0:00.0       0   0:00.0      8:00.0  silent
-    dev      harbor-1     30.0  no         3:00.0  0:12.0   0:00.0   0:00.0       0   0:00.0      3:00.0  ended
-
 **`timeline`** maps clock time onto position, with a row for each stretch of playing or waiting. If a
 row names an `ad`, its `from` and `to` are on that ad's own timeline.
 
@@ -63,12 +104,9 @@ viewings that were shown the scene's average moment, and `replayed%` the share t
 more than once. `left` counts those who left during it, and of those, `in_ad` had an ad on screen and
 `silent` sent no ending. An ad that begins after an ending that still stands isn't counted in `in_ad`.
 
-    program     from       to  viewings  seen%  replayed%  left  in_ad  silent  █ replayed ░ seen once    × left
-    harbor-1  2:00.0   3:00.0         4   75.0        0.0     1      1       0  ░░░░░░░░░░░░░░░░░░        ××××××××××
-    harbor-1  3:00.0   4:00.0         4   50.0        0.0     0      0       0  ░░░░░░░░░░░░
-    harbor-1  4:00.0   5:00.0         4   50.0        0.0     0      0       0  ░░░░░░░░░░░░
-    harbor-1  5:00.0   6:00.0         4   50.0       12.5     0      0       0  ███░░░░░░░░░
-    harbor-1  6:00.0   7:00.0         4   50.0       50.0     0      0       0  ████████████
+Someone who finished didn't leave. Nor did someone whose last stretch came within 2 seconds of the end
+of the story, or went beyond it, or who was shown nothing and stopped there or beyond. Everyone else
+leaves in a scene. The story ends with the program, unless a scene list ends it at the last story scene.
 
 ## Versions
 An episode may be carried under several ids, such as plain, subtitled and low definition. The catalog's
@@ -123,18 +161,17 @@ scene. Each of its scenes has to begin before its end, on a millisecond of its o
 **`viewings`** gains `story%`, the share of the story that was shown, and it's 95 of that which makes a
 viewing `finished`, whatever `percent` is.
 
-    tmp/watched viewings -c example/programs.csv --scene-list example/scenes.csv example/events.jsonl
-
+    $ tmp/watched viewings -c example/programs.csv --scene-list example/scenes.csv example/events.jsonl
     viewing  program   percent  story%  finished  watched     ads  loading  stalled  stalls  unknown  stopped_at  ending
     ann      harbor-1    100.0   100.0  yes       11:00.0  0:30.0   0:03.0   0:08.0       1   0:00.0     10:00.0  ended
     bob      harbor-1     16.6    13.9  no         1:40.0  0:00.0   0:04.0   0:00.0       0   0:00.0     10:00.0  ended
     cho      harbor-1     80.0    97.6  yes        5:15.0  0:30.0   0:00.0   0:00.0       0   0:00.0      8:00.0  silent
     dev      harbor-1     30.0    27.9  no         3:00.0  0:12.0   0:00.0   0:00.0       0   0:00.0      3:00.0  ended
 
-**`curve`** has a row for each listed scene. `--scene` only slices programs with no rows.
+**`curve`** has a row for each listed scene, and people can leave in a scene of any kind. `--scene` only
+slices programs with no rows.
 
-    tmp/watched curve -c example/programs.csv --scene-list example/scenes.csv example/events.jsonl
-
+    $ tmp/watched curve -c example/programs.csv --scene-list example/scenes.csv example/events.jsonl
     program   scene           kind       from       to  viewings  seen%  replayed%  skipped%  left  in_ad  silent  █ replayed ░ seen once    × left
     harbor-1  Previously      recap    0:00.0   0:30.0         4  100.0        0.0       0.0     0      0       0  ░░░░░░░░░░░░░░░░░░░░░░░░
     harbor-1  Fog             story    0:30.0   1:30.0         4  100.0        0.0       0.0     0      0       0  ░░░░░░░░░░░░░░░░░░░░░░░░
@@ -147,10 +184,6 @@ viewing `finished`, whatever `percent` is.
 forward over it, and they were never shown it, before or afterward. Seeking, scanning and unexplained
 moves all count. Joining late doesn't skip the start, and leaving doesn't skip the rest. The limit is
 that **watching that lost events hide can pass for skipping.**
-
-Someone who finished didn't leave. Nor did someone whose last stretch came within 2 seconds of the end
-of the last story scene, or went beyond it, or who was shown nothing and stopped there or beyond.
-Everyone else leaves in a scene, of whatever kind.
 
 **`timeline`** is the same with a list as without.
 
@@ -188,8 +221,7 @@ again. With heartbeats far apart, the time up to the next one can come out as `u
 between two stalls are lost, up to 10 seconds of playing can pass for part of one long stall.
 
 Every move that the events don't explain is a skip. So if a `buffer_end` is lost and no heartbeat comes
-before the next stall, that stall can be `loading`. So is the rest of a stall whose playhead slips over
-half a second between two heartbeats.
+before the next stall, that stall can be `loading`.
 
 If the `play` that ends a fast-forward or a rewind is lost, scanning ends once the playhead has gone
 5 seconds forward at normal speed, over a row of heartbeats that give no `speed`. Only the step that
@@ -218,12 +250,65 @@ ad would count as program up to its first event.
 
 NOTES.md has the finer rules.
 
+## Other limits
+[Breaks](#breaks) and [Lost events](#lost-events) give the limits of each guess. These ones can mislead
+you too:
+- **A power cut with under 10 minutes to spare can pass for watching.** Say that a set goes silent
+  10 seconds into a program of 30 minutes, and comes back 35 minutes later near the end. It had time to
+  play that far, and too little is left over to be a break, so the viewing is finished.
+- **A seek that lands late can give a stall.** If a player seeks to 900, and reports buffering at 902 a
+  second later, it seems to have played first. That happens even if it was paused.
+- **One heartbeat can erase a stall.** If a stalled playhead slips over half a second from one event to
+  the next heartbeat, that step can be `unknown`, and the rest of the stall `loading`. A player that
+  reports whole seconds can slip that far.
+- **A frozen picture whose position jitters runs up `watched`,** since each step forward counts. With a
+  heartbeat every second and 0.4 seconds of jitter, an hour of it gives about 12 minutes.
+- Two lines that differ only in their version are two events, and not copies, if those versions' ends
+  give them different positions. So a seek past the end that's sent under both can add coverage.
+- A catalog's row has to have a cell for every heading, even an empty `version_of`, or there's no report.
+  A heading with a space in front, as in `length, version_of`, is ignored without a warning, so the
+  versions stay separate programs.
+- `timeline` joins a fast-forward and a rewind straight after it into one row, which hides how far they
+  went.
+- In CSV, a name that a spreadsheet would run as a formula gets a `'` in front. That can go inside a name
+  too, so `Fog;-the end` comes out as `Fog;'-the end`.
+
+## Time and memory
+The log and the report are both held in memory. An ordinary log of a million events takes about
+0.6 seconds and under 150 MB, but a report with many rows takes much more. Each of these logs has about
+a million events, and was measured on a machine with four cores.
+
+| The log | The command | Seconds | Memory |
+|-|-|-|-|
+| 10,000 viewings of 20 programs, mostly heartbeats | any of the three | 0.5 to 0.7 | 115 to 140 MB |
+| 50,000 viewings full of jumps, ads and stalls | `timeline` | 1.3 | 550 MB |
+| a million viewings | `viewings` | 2 | 1 GB |
+| 100,000 programs of an hour, which make 6 million rows | `curve` | 7.5 | 4.2 GB |
+| 500,000 whole viewings of a two-hour program | `curve --scene 1` | 7 | 300 MB |
+
+A table pads every row to its longest name, so one very long id can make a report of gigabytes. CSV
+isn't padded.
+
 ## What's proved, and what's tested
+These things are proved for any events once they've been read, on every run that doesn't crash:
+- Coverage counts each moment that was shown once. Rewatching adds none, and it never exceeds the
+  program's length.
+- A moment only counts as shown if the playhead went over it between two events, starting with no ad
+  on screen. So the jump of a reported seek adds nothing, and nothing is guessed past the last report.
+- A viewing is finished exactly when it was shown at least 95% of the story.
+- A viewing's times add up to the time from its first event to its last.
+- The curve counts each viewing once, and has it leave at most once.
+
+"Shown" means that the timeline counts a moment as played. No proof can say that it was really on screen,
+so a skip that was never reported can still pass for watching. Which buffering is a stall is proved to
+follow the rules, and those rules include guesses. Most of reading the files, choosing the viewings to
+report and printing the figures is only tested.
+
+### In detail
 The proofs begin once the events have been read and their copies dropped, and end at the figures. They
-cover every run that doesn't stop with a panic. "Shown" means that the timeline counts a moment as
-played. The events can't prove that it was on screen: see [Lost events](#lost-events).
-Where a promise needs a silence not to be a break, one that follows a repeated heartbeat is taken to be
-2 seconds longer, since that heartbeat may have been ignored.
+cover every run that doesn't stop with a panic. Where a promise needs a silence not to be a break, one
+that follows a repeated heartbeat is taken to be 2 seconds longer, since that heartbeat may have been
+ignored.
 
 **What was watched**
 - A moment only counts as shown if the playhead went over it between one event and the next, starting
@@ -245,8 +330,8 @@ Where a promise needs a silence not to be a break, one that follows a repeated h
   timeline and stopping position are worked out from its events alone.
 - Viewing time is all the time that the timeline has the program playing, and none of an ad's.
 - Viewing time is at most 2% and 2 seconds more than it would take to play every step forward that was
-  reported, in the program and its ads. A playhead that never moves adds none at all. **One that
-  jitters back and forth can run it up,** since each step forward counts.
+  reported, in the program and its ads. A playhead that never moves adds none at all, but one
+  that jitters back and forth can run it up.
 - An ad's rows begin and end at positions that were reported for that ad.
 - A viewing stops at its last reported position.
 - After an `end`, or a `pause` that names no ad, no more of the program is watched, whatever ads follow,
@@ -276,10 +361,10 @@ Where a promise needs a silence not to be a break, one that follows a repeated h
 - In `viewings`, each total of time is put under the right heading, and so are `stalls`, `covered`,
   `story%`, `finished` and `stopped_at`.
 
-**Any events at all,** with jumps, jitter and lost events too, give just what NOTES.md's rules say:
-how often each moment was shown, the kind of each wait, every total and the number of stalls. The
-proof is against a second statement of those rules, in src/rules, so it can't show that a rule is a
-good one.
+**Any events at all,** with jumps, jitter and lost events too, give just what the rules here and in
+NOTES.md say: how often each moment was shown, the kind of each wait, every total and the number of
+stalls. The proof is against a second statement of those rules, in src/rules, so it can't show that a
+rule is a good one.
 
 **Breaks**
 - The event that ends a break of over 10 minutes adds at most 60 seconds to coverage. If the program
@@ -314,19 +399,22 @@ good one.
 - Among versions as long as their program, which one a line names changes neither whether it's accepted
   nor anything that's read from it. That the reports then come out the same is only tested.
 
-**Only tested**
-- The rest of reading the catalog, the scene list and the lines. That includes that a program's listed
-  scenes end at its length, and that a catalog with no versions gives the reports that it always did.
-- `--program` and `--viewing`, and passing what's read on to the reports. That includes finding a
+**What's only tested**
+- The rest of reading the catalog, the scene list and the lines is only tested. That includes that a
+  program's listed scenes end at its length, and that an empty `version_of` column changes no report.
+- So are `--program` and `--viewing`, and passing what's read on to the reports. That includes finding a
   program's listed scenes for `viewings`.
-- The order of events at one instant, and the order of the viewings.
-- That positions in whole seconds lose no viewing time, from half speed up.
-- In the timeline, the speed and clock times of a row that's playing, and the positions of one that's
-  waiting in the program.
-- Printing, which includes the percentages, the bars and the columns that aren't named above.
+- So are the order of events at one instant, and the order of the viewings.
+- It's only tested that positions in whole seconds lose no viewing time, from half speed up.
+- In the timeline, the speed and clock times of a row that's playing are only tested, and so are the
+  positions of one that's waiting in the program.
+- Printing is only tested, which includes the percentages, the bars and the columns that aren't named
+  above.
 
 The rules themselves are tested against a simulated set that knows what it showed, and that stalls,
 switches off, loses power and comes back.
 
-**Checked as the program runs:** that listed scenes join up from 0 and include some story, that a
-viewing has events, and ranges and overflow where they aren't proved.
+As it runs, the program checks that listed scenes join up from 0 and include some story, and that a
+viewing has events. It also checks ranges and overflow where they aren't proved.
+
+To check all of this yourself, run `stet prove --thorough` and then `stet test --thorough --scripts`.

@@ -4,6 +4,7 @@ import server/scenarios { CommandResult, run_command }
 const example_catalog: [u8] = embed "../example/programs.csv"
 const example_scenes: [u8] = embed "../example/scenes.csv"
 const example_events: [u8] = embed "../example/events.jsonl"
+const readme: [u8] = embed "../README.md"
 
 const episode_scenes = """
   program,from,name,kind
@@ -289,7 +290,7 @@ test "a table's columns widen for times of over an hour" with scenarios {
   }
 }
 
-test "the example in README.md runs as shown, and its curve keeps the bars" with scenarios {
+test "with the example's scene list, the curve keeps its bars" with scenarios {
   expect run("viewings -c programs --scene-list harbor events") == CommandResult {
     stdout: """
       viewing  program   percent  story%  finished  watched     ads  loading  stalled  stalls  unknown  stopped_at  ending
@@ -312,6 +313,21 @@ test "the example in README.md runs as shown, and its curve keeps the bars" with
       harbor-1  Credits         credits  8:10.0  10:00.0         4   27.2        0.0      22.7     0      0       0  ░░░░░░░
 
       """,
+  }
+}
+
+test "each command in README.md prints what's shown below it" with scenarios {
+  examples = readme.utf8_lossy().split_text("\n    $ tmp/watched ").list()[1..]
+  expect examples.size == 5
+  for example in examples {
+    (block, _) = example.cut_text("\n\n")
+    (command, some(shown)) = block.cut('\n') else panic("a command has its output")
+    here = command
+      .replace("example/programs.csv", "programs")
+      .replace("example/scenes.csv", "harbor")
+      .replace("example/events.jsonl", "events")
+    expect run(here)
+      == CommandResult { stdout: shown.lines().map(line => line[4..] + "\n").join("") }
   }
 }
 
